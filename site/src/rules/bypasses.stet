@@ -1,0 +1,82 @@
+// Finds the routes by which two named sections are joined with no boundary between them.
+import ./coloring { Coloring }
+import ./piping { Joint, is_open_route }
+
+// The route runs from the seed of the section `from` to that of `to`. Their colors meet at `joint`.
+pub data Bypass { from: Int, to: Int, joint: Joint, route: List<Int> }
+
+pub fn Bypass.involves(self, section: Int) -> Bool { @from == section or @to == section }
+
+pub spec fn is_real(coloring: Coloring, bypass: Bypass) -> Bool {
+  bypass.from < bypass.to
+    and is_open_route(coloring.piping, bypass.route)
+    and coloring.is_seed(bypass.route[0], bypass.from)
+    and coloring.is_seed(bypass.route[bypass.route.size - 1], bypass.to)
+}
+
+// If an earlier section's color in `a` meets a later one's in `b`, the list says that they're
+// joined.
+spec fn is_reported(coloring: Coloring, bypasses: [Bypass], a: Int, b: Int) -> Bool {
+  from = coloring.owner(a) else return true
+  to = coloring.owner(b) else return true
+  from >= to
+    or not coloring.piping.joins(a, b)
+    or (any bypass in bypasses { bypass.from == from and bypass.to == to })
+}
+
+// Returns a bypass for each joint at which two colors meet.
+pub fn find(coloring: Coloring) -> List<Bypass> {
+  spec count = coloring.piping.segments.size
+  claim every bypass in result { is_real(coloring, bypass) }
+  claim every a in 0..count {
+    every b in 0..count { is_reported(coloring, result, a, b) }
+  }
+
+  var found = List<Bypass>()
+  for a in 0..coloring.piping.segments.size {
+    for b in 0..coloring.piping.segments.size {
+      if trace_through(coloring, a, b) is some(bypass) { keep_shortest(edit found, bypass) }
+    }
+  }
+
+  found
+}
+
+fn trace_through(coloring: Coloring, a: Int, b: Int) -> Bypass? {
+  claim if result is some(bypass) { is_real(coloring, bypass) }
+
+  from = try coloring.owner(a)
+  to = try coloring.owner(b)
+  if from >= to or not coloring.piping.joins(a, b) { return none }
+  route = coloring.route_to_seed(a).reversed() + coloring.route_to_seed(b)
+  Bypass { from, to, joint: coloring.piping.joint_between(a, b), route }
+}
+
+// Several pairs of segments can meet at one junction, and the longer routes through it only add a
+// detour into its other branches.
+fn keep_shortest(edit found: List<Bypass>, bypass: Bypass) {
+  claim every kept in found { kept == bypass or (old found).has(kept) }
+  claim any kept in found { kept.from == bypass.from and kept.to == bypass.to }
+  claim every earlier in old found {
+    any kept in found { kept.from == earlier.from and kept.to == earlier.to }
+  }
+
+  match found.find_where(
+    it => it.from == bypass.from and it.to == bypass.to and it.joint == bypass.joint
+  ) {
+    none => found.push(bypass)
+    some(at) => if bypass.route.size < found[at].route.size { found[at] = bypass }
+  }
+}
+
+// The harm to rule out is a section that looks closed and isn't. If any run of pipe leads out of a
+// section without passing a boundary, a bypass is reported for that section.
+pub proof fn no_way_out_is_missed(coloring: Coloring, section: Int, route: [Int]) {
+  require is_open_route(coloring.piping, route)
+  require coloring.owner(route[0]) == section and coloring.owner(route[route.size - 1]) != section
+  claim if find(coloring) returns found {
+    any bypass in found { bypass.involves(section) }
+  }
+
+  if coloring.owner(route[1]) == section { no_way_out_is_missed(coloring, section, route[1..]) }
+}
