@@ -1,0 +1,61 @@
+// The rules know only which segments share a joint. These tests check that the sheet shows the
+// same.
+import ./coloring { spread }
+import ./geometry { Leg, legs }
+
+fn colored_from(seed: Str, boundaries: [Text]) -> List<Text> {
+  spread(sheet.piping(boundaries), [seed]).members(0).map(index => sheet.pipes[index].segment.id)
+}
+
+test "tags and segment ids are unique" {
+  expect Set.of(sheet.fittings.map(it => it.tag)).size == sheet.fittings.size
+  expect Set.of(sheet.pipes.map(it => it.segment.id)).size == sheet.pipes.size
+}
+
+test "with no boundaries, one color fills the station" {
+  expect colored_from("G-100.1", []).size == sheet.pipes.size
+}
+
+test "three pipes meet at every junction" {
+  for at in sheet.junctions {
+    expect sheet.pipes.count(pipe => pipe.segment.ends_at(:junction(at))) == 3
+  }
+}
+
+test "every leg runs across or down the sheet" {
+  for leg in sheet.pipes.flat_map(pipe => legs(pipe.points)) {
+    expect (leg.from.x == leg.to.x) != (leg.from.y == leg.to.y)
+  }
+}
+
+test "pipes touch on paper exactly where they're joined, apart from the two crossings" {
+  piping = sheet.piping([])
+  var exceptions = List<Text>()
+  for b, second in sheet.pipes {
+    for a, first in sheet.pipes[..b] {
+      touches = legs(first.points)
+        .any(leg => legs(second.points).any(other => leg.area().overlaps(other.area())))
+      if touches != piping.joins(a, b) {
+        exceptions.push("{first.segment.id} and {second.segment.id}")
+      }
+    }
+  }
+
+  expect exceptions == ["G-202.3 and D-203.2", "G-302.4 and V-701.2"]
+  expect sheet.crossings() == [Point { x: 480, y: 250 }, Point { x: 945, y: 270 }]
+}
+
+test "the drain's color passes over filter B without entering it" {
+  expect colored_from("D-205.1", ["HV-205", "HV-206"]) == ["D-203.2", "D-204.2", "D-205.1"]
+}
+
+test "meter run B's color passes under run A's vent without entering it" {
+  expect colored_from("G-302.3", ["HV-303", "HV-304", "HV-305", "HV-307"])
+    == ["G-302.2", "G-302.3", "G-302.4", "G-302.5", "G-303.2", "V-702.1"]
+}
+
+test "a fitting faces the way that its line flows" {
+  headings =
+    ["TP-100", "NRV-301", "PCV-501", "NRV-601"].filter_map(tag => sheet.fitting(tag)?.heading)
+  expect headings == [:east, :south, :west, :north]
+}
