@@ -1,0 +1,50 @@
+// What the team pins to a fitting.
+import json { Json }
+
+// In bar above the atmosphere. No gas station comes near the upper limit, so it catches a figure
+// that was typed in kPa.
+pub type Pressure = Decimal(2) where 0 < it <= 1000, "Enter a pressure above 0 and up to 1000 barg."
+
+// Drops the zeros that a nameplate wouldn't have, as in "19.6" and "100".
+pub fn figure(pressure: Pressure) -> Text {
+  text = "{pressure}"
+  text.strip_suffix(".00") else text.strip_suffix("0") else text
+}
+
+pub fn barg(pressure: Pressure) -> Text { "{figure(pressure)} barg" }
+
+expect [barg(100), barg(19.6), barg(0.05)] == ["100 barg", "19.6 barg", "0.05 barg"]
+
+pub table Source | label: Str {
+  nameplate      | "Nameplate"
+  datasheet      | "Datasheet"
+  certificate    | "Test certificate"
+  unconfirmed    | "Unconfirmed"
+}
+
+pub data Rating { pressure: Pressure, source: Source }
+pub Rating is Json
+
+pub table Severity | label: Str {
+  high             | "High"
+  medium           | "Medium"
+  low              | "Low"
+}
+
+pub data Concern {
+  key id: Text,
+  tag: Text,
+  text: Text = "",
+  severity: Severity = :medium,
+  owner: Text = "",
+  is_closed: Bool = false,
+}
+
+pub Concern is Json
+
+// Open concerns come first, and the gravest of those before the rest.
+pub fn by_urgency(concerns: [Concern]) -> List<Concern> {
+  claim is_permutation(result, concerns)
+
+  concerns.sorted_by(concern => (concern.is_closed, Int(concern.severity)))
+}

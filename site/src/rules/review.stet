@@ -1,0 +1,132 @@
+// All that the meeting has decided, and the only thing that's saved. Which pipe belongs to which
+// section is never stored, so it can't fall out of step with the boundaries.
+import json { Json }
+import unicode
+import ./drawing { Drawing, Fitting }
+import ./pins { Concern, Pressure, Rating }
+
+pub table Color | label: Str | ink: Literal {
+  yellow        | "Yellow"   | "#ffd21f"
+  blue          | "Blue"     | "#54b8ff"
+  pink          | "Pink"     | "#ff85c2"
+  green         | "Green"    | "#5fd873"
+  orange        | "Orange"   | "#ff9c42"
+  violet        | "Violet"   | "#b394ff"
+  teal          | "Teal"     | "#35d6cb"
+  lime          | "Lime"     | "#c0e23a"
+  tan           | "Tan"      | "#cfa77c"
+  slate         | "Slate"    | "#9db1cc"
+}
+
+pub data Section {
+  key seed: Text,  // The segment where it was named, which also identifies it.
+  name: Text,
+  color: Color,
+  intent: Text = "",
+  operating_pressure: Pressure? = none,
+  reviewed: List<Text> = [],  // The segments that it had when it was marked as reviewed.
+}
+
+pub type Review {
+  pub readonly boundaries: List<Text> = [],
+  pub readonly sections: List<Section> = [],
+  pub readonly ratings: Map<Text, Rating> = Map(),
+  pub readonly concerns: List<Concern> = [],
+}
+  // No two sections start from the same segment, so each has some pipe of its own.
+  claim every later in 0..@sections.size {
+    every earlier in 0..later { @sections[earlier].seed != @sections[later].seed }
+  }
+
+pub Review is Json
+
+pub fn Review.new() -> Review { Review {} }
+
+pub fn Review.toggle_boundary(edit self, fitting: Fitting) {
+  claim @boundaries.has(fitting.tag)
+    == (fitting.kind.can_be_boundary and not (old @boundaries).has(fitting.tag))
+
+  // Moving a boundary never costs a section or a pin.
+  claim identical(self, Review { ..old self, boundaries: @boundaries })
+
+  if @boundaries.has(fitting.tag) {
+    @boundaries.retain(tag => tag != fitting.tag)
+  } else if fitting.kind.can_be_boundary {
+    @boundaries.push(fitting.tag)
+  }
+}
+
+pub fn Review.position_of(self, seed: Str) -> Int? {
+  @sections.find_where(section => section.seed == seed)
+}
+
+// Does nothing if a section already starts from that segment.
+pub fn Review.add_section(edit self, seed: Str, name: Str) {
+  if @position_of(seed) is not none { return }
+  least_used = Color.all.min_by(color => @sections.count(section => section.color == color))
+  @sections.push(Section { seed, name, color: least_used else :yellow })
+}
+
+pub fn Review.remove_section(edit self, seed: Str) {
+  // Pins belong to fittings, so they outlast a section.
+  claim identical(self, Review { ..old self, sections: @sections })
+
+  if @position_of(seed) is some(position) { _ = @sections.remove(position) }
+}
+
+// Puts a section just before another in the agenda, or else at its end.
+pub fn Review.move_section(edit self, seed: Str, before: Text?) {
+  moved = @sections.remove(@position_of(seed) else return)
+  position = @sections.find_where(section => section.seed == before) else @sections.size
+  @sections.insert(position, moved)
+}
+
+pub type SectionChange =
+  | name(Text)
+  | color(Color)
+  | intent(Text)
+  | operating_pressure(Pressure?)
+  | reviewed(List<Text>)
+
+// A blank name is ignored.
+pub fn Review.change_section(edit self, seed: Str, change: SectionChange) {
+  edit section = @sections[@position_of(seed) else return]
+  match change {
+    :name(typed) => if not unicode.trim(typed).is_empty() { section.name = unicode.trim(typed) }
+    :color(color) => section.color = color
+    :intent(intent) => section.intent = unicode.trim(intent)
+    :operating_pressure(pressure) => section.operating_pressure = pressure
+    :reviewed(segments) => section.reviewed = segments
+  }
+}
+
+pub fn Review.rate(edit self, tag: Str, rating: Rating?) {
+  claim @ratings.get(tag) == rating
+  claim every other, kept in old @ratings { other == tag or @ratings.get(other) == kept }
+
+  if rating is some(recorded) { @ratings[tag] = recorded } else { _ = @ratings.swap_remove(tag) }
+}
+
+// Adds a concern, or replaces the one that has its id.
+pub fn Review.pin(edit self, concern: Concern) {
+  claim @concerns.has(concern)
+  claim every other in old @concerns { other.id == concern.id or @concerns.has(other) }
+
+  match @concerns.find_where(it => it.id == concern.id) {
+    some(position) => @concerns[position] = concern
+    none => @concerns.push(concern)
+  }
+}
+
+pub fn Review.unpin(edit self, id: Str) { @concerns.retain(concern => concern.id != id) }
+
+// Whether a review that came from a file or from storage could have been made on this drawing.
+pub fn Review.fits(self, drawing: Drawing) -> Bool {
+  @boundaries.all(tag => drawing.fitting(tag) is some(fitting) and fitting.kind.can_be_boundary)
+    and @sections.all(
+      section => drawing.find_segment(section.seed) is not none and not section.name.is_blank()
+    )
+    and @ratings.all((tag, _) => drawing.fitting(tag) is not none)
+    and @concerns.all(concern => drawing.fitting(concern.tag) is not none)
+    and Set.of(@concerns.map(concern => concern.id)).size == @concerns.size
+}
