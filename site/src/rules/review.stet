@@ -34,6 +34,7 @@ pub type Review {
   pub readonly concerns: List<Concern> = [],
 }
   // No two sections start from the same segment, so each has some pipe of its own.
+  // allow(slow-guard): A review has at most one section for each of about a hundred segments.
   claim every later in 0..@sections.size {
     every earlier in 0..later { @sections[earlier].seed != @sections[later].seed }
   }

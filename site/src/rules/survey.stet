@@ -1,0 +1,148 @@
+// All that follows from a review: what each section holds, what joins it to others, and what's
+// left.
+import ./branches
+import ./coloring { Coloring, spread }
+import ./drawing { Drawing, Fitting }
+import ./links { Link }
+import ./pins { Concern, Pressure, Rating, by_urgency }
+import ./ratings
+import ./review { Review, Section }
+
+pub table Status | label: Str {
+  open           | "Open bypass"
+  waiting        | "Not reviewed"
+  grown          | "Grown since review"
+  reviewed       | "Reviewed"
+}
+
+// A fitting, as one section lists it.
+pub data Item { fitting: Fitting, rating: Rating?, is_boundary: Bool, is_lowest: Bool }
+
+pub data Summary {
+  number: Int,
+  section: Section,
+  status: Status,
+  segments: List<Int>,
+  unreviewed: List<Int>,
+  items: List<Item>,
+  lowest: Pressure?,
+  concerns: List<Concern>,
+  links: List<Link>,
+}
+
+pub data Survey {
+  coloring: Coloring,
+  summaries: List<Summary>,
+  links: List<Link>,
+  unassigned: List<List<Int>>,
+}
+
+pub fn Survey.new(drawing: Drawing, review: Review) -> Survey {
+  claim result.summaries.size == review.sections.size
+  claim every position in 0..result.summaries.size {
+    is_faithful(result.coloring, review, position, result.summaries[position])
+  }
+
+  claim every segment in 0..drawing.pipes.size {
+    result.unassigned.count(branch => branch.has(segment))
+      == if result.coloring.owner(segment) is none { 1 } else { 0 }
+  }
+
+  coloring = spread(drawing.piping(review.boundaries), review.sections.map(section => section.seed))
+  all_links = links.find(drawing, coloring)
+  var summaries = List<Summary>()
+  for position in 0..review.sections.size {
+    summaries.push(summarize(drawing, review, coloring, all_links, position))
+  }
+
+  Survey { summaries, links: all_links, unassigned: branches.unassigned(coloring), coloring }
+}
+
+// A summary lists just the segments that have its color, and gives the lowest rating along them.
+pub spec fn is_faithful(
+  coloring: Coloring,
+  review: Review,
+  position: Int,
+  summary: Summary,
+) -> Bool {
+  (every i in 0..coloring.piping.segments.size {
+    summary.segments.has(i) == (coloring.owner(i) == position)
+  }) and ratings.is_lowest(coloring, position, review.ratings, summary.lowest)
+}
+
+fn summarize(
+  drawing: Drawing,
+  review: Review,
+  coloring: Coloring,
+  all_links: [Link],
+  position: Int,
+) -> Summary {
+  claim is_faithful(coloring, review, position, result)
+
+  // Pipe that the meeting never saw can't pass as reviewed, however the boundaries have moved
+  // since.
+  claim if result.status == :reviewed {
+    every i in result.segments { result.section.reviewed.has(coloring.piping.segments[i].id) }
+  }
+
+  section = review.sections[position]
+  segments = coloring.members(position)
+  unreviewed = segments.filter(i => not section.reviewed.has(coloring.piping.segments[i].id))
+  own_links = all_links.filter(link => link.sections.has(position))
+  lowest = ratings.lowest(coloring, position, review.ratings)
+  fittings = drawing.fittings.filter(it => ratings.touches(coloring, position, it.tag))
+  Summary {
+    number: position + 1,
+    status: status(
+      own_links.any(link => link.is_open),
+      unreviewed.is_empty(),
+      section.reviewed.is_empty(),
+    ),
+    items: fittings.map(fitting => item(review, fitting, lowest)),
+    concerns: by_urgency(review.concerns.filter(it => ratings.touches(coloring, position, it.tag))),
+    links: own_links,
+    section,
+    segments,
+    unreviewed,
+    lowest,
+  }
+}
+
+table status(is_open: Bool, is_all_reviewed: Bool, was_never_reviewed: Bool) -> Status {
+  true  | _     | _     => :open
+  false | true  | _     => :reviewed
+  false | false | true  => :waiting
+  false | false | false => :grown
+}
+
+fn item(review: Review, fitting: Fitting, lowest: Pressure?) -> Item {
+  rating = review.ratings.get(fitting.tag)
+  Item {
+    fitting,
+    rating,
+    is_boundary: review.boundaries.has(fitting.tag),
+    is_lowest: rating is some(it) and it.pressure == lowest,
+  }
+}
+
+pub fn Summary.title(self) -> Text { "{@number}. {@section.name}" }
+
+pub fn Summary.tags_where(self, is_wanted: fn(Item) -> Bool) -> List<Text> {
+  @items.filter(is_wanted).map(it => it.fitting.tag)
+}
+
+pub fn Summary.unrated_count(self) -> Int { @items.count(it => it.rating is none) }
+
+// Whether the section runs at more than its weakest fitting is rated for.
+pub fn Summary.is_underrated(self) -> Bool {
+  @lowest is some(lowest) and @section.operating_pressure is some(operating) and lowest < operating
+}
+
+pub fn Survey.summary(self, seed: Str) -> read Summary? {
+  @summaries.first_where(it => it.section.seed == seed)
+}
+
+// The section that a segment belongs to.
+pub fn Survey.owner(self, segment: Int) -> read Summary? {
+  @summaries[try @coloring.owner(segment)]
+}

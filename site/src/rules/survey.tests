@@ -1,0 +1,105 @@
+import ./station { sheet }
+
+fn marked(boundaries: [Str], seeds: [Str]) -> Review {
+  var review = Review()
+  for tag in boundaries { toggle(edit review, tag) }
+  for seed in seeds { review.add_section(seed, seed) }
+  review
+}
+
+fn toggle(edit review: Review, tag: Str) {
+  review.toggle_boundary(sheet.fitting(tag) else panic("the station has that tag"))
+}
+
+fn rate(edit review: Review, tag: Str, pressure: Pressure) {
+  review.rate(tag, Rating { pressure, source: :nameplate })
+}
+
+fn ids(segments: [Int]) -> List<Text> { segments.map(index => sheet.pipes[index].segment.id) }
+
+test "a fitting at a boundary counts on both sides, and ties are all named" {
+  var review = marked(["FL-101"], ["G-100.1", "G-201.1"])
+  rate(edit review, "IJ-101", 100)
+  rate(edit review, "FL-101", 80)
+  rate(edit review, "ESD-101", 80)
+  rate(edit review, "F-202", 80.5)
+  summaries = Survey(sheet, review).summaries
+  expect summaries[0].lowest == 80 and summaries[1].lowest == 80
+  expect summaries.map(it => it.tags_where(item => item.is_lowest))
+    == [["ESD-101", "FL-101"], ["FL-101"]]
+  expect summaries[0].unrated_count() == 2
+}
+
+test "a rating beyond the boundary doesn't count" {
+  var review = marked(["FL-101"], ["G-100.1"])
+  rate(edit review, "HV-201", 5)
+  expect Survey(sheet, review).summaries[0].lowest is none
+}
+
+test "a section may run at its lowest rating, but not above it" {
+  var review = marked([], ["G-100.1"])
+  rate(edit review, "HV-201", 70)
+  review.change_section("G-100.1", :operating_pressure(70))
+  expect not Survey(sheet, review).summaries[0].is_underrated()
+  review.change_section("G-100.1", :operating_pressure(70.01))
+  expect Survey(sheet, review).summaries[0].is_underrated()
+}
+
+test "unassigned pipe is listed a branch at a time" {
+  survey = Survey(sheet, marked(["HV-308", "NRV-601", "HV-601"], ["G-100.1"]))
+  expect survey.unassigned.map(ids) == [["G-305.2"], ["O-602.1"], ["O-602.2"]]
+}
+
+test "a bypass is open until it has a boundary, and is still reported after that" {
+  var review = marked(["ESD-101"], ["G-100.1", "G-100.5"])
+  [open] = Survey(sheet, review).links else panic("there's one link")
+  expect open.is_open and open.bypass_lines == ["Inlet pressurizing bypass"]
+  expect ids(open.route) == ["G-100.1", "G-100.2", "G-101.1", "G-101.2", "G-100.5"]
+  expect open.gates.map(it => (it.tag, it.is_on_bypass)) == [("IJ-101", false), ("HV-101", true)]
+
+  toggle(edit review, "HV-101")
+  [bounded] = Survey(sheet, review).links else panic("there's one link")
+  expect not bounded.is_open and bounded.sections == [0, 1]
+  expect ids(bounded.route) == ["G-101.1", "G-101.2"]
+}
+
+test "a bypass still joins two sections when the spool between its valves is unassigned" {
+  survey = Survey(
+    sheet,
+    marked(["PCV-501", "PCV-502", "HV-505", "HV-506", "PSV-601"], ["G-500.1", "G-600.1"]),
+  )
+  expect survey.unassigned.map(ids) == [["G-503.2"]]
+  expect survey.links.map(it => (it.is_open, it.bypass_lines)) == [(false, ["Regulator bypass"])]
+}
+
+test "a bypass with the same section at both ends isn't reported" {
+  expect Survey(sheet, marked(["HV-101"], ["G-100.1"])).links.is_empty()
+}
+
+test "pipe that a section gains after its review is unreviewed" {
+  var review = marked(["NRV-601", "HV-601"], ["O-602.1"])
+  expect Survey(sheet, review).summaries[0].status == :waiting
+  review.change_section("O-602.1", :reviewed(["O-602.1"]))
+  expect Survey(sheet, review).summaries[0].status == :reviewed
+  toggle(edit review, "HV-601")
+  grown = Survey(sheet, review).summaries[0]
+  expect grown.status == :grown and ids(grown.unreviewed) == ["O-602.2"]
+}
+
+test "however the station is marked, each segment is listed once" (
+  cuts: List<u8>,
+  seeds: List<u8>,
+) {
+  var review = Review()
+  for cut in cuts {
+    review.toggle_boundary(sheet.fittings[Int(cut) % sheet.fittings.size])
+  }
+
+  for seed in seeds {
+    review.add_section(sheet.pipes[Int(seed) % sheet.pipes.size].segment.id, "Any")
+  }
+
+  survey = Survey(sheet, review)
+  listed = survey.summaries.flat_map(it => it.segments) + survey.unassigned.flat_map(it => it)
+  expect listed.sorted() == List.filled_by(sheet.pipes.size, index => index)
+}
