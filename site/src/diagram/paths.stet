@@ -1,0 +1,41 @@
+// SVG paths for pipes.
+import ../rules/geometry { Leg, Point, legs }
+import ../rules/station { sheet }
+
+const crossings = sheet.crossings()
+const hop_radius = 10
+
+// An upright pipe hops over each one that it crosses, so that nobody takes the two for joined.
+pub fn through(points: [Point]) -> Text {
+  var path = "M{points[0].x} {points[0].y}"
+  for leg in legs(points) {
+    for at in crossings_along(leg) {
+      (before, after) = (at.toward(leg.from, hop_radius), at.toward(leg.to, hop_radius))
+
+      // The hop bulges to the right, whichever way the path runs.
+      sweep = if leg.heading() == :south { 1 } else { 0 }
+      path += "V{before.y}A{hop_radius} {hop_radius} 0 0 {sweep} {after.x} {after.y}"
+    }
+
+    path += "L{leg.to.x} {leg.to.y}"
+  }
+
+  path
+}
+
+pub fn of_segment(segment: Int) -> Text { through(sheet.pipes[segment].points) }
+
+fn crossings_along(leg: Leg) -> List<Point> {
+  area = leg.area()
+  crossings
+    .filter(at => at.x == area.left and area.top < at.y < area.bottom)
+    .sorted_by(at => at.distance_to(leg.from))
+}
+
+test "the upright pipe hops at a crossing, and the level one runs straight" {
+  expect through([Point { x: 480, y: 190 }, Point { x: 480, y: 365 }])
+    == "M480 190V240A10 10 0 0 1 480 260L480 365"
+  expect through([Point { x: 480, y: 365 }, Point { x: 480, y: 190 }])
+    == "M480 365V260A10 10 0 0 0 480 240L480 190"
+  expect through([Point { x: 435, y: 250 }, Point { x: 520, y: 250 }]) == "M435 250L520 250"
+}
