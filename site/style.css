@@ -1,5 +1,6 @@
 @import "stet/look";
 @import "./styles/drawing.css";
+@import "./styles/desk.css";
 
 /* The page's own colors stay quiet, so that the highlighters stand out. */
 @palette { color: #2b5fb3; gray: neutral; buttons: ink }

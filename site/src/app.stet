@@ -1,5 +1,12 @@
+import widgets/toasts
+import widgets/tooltips
 import ./diagram/diagram { Diagram }
+import ./toolbar { Toolbar }
 
 view Page() {
-  <main class="app"><Diagram/></main>
+  <div class="app">
+    <main class="desk"><Toolbar/><Diagram/></main>
+    <toasts.ToastList/>
+    <tooltips.Tooltips/>
+  </div>
 }

@@ -13,3 +13,7 @@
 .symbol { fill: none; stroke: var(--ink); stroke-width: 1.7; stroke-linejoin: round }
 .symbol .outline { fill: var(--paper) }
 .symbol.shut .outline { fill: var(--ink) }
+
+.wash { fill: none; stroke-width: 15; stroke-linecap: round; stroke-linejoin: round }
+.gap { fill: none; stroke: var(--paper); stroke-width: 23 }
+.boundary { fill: var(--paper); stroke: var(--blue-pen); stroke-width: 3 }

@@ -9,13 +9,7 @@ const hop_radius = 10
 pub fn through(points: [Point]) -> Text {
   var path = "M{points[0].x} {points[0].y}"
   for leg in legs(points) {
-    for at in crossings_along(leg) {
-      (before, after) = (at.toward(leg.from, hop_radius), at.toward(leg.to, hop_radius))
-
-      // The hop bulges to the right, whichever way the path runs.
-      sweep = if leg.heading() == :south { 1 } else { 0 }
-      path += "V{before.y}A{hop_radius} {hop_radius} 0 0 {sweep} {after.x} {after.y}"
-    }
+    for at in crossings_along(leg) { path += "V{at.toward(leg.from, hop_radius).y}{hop(leg, at)}" }
 
     path += "L{leg.to.x} {leg.to.y}"
   }
@@ -24,6 +18,26 @@ pub fn through(points: [Point]) -> Text {
 }
 
 pub fn of_segment(segment: Int) -> Text { through(sheet.pipes[segment].points) }
+
+pub fn of_segments(segments: [Int]) -> Text { segments.map(of_segment).join("") }
+
+// Just the hops along a segment.
+pub fn hops_of(segment: Int) -> Text {
+  var path = ""
+  for leg in legs(sheet.pipes[segment].points) {
+    for at in crossings_along(leg) {
+      path += "M{at.x} {at.toward(leg.from, hop_radius).y}{hop(leg, at)}"
+    }
+  }
+
+  path
+}
+
+// The hop bulges to the right, whichever way the path runs.
+fn hop(leg: Leg, at: Point) -> Text {
+  sweep = if leg.heading() == :south { 1 } else { 0 }
+  "A{hop_radius} {hop_radius} 0 0 {sweep} {at.x} {at.toward(leg.to, hop_radius).y}"
+}
 
 fn crossings_along(leg: Leg) -> List<Point> {
   area = leg.area()

@@ -16,6 +16,18 @@ pub fn Point.toward(self, other: Point, length: Int) -> Point {
 // A rectangle, which includes its edges.
 pub data Area { left: Int, top: Int, right: Int, bottom: Int }
 
+pub fn Area.width(self) -> Int { @right - @left }
+pub fn Area.height(self) -> Int { @bottom - @top }
+
+pub fn Area.grown(self, margin: Int) -> Area {
+  Area {
+    left: @left - margin,
+    top: @top - margin,
+    right: @right + margin,
+    bottom: @bottom + margin,
+  }
+}
+
 pub fn Area.overlaps(self, other: Area) -> Bool {
   @left <= other.right and other.left <= @right and @top <= other.bottom and other.top <= @bottom
 }

@@ -2,6 +2,7 @@
 // section is never stored, so it can't fall out of step with the boundaries.
 import json { Json }
 import unicode
+import ./coloring { Coloring, spread }
 import ./drawing { Drawing, Fitting }
 import ./pins { Concern, Pressure, Rating }
 
@@ -42,6 +43,10 @@ pub type Review {
 pub Review is Json
 
 pub fn Review.new() -> Review { Review {} }
+
+pub fn Review.coloring(self, drawing: Drawing) -> Coloring {
+  spread(drawing.piping(@boundaries), @sections.map(section => section.seed))
+}
 
 pub fn Review.toggle_boundary(edit self, fitting: Fitting) {
   claim @boundaries.has(fitting.tag)

@@ -1,7 +1,7 @@
 // All that follows from a review: what each section holds, what joins it to others, and what's
 // left.
 import ./branches
-import ./coloring { Coloring, spread }
+import ./coloring { Coloring }
 import ./drawing { Drawing, Fitting }
 import ./links { Link }
 import ./pins { Concern, Pressure, Rating, by_urgency }
@@ -38,6 +38,9 @@ pub data Survey {
 }
 
 pub fn Survey.new(drawing: Drawing, review: Review) -> Survey {
+  claim result.coloring.piping.segments == drawing.pipes.map(pipe => pipe.segment)
+  claim result.coloring.piping.boundaries == review.boundaries
+  claim result.coloring.seeds == review.sections.map(section => section.seed)
   claim result.summaries.size == review.sections.size
   claim every position in 0..result.summaries.size {
     is_faithful(result.coloring, review, position, result.summaries[position])
@@ -48,7 +51,7 @@ pub fn Survey.new(drawing: Drawing, review: Review) -> Survey {
       == if result.coloring.owner(segment) is none { 1 } else { 0 }
   }
 
-  coloring = spread(drawing.piping(review.boundaries), review.sections.map(section => section.seed))
+  coloring = review.coloring(drawing)
   all_links = links.find(drawing, coloring)
   var summaries = List<Summary>()
   for position in 0..review.sections.size {

@@ -1,0 +1,28 @@
+// Works out the strokes of the highlighter, so that color is seen to run outward from each seed.
+import ../rules/coloring { Coloring }
+import ../rules/station { sheet }
+import ./paths
+
+// `lead` is how much newly colored pipe the color has to run along before it gets here.
+pub data Stroke { path: Text, length: Int, lead: Int }
+
+pub fn stroke(before: Coloring, after: Coloring, segment: Int) -> Stroke? {
+  if after.owner(segment) is none { return none }
+  route = after.route_to_seed(segment)
+  pipe = sheet.pipes[segment]
+  is_reversed = route.size > 1 and after.piping.joint_between(segment, route[1]) == pipe.segment.to
+
+  var lead = 0
+  for earlier in route[1..] {
+    if seed_of(before, earlier) == seed_of(after, earlier) { break }
+    lead += sheet.pipes[earlier].length()
+  }
+
+  Stroke {
+    path: paths.through(if is_reversed { pipe.points.reversed() } else { pipe.points }),
+    length: pipe.length(),
+    lead,
+  }
+}
+
+fn seed_of(coloring: Coloring, segment: Int) -> Str? { coloring.seeds[try coloring.owner(segment)] }

@@ -1,0 +1,72 @@
+// What can be clicked on the drawing.
+import ../desk
+import ../meeting
+import ../rules/coloring { spread }
+import ../rules/drawing { Fitting }
+import ../rules/geometry { legs }
+import ../rules/station { sheet }
+import ./paths
+import ./tagged { Tagged }
+
+var hovered: Int? = none
+
+// Shows the pipe that a section would get, if it were named where the pointer is.
+pub view Preview() {
+  segment = @hovered else return
+
+  if desk.tool != :section { return }
+
+  now = meeting.findings.coloring
+  trial = spread(now.piping, now.seeds + [sheet.pipes[segment].segment.id])
+
+  <path class="wash preview" d={paths.of_segments(trial.members(now.seeds.size))}/>
+}
+
+pub view PipeTarget(segment: Int) {
+  id = sheet.pipes[segment].segment.id
+  owner = meeting.findings.owner(segment)?.title() else "unassigned"
+
+  <g
+    class="pipe-target"
+    role="button"
+    aria-label="Pipe {id}"
+    tabindex={if desk.tool == :section { 0 } else { -1 }}
+    on.pointerenter={if not event.touch { @hovered = segment }}
+    on.pointerleave={@hovered = none}
+    on.click={desk.press_pipe(segment)}
+    on.keydown.enter.prevent={desk.press_pipe(segment)}
+    on.keydown.space.prevent={desk.press_pipe(segment)}
+  >
+    <title>"{sheet.line_of(segment).service}, {id} ({owner})"</title>
+    for i, leg in legs(sheet.pipes[segment].points) key i {
+      area = leg.area().grown(11)
+      <rect x={area.left} y={area.top} width={area.width()} height={area.height()} rx="11"/>
+    }
+  </g>
+}
+
+pub view FittingTarget(fitting: Fitting) {
+  is_boundary = meeting.current.boundaries.has(fitting.tag)
+  is_offered = desk.tool == :boundary and fitting.kind.can_be_boundary
+
+  <g
+    class="fitting-target"
+    class.offered={is_offered and not is_boundary}
+    role="button"
+    aria-label={fitting.tag}
+    aria-pressed={if is_offered { some(is_boundary) } else { none }}
+    data-tip={fitting.name}
+    tabindex={if desk.tool == :section { -1 } else { 0 }}
+    on.click={desk.press_fitting(fitting)}
+    on.keydown.enter.prevent={desk.press_fitting(fitting)}
+    on.keydown.space.prevent={desk.press_fitting(fitting)}
+  >
+    <circle
+      class="halo"
+      cx={fitting.at.x}
+      cy={fitting.at.y}
+      r={if fitting.kind.can_be_boundary { 18 } else { 30 }}
+    />
+    <Tagged fitting={fitting}/>
+  </g>
+}

@@ -1,0 +1,48 @@
+// The highlighter's color, which lies under the pipes.
+import ../meeting
+import ../rules/station { sheet }
+import ./flow { Stroke }
+import ./paths
+
+// In milliseconds for each unit of the sheet.
+const pace = 1.3
+
+pub view Wash() {
+  live before = meeting.previous.coloring(sheet)
+
+  <g aria-hidden="true">
+    for segment, pipe in sheet.pipes key segment {
+      <Gap segment={segment}/>
+      section = meeting.findings.owner(segment)?.section else continue
+      stroke = flow.stroke(@before, meeting.findings.coloring, segment) else continue
+      <RunningStroke
+        key={section.seed}
+        stroke={stroke}
+        ink={section.color.ink}
+        data-segment={pipe.segment.id}
+      />
+    }
+  </g>
+}
+
+view RunningStroke(stroke: Stroke, ink: Literal, ...path) {
+  // This keeps its first value, so that a later change doesn't disturb a stroke that's under way.
+  var delay = F64(stroke.lead) * pace
+
+  <path
+    class="wash running"
+    d={stroke.path}
+    pathLength="1"
+    stroke={ink}
+    style.animation-delay="{@delay}ms"
+    style.animation-duration="{F64(stroke.length) * pace}ms"
+    ...
+  />
+}
+
+// Clears the paper round a segment's hops, so that two colors never touch at a crossing.
+pub view Gap(segment: Int) {
+  hops = paths.hops_of(segment)
+
+  if not hops.is_empty() { <path class="gap" d={hops}/> }
+}

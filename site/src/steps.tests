@@ -1,0 +1,31 @@
+// What the page tests do over and over.
+import test_tabs { BrowserTab, css, open_tab }
+import ./rules/review { Color }
+import ./rules/station { sheet }
+
+pub fn open_blank_review() -> BrowserTab { open_tab("/") }
+
+pub fn click_fitting(tab: BrowserTab, tag: Str) {
+  tab.click(css(".fitting-target[aria-label='{tag}'] .symbol"))
+}
+
+pub fn click_pipe(tab: BrowserTab, id: Str) {
+  tab.click(css("[aria-label='Pipe {id}'] rect:last-child"))
+}
+
+pub fn toggle_boundaries(tab: BrowserTab, tags: [Str]) {
+  tab.click("Mark boundary")
+  for tag in tags { click_fitting(tab, tag) }
+}
+
+pub fn start_section(tab: BrowserTab, seed: Str) {
+  tab.click("Name section")
+  click_pipe(tab, seed)
+}
+
+// The segments that the drawing shows in a color.
+pub fn colored(tab: BrowserTab, color: Color) -> List<Text> {
+  sheet.pipes
+    .map(pipe => pipe.segment.id)
+    .filter(id => tab.count(css(".wash[data-segment='{id}'][stroke='{color.ink}']")) == 1)
+}

@@ -1,0 +1,38 @@
+/* The tools, and the drawing while it's being worked on. */
+.desk { display: flex; flex-direction: column; height: 100%; background: var(--desk) }
+.toolbar { display: flex; align-items: center; gap: 4px 16px; padding: 10px 14px; min-height: 62px }
+.toolbar .segmented { flex: none }
+.hint { margin: 0; line-height: 1.35 }
+
+.diagram { flex: 1; min-height: 0; margin: 0 14px; container-type: size }
+.diagram .drawing { width: 100cqw; height: 100cqh }
+
+.wash.running { stroke-dasharray: 1 2; animation: run linear backwards }
+.wash.preview { stroke: var(--faint-ink); stroke-width: 21; opacity: 0.3 }
+
+/* The dash starts just off the path, or its round end would show while it waits. */
+@keyframes run {
+  from { stroke-dashoffset: 1.01 }
+}
+
+.pipe-target { fill: transparent; cursor: pointer; outline: none }
+.pipe-target:focus-visible { fill: var(--blue-pen); opacity: 0.45 }
+[data-tool="boundary"] .pipe-target { cursor: default }
+[data-tool="section"] .pipe-target { cursor: crosshair }
+
+.fitting-target { cursor: pointer; outline: none }
+.halo { fill: var(--blue-pen); fill-opacity: 0; stroke: var(--blue-pen); stroke-width: 0 }
+.offered .halo { stroke-width: 1.3; stroke-dasharray: 3 3; fill-opacity: 0.06 }
+.fitting-target:is(:hover, :focus-visible, .chosen) .halo {
+  fill-opacity: 1;
+  stroke-width: 12;
+  stroke-dasharray: none;
+  opacity: 0.28;
+}
+
+/* A short pipe would otherwise be hidden under the halos at its ends. */
+[data-tool="section"] .halo { display: none }
+
+@media (prefers-reduced-motion: reduce) {
+  .drawing * { animation: none !important }
+}
