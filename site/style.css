@@ -1,6 +1,7 @@
 @import "stet/look";
 @import "./styles/drawing.css";
 @import "./styles/desk.css";
+@import "./styles/panel.css";
 
 /* The page's own colors stay quiet, so that the highlighters stand out. */
 @palette { color: #2b5fb3; gray: neutral; buttons: ink }
@@ -15,4 +16,10 @@
   --blue-pen: light-dark(#1a56c4, #8dbbff);
 }
 
-.app { height: 100dvh }
+.app { display: flex; flex-direction: column }
+.app > main { flex: 1; min-height: 0 }
+.toasts { --toasts-inset: auto auto 3.5rem 1.5rem }
+
+@media screen and (width > 900px) {
+  .app { height: 100dvh }
+}

@@ -1,12 +1,45 @@
+import extra/panes { Pane, Panes }
 import widgets/toasts
 import widgets/tooltips
 import ./diagram/diagram { Diagram }
+import ./panel/panel { Panel }
 import ./toolbar { Toolbar }
+
+const layout = [
+  Pane { label: "Drawing", least: 480 },
+  Pane { label: "Review", size: 390, least: 340, most: 640 },
+]
+
+const narrow_window = "(max-width: 900px)"
+
+var is_narrow = Window.matches_media(narrow_window)
+
+task follow_window {
+  loop {
+    await Window.wait_for(["resize"])
+    @is_narrow = Window.matches_media(narrow_window)
+  }
+}
 
 view Page() {
   <div class="app">
-    <main class="desk"><Toolbar/><Diagram/></main>
+    <main>
+      if @is_narrow {
+        <Desk/>
+        <Panel/>
+      } else {
+        <Panes panes={layout}>
+          view pane(index) {
+            if index == 0 { <Desk/> } else { <Panel/> }
+          }
+        </Panes>
+      }
+    </main>
     <toasts.ToastList/>
     <tooltips.Tooltips/>
   </div>
+}
+
+view Desk() {
+  <div class="desk"><Toolbar/><Diagram/></div>
 }

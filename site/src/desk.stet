@@ -2,7 +2,9 @@
 import widgets/toasts
 import ./meeting
 import ./rules/drawing { Fitting }
+import ./rules/review { Section }
 import ./rules/station { sheet }
+import ./rules/survey { Summary }
 
 pub table Tool | label: Str        | hint: Str {
   inspect      | "Inspect and pin" | "Click a valve or a meter to pin a rating or a concern, or a pipe to open its section."
@@ -11,6 +13,15 @@ pub table Tool | label: Str        | hint: Str {
 }
 
 pub var tool = Tool.inspect
+
+// This may name a section that has since gone, and then none is open.
+var open_seed: Text? = none
+
+pub live open_summary: Summary? =
+  meeting.findings.summaries.first_where(it => it.section.seed == @open_seed)
+
+// The segments that stand out, while the color on the rest fades.
+pub live spotlight: List<Int>? = if @tool == :section { none } else { @open_summary?.segments }
 
 pub fn pick_up(picked: Tool) { @tool = picked }
 
@@ -24,7 +35,9 @@ pub fn press_fitting(fitting: Fitting) {
 
 pub fn press_pipe(segment: Int) {
   match @tool {
-    :inspect => {}
+    :inspect => if meeting.findings.owner(segment) is some(owner) {
+      open_section(owner.section.seed)
+    }
     :boundary => toasts.show("A boundary goes at a valve or a flange. Click one that has a ring.")
     :section => name_section(segment)
   }
@@ -42,4 +55,23 @@ pub fn toggle_boundary(fitting: Fitting) {
 pub fn name_section(segment: Int) {
   seed = sheet.pipes[segment].segment.id
   meeting.change(it => it.add_section(seed, sheet.line_of(segment).service))
+  open_section(seed)
+  Window.focus("section-name")
+}
+
+pub fn open_section(seed: Str) { @open_seed = seed }
+
+pub fn close_section() { @open_seed = none }
+
+// Goes to the next section or the previous one, and wraps round at the ends of the agenda.
+pub fn turn_page(step: Int) {
+  sections = meeting.current.sections
+  if sections.is_empty() { return }
+  position = if @open_summary is some(summary) { summary.number - 1 + step } else { min(step, 0) }
+  open_section(sections[position.floor_mod(sections.size)].seed)
+}
+
+pub fn remove_section(section: Section) {
+  meeting.change(it => it.remove_section(section.seed))
+  toasts.show("Removed “{section.name}”. Its boundaries and pins are still there.")
 }

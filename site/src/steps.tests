@@ -23,9 +23,15 @@ pub fn start_section(tab: BrowserTab, seed: Str) {
   click_pipe(tab, seed)
 }
 
+pub fn name_section(tab: BrowserTab, seed: Str, name: Str) {
+  start_section(tab, seed)
+  tab.type("Section name", name)
+  tab.press("enter")
+}
+
 // The segments that the drawing shows in a color.
 pub fn colored(tab: BrowserTab, color: Color) -> List<Text> {
   sheet.pipes
     .map(pipe => pipe.segment.id)
-    .filter(id => tab.count(css(".wash[data-segment='{id}'][stroke='{color.ink}']")) == 1)
+    .filter(id => tab.count(css(".wash[data-segment='{id}'][color='{color.ink}']")) == 1)
 }

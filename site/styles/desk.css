@@ -36,3 +36,11 @@
 @media (prefers-reduced-motion: reduce) {
   .drawing * { animation: none !important }
 }
+
+@media (max-width: 900px) {
+  .desk { height: auto }
+  .toolbar { flex-direction: column; align-items: stretch; padding: 8px }
+  .toolbar button { flex: 1; padding-inline: 4px; font-size: 13px }
+  .hint { min-height: 2.7em }
+  .diagram { flex: none; height: min(69vw, 85dvh); margin: 0 }
+}

@@ -14,6 +14,16 @@
 .symbol .outline { fill: var(--paper) }
 .symbol.shut .outline { fill: var(--ink) }
 
-.wash { fill: none; stroke-width: 15; stroke-linecap: round; stroke-linejoin: round }
+/* Color is thinned with the paper's, since see-through strokes would darken where they meet. */
+.wash {
+  --strength: 100%;
+  --full: light-dark(currentColor, color-mix(in srgb, currentColor 58%, var(--paper)));
+  fill: none;
+  stroke: color-mix(in srgb, var(--full) var(--strength), var(--paper));
+  stroke-width: 15;
+  stroke-linecap: round;
+  stroke-linejoin: round;
+}
+.wash.faded { --strength: 25% }
 .gap { fill: none; stroke: var(--paper); stroke-width: 23 }
 .boundary { fill: var(--paper); stroke: var(--blue-pen); stroke-width: 3 }

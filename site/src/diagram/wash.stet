@@ -1,4 +1,5 @@
 // The highlighter's color, which lies under the pipes.
+import ../desk
 import ../meeting
 import ../rules/station { sheet }
 import ./flow { Stroke }
@@ -19,13 +20,14 @@ pub view Wash() {
         key={section.seed}
         stroke={stroke}
         ink={section.color.ink}
+        is_faded={desk.spotlight is some(lit) and not lit.has(segment)}
         data-segment={pipe.segment.id}
       />
     }
   </g>
 }
 
-view RunningStroke(stroke: Stroke, ink: Literal, ...path) {
+view RunningStroke(stroke: Stroke, ink: Literal, is_faded: Bool, ...path) {
   // This keeps its first value, so that a later change doesn't disturb a stroke that's under way.
   var delay = F64(stroke.lead) * pace
 
@@ -33,7 +35,8 @@ view RunningStroke(stroke: Stroke, ink: Literal, ...path) {
     class="wash running"
     d={stroke.path}
     pathLength="1"
-    stroke={ink}
+    color={ink}
+    class.faded={is_faded}
     style.animation-delay="{@delay}ms"
     style.animation-duration="{F64(stroke.length) * pace}ms"
     ...

@@ -141,10 +141,6 @@ pub fn Summary.is_underrated(self) -> Bool {
   @lowest is some(lowest) and @section.operating_pressure is some(operating) and lowest < operating
 }
 
-pub fn Survey.summary(self, seed: Str) -> read Summary? {
-  @summaries.first_where(it => it.section.seed == seed)
-}
-
 // The section that a segment belongs to.
 pub fn Survey.owner(self, segment: Int) -> read Summary? {
   @summaries[try @coloring.owner(segment)]

@@ -1,0 +1,55 @@
+// The sections, in the order that the meeting takes them.
+import extra/sortable { Sortable }
+import ../desk
+import ../meeting
+import ../rules/survey { Summary }
+import ./badges { StatusBadge, Swatch }
+
+pub view Agenda() {
+  <div class="page">
+    if meeting.findings.summaries.is_empty() {
+      <FirstSteps/>
+    } else {
+      <Sortable
+        class="agenda"
+        label="Sections"
+        items={meeting.findings.summaries}
+        id={summary => summary.section.seed}
+        name={summary => summary.section.name}
+        by_handle_only={true}
+        on.move={meeting.change(it => it.move_section(value.id, value.before))}
+      >
+        view row(summary) { <Entry summary={summary}/> }
+      </Sortable>
+    }
+  </div>
+}
+
+view Entry(summary: Summary) {
+  <button class="plain entry" on.click={desk.open_section(summary.section.seed)}>
+    <Swatch summary={summary}/>
+    <span class="words">
+      <strong>{summary.section.name}</strong>
+      <small>{summary.segments.size.with_noun("segment", "segments")}</small>
+    </span>
+    <StatusBadge status={summary.status}/>
+  </button>
+}
+
+pub view FirstSteps() {
+  <h2>"Divide the station into sections"</h2>
+  <ol class="steps">
+    <li>
+      <strong>"Mark boundaries"</strong>
+      " at the valves and flanges where one section ends and the next begins."
+    </li>
+    <li>
+      <strong>"Name what lies between"</strong>
+      " by clicking any pipe in it, and watch where the color runs."
+    </li>
+    <li>
+      <strong>"Pin ratings and concerns"</strong>
+      " to its valves and meters, and mark it as reviewed."
+    </li>
+  </ol>
+}

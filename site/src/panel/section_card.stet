@@ -1,0 +1,120 @@
+// The section that the meeting is discussing.
+import browser
+import icons { Icon }
+import ../desk
+import ../meeting
+import ../rules/review { Color, Section, SectionChange }
+import ../rules/station { sheet }
+import ../rules/survey { Summary }
+import ./badges { StatusBadge, Swatch }
+
+pub view SectionCard(summary: Summary) {
+  section = summary.section
+
+  <div class="page">
+    <Pager number={summary.number}/>
+    <div class="title-row">
+      <Swatch summary={summary}/>
+      <input
+        id="section-name"
+        aria-label="Section name"
+        maxlength="60"
+        autocomplete="off"
+        value={section.name}
+        on.focus={select_text(event.handle)}
+        on.change={change(section, :name(value))}
+      />
+      <button
+        class="ghost icon"
+        aria-label="Remove section"
+        data-tip="Remove section"
+        on.click={desk.remove_section(section)}
+      >
+        <Icon name={icons.trash_2}/>
+      </button>
+    </div>
+    <Colors section={section}/>
+    <label>
+      "Design intent"
+      <textarea
+        rows="2"
+        maxlength="1000"
+        placeholder="What is this section meant to do?"
+        value={section.intent}
+        on.change={change(section, :intent(value))}
+      ></textarea>
+    </label>
+    <SignOff summary={summary}/>
+  </div>
+}
+
+fn change(section: Section, what: SectionChange) {
+  meeting.change(it => it.change_section(section.seed, what))
+}
+
+// A new section's name is only a suggestion, so typing replaces it.
+fn select_text(handle: EventHandle) {
+  if browser.event_of(handle)?.target?.as<HTMLInputElement>() is some(field) { field.select() }
+}
+
+view Pager(number: Int) {
+  count = meeting.current.sections.size
+
+  <div class="pager">
+    <button class="ghost small" on.click={desk.close_section()}>
+      <Icon name={icons.arrow_left}/>"All sections"
+    </button>
+    <span class="muted end">"{number} of {count}"</span>
+    <button
+      class="ghost icon small"
+      aria-label="Previous section"
+      disabled={count == 1}
+      on.click={desk.turn_page(-1)}
+    >
+      <Icon name={icons.chevron_left}/>
+    </button>
+    <button
+      class="ghost icon small"
+      aria-label="Next section"
+      disabled={count == 1}
+      on.click={desk.turn_page(1)}
+    >
+      <Icon name={icons.chevron_right}/>
+    </button>
+  </div>
+}
+
+view Colors(section: Section) {
+  <div class="colors" role="group" aria-label="Color">
+    for color in Color.all {
+      <button
+        class="plain"
+        aria-label={color.label}
+        aria-pressed={color == section.color}
+        style.background-color={color.ink}
+        on.click={change(section, :color(color))}
+      ></button>
+    }
+  </div>
+}
+
+view SignOff(summary: Summary) {
+  is_reviewed = summary.status == :reviewed
+  segments = summary.segments.map(index => sheet.pipes[index].segment.id)
+
+  <footer class="sign-off">
+    <StatusBadge status={summary.status}/>
+    <button
+      class.primary={not is_reviewed}
+      disabled={summary.status == :open}
+      on.click={
+        // The second click of a double click would take back the first.
+        if event.click_count < 2 {
+          change(summary.section, :reviewed(if is_reviewed { [] } else { segments }))
+        }
+      }
+    >
+      if is_reviewed { "Reopen section" } else { <Icon name={icons.check}/>"Mark as reviewed" }
+    </button>
+  </footer>
+}

@@ -1,0 +1,84 @@
+import test_tabs { BrowserTab, css }
+import ../steps {
+  click_pipe, colored, name_section, open_blank_review, start_section, toggle_boundaries,
+}
+
+with test_tabs
+
+// The inlet has 5 segments and 2 in its bypass. The filters have 5 each, 2 drains and 2 headers.
+fn inlet_and_filters() -> BrowserTab {
+  tab = open_blank_review()
+  toggle_boundaries(tab, ["FL-101", "FL-301", "HV-205", "HV-206"])
+  name_section(tab, "G-100.1", "Inlet")
+  name_section(tab, "G-201.2", "Filters")
+  tab
+}
+
+fn agenda(tab: BrowserTab) -> List<Text> { tab.texts(css(".entry strong")) }
+
+test "a new section is called after its line, and its name is ready to type over" {
+  tab = open_blank_review()
+  start_section(tab, "G-301.2")
+  expect tab.value("Section name") == "Meter run A"
+  tab.press("x")
+  expect tab.value("Section name") == "x"
+}
+
+test "a name that's left half typed goes to its own section" {
+  tab = inlet_and_filters()
+  tab.type("Section name", "Filter sk")
+  click_pipe(tab, "G-301.2")
+  tab.click("All sections")
+  expect agenda(tab) == ["Inlet", "Filter sk", "Meter run A"]
+}
+
+test "a blank name is turned down" {
+  tab = inlet_and_filters()
+  tab.type("Section name", "  ")
+  tab.press("enter")
+  expect tab.value("Section name") == "Filters"
+}
+
+test "naming the same pipe again opens its section" {
+  tab = inlet_and_filters()
+  click_pipe(tab, "G-100.1")
+  expect tab.value("Section name") == "Inlet" and tab.is_visible("1 of 2")
+}
+
+test "the meeting steps through the sections, and the others fade" {
+  tab = inlet_and_filters()
+  tab.click("Inspect and pin")
+  expect tab.count(css(".wash.faded")) == 7
+  tab.click("Next section")
+  expect tab.value("Section name") == "Inlet" and tab.count(css(".wash.faded")) == 14
+  click_pipe(tab, "G-202.2")
+  expect tab.value("Section name") == "Filters"
+  tab.click("All sections")
+  expect tab.count(css(".wash.faded")) == 0
+}
+
+test "a section can be recolored and removed" {
+  tab = inlet_and_filters()
+  tab.click("Teal")
+  expect colored(tab, :teal).size == 14 and colored(tab, :blue).is_empty()
+  tab.click("Remove section")
+  expect colored(tab, :teal).is_empty() and agenda(tab) == ["Inlet"]
+}
+
+test "the agenda can be put in another order" {
+  tab = inlet_and_filters()
+  tab.click("All sections")
+  tab.press_in(css(".agenda li:first-child button:not(.entry)"), "space")
+  tab.press("down")
+  tab.press("space")
+  expect agenda(tab) == ["Filters", "Inlet"] and colored(tab, :yellow).size == 7
+}
+
+test "a reviewed section needs another look once it has grown" {
+  tab = inlet_and_filters()
+  tab.double_click("Mark as reviewed")
+  tab.click("All sections")
+  expect tab.texts(css(".entry .badge")) == ["Not reviewed", "Reviewed"]
+  toggle_boundaries(tab, ["HV-206"])
+  expect tab.texts(css(".entry .badge")) == ["Not reviewed", "Grown since review"]
+}

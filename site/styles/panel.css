@@ -1,0 +1,44 @@
+/* The panel beside the drawing. */
+.panel { display: flex; flex-direction: column; height: 100%; outline: none }
+.page { display: flex; flex: 1; flex-direction: column; gap: 14px; padding: 14px 16px; overflow-y: auto }
+.page > * { flex: none; margin-block: 0 }
+.page h2 { font-size: 17px }
+.page small { color: var(--muted-foreground) }
+.words { display: grid; flex: 1; gap: 1px; min-width: 0; overflow-wrap: anywhere }
+
+.swatch {
+  display: inline-grid;
+  flex: none;
+  place-items: center;
+  width: 1.9em;
+  height: 1.9em;
+  border-radius: 50%;
+  color: #1d2733;
+  font-weight: 700;
+  print-color-adjust: exact;
+}
+
+.steps { display: grid; gap: 10px; padding-left: 20px }
+
+.agenda { gap: 6px }
+.entry { display: flex; flex: 1; align-items: center; gap: 10px; width: 100%; min-width: 0; text-align: start }
+
+.pager, .title-row, .sign-off { display: flex; align-items: center; gap: 8px }
+.pager { gap: 2px; margin: -4px -8px }
+.pager .end { margin-inline: auto 6px }
+.title-row input { flex: 1; min-width: 0; font-size: 16px; font-weight: 600 }
+
+.colors { display: flex; flex-wrap: wrap; gap: 7px }
+.colors button { width: 24px; height: 24px; border-radius: 50% }
+.colors [aria-pressed="true"] { box-shadow: 0 0 0 2px var(--background), 0 0 0 4px var(--foreground) }
+
+.page > .sign-off {
+  position: sticky;
+  z-index: 3;
+  bottom: -14px;
+  justify-content: space-between;
+  margin: auto -16px -14px;
+  padding: 10px 16px;
+  border-top: 1px solid var(--border);
+  background: var(--background);
+}
