@@ -20,6 +20,9 @@ var open_seed: Text? = none
 pub live open_summary: Summary? =
   meeting.findings.summaries.first_where(it => it.section.seed == @open_seed)
 
+// A fitting's card covers whatever else the panel was showing.
+pub var open_tag: Text? = none
+
 // The segments that stand out, while the color on the rest fades.
 pub live spotlight: List<Int>? = if @tool == :section { none } else { @open_summary?.segments }
 
@@ -27,7 +30,7 @@ pub fn pick_up(picked: Tool) { @tool = picked }
 
 pub fn press_fitting(fitting: Fitting) {
   match @tool {
-    :inspect => {}
+    :inspect => open_fitting(fitting.tag)
     :boundary => toggle_boundary(fitting)
     :section => toasts.show("To name a section, click the pipe beside {fitting.tag}.")
   }
@@ -59,7 +62,17 @@ pub fn name_section(segment: Int) {
   Window.focus("section-name")
 }
 
-pub fn open_section(seed: Str) { @open_seed = seed }
+pub fn open_fitting(tag: Str) {
+  @open_tag = tag
+  Window.focus("leave-fitting")
+}
+
+pub fn close_fitting() { @open_tag = none }
+
+pub fn open_section(seed: Str) {
+  @open_tag = none
+  @open_seed = seed
+}
 
 pub fn close_section() { @open_seed = none }
 

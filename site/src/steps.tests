@@ -25,7 +25,11 @@ pub fn start_section(tab: BrowserTab, seed: Str) {
 
 pub fn name_section(tab: BrowserTab, seed: Str, name: Str) {
   start_section(tab, seed)
-  tab.type("Section name", name)
+  enter(tab, "Section name", name)
+}
+
+pub fn enter(tab: BrowserTab, field: Str, text: Str) {
+  tab.type(field, text)
   tab.press("enter")
 }
 

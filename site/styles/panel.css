@@ -42,3 +42,33 @@
   border-top: 1px solid var(--border);
   background: var(--background);
 }
+
+.chips { display: flex; flex-wrap: wrap; align-items: center; gap: 6px }
+.section-chip {
+  display: inline-flex;
+  align-items: center;
+  gap: 6px;
+  width: auto;
+  padding: 2px 10px 2px 2px;
+  border-radius: 14px;
+  background: var(--muted);
+  overflow-wrap: anywhere;
+}
+.section-chip .swatch { font-size: 12px }
+
+.portrait { flex: none; width: 72px; border: 1px solid var(--border); border-radius: 8px; background: var(--paper) }
+.pair { display: grid; grid-template-columns: 1fr 1fr; gap: 10px }
+.pair :is(input, select) { width: 100%; min-width: 0 }
+
+.lowest { display: grid; grid-template-columns: 1fr 118px; gap: 8px; padding: 12px; border-radius: 10px; background: var(--muted) }
+.lowest.short { box-shadow: inset 0 0 0 1.5px var(--red-pen) }
+.lowest strong { font-size: 24px; line-height: 1.15 }
+.lowest label { align-content: start; color: var(--muted-foreground); font-size: 12.5px; font-weight: 400 }
+.lowest input { width: 100% }
+.lowest p { grid-column: 1 / -1; margin: 0; font-size: 13px }
+
+.fittings small { display: block }
+.fittings td { padding-block: 4px }
+.fittings input { width: 88px; text-align: end }
+.fittings tr:has(.weakest) { --row-background: var(--muted) }
+.fittings tr:has(.weakest) input { border-color: var(--foreground); font-weight: 700 }

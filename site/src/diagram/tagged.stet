@@ -1,6 +1,7 @@
 // A fitting, with its tag and whatever the meeting has marked on it.
 import ../meeting
 import ../rules/drawing { Fitting }
+import ../rules/pins { figure }
 import ./shapes { tag_offset }
 import ./symbol { Symbol }
 
@@ -14,5 +15,22 @@ pub view Tagged(fitting: Fitting) {
     if meeting.current.boundaries.has(fitting.tag) { <circle class="boundary" r="17"/> }
     <Symbol kind={fitting.kind} heading={fitting.heading}/>
     <text class="tag" x={offset.x} y={offset.y}>{fitting.tag}</text>
+    <RatingPin fitting={fitting}/>
+  </g>
+}
+
+// A rating goes under the tag, and is filled in if it's the lowest in a section.
+view RatingPin(fitting: Fitting) {
+  rating = meeting.current.ratings.get(fitting.tag) else return
+  is_lowest =
+    meeting.findings.summaries.any(it => it.tags_where(item => item.is_lowest).has(fitting.tag))
+  text = figure(rating.pressure)
+  width = 7 * text.size + 10
+  offset = tag_offset(fitting)
+  middle = if fitting.heading.is_upright { offset.x + width / 2 } else { 0 }
+
+  <g class="rating" class.weakest={is_lowest} transform="translate({middle} {offset.y + 4})">
+    <rect x={-width / 2} width={width} height="16" rx="4"/>
+    <text y="12.5" text-anchor="middle">{text}</text>
   </g>
 }

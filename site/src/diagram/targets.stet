@@ -51,6 +51,7 @@ pub view FittingTarget(fitting: Fitting) {
 
   <g
     class="fitting-target"
+    class.chosen={desk.open_tag == fitting.tag}
     class.offered={is_offered and not is_boundary}
     role="button"
     aria-label={fitting.tag}

@@ -2,6 +2,7 @@
 import extra/sortable { Sortable }
 import ../desk
 import ../meeting
+import ../rules/pins { barg }
 import ../rules/survey { Summary }
 import ./badges { StatusBadge, Swatch }
 
@@ -30,10 +31,16 @@ view Entry(summary: Summary) {
     <Swatch summary={summary}/>
     <span class="words">
       <strong>{summary.section.name}</strong>
-      <small>{summary.segments.size.with_noun("segment", "segments")}</small>
+      <small>{rating_line(summary)}</small>
     </span>
     <StatusBadge status={summary.status}/>
   </button>
+}
+
+fn rating_line(summary: Summary) -> Text {
+  lowest = summary.lowest else return "No ratings yet"
+  unrated = summary.unrated_count()
+  if unrated == 0 { "Lowest {barg(lowest)}" } else { "Lowest {barg(lowest)} · {unrated} unrated" }
 }
 
 pub view FirstSteps() {

@@ -7,6 +7,7 @@ import ../rules/review { Color, Section, SectionChange }
 import ../rules/station { sheet }
 import ../rules/survey { Summary }
 import ./badges { StatusBadge, Swatch }
+import ./ratings { LowestRating, RatingTable }
 
 pub view SectionCard(summary: Summary) {
   section = summary.section
@@ -34,6 +35,7 @@ pub view SectionCard(summary: Summary) {
       </button>
     </div>
     <Colors section={section}/>
+    <LowestRating summary={summary}/>
     <label>
       "Design intent"
       <textarea
@@ -44,6 +46,7 @@ pub view SectionCard(summary: Summary) {
         on.change={change(section, :intent(value))}
       ></textarea>
     </label>
+    <RatingTable summary={summary}/>
     <SignOff summary={summary}/>
   </div>
 }

@@ -1,0 +1,46 @@
+// A fitting, and what's pinned to it.
+import icons { Icon }
+import ../desk
+import ../diagram/symbol { Symbol }
+import ../meeting
+import ../rules/drawing { Fitting }
+import ./badges { SectionChip }
+import ./ratings { RatingForm }
+
+pub view FittingCard(fitting: Fitting) {
+  owners =
+    meeting.findings.summaries.filter(it => it.items.any(item => item.fitting.tag == fitting.tag))
+
+  <div class="page">
+    <div class="pager">
+      <button class="ghost small" id="leave-fitting" on.click={desk.close_fitting()}>
+        <Icon name={icons.arrow_left}/>"Back"
+      </button>
+    </div>
+    <div class="title-row">
+      <svg class="drawing portrait" viewBox="-44 -32 88 64" aria-hidden="true">
+        <Symbol kind={fitting.kind}/>
+      </svg>
+      <div class="words">
+        <h2>"{fitting.tag} · {fitting.name}"</h2>
+        <small>{fitting.kind.label}</small>
+      </div>
+    </div>
+    <div class="chips">
+      for owner in owners key owner.section.seed { <SectionChip summary={owner}/> }
+      if owners.is_empty() { <span class="muted">"It isn't in any section yet."</span> }
+    </div>
+    if fitting.kind.can_be_boundary {
+      <label>
+        <input
+          type="checkbox"
+          role="switch"
+          checked={meeting.current.boundaries.has(fitting.tag)}
+          on.change={desk.toggle_boundary(fitting)}
+        />
+        "Boundary here"
+      </label>
+    }
+    <RatingForm tag={fitting.tag}/>
+  </div>
+}

@@ -1,0 +1,111 @@
+// Recording pressure ratings, and showing a section's lowest.
+import fields
+import extra/data_table
+import ../desk
+import ../meeting
+import ../rules/pins { Pressure, Rating, Source, barg }
+import ../rules/survey { Summary }
+import ../wording
+
+pub view LowestRating(summary: Summary) {
+  <div class="lowest" class.short={summary.is_underrated()}>
+    <div class="words">
+      <small>"Lowest recorded rating"</small>
+      if summary.lowest is some(pressure) {
+        <strong>{barg(pressure)}</strong>
+        <span>"at {wording.lowest_tags(summary)}"</span>
+      } else {
+        <strong>"None yet"</strong>
+      }
+    </div>
+    <label>
+      "Operates at (barg)"
+      <input
+        inputmode="decimal"
+        value={summary.section.operating_pressure}
+        on.change={meeting.change(
+          it => it.change_section(summary.section.seed, :operating_pressure(value))
+        )}
+      />
+    </label>
+    if wording.shortfall(summary) is some(sentence) { <p class="danger">{sentence}</p> }
+    for caution in wording.cautions(summary) { <p class="muted">{caution}</p> }
+  </div>
+}
+
+data Row { tag: Text, name: Text, pressure: Pressure?, is_lowest: Bool, is_boundary: Bool }
+pub Row is fields.Fields
+
+pub view RatingTable(summary: Summary) {
+  live rows = summary.items.map(item => Row {
+    tag: item.fitting.tag,
+    name: item.fitting.name,
+    pressure: item.rating?.pressure,
+    is_lowest: item.is_lowest,
+    is_boundary: item.is_boundary,
+  })
+
+  live columns = [
+    data_table.column("tag", "Fitting"),
+    data_table.column("pressure", "Rating (barg)", numeric: true),
+  ]
+  live table = data_table.table(@rows, row => row.tag, @columns, is_paged: false)
+
+  <data_table.Table table={@table} label="Fittings" cards={false} class="fittings">
+    view cell(row, field) {
+      if field == "tag" {
+        <button
+          class="link"
+          aria-label="Open {row.tag}"
+          class.weakest={row.is_lowest}
+          on.click={desk.open_fitting(row.tag)}
+        >
+          {row.tag}
+        </button>
+        <small>
+          {row.name} if row.is_boundary { " · boundary" }
+        </small>
+      } else {
+        <RatingField tag={row.tag} aria-label="Rating of {row.tag}"/>
+      }
+    }
+  </data_table.Table>
+}
+
+pub view RatingForm(tag: Str) {
+  rating = meeting.current.ratings.get(tag)
+
+  <div class="pair">
+    <label>"Rating (barg)" <RatingField tag={tag} placeholder="Not recorded"/></label>
+    <label>
+      "Taken from"
+      <select
+        disabled={rating is none}
+        value={rating?.source else Source.unconfirmed}
+        on.change={
+          if rating is some(recorded) {
+            meeting.change(it => it.rate(tag, Rating { ..recorded, source: value }))
+          }
+        }
+      >
+        for source in Source.all { <option value={source.name}>{source.label}</option> }
+      </select>
+    </label>
+  </div>
+}
+
+view RatingField(tag: Str, ...input) {
+  <input
+    inputmode="decimal"
+    value={meeting.current.ratings.get(tag)?.pressure}
+    on.change={record(tag, value)}
+    ...
+  />
+}
+
+// A new figure is unconfirmed until someone says where it came from, whatever the old one's source.
+fn record(tag: Str, entered: Pressure?) {
+  if entered == meeting.current.ratings.get(tag)?.pressure { return }
+  rating = entered.map(pressure => Rating { pressure, source: :unconfirmed })
+  meeting.change(it => it.rate(tag, rating))
+}
