@@ -16,6 +16,10 @@
   --blue-pen: light-dark(#1a56c4, #8dbbff);
 }
 
+[data-severity="high"] { --severity: #cf1f2e }
+[data-severity="medium"] { --severity: #b35c00 }
+[data-severity="low"] { --severity: #566b85 }
+
 .app { display: flex; flex-direction: column }
 .app > main { flex: 1; min-height: 0 }
 .toasts { --toasts-inset: auto auto 3.5rem 1.5rem }

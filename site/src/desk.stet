@@ -12,7 +12,13 @@ pub table Tool | label: Str        | hint: Str {
   section      | "Name section"    | "Click a pipe to start a new section. Its color runs until it meets a boundary."
 }
 
+pub table Tab | label: Str {
+  sections | "Sections"
+  concerns | "Concerns"
+}
+
 pub var tool = Tool.inspect
+pub var tab = Tab.sections
 
 // This may name a section that has since gone, and then none is open.
 var open_seed: Text? = none
@@ -24,9 +30,14 @@ pub live open_summary: Summary? =
 pub var open_tag: Text? = none
 
 // The segments that stand out, while the color on the rest fades.
-pub live spotlight: List<Int>? = if @tool == :section { none } else { @open_summary?.segments }
+pub live spotlight: List<Int>? = if @tool == :section or @tab != :sections { none } else { @open_summary?.segments }
 
 pub fn pick_up(picked: Tool) { @tool = picked }
+
+pub fn show(chosen: Tab) {
+  @tab = chosen
+  @open_tag = none
+}
 
 pub fn press_fitting(fitting: Fitting) {
   match @tool {
@@ -70,7 +81,7 @@ pub fn open_fitting(tag: Str) {
 pub fn close_fitting() { @open_tag = none }
 
 pub fn open_section(seed: Str) {
-  @open_tag = none
+  show(:sections)
   @open_seed = seed
 }
 

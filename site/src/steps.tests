@@ -33,6 +33,16 @@ pub fn enter(tab: BrowserTab, field: Str, text: Str) {
   tab.press("enter")
 }
 
+pub fn pin_concern(tab: BrowserTab, tag: Str, severity: Str, text: Str) {
+  tab.click("Inspect and pin")
+  click_fitting(tab, tag)
+  tab.type("New concern", text)
+  tab.type("Severity", severity)
+  tab.click("Pin concern")
+}
+
+pub fn show_list(tab: BrowserTab, name: Str) { tab.click(css("[role=tab]", showing: name)) }
+
 // The segments that the drawing shows in a color.
 pub fn colored(tab: BrowserTab, color: Color) -> List<Text> {
   sheet.pipes

@@ -1,8 +1,11 @@
 /* The panel beside the drawing. */
 .panel { display: flex; flex-direction: column; height: 100%; outline: none }
+.panel [role="tablist"] { flex: none; margin: 0; padding: 4px 16px 0 }
+.panel [role="tabpanel"] { display: flex; flex: 1; flex-direction: column; min-height: 0; margin: 0; padding: 0 }
 .page { display: flex; flex: 1; flex-direction: column; gap: 14px; padding: 14px 16px; overflow-y: auto }
 .page > * { flex: none; margin-block: 0 }
-.page h2 { font-size: 17px }
+.page h2 { margin: 0; font-size: 17px }
+.page h3 { margin: 6px 0 -6px; font-size: 14px }
 .page small { color: var(--muted-foreground) }
 .words { display: grid; flex: 1; gap: 1px; min-width: 0; overflow-wrap: anywhere }
 
@@ -72,3 +75,14 @@
 .fittings input { width: 88px; text-align: end }
 .fittings tr:has(.weakest) { --row-background: var(--muted) }
 .fittings tr:has(.weakest) input { border-color: var(--foreground); font-weight: 700 }
+
+.concerns { display: grid; gap: 8px; padding: 0; list-style: none }
+.concerns:not(:has(li)) { display: none }
+.concerns > li { margin: 0; padding: 9px 8px 4px 12px; border: 1px solid var(--border); border-radius: 8px }
+.concerns p { margin: 0; white-space: pre-line; overflow-wrap: anywhere }
+.concerns .closed p { color: var(--muted-foreground); text-decoration: line-through }
+.byline { display: flex; align-items: center; gap: 2px }
+.byline small { flex: 1; margin-inline: 8px; overflow-wrap: anywhere }
+.byline small::before { content: ""; display: inline-block; width: 9px; height: 9px; margin-right: 5px; border-radius: 50% 50% 50% 0; background: var(--severity) }
+.byline label { margin-right: 4px; font-size: 12.5px }
+.concern-form { display: grid; gap: 10px; padding-bottom: 6px }

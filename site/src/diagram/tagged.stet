@@ -16,6 +16,7 @@ pub view Tagged(fitting: Fitting) {
     <Symbol kind={fitting.kind} heading={fitting.heading}/>
     <text class="tag" x={offset.x} y={offset.y}>{fitting.tag}</text>
     <RatingPin fitting={fitting}/>
+    <ConcernPin tag={fitting.tag}/>
   </g>
 }
 
@@ -32,5 +33,15 @@ view RatingPin(fitting: Fitting) {
   <g class="rating" class.weakest={is_lowest} transform="translate({middle} {offset.y + 4})">
     <rect x={-width / 2} width={width} height="16" rx="4"/>
     <text y="12.5" text-anchor="middle">{text}</text>
+  </g>
+}
+
+// The pin counts a fitting's open concerns, and has the color of the gravest.
+view ConcernPin(tag: Str) {
+  open = meeting.current.concerns.filter(it => it.tag == tag and not it.is_closed)
+  gravest = open.min_by(it => Int(it.severity)) else return
+  <g class="pin" data-severity={gravest.severity.name}>
+    <path d="M11-11V-22A11 11 0 1 1 22-11Z"/>
+    <text x="22" y="-17.5" text-anchor="middle">{open.size}</text>
   </g>
 }

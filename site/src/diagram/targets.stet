@@ -33,6 +33,7 @@ pub view PipeTarget(segment: Int) {
     tabindex={if desk.tool == :section { 0 } else { -1 }}
     on.pointerenter={if not event.touch { @hovered = segment }}
     on.pointerleave={@hovered = none}
+    on.pointerdown={keep_from_zooming(event)}
     on.click={desk.press_pipe(segment)}
     on.keydown.enter.prevent={desk.press_pipe(segment)}
     on.keydown.space.prevent={desk.press_pipe(segment)}
@@ -58,6 +59,7 @@ pub view FittingTarget(fitting: Fitting) {
     aria-pressed={if is_offered { some(is_boundary) } else { none }}
     data-tip={fitting.name}
     tabindex={if desk.tool == :section { -1 } else { 0 }}
+    on.pointerdown={keep_from_zooming(event)}
     on.click={desk.press_fitting(fitting)}
     on.keydown.enter.prevent={desk.press_fitting(fitting)}
     on.keydown.space.prevent={desk.press_fitting(fitting)}
@@ -70,4 +72,10 @@ pub view FittingTarget(fitting: Fitting) {
     />
     <Tagged fitting={fitting}/>
   </g>
+}
+
+// The frame would take a boundary that's marked and quickly lifted for a double click, and zoom in.
+// A finger is let through, since it may be half of a pinch.
+fn keep_from_zooming(press: PointerEvent) {
+  if not press.touch { press.stop_propagation() }
 }

@@ -5,6 +5,7 @@ import ../diagram/symbol { Symbol }
 import ../meeting
 import ../rules/drawing { Fitting }
 import ./badges { SectionChip }
+import ./concerns { ConcernList, NewConcern }
 import ./ratings { RatingForm }
 
 pub view FittingCard(fitting: Fitting) {
@@ -42,5 +43,8 @@ pub view FittingCard(fitting: Fitting) {
       </label>
     }
     <RatingForm tag={fitting.tag}/>
+    <h3>"Concerns"</h3>
+    <ConcernList concerns={meeting.current.concerns.filter(it => it.tag == fitting.tag)}/>
+    <NewConcern tag={fitting.tag}/>
   </div>
 }

@@ -7,6 +7,7 @@ import ../rules/review { Color, Section, SectionChange }
 import ../rules/station { sheet }
 import ../rules/survey { Summary }
 import ./badges { StatusBadge, Swatch }
+import ./concerns { ConcernList }
 import ./ratings { LowestRating, RatingTable }
 
 pub view SectionCard(summary: Summary) {
@@ -46,6 +47,10 @@ pub view SectionCard(summary: Summary) {
         on.change={change(section, :intent(value))}
       ></textarea>
     </label>
+    <h3>"Concerns"</h3>
+    if summary.concerns.is_empty() { <p class="muted">"None yet. Open a fitting to pin one."</p> }
+    <ConcernList concerns={summary.concerns}/>
+    <h3>"Fittings"</h3>
     <RatingTable summary={summary}/>
     <SignOff summary={summary}/>
   </div>

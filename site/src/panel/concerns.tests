@@ -1,0 +1,72 @@
+import test_tabs { BrowserTab, css, in_row, role }
+import ../steps {
+  click_fitting, name_section, open_blank_review, pin_concern, show_list, toggle_boundaries,
+}
+
+with test_tabs
+
+fn listed(tab: BrowserTab) -> List<Text> { tab.texts(css(".concerns p")) }
+
+test "concerns are listed gravest first, and the drawing counts those still open" {
+  tab = open_blank_review()
+  pin_concern(tab, "FT-301", "Low", "Tag is faded")
+  pin_concern(tab, "FT-301", "High", "Flange weeps")
+  pin_concern(tab, "HV-201", "Medium", "Stiff to turn")
+  show_list(tab, "Concerns")
+  expect listed(tab) == ["Flange weeps", "Stiff to turn", "Tag is faded"]
+  expect tab.texts(css("[aria-label='FT-301'] .pin[data-severity='high']")) == ["2"]
+
+  tab.click(in_row("Flange weeps", "Closed"))
+  expect listed(tab) == ["Stiff to turn", "Tag is faded", "Flange weeps"]
+  expect tab.texts(css("[aria-label='FT-301'] .pin[data-severity='low']")) == ["1"]
+  expect tab.is_visible("Concerns 2")
+}
+
+test "a section lists the concerns on its own fittings and its boundaries" {
+  tab = open_blank_review()
+  toggle_boundaries(tab, ["FL-101"])
+  for tag in ["ESD-101", "FL-101", "HV-201"] { pin_concern(tab, tag, "Low", "Check {tag}") }
+  name_section(tab, "G-100.1", "Inlet")
+  expect listed(tab) == ["Check ESD-101", "Check FL-101"]
+}
+
+test "a half-written concern waits at its own fitting, and is pinned once" {
+  tab = open_blank_review()
+  tab.click("Inspect and pin")
+  click_fitting(tab, "FT-301")
+  tab.type("New concern", "  ")
+  expect tab.is_disabled("Pin concern")
+  tab.type("New concern", "Reads high")
+  click_fitting(tab, "FT-302")
+  expect tab.value("New concern") == ""
+  click_fitting(tab, "FT-301")
+  tab.double_click("Pin concern")
+  expect listed(tab) == ["Reads high"] and tab.value("New concern") == ""
+}
+
+test "a concern can be reworded, left as it was, or removed" {
+  tab = open_blank_review()
+  pin_concern(tab, "FT-301", "Low", "Reads hihg")
+  tab.click("Edit concern")
+  tab.type("Concern", "Reads high")
+  tab.click("Save concern")
+  tab.click("Edit concern")
+  tab.type("Concern", "Never mind")
+  tab.click("Cancel")
+  pin_concern(tab, "FT-301", "Low", "Reads low")
+  expect listed(tab) == ["Reads high", "Reads low"]
+  tab.double_click(in_row("Reads high", "Remove concern"))
+  expect listed(tab) == ["Reads low"]
+}
+
+test "people who already have an action are offered for the next" {
+  tab = open_blank_review()
+  tab.click("Inspect and pin")
+  click_fitting(tab, "FT-301")
+  tab.type("Action by", "Priya")
+  pin_concern(tab, "FT-301", "High", "Reads high")
+  expect tab.texts(css(".byline small")) == ["High · Priya"]
+  tab.type("Action by", "pr")
+  tab.click(role(:option, "Priya"))
+  expect tab.value("Action by") == "Priya"
+}
