@@ -1,6 +1,7 @@
 import extra/panes { Pane, Panes }
 import widgets/toasts
 import widgets/tooltips
+import ./coverage { Coverage }
 import ./diagram/diagram { Diagram }
 import ./panel/panel { Panel }
 import ./toolbar { Toolbar }
@@ -41,5 +42,5 @@ view Page() {
 }
 
 view Desk() {
-  <div class="desk"><Toolbar/><Diagram/></div>
+  <div class="desk"><Toolbar/><Diagram/><Coverage/></div>
 }

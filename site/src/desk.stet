@@ -13,8 +13,9 @@ pub table Tool | label: Str        | hint: Str {
 }
 
 pub table Tab | label: Str {
-  sections | "Sections"
-  concerns | "Concerns"
+  sections    | "Sections"
+  findings    | "Findings"
+  concerns    | "Concerns"
 }
 
 pub var tool = Tool.inspect
@@ -29,14 +30,45 @@ pub live open_summary: Summary? =
 // A fitting's card covers whatever else the panel was showing.
 pub var open_tag: Text? = none
 
+// A finding is traced only for as long as it stands.
+var asked_to_trace: List<Int>? = none
+
+pub live traced: List<Int>? = if @asked_to_trace is some(segments)
+    and meeting.findings.has_finding(segments) {
+  segments
+} else {
+  none
+}
+
 // The segments that stand out, while the color on the rest fades.
-pub live spotlight: List<Int>? = if @tool == :section or @tab != :sections { none } else { @open_summary?.segments }
+pub live spotlight: List<Int>? = if @traced is not none {
+  @traced
+} else if @tool == :section or @tab != :sections {
+  none
+} else {
+  @open_summary?.segments
+}
 
 pub fn pick_up(picked: Tool) { @tool = picked }
 
 pub fn show(chosen: Tab) {
   @tab = chosen
   @open_tag = none
+  @asked_to_trace = none
+}
+
+pub fn toggle_trace(segments: [Int]) {
+  @asked_to_trace = if @traced is some(traced) and traced == segments {
+    none
+  } else {
+    copy segments
+  }
+}
+
+pub fn show_finding(segments: [Int]) {
+  show(:findings)
+  toggle_trace(segments)
+  Window.scroll_into_view("traced-finding")
 }
 
 pub fn press_fitting(fitting: Fitting) {
@@ -49,11 +81,17 @@ pub fn press_fitting(fitting: Fitting) {
 
 pub fn press_pipe(segment: Int) {
   match @tool {
-    :inspect => if meeting.findings.owner(segment) is some(owner) {
-      open_section(owner.section.seed)
-    }
+    :inspect => inspect_pipe(segment)
     :boundary => toasts.show("A boundary goes at a valve or a flange. Click one that has a ring.")
     :section => name_section(segment)
+  }
+}
+
+fn inspect_pipe(segment: Int) {
+  if meeting.findings.owner(segment) is some(owner) {
+    open_section(owner.section.seed)
+  } else if meeting.findings.unassigned.first_where(it => it.has(segment)) is some(branch) {
+    show_finding(branch)
   }
 }
 

@@ -1,6 +1,8 @@
 // Sentences that the panel, the printed worksheet and the downloaded one all share.
+import ./rules/links { Link }
 import ./rules/pins { barg }
-import ./rules/survey { Summary }
+import ./rules/station { sheet }
+import ./rules/survey { Summary, Survey }
 
 // As in "A, B and C".
 pub fn listed(words: [Text]) -> Text {
@@ -13,13 +15,20 @@ expect [listed([]), listed(["A"]), listed(["A", "B", "C"])] == ["None", "A", "A,
 pub fn lowest_tags(summary: Summary) -> Text { listed(summary.tags_where(item => item.is_lowest)) }
 
 // The reasons not to take a section's lowest rating as the last word.
-pub fn cautions(summary: Summary) -> List<Text> {
+pub fn cautions(survey: Survey, summary: Summary) -> List<Text> {
   var found = List<Text>()
   unrated = summary.unrated_count()
   if unrated > 0 and summary.lowest is not none {
     found.push(
       "{unrated.with_noun("fitting has", "fittings have")} no rating yet, and may be weaker."
     )
+  }
+
+  for position, other in survey.summaries {
+    is_joined = summary.links.any(link => link.is_open and link.sections.has(position))
+    if not is_joined or other.number == summary.number { continue }
+    lowest = other.lowest.map(barg) else "not recorded"
+    found.push("It's open to {other.title()}, whose lowest rating is {lowest}.")
   }
 
   found
@@ -30,3 +39,46 @@ pub fn shortfall(summary: Summary) -> Text? {
   (operating, lowest) = (try summary.section.operating_pressure, try summary.lowest)
   "Operates at {barg(operating)}, above the {barg(lowest)} recorded for {lowest_tags(summary)}."
 }
+
+pub fn link_title(link: Link) -> Text {
+  if link.bypass_lines.is_empty() { "Missing boundary" } else { listed(link.bypass_lines) }
+}
+
+pub fn link_detail(link: Link) -> Text {
+  tags = listed(link.gates.map(gate => gate.tag))
+  if not link.is_open {
+    "It has a boundary at {tags}, and joins these sections whenever it's in use."
+  } else if link.gates.is_empty() {
+    "No valve or flange lies between the pipes where these were named, so remove one of them."
+  } else {
+    "Joined through {tags}, with no boundary on the way."
+  }
+}
+
+// Calls some pipe after the line of its longest segment.
+pub fn services(segments: [Int]) -> Text {
+  main = sheet.line_of(sheet.longest(segments)).service
+  others = Set.of(segments.map(segment => sheet.pipes[segment].line)).size - 1
+  if segments.size == sheet.pipes.size { return "The whole station" }
+  if others == 0 { main } else { "{main} and {others.with_noun("more line", "more lines")}" }
+}
+
+// Lists segments in order, and shortens a run along one line, as in "G-100.1–3, G-101.2".
+pub fn segment_ids(segments: [Int]) -> Text {
+  var runs = List<Text>(), start = 0
+  for at, segment in segments {
+    pipe = sheet.pipes[segment]
+    if segments.get(at + 1) == segment + 1 and sheet.pipes[segment + 1].line == pipe.line {
+      continue
+    }
+
+    first = sheet.pipes[segments[start]].segment.id
+    (_, place) = pipe.segment.id.cut('.')
+    runs.push(if at > start and place is some(last) { "{first}–{last}" } else { first })
+    start = at + 1
+  }
+
+  runs.join(", ")
+}
+
+expect segment_ids([0, 1, 2, 5, 6, 7]) == "G-100.1–3, G-100.6, G-101.1–2"

@@ -15,6 +15,16 @@
   from { stroke-dashoffset: 1.01 }
 }
 
+.diagram .dashes { animation: march 0.6s linear infinite }
+
+@keyframes march {
+  to { stroke-dashoffset: -14 }
+}
+
+.traced, .traced-inside { fill: none; stroke-linecap: round; stroke-linejoin: round }
+.traced { stroke: var(--red-pen); stroke-width: 25 }
+.traced-inside { stroke: var(--paper); stroke-width: 21 }
+
 .pipe-target { fill: transparent; cursor: pointer; outline: none }
 .pipe-target:focus-visible { fill: var(--blue-pen); opacity: 0.45 }
 [data-tool="boundary"] .pipe-target { cursor: default }
@@ -32,6 +42,18 @@
 
 /* A short pipe would otherwise be hidden under the halos at its ends. */
 [data-tool="section"] .halo { display: none }
+
+.coverage { display: flex; flex-wrap: wrap; align-items: center; gap: 6px 14px; min-height: 46px; padding: 6px 14px }
+.coverage p { margin: 0; font-variant-numeric: tabular-nums }
+.shares {
+  display: flex;
+  flex: 1 1 160px;
+  height: 12px;
+  overflow: hidden;
+  border-radius: 6px;
+  background: repeating-linear-gradient(135deg, var(--paper) 0 4px, var(--faint-ink) 4px 5px);
+}
+.shares span { transition: width 0.6s }
 
 @media (prefers-reduced-motion: reduce) {
   .drawing * { animation: none !important }

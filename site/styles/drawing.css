@@ -35,3 +35,6 @@
 
 .pin path { fill: var(--severity); stroke: var(--paper); stroke-width: 1.5 }
 .drawing .pin text { fill: white; font-weight: 700 }
+
+.open-route { fill: none; stroke: var(--red-pen); stroke-width: 6; stroke-linejoin: round }
+.open-route .dashes { stroke: var(--paper); stroke-width: 2; stroke-dasharray: 6 8 }

@@ -86,3 +86,9 @@
 .byline small::before { content: ""; display: inline-block; width: 9px; height: 9px; margin-right: 5px; border-radius: 50% 50% 50% 0; background: var(--severity) }
 .byline label { margin-right: 4px; font-size: 12.5px }
 .concern-form { display: grid; gap: 10px; padding-bottom: 6px }
+
+.finding { display: grid; gap: 7px; padding: 10px 12px; border: 1px solid var(--border); border-radius: 8px }
+.finding .title-row { margin: -4px -6px -2px 0 }
+.finding p { margin: 0; font-size: 13px }
+.finding.urgent { border-color: var(--red-pen) }
+#traced-finding { box-shadow: 0 0 0 3px color-mix(in srgb, var(--red-pen) 25%, transparent) }

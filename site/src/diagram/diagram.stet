@@ -1,9 +1,11 @@
 // The drawing that the meeting works on.
 import extra/zoomable { Zoomable }
 import ../desk
+import ../meeting
 import ../rules/station { sheet }
 import ./backdrop { Paper, Pipework }
 import ./targets { FittingTarget, PipeTarget, Preview }
+import ./traces { OpenRoutes, Outline }
 import ./wash { Wash }
 
 pub view Diagram() {
@@ -11,9 +13,11 @@ pub view Diagram() {
     <Zoomable label="Piping diagram" fills={true} wheel_zooms={true} most={5.0}>
       <svg class="drawing" viewBox="0 0 {station.width} {station.height}">
         <Paper/>
+        <Outline/>
         <Wash/>
         <Preview/>
         <Pipework/>
+        <OpenRoutes links={meeting.findings.links}/>
         for segment in 0..sheet.pipes.size { <PipeTarget segment={segment}/> }
         for fitting in sheet.fittings { <FittingTarget fitting={fitting}/> }
       </svg>

@@ -10,7 +10,11 @@ pub fn stroke(before: Coloring, after: Coloring, segment: Int) -> Stroke? {
   if after.owner(segment) is none { return none }
   route = after.route_to_seed(segment)
   pipe = sheet.pipes[segment]
-  is_reversed = route.size > 1 and after.piping.joint_between(segment, route[1]) == pipe.segment.to
+  entrance = if route.size > 1 {
+    after.piping.joint_between(segment, route[1])
+  } else {
+    pipe.segment.from
+  }
 
   var lead = 0
   for earlier in route[1..] {
@@ -18,11 +22,7 @@ pub fn stroke(before: Coloring, after: Coloring, segment: Int) -> Stroke? {
     lead += sheet.pipes[earlier].length()
   }
 
-  Stroke {
-    path: paths.through(if is_reversed { pipe.points.reversed() } else { pipe.points }),
-    length: pipe.length(),
-    lead,
-  }
+  Stroke { path: paths.through(paths.points_from(segment, entrance)), length: pipe.length(), lead }
 }
 
 fn seed_of(coloring: Coloring, segment: Int) -> Str? { coloring.seeds[try coloring.owner(segment)] }

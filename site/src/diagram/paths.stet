@@ -1,5 +1,6 @@
 // SVG paths for pipes.
 import ../rules/geometry { Leg, Point, legs }
+import ../rules/piping { Joint, Piping }
 import ../rules/station { sheet }
 
 const crossings = sheet.crossings()
@@ -20,6 +21,23 @@ pub fn through(points: [Point]) -> Text {
 pub fn of_segment(segment: Int) -> Text { through(sheet.pipes[segment].points) }
 
 pub fn of_segments(segments: [Int]) -> Text { segments.map(of_segment).join("") }
+
+// One unbroken path along a route of two segments or more, whichever way each was drawn.
+pub fn of_route(piping: Piping, route: [Int]) -> Text {
+  var points = points_from(route[0], piping.joint_between(route[0], route[1])).reversed()
+  for step in 1..route.size {
+    entrance = piping.joint_between(route[step - 1], route[step])
+    points.extend(points_from(route[step], entrance)[1..])
+  }
+
+  through(points)
+}
+
+// A segment's points, starting from one of its ends.
+pub fn points_from(segment: Int, end: Joint) -> List<Point> {
+  pipe = sheet.pipes[segment]
+  if end == pipe.segment.from { pipe.points } else { pipe.points.reversed() }
+}
 
 // Just the hops along a segment.
 pub fn hops_of(segment: Int) -> Text {

@@ -40,6 +40,7 @@ view RatingPin(fitting: Fitting) {
 view ConcernPin(tag: Str) {
   open = meeting.current.concerns.filter(it => it.tag == tag and not it.is_closed)
   gravest = open.min_by(it => Int(it.severity)) else return
+
   <g class="pin" data-severity={gravest.severity.name}>
     <path d="M11-11V-22A11 11 0 1 1 22-11Z"/>
     <text x="22" y="-17.5" text-anchor="middle">{open.size}</text>

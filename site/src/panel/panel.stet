@@ -6,12 +6,19 @@ import ../rules/pins { by_urgency }
 import ../rules/station { sheet }
 import ./agenda { Agenda }
 import ./concerns { ConcernList }
+import ./findings { Findings }
 import ./fitting_card { FittingCard }
 import ./section_card { SectionCard }
 
 pub view Panel() {
   <aside class="panel" aria-label="Review" tabindex="-1">
-    <tabs.Tabs id="lists" aria-label="Lists" items={Tab.all} selected={desk.tab} on.select={desk.show(value)}>
+    <tabs.Tabs
+      id="lists"
+      aria-label="Lists"
+      items={Tab.all}
+      selected={desk.tab}
+      on.select={desk.show(value)}
+    >
       view label(tab) { "{tab.label} " <span class="badge">{count(tab)}</span> }
     </tabs.Tabs>
     <tabs.Panel id="lists">
@@ -20,6 +27,7 @@ pub view Panel() {
       } else {
         match desk.tab {
           :sections => <Sections/>
+          :findings => <Findings/>
           :concerns => <AllConcerns/>
         }
       }
@@ -30,6 +38,7 @@ pub view Panel() {
 fn count(tab: Tab) -> Int {
   match tab {
     :sections => meeting.current.sections.size
+    :findings => meeting.findings.problem_count()
     :concerns => meeting.current.concerns.count(concern => not concern.is_closed)
   }
 }
@@ -45,7 +54,9 @@ view Sections() {
 view AllConcerns() {
   <div class="page">
     if meeting.current.concerns.is_empty() {
-      <p class="empty">"No concerns yet. Choose “Inspect and pin”, and click a valve or a meter."</p>
+      <p class="empty">
+        "No concerns yet. Choose “Inspect and pin”, and click a valve or a meter."
+      </p>
     }
     <ConcernList concerns={by_urgency(meeting.current.concerns)}/>
   </div>

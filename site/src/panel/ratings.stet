@@ -29,7 +29,7 @@ pub view LowestRating(summary: Summary) {
       />
     </label>
     if wording.shortfall(summary) is some(sentence) { <p class="danger">{sentence}</p> }
-    for caution in wording.cautions(summary) { <p class="muted">{caution}</p> }
+    for caution in wording.cautions(meeting.findings, summary) { <p class="muted">{caution}</p> }
   </div>
 }
 

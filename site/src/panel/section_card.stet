@@ -8,6 +8,7 @@ import ../rules/station { sheet }
 import ../rules/survey { Summary }
 import ./badges { StatusBadge, Swatch }
 import ./concerns { ConcernList }
+import ./findings { Links }
 import ./ratings { LowestRating, RatingTable }
 
 pub view SectionCard(summary: Summary) {
@@ -47,6 +48,7 @@ pub view SectionCard(summary: Summary) {
         on.change={change(section, :intent(value))}
       ></textarea>
     </label>
+    <Links heading="Bypasses" links={summary.links}/>
     <h3>"Concerns"</h3>
     if summary.concerns.is_empty() { <p class="muted">"None yet. Open a fitting to pin one."</p> }
     <ConcernList concerns={summary.concerns}/>

@@ -111,6 +111,10 @@ pub fn Drawing.find_segment(self, id: Str) -> Int? { @pipes.find_where(it => it.
 
 pub fn Drawing.line_of(self, segment: Int) -> read Line { @lines[@pipes[segment].line] }
 
+pub fn Drawing.longest(self, segments: [Int]) -> Int {
+  segments.max_by(segment => @pipes[segment].length()) else panic("there's at least one segment")
+}
+
 // Where an upright pipe passes over a level one, without a joint.
 pub fn Drawing.crossings(self) -> List<Point> {
   all_legs = @pipes.flat_map(pipe => legs(pipe.points))

@@ -145,3 +145,23 @@ pub fn Summary.is_underrated(self) -> Bool {
 pub fn Survey.owner(self, segment: Int) -> read Summary? {
   @summaries[try @coloring.owner(segment)]
 }
+
+pub fn Survey.open_links(self) -> List<Link> { @links.filter(link => link.is_open) }
+
+pub fn Survey.is_complete(self) -> Bool {
+  @unassigned.is_empty() and @summaries.all(it => it.status == :reviewed)
+}
+
+// How many things need attention, beyond the sections that are waiting their turn.
+pub fn Survey.problem_count(self) -> Int {
+  @open_links().size
+    + @unassigned.size
+    + @summaries.count(it => it.is_underrated())
+    + @summaries.count(it => it.status == :grown)
+}
+
+pub fn Survey.has_finding(self, segments: [Int]) -> Bool {
+  @links.any(link => link.route == segments)
+    or @unassigned.any(branch => branch == segments)
+    or @summaries.any(it => it.status == :grown and it.unreviewed == segments)
+}

@@ -1,0 +1,116 @@
+// What the page has found: bypasses, ratings that are too low, and pipe that nobody has reviewed.
+import icons { Icon }
+import ../desk
+import ../meeting
+import ../rules/links { Link }
+import ../rules/station { sheet }
+import ../wording
+import ./badges { SectionChip }
+
+pub view Findings() {
+  survey = meeting.findings
+  underrated = survey.summaries.filter(it => it.is_underrated())
+
+  <div class="page">
+    <Links heading="Open bypasses" links={survey.open_links()}/>
+    if not underrated.is_empty() { <h3>"Rated below operating pressure"</h3> }
+    for summary in underrated key summary.section.seed {
+      <div class="finding urgent">
+        <div class="chips"><SectionChip summary={summary}/></div>
+        <p>{wording.shortfall(summary) else ""}</p>
+      </div>
+    }
+    <Unreviewed/>
+    <Links heading="Bypasses across a boundary" links={survey.links.filter(it => not it.is_open)}/>
+  </div>
+}
+
+view Unreviewed() {
+  survey = meeting.findings
+  waiting = survey.summaries.filter(it => it.status is :waiting | :open)
+
+  <h3>"Unreviewed branches"</h3>
+  if survey.is_complete() {
+    <p class="alert success">"None. Every pipe is in a section that has been reviewed."</p>
+  }
+  for branch in survey.unassigned key branch {
+    <Finding title={wording.services(branch)} segments={branch}>
+      <p>"Unassigned: {wording.segment_ids(branch)}"</p>
+      <div class="chips">
+        <button class="small" on.click={desk.name_section(sheet.longest(branch))}>
+          "Name as a section"
+        </button>
+      </div>
+    </Finding>
+  }
+  for summary in survey.summaries.filter(it => it.status == :grown) key summary.section.seed {
+    <Finding title={wording.services(summary.unreviewed)} segments={summary.unreviewed}>
+      <p>"Gained since its section was reviewed: {wording.segment_ids(summary.unreviewed)}"</p>
+      <div class="chips"><SectionChip summary={summary}/></div>
+    </Finding>
+  }
+  if not waiting.is_empty() {
+    <div class="finding waiting">
+      <strong>"Named, but not yet reviewed"</strong>
+      <div class="chips">
+        for summary in waiting key summary.section.seed { <SectionChip summary={summary}/> }
+      </div>
+    </div>
+  }
+}
+
+pub view Links(heading: Str, links: [Link]) {
+  if not links.is_empty() { <h3>{heading}</h3> }
+  for link in links {
+    <Finding title={wording.link_title(link)} segments={link.route} is_urgent={link.is_open}>
+      <div class="chips">
+        for position in link.sections {
+          <SectionChip summary={meeting.findings.summaries[position]}/>
+        }
+      </div>
+      <p>{wording.link_detail(link)}</p>
+      if link.is_open and not link.gates.is_empty() { <Remedies link={link}/> }
+    </Finding>
+  }
+}
+
+// The valves on the bypass itself are the likeliest places for the boundary, so they stand out.
+view Remedies(link: Link) {
+  <small>"Mark a boundary at"</small>
+  <div class="chips">
+    for gate in link.gates {
+      fitting = sheet.fitting(gate.tag) else continue
+      <button
+        class="small"
+        class.primary={gate.is_on_bypass}
+        aria-label="Mark a boundary at {gate.tag}"
+        on.click={desk.toggle_boundary(fitting)}
+      >
+        {gate.tag}
+      </button>
+    }
+  </div>
+}
+
+view Finding(title: Str, segments: [Int], is_urgent: Bool = false, children: view()) {
+  is_traced = desk.traced is some(traced) and traced == segments
+
+  <div
+    class="finding"
+    class.urgent={is_urgent}
+    id={if is_traced { "traced-finding" } else { none }}
+  >
+    <div class="title-row">
+      <strong class="words">{title}</strong>
+      <button
+        class="ghost small"
+        aria-label="Show {title}"
+        aria-pressed={is_traced}
+        on.click={desk.toggle_trace(segments)}
+      >
+        <Icon name={icons.eye}/>"Show"
+      </button>
+    </div>
+    children()
+  </div>
+}

@@ -1,0 +1,90 @@
+import test_tabs { BrowserTab, css }
+import ../steps {
+  click_pipe, colored, enter, name_section, open_blank_review, show_list, toggle_boundaries,
+}
+
+with test_tabs
+
+// The chair has marked the inlet's shutdown valve, and overlooked the bypass round it.
+fn overlooked_bypass() -> BrowserTab {
+  tab = open_blank_review()
+  toggle_boundaries(tab, ["ESD-101"])
+  name_section(tab, "G-100.1", "Pipeline")
+  name_section(tab, "G-100.5", "Station")
+  tab
+}
+
+fn findings(tab: BrowserTab) -> List<Text> {
+  tab.texts(css(".finding:not(.waiting) :is(strong, p)"))
+}
+
+test "an overlooked bypass is traced, reported and closed" {
+  tab = overlooked_bypass()
+  expect tab.is_disabled("Mark as reviewed")
+  expect tab.attribute(css(".dashes"), "d")
+    == "M55 190L115 190L155 190L155 270L205 270L255 270L255 190L292 190"
+  tab.click("1 open bypass")
+  expect findings(tab) == [
+    "Inlet pressurizing bypass",
+    "Joined through IJ-101 and HV-101, with no boundary on the way.",
+  ]
+  expect tab.texts(css(".urgent .swatch + span")) == ["Pipeline", "Station"]
+  expect tab.count(css(".wash:not(.faded)")) == 5 and tab.count(css(".traced")) == 1
+
+  tab.click("Mark a boundary at HV-101")
+  expect tab.count(css(".dashes, .traced, .faded")) == 0
+  expect colored(tab, :yellow) == ["G-100.1", "G-100.2", "G-100.3", "G-101.1"]
+  expect findings(tab) == [
+    "Inlet pressurizing bypass",
+    "It has a boundary at HV-101, and joins these sections whenever it's in use.",
+  ]
+}
+
+test "a lowest rating isn't the last word while its section is open to another" {
+  tab = overlooked_bypass()
+  tab.click("Previous section")
+  enter(tab, "Rating of TP-100", "40")
+  tab.click("Next section")
+  expect tab.texts(css(".lowest p"))
+    == ["It's open to 1. Pipeline, whose lowest rating is 40 barg."]
+}
+
+test "two sections with only a junction between them can't be parted" {
+  tab = open_blank_review()
+  name_section(tab, "D-205.1", "Header")
+  name_section(tab, "D-203.2", "Drain")
+  show_list(tab, "Findings")
+  expect findings(tab) == [
+    "Missing boundary",
+    "No valve or flange lies between the pipes where these were named, so remove one of them.",
+  ]
+}
+
+test "an unassigned branch is listed until it's named and reviewed" {
+  tab = open_blank_review()
+  toggle_boundaries(tab, ["HV-801"])
+  name_section(tab, "G-100.1", "Station")
+  tab.click("Mark as reviewed")
+  expect tab.is_visible("90 segments · 87 reviewed · 3 unassigned")
+  tab.click("Inspect and pin")
+  click_pipe(tab, "F-800.3")
+  expect findings(tab) == ["Boiler fuel gas", "Unassigned: F-800.2–4"]
+    and tab.is_visible("Findings 1")
+
+  tab.click("Name as a section")
+  expect tab.is_visible("90 segments · 87 reviewed · 0 unassigned")
+  expect not tab.is_visible("Every pipe reviewed")
+  tab.click("Mark as reviewed")
+  expect tab.is_visible("Every pipe reviewed") and tab.is_visible("Findings 0")
+}
+
+test "a branch that joins a reviewed section is still unreviewed" {
+  tab = open_blank_review()
+  toggle_boundaries(tab, ["HV-308"])
+  name_section(tab, "G-100.1", "Station")
+  tab.click("Mark as reviewed")
+  toggle_boundaries(tab, ["HV-308"])
+  show_list(tab, "Findings")
+  expect findings(tab) == ["Gas sample line", "Gained since its section was reviewed: G-305.2"]
+  expect tab.is_visible("90 segments · 89 reviewed · 0 unassigned")
+}
