@@ -24,6 +24,10 @@
 .app > main { flex: 1; min-height: 0 }
 .toasts { --toasts-inset: auto auto 3.5rem 1.5rem }
 
+.top { display: flex; flex-wrap: wrap; align-items: center; gap: 2px; padding: 7px 14px; border-bottom: 1px solid var(--border) }
+.top h1 { margin: 0 auto 0 0; font-size: 17px }
+.top mark { padding: 1px 5px; border-radius: 8px 3px 9px 4px; background: #ffd21f; color: #1d2733 }
+
 @media screen and (width > 900px) {
   .app { height: 100dvh }
 }

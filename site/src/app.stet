@@ -1,8 +1,10 @@
 import extra/panes { Pane, Panes }
+import widgets/dialog
 import widgets/toasts
 import widgets/tooltips
 import ./coverage { Coverage }
 import ./diagram/diagram { Diagram }
+import ./header { Header }
 import ./panel/panel { Panel }
 import ./toolbar { Toolbar }
 
@@ -24,6 +26,7 @@ task follow_window {
 
 view Page() {
   <div class="app">
+    <Header/>
     <main>
       if @is_narrow {
         <Desk/>
@@ -36,6 +39,7 @@ view Page() {
         </Panes>
       }
     </main>
+    <dialog.ConfirmDialog/>
     <toasts.ToastList/>
     <tooltips.Tooltips/>
   </div>

@@ -49,6 +49,13 @@ pub live spotlight: List<Int>? = if @traced is not none {
   @open_summary?.segments
 }
 
+// Gets ready for another review. An empty one begins with its boundaries.
+pub fn clear() {
+  show(:sections)
+  close_section()
+  @tool = if meeting.current.sections.is_empty() { :boundary } else { :inspect }
+}
+
 pub fn pick_up(picked: Tool) { @tool = picked }
 
 pub fn show(chosen: Tab) {

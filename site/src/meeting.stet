@@ -1,15 +1,58 @@
-// The review that's on the table, and what follows from it.
+// The review that's on the table, and what follows from it. It's saved in the browser at each
+// change.
+import json
+import storage
+import extra/undo
+import ./example
 import ./rules/review { Review }
 import ./rules/station { sheet }
 import ./rules/survey { Survey }
 
-pub var current = Review()
+live saved =
+  storage.slot("review", example.half_done, from_text: read, on.outside_change: @history.clear())
+
+var history = undo.History<Review>.new()
+
+pub live current = @saved.value
 pub live findings = Survey(sheet, @current)
+pub live is_unreadable = @saved.is_unreadable
+pub live is_example = @current == example.half_done
+pub live can_undo = @history.can_undo()
+pub live can_redo = @history.can_redo()
 
 // The review as it was before the latest change, which tells the drawing which color is new.
 pub var previous = Review()
 
+pub fn read(text: Str) -> Review? {
+  found = try json.try_decode<Review>(text)
+  if found.fits(sheet) { found } else { none }
+}
+
 pub fn change(make_change: fn(edit Review)) {
+  var next = latest()
+  make_change(edit next)
+  if next == @current { return }
+  @history.record(@current)
+  save(next)
+}
+
+pub fn step_back() {
+  var next = latest()
+  if @history.undo(edit next) { save(next) }
+}
+
+pub fn step_forward() {
+  var next = latest()
+  if @history.redo(edit next) { save(next) }
+}
+
+// Another tab may have saved something that this one hasn't heard of yet.
+fn latest() -> Review {
+  @saved.read_again()
+  @current
+}
+
+fn save(next: Review) {
   @previous = @current
-  make_change(edit @current)
+  @saved.set(next)
 }

@@ -3,7 +3,11 @@ import test_tabs { BrowserTab, css, open_tab }
 import ./rules/review { Color }
 import ./rules/station { sheet }
 
-pub fn open_blank_review() -> BrowserTab { open_tab("/") }
+pub fn open_blank_review() -> BrowserTab {
+  tab = open_tab("/")
+  tab.click("Start a blank review")
+  tab
+}
 
 pub fn click_fitting(tab: BrowserTab, tag: Str) {
   tab.click(css(".fitting-target[aria-label='{tag}'] .symbol"))

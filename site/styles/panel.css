@@ -92,3 +92,6 @@
 .finding p { margin: 0; font-size: 13px }
 .finding.urgent { border-color: var(--red-pen) }
 #traced-finding { box-shadow: 0 0 0 3px color-mix(in srgb, var(--red-pen) 25%, transparent) }
+
+.page > .welcome { display: grid; gap: 8px; justify-items: start; margin-top: auto; padding: 14px; border-radius: 10px; background: var(--muted) }
+.welcome p { margin: 0 }

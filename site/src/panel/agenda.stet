@@ -2,7 +2,9 @@
 import extra/sortable { Sortable }
 import ../desk
 import ../meeting
+import ../review_files
 import ../rules/pins { barg }
+import ../rules/review { Review }
 import ../rules/survey { Summary }
 import ./badges { StatusBadge, Swatch }
 
@@ -22,6 +24,15 @@ pub view Agenda() {
       >
         view row(summary) { <Entry summary={summary}/> }
       </Sortable>
+    }
+    if meeting.is_example {
+      <div class="welcome">
+        <h2>"You've joined a meeting halfway"</h2>
+        <p>
+          "In this example, color has slipped past the regulators along the route in red. Find the valve that needs a boundary, and then name the pipe that's still bare."
+        </p>
+        <button on.click={review_files.start(Review())}>"Start a blank review"</button>
+      </div>
     }
   </div>
 }

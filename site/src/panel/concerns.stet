@@ -12,6 +12,8 @@ import ../rules/pins { Concern, Severity }
 // for an id until then. Drafts are kept here so that a look at another fitting doesn't lose one.
 var drafts = Map<Text, Concern>()
 
+pub fn drop_drafts() { @drafts = Map() }
+
 pub view NewConcern(tag: Str) {
   <ConcernForm draft={@drafts.get(tag) else Concern { id: tag, tag }}/>
 }

@@ -28,11 +28,12 @@ pub data Section {
   reviewed: List<Text> = [],  // The segments that it had when it was marked as reviewed.
 }
 
+// The fields have no defaults, or any JSON object at all would read as an empty review.
 pub type Review {
-  pub readonly boundaries: List<Text> = [],
-  pub readonly sections: List<Section> = [],
-  pub readonly ratings: Map<Text, Rating> = Map(),
-  pub readonly concerns: List<Concern> = [],
+  pub readonly boundaries: List<Text>,
+  pub readonly sections: List<Section>,
+  pub readonly ratings: Map<Text, Rating>,
+  pub readonly concerns: List<Concern>,
 }
   // No two sections start from the same segment, so each has some pipe of its own.
   // allow(slow-guard): A review has at most one section for each of about a hundred segments.
@@ -42,7 +43,9 @@ pub type Review {
 
 pub Review is Json
 
-pub fn Review.new() -> Review { Review {} }
+pub fn Review.new() -> Review {
+  Review { boundaries: [], sections: [], ratings: Map(), concerns: [] }
+}
 
 pub fn Review.coloring(self, drawing: Drawing) -> Coloring {
   spread(drawing.piping(@boundaries), @sections.map(section => section.seed))

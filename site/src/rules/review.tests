@@ -47,14 +47,18 @@ test "sections can be put in another order" {
 test "a review that names anything off the drawing doesn't fit it" {
   expect three_sections().fits(sheet)
   stray = each(
-    Review { boundaries: ["HV-999"] },
-    Review { boundaries: ["FT-301"] },
-    Review { sections: [Section { seed: "G-999.1", name: "Lost", color: :blue }] },
+    Review { ..Review(), boundaries: ["HV-999"] },
+    Review { ..Review(), boundaries: ["FT-301"] },
+    Review { ..Review(), sections: [Section { seed: "G-999.1", name: "Lost", color: :blue }] },
     Review {
+      ..Review(),
       ratings: Map.of(["HV-999"], tag => (tag, Rating { pressure: 5, source: :nameplate })),
     },
-    Review { concerns: [Concern { id: "a", tag: "HV-999" }] },
-    Review { concerns: [Concern { id: "a", tag: "HV-201" }, Concern { id: "a", tag: "HV-202" }] },
+    Review { ..Review(), concerns: [Concern { id: "a", tag: "HV-999" }] },
+    Review {
+      ..Review(),
+      concerns: [Concern { id: "a", tag: "HV-201" }, Concern { id: "a", tag: "HV-202" }],
+    },
   )
   expect not stray.fits(sheet)
 }

@@ -1,0 +1,55 @@
+import icons { Icon }
+import uploads
+import widgets/menus
+import ./example
+import ./meeting
+import ./review_files
+import ./rules/review { Review }
+
+pub view Header() {
+  <header class="top">
+    <h1>"Piping Drawing " <mark>"Highlighter"</mark></h1>
+    <button
+      class="ghost icon"
+      aria-label="Undo"
+      data-tip="Undo"
+      disabled={not meeting.can_undo}
+      on.click={meeting.step_back()}
+    >
+      <Icon name={icons.undo_2}/>
+    </button>
+    <button
+      class="ghost icon"
+      aria-label="Redo"
+      data-tip="Redo"
+      disabled={not meeting.can_redo}
+      on.click={meeting.step_forward()}
+    >
+      <Icon name={icons.redo_2}/>
+    </button>
+    <menus.Menu class="ghost">
+      view label() { "New" }
+      <menus.MenuItem on.click={review_files.start(Review())}>"Blank review"</menus.MenuItem>
+      <menus.MenuItem on.click={review_files.start(example.half_done)}>
+        "Example review"
+      </menus.MenuItem>
+    </menus.Menu>
+    <uploads.FileButton
+      class="ghost"
+      data-tip="Open a review from a file"
+      accept=".json"
+      multiple={false}
+      on.files={for file in value { review_files.open(file) }}
+    >
+      "Open"
+    </uploads.FileButton>
+    <button class="ghost" data-tip="Save this review to a file" on.click={review_files.save()}>
+      "Save"
+    </button>
+  </header>
+  if meeting.is_unreadable {
+    <p class="alert warning" role="alert">
+      "The review saved in this browser couldn't be read, so this is the example."
+    </p>
+  }
+}

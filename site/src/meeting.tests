@@ -1,0 +1,121 @@
+import test_tabs { BrowserTab, css, open_tab }
+import ./steps { enter, name_section, open_blank_review, pin_concern, show_list, toggle_boundaries }
+
+with test_tabs
+
+fn boundaries(tab: BrowserTab) -> List<Text> {
+  tab.texts(css(".fitting-target:has(.boundary) .tag"))
+}
+
+fn open_file(tab: BrowserTab, contents: [u8]) {
+  tab.add_file("review.json", "application/json", contents)
+  tab.type(css("input[type=file]"), "review.json")
+}
+
+// The last two colors meet at HV-506, so HV-505 is in the fifth section alone.
+test "a first visit shows the example, with its bypass, its weak valve and its four branches" {
+  tab = open_tab("/")
+  expect tab.texts(css(".entry small")) == [
+    "Lowest 94 barg",
+    "Lowest 79.5 barg",
+    "Lowest 51 barg · 9 unrated",
+    "Lowest 85 barg · 5 unrated",
+    "Lowest 100 barg · 8 unrated",
+    "Lowest 19.6 barg · 10 unrated",
+  ]
+  show_list(tab, "Findings")
+  expect tab.texts(css(".finding .words")) == [
+    "Regulator bypass",
+    "Filter A drain and 2 more lines",
+    "Vent header and 3 more lines",
+    "Odorant injection",
+    "Boiler fuel gas",
+  ]
+  expect tab.is_visible("Operates at 70 barg, above the 51 barg recorded for HV-308.")
+  expect tab.is_visible("Findings 6")
+    and tab.is_visible("90 segments · 21 reviewed · 14 unassigned")
+}
+
+test "changes can be undone and redone, and outlast a reload" {
+  tab = open_blank_review()
+  toggle_boundaries(tab, ["FL-101", "FL-301"])
+  tab.click("Undo")
+  tab.click("Undo")
+  expect boundaries(tab).is_empty()
+  tab.click("Redo")
+  tab.reload()
+  expect boundaries(tab) == ["FL-101"]
+}
+
+test "two tabs keep each other's changes, and neither can undo the other's" {
+  first = open_blank_review()
+  second = open_tab("/")
+  toggle_boundaries(first, ["FL-101"])
+  toggle_boundaries(second, ["FL-301"])
+  expect boundaries(first) == ["FL-101", "FL-301"] and first.is_disabled("Undo")
+}
+
+test "a change builds on another tab's, even before it has been heard of" {
+  tab = open_blank_review()
+  toggle_boundaries(tab, ["FL-101"])
+  tab.store(
+    :local,
+    "review",
+    tab.stored(:local, "review")?.replace("FL-101", "FL-501"),
+    is_heard: false,
+  )
+  toggle_boundaries(tab, ["FL-301"])
+  expect boundaries(tab) == ["FL-301", "FL-501"]
+}
+
+test "the meeting can go on when the browser's storage is full" {
+  tab = open_blank_review()
+  tab.set_storage_full(true)
+  toggle_boundaries(tab, ["FL-101", "FL-301"])
+  expect boundaries(tab) == ["FL-101", "FL-301"]
+}
+
+test "a saved file opens in another browser" {
+  tab = open_blank_review()
+  toggle_boundaries(tab, ["FL-101"])
+  name_section(tab, "G-100.1", "Inlet")
+  enter(tab, "Rating of IJ-101", "99.3")
+  pin_concern(tab, "IJ-101", "High", "Cracked")
+  tab.click("Save")
+  other = open_tab("/", browser: "laptop")
+  open_file(other, tab.downloads()[0].body)
+  expect other.texts(css(".entry small")) == ["Lowest 99.3 barg · 4 unrated"]
+  expect other.stored(:local, "review") == tab.stored(:local, "review")
+}
+
+test "a file that isn't a review of this drawing changes nothing" {
+  tab = open_blank_review()
+  toggle_boundaries(tab, ["FL-101"])
+  own = tab.stored(:local, "review") else ""
+  open_file(
+    tab,
+    each("not JSON", `{"name":"some other file"}`, own.replace("FL-101", "FL-999")).bytes,
+  )
+  expect tab.is_visible("That file isn't a review of this drawing, so nothing has changed.")
+  expect boundaries(tab) == ["FL-101"]
+}
+
+test "damaged storage is reported" {
+  tab = open_tab("/")
+  tab.store(:local, "review", "[")
+  tab.reload()
+  expect tab.is_visible(
+    "The review saved in this browser couldn't be read, so this is the example."
+  )
+}
+
+test "the page asks before it replaces someone's work" {
+  tab = open_blank_review()
+  toggle_boundaries(tab, ["FL-101"])
+  for (answer, left) in [("Cancel", 1), ("Replace", 0)] {
+    tab.click("New")
+    tab.click("Blank review")
+    tab.click(answer)
+    expect boundaries(tab).size == left
+  }
+}
