@@ -38,3 +38,7 @@
 
 .open-route { fill: none; stroke: var(--red-pen); stroke-width: 6; stroke-linejoin: round }
 .open-route .dashes { stroke: var(--paper); stroke-width: 2; stroke-dasharray: 6 8 }
+
+.name line { stroke: var(--faint-ink); stroke-width: 1.5; stroke-dasharray: 2 2; pointer-events: none }
+.name rect { cursor: pointer }
+.drawing .name text { fill: #1d2733; font-size: 14px; font-weight: 700; pointer-events: none }

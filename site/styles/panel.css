@@ -24,7 +24,10 @@
 .steps { display: grid; gap: 10px; padding-left: 20px }
 
 .agenda { gap: 6px }
-.entry { display: flex; flex: 1; align-items: center; gap: 10px; width: 100%; min-width: 0; text-align: start }
+.entry { display: grid; flex: 1; grid-template-columns: auto 1fr auto; align-items: center; gap: 0 10px; width: 100%; padding-block: 4px; text-align: start }
+.entry .swatch { grid-row: 1 / 3 }
+.entry strong { overflow-wrap: anywhere }
+.entry small { grid-column: 2 / 4 }
 
 .pager, .title-row, .sign-off { display: flex; align-items: center; gap: 8px }
 .pager { gap: 2px; margin: -4px -8px }

@@ -8,12 +8,7 @@ pub view Paper() {
     <rect class="paper" width={station.width} height={station.height}/>
     <rect class="rule" x="10" y="10" width={station.width - 20} height={station.height - 20}/>
     <g class="caption" text-anchor="middle">
-      <text x="160" y="62">"INLET"</text>
-      <text x="467" y="62">"FILTRATION"</text>
-      <text x="882" y="62">"METERING"</text>
-      <text x="634" y="470">"PRESSURE REDUCTION"</text>
-      <text x="985" y="447">"PREHEAT"</text>
-      <text x="160" y="505">"OUTLET"</text>
+      for (text, at) in station.captions key text { <text x={at.x} y={at.y}>{text}</text> }
     </g>
     // The boiler's hot water isn't gas piping, so it takes no color.
     <path class="water" d="M952 662V627L968 587M1018 662V627L1002 587"/>
@@ -30,21 +25,27 @@ pub view Pipework() {
 }
 
 view Legend() {
-  <g class="legend" transform="translate(10 760)">
-    <rect class="rule" width="350" height="80"/>
-    <path class="pipe" d="M16 20H44M30 20V34M16 58H44M28 43V51A7 7 0 0 1 28 65V73"/>
-    <circle class="junction" cx="30" cy="20" r="4"/>
-    <text x="54" y="28">"Junction"</text>
-    <text x="54" y="62">"Crossing only"</text>
-    <g transform="translate(196 23)"><Symbol kind={:closed_valve}/></g>
-    <text x="222" y="28">"Normally closed"</text>
-    <circle class="boundary" cx="196" cy="57" r="12"/>
-    <text x="222" y="62">"Section boundary"</text>
+  area = station.legend
+
+  <g class="legend" transform="translate({area.left} {area.top})">
+    <rect class="rule" width={area.width()} height={area.height()}/>
+    <path class="pipe" d="M16 15H44M30 15V26M16 45H44M28 34V39A6 6 0 0 1 28 51V56"/>
+    <circle class="junction" cx="30" cy="15" r="4"/>
+    <text x="54" y="22">"Junction"</text>
+    <text x="54" y="50">"Crossing only"</text>
+    <g transform="translate(30 73)"><Symbol kind={:closed_valve}/></g>
+    <text x="54" y="78">"Normally closed"</text>
+    <circle class="boundary" cx="184" cy="18" r="10"/>
+    <text x="206" y="22">"Section boundary"</text>
+    <rect class="junction" x="172" y="38" width="24" height="15" rx="4"/>
+    <text x="206" y="50">"Lowest rating (barg)"</text>
+    <g class="pin" data-severity="high"><path d="M175 82V73A9 9 0 1 1 184 82Z"/></g>
+    <text x="206" y="78">"Open concerns"</text>
   </g>
 }
 
 view TitleBlock() {
-  <g class="legend" transform="translate(900 760)">
+  <g class="legend" transform="translate({station.title_block.left} {station.title_block.top})">
     <path class="rule" d="M0 80V0H330M0 46H330M110 46V80"/>
     <text class="sheet-title" x="14" y="30">{station.title}</text>
     <text x="14" y="68">{station.drawing_number}</text>

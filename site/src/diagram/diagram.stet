@@ -4,6 +4,7 @@ import ../desk
 import ../meeting
 import ../rules/station { sheet }
 import ./backdrop { Paper, Pipework }
+import ./names { Names }
 import ./targets { FittingTarget, PipeTarget, Preview }
 import ./traces { OpenRoutes, Outline }
 import ./wash { Wash }
@@ -19,6 +20,7 @@ pub view Diagram() {
         <Pipework/>
         <OpenRoutes links={meeting.findings.links}/>
         for segment in 0..sheet.pipes.size { <PipeTarget segment={segment}/> }
+        <Names on.pick={desk.open_section(value)}/>
         for fitting in sheet.fittings { <FittingTarget fitting={fitting}/> }
       </svg>
     </Zoomable>

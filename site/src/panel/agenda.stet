@@ -40,11 +40,9 @@ pub view Agenda() {
 view Entry(summary: Summary) {
   <button class="plain entry" on.click={desk.open_section(summary.section.seed)}>
     <Swatch summary={summary}/>
-    <span class="words">
-      <strong>{summary.section.name}</strong>
-      <small>{rating_line(summary)}</small>
-    </span>
+    <strong>{summary.section.name}</strong>
     <StatusBadge status={summary.status}/>
+    <small>{rating_line(summary)}</small>
   </button>
 }
 

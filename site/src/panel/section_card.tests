@@ -82,3 +82,10 @@ test "a reviewed section needs another look once it has grown" {
   toggle_boundaries(tab, ["HV-206"])
   expect tab.texts(css(".entry .badge")) == ["Not reviewed", "Grown since review"]
 }
+
+test "a section's name is written on the drawing, and opens it" {
+  tab = inlet_and_filters()
+  expect tab.texts(css(".name")) == ["1. Inlet", "2. Filters"]
+  tab.click(css(".name rect[fill='{Color.yellow.ink}']"))
+  expect tab.value("Section name") == "Inlet"
+}

@@ -16,6 +16,11 @@ pub fn Point.toward(self, other: Point, length: Int) -> Point {
 // A rectangle, which includes its edges.
 pub data Area { left: Int, top: Int, right: Int, bottom: Int }
 
+pub fn Area.around(middle: Point, width: Int, height: Int) -> Area {
+  (left, top) = (middle.x - width / 2, middle.y - height / 2)
+  Area { left, top, right: left + width, bottom: top + height }
+}
+
 pub fn Area.width(self) -> Int { @right - @left }
 pub fn Area.height(self) -> Int { @bottom - @top }
 

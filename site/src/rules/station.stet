@@ -4,12 +4,24 @@
 //
 // Saved reviews name fittings by tag, and segments by their line and their place in it.
 import ./drawing { Drawing, Fitting, Kind, Line, Stop }
-import ./geometry { Point }
+import ./geometry { Area, Point }
 
 pub const title = "Alder Fen metering station"
 pub const drawing_number = "AF-PID-001"
 pub const width = 1240
 pub const height = 850
+
+pub const legend = Area { left: 10, top: 750, right: 370, bottom: 840 }
+pub const title_block = Area { left: 900, top: 760, right: 1230, bottom: 840 }
+
+pub const captions: List<(Text, Point)> = [
+  ("INLET", Point { x: 160, y: 120 }),
+  ("FILTRATION", Point { x: 467, y: 40 }),
+  ("METERING", Point { x: 882, y: 40 }),
+  ("PREHEAT", Point { x: 985, y: 447 }),
+  ("PRESSURE REDUCTION", Point { x: 600, y: 470 }),
+  ("OUTLET", Point { x: 160, y: 505 }),
+]
 
 pub const sheet = Drawing(lines)
 

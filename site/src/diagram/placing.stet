@@ -1,0 +1,104 @@
+// Finds bare paper for each section's name, as near as it can to the pipe where it was named.
+import ../rules/drawing { Fitting }
+import ../rules/geometry { Area, Point, legs }
+import ../rules/station { sheet }
+import ./shapes { shape, tag_offset }
+
+const longest_text = 26
+const label_height = 24
+
+// A line is drawn from the label to `anchor`, which is on the section's seed.
+pub data Label { text: Text, anchor: Point, area: Area }
+
+// Each name comes with its section's seed.
+pub fn place(names: [(Text, Text)]) -> List<Label> {
+  var labels = List<Label>()
+  for position, (seed, name) in names {
+    anchor = middle_of(seed)
+    text = "{position + 1}. {shortened(name)}"
+    labels.push(match free_area(anchor, width_of(text), labels) {
+      some(area) => Label { text, anchor, area }
+      // On a crowded sheet, the section's number goes on the pipe itself.
+      none => Label {
+        text: "{position + 1}",
+        anchor,
+        area: Area.around(anchor, label_height, label_height),
+      }
+    })
+  }
+
+  labels
+}
+
+fn middle_of(seed: Str) -> Point {
+  pipe = sheet.pipes[sheet.find_segment(seed) else panic("a review fits its drawing")]
+  (legs(pipe.points).max_by(leg => leg.length()) else panic("a pipe has a leg")).middle()
+}
+
+fn shortened(name: Str) -> Text {
+  if name.char_count() <= longest_text { name } else { "{name.first_bytes(longest_text - 1)}…" }
+}
+
+// An estimate, which allows more for capitals and for the wide characters of East Asian scripts.
+fn width_of(text: Str) -> Int {
+  var width = 20
+  for letter in text.chars {
+    width += match letter {
+      ' ' | '.' | '-' | 'i' | 'l' | 't' | 'f' | 'I' => 4
+      'm' | 'w' | 'A'..='Z' => 11
+      '\u{2e80}'..='\u{10ffff}' => 15
+      else => 8
+    }
+  }
+
+  width
+}
+
+fn free_area(anchor: Point, width: Int, taken: [Label]) -> Area? {
+  for offset in nearest_first {
+    area =
+      Area.around(Point { x: anchor.x + offset.x, y: anchor.y + offset.y }, width, label_height)
+    is_on_sheet = area.left > 14
+      and area.top > 14
+      and area.right < station.width - 14
+      and area.bottom < station.height - 14
+    if not is_on_sheet or taken.any(label => label.area.grown(4).overlaps(area)) { continue }
+    if not inked.any(other => other.overlaps(area)) { return area }
+  }
+
+  none
+}
+
+const nearest_first = List
+  .filled_by(41 * 41, i => Point { x: (i % 41 - 20) * 8, y: (i / 41 - 20) * 8 })
+  .sorted_by(it => it.x * it.x + it.y * it.y)
+
+const inked: List<Area> = sheet.pipes
+    .flat_map(pipe => legs(pipe.points))
+    .map(leg => leg.area().grown(12))
+  + sheet.fittings.flat_map(areas_of)
+  + station.captions.map(((text, at)) => Area.around(at, 12 * text.size, 22))
+  + [station.legend, station.title_block]
+
+// The room that a fitting needs for its symbol and its pin, and for its tag and its rating.
+fn areas_of(fitting: Fitting) -> List<Area> {
+  offset = tag_offset(fitting)
+  shift = if fitting.heading.is_upright { 26 } else { 0 }
+  words = Point { x: fitting.at.x + offset.x + shift, y: fitting.at.y + offset.y + 5 }
+  [
+    Area.around(fitting.at, if shape(fitting.kind).turns { 66 } else { 88 }, 66),
+    Area.around(words, 58, 38),
+  ]
+}
+
+test "even with a section on every pipe, no name covers another or any part of the drawing" {
+  labels = place(sheet.pipes.map(pipe => (copy pipe.segment.id, Text("Meter run"))))
+  names = labels.filter(label => label.text.ends_with("Meter run"))
+  expect labels.size == sheet.pipes.size and 20 < names.size < labels.size
+  for position, label in names {
+    expect not (inked + names[..position].map(it => it.area)).any(area => area.overlaps(label.area))
+  }
+}
+
+expect place([("G-100.1", "Inlet, as far as the filter skid")])[0].text
+  == "1. Inlet, as far as the filt…"
