@@ -23,6 +23,7 @@ test "a first visit shows the example, with its bypass, its weak valve and its f
     "Lowest 100 barg · 8 unrated",
     "Lowest 19.6 barg · 10 unrated",
   ]
+  expect tab.texts(css(".name"))[4..] == ["5. Regulator inlet", "6. Low-pressure outlet"]
   show_list(tab, "Findings")
   expect tab.texts(css(".finding .words")) == [
     "Regulator bypass",

@@ -6,7 +6,13 @@ import ./symbol { Symbol }
 pub view Paper() {
   <g aria-hidden="true">
     <rect class="paper" width={station.width} height={station.height}/>
-    <rect class="rule" x="10" y="10" width={station.width - 20} height={station.height - 20}/>
+    <rect
+      class="rule margin"
+      x="10"
+      y="10"
+      width={station.width - 20}
+      height={station.height - 20}
+    />
     <g class="caption" text-anchor="middle">
       for (text, at) in station.captions key text { <text x={at.x} y={at.y}>{text}</text> }
     </g>
@@ -46,7 +52,7 @@ view Legend() {
 
 view TitleBlock() {
   <g class="legend" transform="translate({station.title_block.left} {station.title_block.top})">
-    <path class="rule" d="M0 80V0H330M0 46H330M110 46V80"/>
+    <path class="rule" d="M0 80V0H330V80ZM0 46H330M110 46V80"/>
     <text class="sheet-title" x="14" y="30">{station.title}</text>
     <text x="14" y="68">{station.drawing_number}</text>
     <text x="124" y="68">"Fictional. Not for construction."</text>

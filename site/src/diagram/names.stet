@@ -1,11 +1,22 @@
 // The sections' names, written on the drawing.
 import ../meeting
 import ../rules/review { Section }
-import ./placing { Label }
+import ../rules/station { sheet }
+import ../rules/survey { Summary }
+import ./placing { Label, Wanted }
 
 // This is a value of its own so that the labels aren't placed again at every other change.
-live names = meeting.current.sections.map(section => (copy section.seed, copy section.name))
+live names = meeting.findings.summaries.map(wanted)
 live labels = placing.place(@names)
+
+// A name points to its seed if there's room, and so stays put as the boundaries move.
+fn wanted(summary: Summary) -> Wanted {
+  var segments = summary.segments.sorted_by(
+    i => (sheet.pipes[i].segment.id != summary.section.seed, -sheet.pipes[i].length())
+  )
+  segments.truncate(5)
+  Wanted { name: summary.section.name, segments }
+}
 
 pub view Names(on.pick: Text) {
   for position, section in meeting.current.sections {

@@ -7,32 +7,40 @@ import ./shapes { shape, tag_offset }
 const longest_text = 26
 const label_height = 24
 
-// A line is drawn from the label to `anchor`, which is on the section's seed.
+// A section's name, and the segments that it may point to, in order of preference.
+pub data Wanted { name: Text, segments: List<Int> }
+
+// A line is drawn from the label to `anchor`, which is on the section's pipe.
 pub data Label { text: Text, anchor: Point, area: Area }
 
-// Each name comes with its section's seed.
-pub fn place(names: [(Text, Text)]) -> List<Label> {
+pub fn place(all_wanted: [Wanted]) -> List<Label> {
   var labels = List<Label>()
-  for position, (seed, name) in names {
-    anchor = middle_of(seed)
-    text = "{position + 1}. {shortened(name)}"
-    labels.push(match free_area(anchor, width_of(text), labels) {
-      some(area) => Label { text, anchor, area }
-      // On a crowded sheet, the section's number goes on the pipe itself.
-      none => Label {
-        text: "{position + 1}",
-        anchor,
-        area: Area.around(anchor, label_height, label_height),
-      }
-    })
-  }
-
+  for wanted in all_wanted { labels.push(next_label(wanted, labels)) }
   labels
 }
 
-fn middle_of(seed: Str) -> Point {
-  pipe = sheet.pipes[sheet.find_segment(seed) else panic("a review fits its drawing")]
-  (legs(pipe.points).max_by(leg => leg.length()) else panic("a pipe has a leg")).middle()
+fn next_label(wanted: Wanted, taken: [Label]) -> Label {
+  number = taken.size + 1
+  text = "{number}. {shortened(wanted.name)}"
+  anchors = wanted.segments.map(middle_of)
+  for anchor in anchors {
+    if free_area(anchor, width_of(text), taken) is some(area) {
+      return Label { text, anchor, area }
+    }
+  }
+
+  // On a crowded sheet, the section's number goes on the pipe itself.
+  Label {
+    text: "{number}",
+    anchor: anchors[0],
+    area: Area.around(anchors[0], label_height, label_height),
+  }
+}
+
+fn middle_of(segment: Int) -> Point {
+  longest =
+    legs(sheet.pipes[segment].points).max_by(leg => leg.length()) else panic("a pipe has a leg")
+  longest.middle()
 }
 
 fn shortened(name: Str) -> Text {
@@ -92,7 +100,7 @@ fn areas_of(fitting: Fitting) -> List<Area> {
 }
 
 test "even with a section on every pipe, no name covers another or any part of the drawing" {
-  labels = place(sheet.pipes.map(pipe => (copy pipe.segment.id, Text("Meter run"))))
+  labels = place(List.filled_by(sheet.pipes.size, i => Wanted { name: "Meter run", segments: [i] }))
   names = labels.filter(label => label.text.ends_with("Meter run"))
   expect labels.size == sheet.pipes.size and 20 < names.size < labels.size
   for position, label in names {
@@ -100,5 +108,5 @@ test "even with a section on every pipe, no name covers another or any part of t
   }
 }
 
-expect place([("G-100.1", "Inlet, as far as the filter skid")])[0].text
+expect place([Wanted { name: "Inlet, as far as the filter skid", segments: [0] }])[0].text
   == "1. Inlet, as far as the filt…"
