@@ -2,6 +2,7 @@
 @import "./styles/drawing.css";
 @import "./styles/desk.css";
 @import "./styles/panel.css";
+@import "./styles/worksheets.css";
 
 /* The page's own colors stay quiet, so that the highlighters stand out. */
 @palette { color: #2b5fb3; gray: neutral; buttons: ink }

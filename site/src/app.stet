@@ -7,6 +7,7 @@ import ./diagram/diagram { Diagram }
 import ./header { Header }
 import ./panel/panel { Panel }
 import ./toolbar { Toolbar }
+import ./worksheets/preview
 
 const layout = [
   Pane { label: "Drawing", least: 480 },
@@ -39,6 +40,7 @@ view Page() {
         </Panes>
       }
     </main>
+    if preview.is_open { <preview.Preview/> }
     <dialog.ConfirmDialog/>
     <toasts.ToastList/>
     <tooltips.Tooltips/>

@@ -5,6 +5,7 @@ import ./example
 import ./meeting
 import ./review_files
 import ./rules/review { Review }
+import ./worksheets/preview
 
 pub view Header() {
   <header class="top">
@@ -45,6 +46,13 @@ pub view Header() {
     </uploads.FileButton>
     <button class="ghost" data-tip="Save this review to a file" on.click={review_files.save()}>
       "Save"
+    </button>
+    <button
+      class="primary"
+      disabled={meeting.current.sections.is_empty()}
+      on.click={preview.open(none)}
+    >
+      <Icon name={icons.file_text}/>"Worksheets"
     </button>
   </header>
   if meeting.is_unreadable {

@@ -19,7 +19,7 @@
   from { stroke-dashoffset: 1.01 }
 }
 
-.diagram .dashes { animation: march 0.6s linear infinite }
+.diagram .dashes { animation: march 0.6s linear 20 }
 
 @keyframes march {
   to { stroke-dashoffset: -14 }

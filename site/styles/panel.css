@@ -34,8 +34,8 @@
 .pager .end { margin-inline: auto 6px }
 .title-row input { flex: 1; min-width: 0; font-size: 16px; font-weight: 600 }
 
-.colors { display: flex; flex-wrap: wrap; gap: 7px }
-.colors button { width: 24px; height: 24px; border-radius: 50% }
+.colors { display: flex; flex-wrap: wrap; gap: 5px; margin-right: auto }
+.colors button { width: 21px; height: 21px; min-height: 0; border-radius: 50% }
 .colors [aria-pressed="true"] { box-shadow: 0 0 0 2px var(--background), 0 0 0 4px var(--foreground) }
 
 .page > .sign-off {

@@ -42,6 +42,7 @@ view Name(label: Label, section: Section, on.pick) {
       height={area.height()}
       rx="6"
       fill={section.color.ink}
+      role="presentation"
       on.click={on.pick()}
     />
     <text x={area.left + area.width() / 2} y={area.top + 17} text-anchor="middle">

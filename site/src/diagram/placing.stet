@@ -104,7 +104,8 @@ test "even with a section on every pipe, no name covers another or any part of t
   names = labels.filter(label => label.text.ends_with("Meter run"))
   expect labels.size == sheet.pipes.size and 20 < names.size < labels.size
   for position, label in names {
-    expect not (inked + names[..position].map(it => it.area)).any(area => area.overlaps(label.area))
+    expect not inked.any(area => area.overlaps(label.area))
+    expect not names[..position].any(other => other.area.overlaps(label.area))
   }
 }
 

@@ -6,6 +6,7 @@ import ../meeting
 import ../rules/review { Color, Section, SectionChange }
 import ../rules/station { sheet }
 import ../rules/survey { Summary }
+import ../worksheets/preview
 import ./badges { StatusBadge, Swatch }
 import ./concerns { ConcernList }
 import ./findings { Links }
@@ -36,7 +37,7 @@ pub view SectionCard(summary: Summary) {
         <Icon name={icons.trash_2}/>
       </button>
     </div>
-    <Colors section={section}/>
+    <div class="chips"><Colors section={section}/><StatusBadge status={summary.status}/></div>
     <LowestRating summary={summary}/>
     <label>
       "Design intent"
@@ -113,7 +114,9 @@ view SignOff(summary: Summary) {
   segments = summary.segments.map(index => sheet.pipes[index].segment.id)
 
   <footer class="sign-off">
-    <StatusBadge status={summary.status}/>
+    <button on.click={preview.open(summary.section.seed)}>
+      <Icon name={icons.file_text}/>"Worksheet"
+    </button>
     <button
       class.primary={not is_reviewed}
       disabled={summary.status == :open}

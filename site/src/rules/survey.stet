@@ -134,6 +134,8 @@ pub fn Summary.tags_where(self, is_wanted: fn(Item) -> Bool) -> List<Text> {
   @items.filter(is_wanted).map(it => it.fitting.tag)
 }
 
+pub fn Summary.has_fitting(self, tag: Str) -> Bool { @items.any(it => it.fitting.tag == tag) }
+
 pub fn Summary.unrated_count(self) -> Int { @items.count(it => it.rating is none) }
 
 // Whether the section runs at more than its weakest fitting is rated for.

@@ -1,0 +1,98 @@
+import test_tabs { BrowserTab, css, open_tab }
+import ../steps { click_pipe, name_section, open_blank_review, pin_concern, toggle_boundaries }
+
+with test_tabs
+
+fn downloaded_lines(tab: BrowserTab) -> List<Text> {
+  file = tab.downloads()[0].text()
+  text = file.strip_prefix("\u{feff}") else panic("the file begins with a byte-order mark")
+  text.lines().map(line => Text(line))
+}
+
+test "a section's file has its extent, its lowest rating, its concerns and its fittings" {
+  tab = open_tab("/")
+  click_pipe(tab, "G-101.1")
+  tab.click("Worksheet")
+  tab.click("Download 1 CSV file")
+  expect downloaded_lines(tab) == [
+    "Section,1. Station inlet",
+    "Drawing,AF-PID-001 Alder Fen metering station",
+    "Status,Reviewed",
+    `Design intent,"Take gas from the pipeline, and shut it off in an emergency."`,
+    "Operates at,70 barg",
+    "Lowest rating,94 barg at IJ-101",
+    "Boundaries,FL-101",
+    `Pipe segments,"G-100.1–5, G-101.1–2"`,
+    `"Unassigned in station","D-203.2, D-204.2, D-205.1; G-601.2, V-701.2, V-702.2, V-700.1–3; O-602.1–2; F-800.2–4"`,
+    ",",
+    "Bypasses,None",
+    ",",
+    "Concerns,",
+    "Tag,Severity,Concern,Action by,State",
+    "ESD-101,Medium,Confirm that it closes on loss of actuator gas.,Ines,Closed",
+    ",",
+    "Fittings,",
+    "Tag,Service,Rating (barg),Taken from,Notes",
+    "TP-100,From the pipeline,100,Datasheet,",
+    "IJ-101,Inlet joint,94,Test certificate,Lowest",
+    "ESD-101,Inlet shutdown,102,Nameplate,",
+    "FL-101,Filter skid inlet,100,Datasheet,Boundary",
+    "HV-101,Pressurizing valve,102,Nameplate,",
+  ]
+}
+
+test "there's a worksheet and a file for each section" {
+  tab = open_tab("/")
+  tab.click("Worksheets")
+  titles: List<Text> = [
+    "1. Station inlet",
+    "2. Filters",
+    "3. Meter runs",
+    "4. Preheater",
+    "5. Regulator inlet",
+    "6. Low-pressure outlet",
+  ]
+  expect tab.texts(css(".worksheet h2")) == titles
+  tab.click("Download 6 CSV files")
+  expect tab.downloads().map(it => it.name) == titles.map(title => "Worksheet {title}.csv")
+}
+
+test "a printed worksheet traces an open bypass, and warns of the weaker section beyond it" {
+  tab = open_tab("/")
+  tab.click("Worksheets")
+  tab.type("Sections to export", "5. Regulator inlet")
+  expect tab.texts(css(".worksheet dd"))[..8] == [
+    "Open bypass",
+    "Feed the duty and standby regulators.",
+    "70 barg",
+    "100 barg at PCV-501",
+    "8 fittings have no rating yet, and may be weaker.",
+    "It's open to 6. Low-pressure outlet, whose lowest rating is 19.6 barg.",
+    "FL-501, PCV-501 and PCV-502",
+    "G-500.2, G-501.1–3, G-502.1–4, G-503.1–2",
+  ]
+  expect tab.texts(css(".worksheet td"))[..2]
+    == ["Regulator bypass", "5. Regulator inlet and 6. Low-pressure outlet"]
+  expect tab.count(css(".worksheet .wash")) == 10 and tab.count(css(".worksheet .open-route")) == 1
+  tab.type("Sections to export", "3. Meter runs")
+  expect tab.texts(css(".worksheet .danger dd"))
+    == ["Operates at 70 barg, above the 51 barg recorded for HV-308."]
+}
+
+test "a worksheet says which pipe was gained since the review" {
+  tab = open_tab("/")
+  toggle_boundaries(tab, ["HV-206"])
+  tab.click("Worksheets")
+  tab.type("Sections to export", "2. Filters")
+  expect tab.texts(css(".worksheet .danger dd")) == ["D-203.2, D-204.2, D-205.1"]
+}
+
+test "a spreadsheet won't run a concern as a formula" {
+  tab = open_blank_review()
+  expect tab.is_disabled("Worksheets")
+  name_section(tab, "G-100.1", "Station")
+  pin_concern(tab, "FT-301", "Low", "=1+1")
+  tab.click("Worksheets")
+  tab.click("Download 1 CSV file")
+  expect downloaded_lines(tab).has(`"FT-301","Low","'=1+1","","Open"`)
+}

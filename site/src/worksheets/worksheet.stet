@@ -1,0 +1,129 @@
+// What a section's worksheet says. The printed sheet and the CSV file are both made from this.
+import csv
+import ../rules/links { Link }
+import ../rules/pins { Concern, barg, figure }
+import ../rules/station
+import ../rules/survey { Item, Summary, Survey }
+import ../wording
+
+pub data Fact { label: Text, text: Text, is_warning: Bool = false }
+pub data Listing { key title: Text, headings: List<Text>, rows: List<List<Text>> }
+pub data Worksheet { title: Text, facts: List<Fact>, listings: List<Listing> }
+
+pub fn Worksheet.new(survey: Survey, summary: Summary) -> Worksheet {
+  Worksheet {
+    title: summary.title(),
+    facts: rating_facts(survey, summary) + extent_facts(survey, summary),
+    listings: [
+      Listing {
+        title: "Bypasses",
+        headings: ["Route", "Joins", "Detail"],
+        rows: summary.links.map(link => link_row(survey, link)),
+      },
+      Listing {
+        title: "Concerns",
+        headings: ["Tag", "Severity", "Concern", "Action by", "State"],
+        rows: summary.concerns.map(concern_row),
+      },
+      Listing {
+        title: "Fittings",
+        headings: ["Tag", "Service", "Rating (barg)", "Taken from", "Notes"],
+        rows: summary.items.map(item_row),
+      },
+    ],
+  }
+}
+
+fn rating_facts(survey: Survey, summary: Summary) -> List<Fact> {
+  section = summary.section
+  lowest = summary.lowest.map(pressure => "{barg(pressure)} at {wording.lowest_tags(summary)}")
+  var facts: List<Fact> = [
+    Fact { label: "Status", text: summary.status.label },
+    Fact {
+      label: "Design intent",
+      text: if section.intent.is_empty() { "Not recorded" } else { section.intent },
+    },
+    Fact { label: "Operates at", text: section.operating_pressure.map(barg) else "Not recorded" },
+    Fact { label: "Lowest rating", text: lowest else "Not recorded" },
+  ]
+  if wording.shortfall(summary) is some(text) {
+    facts.push(Fact { label: "Warning", text, is_warning: true })
+  }
+
+  for text in wording.cautions(survey, summary) { facts.push(Fact { label: "Caution", text }) }
+  facts
+}
+
+// Every worksheet lists the unassigned pipe, so that no segment is missing from a full set.
+fn extent_facts(survey: Survey, summary: Summary) -> List<Fact> {
+  var facts: List<Fact> = [
+    Fact {
+      label: "Boundaries",
+      text: wording.listed(summary.tags_where(item => item.is_boundary)),
+    },
+    Fact { label: "Pipe segments", text: wording.segment_ids(summary.segments) },
+  ]
+  if summary.status == :grown {
+    facts.push(Fact {
+      label: "Gained since review",
+      text: wording.segment_ids(summary.unreviewed),
+      is_warning: true,
+    })
+  }
+
+  unassigned = survey.unassigned.map(branch => wording.segment_ids(branch)).join("; ")
+  facts.push(Fact {
+    label: "Unassigned in station",
+    text: if unassigned.is_empty() { "None" } else { unassigned },
+  })
+
+  facts
+}
+
+fn link_row(survey: Survey, link: Link) -> List<Text> {
+  joined = link.sections.map(position => survey.summaries[position].title())
+  [wording.link_title(link), wording.listed(joined), wording.link_detail(link)]
+}
+
+fn concern_row(concern: Concern) -> List<Text> {
+  [
+    concern.tag,
+    concern.severity.label,
+    concern.text,
+    concern.owner,
+    if concern.is_closed { "Closed" } else { "Open" },
+  ]
+}
+
+fn item_row(item: Item) -> List<Text> {
+  [
+    item.fitting.tag,
+    item.fitting.name,
+    item.rating.map(it => figure(it.pressure)) else "",
+    item.rating?.source.label else "",
+    notes(item.is_lowest, item.is_boundary),
+  ]
+}
+
+table notes(is_lowest: Bool, is_boundary: Bool) -> Str {
+  true  | true  => "Lowest, boundary"
+  true  | false => "Lowest"
+  false | true  => "Boundary"
+  false | false => ""
+}
+
+pub fn Worksheet.to_csv(self) -> Text {
+  var out = csv.Writer.for_people(',')
+  out.write_row(["Section", @title])
+  out.write_row(["Drawing", "{station.drawing_number} {station.title}"])
+  for fact in @facts { out.write_row([fact.label, fact.text]) }
+  for listing in @listings {
+    out.write_row(["", ""])
+    out.write_row([listing.title, if listing.rows.is_empty() { "None" } else { "" }])
+    if not listing.rows.is_empty() { out.write_row(listing.headings) }
+    for row in listing.rows { out.write_row(row) }
+  }
+
+  // Excel needs the byte-order mark to read the file as UTF-8.
+  "\u{feff}{out.take_text()}"
+}
