@@ -8,7 +8,6 @@
 
 /* The zoom buttons go in the one corner of the sheet that's bare. */
 .diagram :has(> [aria-label="Zoom in"]) { inset: 14px auto auto 14px }
-.diagram .margin { display: none }
 .diagram .drawing { width: 100cqw; height: 100cqh }
 
 .wash.running { stroke-dasharray: 1 2; animation: run linear backwards }

@@ -20,7 +20,7 @@
 .worksheet dl > div { display: grid; grid-template-columns: 11em minmax(0, 1fr); padding: 1px 0 }
 .worksheet :is(dt, dd) { margin: 0; font-size: inherit; white-space: pre-line }
 .worksheet .danger > * { color: var(--red-pen); font-weight: 700 }
-.worksheet .drawing { width: 100% }
+.worksheet .drawing { width: 100%; border: 1px solid var(--border) }
 .worksheet .elsewhere :is(.rating, .pin, .boundary) { display: none }
 .worksheet table { width: 100%; margin: 0; font-size: inherit }
 .worksheet :is(th, td) { height: auto; padding: 3px 10px 3px 0; font-size: inherit; white-space: pre-line }
@@ -36,7 +36,8 @@
 
 @media print {
   .export-bar { display: none }
-  .worksheet { font-size: 11px }
+  .worksheet { font-size: 11px; line-height: 1.3 }
+  .worksheet :is(th, td) { padding-block: 2px }
   .worksheet + .worksheet { break-before: page }
   .worksheet .drawing { --paper: white; max-height: 4.2in }
 }

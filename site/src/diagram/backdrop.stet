@@ -6,13 +6,6 @@ import ./symbol { Symbol }
 pub view Paper() {
   <g aria-hidden="true">
     <rect class="paper" width={station.width} height={station.height}/>
-    <rect
-      class="rule margin"
-      x="10"
-      y="10"
-      width={station.width - 20}
-      height={station.height - 20}
-    />
     <g class="caption" text-anchor="middle">
       for (text, at) in station.captions key text { <text x={at.x} y={at.y}>{text}</text> }
     </g>

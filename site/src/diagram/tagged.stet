@@ -5,7 +5,7 @@ import ../rules/pins { figure }
 import ./shapes { tag_offset }
 import ./symbol { Symbol }
 
-pub view Tagged(fitting: Fitting) {
+pub view Tagged(fitting: Fitting, is_lowest: Bool) {
   offset = tag_offset(fitting)
 
   <g
@@ -15,16 +15,14 @@ pub view Tagged(fitting: Fitting) {
     if meeting.current.boundaries.has(fitting.tag) { <circle class="boundary" r="17"/> }
     <Symbol kind={fitting.kind} heading={fitting.heading}/>
     <text class="tag" x={offset.x} y={offset.y}>{fitting.tag}</text>
-    <RatingPin fitting={fitting}/>
+    <RatingPin fitting={fitting} is_lowest={is_lowest}/>
     <ConcernPin tag={fitting.tag}/>
   </g>
 }
 
 // A rating goes under the tag, and is filled in if it's the lowest in a section.
-view RatingPin(fitting: Fitting) {
+view RatingPin(fitting: Fitting, is_lowest: Bool) {
   rating = meeting.current.ratings.get(fitting.tag) else return
-  is_lowest =
-    meeting.findings.summaries.any(it => it.tags_where(item => item.is_lowest).has(fitting.tag))
   text = figure(rating.pressure)
   width = 7 * text.size + 10
   offset = tag_offset(fitting)

@@ -70,7 +70,10 @@ pub view FittingTarget(fitting: Fitting) {
       cy={fitting.at.y}
       r={if fitting.kind.can_be_boundary { 18 } else { 30 }}
     />
-    <Tagged fitting={fitting}/>
+    <Tagged
+      fitting={fitting}
+      is_lowest={meeting.findings.summaries.any(it => it.is_lowest(fitting.tag))}
+    />
   </g>
 }
 

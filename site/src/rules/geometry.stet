@@ -33,6 +33,11 @@ pub fn Area.grown(self, margin: Int) -> Area {
   }
 }
 
+pub fn Area.include(edit self, point: Point) {
+  (@left, @right) = (min(@left, point.x), max(@right, point.x))
+  (@top, @bottom) = (min(@top, point.y), max(@bottom, point.y))
+}
+
 pub fn Area.overlaps(self, other: Area) -> Bool {
   @left <= other.right and other.left <= @right and @top <= other.bottom and other.top <= @bottom
 }

@@ -136,6 +136,10 @@ pub fn Summary.tags_where(self, is_wanted: fn(Item) -> Bool) -> List<Text> {
 
 pub fn Summary.has_fitting(self, tag: Str) -> Bool { @items.any(it => it.fitting.tag == tag) }
 
+pub fn Summary.is_lowest(self, tag: Str) -> Bool {
+  @items.any(it => it.is_lowest and it.fitting.tag == tag)
+}
+
 pub fn Summary.unrated_count(self) -> Int { @items.count(it => it.rating is none) }
 
 // Whether the section runs at more than its weakest fitting is rated for.

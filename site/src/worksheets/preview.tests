@@ -23,7 +23,7 @@ test "a section's file has its extent, its lowest rating, its concerns and its f
     "Lowest rating,94 barg at IJ-101",
     "Boundaries,FL-101",
     `Pipe segments,"G-100.1–5, G-101.1–2"`,
-    `"Unassigned in station","D-203.2, D-204.2, D-205.1; G-601.2, V-701.2, V-702.2, V-700.1–3; O-602.1–2; F-800.2–4"`,
+    `"Unassigned in station","Filter A drain and 2 more lines (D-203.2, D-204.2, D-205.1); Vent header and 3 more lines (G-601.2, V-701.2, V-702.2, V-700.1–3); Odorant injection (O-602.1–2); Boiler fuel gas (F-800.2–4)"`,
     ",",
     "Bypasses,None",
     ",",
@@ -95,4 +95,13 @@ test "a spreadsheet won't run a concern as a formula" {
   tab.click("Worksheets")
   tab.click("Download 1 CSV file")
   expect downloaded_lines(tab).has(`"FT-301","Low","'=1+1","","Open"`)
+}
+
+// PCV-501 is on the boundary, and is the lowest only of the section on its other side.
+test "a worksheet's drawing frames its section, and picks out only its own lowest rating" {
+  tab = open_tab("/")
+  tab.click("Worksheets")
+  tab.type("Sections to export", "6. Low-pressure outlet")
+  expect tab.texts(css(".worksheet .rating.weakest")) == ["19.6"]
+  expect tab.attribute(css(".worksheet .drawing"), "viewBox") == "0 435 860 325"
 }

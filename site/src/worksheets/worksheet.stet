@@ -71,7 +71,9 @@ fn extent_facts(survey: Survey, summary: Summary) -> List<Fact> {
     })
   }
 
-  unassigned = survey.unassigned.map(branch => wording.segment_ids(branch)).join("; ")
+  unassigned = survey.unassigned
+    .map(branch => "{wording.services(branch)} ({wording.segment_ids(branch)})")
+    .join("; ")
   facts.push(Fact {
     label: "Unassigned in station",
     text: if unassigned.is_empty() { "None" } else { unassigned },
