@@ -2,6 +2,7 @@ import extra/panes { Pane, Panes }
 import widgets/dialog
 import widgets/toasts
 import widgets/tooltips
+import ./commands
 import ./coverage { Coverage }
 import ./diagram/diagram { Diagram }
 import ./header { Header }
@@ -26,7 +27,7 @@ task follow_window {
 }
 
 view Page() {
-  <div class="app">
+  <div class="app" on.keydown={commands.press(event)}>
     <Header/>
     <main>
       if @is_narrow {
@@ -41,6 +42,7 @@ view Page() {
       }
     </main>
     if preview.is_open { <preview.Preview/> }
+    <commands.Help/>
     <dialog.ConfirmDialog/>
     <toasts.ToastList/>
     <tooltips.Tooltips/>

@@ -51,7 +51,6 @@ pub live spotlight: List<Int>? = if @traced is not none {
 
 // Gets ready for another review. An empty one begins with its boundaries.
 pub fn clear() {
-  show(:sections)
   close_section()
   @tool = if meeting.current.sections.is_empty() { :boundary } else { :inspect }
 }
@@ -130,7 +129,10 @@ pub fn open_section(seed: Str) {
   @open_seed = seed
 }
 
-pub fn close_section() { @open_seed = none }
+pub fn close_section() {
+  show(:sections)
+  @open_seed = none
+}
 
 // Goes to the next section or the previous one, and wraps round at the ends of the agenda.
 pub fn turn_page(step: Int) {

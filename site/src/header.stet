@@ -1,6 +1,7 @@
 import icons { Icon }
 import uploads
 import widgets/menus
+import ./commands
 import ./example
 import ./meeting
 import ./review_files
@@ -46,6 +47,9 @@ pub view Header() {
     </uploads.FileButton>
     <button class="ghost" data-tip="Save this review to a file" on.click={review_files.save()}>
       "Save"
+    </button>
+    <button class="ghost icon" aria-label="Help" data-tip="Help" on.click={commands.open_help()}>
+      <Icon name={icons.circle_question_mark}/>
     </button>
     <button
       class="primary"

@@ -76,23 +76,25 @@ view Pager(number: Int) {
       <Icon name={icons.arrow_left}/>"All sections"
     </button>
     <span class="muted end">"{number} of {count}"</span>
-    <button
-      class="ghost icon small"
-      aria-label="Previous section"
-      disabled={count == 1}
-      on.click={desk.turn_page(-1)}
-    >
-      <Icon name={icons.chevron_left}/>
-    </button>
-    <button
-      class="ghost icon small"
-      aria-label="Next section"
-      disabled={count == 1}
-      on.click={desk.turn_page(1)}
-    >
-      <Icon name={icons.chevron_right}/>
-    </button>
+    <Turn id="previous-section" step={-1} aria-label="Previous section" disabled={count == 1}/>
+    <Turn id="next-section" step={1} aria-label="Next section" disabled={count == 1}/>
   </div>
+}
+
+// Each section has a card of its own, so the focus is handed on to the same button in the next one.
+view Turn(id: HtmlName, step: Int, ...button) {
+  <button
+    id={id}
+    class="ghost icon small"
+    data-allow-double-press=""
+    on.click={
+      desk.turn_page(step)
+      Window.focus(id)
+    }
+    ...
+  >
+    <Icon name={if step < 0 { icons.chevron_left } else { icons.chevron_right }}/>
+  </button>
 }
 
 view Colors(section: Section) {
