@@ -20,6 +20,12 @@ pub view Findings() {
         <p>{wording.shortfall(summary) else ""}</p>
       </div>
     }
+    if not survey.idle_boundaries.is_empty() { <h3>"Boundaries that divide nothing"</h3> }
+    for boundary in survey.idle_boundaries {
+      <Finding title={boundary.tag} segments={boundary.sides}>
+        <p>"Color has found a way round, so the same section is on both sides."</p>
+      </Finding>
+    }
     <Unreviewed/>
     <Links heading="Bypasses across a boundary" links={survey.links.filter(it => not it.is_open)}/>
   </div>

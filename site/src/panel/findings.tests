@@ -88,3 +88,18 @@ test "a branch that joins a reviewed section is still unreviewed" {
   expect findings(tab) == ["Gas sample line", "Gained since its section was reviewed: G-305.2"]
   expect tab.is_visible("90 segments · 89 reviewed · 0 unassigned")
 }
+
+test "a boundary that color has gone round is pointed out" {
+  tab = open_blank_review()
+  toggle_boundaries(tab, ["ESD-101"])
+  name_section(tab, "G-100.1", "Pipeline")
+  show_list(tab, "Findings")
+  tab.click("Show ESD-101")
+  expect findings(tab)
+    == ["ESD-101", "Color has found a way round, so the same section is on both sides."]
+  expect tab.attribute(css(".traced"), "d") == "M155 190L205 190M205 190L255 190"
+  toggle_boundaries(tab, ["HV-101", "FL-301"])
+
+  // All that's left is an unassigned branch on each side of FL-301.
+  expect not tab.is_visible("Show ESD-101") and tab.is_visible("Findings 2")
+}

@@ -5,6 +5,7 @@ import ./coloring { Coloring }
 import ./drawing { Drawing, Fitting }
 import ./links { Link }
 import ./pins { Concern, Pressure, Rating, by_urgency }
+import ./piping { Joint }
 import ./ratings
 import ./review { Review, Section }
 
@@ -30,11 +31,15 @@ pub data Summary {
   links: List<Link>,
 }
 
+// A boundary that has the same section on both sides, because its color found a way round.
+pub data IdleBoundary { key tag: Text, sides: List<Int> }
+
 pub data Survey {
   coloring: Coloring,
   summaries: List<Summary>,
   links: List<Link>,
   unassigned: List<List<Int>>,
+  idle_boundaries: List<IdleBoundary>,
 }
 
 pub fn Survey.new(drawing: Drawing, review: Review) -> Survey {
@@ -58,7 +63,13 @@ pub fn Survey.new(drawing: Drawing, review: Review) -> Survey {
     summaries.push(summarize(drawing, review, coloring, all_links, position))
   }
 
-  Survey { summaries, links: all_links, unassigned: branches.unassigned(coloring), coloring }
+  Survey {
+    summaries,
+    links: all_links,
+    unassigned: branches.unassigned(coloring),
+    idle_boundaries: idle_boundaries(drawing, coloring),
+    coloring,
+  }
 }
 
 // A summary lists just the segments that have its color, and gives the lowest rating along them.
@@ -128,6 +139,20 @@ fn item(review: Review, fitting: Fitting, lowest: Pressure?) -> Item {
   }
 }
 
+fn idle_boundaries(drawing: Drawing, coloring: Coloring) -> List<IdleBoundary> {
+  var found = List<IdleBoundary>()
+  for fitting in drawing.fittings.filter(it => coloring.piping.boundaries.has(it.tag)) {
+    joint = Joint.fitting(fitting.tag)
+    before = coloring.piping.segments.find_where(it => it.to == joint) else continue
+    after = coloring.piping.segments.find_where(it => it.from == joint) else continue
+    if coloring.owner(before) is some(section) and coloring.owner(after) == section {
+      found.push(IdleBoundary { tag: fitting.tag, sides: [before, after] })
+    }
+  }
+
+  found
+}
+
 pub fn Summary.title(self) -> Text { "{@number}. {@section.name}" }
 
 pub fn Summary.tags_where(self, is_wanted: fn(Item) -> Bool) -> List<Text> {
@@ -162,12 +187,14 @@ pub fn Survey.is_complete(self) -> Bool {
 pub fn Survey.problem_count(self) -> Int {
   @open_links().size
     + @unassigned.size
+    + @idle_boundaries.size
     + @summaries.count(it => it.is_underrated())
     + @summaries.count(it => it.status == :grown)
 }
 
 pub fn Survey.has_finding(self, segments: [Int]) -> Bool {
   @links.any(link => link.route == segments)
+    or @idle_boundaries.any(it => it.sides == segments)
     or @unassigned.any(branch => branch == segments)
     or @summaries.any(it => it.status == :grown and it.unreviewed == segments)
 }
