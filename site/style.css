@@ -32,3 +32,9 @@
 @media screen and (width > 900px) {
   .app { height: 100dvh }
 }
+
+@media (max-width: 640px) {
+  .top { justify-content: space-between; gap: 6px 0; padding-inline: 8px }
+  .top h1 { width: 100% }
+  .top button { padding-inline: 7px }
+}

@@ -1,4 +1,4 @@
-import test_tabs { css }
+import test_tabs { css, open_blank_tab, open_tab, wait }
 import ./rules/station { sheet }
 import ./steps { click_fitting, colored, open_blank_review, start_section, toggle_boundaries }
 
@@ -52,4 +52,46 @@ test "the drawing can be marked from the keyboard" {
   tab.click("Name section")
   tab.press_in("Pipe G-100.1", "space")
   expect colored(tab, :yellow) == ["G-100.1"]
+}
+
+test "dragging the enlarged drawing marks nothing, and a click on it still does" {
+  tab = open_blank_review()
+  tab.click("Zoom in")
+  wait(1s)
+  before = tab.bounding_box("FL-701")
+  tab.point_at(css(".diagram"), 500.0, 240.0)
+  tab.pointer_down()
+  tab.point_at(css(".diagram"), 500.0, 300.0)
+  tab.pointer_up()
+  wait(1s)
+  expect tab.bounding_box("FL-701").y > before.y
+    and tab.count(css(".fitting-target .boundary")) == 0
+  click_fitting(tab, "FL-701")
+  expect tab.count(css(".fitting-target .boundary")) == 1
+}
+
+test "the page fits a phone, where a tap elsewhere keeps a half-typed rating" {
+  tab = open_blank_tab()
+  tab.add_touch_screen()
+  tab.resize(390, 844)
+  tab.visit("/")
+  expect not tab.overflows_horizontally(css("html"))
+  tab.tap(css("[aria-label='FT-801'] .symbol"))
+  tab.type("Rating (barg)", "2.5")
+  tab.tap(css("[aria-label='TK-601'] .symbol"))
+  expect tab.texts(css("[aria-label='FT-801'] .rating")) == ["2.5"]
+  expect tab.is_visible("TK-601 · Odorant tank") and not tab.overflows_horizontally(css("html"))
+}
+
+test "no run of clicks and keys breaks the page" {
+  set_time_limit(120s)
+  tab = open_tab("/")
+  tab.run_random_steps(120)
+}
+
+test "a long section scrolls inside the panel, and leaves the drawing where it is" {
+  tab = open_blank_review()
+  start_section(tab, "G-100.1")
+  tab.scroll_by(css(".top"), 0.0, 300.0)
+  expect tab.bounding_box(css(".top")).y == 0.0
 }

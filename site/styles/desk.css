@@ -67,5 +67,6 @@
   .toolbar { flex-direction: column; align-items: stretch; padding: 8px }
   .toolbar button { flex: 1; padding-inline: 4px; font-size: 13px }
   .hint { min-height: 2.7em }
-  .diagram { flex: none; height: min(69vw, 85dvh); margin: 0 }
+  .diagram { flex: none; height: min(69vw + 80px, 85dvh); margin: 0; border-radius: 0 }
+  .diagram :has(> [aria-label="Zoom in"]) { inset: 6px auto auto 8px }
 }

@@ -2,7 +2,7 @@
 .panel { display: flex; flex-direction: column; height: 100%; outline: none }
 .panel [role="tablist"] { flex: none; margin: 0; padding: 4px 16px 0 }
 .panel [role="tabpanel"] { display: flex; flex: 1; flex-direction: column; min-height: 0; margin: 0; padding: 0 }
-.page { display: flex; flex: 1; flex-direction: column; gap: 14px; padding: 14px 16px; overflow-y: auto }
+.page { position: relative; display: flex; flex: 1; flex-direction: column; gap: 14px; padding: 14px 16px; overflow-y: auto }
 .page > * { flex: none; margin-block: 0 }
 .page h2 { margin: 0; font-size: 17px }
 .page h3 { margin: 6px 0 -6px; font-size: 14px }
@@ -30,12 +30,12 @@
 .entry small { grid-column: 2 / 4 }
 
 .pager, .title-row, .sign-off { display: flex; align-items: center; gap: 8px }
-.pager { gap: 2px; margin: -4px -8px }
-.pager .end { margin-inline: auto 6px }
+.pager { flex-wrap: wrap; gap: 2px; margin: -4px -8px }
+.pager .end { margin-inline: auto 4px; white-space: nowrap }
 .title-row input { flex: 1; min-width: 0; font-size: 16px; font-weight: 600 }
 
-.colors { display: flex; flex-wrap: wrap; gap: 5px; margin-right: auto }
-.colors button { width: 21px; height: 21px; min-height: 0; border-radius: 50% }
+.colors { display: flex; flex-wrap: wrap; gap: 7px }
+.colors button { width: 24px; height: 24px; min-height: 0; border-radius: 50% }
 .colors [aria-pressed="true"] { box-shadow: 0 0 0 2px var(--background), 0 0 0 4px var(--foreground) }
 
 .page > .sign-off {
@@ -73,7 +73,7 @@
 .lowest input { width: 100% }
 .lowest p { grid-column: 1 / -1; margin: 0; font-size: 13px }
 
-.fittings small { display: block }
+.fittings small { display: block; white-space: normal }
 .fittings td { padding-block: 4px }
 .fittings input { width: 88px; text-align: end }
 .fittings tr:has(.weakest) { --row-background: var(--muted) }

@@ -14,7 +14,7 @@ fn wanted(summary: Summary) -> Wanted {
   var segments = summary.segments.sorted_by(
     i => (sheet.pipes[i].segment.id != summary.section.seed, -sheet.pipes[i].length())
   )
-  segments.truncate(5)
+  segments.truncate(8)
   Wanted { name: summary.section.name, segments }
 }
 

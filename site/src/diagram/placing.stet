@@ -23,8 +23,11 @@ fn next_label(wanted: Wanted, taken: [Label]) -> Label {
   number = taken.size + 1
   text = "{number}. {shortened(wanted.name)}"
   anchors = wanted.segments.map(middle_of)
-  for anchor in anchors {
-    if free_area(anchor, width_of(text), taken) is some(area) {
+
+  // A place close to any of the anchors is better than one far from the first.
+  for tries in [400, nearest_first.size] {
+    for anchor in anchors {
+      area = free_area(anchor, nearest_first[..tries], width_of(text), taken) else continue
       return Label { text, anchor, area }
     }
   }
@@ -62,8 +65,8 @@ fn width_of(text: Str) -> Int {
   width
 }
 
-fn free_area(anchor: Point, width: Int, taken: [Label]) -> Area? {
-  for offset in nearest_first {
+fn free_area(anchor: Point, offsets: [Point], width: Int, taken: [Label]) -> Area? {
+  for offset in offsets {
     area =
       Area.around(Point { x: anchor.x + offset.x, y: anchor.y + offset.y }, width, label_height)
     is_on_sheet = area.left > 14
@@ -77,6 +80,7 @@ fn free_area(anchor: Point, width: Int, taken: [Label]) -> Area? {
   none
 }
 
+// The places to try, which are a grid of 41 by 41 round the anchor.
 const nearest_first = List
   .filled_by(41 * 41, i => Point { x: (i % 41 - 20) * 8, y: (i / 41 - 20) * 8 })
   .sorted_by(it => it.x * it.x + it.y * it.y)

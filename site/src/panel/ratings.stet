@@ -47,7 +47,7 @@ pub view RatingTable(summary: Summary) {
 
   live columns = [
     data_table.column("tag", "Fitting"),
-    data_table.column("pressure", "Rating (barg)", numeric: true),
+    data_table.column("pressure", "Rating (barg)", width: 116, numeric: true),
   ]
   live table = data_table.table(@rows, row => row.tag, @columns, is_paged: false)
 

@@ -16,7 +16,7 @@ pub view SectionCard(summary: Summary) {
   section = summary.section
 
   <div class="page">
-    <Pager number={summary.number}/>
+    <Pager summary={summary}/>
     <div class="title-row">
       <Swatch summary={summary}/>
       <input
@@ -37,7 +37,7 @@ pub view SectionCard(summary: Summary) {
         <Icon name={icons.trash_2}/>
       </button>
     </div>
-    <div class="chips"><Colors section={section}/><StatusBadge status={summary.status}/></div>
+    <Colors section={section}/>
     <LowestRating summary={summary}/>
     <label>
       "Design intent"
@@ -68,14 +68,15 @@ fn select_text(handle: EventHandle) {
   if browser.event_of(handle)?.target?.as<HTMLInputElement>() is some(field) { field.select() }
 }
 
-view Pager(number: Int) {
+view Pager(summary: Summary) {
   count = meeting.current.sections.size
 
   <div class="pager">
     <button class="ghost small" on.click={desk.close_section()}>
       <Icon name={icons.arrow_left}/>"All sections"
     </button>
-    <span class="muted end">"{number} of {count}"</span>
+    <StatusBadge status={summary.status}/>
+    <span class="muted end">"{summary.number} of {count}"</span>
     <Turn id="previous-section" step={-1} aria-label="Previous section" disabled={count == 1}/>
     <Turn id="next-section" step={1} aria-label="Next section" disabled={count == 1}/>
   </div>

@@ -20,7 +20,7 @@ pub const captions: List<(Text, Point)> = [
   ("METERING", Point { x: 882, y: 40 }),
   ("PREHEAT", Point { x: 985, y: 447 }),
   ("PRESSURE REDUCTION", Point { x: 600, y: 470 }),
-  ("OUTLET", Point { x: 160, y: 505 }),
+  ("OUTLET", Point { x: 70, y: 490 }),
 ]
 
 pub const sheet = Drawing(lines)
