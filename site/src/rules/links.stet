@@ -17,7 +17,19 @@ pub data Link {
   gates: List<Gate>,
 }
 
+// Every bypass that's found is in the list, with its route and its two sections.
+pub spec fn reports_all(found: [Bypass], links: [Link]) -> Bool {
+  found.size <= links.size
+    and (every i, bypass in found {
+      links[i].is_open
+        and links[i].route == bypass.route
+        and links[i].sections == [bypass.from, bypass.to]
+    })
+}
+
 pub fn find(drawing: Drawing, coloring: Coloring) -> List<Link> {
+  claim if bypasses.find(coloring) returns found { reports_all(found, result) }
+
   var links = bypasses.find(coloring).map(bypass => open_link(drawing, coloring, bypass))
   for index, line in drawing.lines {
     if line.is_bypass and bounded_link(drawing, coloring, index) is some(link) { links.push(link) }

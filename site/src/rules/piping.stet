@@ -59,6 +59,13 @@ pub proof fn joins_as_the_brief_says(piping: Piping, a: Int, b: Int, at: Point) 
     not piping.joins(a, b)
   }
 
+  // Nor does it pass where every end that they share is a boundary.
+  claim if piping.joins(a, b) {
+    any end in [first.from, first.to] {
+      second.ends_at(end) and not (end is :fitting(tag) and piping.boundaries.has(tag))
+    }
+  }
+
   // It runs against the flow as readily as with it.
   claim piping.joins(a, b) == piping.joins(b, a)
 }

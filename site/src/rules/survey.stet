@@ -1,6 +1,7 @@
 // All that follows from a review: what each section holds, what joins it to others, and what's
 // left.
 import ./branches
+import ./bypasses
 import ./coloring { Coloring }
 import ./drawing { Drawing, Fitting }
 import ./links { Link }
@@ -56,6 +57,15 @@ pub fn Survey.new(drawing: Drawing, review: Review) -> Survey {
       == if result.coloring.owner(segment) is none { 1 } else { 0 }
   }
 
+  claim if bypasses.find(result.coloring) returns found { links.reports_all(found, result.links) }
+
+  // However the boundaries have moved, pipe that the meeting never saw can't pass as reviewed.
+  claim every position in 0..result.summaries.size {
+    if result.summaries[position].status == :reviewed {
+      was_all_seen(result.coloring, review, position)
+    }
+  }
+
   coloring = review.coloring(drawing)
   all_links = links.find(drawing, coloring)
   var summaries = List<Summary>()
@@ -84,6 +94,12 @@ pub spec fn is_faithful(
   }) and ratings.is_lowest(coloring, position, review.ratings, summary.lowest)
 }
 
+pub spec fn was_all_seen(coloring: Coloring, review: Review, position: Int) -> Bool {
+  every i, segment in coloring.piping.segments {
+    if coloring.owner(i) == position { review.sections[position].reviewed.has(segment.id) }
+  }
+}
+
 fn summarize(
   drawing: Drawing,
   review: Review,
@@ -92,11 +108,9 @@ fn summarize(
   position: Int,
 ) -> Summary {
   claim is_faithful(coloring, review, position, result)
-
-  // Pipe that the meeting never saw can't pass as reviewed, however the boundaries have moved
-  // since.
-  claim if result.status == :reviewed {
-    every i in result.segments { result.section.reviewed.has(coloring.piping.segments[i].id) }
+  claim if result.status == :reviewed { was_all_seen(coloring, review, position) }
+  claim if all_links.any(link => link.is_open and link.sections.has(position)) {
+    result.status == :open
   }
 
   section = review.sections[position]
