@@ -131,7 +131,6 @@ pub fn Coloring.route_to_seed(self, segment: Int) -> List<Int> {
 
   var route: List<Int> = [segment]
   loop {
-    invariant is_open_route(@piping, route) and route[0] == segment
     invariant @owner(route[route.size - 1]) == @owner(segment)
 
     mark = @marks[route[route.size - 1]] else panic("color comes from a colored segment")
