@@ -9,8 +9,7 @@ import ./concerns { ConcernList, NewConcern }
 import ./ratings { RatingForm }
 
 pub view FittingCard(fitting: Fitting) {
-  owners =
-    meeting.findings.summaries.filter(it => it.items.any(item => item.fitting.tag == fitting.tag))
+  owners = meeting.findings.summaries.filter(it => it.has_fitting(fitting.tag))
 
   <div class="page">
     <div class="pager">

@@ -89,3 +89,16 @@ test "a section's name is written on the drawing, and opens it" {
   tab.click(css(".name rect[fill='{Color.yellow.ink}']"))
   expect tab.value("Section name") == "Inlet"
 }
+
+test "a section keeps its own design intent, and can be reopened" {
+  tab = inlet_and_filters()
+  tab.type("Design intent", "Take out dust")
+  tab.click("Mark as reviewed")
+  tab.click("Next section")
+  expect tab.value("Design intent") == ""
+  tab.click("Previous section")
+  expect tab.value("Design intent") == "Take out dust"
+    and tab.texts(css(".pager .badge")) == ["Reviewed"]
+  tab.press_in("Reopen section", "enter")
+  expect tab.texts(css(".pager .badge")) == ["Not reviewed"]
+}
