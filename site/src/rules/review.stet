@@ -55,6 +55,10 @@ pub fn Review.toggle_boundary(edit self, fitting: Fitting) {
   claim @boundaries.has(fitting.tag)
     == (fitting.kind.can_be_boundary and not (old @boundaries).has(fitting.tag))
 
+  claim every tag: Text {
+    tag == fitting.tag or @boundaries.has(tag) == (old @boundaries).has(tag)
+  }
+
   // Moving a boundary never costs a section or a pin.
   claim identical(self, Review { ..old self, boundaries: @boundaries })
 
@@ -71,6 +75,17 @@ pub fn Review.position_of(self, seed: Str) -> Int? {
 
 // Does nothing if a section already starts from that segment.
 pub fn Review.add_section(edit self, seed: Str, name: Str) {
+  claim identical(self, Review { ..old self, sections: @sections })
+
+  // A new section goes last, and none of its pipe has been reviewed.
+  claim if any section in old @sections { section.seed == seed } {
+    @sections == old @sections
+  } else {
+    @sections.last() is some(added)
+      and @sections == old @sections + [added]
+      and added == Section { seed, name, color: added.color, reviewed: [] }
+  }
+
   if @position_of(seed) is not none { return }
   least_used = Color.all.min_by(color => @sections.count(section => section.color == color))
   @sections.push(Section { seed, name, color: least_used else :yellow })
@@ -79,15 +94,32 @@ pub fn Review.add_section(edit self, seed: Str, name: Str) {
 pub fn Review.remove_section(edit self, seed: Str) {
   // Pins belong to fittings, so they outlast a section.
   claim identical(self, Review { ..old self, sections: @sections })
+  claim @sections == (old @sections).filter(section => section.seed != seed)
 
   if @position_of(seed) is some(position) { _ = @sections.remove(position) }
 }
 
 // Puts a section just before another in the agenda, or else at its end.
 pub fn Review.move_section(edit self, seed: Str, before: Text?) {
+  claim identical(self, Review { ..old self, sections: @sections })
+  claim is_permutation(@sections, old @sections)
+  claim @sections.filter(it => it.seed != seed) == (old @sections).filter(it => it.seed != seed)
+  claim every at, section in @sections {
+    if section.seed == seed {
+      if before != seed and (any other in @sections { other.seed == before }) {
+        at + 1 < @sections.size and @sections[at + 1].seed == before
+      } else {
+        at + 1 == @sections.size
+      }
+    }
+  }
+
   moved = @sections.remove(@position_of(seed) else return)
+  prove @sections == (old @sections).filter(it => it.seed != seed)
+  spec others = @sections
   position = @sections.find_where(section => section.seed == before) else @sections.size
   @sections.insert(position, moved)
+  prove @sections.filter(it => it.seed != seed) == others
 }
 
 pub type SectionChange =
@@ -97,8 +129,31 @@ pub type SectionChange =
   | operating_pressure(Pressure?)
   | reviewed(List<Text>)
 
-// A blank name is ignored.
+// A change sets its own field and no other. A blank name is ignored.
+pub spec fn is_changed(before: Section, change: SectionChange, after: Section) -> Bool {
+  match change {
+    :name(typed) => after == Section { ..before, name: after.name }
+      and after.name
+        == if unicode.trim(typed).is_empty() { before.name } else { unicode.trim(typed) }
+    :color(color) => after == Section { ..before, color }
+    :intent(typed) =>
+      after == Section { ..before, intent: after.intent } and after.intent == unicode.trim(typed)
+    :operating_pressure(operating_pressure) => after == Section { ..before, operating_pressure }
+    :reviewed(reviewed) => after == Section { ..before, reviewed }
+  }
+}
+
 pub fn Review.change_section(edit self, seed: Str, change: SectionChange) {
+  claim identical(self, Review { ..old self, sections: @sections })
+  claim @sections.size == old @sections.size
+  claim every at, before in old @sections {
+    if before.seed == seed {
+      is_changed(before, change, @sections[at])
+    } else {
+      @sections[at] == before
+    }
+  }
+
   edit section = @sections[@position_of(seed) else return]
   match change {
     :name(typed) => if not unicode.trim(typed).is_empty() { section.name = unicode.trim(typed) }
@@ -111,7 +166,11 @@ pub fn Review.change_section(edit self, seed: Str, change: SectionChange) {
 
 pub fn Review.rate(edit self, tag: Str, rating: Rating?) {
   claim @ratings.get(tag) == rating
-  claim every other, kept in old @ratings { other == tag or @ratings.get(other) == kept }
+  claim every other: Text {
+    other == tag or @ratings.get(other) == (old @ratings).get(other)
+  }
+
+  claim identical(self, Review { ..old self, ratings: @ratings })
 
   if rating is some(recorded) { @ratings[tag] = recorded } else { _ = @ratings.swap_remove(tag) }
 }
@@ -120,6 +179,11 @@ pub fn Review.rate(edit self, tag: Str, rating: Rating?) {
 pub fn Review.pin(edit self, concern: Concern) {
   claim @concerns.has(concern)
   claim every other in old @concerns { other.id == concern.id or @concerns.has(other) }
+  claim every other in @concerns { other == concern or (old @concerns).has(other) }
+  claim @concerns.size
+    == old @concerns.size
+      + if any other in old @concerns { other.id == concern.id } { 0 } else { 1 }
+  claim identical(self, Review { ..old self, concerns: @concerns })
 
   match @concerns.find_where(it => it.id == concern.id) {
     some(position) => @concerns[position] = concern
@@ -127,7 +191,12 @@ pub fn Review.pin(edit self, concern: Concern) {
   }
 }
 
-pub fn Review.unpin(edit self, id: Str) { @concerns.retain(concern => concern.id != id) }
+pub fn Review.unpin(edit self, id: Str) {
+  claim @concerns == (old @concerns).filter(concern => concern.id != id)
+  claim identical(self, Review { ..old self, concerns: @concerns })
+
+  @concerns.retain(concern => concern.id != id)
+}
 
 // Whether a review that came from a file or from storage could have been made on this drawing.
 pub fn Review.fits(self, drawing: Drawing) -> Bool {
