@@ -1,7 +1,8 @@
 // Describes the bypasses between sections in the drawing's own terms.
 import ./bypasses { Bypass }
 import ./coloring { Coloring }
-import ./drawing { Drawing }
+import ./drawing { Drawing, Pipe }
+import ./piping { is_open_route }
 
 // A valve or a flange along a route, where a boundary is or could be.
 pub data Gate { key tag: Text, is_on_bypass: Bool }
@@ -17,7 +18,7 @@ pub data Link {
   gates: List<Gate>,
 }
 
-// Every bypass that's found is in the list, with its route and its two sections.
+// The open links are the bypasses that were found, with their routes and sections, and no others.
 pub spec fn reports_all(found: [Bypass], links: [Link]) -> Bool {
   found.size <= links.size
     and (every i, bypass in found {
@@ -25,10 +26,76 @@ pub spec fn reports_all(found: [Bypass], links: [Link]) -> Bool {
         and links[i].route == bypass.route
         and links[i].sections == [bypass.from, bypass.to]
     })
+    and (every i in found.size..links.size { not links[i].is_open })
+}
+
+// The link is an unbroken route between the pipes where two different sections were named.
+pub spec fn is_traced(coloring: Coloring, link: Link) -> Bool {
+  link.sections.size == 2
+    and link.sections[0] < link.sections[1]
+    and is_open_route(coloring.piping, link.route)
+    and coloring.is_seed(link.route[0], link.sections[0])
+    and coloring.is_seed(link.route[link.route.size - 1], link.sections[1])
+}
+
+pub spec fn runs_into_boundary(coloring: Coloring, pipe: Pipe, line: Int) -> Bool {
+  pipe.line == line and pipe.segment.to is :fitting(tag) and coloring.piping.boundaries.has(tag)
+}
+
+// The line is drawn as a bypass, runs into a boundary, and has pipe in two different sections.
+pub spec fn is_bounded_bypass(drawing: Drawing, coloring: Coloring, line: Int) -> Bool {
+  drawing.lines[line].is_bypass
+    and (any pipe in drawing.pipes { runs_into_boundary(coloring, pipe, line) })
+    and (any a, first in drawing.pipes {
+      any b, second in drawing.pipes {
+        first.line == line
+          and second.line == line
+          and coloring.owner(a) is not none
+          and coloring.owner(b) is not none
+          and coloring.owner(a) != coloring.owner(b)
+      }
+    })
+}
+
+// The link has the line's name, just its pipe, and just the sections that have some of that pipe.
+pub spec fn describes_line(drawing: Drawing, coloring: Coloring, line: Int, link: Link) -> Bool {
+  not link.is_open
+    and link.bypass_lines == [drawing.lines[line].service]
+    and (every i in link.route {
+      0 <= i < drawing.pipes.size and drawing.pipes[i].line == line
+    })
+    and (every i, pipe in drawing.pipes {
+      if pipe.line == line { link.route.has(i) }
+    })
+    and (every i in link.route {
+      if coloring.owner(i) is some(section) { link.sections.has(section) }
+    })
+    and (every section in link.sections {
+      any i in link.route { coloring.owner(i) == section }
+    })
+}
+
+// Every bypass line that joins sections across a boundary has a link.
+pub spec fn reports_bounded(drawing: Drawing, coloring: Coloring, links: [Link]) -> Bool {
+  every line in 0..drawing.lines.size {
+    if is_bounded_bypass(drawing, coloring, line) {
+      any link in links { describes_line(drawing, coloring, line, link) }
+    }
+  }
+}
+
+// The link isn't a false alarm.
+pub spec fn is_real(drawing: Drawing, coloring: Coloring, link: Link) -> Bool {
+  if link.is_open { return is_traced(coloring, link) }
+  any line in 0..drawing.lines.size {
+    is_bounded_bypass(drawing, coloring, line) and describes_line(drawing, coloring, line, link)
+  }
 }
 
 pub fn find(drawing: Drawing, coloring: Coloring) -> List<Link> {
   claim if bypasses.find(coloring) returns found { reports_all(found, result) }
+  claim reports_bounded(drawing, coloring, result)
+  claim every link in result { is_real(drawing, coloring, link) }
 
   var links = bypasses.find(coloring).map(bypass => open_link(drawing, coloring, bypass))
   for index, line in drawing.lines {
@@ -53,8 +120,16 @@ fn open_link(drawing: Drawing, coloring: Coloring, bypass: Bypass) -> Link {
 }
 
 fn bounded_link(drawing: Drawing, coloring: Coloring, line: Int) -> Link? {
+  require 0 <= line < drawing.lines.size and drawing.lines[line].is_bypass
+  claim (result is not none) == is_bounded_bypass(drawing, coloring, line)
+  claim if result is some(link) { describes_line(drawing, coloring, line, link) }
+
   var route = List<Int>(), sections = List<Int>(), gates = List<Gate>()
   for index, pipe in drawing.pipes {
+    invariant gates.is_empty()
+      == (every i in 0..index { not runs_into_boundary(coloring, drawing.pipes[i], line) })
+    invariant sections.size < 2 or sections[0] != sections[1]
+
     if pipe.line != line { continue }
     route.push(index)
     if coloring.owner(index) is some(section) and not sections.has(section) {
