@@ -58,6 +58,16 @@ pub fn Survey.new(drawing: Drawing, review: Review) -> Survey {
   }
 
   claim if bypasses.find(result.coloring) returns found { links.reports_all(found, result.links) }
+  claim links.reports_bounded(drawing, result.coloring, result.links)
+  claim every link in result.links { links.is_real(drawing, result.coloring, link) }
+
+  claim every position, summary in result.summaries {
+    has_own_links(result.links, position, summary)
+  }
+
+  claim every position, summary in result.summaries {
+    has_true_status(result.coloring, review, result.links, position, summary)
+  }
 
   // However the boundaries have moved, pipe that the meeting never saw can't pass as reviewed.
   claim every position in 0..result.summaries.size {
@@ -89,15 +99,45 @@ pub spec fn is_faithful(
   position: Int,
   summary: Summary,
 ) -> Bool {
-  (every i in 0..coloring.piping.segments.size {
-    summary.segments.has(i) == (coloring.owner(i) == position)
-  }) and ratings.is_lowest(coloring, position, review.ratings, summary.lowest)
+  summary.number == position + 1
+    and summary.section == review.sections[position]
+    and (every i in summary.segments { coloring.piping.has(i) })
+    and (every i in 0..coloring.piping.segments.size {
+      summary.segments.has(i) == (coloring.owner(i) == position)
+    })
+    and ratings.is_lowest(coloring, position, review.ratings, summary.lowest)
 }
 
 pub spec fn was_all_seen(coloring: Coloring, review: Review, position: Int) -> Bool {
   every i, segment in coloring.piping.segments {
     if coloring.owner(i) == position { review.sections[position].reviewed.has(segment.id) }
   }
+}
+
+// A summary has every link that joins its section to another, with a boundary or without.
+pub spec fn has_own_links(all_links: [Link], position: Int, summary: Summary) -> Bool {
+  (every link in all_links {
+    if link.sections.has(position) { summary.links.has(link) }
+  }) and (every link in summary.links { link.sections.has(position) and all_links.has(link) })
+}
+
+// An open bypass outweighs a review, and a review covers only the pipe that was seen in it.
+pub spec fn has_true_status(
+  coloring: Coloring,
+  review: Review,
+  all_links: [Link],
+  position: Int,
+  summary: Summary,
+) -> Bool {
+  seen = review.sections[position].reviewed
+  is_open = any link in all_links { link.is_open and link.sections.has(position) }
+  is_all_seen = was_all_seen(coloring, review, position)
+  (summary.status == :open) == is_open
+    and (summary.status == :reviewed) == (not is_open and is_all_seen)
+    and (summary.status == :grown) == (not is_open and not is_all_seen and seen.size > 0)
+    and (every i, segment in coloring.piping.segments {
+      summary.unreviewed.has(i) == (coloring.owner(i) == position and not seen.has(segment.id))
+    })
 }
 
 fn summarize(
@@ -108,10 +148,8 @@ fn summarize(
   position: Int,
 ) -> Summary {
   claim is_faithful(coloring, review, position, result)
-  claim if result.status == :reviewed { was_all_seen(coloring, review, position) }
-  claim if all_links.any(link => link.is_open and link.sections.has(position)) {
-    result.status == :open
-  }
+  claim has_own_links(all_links, position, result)
+  claim has_true_status(coloring, review, all_links, position, result)
 
   section = review.sections[position]
   segments = coloring.members(position)
