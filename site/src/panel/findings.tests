@@ -89,6 +89,22 @@ test "a branch that joins a reviewed section is still unreviewed" {
   expect tab.is_visible("90 segments · 89 reviewed · 0 unassigned")
 }
 
+test "the page doesn't say that every pipe is reviewed until gained pipe has been seen" {
+  all_clear = ["Every pipe reviewed", "None. Every pipe is in a section that has been reviewed."]
+  tab = open_blank_review()
+  toggle_boundaries(tab, ["HV-308"])
+  name_section(tab, "G-100.1", "Station")
+  tab.click("Mark as reviewed")
+  toggle_boundaries(tab, ["HV-308"])
+  show_list(tab, "Findings")
+  for words in all_clear { expect not tab.is_visible(words) }
+
+  show_list(tab, "Sections")
+  tab.click("Mark as reviewed")
+  show_list(tab, "Findings")
+  for words in all_clear { expect tab.is_visible(words) }
+}
+
 test "a boundary that color has gone round is pointed out" {
   tab = open_blank_review()
   toggle_boundaries(tab, ["ESD-101"])

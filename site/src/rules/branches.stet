@@ -1,6 +1,14 @@
 // Lists the pipe that no color has reached.
 import ./coloring { Coloring, spread }
 
+// The branch has some pipe, and none of it is in a section.
+pub spec fn is_bare(coloring: Coloring, branch: [Int]) -> Bool {
+  branch.size > 0
+    and (every segment in branch {
+      coloring.piping.has(segment) and coloring.owner(segment) is none
+    })
+}
+
 // Each branch is a connected piece of unassigned pipe, which could be named as one section.
 pub fn unassigned(coloring: Coloring) -> List<List<Int>> {
   // A segment that's in a section is in no branch, and any other is in exactly one.
@@ -8,6 +16,8 @@ pub fn unassigned(coloring: Coloring) -> List<List<Int>> {
     result.count(branch => branch.has(segment))
       == if coloring.owner(segment) is none { 1 } else { 0 }
   }
+
+  claim every branch in result { is_bare(coloring, branch) }
 
   count = coloring.piping.segments.size
   var is_waiting = List.filled_by(count, segment => coloring.owner(segment) is none)
@@ -34,6 +44,7 @@ pub fn unassigned(coloring: Coloring) -> List<List<Int>> {
 fn take_branch(coloring: Coloring, start: Int, edit is_waiting: List<Bool>) -> List<Int> {
   require 0 <= start < is_waiting.size
   claim is_waiting.size == old is_waiting.size and not is_waiting[start]
+  claim every i in result { 0 <= i < is_waiting.size }
   claim every i in 0..is_waiting.size {
     if result.has(i) {
       (old is_waiting)[i] and not is_waiting[i]

@@ -7,8 +7,18 @@ pub data Bypass { from: Int, to: Int, joint: Joint, route: List<Int> }
 
 pub fn Bypass.involves(self, section: Int) -> Bool { @from == section or @to == section }
 
+// Pipe of one section is joined to pipe of the other, with no boundary between them.
+pub spec fn colors_meet(coloring: Coloring, from: Int, to: Int) -> Bool {
+  any a in 0..coloring.piping.segments.size {
+    any b in 0..coloring.piping.segments.size {
+      coloring.piping.joins(a, b) and coloring.owner(a) == from and coloring.owner(b) == to
+    }
+  }
+}
+
 pub spec fn is_real(coloring: Coloring, bypass: Bypass) -> Bool {
   bypass.from < bypass.to
+    and colors_meet(coloring, bypass.from, bypass.to)
     and is_open_route(coloring.piping, bypass.route)
     and coloring.is_seed(bypass.route[0], bypass.from)
     and coloring.is_seed(bypass.route[bypass.route.size - 1], bypass.to)

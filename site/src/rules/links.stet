@@ -29,10 +29,24 @@ pub spec fn reports_all(found: [Bypass], links: [Link]) -> Bool {
     and (every i in found.size..links.size { not links[i].is_open })
 }
 
-// The link is an unbroken route between the pipes where two different sections were named.
+// Any two sections whose colors meet have an open link.
+pub spec fn reports_open(coloring: Coloring, links: [Link]) -> Bool {
+  every to in 0..coloring.seeds.size {
+    every from in 0..to {
+      if bypasses.colors_meet(coloring, from, to) {
+        any link in links {
+          link.is_open and link.sections.has(from) and link.sections.has(to)
+        }
+      }
+    }
+  }
+}
+
+// The link is an unbroken route between the pipes where two sections were named, whose colors meet.
 pub spec fn is_traced(coloring: Coloring, link: Link) -> Bool {
   link.sections.size == 2
     and link.sections[0] < link.sections[1]
+    and bypasses.colors_meet(coloring, link.sections[0], link.sections[1])
     and is_open_route(coloring.piping, link.route)
     and coloring.is_seed(link.route[0], link.sections[0])
     and coloring.is_seed(link.route[link.route.size - 1], link.sections[1])
@@ -94,6 +108,7 @@ pub spec fn is_real(drawing: Drawing, coloring: Coloring, link: Link) -> Bool {
 
 pub fn find(drawing: Drawing, coloring: Coloring) -> List<Link> {
   claim if bypasses.find(coloring) returns found { reports_all(found, result) }
+  claim reports_open(coloring, result)
   claim reports_bounded(drawing, coloring, result)
   claim every link in result { is_real(drawing, coloring, link) }
 

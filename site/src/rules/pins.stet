@@ -43,8 +43,14 @@ pub data Concern {
 pub Concern is Json
 
 // Open concerns come first, and the gravest of those before the rest.
+pub spec fn is_more_urgent(a: Concern, b: Concern) -> Bool {
+  if a.is_closed != b.is_closed { return b.is_closed }
+  a.severity != b.severity and (a.severity == :high or b.severity == :low)
+}
+
 pub fn by_urgency(concerns: [Concern]) -> List<Concern> {
   claim is_permutation(result, concerns)
+  claim every i in 1..result.size { not is_more_urgent(result[i], result[i - 1]) }
 
   concerns.sorted_by(concern => (concern.is_closed, Int(concern.severity)))
 }

@@ -52,12 +52,19 @@ pub fn Survey.new(drawing: Drawing, review: Review) -> Survey {
     is_faithful(result.coloring, review, position, result.summaries[position])
   }
 
+  claim every position, summary in result.summaries {
+    has_own_pins(drawing, result.coloring, review, position, summary)
+  }
+
   claim every segment in 0..drawing.pipes.size {
     result.unassigned.count(branch => branch.has(segment))
       == if result.coloring.owner(segment) is none { 1 } else { 0 }
   }
 
+  claim every branch in result.unassigned { branches.is_bare(result.coloring, branch) }
+
   claim if bypasses.find(result.coloring) returns found { links.reports_all(found, result.links) }
+  claim links.reports_open(result.coloring, result.links)
   claim links.reports_bounded(drawing, result.coloring, result.links)
   claim every link in result.links { links.is_real(drawing, result.coloring, link) }
 
@@ -76,8 +83,22 @@ pub fn Survey.new(drawing: Drawing, review: Review) -> Survey {
     }
   }
 
+  // Nor can a section look closed while gas can leave it, or be held open when none can.
+  claim every position, summary in result.summaries {
+    (summary.status == :open) == has_way_out(result.coloring, position)
+  }
+
+  // The page says "Every pipe reviewed" when that's true, and only then.
+  claim result.is_complete() == is_all_reviewed(result.coloring, review)
+
   coloring = review.coloring(drawing)
   all_links = links.find(drawing, coloring)
+  prove every position in 0..review.sections.size {
+    if has_way_out(coloring, position) { has_open_link(all_links, position) }
+  } by {
+    a_way_out_is_linked(coloring, all_links, position)
+  }
+
   var summaries = List<Summary>()
   for position in 0..review.sections.size {
     summaries.push(summarize(drawing, review, coloring, all_links, position))
@@ -108,10 +129,69 @@ pub spec fn is_faithful(
     and ratings.is_lowest(coloring, position, review.ratings, summary.lowest)
 }
 
+// A summary lists just the fittings on its pipe, with their ratings, and just their concerns.
+pub spec fn has_own_pins(
+  drawing: Drawing,
+  coloring: Coloring,
+  review: Review,
+  position: Int,
+  summary: Summary,
+) -> Bool {
+  fittings = drawing.fittings.filter(it => ratings.touches(coloring, position, it.tag))
+  concerns = review.concerns.filter(it => ratings.touches(coloring, position, it.tag))
+  is_permutation(summary.concerns, concerns)
+    and summary.items.size == fittings.size
+    and (every i, item in summary.items {
+      item.fitting == fittings[i]
+        and item.rating == review.ratings.get(item.fitting.tag)
+        and item.is_boundary == review.boundaries.has(item.fitting.tag)
+        and item.is_lowest == (item.rating is some(rating) and rating.pressure == summary.lowest)
+    })
+}
+
 pub spec fn was_all_seen(coloring: Coloring, review: Review, position: Int) -> Bool {
   every i, segment in coloring.piping.segments {
     if coloring.owner(i) == position { review.sections[position].reviewed.has(segment.id) }
   }
+}
+
+// Some pipe of the section is joined to pipe that isn't, with no boundary between them.
+pub spec fn has_way_out(coloring: Coloring, position: Int) -> Bool {
+  any a in 0..coloring.piping.segments.size {
+    any b in 0..coloring.piping.segments.size {
+      coloring.piping.joins(a, b)
+        and coloring.owner(a) == position
+        and coloring.owner(b) != position
+    }
+  }
+}
+
+pub spec fn has_open_link(all_links: [Link], position: Int) -> Bool {
+  any link in all_links { link.is_open and link.sections.has(position) }
+}
+
+proof fn a_way_out_is_linked(coloring: Coloring, all_links: [Link], position: Int) {
+  require links.reports_open(coloring, all_links) and has_way_out(coloring, position)
+  claim has_open_link(all_links, position)
+
+  // Color never stops short of a boundary, so a way out leads into another color.
+  prove every a in 0..coloring.piping.segments.size {
+    every b in 0..coloring.piping.segments.size {
+      if coloring.piping.joins(a, b) and coloring.owner(a) == position {
+        coloring.piping.joins(b, a)
+          and coloring.owner(b) is some(other)
+          and bypasses.colors_meet(coloring, position, other)
+          and bypasses.colors_meet(coloring, other, position)
+      }
+    }
+  }
+}
+
+pub spec fn is_all_reviewed(coloring: Coloring, review: Review) -> Bool {
+  (every i in 0..coloring.piping.segments.size { coloring.owner(i) is not none })
+    and (every position in 0..review.sections.size {
+      was_all_seen(coloring, review, position) and not has_way_out(coloring, position)
+    })
 }
 
 // A summary has every link that joins its section to another, with a boundary or without.
@@ -130,7 +210,7 @@ pub spec fn has_true_status(
   summary: Summary,
 ) -> Bool {
   seen = review.sections[position].reviewed
-  is_open = any link in all_links { link.is_open and link.sections.has(position) }
+  is_open = has_open_link(all_links, position)
   is_all_seen = was_all_seen(coloring, review, position)
   (summary.status == :open) == is_open
     and (summary.status == :reviewed) == (not is_open and is_all_seen)
@@ -148,6 +228,7 @@ fn summarize(
   position: Int,
 ) -> Summary {
   claim is_faithful(coloring, review, position, result)
+  claim has_own_pins(drawing, coloring, review, position, result)
   claim has_own_links(all_links, position, result)
   claim has_true_status(coloring, review, all_links, position, result)
 
@@ -222,6 +303,21 @@ pub fn Summary.unrated_count(self) -> Int { @items.count(it => it.rating is none
 // Whether the section runs at more than its weakest fitting is rated for.
 pub fn Summary.is_underrated(self) -> Bool {
   @lowest is some(lowest) and @section.operating_pressure is some(operating) and lowest < operating
+}
+
+// A section is warned of just when some fitting on its pipe is rated below its operating pressure.
+pub proof fn no_weak_fitting_is_missed(
+  coloring: Coloring,
+  review: Review,
+  position: Int,
+  summary: Summary,
+) {
+  require 0 <= position < review.sections.size and is_faithful(coloring, review, position, summary)
+  claim summary.is_underrated() == (any tag, rating in review.ratings {
+    ratings.touches(coloring, position, tag)
+      and review.sections[position].operating_pressure is some(operating)
+      and rating.pressure < operating
+  })
 }
 
 // The section that a segment belongs to.
