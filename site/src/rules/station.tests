@@ -59,3 +59,39 @@ test "a fitting faces the way that its line flows" {
     ["TP-100", "NRV-301", "PCV-501", "NRV-601"].filter_map(tag => sheet.fitting(tag)?.heading)
   expect headings == [:east, :south, :west, :north]
 }
+
+// The rules take a line's word for being a bypass, so no proof would miss one that lost its mark.
+test "a line is marked as a bypass just if it's called a bypass or a crossover" {
+  for line in sheet.lines {
+    expect line.is_bypass
+      == ["bypass", "crossover"].any(word => line.service.lower_ascii().contains(word))
+  }
+}
+
+// The rules look for a boundary at the far end of each segment, and would miss one at a line's
+// start.
+test "every bypass leaves and rejoins the pipe at a junction" {
+  for line in sheet.lines.filter(it => it.is_bypass) {
+    expect line.stops.first() is some(:tee(_)) and line.stops.last() is some(:tee(_))
+  }
+}
+
+test "a boundary can go at every valve, flange and insulating joint, and nowhere else" {
+  for it in sheet.fittings {
+    (letters, _) = it.tag.cut('-')
+    expect it.kind.can_be_boundary
+      == ["HV", "ESD", "SSV", "PCV", "TCV", "NRV", "PSV", "FL", "IJ"].has(letters)
+  }
+}
+
+test "the segments cover the whole length of every line" {
+  for index, line in sheet.lines {
+    points = line.stops.map(stop => match stop {
+      :fitting(it) => it.at
+      :tee(at) | :bend(at) => at
+    })
+
+    expect sheet.pipes.filter(it => it.line == index).flat_map(it => legs(it.points))
+      == legs(points)
+  }
+}

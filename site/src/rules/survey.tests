@@ -63,6 +63,30 @@ test "a bypass is open until it has a boundary, and is still reported after that
   expect ids(bounded.route) == ["G-101.1", "G-101.2"]
 }
 
+// Parts two sections at these boundaries, and returns the bypass lines that each of them lists.
+fn bounded_bypasses(boundaries: [Str], seeds: [Str]) -> List<List<Text>> {
+  survey = Survey(sheet, marked(boundaries, seeds))
+  expect survey.open_links().is_empty()
+  survey.summaries.map(summary => summary.links.flat_map(link => link.bypass_lines))
+}
+
+test "each of the station's four bypasses is listed by both its sections once it has a boundary" {
+  expect bounded_bypasses(["ESD-101", "HV-101"], ["G-100.1", "G-100.5"])
+    == [["Inlet pressurizing bypass"], ["Inlet pressurizing bypass"]]
+  expect bounded_bypasses(["HV-301", "HV-302", "HV-305", "HV-306"], ["G-301.2", "G-302.2"])
+    == [["Meter proving crossover"], ["Meter proving crossover"]]
+  expect bounded_bypasses(["HV-401", "TCV-401", "FL-701"], ["G-400.1", "G-400.4"])
+    == [["Heater bypass"], ["Heater bypass"]]
+  expect bounded_bypasses(["PCV-501", "PCV-502", "HV-506", "FL-701"], ["G-500.1", "G-600.1"])
+    == [["Regulator bypass"], ["Regulator bypass"]]
+}
+
+test "a bypass with a section between its valves joins three, and isn't listed by a fourth" {
+  boundaries = ["PCV-501", "PCV-502", "HV-505", "HV-506", "FL-701", "HV-801"]
+  expect bounded_bypasses(boundaries, ["G-500.1", "F-800.2", "G-503.2", "G-600.1"])
+    == [["Regulator bypass"], [], ["Regulator bypass"], ["Regulator bypass"]]
+}
+
 test "a bypass still joins two sections when the spool between its valves is unassigned" {
   survey = Survey(
     sheet,
