@@ -1,3 +1,4 @@
+import ./made_up
 import ./station { sheet }
 
 fn marked(boundaries: [Str], seeds: [Str]) -> Review {
@@ -126,4 +127,71 @@ test "however the station is marked, each segment is listed once" (
   survey = Survey(sheet, review)
   listed = survey.summaries.flat_map(it => it.segments) + survey.unassigned.flat_map(it => it)
   expect listed.sorted() == List.filled_by(sheet.pipes.size, index => index)
+}
+
+test "the made-up reviews include each status, each bypass with a boundary, and finished ones" {
+  var seen = Set<Text>()
+  for seed in 0..40 {
+    survey = Survey(sheet, made_up.review(u32(seed)))
+    if survey.is_complete() { seen.add("finished") }
+    for summary in survey.summaries { seen.add(summary.status.name) }
+    for link in survey.links.filter(it => not it.is_open) {
+      seen.add(sheet.line_of(link.route[0]).number)
+    }
+  }
+
+  wanted: List<Text> = [
+    "finished", "open", "waiting", "grown", "reviewed", "G-101", "G-303", "G-401", "G-503",
+  ]
+  expect seen == Set.of(wanted)
+}
+
+test "an unassigned branch is all the pipe that one new section would get" (seed: u32) {
+  review = made_up.review(seed)
+  for branch in Survey(sheet, review).unassigned {
+    expect branch == made_up.reach(review.boundaries, branch[0])
+  }
+}
+
+test "an open bypass offers just the valves and flanges along its route" (seed: u32) {
+  for link in Survey(sheet, made_up.review(seed)).open_links() {
+    var joints = List<Joint>()
+    for step in 1..link.route.size {
+      behind = made_up.ends(link.route[step - 1])
+      joints.append(made_up.ends(link.route[step]).filter(it => behind.has(it)))
+    }
+
+    passed = sheet.fittings.filter(it => it.kind.can_be_boundary and joints.has(:fitting(it.tag)))
+    expect link.gates.map(it => it.tag).sorted() == passed.map(it => it.tag).sorted()
+
+    var names = Set<Text>()
+    for gate in link.gates {
+      expect gate.is_on_bypass == (bypass_through(gate.tag) is not none)
+      if bypass_through(gate.tag) is some(name) { names.add(name) }
+    }
+
+    expect Set.of(link.bypass_lines) == names and link.bypass_lines.size == names.size
+  }
+}
+
+table bypass_through(tag: Str) -> Text? {
+  "HV-101"             => "Inlet pressurizing bypass"
+  "HV-305"             => "Meter proving crossover"
+  "TCV-401"            => "Heater bypass"
+  "HV-505" or "HV-506" => "Regulator bypass"
+  else                 => none
+}
+
+test "a boundary divides nothing just if one section is on both its sides" (seed: u32) {
+  review = made_up.review(seed)
+  survey = Survey(sheet, review)
+  var idle = List<IdleBoundary>()
+  for tag in review.boundaries.sorted() {
+    sides = made_up.all_segments.filter(it => made_up.ends(it).has(:fitting(tag)))
+    if survey.summaries.any(summary => sides.all(side => summary.segments.has(side))) {
+      idle.push(IdleBoundary { tag, sides })
+    }
+  }
+
+  expect survey.idle_boundaries.sorted_by(it => it.tag[..]) == idle
 }

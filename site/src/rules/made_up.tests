@@ -1,0 +1,105 @@
+// Reviews of the station that a seed makes up, and a slow model of where its gas can go.
+import random
+import ./pins { Concern, Pressure, Rating, Severity, Source }
+import ./piping { Joint }
+import ./review { Review }
+import ./station { sheet }
+
+// There are few pressures, so that ties are common. Each is paired with how it should be written.
+const pressures: List<(Pressure, Text)> =
+  [(0.05, "0.05"), (9, "9"), (19.6, "19.6"), (70, "70"), (70.01, "70.01"), (1000, "1000")]
+
+pub fn written(pressure: Pressure) -> Text {
+  pressures.first_where(it => it.0 == pressure)?.1 else panic("it's one of the pressures")
+}
+
+const remarks: List<Text> = ["Leaks", `A 6" bore, or 8"?`, "Two\nlines", "Über 50 °C"]
+
+// A careful chair names each piece of pipe once and reviews it, and a hasty one names pipe at
+// random. Either may move a boundary afterward.
+pub fn review(seed: u32) -> Review {
+  var rng = random.new(seed), made = Review()
+  density = rng.below(70)
+  for fitting in sheet.fittings {
+    if rng.below(100) < density { made.toggle_boundary(fitting) }
+  }
+
+  is_careful = rng.below(3) == 0
+  var order = List.filled_by(sheet.pipes.size, index => index), named = List<Int>()
+  rng.shuffle(edit order)
+  if not is_careful { order.truncate(1 + rng.below(10)) }
+  for segment in order {
+    if named.has(segment) { continue }
+    made.add_section(id(segment), "Round {id(segment)}")
+    if is_careful { named.append(reach(made.boundaries, segment)) }
+  }
+
+  coloring = made.coloring(sheet)
+  for position, start in coloring.seeds {
+    if is_careful or rng.below(2) == 0 {
+      made.change_section(start, :reviewed(coloring.members(position).map(id)))
+    }
+
+    if rng.below(2) == 0 {
+      made.change_section(start, :operating_pressure(pressures[rng.below(pressures.size)].0))
+      made.change_section(start, :intent(remarks[rng.below(remarks.size)]))
+    }
+  }
+
+  for _ in 0..rng.below(3) { made.toggle_boundary(sheet.fittings[rng.below(sheet.fittings.size)]) }
+
+  for fitting in sheet.fittings {
+    if rng.below(2) == 0 { continue }
+    pressure = pressures[rng.below(pressures.size)].0
+    made.rate(fitting.tag, Rating { pressure, source: Source.all[rng.below(Source.all.size)] })
+  }
+
+  for number in 0..rng.below(25) {
+    made.pin(Concern {
+      id: "{number}",
+      tag: sheet.fittings[rng.below(sheet.fittings.size)].tag,
+      text: remarks[rng.below(remarks.size)],
+      severity: Severity.all[rng.below(Severity.all.size)],
+      owner: "Engineer {number}",
+      is_closed: rng.below(3) == 0,
+    })
+  }
+
+  made
+}
+
+pub fn id(segment: Int) -> Text { sheet.pipes[segment].segment.id }
+
+pub fn ends(segment: Int) -> List<Joint> {
+  [sheet.pipes[segment].segment.from, sheet.pipes[segment].segment.to]
+}
+
+pub const all_segments = List.filled_by(sheet.pipes.size, index => index)
+
+// For each segment, the others that share a joint with it, and that joint.
+const beside = all_segments.map(segments_beside)
+
+fn segments_beside(segment: Int) -> List<(Int, Joint)> {
+  ends(segment).flat_map(
+    joint => all_segments.filter(it => it != segment and ends(it).has(joint)).map(it => (it, joint))
+  )
+}
+
+// The segments that gas can enter straight from this one.
+pub fn neighbors(boundaries: [Text], segment: Int) -> List<Int> {
+  beside[segment].filter(it => not (it.1 is :fitting(tag) and boundaries.has(tag))).map(it => it.0)
+}
+
+// All the segments that gas can reach from this one, in the drawing's order.
+pub fn reach(boundaries: [Text], start: Int) -> List<Int> {
+  var found: List<Int> = [start], done = 0
+  while done < found.size {
+    for next in neighbors(boundaries, found[done]) {
+      if not found.has(next) { found.push(next) }
+    }
+
+    done += 1
+  }
+
+  found.sorted()
+}
