@@ -6,8 +6,9 @@ import ./review { Review }
 import ./station { sheet }
 
 // There are few pressures, so that ties are common. Each is paired with how it should be written.
-const pressures: List<(Pressure, Text)> =
-  [(0.05, "0.05"), (9, "9"), (19.6, "19.6"), (70, "70"), (70.01, "70.01"), (1000, "1000")]
+const pressures: List<(Pressure, Text)> = [
+  (0.05, "0.05"), (9, "9"), (19.6, "19.6"), (70, "70"), (70.01, "70.01"), (1000, "1000"),
+]
 
 pub fn written(pressure: Pressure) -> Text {
   pressures.first_where(it => it.0 == pressure)?.1 else panic("it's one of the pressures")
@@ -46,7 +47,9 @@ pub fn review(seed: u32) -> Review {
     }
   }
 
-  for _ in 0..rng.below(3) { made.toggle_boundary(sheet.fittings[rng.below(sheet.fittings.size)]) }
+  for _ in 0..rng.below(3) {
+    made.toggle_boundary(sheet.fittings[rng.below(sheet.fittings.size)])
+  }
 
   for fitting in sheet.fittings {
     if rng.below(2) == 0 { continue }

@@ -1,0 +1,198 @@
+// These export a full set of worksheets for a made-up review, and check the files against the
+// review itself. What's expected is worked out without the survey or the page's wording.
+import ../rules/made_up { all_segments, ends, neighbors, reach, written }
+import ../rules/drawing { Fitting }
+import ../rules/review { Review }
+import ../rules/station { sheet }
+import ./reading { Paper, segments_in }
+
+fn full_set(review: Review) -> List<Paper> {
+  survey = Survey(sheet, review)
+  papers = survey.summaries.map(summary => Paper(Worksheet(survey, summary).to_csv()))
+  expect papers.size == review.sections.size
+  papers
+}
+
+fn fittings_on(segments: [Int]) -> List<Fitting> {
+  joints = segments.flat_map(ends)
+  sheet.fittings.filter(it => joints.has(:fitting(it.tag)))
+}
+
+// The names in text such as "A, B and C".
+fn names_in(text: Str) -> List<Text> {
+  if text == "None" { return [] }
+  text.replace(" and ", ", ").split_text(", ").list().map(name => Text(name))
+}
+
+// The titles of the other sections that gas can enter straight from this one.
+fn open_to(review: Review, papers: [Paper], paper: Paper) -> List<Text> {
+  near = paper.segments().flat_map(it => neighbors(review.boundaries, it))
+  papers
+    .filter(other => other != paper and other.segments().any(it => near.has(it)))
+    .map(other => other.one("Section"))
+}
+
+test "a full set lists each segment once, in a section that reaches it or as unassigned" (
+  seed: u32,
+) {
+  review = made_up.review(seed)
+  papers = full_set(review)
+  assigned = papers.flat_map(it => it.segments())
+  for position, section in review.sections {
+    paper = papers[position]
+    expect paper.one("Section") == "{position + 1}. {section.name}"
+    expect (assigned + paper.unassigned()).sorted() == all_segments
+
+    start = sheet.find_segment(section.seed) else panic("it was named on the station")
+    reached = reach(review.boundaries, start)
+    expect paper.segments().has(start) and paper.segments().all(it => reached.has(it))
+    expect reached.all(it => assigned.has(it))
+  }
+}
+
+test "a worksheet has its section's fittings, lowest rating and warnings" (seed: u32) {
+  review = made_up.review(seed)
+  for position, paper in full_set(review) {
+    fittings = fittings_on(paper.segments())
+    tags = fittings.map(it => it.tag)
+    recorded = tags.filter_map(tag => review.ratings.get(tag)?.pressure)
+    weakest = tags.filter(
+      tag => review.ratings.get(tag) is some(own) and recorded.all(it => own.pressure <= it)
+    )
+
+    expect names_in(paper.one("Boundaries")) == tags.filter(tag => review.boundaries.has(tag))
+    expect paper.tables["Fittings"].map(row => (row[0], row[1]))
+      == fittings.map(it => (it.tag, it.name))
+    for row in paper.tables["Fittings"] {
+      [tag, _, figure_text, source, remarks] = row else panic("a fitting has five columns")
+      rating = review.ratings.get(tag)
+      expect figure_text == (rating.map(it => written(it.pressure)) else "")
+      expect source == (rating?.source.label else "")
+      expect remarks.contains("Lowest") == weakest.has(tag)
+      expect remarks.lower_ascii().contains("boundary") == review.boundaries.has(tag)
+    }
+
+    operating = review.sections[position].operating_pressure
+    expect paper.one("Operates at")
+      == (operating.map(it => "{written(it)} barg") else "Not recorded")
+    lowest = recorded.min() else {
+      expect paper.one("Lowest rating") == "Not recorded" and paper.all("Warning").is_empty()
+      continue
+    }
+
+    stated = paper.one("Lowest rating")
+    (pressure, some(places)) = stated.cut_text(" barg at ") else panic("it says where")
+    expect pressure == written(lowest) and names_in(places) == weakest
+    if operating is some(high) and high > lowest {
+      expect paper.one("Warning")
+        == "Operates at {written(high)} barg, above the {pressure} barg recorded for {places}."
+    } else {
+      expect paper.all("Warning").is_empty()
+    }
+
+    caution = paper.all("Caution").first_where(it => it.contains("no rating yet")) else "0 "
+    expect caution.starts_with("{tags.size - recorded.size} ")
+  }
+}
+
+test "a worksheet has its design intent, and each concern on its pipe by urgency" (seed: u32) {
+  review = made_up.review(seed)
+  for position, paper in full_set(review) {
+    intent = review.sections[position].intent
+    expect paper.one("Design intent") == if intent.is_empty() { "Not recorded" } else { intent }
+
+    tags = fittings_on(paper.segments()).map(it => it.tag)
+    var rows = List<List<Text>>()
+    for state in ["Open", "Closed"] {
+      for severity in ["High", "Medium", "Low"] {
+        for it in review.concerns {
+          is_here =
+            it.is_closed == (state == "Closed") and it.severity.name == severity.lower_ascii()
+          if is_here and tags.has(it.tag) {
+            rows.push([it.tag, severity, it.text, it.owner, state])
+          }
+        }
+      }
+    }
+
+    expect paper.tables["Concerns"] == rows
+  }
+}
+
+test "a worksheet has each bypass line that joins it to another across a boundary" (seed: u32) {
+  review = made_up.review(seed)
+  papers = full_set(review)
+  var wanted = List<(Text, List<Text>, Text)>()
+  for (name, ids, valves) in bypass_lines {
+    joined = papers.filter(paper => paper.segments().any(it => segments_in(ids).has(it)))
+    shut = valves.filter(tag => review.boundaries.has(tag))
+    if joined.size < 2 or shut.is_empty() { continue }
+    wanted.push(
+      (
+        name,
+        joined.map(it => it.one("Section")).sorted(),
+        "It has a boundary at {shut.join(" and ")}, and joins these sections whenever it's in use.",
+      )
+    )
+  }
+
+  for paper in papers {
+    rows = paper.tables["Bypasses"].filter(has_boundary)
+    expect rows.map(row => (row[0], names_in(row[1]).sorted(), row[2]))
+      == wanted.filter(it => it.1.has(paper.one("Section")))
+  }
+}
+
+// These were read off the drawing by hand.
+const bypass_lines: List<(Text, Text, List<Text>)> = [
+  ("Inlet pressurizing bypass", "G-101.1–2", ["HV-101"]),
+  ("Meter proving crossover", "G-303.1–2", ["HV-305"]),
+  ("Heater bypass", "G-401.1–2", ["TCV-401"]),
+  ("Regulator bypass", "G-503.1–3", ["HV-505", "HV-506"]),
+]
+
+fn has_boundary(row: List<Text>) -> Bool { row[2].starts_with("It has a boundary") }
+
+test "a worksheet names each section that it's open to, with that one's lowest rating" (seed: u32) {
+  review = made_up.review(seed)
+  papers = full_set(review)
+  for paper in papers {
+    others = open_to(review, papers, paper)
+    var named = Set<Text>()
+    for row in paper.tables["Bypasses"].filter(row => not has_boundary(row)) {
+      [first, second] = names_in(row[1]) else panic("an open bypass joins two sections")
+      expect [first, second].has(paper.one("Section"))
+      named.add(if first == paper.one("Section") { second } else { first })
+    }
+
+    expect named == Set.of(others)
+    cautions = papers.filter(it => others.has(it.one("Section"))).map(other => {
+      lowest = other.one("Lowest rating").lower_ascii()
+      "It's open to {other.one("Section")}, whose lowest rating is {lowest.cut_text(" at ").0}."
+    })
+
+    expect paper.all("Caution").filter(it => it.starts_with("It's open")) == cautions
+  }
+}
+
+test "a worksheet says Reviewed just if it's closed and all its pipe was seen" (seed: u32) {
+  review = made_up.review(seed)
+  papers = full_set(review)
+  for position, paper in papers {
+    seen = review.sections[position].reviewed
+    unseen = paper.segments().filter(it => not seen.has(made_up.id(it)))
+    status = if not open_to(review, papers, paper).is_empty() {
+      "Open bypass"
+    } else if seen.is_empty() {
+      "Not reviewed"
+    } else if unseen.is_empty() {
+      "Reviewed"
+    } else {
+      "Grown since review"
+    }
+
+    expect paper.one("Status") == status
+    gained = paper.all("Gained since review").flat_map(it => segments_in(it))
+    expect if status == "Grown since review" { gained == unseen } else { gained.is_empty() }
+  }
+}
