@@ -1,11 +1,19 @@
 // What the page tests do over and over.
-import test_tabs { BrowserTab, css, open_tab }
-import ./rules/review { Color }
+import json
+import test_tabs { BrowserTab, css, open_blank_tab, open_tab }
+import ./rules/review { Color, Review }
 import ./rules/station { sheet }
 
 pub fn open_blank_review() -> BrowserTab {
   tab = open_tab("/")
   tab.click("Start a blank review")
+  tab
+}
+
+pub fn open_review(review: Review) -> BrowserTab {
+  tab = open_blank_tab()
+  tab.store(:local, "review", json.encode(review))
+  tab.visit("/")
   tab
 }
 

@@ -1,6 +1,8 @@
 import test_tabs { BrowserTab, css }
+import ../rules/made_up
 import ../steps {
-  click_pipe, colored, enter, name_section, open_blank_review, show_list, toggle_boundaries,
+  click_pipe, colored, enter, name_section, open_blank_review, open_review, show_list,
+  toggle_boundaries,
 }
 
 with test_tabs
@@ -118,4 +120,11 @@ test "a boundary that color has gone round is pointed out" {
 
   // All that's left is an unassigned branch on each side of FL-301.
   expect not tab.is_visible("Show ESD-101") and tab.is_visible("Findings 2")
+}
+
+test "the tab counts every finding that's listed, apart from a bypass that has a boundary" {
+  tab = open_review(made_up.varied())
+  show_list(tab, "Findings")
+  listed = tab.texts(css(".finding:not(.waiting) p"))
+  expect tab.is_visible("Findings {listed.count(it => not it.starts_with("It has a boundary"))}")
 }

@@ -4,6 +4,7 @@ import ./pins { Concern, Pressure, Rating, Severity, Source }
 import ./piping { Joint }
 import ./review { Review }
 import ./station { sheet }
+import ./survey { Status, Survey }
 
 // There are few pressures, so that ties are common. Each is paired with how it should be written.
 const pressures: List<(Pressure, Text)> = [
@@ -69,6 +70,18 @@ pub fn review(seed: u32) -> Review {
   }
 
   made
+}
+
+// One review for the page tests, which are too slow to try many.
+pub fn varied() -> Review { review(370) }
+
+test "the varied review has every status and every kind of finding" {
+  survey = Survey(sheet, varied())
+  expect Status.all.all(status => survey.summaries.any(it => it.status == status))
+  expect survey.links.any(it => it.is_open) and survey.links.any(it => not it.is_open)
+  expect not survey.unassigned.is_empty() and not survey.idle_boundaries.is_empty()
+  expect survey.summaries.any(it => it.is_underrated())
+  expect survey.summaries.any(it => not it.concerns.is_empty())
 }
 
 pub fn id(segment: Int) -> Text { sheet.pipes[segment].segment.id }

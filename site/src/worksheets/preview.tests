@@ -1,5 +1,11 @@
 import test_tabs { BrowserTab, css, open_tab }
-import ../steps { click_pipe, name_section, open_blank_review, pin_concern, toggle_boundaries }
+import ../rules/made_up
+import ../rules/station { sheet }
+import ../rules/survey { Survey }
+import ../steps {
+  click_pipe, name_section, open_blank_review, open_review, pin_concern, toggle_boundaries,
+}
+import ./reading { Paper }
 
 with test_tabs
 
@@ -104,4 +110,50 @@ test "a worksheet's drawing frames its section, and picks out only its own lowes
   tab.type("Sections to export", "6. Low-pressure outlet")
   expect tab.texts(css(".worksheet .rating.weakest")) == ["19.6"]
   expect tab.attribute(css(".worksheet .drawing"), "viewBox") == "0 435 860 325"
+}
+
+test "in a finished review, a bypass is still on both its sections' cards and worksheets" {
+  detail = "It has a boundary at HV-101, and joins these sections whenever it's in use."
+  tab = open_blank_review()
+  toggle_boundaries(tab, ["ESD-101", "HV-101"])
+  name_section(tab, "G-100.1", "Pipeline")
+  name_section(tab, "G-100.5", "Station")
+  for _ in 0..2 {
+    tab.click("Mark as reviewed")
+    expect tab.texts(css(".finding :is(strong, p)")) == ["Inlet pressurizing bypass", detail]
+    tab.click("Next section")
+  }
+
+  expect tab.is_visible("Every pipe reviewed")
+  tab.click("Worksheets")
+  for title in ["1. Pipeline", "2. Station"] {
+    tab.type("Sections to export", title)
+    expect tab.texts(css(".worksheet td"))[..3]
+      == ["Inlet pressurizing bypass", "1. Pipeline and 2. Station", detail]
+  }
+}
+
+// worksheet.tests checks what a Worksheet says, and this checks that the page passes all of it on.
+test "the files and the printed sheets have all that each worksheet says" {
+  set_time_limit(120s)
+  review = made_up.varied()
+  survey = Survey(sheet, review)
+  files = survey.summaries.map(summary => Worksheet(survey, summary).to_csv())
+  tab = open_review(review)
+  tab.click("Worksheets")
+  tab.click("Download {files.size} CSV files")
+  expect tab.downloads().map(it => it.text()) == files
+
+  var printed = List<Text>()
+  for paper in files.map(file => Paper(file)) {
+    printed.push(paper.one("Section"))
+    for (label, text) in paper.facts[2..] { printed.extend([label, text]) }
+    for title, rows in paper.tables {
+      printed.push(if rows.is_empty() { "{title}: none" } else { title })
+      for row in rows { printed.extend(row) }
+    }
+  }
+
+  expect tab.texts(css(".worksheet :is(h2, dt, dd, h3, td)"))
+    == printed.map(it => it.replace("\n", " "))
 }

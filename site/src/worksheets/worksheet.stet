@@ -11,6 +11,14 @@ pub data Listing { key title: Text, headings: List<Text>, rows: List<List<Text>>
 pub data Worksheet { title: Text, facts: List<Fact>, listings: List<Listing> }
 
 pub fn Worksheet.new(survey: Survey, summary: Summary) -> Worksheet {
+  // No bypass, concern or fitting of the section is left off its sheet.
+  claim result.listings.size == 3
+  claim result.listings[0].title == "Bypasses"
+    and result.listings[0].rows.size == summary.links.size
+  claim result.listings[1].title == "Concerns"
+    and lists_concerns(result.listings[1], summary.concerns)
+  claim result.listings[2].title == "Fittings" and lists_items(result.listings[2], summary.items)
+
   Worksheet {
     title: summary.title(),
     facts: rating_facts(survey, summary) + extent_facts(survey, summary),
@@ -32,6 +40,16 @@ pub fn Worksheet.new(survey: Survey, summary: Summary) -> Worksheet {
       },
     ],
   }
+}
+
+pub spec fn lists_concerns(listing: Listing, concerns: [Concern]) -> Bool {
+  listing.rows.size == concerns.size
+    and (every i, row in listing.rows { row.has(concerns[i].tag) and row.has(concerns[i].text) })
+}
+
+pub spec fn lists_items(listing: Listing, items: [Item]) -> Bool {
+  listing.rows.size == items.size
+    and (every i, row in listing.rows { row.has(items[i].fitting.tag) })
 }
 
 fn rating_facts(survey: Survey, summary: Summary) -> List<Fact> {
