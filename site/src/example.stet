@@ -12,7 +12,7 @@ const boundaries = [
 ]
 
 fn build() -> Review {
-  var made = Review()
+  var made = Review(sheet)
   for tag in boundaries {
     made.toggle_boundary(sheet.fitting(tag) else panic("the station has that tag"))
   }

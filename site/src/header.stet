@@ -6,6 +6,7 @@ import ./example
 import ./meeting
 import ./review_files
 import ./rules/review { Review }
+import ./rules/station { sheet }
 import ./worksheets/preview
 
 pub view Header() {
@@ -31,7 +32,7 @@ pub view Header() {
     </button>
     <menus.Menu class="ghost">
       view label() { "New" }
-      <menus.MenuItem on.click={review_files.start(Review())}>"Blank review"</menus.MenuItem>
+      <menus.MenuItem on.click={review_files.start(Review(sheet))}>"Blank review"</menus.MenuItem>
       <menus.MenuItem on.click={review_files.start(example.half_done)}>
         "Example review"
       </menus.MenuItem>

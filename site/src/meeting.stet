@@ -21,7 +21,7 @@ pub live can_undo = @history.can_undo()
 pub live can_redo = @history.can_redo()
 
 // The review as it was before the latest change, which tells the drawing which color is new.
-pub var previous = Review()
+pub var previous = Review(sheet)
 
 pub fn read(text: Str) -> Review? {
   found = try json.try_decode<Review>(text)

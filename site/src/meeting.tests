@@ -1,4 +1,5 @@
 import test_tabs { BrowserTab, css, open_tab }
+import ./rules/station { sheet }
 import ./steps { enter, name_section, open_blank_review, pin_concern, show_list, toggle_boundaries }
 
 with test_tabs
@@ -95,7 +96,12 @@ test "a file that isn't a review of this drawing changes nothing" {
   own = tab.stored(:local, "review") else ""
   open_file(
     tab,
-    each("not JSON", `{"name":"some other file"}`, own.replace("FL-101", "FL-999")).bytes,
+    each(
+      "not JSON",
+      `{"name":"some other file"}`,
+      own.replace("FL-101", "FL-999"),
+      own.replace(sheet.fingerprint, "another drawing"),
+    ).bytes,
   )
   expect tab.is_visible("That file isn't a review of this drawing, so nothing has changed.")
   expect boundaries(tab) == ["FL-101"]
@@ -108,6 +114,19 @@ test "damaged storage is reported" {
   expect tab.is_visible(
     "The review saved in this browser couldn't be read, so this is the example."
   )
+}
+
+test "a stored review of other piping isn't shown, and isn't lost at the next change" {
+  tab = open_blank_review()
+  name_section(tab, "G-100.1", "Inlet")
+  other = (tab.stored(:local, "review") else "").replace(sheet.fingerprint, "another drawing")
+  tab.store(:local, "review", other)
+  tab.reload()
+  expect tab.is_visible(
+    "The review saved in this browser couldn't be read, so this is the example."
+  )
+  toggle_boundaries(tab, ["HV-101"])
+  expect tab.stored(:local, "review.unread") == other
 }
 
 test "the page asks before it replaces someone's work" {

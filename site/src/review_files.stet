@@ -7,6 +7,7 @@ import ./desk
 import ./meeting
 import ./panel/concerns
 import ./rules/review { Review }
+import ./rules/station { sheet }
 
 pub fn save() {
   Files.download(File([json.encode(meeting.current)], "alder-fen-review.json"))
@@ -25,7 +26,7 @@ pub action open(file: File) {
 pub action start(next: Review) {
   skip if running
 
-  if not meeting.is_example and meeting.current != Review() {
+  if not meeting.is_example and meeting.current != Review(sheet) {
     detail = "Its sections and pins will go. To keep them, save it to a file first."
     if not await dialog.confirm(
       "Replace this review?",

@@ -5,6 +5,7 @@ import ../meeting
 import ../review_files
 import ../rules/pins { barg }
 import ../rules/review { Review }
+import ../rules/station { sheet }
 import ../rules/survey { Summary }
 import ./badges { StatusBadge, Swatch }
 
@@ -31,7 +32,7 @@ pub view Agenda() {
         <p>
           "In this example, color has slipped past the regulators along the route in red. Find the valve that needs a boundary, and then name the pipe that's still bare."
         </p>
-        <button on.click={review_files.start(Review())}>"Start a blank review"</button>
+        <button on.click={review_files.start(Review(sheet))}>"Start a blank review"</button>
       </div>
     }
   </div>

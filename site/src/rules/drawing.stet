@@ -1,4 +1,6 @@
 // A piping diagram, which is written as lines and cut into segments at their joints.
+import codec
+import sha256
 import ./geometry { Heading, Leg, Point, legs }
 import ./piping { Joint, Piping, Segment }
 
@@ -55,6 +57,7 @@ pub data Drawing {
   pipes: List<Pipe>,
   fittings: List<Fitting>,
   junctions: Set<Point>,
+  fingerprint: Text,
 }
 
 pub fn Drawing.new(lines: [Line]) -> Drawing {
@@ -66,7 +69,28 @@ pub fn Drawing.new(lines: [Line]) -> Drawing {
     }
   }
 
-  Drawing { lines, pipes, fittings: lines.flat_map(fittings_along), junctions }
+  Drawing {
+    lines,
+    pipes,
+    fittings: lines.flat_map(fittings_along),
+    junctions,
+    fingerprint: fingerprint(pipes),
+  }
+}
+
+// A segment's id is only its place in its line, so this sums up what each id stands for: the joints
+// at its two ends. A junction is known by the segments that meet there, and may move on the paper.
+fn fingerprint(pipes: [Pipe]) -> Text {
+  segments = pipes.map(pipe => pipe.segment).sorted_by(it => it.id[..])
+  rows = segments.map(it => "{it.id}|{joint_name(segments, it.from)}|{joint_name(segments, it.to)}")
+  codec.hex(sha256.sha256(rows.join("\n"))[..8])
+}
+
+fn joint_name(segments: [Segment], joint: Joint) -> Text {
+  match joint {
+    :fitting(tag) => tag
+    :junction(_) => segments.filter(it => it.ends_at(joint)).map(it => it.id).join("+")
+  }
 }
 
 fn cut_at_joints(line: Line, index: Int) -> List<Pipe> {

@@ -20,7 +20,7 @@ const remarks: List<Text> = ["Leaks", `A 6" bore, or 8"?`, "Two\nlines", "Über 
 // A careful chair names each piece of pipe once and reviews it, and a hasty one names pipe at
 // random. Either may move a boundary afterward.
 pub fn review(seed: u32) -> Review {
-  var rng = random.new(seed), made = Review()
+  var rng = random.new(seed), made = Review(sheet)
   density = rng.below(70)
   for fitting in sheet.fittings {
     if rng.below(100) < density { made.toggle_boundary(fitting) }

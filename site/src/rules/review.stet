@@ -28,8 +28,12 @@ pub data Section {
   reviewed: List<Text> = [],  // The segments that it had when it was marked as reviewed.
 }
 
-// The fields have no defaults, or any JSON object at all would read as an empty review.
+// The station's fingerprint at the time when reviews were saved without one.
+const first_fingerprint = "a09a3800c9e19541"
+
+// The other fields have no defaults, or any JSON object at all would read as an empty review.
 pub type Review {
+  pub readonly made_on: Text = first_fingerprint,  // The fingerprint of its drawing.
   pub readonly boundaries: List<Text>,
   pub readonly sections: List<Section>,
   pub readonly ratings: Map<Text, Rating>,
@@ -43,8 +47,16 @@ pub type Review {
 
 pub Review is Json
 
-pub fn Review.new() -> Review {
-  Review { boundaries: [], sections: [], ratings: Map(), concerns: [] }
+pub fn Review.new(drawing: Drawing) -> Review {
+  claim result.fits(drawing)
+
+  Review {
+    made_on: drawing.fingerprint,
+    boundaries: [],
+    sections: [],
+    ratings: Map(),
+    concerns: [],
+  }
 }
 
 pub fn Review.coloring(self, drawing: Drawing) -> Coloring {
@@ -198,9 +210,15 @@ pub fn Review.unpin(edit self, id: Str) {
   @concerns.retain(concern => concern.id != id)
 }
 
-// Whether a review that came from a file or from storage could have been made on this drawing.
+// Whether a review that came from a file or from storage was made on this drawing, and is sound.
 pub fn Review.fits(self, drawing: Drawing) -> Bool {
-  @boundaries.all(tag => drawing.fitting(tag) is some(fitting) and fitting.kind.can_be_boundary)
+  // On other piping, its segments' ids could mean pipe that the meeting never saw.
+  claim if result { @made_on == drawing.fingerprint }
+
+  @made_on == drawing.fingerprint
+    and @boundaries.all(
+      tag => drawing.fitting(tag) is some(fitting) and fitting.kind.can_be_boundary
+    )
     and @sections.all(
       section => drawing.find_segment(section.seed) is not none and not section.name.is_blank()
     )

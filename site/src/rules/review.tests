@@ -1,9 +1,12 @@
+import ./drawing { Line }
+import ./geometry { Point }
+import ./made_up
 import ./station { sheet }
 
 fn fitting(tag: Str) -> Fitting { sheet.fitting(tag) else panic("the station has that tag") }
 
 fn three_sections() -> Review {
-  var review = Review()
+  var review = Review(sheet)
   review.add_section("G-100.1", "Inlet")
   review.add_section("G-201.1", "Filters")
   review.add_section("G-301.1", "Meters")
@@ -11,7 +14,7 @@ fn three_sections() -> Review {
 }
 
 test "a boundary can be marked and removed at a valve, but not at a meter" {
-  var review = Review()
+  var review = Review(sheet)
   for tag in ["HV-201", "FT-301", "FL-101", "HV-201"] { review.toggle_boundary(fitting(tag)) }
   expect review.boundaries == ["FL-101"]
 }
@@ -47,18 +50,74 @@ test "sections can be put in another order" {
 test "a review that names anything off the drawing doesn't fit it" {
   expect three_sections().fits(sheet)
   stray = each(
-    Review { ..Review(), boundaries: ["HV-999"] },
-    Review { ..Review(), boundaries: ["FT-301"] },
-    Review { ..Review(), sections: [Section { seed: "G-999.1", name: "Lost", color: :blue }] },
+    Review { ..Review(sheet), boundaries: ["HV-999"] },
+    Review { ..Review(sheet), boundaries: ["FT-301"] },
+    Review { ..Review(sheet), sections: [Section { seed: "G-999.1", name: "Lost", color: :blue }] },
     Review {
-      ..Review(),
+      ..Review(sheet),
       ratings: Map.of(["HV-999"], tag => (tag, Rating { pressure: 5, source: :nameplate })),
     },
-    Review { ..Review(), concerns: [Concern { id: "a", tag: "HV-999" }] },
+    Review { ..Review(sheet), concerns: [Concern { id: "a", tag: "HV-999" }] },
     Review {
-      ..Review(),
+      ..Review(sheet),
       concerns: [Concern { id: "a", tag: "HV-201" }, Concern { id: "a", tag: "HV-202" }],
     },
   )
   expect not stray.fits(sheet)
+}
+
+test "a saved review reads back as it was, and fits its drawing" (seed: u32) {
+  review = made_up.review(seed)
+  expect json.try_decode<Review>(json.encode(review)) == review and review.fits(sheet)
+}
+
+const first_file = `{"boundaries":["FL-101"],"sections":[{"seed":"G-100.2","name":"Inlet",`
+  + `"color":"yellow","intent":"","operating_pressure":70.00,"reviewed":[]}],`
+  + `"ratings":{"IJ-101":{"pressure":94.50,"source":"certificate"}},"concerns":[{"id":"a",`
+  + `"tag":"ESD-101","text":"Slow","severity":"high","owner":"Ines","is_closed":true}]}`
+
+// If this fails after a change to the station's piping, the reviews that people have saved will no
+// longer open. Either convert them, or tell their owners.
+test "a file that was saved before there were fingerprints still opens" {
+  review = json.try_decode<Review>(first_file) else panic("it can be read")
+  expect review.fits(sheet)
+  expect review.coloring(sheet).members(0).map(made_up.id)
+    == ["G-100.1", "G-100.2", "G-100.3", "G-100.4", "G-100.5", "G-101.1", "G-101.2"]
+  expect review.ratings["IJ-101"].pressure == 94.5 and review.concerns[0].is_closed
+}
+
+fn redrawn(change: fn(edit List<Line>)) -> Drawing {
+  var lines = copy sheet.lines
+  change(edit lines)
+  Drawing(lines)
+}
+
+test "a review doesn't fit once any line has gained a fitting" {
+  line = each(0..sheet.lines.size)
+  added = Fitting { tag: "HV-999", kind: :valve, name: "New valve", at: Point { x: 0, y: 0 } }
+  expect not three_sections().fits(redrawn(lines => lines[line].stops.insert(1, :fitting(added))))
+}
+
+test "nor once the same ids stand for other pipe" {
+  // Run A's inlet valve changes places with its meter, and then its crossover with its vent.
+  run_a = sheet.lines.find_where(it => it.number == "G-301") else panic("the station has that line")
+  for (a, b) in [(2, 3), (4, 5)] {
+    changed = redrawn(lines => lines[run_a].stops.swap(a, b))
+    expect changed.pipes.map(it => it.segment.id) == sheet.pipes.map(it => it.segment.id)
+    expect not three_sections().fits(changed)
+  }
+}
+
+test "a review still fits when the drawing is only moved about or reworded" {
+  tidied = redrawn(lines => {
+    lines.reverse()
+    for edit line in lines {
+      line.service = "Renamed"
+      for edit stop in line.stops {
+        if stop is :tee(at) { stop = :tee(Point { x: at.x + 5, y: at.y }) }
+      }
+    }
+  })
+
+  expect three_sections().fits(tidied)
 }

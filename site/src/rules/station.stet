@@ -2,7 +2,8 @@
 // along the top of the sheet, and is heated and let down in pressure on its way back along the
 // bottom.
 //
-// Saved reviews name fittings by tag, and segments by their line and their place in it.
+// Saved reviews name fittings by tag, and segments by their line and their place in it. So once a
+// fitting, a tee or a line is added, removed or renumbered, they're refused (`Review.fits`).
 import ./drawing { Drawing, Fitting, Kind, Line, Stop }
 import ./geometry { Area, Point }
 

@@ -2,7 +2,7 @@ import ./made_up
 import ./station { sheet }
 
 fn marked(boundaries: [Str], seeds: [Str]) -> Review {
-  var review = Review()
+  var review = Review(sheet)
   for tag in boundaries { toggle(edit review, tag) }
   for seed in seeds { review.add_section(seed, seed) }
   review
@@ -115,7 +115,7 @@ test "however the station is marked, each segment is listed once" (
   cuts: List<u8>,
   seeds: List<u8>,
 ) {
-  var review = Review()
+  var review = Review(sheet)
   for cut in cuts {
     review.toggle_boundary(sheet.fittings[Int(cut) % sheet.fittings.size])
   }
