@@ -24,14 +24,18 @@ pub spec fn is_real(coloring: Coloring, bypass: Bypass) -> Bool {
     and coloring.is_seed(bypass.route[bypass.route.size - 1], bypass.to)
 }
 
-// If an earlier section's color in `a` meets a later one's in `b`, the list says that they're
-// joined.
+// If an earlier section's color in `a` meets a later one's in `b`, the list has a bypass between
+// them at that joint.
 spec fn is_reported(coloring: Coloring, bypasses: [Bypass], a: Int, b: Int) -> Bool {
   from = coloring.owner(a) else return true
   to = coloring.owner(b) else return true
   from >= to
     or not coloring.piping.joins(a, b)
-    or (any bypass in bypasses { bypass.from == from and bypass.to == to })
+    or (any bypass in bypasses {
+      bypass.from == from
+        and bypass.to == to
+        and bypass.joint == coloring.piping.joint_between(a, b)
+    })
 }
 
 // Returns a bypass for each joint at which two colors meet.
@@ -66,9 +70,14 @@ fn trace_through(coloring: Coloring, a: Int, b: Int) -> Bypass? {
 // detour into its other branches.
 fn keep_shortest(edit found: List<Bypass>, bypass: Bypass) {
   claim every kept in found { kept == bypass or (old found).has(kept) }
-  claim any kept in found { kept.from == bypass.from and kept.to == bypass.to }
+  claim any kept in found {
+    kept.from == bypass.from and kept.to == bypass.to and kept.joint == bypass.joint
+  }
+
   claim every earlier in old found {
-    any kept in found { kept.from == earlier.from and kept.to == earlier.to }
+    any kept in found {
+      kept.from == earlier.from and kept.to == earlier.to and kept.joint == earlier.joint
+    }
   }
 
   match found.find_where(

@@ -42,6 +42,7 @@ spec fn has_spread(piping: Piping, marks: [Mark?], from: Int) -> Bool {
 // still gets just one color: that of the seed which is the fewest segments away.
 pub fn spread(piping: Piping, seeds: [Text]) -> Coloring {
   claim result.piping == piping and result.seeds == seeds
+  claim terminates
 
   var marks = List<Mark?>(), queue = List<Int>()
   for index, segment in piping.segments {
@@ -59,6 +60,7 @@ pub fn spread(piping: Piping, seeds: [Text]) -> Coloring {
   }
 
   while not queue.is_empty() {
+    decreases marks.count(it => it is none) + queue.size
     invariant marks.size == piping.segments.size
     invariant every i in 0..marks.size { is_accounted_for(piping, seeds, marks, i) }
     invariant every i in queue { piping.has(i) and marks[i] is not none }
@@ -78,6 +80,7 @@ pub fn spread(piping: Piping, seeds: [Text]) -> Coloring {
 // Gives the mark to each neighbor of `mark.previous` that has none, and returns those neighbors.
 fn color_neighbors(piping: Piping, edit marks: List<Mark?>, mark: Mark) -> List<Int> {
   claim marks.size == old marks.size
+  claim marks.count(it => it is none) + result.size == (old marks).count(it => it is none)
   claim every i in result { 0 <= i < marks.size and marks[i] is not none }
   claim every i in 0..marks.size {
     if (old marks)[i] is none and piping.joins(mark.previous, i) {
@@ -128,9 +131,11 @@ pub fn Coloring.route_to_seed(self, segment: Int) -> List<Int> {
   proved require @owner(segment) is not none
   claim is_open_route(@piping, result) and result[0] == segment
   claim @owner(segment) is some(section) and @is_seed(result[result.size - 1], section)
+  claim terminates
 
   var route: List<Int> = [segment]
   loop {
+    decreases @marks[route[route.size - 1]]?.steps else 0
     invariant @owner(route[route.size - 1]) == @owner(segment)
 
     mark = @marks[route[route.size - 1]] else panic("color comes from a colored segment")

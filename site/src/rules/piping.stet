@@ -33,6 +33,12 @@ pub fn Piping.joins(self, a: Int, b: Int) -> Bool {
 
 // Where color passes between two segments that are joined.
 pub fn Piping.joint_between(self, a: Int, b: Int) -> Joint {
+  require @has(a) and @has(b)
+  claim never panics
+  claim if @joins(a, b) {
+    @segments[a].ends_at(result) and @segments[b].ends_at(result) and @is_open(result)
+  }
+
   first = @segments[a]
   if @segments[b].ends_at(first.from) and @is_open(first.from) { first.from } else { first.to }
 }

@@ -44,6 +44,7 @@ pub data Survey {
 }
 
 pub fn Survey.new(drawing: Drawing, review: Review) -> Survey {
+  claim terminates
   claim result.coloring.piping.segments == drawing.pipes.map(pipe => pipe.segment)
   claim result.coloring.piping.boundaries == review.boundaries
   claim result.coloring.seeds == review.sections.map(section => section.seed)
