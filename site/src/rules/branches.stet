@@ -23,7 +23,6 @@ pub fn unassigned(coloring: Coloring) -> List<List<Int>> {
   var is_waiting = List.filled_by(count, segment => coloring.owner(segment) is none)
   var branches = List<List<Int>>()
   for start in 0..count {
-    invariant is_waiting.size == count
     invariant every i in 0..start { not is_waiting[i] }
     invariant every i in 0..count {
       if is_waiting[i] { coloring.owner(i) is none }

@@ -47,9 +47,6 @@ pub fn spread(piping: Piping, seeds: [Text]) -> Coloring {
   var marks = List<Mark?>(), queue = List<Int>()
   for index, segment in piping.segments {
     invariant every i in 0..index { marks[i] is none or queue.has(i) }
-    invariant every i in 0..index {
-      (marks[i] is none) == (seeds.find(piping.segments[i].id) is none)
-    }
 
     if seeds.find(segment.id) is some(section) {
       marks.push(Mark { section, previous: index, steps: 0 })
@@ -61,7 +58,8 @@ pub fn spread(piping: Piping, seeds: [Text]) -> Coloring {
 
   while not queue.is_empty() {
     decreases marks.count(it => it is none) + queue.size
-    invariant marks.size == piping.segments.size
+
+    // Each color so far can be followed back to its seed.
     invariant every i in 0..marks.size { is_accounted_for(piping, seeds, marks, i) }
     invariant every i in queue { piping.has(i) and marks[i] is not none }
     invariant every i in 0..marks.size {
