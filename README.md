@@ -21,26 +21,38 @@ It's written in Stet, whose pages are experimental, and has been tried only in C
 
 ## The rules
 
-These are **proved** in site/src/rules, for any network of pipes and any review. The proofs are about
-the answers that the code gives, and don't show that it always finishes.
+These are **proved** for any network of pipes and any review. The claims are in site/src/rules, apart
+from the worksheet's. They're about the answers that the code gives, and don't rule out a panic.
 
-| Rule | Where |
-|-|-|
-| Color passes through every junction. It never passes a boundary, or between pipes that share no joint. | piping, coloring |
-| A section has the pipe where it was named, and only pipe that's connected to that. Color never stops short of a boundary, unless it meets another color. | coloring |
-| Every segment is in exactly one section, or else in exactly one unassigned branch. | survey, branches |
-| If any run of pipe leads out of a section without passing a boundary, a bypass is reported for that section. Each such bypass is an unbroken route between the pipes where its two sections were named. | bypasses, links |
-| A section's lowest rating is one that's recorded for a fitting on its pipe, and no such fitting has a lower one recorded. | ratings, survey |
-| A section counts as reviewed only if all its pipe is in the list that's stored with it. Storing that list, when the chair marks the section, is only tested. | survey |
-| Marking or lifting a boundary, or removing a section, loses no rating or concern. | review |
+| What's proved | Where | Where the proof stops, and tests take over |
+|-|-|-|
+| Color passes through every junction. It never passes a boundary, or between pipes that share no joint. | piping, coloring | That the station's segments cover its lines, and share a joint just where the drawing shows one, and not at its two crossings. |
+| A section has the pipe where it was named, and only pipe that's connected to that. Color never stops short of a boundary, unless it meets another color. | coloring | Which section gets a pipe that two can reach. |
+| Every segment is in exactly one section, or else in exactly one unassigned branch. | survey, branches | How unassigned pipe is grouped into branches. |
+| A section has an open bypass, and the status "Open bypass", just when pipe leads out of it without passing a boundary. Every open bypass is an unbroken route between the pipes where two sections were named, whose colors meet. | bypasses, links, survey | Which route is traced, its name, and the valves that it offers for a boundary. |
+| A bypass line is reported as having a boundary just when it runs into one and has pipe in two or more sections. The report has that line's pipe and those sections. | links, survey | That the station's four bypass lines are marked as such, and the valves that the report names. |
+| A section lists every reported bypass that joins it, open or not, and no other. It lists just the fittings on its pipe, with their ratings and concerns. | survey | That its concerns are in order of urgency. |
+| A section's lowest rating is one that's recorded for a fitting on its pipe, and no such fitting has a lower one recorded. It counts as underrated just when one of them is below its operating pressure. | ratings, survey | The warnings and cautions that are written from this. |
+| A section is "Reviewed" just when it has no open bypass and all its pipe is in the list that's stored with it. The review is complete just when every pipe is in such a section. | survey | That the page stores the section's pipe when the chair marks it, and shows "Every pipe reviewed" only of a complete review. |
+| Each change to a boundary, a section, a rating or a concern does what was asked, and leaves the rest of the review alone. | review | That each control asks for the right change, which fittings can take a boundary, and a new section's color. |
+| A review fits a drawing only if it has that drawing's fingerprint. | review | That the fingerprint changes with the piping, and that the page opens just the reviews that fit. |
+| A worksheet has a row for each of its section's concerns and fittings, and as many rows of bypasses as the section has. | worksheet | Everything on it but the fittings' tags and the concerns' tags and words. |
+| Working out the colors and the findings can't loop forever. | survey | |
 
-These are **only tested:**
+These are **only tested,** along with the last column above:
 
-- That the station's pipes share a joint just where the drawing shows one, and not at its two crossings.
-- How unassigned pipe is grouped into branches, and which section gets a pipe that two can reach.
-- Finding the bypass lines that have a boundary, and the boundaries that divide nothing.
-- Which fittings and concerns a section lists, and the warnings about its pressure.
-- All that the page draws, the worksheets, saving, files and Undo.
+- What the worksheets say. A full set is exported for each of many generated reviews, read back from
+  CSV, and compared with a slow model. It must have each segment in one section or as unassigned, and
+  each section's status, fittings, lowest rating, warnings, concerns and bypasses. The printed sheets
+  are compared with the files for one review that has every kind of finding.
+- Finding the boundaries that divide nothing, and counting the findings.
+- All that the page draws, saving, files and Undo.
+
+These are **checked at run time,** whenever a review is read from a file or from the browser:
+
+- It was made on this piping, and its boundaries, sections and pins are at places that can have them.
+- No two sections were named on one segment, no name is blank, and no two concerns have one id.
+- Each pressure is in range. That's also checked as one is typed.
 
 The layout of the printed pages was only checked by eye.
 
@@ -58,6 +70,12 @@ The layout of the printed pages was only checked by eye.
   joined the section after that. A new rating or concern doesn't reopen a section.
 - A fitting has one rating, above 0 and up to 1000 barg. Unrated fittings are counted beside the
   lowest rating, since one of them may be weaker.
+- A worksheet has only its own section's pins. So a rating or a concern on a fitting that's in no
+  section is on no worksheet, though its pipe is listed as unassigned on all of them.
+- A saved review names segments by their line and their place in it, and holds a fingerprint of what
+  those names stand for. Once a fitting or a tee is added, removed or reordered, older reviews are
+  refused, and aren't converted. Moving things on the paper, or rewording them, is safe. A refused
+  review in the browser is set aside under the storage key `review.unread`.
 
 ## The code
 
