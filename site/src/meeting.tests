@@ -90,6 +90,25 @@ test "a saved file opens in another browser" {
   expect other.stored(:local, "review") == tab.stored(:local, "review")
 }
 
+test "a review outlasts a reload after an invisible name is pasted into it" {
+  tab = open_blank_review()
+  toggle_boundaries(tab, ["FL-101"])
+  name_section(tab, "G-100.1", "Inlet")
+  enter(tab, "Section name", "\u{200b}")
+  tab.reload()
+  expect boundaries(tab) == ["FL-101"] and tab.texts(css(".entry strong")) == ["Inlet"]
+}
+
+test "a file that was saved with an invisible name opens" {
+  tab = open_blank_review()
+  toggle_boundaries(tab, ["FL-101"])
+  name_section(tab, "G-100.1", "Inlet")
+  tab.click("Save")
+  other = open_tab("/", browser: "laptop")
+  open_file(other, tab.downloads()[0].text().replace("Inlet", "\u{200b}").bytes)
+  expect boundaries(other) == ["FL-101"]
+}
+
 test "a file that isn't a review of this drawing changes nothing" {
   tab = open_blank_review()
   toggle_boundaries(tab, ["FL-101"])
