@@ -63,7 +63,16 @@ pub fn Review.coloring(self, drawing: Drawing) -> Coloring {
   spread(drawing.piping(@boundaries), @sections.map(section => section.seed))
 }
 
+// Each change claims this, since a review that stopped fitting would be refused at the next reload.
+pub spec fn still_fits(before: Review, after: Review, drawing: Drawing) -> Bool {
+  not before.fits(drawing) or after.fits(drawing)
+}
+
 pub fn Review.toggle_boundary(edit self, fitting: Fitting) {
+  claim every drawing: Drawing {
+    if drawing.fitting(fitting.tag) == fitting { still_fits(old self, self, drawing) }
+  }
+
   claim @boundaries.has(fitting.tag)
     == (fitting.kind.can_be_boundary and not (old @boundaries).has(fitting.tag))
 
@@ -87,6 +96,12 @@ pub fn Review.position_of(self, seed: Str) -> Int? {
 
 // Does nothing if a section already starts from that segment.
 pub fn Review.add_section(edit self, seed: Str, name: Str) {
+  claim every drawing: Drawing {
+    if drawing.find_segment(seed) is not none and not name.is_blank() {
+      still_fits(old self, self, drawing)
+    }
+  }
+
   claim identical(self, Review { ..old self, sections: @sections })
 
   // A new section goes last, and none of its pipe has been reviewed.
@@ -104,6 +119,8 @@ pub fn Review.add_section(edit self, seed: Str, name: Str) {
 }
 
 pub fn Review.remove_section(edit self, seed: Str) {
+  claim every drawing: Drawing { still_fits(old self, self, drawing) }
+
   // Pins belong to fittings, so they outlast a section.
   claim identical(self, Review { ..old self, sections: @sections })
   claim @sections == (old @sections).filter(section => section.seed != seed)
@@ -113,6 +130,7 @@ pub fn Review.remove_section(edit self, seed: Str) {
 
 // Puts a section just before another in the agenda, or else at its end.
 pub fn Review.move_section(edit self, seed: Str, before: Text?) {
+  claim every drawing: Drawing { still_fits(old self, self, drawing) }
   claim identical(self, Review { ..old self, sections: @sections })
   claim is_permutation(@sections, old @sections)
   claim @sections.filter(it => it.seed != seed) == (old @sections).filter(it => it.seed != seed)
@@ -156,6 +174,7 @@ pub spec fn is_changed(before: Section, change: SectionChange, after: Section) -
 }
 
 pub fn Review.change_section(edit self, seed: Str, change: SectionChange) {
+  claim every drawing: Drawing { still_fits(old self, self, drawing) }
   claim identical(self, Review { ..old self, sections: @sections })
   claim @sections.size == old @sections.size
   claim every at, before in old @sections {
@@ -177,6 +196,10 @@ pub fn Review.change_section(edit self, seed: Str, change: SectionChange) {
 }
 
 pub fn Review.rate(edit self, tag: Str, rating: Rating?) {
+  claim every drawing: Drawing {
+    if drawing.fitting(tag) is not none { still_fits(old self, self, drawing) }
+  }
+
   claim @ratings.get(tag) == rating
   claim every other: Text {
     other == tag or @ratings.get(other) == (old @ratings).get(other)
@@ -189,6 +212,10 @@ pub fn Review.rate(edit self, tag: Str, rating: Rating?) {
 
 // Adds a concern, or replaces the one that has its id.
 pub fn Review.pin(edit self, concern: Concern) {
+  claim every drawing: Drawing {
+    if drawing.fitting(concern.tag) is not none { still_fits(old self, self, drawing) }
+  }
+
   claim @concerns.has(concern)
   claim every other in old @concerns { other.id == concern.id or @concerns.has(other) }
   claim every other in @concerns { other == concern or (old @concerns).has(other) }
@@ -204,6 +231,7 @@ pub fn Review.pin(edit self, concern: Concern) {
 }
 
 pub fn Review.unpin(edit self, id: Str) {
+  claim every drawing: Drawing { still_fits(old self, self, drawing) }
   claim @concerns == (old @concerns).filter(concern => concern.id != id)
   claim identical(self, Review { ..old self, concerns: @concerns })
 
