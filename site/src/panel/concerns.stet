@@ -102,7 +102,7 @@ view ConcernForm(draft: Concern) {
       </label>
     </div>
     <div class="row">
-      <button class="primary" disabled={unicode.trim(draft.text).is_empty()}>
+      <button class="primary" disabled={draft.text.is_blank()}>
         if is_new(draft) { "Pin concern" } else { "Save concern" }
       </button>
       if not is_new(draft) {

@@ -34,8 +34,11 @@ test "a half-written concern waits at its own fitting, and is pinned once" {
   tab = open_blank_review()
   tab.click("Inspect and pin")
   click_fitting(tab, "FT-301")
-  tab.type("New concern", "  ")
-  expect tab.is_disabled("Pin concern")
+  for blank in ["  ", "\u{200b}"] {
+    tab.type("New concern", blank)
+    expect tab.is_disabled("Pin concern")
+  }
+
   tab.type("New concern", "Reads high")
   click_fitting(tab, "FT-302")
   expect tab.value("New concern") == ""

@@ -97,7 +97,7 @@ pub fn Review.position_of(self, seed: Str) -> Int? {
 // Does nothing if a section already starts from that segment.
 pub fn Review.add_section(edit self, seed: Str, name: Str) {
   claim every drawing: Drawing {
-    if drawing.find_segment(seed) is not none and not name.is_blank() {
+    if drawing.find_segment(seed) is not none and not name.is_empty() {
       still_fits(old self, self, drawing)
     }
   }
@@ -164,7 +164,7 @@ pub spec fn is_changed(before: Section, change: SectionChange, after: Section) -
   match change {
     :name(typed) => after == Section { ..before, name: after.name }
       and after.name
-        == if unicode.trim(typed).is_empty() { before.name } else { unicode.trim(typed) }
+        == if unicode.trim(typed).is_blank() { before.name } else { unicode.trim(typed) }
     :color(color) => after == Section { ..before, color }
     :intent(typed) =>
       after == Section { ..before, intent: after.intent } and after.intent == unicode.trim(typed)
@@ -187,7 +187,7 @@ pub fn Review.change_section(edit self, seed: Str, change: SectionChange) {
 
   edit section = @sections[@position_of(seed) else return]
   match change {
-    :name(typed) => if not unicode.trim(typed).is_empty() { section.name = unicode.trim(typed) }
+    :name(typed) => if not unicode.trim(typed).is_blank() { section.name = unicode.trim(typed) }
     :color(color) => section.color = color
     :intent(intent) => section.intent = unicode.trim(intent)
     :operating_pressure(pressure) => section.operating_pressure = pressure
@@ -239,6 +239,7 @@ pub fn Review.unpin(edit self, id: Str) {
 }
 
 // Whether a review that came from a file or from storage was made on this drawing, and is sound.
+// A name that only looks empty is no reason to turn away a meeting's work.
 pub fn Review.fits(self, drawing: Drawing) -> Bool {
   // On other piping, its segments' ids could mean pipe that the meeting never saw.
   claim if result { @made_on == drawing.fingerprint }
@@ -248,7 +249,7 @@ pub fn Review.fits(self, drawing: Drawing) -> Bool {
       tag => drawing.fitting(tag) is some(fitting) and fitting.kind.can_be_boundary
     )
     and @sections.all(
-      section => drawing.find_segment(section.seed) is not none and not section.name.is_blank()
+      section => drawing.find_segment(section.seed) is not none and not section.name.is_empty()
     )
     and @ratings.all((tag, _) => drawing.fitting(tag) is not none)
     and @concerns.all(concern => drawing.fitting(concern.tag) is not none)

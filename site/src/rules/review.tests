@@ -53,6 +53,7 @@ test "a review that names anything off the drawing doesn't fit it" {
     Review { ..Review(sheet), boundaries: ["HV-999"] },
     Review { ..Review(sheet), boundaries: ["FT-301"] },
     Review { ..Review(sheet), sections: [Section { seed: "G-999.1", name: "Lost", color: :blue }] },
+    Review { ..Review(sheet), sections: [Section { seed: "G-100.1", name: "", color: :blue }] },
     Review {
       ..Review(sheet),
       ratings: Map.of(["HV-999"], tag => (tag, Rating { pressure: 5, source: :nameplate })),

@@ -59,7 +59,7 @@ fn rating_facts(survey: Survey, summary: Summary) -> List<Fact> {
     Fact { label: "Status", text: summary.status.label },
     Fact {
       label: "Design intent",
-      text: if section.intent.is_empty() { "Not recorded" } else { section.intent },
+      text: if section.intent.is_blank() { "Not recorded" } else { section.intent },
     },
     Fact { label: "Operates at", text: section.operating_pressure.map(barg) else "Not recorded" },
     Fact { label: "Lowest rating", text: lowest else "Not recorded" },
