@@ -64,6 +64,15 @@ test "a bypass is open until it has a boundary, and is still reported after that
   expect ids(bounded.route) == ["G-101.1", "G-101.2"]
 }
 
+test "a bypass is traced when it meets another section at the same tee as the main line" {
+  survey = Survey(sheet, marked([], ["G-100.2", "G-100.6"]))
+  expect survey.links.map(it => ids(it.route)) == [
+    ["G-100.2", "G-100.3", "G-100.4", "G-100.5", "G-100.6"],
+    ["G-100.2", "G-101.1", "G-101.2", "G-100.5", "G-100.6"],
+  ]
+  expect survey.links[1].bypass_lines == ["Inlet pressurizing bypass"]
+}
+
 // Parts two sections at these boundaries, and returns the bypass lines that each of them lists.
 fn bounded_bypasses(boundaries: [Str], seeds: [Str]) -> List<List<Text>> {
   survey = Survey(sheet, marked(boundaries, seeds))
