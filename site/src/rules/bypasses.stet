@@ -38,12 +38,30 @@ spec fn is_reported(coloring: Coloring, bypasses: [Bypass], a: Int, b: Int) -> B
     })
 }
 
+// If `a` and `b` each bring their own color up to the joint where they meet, a route runs along
+// both.
+spec fn is_traced(coloring: Coloring, bypasses: [Bypass], a: Int, b: Int) -> Bool {
+  from = coloring.owner(a) else return true
+  to = coloring.owner(b) else return true
+  from >= to
+    or not coloring.piping.joins(a, b)
+    or coloring.came_through(a, coloring.piping.joint_between(a, b))
+    or coloring.came_through(b, coloring.piping.joint_between(a, b))
+    or (any bypass in bypasses {
+      bypass.from == from and bypass.to == to and bypass.route.has(a) and bypass.route.has(b)
+    })
+}
+
 // Returns a bypass for each joint at which two colors meet.
 pub fn find(coloring: Coloring) -> List<Bypass> {
   spec count = coloring.piping.segments.size
   claim every bypass in result { is_real(coloring, bypass) }
   claim every a in 0..count {
     every b in 0..count { is_reported(coloring, result, a, b) }
+  }
+
+  claim every a in 0..count {
+    every b in 0..count { is_traced(coloring, result, a, b) }
   }
 
   var found = List<Bypass>()

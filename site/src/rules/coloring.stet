@@ -1,6 +1,6 @@
 // How color spreads. Each section has a seed, which is the segment where it was named, and its
 // color runs from there until it meets a boundary or another section's color.
-import ./piping { Piping, is_open_route }
+import ./piping { Joint, Piping, is_open_route }
 
 // How a color reached a segment: from the segment `previous`, and in `steps` steps from its seed.
 data Mark { section: Int, previous: Int, steps: Int }
@@ -122,6 +122,14 @@ pub fn Coloring.members(self, section: Int) -> List<Int> {
 
 pub spec fn Coloring.is_seed(self, segment: Int, section: Int) -> Bool {
   @piping.has(segment) and @seeds.find(@piping.segments[segment].id) == section
+}
+
+// Whether a segment got its color from another that ends at this joint. If not, it was named there,
+// or its color came from its other end.
+pub spec fn Coloring.came_through(self, segment: Int, joint: Joint) -> Bool {
+  @marks[segment] is some(mark)
+    and mark.steps > 0
+    and @piping.segments[mark.previous].ends_at(joint)
 }
 
 // Follows a segment's color back to where its section was named.
