@@ -29,7 +29,7 @@ from the worksheet's. They're about the answers that the code gives, and don't r
 | Color passes through every junction. It never passes a boundary, or between pipes that share no joint. | piping, coloring | That the station's segments cover its lines, and share a joint just where the drawing shows one, and not at its two crossings. |
 | A section has the pipe where it was named, and only pipe that's connected to that. Color never stops short of a boundary, unless it meets another color. | coloring | Which section gets a pipe that two can reach. |
 | Every segment is in exactly one section, or else in exactly one unassigned branch. | survey, branches | How unassigned pipe is grouped into branches. |
-| A section has an open bypass, and the status "Open bypass", just when pipe leads out of it without passing a boundary. Every open bypass is an unbroken route between the pipes where two sections were named, whose colors meet. | bypasses, links, survey | Which route is traced, its name, and the valves that it offers for a boundary. |
+| A section has an open bypass, and the status "Open bypass", just when pipe leads out of it without passing a boundary. Every open bypass is an unbroken route between the pipes where two sections were named, whose colors meet. Wherever two pipes each bring a color up to a joint and the colors meet, a route runs along both. | bypasses, links, survey | That no route is repeated or has a detour, its name, and the valves that it offers for a boundary. |
 | A bypass line is reported as having a boundary just when it runs into one and has pipe in two or more sections. The report has that line's pipe and those sections. | links, survey | That the station's four bypass lines are marked as such, and the valves that the report names. |
 | A section lists every reported bypass that joins it, open or not, and no other. It lists just the fittings on its pipe, with their ratings and concerns. | survey | That its concerns are in order of urgency. |
 | A section's lowest rating is one that's recorded for a fitting on its pipe, and no such fitting has a lower one recorded. It counts as underrated just when one of them is below its operating pressure. | ratings, survey | The warnings and cautions that are written from this. |
@@ -63,8 +63,8 @@ The layout of the printed pages was only checked by eye.
   valve that's normally closed.
 - A fitting at a boundary counts in both sections, since it holds back the gas on both sides.
 - If two sections have no boundary between them, each segment goes to the one that was named the
-  fewest segments away, and neither can be marked as reviewed. One route is traced for each place
-  where their colors meet, so closing one route may bring another to light.
+  fewest segments away, and neither can be marked as reviewed. The routes that are traced are those
+  along which the two colors ran into each other, so closing one may bring another to light.
 - A line that's drawn as a bypass is still reported once it has a boundary, since opening it would
   still join the two sections.
 - Pipe is unreviewed if it has no section, if its section hasn't been marked as reviewed, or if it

@@ -52,7 +52,7 @@ spec fn is_traced(coloring: Coloring, bypasses: [Bypass], a: Int, b: Int) -> Boo
     })
 }
 
-// Returns a bypass for each joint at which two colors meet.
+// Returns a bypass for each pair of pipes along which two colors run into each other.
 pub fn find(coloring: Coloring) -> List<Bypass> {
   spec count = coloring.piping.segments.size
   claim every bypass in result { is_real(coloring, bypass) }
@@ -66,8 +66,19 @@ pub fn find(coloring: Coloring) -> List<Bypass> {
 
   var found = List<Bypass>()
   for a in 0..coloring.piping.segments.size {
+    invariant every i in 0..a {
+      every j in 0..count { is_traced(coloring, found, i, j) }
+    }
+
     for b in 0..coloring.piping.segments.size {
-      if trace_through(coloring, a, b) is some(bypass) { keep_shortest(edit found, bypass) }
+      invariant every i in 0..a {
+        every j in 0..count { is_traced(coloring, found, i, j) }
+      }
+      invariant every j in 0..b { is_traced(coloring, found, a, j) }
+
+      if trace_through(coloring, a, b) is some(bypass) and not found.has(bypass) {
+        found.push(bypass)
+      }
     }
   }
 
@@ -75,35 +86,17 @@ pub fn find(coloring: Coloring) -> List<Bypass> {
 }
 
 fn trace_through(coloring: Coloring, a: Int, b: Int) -> Bypass? {
-  claim if result is some(bypass) { is_real(coloring, bypass) }
+  claim if result is some(bypass) { is_real(coloring, bypass) and is_traced(coloring, [bypass], a, b) }
 
   from = try coloring.owner(a)
   to = try coloring.owner(b)
   if from >= to or not coloring.piping.joins(a, b) { return none }
-  route = coloring.route_to_seed(a).reversed() + coloring.route_to_seed(b)
-  Bypass { from, to, joint: coloring.piping.joint_between(a, b), route }
-}
 
-// Several pairs of segments can meet at one junction, and the longer routes through it only add a
-// detour into its other branches.
-fn keep_shortest(edit found: List<Bypass>, bypass: Bypass) {
-  claim every kept in found { kept == bypass or (old found).has(kept) }
-  claim any kept in found {
-    kept.from == bypass.from and kept.to == bypass.to and kept.joint == bypass.joint
-  }
-
-  claim every earlier in old found {
-    any kept in found {
-      kept.from == earlier.from and kept.to == earlier.to and kept.joint == earlier.joint
-    }
-  }
-
-  match found.find_where(
-    it => it.from == bypass.from and it.to == bypass.to and it.joint == bypass.joint
-  ) {
-    none => found.push(bypass)
-    some(at) => if bypass.route.size < found[at].route.size { found[at] = bypass }
-  }
+  // A junction's side branch gets its color there, and would only add a detour to the route.
+  joint = coloring.piping.joint_between(a, b)
+  (first, second) = (coloring.feeder(a, joint), coloring.feeder(b, joint))
+  route = coloring.route_to_seed(first).reversed() + coloring.route_to_seed(second)
+  Bypass { from, to, joint, route }
 }
 
 // The harm to rule out is a section that looks closed and isn't. If any run of pipe leads out of a

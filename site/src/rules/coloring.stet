@@ -132,6 +132,24 @@ pub spec fn Coloring.came_through(self, segment: Int, joint: Joint) -> Bool {
     and @piping.segments[mark.previous].ends_at(joint)
 }
 
+// The segment that brought this one's color up to one of its joints.
+pub fn Coloring.feeder(self, segment: Int, joint: Joint) -> Int {
+  proved require @owner(segment) is not none
+  claim @owner(result) == @owner(segment)
+  claim if @piping.segments[segment].ends_at(joint) { @piping.segments[result].ends_at(joint) }
+  claim result == segment or @came_through(segment, joint)
+  claim terminates
+
+  var feeder = segment
+  loop {
+    decreases @marks[feeder]?.steps else 0
+
+    mark = @marks[feeder] else panic("color comes from a colored segment")
+    if mark.steps == 0 or not @piping.segments[mark.previous].ends_at(joint) { return feeder }
+    feeder = mark.previous
+  }
+}
+
 // Follows a segment's color back to where its section was named.
 pub fn Coloring.route_to_seed(self, segment: Int) -> List<Int> {
   proved require @owner(segment) is not none

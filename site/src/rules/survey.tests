@@ -162,6 +162,17 @@ test "an unassigned branch is all the pipe that one new section would get" (seed
   }
 }
 
+test "no route is traced twice, or turns into a side branch and back" (seed: u32) {
+  routes = Survey(sheet, made_up.review(seed)).links.map(it => it.route)
+  expect Set.of(routes).size == routes.size
+  for route in routes {
+    for step in 2..route.size {
+      (before, after) = (made_up.ends(route[step - 2]), made_up.ends(route[step]))
+      expect made_up.ends(route[step - 1]).all(end => before.has(end) != after.has(end))
+    }
+  }
+}
+
 test "an open bypass offers just the valves and flanges along its route" (seed: u32) {
   for link in Survey(sheet, made_up.review(seed)).open_links() {
     var joints = List<Joint>()
