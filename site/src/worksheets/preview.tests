@@ -93,6 +93,14 @@ test "a worksheet says which pipe was gained since the review" {
   expect tab.texts(css(".worksheet .danger dd")) == ["D-203.2, D-204.2, D-205.1"]
 }
 
+test "a concern on pipe that has no section is still exported" {
+  tab = open_tab("/")
+  pin_concern(tab, "FT-801", "High", "Smell of gas")
+  tab.click("Worksheets")
+  tab.click("Download 6 CSV files")
+  expect downloaded_lines(tab).has("FT-801,High,Smell of gas,,Open")
+}
+
 test "a spreadsheet won't run a concern as a formula" {
   tab = open_blank_review()
   expect tab.is_disabled("Worksheets")
