@@ -50,6 +50,19 @@ test "a full set lists each segment once, in a section that reaches it or as una
   }
 }
 
+test "a full set has every concern and rating that was pinned" (seed: u32) {
+  review = made_up.review(seed)
+  rows = full_set(review).flat_map(paper => paper.tables.values().flat_map(it => it))
+  for it in review.concerns {
+    state = if it.is_closed { "Closed" } else { "Open" }
+    expect rows.any(row => row == [it.tag, it.severity.label, it.text, it.owner, state])
+  }
+
+  for tag, it in review.ratings {
+    expect rows.any(row => row[0] == tag and row[2..4] == [written(it.pressure), it.source.label])
+  }
+}
+
 test "a worksheet has its section's fittings, lowest rating and warnings" (seed: u32) {
   review = made_up.review(seed)
   for position, paper in full_set(review) {
