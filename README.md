@@ -32,6 +32,7 @@ from the worksheet's. They're about the answers that the code gives, and don't r
 | A section has an open bypass, and the status "Open bypass", just when pipe leads out of it without passing a boundary. Every open bypass is an unbroken route between the pipes where two sections were named, whose colors meet. Wherever two pipes each bring a color up to a joint and the colors meet, a route runs along both. | bypasses, links, survey | That no route is repeated or has a detour, its name, and the valves that it offers for a boundary. |
 | A bypass line is reported as having a boundary just when it runs into one and has pipe in two or more sections. The report has that line's pipe and those sections. | links, survey | That the station's four bypass lines are marked as such, and the valves that the report names. |
 | A section lists every reported bypass that joins it, open or not, and no other. It lists just the fittings on its pipe, with their ratings and concerns. | survey | That its concerns are in order of urgency. |
+| A concern, or a fitting with its rating, is listed as unassigned just when no section has that fitting. | survey | That the worksheets print that list. |
 | A section's lowest rating is one that's recorded for a fitting on its pipe, and no such fitting has a lower one recorded. It counts as underrated just when one of them is below its operating pressure. | ratings, survey | The warnings and cautions that are written from this. |
 | A section is "Reviewed" just when it has no open bypass and all its pipe is in the list that's stored with it. The review is complete just when every pipe is in such a section. | survey | That the page stores the section's pipe when the chair marks it, and shows "Every pipe reviewed" only of a complete review. |
 | Each change to a boundary, a section, a rating or a concern does what was asked, and leaves the rest of the review alone. | review | That each control asks for the right change, which fittings can take a boundary, and a new section's color. |
@@ -43,9 +44,9 @@ from the worksheet's. They're about the answers that the code gives, and don't r
 These are **only tested,** along with the last column above:
 
 - What the worksheets say. A full set is exported for each of many generated reviews, read back from
-  CSV, and compared with a slow model. It must have each segment in one section or as unassigned, and
-  each section's status, fittings, lowest rating, warnings, concerns and bypasses. The printed sheets
-  are compared with the files for one review that has every kind of finding.
+  CSV, and compared with a slow model. It must have each segment in one section or as unassigned,
+  every pin, and each section's status, fittings, lowest rating, warnings, concerns and bypasses. The
+  printed sheets are compared with the files for one review that has every kind of finding.
 - Finding the boundaries that divide nothing, and counting the findings.
 - All that the page draws, saving, files and Undo.
 
@@ -71,8 +72,7 @@ The layout of the printed pages was only checked by eye.
   joined the section after that. A new rating or concern doesn't reopen a section.
 - A fitting has one rating, above 0 and up to 1000 barg. Unrated fittings are counted beside the
   lowest rating, since one of them may be weaker.
-- A worksheet has only its own section's pins. So a rating or a concern on a fitting that's in no
-  section is on no worksheet, though its pipe is listed as unassigned on all of them.
+- Unassigned pipe is listed on every worksheet, and so are the ratings and concerns on it.
 - A saved review names segments by their line and their place in it, and holds a fingerprint of what
   those names stand for. Once a fitting or a tee is added, removed or reordered, older reviews are
   refused, and aren't converted. Moving things on the paper, or rewording them, is safe. A refused

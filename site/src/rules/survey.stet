@@ -40,6 +40,8 @@ pub data Survey {
   summaries: List<Summary>,
   links: List<Link>,
   unassigned: List<List<Int>>,
+  unassigned_items: List<Item>,
+  unassigned_concerns: List<Concern>,
   idle_boundaries: List<IdleBoundary>,
 }
 
@@ -63,6 +65,17 @@ pub fn Survey.new(drawing: Drawing, review: Review) -> Survey {
   }
 
   claim every branch in result.unassigned { branches.is_bare(result.coloring, branch) }
+
+  // A pin that no section lists is listed as unassigned, so none is left out.
+  claim every concern in review.concerns {
+    result.unassigned_concerns.has(concern) == is_unassigned(result.coloring, concern.tag)
+  }
+
+  claim every fitting in drawing.fittings {
+    is_unassigned(result.coloring, fitting.tag) == (any it in result.unassigned_items {
+      it.fitting == fitting and it.rating == review.ratings.get(fitting.tag)
+    })
+  }
 
   claim if bypasses.find(result.coloring) returns found { links.reports_all(found, result.links) }
   claim links.reports_open(result.coloring, result.links)
@@ -109,6 +122,8 @@ pub fn Survey.new(drawing: Drawing, review: Review) -> Survey {
     summaries,
     links: all_links,
     unassigned: branches.unassigned(coloring),
+    unassigned_items: drawing.fittings.filter(it => is_unassigned(coloring, it.tag)).map(it => item(review, it, none)),
+    unassigned_concerns: by_urgency(review.concerns.filter(it => is_unassigned(coloring, it.tag))),
     idle_boundaries: idle_boundaries(drawing, coloring),
     coloring,
   }
@@ -271,6 +286,18 @@ fn item(review: Review, fitting: Fitting, lowest: Pressure?) -> Item {
     is_boundary: review.boundaries.has(fitting.tag),
     is_lowest: rating is some(it) and it.pressure == lowest,
   }
+}
+
+pub fn is_unassigned(coloring: Coloring, tag: Str) -> Bool {
+  claim result == (every position in 0..coloring.seeds.size {
+    not ratings.touches(coloring, position, tag)
+  })
+
+  for position in 0..coloring.seeds.size {
+    if ratings.touches(coloring, position, tag) { return false }
+  }
+
+  true
 }
 
 fn idle_boundaries(drawing: Drawing, coloring: Coloring) -> List<IdleBoundary> {

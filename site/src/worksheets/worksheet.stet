@@ -12,33 +12,27 @@ pub data Worksheet { title: Text, facts: List<Fact>, listings: List<Listing> }
 
 pub fn Worksheet.new(survey: Survey, summary: Summary) -> Worksheet {
   // No bypass, concern or fitting of the section is left off its sheet.
-  claim result.listings.size == 3
+  claim result.listings.size >= 3
   claim result.listings[0].title == "Bypasses"
     and result.listings[0].rows.size == summary.links.size
   claim result.listings[1].title == "Concerns"
     and lists_concerns(result.listings[1], summary.concerns)
   claim result.listings[2].title == "Fittings" and lists_items(result.listings[2], summary.items)
 
+  var listings: List<Listing> = [
+    Listing {
+      title: "Bypasses",
+      headings: ["Route", "Joins", "Detail"],
+      rows: summary.links.map(link => link_row(survey, link)),
+    },
+    concern_listing("Concerns", summary.concerns),
+    item_listing("Fittings", summary.items),
+  ]
+  listings.append(unassigned_listings(survey))
   Worksheet {
     title: summary.title(),
     facts: rating_facts(survey, summary) + extent_facts(survey, summary),
-    listings: [
-      Listing {
-        title: "Bypasses",
-        headings: ["Route", "Joins", "Detail"],
-        rows: summary.links.map(link => link_row(survey, link)),
-      },
-      Listing {
-        title: "Concerns",
-        headings: ["Tag", "Severity", "Concern", "Action by", "State"],
-        rows: summary.concerns.map(concern_row),
-      },
-      Listing {
-        title: "Fittings",
-        headings: ["Tag", "Service", "Rating (barg)", "Taken from", "Notes"],
-        rows: summary.items.map(item_row),
-      },
-    ],
+    listings,
   }
 }
 
@@ -98,6 +92,32 @@ fn extent_facts(survey: Survey, summary: Summary) -> List<Fact> {
   })
 
   facts
+}
+
+// These pins have no sheet of their own, so they go on every one, as their pipe does.
+fn unassigned_listings(survey: Survey) -> List<Listing> {
+  rated = survey.unassigned_items.filter(it => it.rating is not none)
+  listings = [
+    concern_listing("Concerns on unassigned pipe", survey.unassigned_concerns),
+    item_listing("Ratings on unassigned pipe", rated),
+  ]
+  listings.filter(it => not it.rows.is_empty())
+}
+
+fn concern_listing(title: Str, concerns: [Concern]) -> Listing {
+  Listing {
+    title,
+    headings: ["Tag", "Severity", "Concern", "Action by", "State"],
+    rows: concerns.map(concern_row),
+  }
+}
+
+fn item_listing(title: Str, items: [Item]) -> Listing {
+  Listing {
+    title,
+    headings: ["Tag", "Service", "Rating (barg)", "Taken from", "Notes"],
+    rows: items.map(item_row),
+  }
 }
 
 fn link_row(survey: Survey, link: Link) -> List<Text> {

@@ -63,6 +63,22 @@ test "a full set has every concern and rating that was pinned" (seed: u32) {
   }
 }
 
+test "each worksheet lists as unassigned just the pins that no section has" (seed: u32) {
+  review = made_up.review(seed)
+  papers = full_set(review)
+  assigned = fittings_on(papers.flat_map(it => it.segments())).map(it => it.tag)
+  pinned = [
+    ("Concerns on unassigned pipe", review.concerns.map(it => it.tag)),
+    ("Ratings on unassigned pipe", review.ratings.keys()),
+  ]
+  for paper in papers {
+    for (title, tags) in pinned {
+      listed = paper.tables.get(title)?.map(row => row[0]) else []
+      expect listed.sorted() == tags.filter(tag => not assigned.has(tag)).sorted()
+    }
+  }
+}
+
 test "a worksheet has its section's fittings, lowest rating and warnings" (seed: u32) {
   review = made_up.review(seed)
   for position, paper in full_set(review) {
