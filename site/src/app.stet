@@ -6,6 +6,7 @@ import ./commands
 import ./coverage { Coverage }
 import ./diagram/diagram { Diagram }
 import ./header { Header }
+import ./leaving
 import ./panel/panel { Panel }
 import ./toolbar { Toolbar }
 import ./worksheets/preview
@@ -22,6 +23,11 @@ var is_narrow = Window.matches_media(narrow_window)
 task follow_window {
   loop {
     await Window.wait_for(["resize"])
+    if @is_narrow == Window.matches_media(narrow_window) { continue }
+
+    // The other layout has a panel of its own, with new fields.
+    leaving.record_typing()
+    await next_draw()
     @is_narrow = Window.matches_media(narrow_window)
   }
 }

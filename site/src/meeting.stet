@@ -16,6 +16,7 @@ var history = undo.History<Review>.new()
 pub live current = @saved.value
 pub live findings = Survey(sheet, @current)
 pub live is_unreadable = @saved.is_unreadable
+pub live is_unsaved = @saved.has_failed
 pub live is_example = @current == example.half_done
 pub live can_undo = @history.can_undo()
 pub live can_redo = @history.can_redo()

@@ -26,7 +26,8 @@ pub action open(file: File) {
 pub action start(next: Review) {
   skip if running
 
-  if not meeting.is_example and meeting.current != Review(sheet) {
+  is_untouched = meeting.is_example or meeting.current == Review(sheet)
+  if not is_untouched or concerns.has_drafts {
     detail = "Its sections and pins will go. To keep them, save it to a file first."
     if not await dialog.confirm(
       "Replace this review?",

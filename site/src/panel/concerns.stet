@@ -12,6 +12,12 @@ import ../rules/pins { Concern, Severity }
 // for an id until then. Drafts are kept here so that a look at another fitting doesn't lose one.
 var drafts = Map<Text, Concern>()
 
+pub live has_drafts = @drafts.any((_, draft) => if is_new(draft) {
+  not (draft.text.is_blank() and draft.owner.is_blank())
+} else {
+  meeting.current.concerns.any(it => it.id == draft.id and it != draft)
+})
+
 pub fn drop_drafts() { @drafts = Map() }
 
 pub view NewConcern(tag: Str) {
