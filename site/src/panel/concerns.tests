@@ -1,4 +1,4 @@
-import test_tabs { BrowserTab, css, in_row, role }
+import test_tabs { BrowserTab, css, in_row, open_tab, role }
 import ../steps {
   click_fitting, name_section, open_blank_review, pin_concern, show_list, toggle_boundaries,
 }
@@ -60,6 +60,17 @@ test "a concern can be reworded, left as it was, or removed" {
   expect listed(tab) == ["Reads high", "Reads low"]
   tab.double_click(in_row("Reads high", "Remove concern"))
   expect listed(tab) == ["Reads low"]
+}
+
+test "rewording a concern doesn't close it again after it has been reopened" {
+  tab = open_tab("/")
+  click_fitting(tab, "HV-308")
+  tab.click("Closed")
+  tab.click("Edit concern")
+  tab.click("Undo")
+  tab.type("Concern", "Replace it now")
+  tab.click("Save concern")
+  expect listed(tab) == ["Replace it now"] and not tab.is_checked("Closed")
 }
 
 test "people who already have an action are offered for the next" {
