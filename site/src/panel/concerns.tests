@@ -1,6 +1,9 @@
 import test_tabs { BrowserTab, css, in_row, open_tab, role }
+import ../rules/review { Review }
+import ../rules/station { sheet }
 import ../steps {
-  click_fitting, name_section, open_blank_review, pin_concern, show_list, toggle_boundaries,
+  click_fitting, name_section, open_blank_review, open_review, pin_concern, show_list,
+  toggle_boundaries,
 }
 
 with test_tabs
@@ -71,6 +74,17 @@ test "rewording a concern doesn't close it again after it has been reopened" {
   tab.type("Concern", "Replace it now")
   tab.click("Save concern")
   expect listed(tab) == ["Replace it now"] and not tab.is_checked("Closed")
+}
+
+test "a concern from a file can be reworded even if its id is a tag" {
+  var review = Review(sheet)
+  review.pin(Concern { id: "FT-301", tag: "FT-301", text: "Reads hihg" })
+  tab = open_review(review)
+  show_list(tab, "Concerns")
+  tab.click("Edit concern")
+  tab.type(css(".concerns textarea"), "Reads high")
+  tab.click(css(".concerns .primary"))
+  expect listed(tab) == ["Reads high"]
 }
 
 test "people who already have an action are offered for the next" {
