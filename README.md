@@ -35,7 +35,7 @@ from the worksheet's. They're about the answers that the code gives, and don't r
 | A concern, or a fitting with its rating, is listed as unassigned just when no section has that fitting. | survey | That the worksheets print that list. |
 | A section's lowest rating is one that's recorded for a fitting on its pipe, and no such fitting has a lower one recorded. It counts as underrated just when one of them is below its operating pressure. | ratings, survey | The warnings and cautions that are written from this. |
 | A section is "Reviewed" just when it has no open bypass and all its pipe is in the list that's stored with it. The review is complete just when every pipe is in such a section. | survey | That the page stores the section's pipe when the chair marks it, and shows "Every pipe reviewed" only of a complete review. |
-| Each change to a boundary, a section, a rating or a concern does what was asked, and leaves the rest of the review alone. | review | That each control asks for the right change, which fittings can take a boundary, and a new section's color. |
+| Each change to a boundary, a section, a rating or a concern does what was asked, and leaves the rest of the review alone. | review | That each control asks for the right change, which parts of a concern an edit sets, which fittings can take a boundary, and a new section's color. |
 | A review that fits its drawing still fits after any change, so long as the change names that drawing's pipe and fittings, and a new section has a name. | review | That the controls name only those, and that a review reads back from JSON as it was. |
 | A review fits a drawing only if it has that drawing's fingerprint. | review | That the fingerprint changes with the piping, and that the page opens just the reviews that fit. |
 | A worksheet has a row for each of its section's concerns and fittings, and as many rows of bypasses as the section has. | worksheet | Everything on it but the fittings' tags and the concerns' tags and words. |

@@ -6,30 +6,32 @@ import unicode
 import widgets/combobox
 import ../desk
 import ../meeting
-import ../rules/pins { Concern, Severity }
+import ../rules/pins { Amendment, Concern, Severity }
 
-// What's been typed and not yet pinned, by the concern's id. A new concern has its fitting's tag
-// for an id until then. Drafts are kept here so that a look at another fitting doesn't lose one.
-var drafts = Map<Text, Concern>()
+// What a form is for.
+type Subject = new(tag: Text) | pinned(id: Text)
 
-pub live has_drafts = @drafts.any((_, draft) => if is_new(draft) {
-  not (draft.text.is_blank() and draft.owner.is_blank())
-} else {
-  meeting.current.concerns.any(it => it.id == draft.id and it != draft)
+// What's been typed and not yet pinned. It's kept here so that a look at another fitting doesn't
+// lose it.
+var drafts = Map<Subject, Amendment>()
+
+pub live has_drafts = @drafts.any((subject, draft) => match subject {
+  :new(_) => draft.text?.is_blank() == false or draft.owner?.is_blank() == false
+  :pinned(id) => meeting.current.concerns.any(it => it.id == id and it.amended(draft) != it)
 })
 
 pub fn drop_drafts() { @drafts = Map() }
 
 pub view NewConcern(tag: Str) {
-  <ConcernForm draft={@drafts.get(tag) else Concern { id: tag, tag }}/>
+  <ConcernForm subject={:new(tag)} concern={Concern { id: "", tag }}/>
 }
 
 pub view ConcernList(concerns: [Concern]) {
   <ul class="concerns">
     for concern in concerns {
       <li data-severity={concern.severity.name} class.closed={concern.is_closed}>
-        if @drafts.get(concern.id) is some(draft) {
-          <ConcernForm draft={draft}/>
+        if @drafts.has(:pinned(concern.id)) {
+          <ConcernForm subject={:pinned(concern.id)} concern={concern}/>
         } else {
           <Pinned concern={concern}/>
         }
@@ -51,7 +53,7 @@ view Pinned(concern: Concern) {
       <input
         type="checkbox"
         checked={concern.is_closed}
-        on.change={meeting.change(it => it.pin(Concern { ..concern, is_closed: checked }))}
+        on.change={meeting.change(it => it.amend(concern.id, Amendment { is_closed: checked }))}
       />
       "Closed"
     </label>
@@ -59,7 +61,7 @@ view Pinned(concern: Concern) {
       class="ghost icon small"
       aria-label="Edit concern"
       data-tip="Edit"
-      on.click={keep(concern)}
+      on.click={@drafts[:pinned(concern.id)] = Amendment {}}
     >
       <Icon name={icons.pencil}/>
     </button>
@@ -74,23 +76,30 @@ view Pinned(concern: Concern) {
   </div>
 }
 
-view ConcernForm(draft: Concern) {
-  <form class="concern-form" on.submit={submit(draft.id)}>
+view ConcernForm(subject: Subject, concern: Concern) {
+  draft = @drafts.get(subject) else Amendment {}
+  shown = concern.amended(draft)
+  is_new = subject is :new(_)
+
+  <form class="concern-form" on.submit={submit(subject)}>
     <label>
-      if is_new(draft) { "New concern" } else { "Concern" }
+      if is_new { "New concern" } else { "Concern" }
       <textarea
         rows="2"
         maxlength="1000"
         placeholder="What could go wrong here?"
-        autofocus={not is_new(draft)}
-        value={draft.text}
-        on.input={keep(Concern { ..draft, text: value })}
+        autofocus={not is_new}
+        value={shown.text}
+        on.input={@drafts[subject] = Amendment { ..draft, text: value }}
       ></textarea>
     </label>
     <div class="pair">
       <label>
         "Severity"
-        <select value={draft.severity} on.change={keep(Concern { ..draft, severity: value })}>
+        <select
+          value={shown.severity}
+          on.change={@drafts[subject] = Amendment { ..draft, severity: value }}
+        >
           for severity in Severity.all { <option value={severity.name}>{severity.label}</option> }
         </select>
       </label>
@@ -98,41 +107,39 @@ view ConcernForm(draft: Concern) {
         "Action by"
         <combobox.Combobox
           maxlength="60"
-          text={draft.owner}
-          options={people_like(draft.owner)}
-          on.input={keep(Concern { ..draft, owner: value })}
-          on.pick={keep(Concern { ..draft, owner: value })}
+          text={shown.owner}
+          options={people_like(shown.owner)}
+          on.input={@drafts[subject] = Amendment { ..draft, owner: value }}
+          on.pick={@drafts[subject] = Amendment { ..draft, owner: value }}
         >
           view row(person) { {person} }
         </combobox.Combobox>
       </label>
     </div>
     <div class="row">
-      <button class="primary" disabled={draft.text.is_blank()}>
-        if is_new(draft) { "Pin concern" } else { "Save concern" }
+      <button class="primary" disabled={shown.text.is_blank()}>
+        if is_new { "Pin concern" } else { "Save concern" }
       </button>
-      if not is_new(draft) {
-        <button type="button" on.click={_ = @drafts.swap_remove(draft.id)}>"Cancel"</button>
+      if not is_new {
+        <button type="button" on.click={_ = @drafts.swap_remove(subject)}>"Cancel"</button>
       }
     </div>
   </form>
 }
 
-fn is_new(draft: Concern) -> Bool { draft.id == draft.tag }
-
-fn keep(draft: Concern) { @drafts[draft.id] = draft }
-
-fn submit(id: Str) {
-  draft = @drafts.swap_remove(id) else return
-  concern = Concern {
-    ..draft,
-    id: if is_new(draft) { page.uuid() } else { id },
-    text: unicode.trim(draft.text),
-    owner: unicode.trim(draft.owner),
+fn submit(subject: Subject) {
+  typed = @drafts.swap_remove(subject) else return
+  draft = Amendment { ..typed, text: typed.text.map(trimmed), owner: typed.owner.map(trimmed) }
+  match subject {
+    :new(tag) => {
+      concern = Concern { id: page.uuid(), tag }.amended(draft)
+      meeting.change(it => it.pin(concern))
+    }
+    :pinned(id) => meeting.change(it => it.amend(id, draft))
   }
-
-  meeting.change(it => it.pin(concern))
 }
+
+fn trimmed(text: Text) -> Text { unicode.trim(text) }
 
 // The people who already have an action.
 fn people_like(typed: Str) -> List<Text> {

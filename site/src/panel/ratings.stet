@@ -82,11 +82,7 @@ pub view RatingForm(tag: Str) {
       <select
         disabled={rating is none}
         value={rating?.source else Source.unconfirmed}
-        on.change={
-          if rating is some(recorded) {
-            meeting.change(it => it.rate(tag, Rating { ..recorded, source: value }))
-          }
-        }
+        on.change={if rating is some(shown) { confirm(tag, shown.pressure, value) }}
       >
         for source in Source.all { <option value={source.name}>{source.label}</option> }
       </select>
@@ -108,4 +104,11 @@ fn record(tag: Str, entered: Pressure?) {
   if entered == meeting.current.ratings.get(tag)?.pressure { return }
   rating = entered.map(pressure => Rating { pressure, source: :unconfirmed })
   meeting.change(it => it.rate(tag, rating))
+}
+
+// A source vouches for the figure that was shown, and not for one that another tab has recorded.
+fn confirm(tag: Str, pressure: Pressure, source: Source) {
+  meeting.change(it => if it.ratings.get(tag)?.pressure == pressure {
+    it.rate(tag, Rating { pressure, source })
+  })
 }

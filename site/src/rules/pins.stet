@@ -42,6 +42,24 @@ pub data Concern {
 
 pub Concern is Json
 
+// The parts of a concern that someone has changed. The rest may have changed elsewhere meanwhile.
+pub data Amendment {
+  text: Text? = none,
+  severity: Severity? = none,
+  owner: Text? = none,
+  is_closed: Bool? = none,
+}
+
+pub fn Concern.amended(self, amendment: Amendment) -> Concern {
+  Concern {
+    ..self,
+    text: amendment.text else @text,
+    severity: amendment.severity else @severity,
+    owner: amendment.owner else @owner,
+    is_closed: amendment.is_closed else @is_closed,
+  }
+}
+
 // Open concerns come first, and the gravest of those before the rest.
 pub spec fn is_more_urgent(a: Concern, b: Concern) -> Bool {
   if a.is_closed != b.is_closed { return b.is_closed }

@@ -4,7 +4,7 @@ import json { Json }
 import unicode
 import ./coloring { Coloring, spread }
 import ./drawing { Drawing, Fitting }
-import ./pins { Concern, Pressure, Rating }
+import ./pins { Amendment, Concern, Pressure, Rating }
 
 pub table Color | label: Str | ink: Literal {
   yellow        | "Yellow"   | "#ffd21f"
@@ -227,6 +227,17 @@ pub fn Review.pin(edit self, concern: Concern) {
   match @concerns.find_where(it => it.id == concern.id) {
     some(position) => @concerns[position] = concern
     none => @concerns.push(concern)
+  }
+}
+
+// Does nothing if the concern has been removed.
+pub fn Review.amend(edit self, id: Str, amendment: Amendment) {
+  claim every drawing: Drawing { still_fits(old self, self, drawing) }
+  claim @concerns == (old @concerns).map(it => if it.id == id { it.amended(amendment) } else { it })
+  claim identical(self, Review { ..old self, concerns: @concerns })
+
+  for edit concern in @concerns {
+    if concern.id == id { concern = concern.amended(amendment) }
   }
 }
 
