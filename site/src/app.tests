@@ -45,6 +45,16 @@ test "the pointer previews the pipe that a new section would get" {
   expect tab.attribute(css(".preview"), "d") == "M105 680L195 680"
 }
 
+test "the keyboard's focus previews a new section too, and says which pipe it's on" {
+  tab = open_blank_review()
+  toggle_boundaries(tab, ["HV-601"])
+  tab.click("Name section")
+  tab.focus("Pipe O-602.1")
+  expect tab.count(css(".preview")) == 1
+  expect tab.attribute(css(".preview"), "d") == "M105 680L195 680"
+  expect tab.is_visible("Odorant injection, O-602.1 (unassigned)")
+}
+
 test "the drawing can be marked from the keyboard" {
   tab = open_blank_review()
   tab.click("Mark boundary")
