@@ -4,7 +4,7 @@
 .toolbar .segmented { flex: none }
 .hint { margin: 0; line-height: 1.35 }
 
-.diagram { flex: 1; min-height: 0; margin: 0 14px; border-radius: 6px; background: var(--paper); box-shadow: 0 1px 4px #0002; container-type: size }
+.diagram { position: relative; flex: 1; min-height: 0; margin: 0 14px; border-radius: 6px; background: var(--paper); box-shadow: 0 1px 4px #0002; container-type: size }
 
 /* The zoom buttons go in the one corner of the sheet that's bare. */
 .diagram :has(> [aria-label="Zoom in"]) { inset: 14px auto auto 14px }
@@ -30,6 +30,7 @@
 
 .pipe-target { fill: transparent; cursor: pointer; outline: none }
 .pipe-target:focus-visible { fill: var(--blue-pen); opacity: 0.45 }
+.pipe-caption { position: absolute; inset: auto 0 6px; width: fit-content; margin: 0 auto; padding: 2px 8px; border-radius: 6px; background: var(--ink); color: var(--paper); pointer-events: none }
 [data-tool="boundary"] .pipe-target { cursor: default }
 [data-tool="section"] .pipe-target { cursor: crosshair }
 

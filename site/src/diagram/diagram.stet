@@ -5,7 +5,7 @@ import ../meeting
 import ../rules/station { sheet }
 import ./backdrop { Paper, Pipework }
 import ./names { Names }
-import ./targets { FittingTarget, PipeTarget, Preview }
+import ./targets { FittingTarget, PipeCaption, PipeTarget, Preview }
 import ./traces { OpenRoutes, Outline }
 import ./wash { Wash }
 
@@ -24,5 +24,6 @@ pub view Diagram() {
         for fitting in sheet.fittings { <FittingTarget fitting={fitting}/> }
       </svg>
     </Zoomable>
+    <PipeCaption/>
   </div>
 }

@@ -8,11 +8,25 @@ import ../rules/station { sheet }
 import ./paths
 import ./tagged { Tagged }
 
-var hovered: Int? = none
+// The pipe that the pointer or the keyboard's focus came to last, while it's still there.
+var pointed: Int? = none
 
-// Shows the pipe that a section would get, if it were named where the pointer is.
+fn point_away(segment: Int) {
+  if @pointed == segment { @pointed = none }
+}
+
+fn description(segment: Int) -> Text {
+  owner = meeting.findings.owner(segment)?.title() else "unassigned"
+  "{sheet.line_of(segment).service}, {sheet.pipes[segment].segment.id} ({owner})"
+}
+
+pub view PipeCaption() {
+  if @pointed is some(segment) { <p class="pipe-caption">{description(segment)}</p> }
+}
+
+// Shows the pipe that a section would get, if it were named at the pipe that's pointed to.
 pub view Preview() {
-  segment = @hovered else return
+  segment = @pointed else return
 
   if desk.tool != :section { return }
 
@@ -24,21 +38,22 @@ pub view Preview() {
 
 pub view PipeTarget(segment: Int) {
   id = sheet.pipes[segment].segment.id
-  owner = meeting.findings.owner(segment)?.title() else "unassigned"
 
   <g
     class="pipe-target"
     role="button"
     aria-label="Pipe {id}"
+    aria-description={description(segment)}
     tabindex={if desk.tool == :section { 0 } else { -1 }}
-    on.pointerenter={if not event.touch { @hovered = segment }}
-    on.pointerleave={@hovered = none}
+    on.pointerenter={if not event.touch { @pointed = segment }}
+    on.pointerleave={point_away(segment)}
+    on.focus={@pointed = segment}
+    on.blur={point_away(segment)}
     on.pointerdown={keep_from_zooming(event)}
     on.click={desk.press_pipe(segment)}
     on.keydown.enter.prevent={desk.press_pipe(segment)}
     on.keydown.space.prevent={desk.press_pipe(segment)}
   >
-    <title>"{sheet.line_of(segment).service}, {id} ({owner})"</title>
     for i, leg in legs(sheet.pipes[segment].points) key i {
       area = leg.area().grown(11)
       <rect x={area.left} y={area.top} width={area.width()} height={area.height()} rx="11"/>
