@@ -49,6 +49,13 @@ test "changes can be undone and redone, and outlast a reload" {
   expect boundaries(tab) == ["FL-101"]
 }
 
+// No page test can kill a browser.
+test "the review is stored in the area that outlasts a crash" {
+  tab = open_blank_review()
+  toggle_boundaries(tab, ["FL-101"])
+  expect read(tab.stored(:unsent, "review") else "") is some(kept) and kept.boundaries == ["FL-101"]
+}
+
 test "two tabs keep each other's changes, and neither can undo the other's" {
   first = open_blank_review()
   second = open_tab("/")
