@@ -8,14 +8,24 @@ import ./rules/review { Review }
 import ./rules/station { sheet }
 import ./rules/survey { Survey }
 
-live saved =
-  storage.slot("review", example.half_done, from_text: read, on.outside_change: @history.clear())
+// Unlike the other areas, :unsent outlasts a crash of the browser.
+live saved = storage.slot(
+  "review",
+  example.half_done,
+  from_text: read,
+  area: :unsent,
+  on.outside_change: @history.clear(),
+)
+
+// Earlier versions of the page kept the review here. It stands in until a change is saved.
+live inherited = storage.slot("review", example.half_done, from_text: read)
+live is_inherited = @saved.found is none and not @saved.is_unreadable
 
 var history = undo.History<Review>.new()
 
-pub live current = @saved.value
+pub live current = if @is_inherited { @inherited.value } else { @saved.value }
 pub live findings = Survey(sheet, @current)
-pub live is_unreadable = @saved.is_unreadable
+pub live is_unreadable = if @is_inherited { @inherited.is_unreadable } else { @saved.is_unreadable }
 pub live is_unsaved = @saved.has_failed
 pub live is_example = @current == example.half_done
 pub live can_undo = @history.can_undo()

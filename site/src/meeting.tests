@@ -1,4 +1,4 @@
-import test_tabs { BrowserTab, css, open_tab }
+import test_tabs { BrowserTab, TabStorageArea, css, open_blank_tab, open_tab }
 import ./rules/station { sheet }
 import ./steps { enter, name_section, open_blank_review, pin_concern, show_list, toggle_boundaries }
 
@@ -56,6 +56,16 @@ test "the review is stored in the area that outlasts a crash" {
   expect read(tab.stored(:unsent, "review") else "") is some(kept) and kept.boundaries == ["FL-101"]
 }
 
+test "a review that an earlier version of the page stored is carried on" {
+  tab = open_blank_tab()
+  tab.store(:local, "review", `{"boundaries":["FL-101"],"sections":[],"ratings":{},"concerns":[]}`)
+  tab.visit("/")
+  expect boundaries(tab) == ["FL-101"]
+  toggle_boundaries(tab, ["FL-301"])
+  tab.reload()
+  expect boundaries(tab) == ["FL-101", "FL-301"]
+}
+
 test "two tabs keep each other's changes, and neither can undo the other's" {
   first = open_blank_review()
   second = open_tab("/")
@@ -68,9 +78,9 @@ test "a change builds on another tab's, even before it has been heard of" {
   tab = open_blank_review()
   toggle_boundaries(tab, ["FL-101"])
   tab.store(
-    :local,
+    :unsent,
     "review",
-    tab.stored(:local, "review")?.replace("FL-101", "FL-501"),
+    tab.stored(:unsent, "review")?.replace("FL-101", "FL-501"),
     is_heard: false,
   )
   toggle_boundaries(tab, ["FL-301"])
@@ -94,7 +104,7 @@ test "a saved file opens in another browser" {
   other = open_tab("/", browser: "laptop")
   open_file(other, tab.downloads()[0].body)
   expect other.texts(css(".entry small")) == ["Lowest 99.3 barg · 4 unrated"]
-  expect other.stored(:local, "review") == tab.stored(:local, "review")
+  expect other.stored(:unsent, "review") == tab.stored(:unsent, "review")
 }
 
 test "a review outlasts a reload after an invisible name is pasted into it" {
@@ -119,7 +129,7 @@ test "a file that was saved with an invisible name opens" {
 test "a file that isn't a review of this drawing changes nothing" {
   tab = open_blank_review()
   toggle_boundaries(tab, ["FL-101"])
-  own = tab.stored(:local, "review") else ""
+  own = tab.stored(:unsent, "review") else ""
   open_file(
     tab,
     each(
@@ -135,7 +145,7 @@ test "a file that isn't a review of this drawing changes nothing" {
 
 test "damaged storage is reported" {
   tab = open_tab("/")
-  tab.store(:local, "review", "[")
+  tab.store(each(TabStorageArea.unsent, TabStorageArea.local), "review", "[")
   tab.reload()
   expect tab.is_visible(
     "The review saved in this browser couldn't be read, so this is the example."
@@ -145,14 +155,14 @@ test "damaged storage is reported" {
 test "a stored review of other piping isn't shown, and isn't lost at the next change" {
   tab = open_blank_review()
   name_section(tab, "G-100.1", "Inlet")
-  other = (tab.stored(:local, "review") else "").replace(sheet.fingerprint, "another drawing")
-  tab.store(:local, "review", other)
+  other = (tab.stored(:unsent, "review") else "").replace(sheet.fingerprint, "another drawing")
+  tab.store(:unsent, "review", other)
   tab.reload()
   expect tab.is_visible(
     "The review saved in this browser couldn't be read, so this is the example."
   )
   toggle_boundaries(tab, ["HV-101"])
-  expect tab.stored(:local, "review.unread") == other
+  expect tab.stored(:unsent, "review.unread") == other
 }
 
 test "the page asks before it replaces someone's work" {

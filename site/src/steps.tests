@@ -1,6 +1,6 @@
 // What the page tests do over and over.
 import json
-import test_tabs { BrowserTab, css, open_blank_tab, open_tab }
+import test_tabs { BrowserTab, css, open_tab }
 import ./rules/review { Color, Review }
 import ./rules/station { sheet }
 
@@ -11,9 +11,9 @@ pub fn open_blank_review() -> BrowserTab {
 }
 
 pub fn open_review(review: Review) -> BrowserTab {
-  tab = open_blank_tab()
-  tab.store(:local, "review", json.encode(review))
-  tab.visit("/")
+  tab = open_tab("/")
+  tab.store(:unsent, "review", json.encode(review))
+  tab.reload()
   tab
 }
 

@@ -26,10 +26,10 @@ fn open_card(review: Review) -> BrowserTab {
 }
 
 fn save_unheard(tab: BrowserTab, review: Review) {
-  tab.store(:local, "review", json.encode(review), is_heard: false)
+  tab.store(:unsent, "review", json.encode(review), is_heard: false)
 }
 
-fn stored(tab: BrowserTab) -> Review? { meeting.read(try tab.stored(:local, "review")) }
+fn stored(tab: BrowserTab) -> Review? { meeting.read(try tab.stored(:unsent, "review")) }
 
 test "a concern's form saves just the field that was edited" {
   (field, entry, wanted) = each(
