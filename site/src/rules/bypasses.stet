@@ -74,6 +74,7 @@ pub fn find(coloring: Coloring) -> List<Bypass> {
       invariant every i in 0..a {
         every j in 0..count { is_traced(coloring, found, i, j) }
       }
+
       invariant every j in 0..b { is_traced(coloring, found, a, j) }
 
       if trace_through(coloring, a, b) is some(bypass) and not found.has(bypass) {
@@ -86,7 +87,9 @@ pub fn find(coloring: Coloring) -> List<Bypass> {
 }
 
 fn trace_through(coloring: Coloring, a: Int, b: Int) -> Bypass? {
-  claim if result is some(bypass) { is_real(coloring, bypass) and is_traced(coloring, [bypass], a, b) }
+  claim if result is some(bypass) {
+    is_real(coloring, bypass) and is_traced(coloring, [bypass], a, b)
+  }
 
   from = try coloring.owner(a)
   to = try coloring.owner(b)

@@ -121,6 +121,10 @@ pub fn find(drawing: Drawing, coloring: Coloring) -> List<Link> {
 }
 
 fn open_link(drawing: Drawing, coloring: Coloring, bypass: Bypass) -> Link {
+  claim result.is_open
+    and result.route == bypass.route
+    and result.sections == [bypass.from, bypass.to]
+
   route = bypass.route
   var gates = List<Gate>(), bypass_lines = List<Text>()
   for step in 1..route.size {

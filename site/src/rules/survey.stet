@@ -122,7 +122,9 @@ pub fn Survey.new(drawing: Drawing, review: Review) -> Survey {
     summaries,
     links: all_links,
     unassigned: branches.unassigned(coloring),
-    unassigned_items: drawing.fittings.filter(it => is_unassigned(coloring, it.tag)).map(it => item(review, it, none)),
+    unassigned_items: drawing.fittings
+      .filter(it => is_unassigned(coloring, it.tag))
+      .map(it => item(review, it, none)),
     unassigned_concerns: by_urgency(review.concerns.filter(it => is_unassigned(coloring, it.tag))),
     idle_boundaries: idle_boundaries(drawing, coloring),
     coloring,
@@ -289,9 +291,8 @@ fn item(review: Review, fitting: Fitting, lowest: Pressure?) -> Item {
 }
 
 pub fn is_unassigned(coloring: Coloring, tag: Str) -> Bool {
-  claim result == (every position in 0..coloring.seeds.size {
-    not ratings.touches(coloring, position, tag)
-  })
+  claim result
+    == (every position in 0..coloring.seeds.size { not ratings.touches(coloring, position, tag) })
 
   for position in 0..coloring.seeds.size {
     if ratings.touches(coloring, position, tag) { return false }
