@@ -19,6 +19,19 @@ It's written in Stet, whose pages are experimental, and has been tried only in C
     stet test           # runs the tests, some of them in Chromium
     stet release        # writes the site to site/dist
 
+## Questions for the owner
+
+- **Should a new rating or concern reopen a section?** It doesn't, so the page can say "Every pipe
+  reviewed" after a valve has been derated below its operating pressure. The warning does show.
+- **Should a section answer for all the pipe that it's open to?** It's warned of only for its own
+  fittings, and its caution names only its next neighbors. So 70 barg can be open to a 19.6 barg
+  valve two sections away, and that section's worksheet shows just the open bypass.
+- **Should every way between two open sections be traced at once?** A bypass that has one color all
+  round it isn't, until the main line beside it gets a boundary. Neither section can be marked as
+  reviewed meanwhile.
+- **Should the page offer a refused review as a file?** It's kept in the browser's storage, but no
+  control gets it back.
+
 ## The rules
 
 These are **proved** for any network of pipes and any review. The claims are in site/src/rules, apart
@@ -56,7 +69,8 @@ These are **checked at run time,** whenever a review is read from a file or from
 - No two sections were named on one segment, no name is empty, and no two concerns have one id.
 - Each pressure is in range. That's also checked as one is typed.
 
-The layout of the printed pages was only checked by eye.
+The layout of the printed pages was only checked by eye, and that a review outlasts a killed browser
+was only tried by hand.
 
 ## Where the brief was silent
 
@@ -72,16 +86,20 @@ The layout of the printed pages was only checked by eye.
   joined the section after that. A new rating or concern doesn't reopen a section.
 - A fitting has one rating, above 0 and up to 1000 barg. Unrated fittings are counted beside the
   lowest rating, since one of them may be weaker.
+- A field that's being typed in is recorded when the page closes or its layout changes, as it is at a
+  click elsewhere. A concern isn't stored until it's pinned, so the browser asks before leaving one
+  half written, or after a save has failed. A phone may not ask.
 - Unassigned pipe is listed on every worksheet, and so are the ratings and concerns on it.
 - A saved review names segments by their line and their place in it, and holds a fingerprint of what
   those names stand for. Once a fitting or a tee is added, removed or reordered, older reviews are
   refused, and aren't converted. Moving things on the paper, or rewording them, is safe. A refused
-  review in the browser is set aside under the storage key `review.unread`.
+  review in the browser is set aside as `review.unread`, in the storage area `:unsent`.
 
 ## The code
 
 site/src/rules has no vars or views. meeting.stet holds the review, and desk.stet what the chair is
-looking at. The views are mostly in diagram/, panel/ and worksheets/.
+looking at. leaving.stet looks after what isn't stored yet. The views are mostly in diagram/, panel/
+and worksheets/.
 
 The page uses Stet's look, icons, zoomable, panes, sortable, data_table, undo and uploads, and its
 dialog, toasts, tabs, menus, tooltips, shortcuts and combobox. The worksheets' tables don't use
