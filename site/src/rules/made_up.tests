@@ -1,5 +1,6 @@
 // Reviews of the station that a seed makes up, and a slow model of where its gas can go.
 import random
+import ./drawing { Fitting }
 import ./pins { Concern, Pressure, Rating, Severity, Source }
 import ./piping { Joint }
 import ./review { Review }
@@ -10,6 +11,8 @@ import ./survey { Status, Survey }
 const pressures: List<(Pressure, Text)> = [
   (0.05, "0.05"), (9, "9"), (19.6, "19.6"), (70, "70"), (70.01, "70.01"), (1000, "1000"),
 ]
+
+pub fn any_pressure(edit rng: random.Rng) -> Pressure { pressures[rng.below(pressures.size)].0 }
 
 pub fn written(pressure: Pressure) -> Text {
   pressures.first_where(it => it.0 == pressure)?.1 else panic("it's one of the pressures")
@@ -38,12 +41,10 @@ pub fn review(seed: u32) -> Review {
 
   coloring = made.coloring(sheet)
   for position, start in coloring.seeds {
-    if is_careful or rng.below(2) == 0 {
-      made.change_section(start, :reviewed(coloring.members(position).map(id)))
-    }
+    if is_careful or rng.below(2) == 0 { mark(edit made, start, coloring.members(position)) }
 
     if rng.below(2) == 0 {
-      made.change_section(start, :operating_pressure(pressures[rng.below(pressures.size)].0))
+      made.change_section(start, :operating_pressure(any_pressure(edit rng)))
       made.change_section(start, :intent(remarks[rng.below(remarks.size)]))
     }
   }
@@ -54,7 +55,7 @@ pub fn review(seed: u32) -> Review {
 
   for fitting in sheet.fittings {
     if rng.below(2) == 0 { continue }
-    pressure = pressures[rng.below(pressures.size)].0
+    pressure = any_pressure(edit rng)
     made.rate(fitting.tag, Rating { pressure, source: Source.all[rng.below(Source.all.size)] })
   }
 
@@ -70,6 +71,10 @@ pub fn review(seed: u32) -> Review {
   }
 
   made
+}
+
+pub fn mark(edit made: Review, seed: Str, segments: [Int]) {
+  made.change_section(seed, :reviewed(segments.map(id)))
 }
 
 // One review for the page tests, which are too slow to try many.
@@ -88,6 +93,11 @@ pub fn id(segment: Int) -> Text { sheet.pipes[segment].segment.id }
 
 pub fn ends(segment: Int) -> List<Joint> {
   [sheet.pipes[segment].segment.from, sheet.pipes[segment].segment.to]
+}
+
+pub fn fittings_on(segments: [Int]) -> List<Fitting> {
+  joints = segments.flat_map(ends)
+  sheet.fittings.filter(it => joints.has(:fitting(it.tag)))
 }
 
 pub const all_segments = List.filled_by(sheet.pipes.size, index => index)

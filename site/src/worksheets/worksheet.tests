@@ -1,7 +1,6 @@
 // These export a full set of worksheets for a made-up review, and check the files against the
 // review itself. What's expected is worked out without the survey or the page's wording.
-import ../rules/made_up { all_segments, ends, neighbors, reach, written }
-import ../rules/drawing { Fitting }
+import ../rules/made_up { all_segments, fittings_on, neighbors, reach, written }
 import ../rules/review { Review }
 import ../rules/station { sheet }
 import ./reading { Paper, segments_in }
@@ -11,11 +10,6 @@ fn full_set(review: Review) -> List<Paper> {
   papers = survey.summaries.map(summary => Paper(Worksheet(survey, summary).to_csv()))
   expect papers.size == review.sections.size
   papers
-}
-
-fn fittings_on(segments: [Int]) -> List<Fitting> {
-  joints = segments.flat_map(ends)
-  sheet.fittings.filter(it => joints.has(:fitting(it.tag)))
 }
 
 // The names in text such as "A, B and C".
