@@ -21,8 +21,6 @@ It's written in Stet, whose pages are experimental, and has been tried only in C
 
 ## Questions for the owner
 
-- **Should a new rating or concern reopen a section?** It doesn't, so the page can say "Every pipe
-  reviewed" after a valve has been derated below its operating pressure. The warning does show.
 - **Should a section answer for all the pipe that it's open to?** It's warned of only for its own
   fittings, and its caution names only its next neighbors. So 70 barg can be open to a 19.6 barg
   valve two sections away, and that section's worksheet shows just the open bypass.
@@ -47,7 +45,8 @@ from the worksheet's. They're about the answers that the code gives, and don't r
 | A section lists every reported bypass that joins it, open or not, and no other. It lists just the fittings on its pipe, with their ratings and concerns. | survey | That its concerns are in order of urgency. |
 | A concern, or a fitting with its rating, is listed as unassigned just when no section has that fitting. | survey | That the worksheets print that list. |
 | A section's lowest rating is one that's recorded for a fitting on its pipe, and no such fitting has a lower one recorded. It counts as underrated just when one of them is below its operating pressure. | ratings, survey | The warnings and cautions that are written from this. |
-| A section is "Reviewed" just when it has no open bypass and all its pipe is in the list that's stored with it. The review is complete just when every pipe is in such a section. | survey | That the page stores the section's pipe when the chair marks it, and shows "Every pipe reviewed" only of a complete review. |
+| A section is "Reviewed" just when it has no open bypass, all its pipe is in the list that's stored with it, and its figures stand, as set out below. If only the last fails, it's "Changed since review". The review is complete just when every pipe is in a reviewed section. | figures, survey | That the page stores the section's pipe and figures when the chair marks it, what it says has changed, the bar's count, and that it shows "Every pipe reviewed" only of a complete review. |
+| No section is "Reviewed" with a fitting below its operating pressure, unless both those figures are stored with its sign-off. | survey | The same. |
 | Each change to a boundary, a section, a rating or a concern does what was asked, and leaves the rest of the review alone. | review | That each control asks for the right change, which parts of a concern an edit sets, which fittings can take a boundary, and a new section's color. |
 | A review that fits its drawing still fits after any change, so long as the change names that drawing's pipe and fittings, and a new section has a name. | review | That the controls name only those, and that a review reads back from JSON as it was. |
 | A review fits a drawing only if it has that drawing's fingerprint. | review | That the fingerprint changes with the piping, and that the page opens just the reviews that fit. |
@@ -83,7 +82,16 @@ was only tried by hand.
 - A line that's drawn as a bypass is still reported once it has a boundary, since opening it would
   still join the two sections.
 - Pipe is unreviewed if it has no section, if its section hasn't been marked as reviewed, or if it
-  joined the section after that. A new rating or concern doesn't reopen a section.
+  joined the section after that.
+- A reviewed section is "Changed since review" while its operating pressure isn't the one that it was
+  marked with, or a fitting on its pipe has a new figure that's below the operating pressure or the
+  lowest rating that it was marked with. Nothing else does that. Putting the figures back restores
+  it, and so does marking it again, even while it has a warning.
+- "Open bypass" comes first, and then "Grown since review". A section lists the figures that undid its
+  sign-off only while it's "Changed since review". The bar counts none of its pipe as reviewed then,
+  or while it has an open bypass.
+- A sign-off covers the figures that were on show, and not any that another tab has just recorded. One
+  that was saved without figures counts as marked with those that its review holds.
 - A fitting has one rating, above 0 and up to 1000 barg. Unrated fittings are counted beside the
   lowest rating, since one of them may be weaker.
 - A field that's being typed in is recorded when the page closes or its layout changes, as it is at a

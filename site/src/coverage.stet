@@ -7,7 +7,7 @@ import ./rules/station { sheet }
 pub view Coverage() {
   survey = meeting.findings
   unassigned = survey.unassigned.sum(branch => branch.size)
-  reviewed = survey.summaries.sum(it => it.segments.size - it.unreviewed.size)
+  reviewed = survey.summaries.sum(it => it.reviewed_count())
   open_links = survey.open_links()
 
   <div class="coverage">

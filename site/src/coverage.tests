@@ -10,12 +10,18 @@ test "each section's share of the bar is its share of the 90 segments" with test
   expect shares == [7.0, 14.0, 21.0, 8.0, 10.0, 16.0]
 }
 
-test "the bar counts a reviewed section's pipe, and what a grown one had, and no more" (seed: u32)
-    with test_tabs {
-  set_time_limit(120s)
-  review = made_up.review(seed)
-  counted = Survey(sheet, review).summaries
-    .filter(it => it.status.label is "Reviewed" | "Grown since review")
+fn reviewed_segments(survey: Survey) -> Int {
+  survey.summaries
+    .filter(it => it.status is :reviewed | :grown)
     .sum(it => it.segments.count(segment => it.section.reviewed.has(made_up.id(segment))))
-  expect open_review(review).has_text(css(".coverage p"), "· {counted} reviewed")
+}
+
+test "a reviewed section's pipe counts, and what a grown one had, and no more" (seed: u32) {
+  survey = Survey(sheet, made_up.review(seed))
+  expect survey.summaries.sum(it => it.reviewed_count()) == reviewed_segments(survey)
+}
+
+test "the bar shows that count for a review that has every status" with test_tabs {
+  counted = reviewed_segments(Survey(sheet, made_up.varied()))
+  expect open_review(made_up.varied()).has_text(css(".coverage p"), "· {counted} reviewed")
 }

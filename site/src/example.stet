@@ -41,11 +41,6 @@ fn build() -> Review {
   )
   name(edit made, "G-502.1", "Regulator inlet", 70, "Feed the duty and standby regulators.")
   name(edit made, "G-600.1", "Low-pressure outlet", 16, "Deliver odorized gas to the town main.")
-  for position in 0..2 {
-    segments = made.coloring(sheet).members(position).map(index => sheet.pipes[index].segment.id)
-    made.change_section(copy made.sections[position].seed, :reviewed(segments))
-  }
-
   rate(
     edit made,
     ["ESD-101", "HV-101", "HV-201", "HV-202", "HV-203", "HV-204", "HV-205", "HV-206"],
@@ -59,6 +54,12 @@ fn build() -> Review {
   rate(edit made, ["HV-308"], 51, :nameplate)
   rate(edit made, ["ESD-601"], 19.6, :nameplate)
   for concern in concerns { made.pin(concern) }
+  for position in 0..2 {
+    section = copy made.sections[position]
+    segments = made.coloring(sheet).members(position).map(index => sheet.pipes[index].segment.id)
+    made.change_section(section.seed, :reviewed(segments, made.figures(sheet, section, segments)))
+  }
+
   made
 }
 

@@ -35,8 +35,10 @@ pub live can_redo = @history.can_redo()
 pub var previous = Review(sheet)
 
 pub fn read(text: Str) -> Review? {
-  found = try json.try_decode<Review>(text)
-  if found.fits(sheet) { found } else { none }
+  var found = try json.try_decode<Review>(text)
+  if not found.fits(sheet) { return none }
+  found.complete_sign_offs(sheet)
+  found
 }
 
 pub fn change(make_change: fn(edit Review)) {

@@ -1,16 +1,13 @@
 import test_tabs { BrowserTab, TabStorageArea, css, open_blank_tab, open_tab }
 import ./rules/station { sheet }
-import ./steps { enter, name_section, open_blank_review, pin_concern, show_list, toggle_boundaries }
+import ./steps {
+  enter, name_section, open_blank_review, open_file, pin_concern, show_list, toggle_boundaries,
+}
 
 with test_tabs
 
 fn boundaries(tab: BrowserTab) -> List<Text> {
   tab.texts(css(".fitting-target:has(.boundary) .tag"))
-}
-
-fn open_file(tab: BrowserTab, contents: [u8]) {
-  tab.add_file("review.json", "application/json", contents)
-  tab.type(css("input[type=file]"), "review.json")
 }
 
 // The last two colors meet at HV-506, so HV-505 is in the fifth section alone.

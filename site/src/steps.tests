@@ -45,6 +45,13 @@ pub fn enter(tab: BrowserTab, field: Str, text: Str) {
   tab.press("enter")
 }
 
+pub fn rate(tab: BrowserTab, tag: Str, figure: Str) {
+  tab.click("Inspect and pin")
+  click_fitting(tab, tag)
+  enter(tab, "Rating (barg)", figure)
+  tab.click("Back")
+}
+
 pub fn pin_concern(tab: BrowserTab, tag: Str, severity: Str, text: Str) {
   tab.click("Inspect and pin")
   click_fitting(tab, tag)
@@ -54,6 +61,17 @@ pub fn pin_concern(tab: BrowserTab, tag: Str, severity: Str, text: Str) {
 }
 
 pub fn show_list(tab: BrowserTab, name: Str) { tab.click(css("[role=tab]", showing: name)) }
+
+pub fn open_section(tab: BrowserTab, name: Str) {
+  show_list(tab, "Sections")
+  tab.press("escape")
+  tab.click(css(".entry", showing: name))
+}
+
+pub fn open_file(tab: BrowserTab, contents: [u8]) {
+  tab.add_file("review.json", "application/json", contents)
+  tab.type(css("input[type=file]"), "review.json")
+}
 
 // The segments that the drawing shows in a color.
 pub fn colored(tab: BrowserTab, color: Color) -> List<Text> {

@@ -1,6 +1,7 @@
 // Sentences that the panel, the printed worksheet and the downloaded one all share.
+import ./rules/figures { Revision }
 import ./rules/links { Link }
-import ./rules/pins { barg }
+import ./rules/pins { Pressure, barg, figure }
 import ./rules/station { sheet }
 import ./rules/survey { Summary, Survey }
 
@@ -38,6 +39,24 @@ pub fn shortfall(summary: Summary) -> Text? {
   if not summary.is_underrated() { return none }
   (operating, lowest) = (try summary.section.operating_pressure, try summary.lowest)
   "Operates at {barg(operating)}, above the {barg(lowest)} recorded for {lowest_tags(summary)}."
+}
+
+// What has changed, if the section is "Changed since review".
+pub fn revisions(summary: Summary) -> Text? {
+  if summary.status != :changed { return none }
+  summary.revisions.map(revision_sentence).join(" ")
+}
+
+fn revision_sentence(revision: Revision) -> Text {
+  match revision {
+    :operating_pressure(from, to) => "Operating pressure went {from_and_to(from, to)}."
+    :rating(tag, from, to) => "{tag} went {from_and_to(from, to)}."
+  }
+}
+
+fn from_and_to(from: Pressure?, to: Pressure?) -> Text {
+  before = from.map(it => if to is none { barg(it) } else { figure(it) })
+  "from {before else "not recorded"} to {to.map(barg) else "not recorded"}"
 }
 
 pub fn link_title(link: Link) -> Text {

@@ -17,6 +17,7 @@ table tone(status: Status) -> Literal {
   :open     => "danger"
   :waiting  => "muted"
   :grown    => "warning"
+  :changed  => "warning"
   :reviewed => "success"
 }
 

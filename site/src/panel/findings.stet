@@ -55,6 +55,14 @@ view Unreviewed() {
       <div class="chips"><SectionChip summary={summary}/></div>
     </Finding>
   }
+  for summary in survey.summaries key summary.section.seed {
+    revisions = wording.revisions(summary) else continue
+    <div class="finding">
+      <strong>{summary.status.label}</strong>
+      <p>{revisions}</p>
+      <div class="chips"><SectionChip summary={summary}/></div>
+    </div>
+  }
   if not waiting.is_empty() {
     <div class="finding waiting">
       <strong>"Named, but not yet reviewed"</strong>

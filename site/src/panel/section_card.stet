@@ -6,6 +6,7 @@ import ../meeting
 import ../rules/review { Color, Section, SectionChange }
 import ../rules/station { sheet }
 import ../rules/survey { Summary }
+import ../wording
 import ../worksheets/preview
 import ./badges { StatusBadge, Swatch }
 import ./concerns { ConcernList }
@@ -39,6 +40,7 @@ pub view SectionCard(summary: Summary) {
     </div>
     <Colors section={section}/>
     <LowestRating summary={summary}/>
+    if wording.revisions(summary) is some(revisions) { <p class="alert warning">{revisions}</p> }
     <label>
       "Design intent"
       <textarea
@@ -113,8 +115,10 @@ view Colors(section: Section) {
 }
 
 view SignOff(summary: Summary) {
+  // A press takes the focus from a field, whose new figure may turn the button into its opposite.
+  var was_reviewed_at_press = false
+
   is_reviewed = summary.status == :reviewed
-  segments = summary.segments.map(index => sheet.pipes[index].segment.id)
 
   <footer class="sign-off">
     <button on.click={preview.open(summary.section.seed)}>
@@ -123,14 +127,25 @@ view SignOff(summary: Summary) {
     <button
       class.primary={not is_reviewed}
       disabled={summary.status == :open}
+      on.pointerdown={@was_reviewed_at_press = is_reviewed}
       on.click={
+        reopens = if event.click_count == 0 { is_reviewed } else { @was_reviewed_at_press }
+
         // The second click of a double click would take back the first.
         if event.click_count < 2 {
-          change(summary.section, :reviewed(if is_reviewed { [] } else { segments }))
+          if reopens { change(summary.section, :reopened) } else { mark_as_reviewed(summary) }
         }
       }
     >
       if is_reviewed { "Reopen section" } else { <Icon name={icons.check}/>"Mark as reviewed" }
     </button>
   </footer>
+}
+
+// A sign-off vouches for the figures that were shown, and not for any that another tab has
+// recorded.
+fn mark_as_reviewed(summary: Summary) {
+  segments = summary.segments.map(index => sheet.pipes[index].segment.id)
+  figures = meeting.current.figures(sheet, summary.section, segments)
+  change(summary.section, :reviewed(segments, figures))
 }

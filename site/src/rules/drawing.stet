@@ -133,6 +133,11 @@ pub fn Drawing.fitting(self, tag: Str) -> read Fitting? {
 
 pub fn Drawing.find_segment(self, id: Str) -> Int? { @pipes.find_where(it => it.segment.id == id) }
 
+// Whether a fitting is at an end of one of the segments that have these ids.
+pub fn Drawing.is_on(self, segments: [Text], tag: Str) -> Bool {
+  @pipes.any(it => it.segment.ends_at(:fitting(tag)) and segments.has(it.segment.id))
+}
+
 pub fn Drawing.line_of(self, segment: Int) -> read Line { @lines[@pipes[segment].line] }
 
 pub fn Drawing.longest(self, segments: [Int]) -> Int {

@@ -21,7 +21,7 @@ pub fn written(pressure: Pressure) -> Text {
 const remarks: List<Text> = ["Leaks", `A 6" bore, or 8"?`, "Two\nlines", "Über 50 °C"]
 
 // A careful chair names each piece of pipe once and reviews it, and a hasty one names pipe at
-// random. Either may move a boundary afterward.
+// random. Either may move a boundary or change a rating afterward.
 pub fn review(seed: u32) -> Review {
   var rng = random.new(seed), made = Review(sheet)
   density = rng.below(70)
@@ -70,15 +70,29 @@ pub fn review(seed: u32) -> Review {
     })
   }
 
+  // All the figures came after the sign-offs, so most of those are given again.
+  for position, section in copy made.sections {
+    if not section.reviewed.is_empty() and (is_careful or rng.below(3) > 0) {
+      mark(edit made, section.seed, coloring.members(position))
+    }
+  }
+
+  if rng.below(2) == 0 {
+    tag = sheet.fittings[rng.below(sheet.fittings.size)].tag
+    made.rate(tag, Rating { pressure: any_pressure(edit rng), source: :unconfirmed })
+  }
+
   made
 }
 
 pub fn mark(edit made: Review, seed: Str, segments: [Int]) {
-  made.change_section(seed, :reviewed(segments.map(id)))
+  section = made.sections.first_where(it => it.seed == seed) else panic("it has that section")
+  figures = made.figures(sheet, section, segments.map(id))
+  made.change_section(seed, :reviewed(segments.map(id), figures))
 }
 
 // One review for the page tests, which are too slow to try many.
-pub fn varied() -> Review { review(370) }
+pub fn varied() -> Review { review(1386) }
 
 test "the varied review has every status and every kind of finding" {
   survey = Survey(sheet, varied())

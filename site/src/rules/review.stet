@@ -4,6 +4,7 @@ import json { Json }
 import unicode
 import ./coloring { Coloring, spread }
 import ./drawing { Drawing, Fitting }
+import ./figures { Figures }
 import ./pins { Amendment, Concern, Pressure, Rating }
 
 pub table Color | label: Str | ink: Literal {
@@ -25,7 +26,8 @@ pub data Section {
   color: Color,
   intent: Text = "",
   operating_pressure: Pressure? = none,
-  reviewed: List<Text> = [],  // The segments that it had when it was marked as reviewed.
+  reviewed: List<Text> = [],     // The segments that it had when it was marked as reviewed.
+  marked_with: Figures? = none,  // Its figures at that time.
 }
 
 // The station's fingerprint at the time when reviews were saved without one.
@@ -157,9 +159,10 @@ pub type SectionChange =
   | color(Color)
   | intent(Text)
   | operating_pressure(Pressure?)
-  | reviewed(List<Text>)
+  | reviewed(List<Text>, Figures)
+  | reopened
 
-// A change sets its own field and no other. A blank name is ignored.
+// A change sets its own part of a section and no other. A blank name is ignored.
 pub spec fn is_changed(before: Section, change: SectionChange, after: Section) -> Bool {
   match change {
     :name(typed) => after == Section { ..before, name: after.name }
@@ -169,7 +172,8 @@ pub spec fn is_changed(before: Section, change: SectionChange, after: Section) -
     :intent(typed) =>
       after == Section { ..before, intent: after.intent } and after.intent == unicode.trim(typed)
     :operating_pressure(operating_pressure) => after == Section { ..before, operating_pressure }
-    :reviewed(reviewed) => after == Section { ..before, reviewed }
+    :reviewed(reviewed, figures) => after == Section { ..before, reviewed, marked_with: figures }
+    :reopened => after == Section { ..before, reviewed: [], marked_with: none }
   }
 }
 
@@ -191,8 +195,39 @@ pub fn Review.change_section(edit self, seed: Str, change: SectionChange) {
     :color(color) => section.color = color
     :intent(intent) => section.intent = unicode.trim(intent)
     :operating_pressure(pressure) => section.operating_pressure = pressure
-    :reviewed(segments) => section.reviewed = segments
+    :reviewed(segments, figures) => (section.reviewed, section.marked_with) = (segments, figures)
+    :reopened => (section.reviewed, section.marked_with) = ([], none)
   }
+}
+
+// A section's figures as they stand, if these segments are its pipe.
+pub fn Review.figures(self, drawing: Drawing, section: Section, segments: [Text]) -> Figures {
+  claim result.operating_pressure == section.operating_pressure
+  claim every tag: Text {
+    result.ratings.get(tag)
+      == if drawing.is_on(segments, tag) { @ratings.get(tag)?.pressure } else { none }
+  }
+
+  var ratings = Map<Text, Pressure>()
+  for tag, rating in @ratings {
+    if drawing.is_on(segments, tag) { ratings[tag] = rating.pressure }
+  }
+
+  Figures { operating_pressure: section.operating_pressure, ratings }
+}
+
+// Sign-offs were once saved without figures. Those count as marked with the ones that they hold.
+pub fn Review.complete_sign_offs(edit self, drawing: Drawing) {
+  claim still_fits(old self, self, drawing)
+  claim identical(self, Review { ..old self, sections: @sections })
+  claim @sections == (old @sections).map(section => (old self).completed(drawing, section))
+
+  @sections = @sections.map(section => @completed(drawing, section))
+}
+
+fn Review.completed(self, drawing: Drawing, section: Section) -> Section {
+  if section.reviewed.is_empty() or section.marked_with is not none { return section }
+  Section { ..section, marked_with: @figures(drawing, section, section.reviewed) }
 }
 
 pub fn Review.rate(edit self, tag: Str, rating: Rating?) {

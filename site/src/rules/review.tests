@@ -72,6 +72,25 @@ test "a saved review reads back as it was, and fits its drawing" (seed: u32) {
   expect json.try_decode<Review>(json.encode(review)) == review and review.fits(sheet)
 }
 
+test "sign-offs that were saved without figures are as if they'd just been given" (seed: u32) {
+  var marked_now = made_up.review(seed)
+  var completed = Review {
+    ..marked_now,
+    sections: marked_now.sections.map(it => Section { ..it, marked_with: none }),
+  }
+
+  completed.complete_sign_offs(sheet)
+  for section in marked_now.sections.filter(it => not it.reviewed.is_empty()) {
+    made_up.mark(
+      edit marked_now,
+      section.seed,
+      section.reviewed.filter_map(id => sheet.find_segment(id)),
+    )
+  }
+
+  expect completed == marked_now
+}
+
 const first_file = `{"boundaries":["FL-101"],"sections":[{"seed":"G-100.2","name":"Inlet",`
   + `"color":"yellow","intent":"","operating_pressure":70.00,"reviewed":[]}],`
   + `"ratings":{"IJ-101":{"pressure":94.50,"source":"certificate"}},"concerns":[{"id":"a",`

@@ -4,6 +4,7 @@ import ./branches
 import ./bypasses
 import ./coloring { Coloring }
 import ./drawing { Drawing, Fitting }
+import ./figures { Figures, Revision }
 import ./links { Link }
 import ./pins { Concern, Pressure, Rating, by_urgency }
 import ./piping { Joint }
@@ -14,6 +15,7 @@ pub table Status | label: Str {
   open           | "Open bypass"
   waiting        | "Not reviewed"
   grown          | "Grown since review"
+  changed        | "Changed since review"
   reviewed       | "Reviewed"
 }
 
@@ -26,6 +28,7 @@ pub data Summary {
   status: Status,
   segments: List<Int>,
   unreviewed: List<Int>,
+  revisions: List<Revision>,
   items: List<Item>,
   lowest: Pressure?,
   concerns: List<Concern>,
@@ -87,7 +90,7 @@ pub fn Survey.new(drawing: Drawing, review: Review) -> Survey {
   }
 
   claim every position, summary in result.summaries {
-    has_true_status(result.coloring, review, result.links, position, summary)
+    has_true_status(drawing, result.coloring, review, result.links, position, summary)
   }
 
   // However the boundaries have moved, pipe that the meeting never saw can't pass as reviewed.
@@ -97,13 +100,18 @@ pub fn Survey.new(drawing: Drawing, review: Review) -> Survey {
     }
   }
 
+  // Nor can a fitting that's too weak for its section, unless the meeting saw both those figures.
+  claim every summary in result.summaries {
+    if summary.status == :reviewed { accepted_each_shortfall(summary) }
+  }
+
   // Nor can a section look closed while gas can leave it, or be held open when none can.
   claim every position, summary in result.summaries {
     (summary.status == :open) == has_way_out(result.coloring, position)
   }
 
   // The page says "Every pipe reviewed" when that's true, and only then.
-  claim result.is_complete() == is_all_reviewed(result.coloring, review)
+  claim result.is_complete() == is_all_reviewed(drawing, result.coloring, review)
 
   coloring = review.coloring(drawing)
   all_links = links.find(drawing, coloring)
@@ -173,6 +181,35 @@ pub spec fn was_all_seen(coloring: Coloring, review: Review, position: Int) -> B
   }
 }
 
+// The section has the operating pressure that it was marked with, and no rating that undercuts it.
+pub spec fn figures_stand(
+  drawing: Drawing,
+  coloring: Coloring,
+  review: Review,
+  position: Int,
+) -> Bool {
+  section = review.sections[position]
+  marked = section.marked_with else Figures {}
+  marked.operating_pressure == section.operating_pressure
+    and (every fitting in drawing.fittings {
+      if ratings.touches(coloring, position, fitting.tag)
+          and review.ratings.get(fitting.tag) is some(rating) {
+        not marked.is_undercut(section.operating_pressure, fitting.tag, rating.pressure)
+      }
+    })
+}
+
+pub spec fn accepted_each_shortfall(summary: Summary) -> Bool {
+  operating = summary.section.operating_pressure else return true
+  every item in summary.items {
+    if item.rating is some(rating) and rating.pressure < operating {
+      summary.section.marked_with is some(marked)
+        and marked.operating_pressure == operating
+        and marked.ratings.get(item.fitting.tag) == rating.pressure
+    }
+  }
+}
+
 // Some pipe of the section is joined to pipe that isn't, with no boundary between them.
 pub spec fn has_way_out(coloring: Coloring, position: Int) -> Bool {
   any a in 0..coloring.piping.segments.size {
@@ -205,10 +242,12 @@ proof fn a_way_out_is_linked(coloring: Coloring, all_links: [Link], position: In
   }
 }
 
-pub spec fn is_all_reviewed(coloring: Coloring, review: Review) -> Bool {
+pub spec fn is_all_reviewed(drawing: Drawing, coloring: Coloring, review: Review) -> Bool {
   (every i in 0..coloring.piping.segments.size { coloring.owner(i) is not none })
     and (every position in 0..review.sections.size {
-      was_all_seen(coloring, review, position) and not has_way_out(coloring, position)
+      was_all_seen(coloring, review, position)
+        and not has_way_out(coloring, position)
+        and figures_stand(drawing, coloring, review, position)
     })
 }
 
@@ -219,8 +258,10 @@ pub spec fn has_own_links(all_links: [Link], position: Int, summary: Summary) ->
   }) and (every link in summary.links { link.sections.has(position) and all_links.has(link) })
 }
 
-// An open bypass outweighs a review, and a review covers only the pipe that was seen in it.
+// An open bypass outweighs a review, and a review covers only the pipe and the figures that were
+// seen in it.
 pub spec fn has_true_status(
+  drawing: Drawing,
   coloring: Coloring,
   review: Review,
   all_links: [Link],
@@ -230,8 +271,10 @@ pub spec fn has_true_status(
   seen = review.sections[position].reviewed
   is_open = has_open_link(all_links, position)
   is_all_seen = was_all_seen(coloring, review, position)
+  is_unchanged = figures_stand(drawing, coloring, review, position)
   (summary.status == :open) == is_open
-    and (summary.status == :reviewed) == (not is_open and is_all_seen)
+    and (summary.status == :reviewed) == (not is_open and is_all_seen and is_unchanged)
+    and (summary.status == :changed) == (not is_open and is_all_seen and not is_unchanged)
     and (summary.status == :grown) == (not is_open and not is_all_seen and seen.size > 0)
     and (every i, segment in coloring.piping.segments {
       summary.unreviewed.has(i) == (coloring.owner(i) == position and not seen.has(segment.id))
@@ -248,7 +291,8 @@ fn summarize(
   claim is_faithful(coloring, review, position, result)
   claim has_own_pins(drawing, coloring, review, position, result)
   claim has_own_links(all_links, position, result)
-  claim has_true_status(coloring, review, all_links, position, result)
+  claim has_true_status(drawing, coloring, review, all_links, position, result)
+  claim if result.status == :reviewed { accepted_each_shortfall(result) }
 
   section = review.sections[position]
   segments = coloring.members(position)
@@ -256,28 +300,60 @@ fn summarize(
   own_links = all_links.filter(link => link.sections.has(position))
   lowest = ratings.lowest(coloring, position, review.ratings)
   fittings = drawing.fittings.filter(it => ratings.touches(coloring, position, it.tag))
+  items = fittings.map(fitting => item(review, fitting, lowest))
+  revisions = revisions_since_review(section, items)
   Summary {
     number: position + 1,
     status: status(
       own_links.any(link => link.is_open),
       unreviewed.is_empty(),
       section.reviewed.is_empty(),
+      revisions.is_empty(),
     ),
-    items: fittings.map(fitting => item(review, fitting, lowest)),
     concerns: by_urgency(review.concerns.filter(it => ratings.touches(coloring, position, it.tag))),
     links: own_links,
     section,
     segments,
     unreviewed,
+    revisions,
+    items,
     lowest,
   }
 }
 
-table status(is_open: Bool, is_all_reviewed: Bool, was_never_reviewed: Bool) -> Status {
-  true  | _     | _     => :open
-  false | true  | _     => :reviewed
-  false | false | true  => :waiting
-  false | false | false => :grown
+table status(is_open: Bool, is_all_seen: Bool, was_never_seen: Bool, is_unchanged: Bool) -> Status {
+  true  | _     | _     | _     => :open
+  false | false | true  | _     => :waiting
+  false | false | false | _     => :grown
+  false | true  | _     | false => :changed
+  false | true  | _     | true  => :reviewed
+}
+
+fn revisions_since_review(section: Section, items: [Item]) -> List<Revision> {
+  spec accepted = section.marked_with else Figures {}
+  claim result.is_empty()
+    == (accepted.operating_pressure == section.operating_pressure
+      and (every it in items {
+        if it.rating is some(rating) {
+          not accepted.is_undercut(section.operating_pressure, it.fitting.tag, rating.pressure)
+        }
+      }))
+
+  marked = section.marked_with else Figures {}
+  operating = section.operating_pressure
+  var found = List<Revision>()
+  if operating != marked.operating_pressure {
+    found.push(:operating_pressure(from: marked.operating_pressure, to: operating))
+  }
+
+  for it in items {
+    tag = it.fitting.tag
+    if it.rating is some(rating) and marked.is_undercut(operating, tag, rating.pressure) {
+      found.push(:rating(tag: tag, from: marked.ratings.get(tag), to: rating.pressure))
+    }
+  }
+
+  found
 }
 
 fn item(review: Review, fitting: Fitting, lowest: Pressure?) -> Item {
@@ -329,6 +405,11 @@ pub fn Summary.is_lowest(self, tag: Str) -> Bool {
 
 pub fn Summary.unrated_count(self) -> Int { @items.count(it => it.rating is none) }
 
+// How many of its segments count as reviewed.
+pub fn Summary.reviewed_count(self) -> Int {
+  if @status is :open | :changed { 0 } else { @segments.size - @unreviewed.size }
+}
+
 // Whether the section runs at more than its weakest fitting is rated for.
 pub fn Summary.is_underrated(self) -> Bool {
   @lowest is some(lowest) and @section.operating_pressure is some(operating) and lowest < operating
@@ -366,7 +447,7 @@ pub fn Survey.problem_count(self) -> Int {
     + @unassigned.size
     + @idle_boundaries.size
     + @summaries.count(it => it.is_underrated())
-    + @summaries.count(it => it.status == :grown)
+    + @summaries.count(it => it.status is :grown | :changed)
 }
 
 pub fn Survey.has_finding(self, segments: [Int]) -> Bool {

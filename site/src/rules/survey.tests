@@ -113,7 +113,7 @@ test "a bypass with the same section at both ends isn't reported" {
 test "pipe that a section gains after its review is unreviewed" {
   var review = marked(["NRV-601", "HV-601"], ["O-602.1"])
   expect Survey(sheet, review).summaries[0].status == :waiting
-  review.change_section("O-602.1", :reviewed(["O-602.1"]))
+  review.change_section("O-602.1", :reviewed(["O-602.1"], Figures {}))
   expect Survey(sheet, review).summaries[0].status == :reviewed
   toggle(edit review, "HV-601")
   grown = Survey(sheet, review).summaries[0]
@@ -150,7 +150,8 @@ test "the made-up reviews include each status, each bypass with a boundary, and 
   }
 
   wanted: List<Text> = [
-    "finished", "open", "waiting", "grown", "reviewed", "G-101", "G-303", "G-401", "G-503",
+    "finished", "open", "waiting", "grown", "changed", "reviewed", "G-101", "G-303", "G-401",
+    "G-503",
   ]
   expect seen == Set.of(wanted)
 }

@@ -58,6 +58,10 @@ fn rating_facts(survey: Survey, summary: Summary) -> List<Fact> {
     Fact { label: "Operates at", text: section.operating_pressure.map(barg) else "Not recorded" },
     Fact { label: "Lowest rating", text: lowest else "Not recorded" },
   ]
+  if wording.revisions(summary) is some(text) {
+    facts.push(Fact { label: summary.status.label, text, is_warning: true })
+  }
+
   if wording.shortfall(summary) is some(text) {
     facts.push(Fact { label: "Warning", text, is_warning: true })
   }

@@ -198,7 +198,20 @@ test "a worksheet names each section that it's open to, with that one's lowest r
   }
 }
 
-test "a worksheet says Reviewed just if it's closed and all its pipe was seen" (seed: u32) {
+// long_meeting.tests checks which figures a section is marked with, and what's said of them.
+fn figures_stand(review: Review, position: Int, paper: Paper) -> Bool {
+  operating = review.sections[position].operating_pressure
+  marked = review.sections[position].marked_with else panic("it was marked")
+  limits = [operating, marked.ratings.values().min()].filter_map(it => it)
+  marked.operating_pressure == operating and fittings_on(paper.segments()).all(fitting => {
+    now = review.ratings.get(fitting.tag)?.pressure else return true
+    marked.ratings.get(fitting.tag) == now or limits.all(limit => now >= limit)
+  })
+}
+
+test "a worksheet says Reviewed just if it's closed, and its pipe and figures were seen" (
+  seed: u32,
+) {
   review = made_up.review(seed)
   papers = full_set(review)
   for position, paper in papers {
@@ -209,7 +222,7 @@ test "a worksheet says Reviewed just if it's closed and all its pipe was seen" (
     } else if seen.is_empty() {
       "Not reviewed"
     } else if unseen.is_empty() {
-      "Reviewed"
+      if figures_stand(review, position, paper) { "Reviewed" } else { "Changed since review" }
     } else {
       "Grown since review"
     }
