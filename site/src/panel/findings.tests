@@ -1,7 +1,7 @@
-import test_tabs { BrowserTab, css }
+import test_tabs { BrowserTab, css, open_tab }
 import ../rules/made_up
 import ../steps {
-  click_pipe, colored, enter, name_section, open_blank_review, open_review, show_list,
+  click_pipe, colored, enter, name_section, open_blank_review, open_review, open_section, show_list,
   toggle_boundaries,
 }
 
@@ -49,6 +49,17 @@ test "a lowest rating isn't the last word while its section is open to another" 
   tab.click("Next section")
   expect tab.texts(css(".lowest p"))
     == ["It's open to 1. Pipeline, whose lowest rating is 40 barg."]
+}
+
+const open_to_outlet = "Operates at 70 barg, and is open to pipe rated 19.6 barg at ESD-601."
+
+test "a section is warned of a weak valve two sections away" {
+  tab = open_tab("/")
+  toggle_boundaries(tab, ["FL-501"])
+  open_section(tab, "Preheater")
+  expect tab.texts(css(".lowest :is(strong, .danger)")) == ["85 barg", open_to_outlet]
+  tab.click("Worksheet")
+  expect tab.texts(css(".worksheet .danger > *")) == ["Warning", open_to_outlet]
 }
 
 test "two sections with only a junction between them can't be parted" {
