@@ -98,8 +98,9 @@ test "a worksheet has its section's fittings, lowest rating and warnings" (seed:
     operating = review.sections[position].operating_pressure
     expect paper.one("Operates at")
       == (operating.map(it => "{written(it)} barg") else "Not recorded")
+    own_warnings = paper.all("Warning").filter(it => not is_from_afar(it))
     lowest = recorded.min() else {
-      expect paper.one("Lowest rating") == "Not recorded" and paper.all("Warning").is_empty()
+      expect paper.one("Lowest rating") == "Not recorded" and own_warnings.is_empty()
       continue
     }
 
@@ -107,14 +108,38 @@ test "a worksheet has its section's fittings, lowest rating and warnings" (seed:
     (pressure, some(places)) = stated.cut_text(" barg at ") else panic("it says where")
     expect pressure == written(lowest) and names_in(places) == weakest
     if operating is some(high) and high > lowest {
-      expect paper.one("Warning")
-        == "Operates at {written(high)} barg, above the {pressure} barg recorded for {places}."
+      expect own_warnings
+        == ["Operates at {written(high)} barg, above the {pressure} barg recorded for {places}."]
     } else {
-      expect paper.all("Warning").is_empty()
+      expect own_warnings.is_empty()
     }
 
     caution = paper.all("Caution").first_where(it => it.contains("no rating yet")) else "0 "
     expect caution.starts_with("{tags.size - recorded.size} ")
+  }
+}
+
+fn is_from_afar(warning: Text) -> Bool { warning.contains(", and is open to pipe rated ") }
+
+test "a worksheet warns of the weakest fittings that its gas can reach beyond its own" (seed: u32) {
+  review = made_up.review(seed)
+  for position, paper in full_set(review) {
+    operating = review.sections[position].operating_pressure
+    own = fittings_on(paper.segments())
+    weak = fittings_on(reach(review.boundaries, paper.segments()[0]))
+      .filter(it => not own.has(it))
+      .filter_map(it => review.ratings.get(it.tag).map(rating => (it.tag, rating.pressure)))
+      .filter(it => operating is some(high) and it.1 < high)
+    warnings = paper.all("Warning").filter(is_from_afar)
+    (some(high), some(low)) = (operating, weak.map(it => it.1).min()) else {
+      expect warnings.is_empty()
+      continue
+    }
+
+    expect warnings.size == 1
+    opening = "Operates at {written(high)} barg, and is open to pipe rated {written(low)} barg at "
+    places = warnings[0].strip_prefix(opening)?.strip_suffix(".") else warnings[0]
+    expect names_in(places) == weak.filter(it => it.1 == low).map(it => it.0)
   }
 }
 
