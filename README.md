@@ -21,9 +21,6 @@ It's written in Stet, whose pages are experimental, and has been tried only in C
 
 ## Questions for the owner
 
-- **Should a section answer for all the pipe that it's open to?** It's warned of only for its own
-  fittings, and its caution names only its next neighbors. So 70 barg can be open to a 19.6 barg
-  valve two sections away, and that section's worksheet shows just the open bypass.
 - **Should every way between two open sections be traced at once?** A bypass that has one color all
   round it isn't, until the main line beside it gets a boundary. Neither section can be marked as
   reviewed meanwhile.
@@ -45,6 +42,7 @@ from the worksheet's. They're about the answers that the code gives, and don't r
 | A section lists every reported bypass that joins it, open or not, and no other. It lists just the fittings on its pipe, with their ratings and concerns. | survey | That its concerns are in order of urgency. |
 | A concern, or a fitting with its rating, is listed as unassigned just when no section has that fitting. | survey | That the worksheets print that list. |
 | A section's lowest rating is one that's recorded for a fitting on its pipe, and no such fitting has a lower one recorded. It counts as underrated just when one of them is below its operating pressure. | ratings, survey | The warnings and cautions that are written from this. |
+| Of the other fittings that a section's gas can reach without passing a boundary, the lowest rated are all named, just when they're below its operating pressure. So whenever it can reach a fitting that's too weak, it has this finding or counts as underrated. | exposure, survey | The warning that's written from this, and the order of its tags. |
 | A section is "Reviewed" just when it has no open bypass, all its pipe is in the list that's stored with it, and its figures stand, as set out below. If only the last fails, it's "Changed since review". The review is complete just when every pipe is in a reviewed section. | figures, survey | That the page stores the section's pipe and figures when the chair marks it, what it says has changed, the bar's count, and that it shows "Every pipe reviewed" only of a complete review. |
 | No section is "Reviewed" with a fitting below its operating pressure, unless both those figures are stored with its sign-off. | survey | The same. |
 | Each change to a boundary, a section, a rating or a concern does what was asked, and leaves the rest of the review alone. | review | That each control asks for the right change, which parts of a concern an edit sets, which fittings can take a boundary, and a new section's color. |
@@ -94,6 +92,9 @@ was only tried by hand.
   that was saved without figures counts as marked with those that its review holds.
 - A fitting has one rating, above 0 and up to 1000 barg. Unrated fittings are counted beside the
   lowest rating, since one of them may be weaker.
+- A section is also warned of the weakest fittings that it's open to, through any number of sections and
+  up to the boundaries at the far ends, if they're below its operating pressure. That's a finding of
+  its own, and doesn't change the section's lowest rating.
 - A field that's being typed in is recorded when the page closes or its layout changes, as it is at a
   click elsewhere. A concern isn't stored until it's pinned, so the browser asks before leaving one
   half written, or after a save has failed. A phone may not ask.

@@ -31,7 +31,7 @@ test "a first visit shows the example, with its bypass, its weak valve and its f
     "Boiler fuel gas",
   ]
   expect tab.is_visible("Operates at 70 barg, above the 51 barg recorded for HV-308.")
-  expect tab.is_visible("Findings 6")
+  expect tab.is_visible("Findings 7")
     and tab.is_visible("90 segments · 21 reviewed · 14 unassigned")
 }
 

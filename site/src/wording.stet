@@ -35,10 +35,19 @@ pub fn cautions(survey: Survey, summary: Summary) -> List<Text> {
   found
 }
 
-pub fn shortfall(summary: Summary) -> Text? {
-  if not summary.is_underrated() { return none }
-  (operating, lowest) = (try summary.section.operating_pressure, try summary.lowest)
-  "Operates at {barg(operating)}, above the {barg(lowest)} recorded for {lowest_tags(summary)}."
+// What's rated below a section's operating pressure, on its own pipe and then beyond it.
+pub fn warnings(summary: Summary) -> List<Text> {
+  operates = "Operates at {barg(summary.section.operating_pressure else return [])}"
+  var found = List<Text>()
+  if summary.is_underrated() and summary.lowest is some(lowest) {
+    found.push("{operates}, above the {barg(lowest)} recorded for {lowest_tags(summary)}.")
+  }
+
+  if summary.exposure is some(it) {
+    found.push("{operates}, and is open to pipe rated {barg(it.rating)} at {listed(it.tags)}.")
+  }
+
+  found
 }
 
 // What has changed, if the section is "Changed since review".

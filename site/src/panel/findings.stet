@@ -9,16 +9,18 @@ import ./badges { SectionChip }
 
 pub view Findings() {
   survey = meeting.findings
-  underrated = survey.summaries.filter(it => it.is_underrated())
+  warned = survey.summaries.filter(it => not wording.warnings(it).is_empty())
 
   <div class="page">
     <Links heading="Open bypasses" links={survey.open_links()}/>
-    if not underrated.is_empty() { <h3>"Rated below operating pressure"</h3> }
-    for summary in underrated key summary.section.seed {
-      <div class="finding urgent">
-        <div class="chips"><SectionChip summary={summary}/></div>
-        <p>{wording.shortfall(summary) else ""}</p>
-      </div>
+    if not warned.is_empty() { <h3>"Rated below operating pressure"</h3> }
+    for summary in warned key summary.section.seed {
+      for warning in wording.warnings(summary) {
+        <div class="finding urgent">
+          <div class="chips"><SectionChip summary={summary}/></div>
+          <p>{warning}</p>
+        </div>
+      }
     }
     if not survey.idle_boundaries.is_empty() { <h3>"Boundaries that divide nothing"</h3> }
     for boundary in survey.idle_boundaries {

@@ -1,8 +1,8 @@
 import test_tabs { BrowserTab, css, open_tab }
 import ../rules/made_up
 import ../steps {
-  click_pipe, colored, enter, name_section, open_blank_review, open_review, open_section, show_list,
-  toggle_boundaries,
+  click_pipe, colored, enter, name_section, open_blank_review, open_review, open_section, rate,
+  show_list, toggle_boundaries,
 }
 
 with test_tabs
@@ -60,6 +60,37 @@ test "a section is warned of a weak valve two sections away" {
   expect tab.texts(css(".lowest :is(strong, .danger)")) == ["85 barg", open_to_outlet]
   tab.click("Worksheet")
   expect tab.texts(css(".worksheet .danger > *")) == ["Warning", open_to_outlet]
+}
+
+// Each is a section's number and name, and then its warning.
+fn warnings(tab: BrowserTab) -> List<Text> {
+  show_list(tab, "Findings")
+  tab.texts(css(".finding", showing: "Operates at"))
+}
+
+test "Findings has each section that's open to weaker pipe, until a boundary is marked" {
+  set_time_limit(120s)
+  own = "3 Meter runs Operates at 70 barg, above the 51 barg recorded for HV-308."
+  tab = open_tab("/")
+  expect warnings(tab) == [own, "5 Regulator inlet {open_to_outlet}"]
+  expect tab.is_visible("Rated below operating pressure") and tab.is_visible("Findings 7")
+  toggle_boundaries(tab, ["FL-501"])
+  rate(tab, "PSV-601", "19.6")
+  tied = open_to_outlet.replace("ESD-601", "ESD-601 and PSV-601")
+  expect warnings(tab) == [own, "4 Preheater {tied}", "5 Regulator inlet {tied}"]
+  toggle_boundaries(tab, ["HV-506"])
+  expect warnings(tab) == [own]
+}
+
+test "a section's own weak fitting is a finding apart, and doesn't hide a stronger one beyond" {
+  tab = open_tab("/")
+  rate(tab, "HV-501", "10")
+  expect warnings(tab)[1..] == [
+    "5 Regulator inlet Operates at 70 barg, above the 10 barg recorded for HV-501.",
+    "5 Regulator inlet {open_to_outlet}",
+    "6 Low-pressure outlet Operates at 16 barg, and is open to pipe rated 10 barg at HV-501.",
+  ]
+  expect tab.is_visible("Findings 9")
 }
 
 test "two sections with only a junction between them can't be parted" {

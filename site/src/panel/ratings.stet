@@ -8,7 +8,9 @@ import ../rules/survey { Summary }
 import ../wording
 
 pub view LowestRating(summary: Summary) {
-  <div class="lowest" class.short={summary.is_underrated()}>
+  warnings = wording.warnings(summary)
+
+  <div class="lowest" class.short={not warnings.is_empty()}>
     <div class="words">
       <small>"Lowest recorded rating"</small>
       if summary.lowest is some(pressure) {
@@ -28,7 +30,7 @@ pub view LowestRating(summary: Summary) {
         )}
       />
     </label>
-    if wording.shortfall(summary) is some(sentence) { <p class="danger">{sentence}</p> }
+    for warning in warnings { <p class="danger">{warning}</p> }
     for caution in wording.cautions(meeting.findings, summary) { <p class="muted">{caution}</p> }
   </div>
 }

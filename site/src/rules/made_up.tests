@@ -92,7 +92,7 @@ pub fn mark(edit made: Review, seed: Str, segments: [Int]) {
 }
 
 // One review for the page tests, which are too slow to try many.
-pub fn varied() -> Review { review(1386) }
+pub fn varied() -> Review { review(21727) }
 
 test "the varied review has every status and every kind of finding" {
   survey = Survey(sheet, varied())
@@ -100,6 +100,7 @@ test "the varied review has every status and every kind of finding" {
   expect survey.links.any(it => it.is_open) and survey.links.any(it => not it.is_open)
   expect not survey.unassigned.is_empty() and not survey.idle_boundaries.is_empty()
   expect survey.summaries.any(it => it.is_underrated())
+  expect survey.summaries.any(it => it.exposure is not none)
   expect survey.summaries.any(it => not it.concerns.is_empty())
 }
 

@@ -4,10 +4,11 @@ import ./branches
 import ./bypasses
 import ./coloring { Coloring }
 import ./drawing { Drawing, Fitting }
+import ./exposure { Exposure }
 import ./figures { Figures, Revision }
 import ./links { Link }
 import ./pins { Concern, Pressure, Rating, by_urgency }
-import ./piping { Joint }
+import ./piping { Joint, is_open_route }
 import ./ratings
 import ./review { Review, Section }
 
@@ -31,6 +32,7 @@ pub data Summary {
   revisions: List<Revision>,
   items: List<Item>,
   lowest: Pressure?,
+  exposure: Exposure?,
   concerns: List<Concern>,
   links: List<Link>,
 }
@@ -60,6 +62,10 @@ pub fn Survey.new(drawing: Drawing, review: Review) -> Survey {
 
   claim every position, summary in result.summaries {
     has_own_pins(drawing, result.coloring, review, position, summary)
+  }
+
+  claim every position, summary in result.summaries {
+    has_true_exposure(drawing, result.coloring, review, position, summary)
   }
 
   claim every segment in 0..drawing.pipes.size {
@@ -175,6 +181,19 @@ pub spec fn has_own_pins(
     })
 }
 
+pub spec fn has_true_exposure(
+  drawing: Drawing,
+  coloring: Coloring,
+  review: Review,
+  position: Int,
+  summary: Summary,
+) -> Bool {
+  operating = review.sections[position].operating_pressure
+  exposure.is_weakest(
+    coloring, position, operating, drawing.fittings, review.ratings, summary.exposure,
+  )
+}
+
 pub spec fn was_all_seen(coloring: Coloring, review: Review, position: Int) -> Bool {
   every i, segment in coloring.piping.segments {
     if coloring.owner(i) == position { review.sections[position].reviewed.has(segment.id) }
@@ -288,7 +307,9 @@ fn summarize(
   all_links: [Link],
   position: Int,
 ) -> Summary {
+  proved require exposure.has_own_seed(coloring, position)
   claim is_faithful(coloring, review, position, result)
+  claim has_true_exposure(drawing, coloring, review, position, result)
   claim has_own_pins(drawing, coloring, review, position, result)
   claim has_own_links(all_links, position, result)
   claim has_true_status(drawing, coloring, review, all_links, position, result)
@@ -302,6 +323,7 @@ fn summarize(
   fittings = drawing.fittings.filter(it => ratings.touches(coloring, position, it.tag))
   items = fittings.map(fitting => item(review, fitting, lowest))
   revisions = revisions_since_review(section, items)
+  prove revisions.is_empty() == figures_stand(drawing, coloring, review, position)
   Summary {
     number: position + 1,
     status: status(
@@ -311,6 +333,9 @@ fn summarize(
       revisions.is_empty(),
     ),
     concerns: by_urgency(review.concerns.filter(it => ratings.touches(coloring, position, it.tag))),
+    exposure: exposure.weakest(
+      coloring, position, section.operating_pressure, drawing.fittings, review.ratings,
+    ),
     links: own_links,
     section,
     segments,
@@ -415,7 +440,7 @@ pub fn Summary.is_underrated(self) -> Bool {
   @lowest is some(lowest) and @section.operating_pressure is some(operating) and lowest < operating
 }
 
-// A section is warned of just when some fitting on its pipe is rated below its operating pressure.
+// A section is underrated just when some fitting on its pipe is rated below its operating pressure.
 pub proof fn no_weak_fitting_is_missed(
   coloring: Coloring,
   review: Review,
@@ -428,6 +453,30 @@ pub proof fn no_weak_fitting_is_missed(
       and review.sections[position].operating_pressure is some(operating)
       and rating.pressure < operating
   })
+}
+
+// The harm to rule out is gas that can reach a fitting too weak for it, with nothing said. It makes
+// no difference whose fitting that is, or how many sections lie between.
+pub proof fn no_weak_fitting_is_reached_unsaid(
+  drawing: Drawing,
+  review: Review,
+  position: Int,
+  fitting: Fitting,
+  route: [Int],
+) {
+  require 0 <= position < review.sections.size and drawing.fittings.has(fitting)
+  require review.sections[position].operating_pressure is some(operating)
+    and review.ratings.get(fitting.tag) is some(rating)
+    and rating.pressure < operating
+  require is_open_route(drawing.piping(review.boundaries), route)
+  require drawing.pipes[route[route.size - 1]].segment.ends_at(:fitting(fitting.tag))
+  claim if Survey(drawing, review) returns survey and survey.coloring.owner(route[0]) == position {
+    survey.summaries[position].is_underrated() or survey.summaries[position].exposure is not none
+  }
+
+  if Survey(drawing, review) returns survey and survey.coloring.owner(route[0]) == position {
+    exposure.open_along(survey.coloring, position, route)
+  }
 }
 
 // The section that a segment belongs to.
@@ -447,6 +496,7 @@ pub fn Survey.problem_count(self) -> Int {
     + @unassigned.size
     + @idle_boundaries.size
     + @summaries.count(it => it.is_underrated())
+    + @summaries.count(it => it.exposure is not none)
     + @summaries.count(it => it.status is :grown | :changed)
 }
 

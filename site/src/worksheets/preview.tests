@@ -67,11 +67,12 @@ test "a printed worksheet traces an open bypass, and warns of the weaker section
   tab = open_tab("/")
   tab.click("Worksheets")
   tab.type("Sections to export", "5. Regulator inlet")
-  expect tab.texts(css(".worksheet dd"))[..8] == [
+  expect tab.texts(css(".worksheet dd"))[..9] == [
     "Open bypass",
     "Feed the duty and standby regulators.",
     "70 barg",
     "100 barg at PCV-501",
+    "Operates at 70 barg, and is open to pipe rated 19.6 barg at ESD-601.",
     "8 fittings have no rating yet, and may be weaker.",
     "It's open to 6. Low-pressure outlet, whose lowest rating is 19.6 barg.",
     "FL-501, PCV-501 and PCV-502",

@@ -62,7 +62,7 @@ fn rating_facts(survey: Survey, summary: Summary) -> List<Fact> {
     facts.push(Fact { label: summary.status.label, text, is_warning: true })
   }
 
-  if wording.shortfall(summary) is some(text) {
+  for text in wording.warnings(summary) {
     facts.push(Fact { label: "Warning", text, is_warning: true })
   }
 
