@@ -24,13 +24,11 @@ It's written in Stet, whose pages are experimental, and has been tried only in C
 - **Should every way between two open sections be traced at once?** A bypass that has one color all
   round it isn't, until the main line beside it gets a boundary. Neither section can be marked as
   reviewed meanwhile.
-- **Should the page offer a refused review as a file?** It's kept in the browser's storage, but no
-  control gets it back.
 
 ## The rules
 
 These are **proved** for any network of pipes and any review. The claims are in site/src/rules, apart
-from the worksheet's. They're about the answers that the code gives, and don't rule out a panic.
+from those on the worksheet and on storage. They're about the answers that the code gives, and don't rule out a panic.
 
 | What's proved | Where | Where the proof stops, and tests take over |
 |-|-|-|
@@ -49,6 +47,7 @@ from the worksheet's. They're about the answers that the code gives, and don't r
 | A review that fits its drawing still fits after any change, so long as the change names that drawing's pipe and fittings, and a new section has a name. | review | That the controls name only those, and that a review reads back from JSON as it was. |
 | A review fits a drawing only if it has that drawing's fingerprint. | review | That the fingerprint changes with the piping, and that the page opens just the reviews that fit. |
 | A worksheet has a row for each of its section's concerns and fittings, and as many rows of bypasses as the section has. | worksheet | Everything on it but the fittings' tags and the concerns' tags and words. |
+| The page's own code changes the browser's storage only to save the review, or to discard a refused one. | app | That a save sets a refused review aside, that each one is found and offered, and that just the chosen one is discarded, after asking. |
 | Working out the colors and the findings can't loop forever. | survey | |
 
 These are **only tested,** along with the last column above:
@@ -101,13 +100,16 @@ was only tried by hand.
 - Unassigned pipe is listed on every worksheet, and so are the ratings and concerns on it.
 - A saved review names segments by their line and their place in it, and holds a fingerprint of what
   those names stand for. Once a fitting or a tee is added, removed or reordered, older reviews are
-  refused, and aren't converted. Moving things on the paper, or rewording them, is safe. A refused
-  review in the browser is set aside as `review.unread`, in the storage area `:unsent`.
+  refused, and aren't converted. Moving things on the paper, or rewording them, is safe.
+- A review in the browser that can't be read stays until someone discards it, even if an earlier
+  version of the page left it. Each has a notice, which offers its text unaltered as a file, and asks
+  before discarding it. Neither touches the review in use.
 
 ## The code
 
 site/src/rules has no vars or views. meeting.stet holds the review, and desk.stet what the chair is
-looking at. leaving.stet looks after what isn't stored yet. The views are mostly in diagram/, panel/
+looking at. leaving.stet looks after what isn't stored yet, and refused.stet what can't be read.
+ The views are mostly in diagram/, panel/
 and worksheets/.
 
 The page uses Stet's look, icons, zoomable, panes, sortable, data_table, undo and uploads, and its

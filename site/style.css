@@ -29,6 +29,9 @@
 .top h1 { margin: 0 auto 0 0; font-size: 17px }
 .top mark { padding: 1px 5px; border-radius: 8px 3px 9px 4px; background: #ffd21f; color: #1d2733 }
 
+.refused { display: flex; flex-wrap: wrap; align-items: center; gap: 6px 8px; margin: 0; padding: 6px 14px; border-radius: 0 }
+.refused p { flex: 1 1 20em; margin: 0 }
+
 @media screen and (width > 900px) {
   .app { height: 100dvh }
 }

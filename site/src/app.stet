@@ -7,9 +7,14 @@ import ./coverage { Coverage }
 import ./diagram/diagram { Diagram }
 import ./header { Header }
 import ./leaving
+import ./meeting
 import ./panel/panel { Panel }
+import ./refused
 import ./toolbar { Toolbar }
 import ./worksheets/preview
+
+// No other code can take a refused review from the browser. A save only sets one aside.
+claim never uses Storage.set except [refused.discard, meeting.save]
 
 const layout = [
   Pane { label: "Drawing", least: 480 },

@@ -4,6 +4,7 @@ import widgets/menus
 import ./commands
 import ./example
 import ./meeting
+import ./refused
 import ./review_files
 import ./rules/review { Review }
 import ./rules/station { sheet }
@@ -60,9 +61,5 @@ pub view Header() {
       <Icon name={icons.file_text}/>"Worksheets"
     </button>
   </header>
-  if meeting.is_unreadable {
-    <p class="alert warning" role="alert">
-      "The review saved in this browser couldn't be read, so this is the example."
-    </p>
-  }
+  <refused.Notices/>
 }

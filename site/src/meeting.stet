@@ -8,9 +8,11 @@ import ./rules/review { Review }
 import ./rules/station { sheet }
 import ./rules/survey { Survey }
 
+pub const storage_key = "review"
+
 // Unlike the other areas, :unsent outlasts a crash of the browser.
 live saved = storage.slot(
-  "review",
+  storage_key,
   example.half_done,
   from_text: read,
   area: :unsent,
@@ -18,14 +20,13 @@ live saved = storage.slot(
 )
 
 // Earlier versions of the page kept the review here. It stands in until a change is saved.
-live inherited = storage.slot("review", example.half_done, from_text: read)
+live inherited = storage.slot(storage_key, example.half_done, from_text: read)
 live is_inherited = @saved.found is none and not @saved.is_unreadable
 
 var history = undo.History<Review>.new()
 
 pub live current = if @is_inherited { @inherited.value } else { @saved.value }
 pub live findings = Survey(sheet, @current)
-pub live is_unreadable = if @is_inherited { @inherited.is_unreadable } else { @saved.is_unreadable }
 pub live is_unsaved = @saved.has_failed
 pub live is_example = @current == example.half_done
 pub live can_undo = @history.can_undo()
@@ -57,6 +58,14 @@ pub fn step_back() {
 pub fn step_forward() {
   var next = latest()
   if @history.redo(edit next) { save(next) }
+}
+
+// Removes the text that the slot can't read. The review in use stays, and the inherited one doesn't
+// take its place.
+pub fn drop_unreadable() {
+  in_use = copy @current
+  _ = Storage.set(:unsent, storage_key, none)
+  if in_use != @inherited.value { @saved.set(in_use) }
 }
 
 // Another tab may have saved something that this one hasn't heard of yet.
