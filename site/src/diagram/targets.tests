@@ -1,4 +1,4 @@
-import test_tabs { BrowserTab, css, open_tab, role, wait }
+import test_tabs { BoundingBox, BrowserTab, css, open_tab, role, wait }
 import ../desk { Tool }
 
 with test_tabs
@@ -28,4 +28,45 @@ test "with any tool, the keyboard learns all that the pointer does of a pipe or 
       tab.focus(tool.label)
     }
   }
+}
+
+fn zoomed_in(width: Int, height: Int, times: Int) -> BrowserTab {
+  tab = open_tab("/")
+  tab.resize(width, height)
+  for _ in 0..times {
+    tab.click("Zoom in")
+    wait(1s)
+  }
+
+  tab
+}
+
+fn tab_to(tab: BrowserTab, target: Str) {
+  for _ in 0..100 {
+    tab.press("tab")
+    if tab.is_focused(target) { break }
+  }
+
+  expect tab.is_focused(target)
+  wait(1s)
+}
+
+fn is_inside(inner: BoundingBox, outer: BoundingBox) -> Bool {
+  outer.x <= inner.x
+    and inner.x + inner.width <= outer.x + outer.width
+    and outer.y <= inner.y
+    and inner.y + inner.height <= outer.y + outer.height
+}
+
+fn frame(tab: BrowserTab) -> BoundingBox { tab.bounding_box(css(".diagram")) }
+fn picture(tab: BrowserTab) -> BoundingBox { tab.bounding_box(css(".diagram .drawing")) }
+
+test "a fitting or a pipe that's tabbed to comes into the frame, at the same zoom" {
+  set_time_limit(120s)
+  (tool, target) = each((Tool.inspect, "IJ-101"), (Tool.section, "Pipe F-800.4"))
+  tab = zoomed_in(1440, 860, 1)
+  width = picture(tab).width.round()
+  tab.click(tool.label)
+  tab_to(tab, target)
+  expect is_inside(tab.bounding_box(target), frame(tab)) and picture(tab).width.round() == width
 }
