@@ -1,5 +1,6 @@
 import test_tabs { BoundingBox, BrowserTab, css, open_tab, role, wait }
 import ../desk { Tool }
+import ../rules/station { sheet }
 
 with test_tabs
 
@@ -69,4 +70,58 @@ test "a fitting or a pipe that's tabbed to comes into the frame, at the same zoo
   tab.click(tool.label)
   tab_to(tab, target)
   expect is_inside(tab.bounding_box(target), frame(tab)) and picture(tab).width.round() == width
+}
+
+fn middle(box: BoundingBox) -> BoundingBox {
+  BoundingBox { x: box.x + box.width / 2.0, y: box.y + box.height / 2.0, width: 0.0, height: 0.0 }
+}
+
+// Of a pipe that's too long for the frame, the middle of a straight part will do.
+fn expect_focus_in_sight(tab: BrowserTab, window: BoundingBox) {
+  (whole, outer) = (tab.bounding_box(css(".drawing :focus")), frame(tab))
+  parts: List<BoundingBox> = if whole.width < outer.width and whole.height < outer.height {
+    [whole]
+  } else {
+    tab.bounding_boxes(css(".pipe-target:focus rect")).map(middle)
+  }
+
+  buttons = tab.bounding_box(css(":has(> [aria-label='Zoom in'])"))
+  expect parts.any(
+    it => is_inside(it, outer) and is_inside(it, window) and not middle(it).overlaps(buttons)
+  )
+}
+
+test "all that Tab comes to on the drawing is in sight, in a wide window or a low one" {
+  set_time_limit(240s)
+  (tool, count) = each((Tool.inspect, sheet.fittings.size), (Tool.section, sheet.pipes.size))
+  (width, height, times) = each((1440, 860, 1), (800, 400, 3))
+  window = BoundingBox { x: 0.0, y: 0.0, width: F64(width), height: F64(height) }
+  tab = zoomed_in(width, height, times)
+  tab.set_frame_rate(10)
+  picture_width = picture(tab).width.round()
+  tab.click(tool.label)
+  tab_to(tab, if tool == :inspect { "TP-100" } else { "Pipe G-100.1" })
+  for step in 0..count {
+    if step > 0 { tab.press("tab") }
+    wait(500ms)
+    expect_focus_in_sight(tab, window)
+  }
+
+  expect picture(tab).width.round() == picture_width
+}
+
+test "a click on something at the frame's edge doesn't move the drawing, even after a key" {
+  tab = zoomed_in(1440, 860, 1)
+  tab.click(each(Tool.boundary, Tool.section).label)
+  tab.press("tab")
+  before = picture(tab)
+  for (x, y) in [(330.0, 495.0), (330.0, 570.0)] {
+    tab.point_at(css(".diagram .drawing"), x, y)
+    tab.pointer_down()
+    tab.pointer_up()
+    wait(1s)
+    expect picture(tab) == before
+  }
+
+  expect tab.is_enabled("Undo")
 }
