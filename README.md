@@ -19,12 +19,6 @@ It's written in Stet, whose pages are experimental, and has been tried only in C
     stet test           # runs the tests, some of them in Chromium
     stet release        # writes the site to site/dist
 
-## Questions for the owner
-
-- **Should every way between two open sections be traced at once?** A bypass that has one color all
-  round it isn't, until the main line beside it gets a boundary. Neither section can be marked as
-  reviewed meanwhile.
-
 ## The rules
 
 These are **proved** for any network of pipes and any review. The claims are in site/src/rules, apart
@@ -75,7 +69,8 @@ was only tried by hand.
 - A fitting at a boundary counts in both sections, since it holds back the gas on both sides.
 - If two sections have no boundary between them, each segment goes to the one that was named the
   fewest segments away, and neither can be marked as reviewed. The routes that are traced are those
-  along which the two colors ran into each other, so closing one may bring another to light.
+  along which the two colors ran into each other, so closing one may bring another to light. A bypass
+  that has one color all round it stays untraced until the main line beside it has a boundary.
 - A line that's drawn as a bypass is still reported once it has a boundary, since opening it would
   still join the two sections.
 - Pipe is unreviewed if it has no section, if its section hasn't been marked as reviewed, or if it
@@ -97,6 +92,8 @@ was only tried by hand.
 - A field that's being typed in is recorded when the page closes or its layout changes, as it is at a
   click elsewhere. A concern isn't stored until it's pinned, so the browser asks before leaving one
   half written, or after a save has failed. A phone may not ask.
+- A fitting or a pipe that gets the keyboard's focus is brought into view, at the same zoom. If a pipe
+  is too long for the frame, its first straight part is. A click doesn't move the drawing.
 - Unassigned pipe is listed on every worksheet, and so are the ratings and concerns on it.
 - A saved review names segments by their line and their place in it, and holds a fingerprint of what
   those names stand for. Once a fitting or a tee is added, removed or reordered, older reviews are

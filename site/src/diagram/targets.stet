@@ -11,6 +11,9 @@ import ./tagged { Tagged }
 // The pipe that the pointer or the keyboard's focus came to last, while it's still there.
 var pointed: Int? = none
 
+// The drawing follows the focus, and so passes under a pointer that's at rest. That doesn't count.
+var is_by_pointer = false
+
 fn point_away(segment: Int) {
   if @pointed == segment { @pointed = none }
 }
@@ -45,9 +48,9 @@ pub view PipeTarget(segment: Int) {
     aria-label="Pipe {id}"
     aria-description={description(segment)}
     tabindex={if desk.tool == :section { 0 } else { -1 }}
-    on.pointerenter={if not event.touch { @pointed = segment }}
-    on.pointerleave={point_away(segment)}
-    on.focus={@pointed = segment}
+    on.pointermove={if not event.touch { (@pointed, @is_by_pointer) = (segment, true) }}
+    on.pointerleave={if @is_by_pointer { point_away(segment) }}
+    on.focus={(@pointed, @is_by_pointer) = (segment, false)}
     on.blur={point_away(segment)}
     on.pointerdown={keep_from_zooming(event)}
     on.click={desk.press_pipe(segment)}

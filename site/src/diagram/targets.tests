@@ -125,3 +125,16 @@ test "a click on something at the frame's edge doesn't move the drawing, even af
 
   expect tab.is_enabled("Undo")
 }
+
+test "the caption stays with the focus while the drawing moves under a resting pointer" {
+  set_time_limit(120s)
+  tab = zoomed_in(1440, 860, 2)
+  tab.click("Name section")
+  tab.point_at(css(".diagram"), 60.0, 300.0)
+  tab_to(tab, "Pipe G-100.1")
+  for pipe in sheet.pipes[1..40] {
+    tab.press("tab")
+    wait(500ms)
+    expect tab.texts(css(".pipe-caption")).any(it => it.contains(pipe.segment.id))
+  }
+}
