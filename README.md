@@ -7,7 +7,8 @@ colored sections. It opens on an example that's half done, with a bypass that th
 2. **Name section:** click a pipe, and its color runs until it meets a boundary.
 3. **Inspect and pin:** click a valve or a meter to record its pressure rating or pin a concern.
    Go through the sections, check each one's lowest rating, and mark it as reviewed.
-4. **Findings** lists bypasses, unreviewed branches and ratings that are below operating pressure.
+4. **Findings** lists bypasses, unreviewed branches, sections that have changed since their review, and
+   ratings that are below operating pressure.
 5. **Worksheets** gives a sheet for each section, to print, save as a PDF or download as CSV.
 
 The review is kept in the browser, and can be saved to a file. Press `?` for the shortcuts.
@@ -22,7 +23,8 @@ It's written in Stet, whose pages are experimental, and has been tried only in C
 ## The rules
 
 These are **proved** for any network of pipes and any review. The claims are in site/src/rules, apart
-from those on the worksheet and on storage. They're about the answers that the code gives, and don't rule out a panic.
+from those on the worksheet and on storage. They're about the answers that the code gives, and don't
+rule out a panic.
 
 | What's proved | Where | Where the proof stops, and tests take over |
 |-|-|-|
@@ -41,7 +43,7 @@ from those on the worksheet and on storage. They're about the answers that the c
 | A review that fits its drawing still fits after any change, so long as the change names that drawing's pipe and fittings, and a new section has a name. | review | That the controls name only those, and that a review reads back from JSON as it was. |
 | A review fits a drawing only if it has that drawing's fingerprint. | review | That the fingerprint changes with the piping, and that the page opens just the reviews that fit. |
 | A worksheet has a row for each of its section's concerns and fittings, and as many rows of bypasses as the section has. | worksheet | Everything on it but the fittings' tags and the concerns' tags and words. |
-| The page's own code changes the browser's storage only to save the review, or to discard a refused one. | app | That a save sets a refused review aside, that each one is found and offered, and that just the chosen one is discarded, after asking. |
+| The page's own code changes the browser's storage only to save the review, or to discard a refused one. The compiler checks this. | app | That a save sets a refused review aside, that each one is found and offered, and that just the chosen one is discarded, after asking. |
 | Working out the colors and the findings can't loop forever. | survey | |
 
 These are **only tested,** along with the last column above:
@@ -51,7 +53,9 @@ These are **only tested,** along with the last column above:
   every pin, and each section's status, fittings, lowest rating, warnings, concerns and bypasses. The
   printed sheets are compared with the files for one review that has every kind of finding.
 - Finding the boundaries that divide nothing, and counting the findings.
-- All that the page draws, saving, files and Undo.
+- Which figures a sign-off holds, and what's said to have changed. Made-up meetings are played a step
+  at a time, against a model that remembers the review at each sign-off.
+- All that the page draws, following the focus, saving, files and Undo.
 
 These are **checked at run time,** whenever a review is read from a file or from the browser:
 
@@ -86,8 +90,8 @@ was only tried by hand.
   that was saved without figures counts as marked with those that its review holds.
 - A fitting has one rating, above 0 and up to 1000 barg. Unrated fittings are counted beside the
   lowest rating, since one of them may be weaker.
-- A section is also warned of the weakest fittings that it's open to, through any number of sections and
-  up to the boundaries at the far ends, if they're below its operating pressure. That's a finding of
+- A section is also warned of the weakest fittings that it's open to, through any number of sections,
+  if they're below its operating pressure. The boundaries at the far ends count. That's a finding of
   its own, and doesn't change the section's lowest rating.
 - A field that's being typed in is recorded when the page closes or its layout changes, as it is at a
   click elsewhere. A concern isn't stored until it's pinned, so the browser asks before leaving one
@@ -106,8 +110,7 @@ was only tried by hand.
 
 site/src/rules has no vars or views. meeting.stet holds the review, and desk.stet what the chair is
 looking at. leaving.stet looks after what isn't stored yet, and refused.stet what can't be read.
- The views are mostly in diagram/, panel/
-and worksheets/.
+The views are mostly in diagram/, panel/ and worksheets/.
 
 The page uses Stet's look, icons, zoomable, panes, sortable, data_table, undo and uploads, and its
 dialog, toasts, tabs, menus, tooltips, shortcuts and combobox. The worksheets' tables don't use

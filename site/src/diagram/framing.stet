@@ -13,7 +13,7 @@ pub fn showing(now: Zoom, drawing: Element, target: Element) -> Zoom {
     (drawing.closest(".diagram") else panic("the drawing has a frame")).get_bounding_client_rect()
   var part = target.get_bounding_client_rect()
 
-  // The middle of a long pipe's corners may be bare paper, so its first leg stands for it.
+  // The middle of the box round a bent pipe may be bare paper, so its first leg stands for it.
   is_too_large = part.width > frame.width or part.height > frame.height
   if is_too_large and target.query_selector(".pipe-target > rect") is some(leg) {
     part = leg.get_bounding_client_rect()

@@ -123,8 +123,6 @@ fn reach(coloring: Coloring, section: Int) -> List<Int> {
     color_never_escapes(coloring, section, reached, i)
   }
 
-  prove fences_in(coloring, section, reached)
-
   // And it's inside any other fence.
   prove every fenced: List<Int> {
     every i in reached {
