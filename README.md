@@ -5,10 +5,11 @@ colored sections. It opens on an example that's half done, with a bypass that th
 
 1. **Mark boundary:** click the valves and flanges where sections end.
 2. **Name section:** click a pipe, and its color runs until it meets a boundary.
-3. **Inspect and pin:** click a valve or a meter to record its pressure rating or pin a concern.
-   Go through the sections, check each one's lowest rating, and mark it as reviewed.
-4. **Findings** lists bypasses, unreviewed branches, sections that have changed since their review, and
-   ratings that are below operating pressure.
+3. **Inspect and pin:** click a valve or a meter to record its pressure rating or set point, or to pin
+   a concern. Go through the sections, check each one's lowest rating and what's beyond its
+   boundaries, and mark it as reviewed.
+4. **Findings** lists bypasses, pressure breaks, unreviewed branches, sections that have changed since
+   their review, and ratings that are below operating pressure.
 5. **Worksheets** gives a sheet for each section, to print, save as a PDF or download as CSV.
 
 The review is kept in the browser, and can be saved to a file. Press `?` for the shortcuts.
@@ -19,6 +20,35 @@ It's written in Stet, whose pages are experimental, and has been tried only in C
     stet prove          # proves the claims
     stet test           # runs the tests, some of them in Chromium
     stet release        # writes the site to site/dist
+
+## Pressure breaks
+
+A **break** is a boundary between two sections whose operating pressures are recorded and differ.
+
+Its **pipe at risk** is all that gas would reach from its low side, in any section or none. Gas passes
+boundaries too, except those at a normally closed, control or relief valve, or at a check valve against
+its flow. It never enters a section that operates at the high pressure or more. Every fitting on that
+pipe is at risk, including the break and those at the ends, and the **limit** is their lowest rating.
+
+A break gets the first verdict that fits:
+
+1. **Open bypass:** its low section has one.
+2. **Fully rated:** every fitting at risk is rated at the high pressure or more.
+3. **Ratings missing:** none is rated below it, but some are unrated.
+4. **Protected,** naming all of these that it has:
+   - A shutdown valve set at or below the limit, at the break, or on its high side with no tee between.
+   - A relief valve set at or below the limit, whose inlet pipe is at risk.
+   - The vent stack, if it's at risk with no valve between it and the break.
+5. **Unprotected.**
+
+**Relief capacity isn't checked.** "Protected" doesn't say that a relief valve or the vent is large
+enough for the flow.
+
+A break is on the card and the worksheets of its high section, and of every section with pipe at risk.
+Each that's "Unprotected" or "Ratings missing" counts as one finding. The list of sections flags each
+that has a warning, or pipe at risk from an unprotected break.
+
+Only a relief or shutdown valve has a set point. It never counts as a rating, or moves a color.
 
 ## The rules
 
@@ -81,15 +111,21 @@ was only tried by hand.
   joined the section after that.
 - A reviewed section is "Changed since review" while its operating pressure isn't the one that it was
   marked with, or a fitting on its pipe has a new figure that's below the operating pressure or the
-  lowest rating that it was marked with. Nothing else does that. Putting the figures back restores
-  it, and so does marking it again, even while it has a warning.
+  lowest rating that it was marked with. So it is while it has pipe at risk from an unprotected break,
+  unless that was true of the break at the same fitting when it was marked. Nothing else does that.
+  Putting the figures back restores it, and so does marking it again, even while it has a warning.
 - "Open bypass" comes first, and then "Grown since review". A section lists the figures that undid its
   sign-off only while it's "Changed since review". The bar counts none of its pipe as reviewed then,
   or while it has an open bypass.
 - A sign-off covers the figures that were on show, and not any that another tab has just recorded. One
-  that was saved without figures counts as marked with those that its review holds.
-- A fitting has one rating, above 0 and up to 1000 barg. Unrated fittings are counted beside the
-  lowest rating, since one of them may be weaker.
+  that was saved without figures or breaks counts as marked with those that its review has, on the
+  pipe that was signed off.
+- A fitting has one rating, above 0 and up to 1000 barg, and a set point has the same range. Unrated
+  fittings are counted beside the lowest rating, since one of them may be weaker.
+- Only a "Protected" break names devices. The vent stack counts only if the way to it that has no valve
+  is itself at risk. Flanges and insulating joints aren't valves.
+- A valve that isn't a boundary holds back no gas from a break, even if it's normally closed or a check
+  valve.
 - A section is also warned of the weakest fittings that it's open to, through any number of sections,
   if they're below its operating pressure. The boundaries at the far ends count. That's a finding of
   its own, and doesn't change the section's lowest rating.
@@ -98,7 +134,7 @@ was only tried by hand.
   half written, or after a save has failed. A phone may not ask.
 - A fitting or a pipe that gets the keyboard's focus is brought into view, at the same zoom. If a pipe
   is too long for the frame, its first straight part is. A click doesn't move the drawing.
-- Unassigned pipe is listed on every worksheet, and so are the ratings and concerns on it.
+- Unassigned pipe is listed on every worksheet, and so are the ratings, set points and concerns on it.
 - A saved review names segments by their line and their place in it, and holds a fingerprint of what
   those names stand for. Once a fitting or a tee is added, removed or reordered, older reviews are
   refused, and aren't converted. Moving things on the paper, or rewording them, is safe.
