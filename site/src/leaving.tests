@@ -63,9 +63,6 @@ fn text_fields(tab: BrowserTab, card: Card) -> List<Text> {
   labels
 }
 
-// A pressure is shown with two decimals once it has been recorded.
-fn typed_in(tab: BrowserTab, field: Str) -> Text { tab.value(field).replace(".00", "") }
-
 test "what's being typed in any field outlasts a change of layout" {
   set_time_limit(120s)
   (tab, card) = (open_odorant_tank(), each(Card.section, Card.fitting))
@@ -73,7 +70,7 @@ test "what's being typed in any field outlasts a change of layout" {
   for turn, field in text_fields(tab, card) {
     tab.type(field, "42")
     tab.resize(if turn % 2 == 0 { 800 } else { 1280 }, 800)
-    expect typed_in(tab, field) == "42"
+    expect tab.value(field) == "42"
   }
 }
 
@@ -89,7 +86,7 @@ test "at a reload, any field is recorded, and the browser asks just if a concern
     if field is "New concern" | "Action by" {
       questions.push("Leave site?")
     } else {
-      expect typed_in(tab, field) == "42"
+      expect tab.value(field) == "42"
     }
 
     expect tab.browser_messages() == questions

@@ -11,7 +11,7 @@ test "a fitting's card shows its own sections, rating and concerns" {
 
   click_fitting(tab, "HV-308")
   expect tab.texts(css(".swatch + span")) == ["Meter runs"]
-  expect not tab.is_checked("Boundary here") and tab.value("Rating (barg)") == "51.00"
+  expect not tab.is_checked("Boundary here") and tab.value("Rating (barg)") == "51"
   expect tab.texts(css(".concerns p"))
     == ["A Class 300 valve has been fitted in a Class 600 line. Replace it."]
 }

@@ -6,6 +6,7 @@ import ../meeting
 import ../rules/pins { Pressure, Rating, Source, barg }
 import ../rules/survey { Summary }
 import ../wording
+import ./pressure_field { PressureField }
 
 pub view LowestRating(summary: Summary) {
   warnings = wording.warnings(summary)
@@ -22,10 +23,9 @@ pub view LowestRating(summary: Summary) {
     </div>
     <label>
       "Operates at (barg)"
-      <input
-        inputmode="decimal"
-        value={summary.section.operating_pressure}
-        on.change={meeting.change(
+      <PressureField
+        pressure={summary.section.operating_pressure}
+        on.enter={meeting.change(
           it => it.change_section(summary.section.seed, :operating_pressure(value))
         )}
       />
@@ -93,10 +93,9 @@ pub view RatingForm(tag: Str) {
 }
 
 view RatingField(tag: Str, ...input) {
-  <input
-    inputmode="decimal"
-    value={meeting.current.ratings.get(tag)?.pressure}
-    on.change={record(tag, value)}
+  <PressureField
+    pressure={meeting.current.ratings.get(tag)?.pressure}
+    on.enter={record(tag, value)}
     ...
   />
 }

@@ -1,5 +1,7 @@
-import test_tabs { BrowserTab, css }
-import ../steps { click_fitting, enter, name_section, open_blank_review, toggle_boundaries }
+import test_tabs { BrowserTab, css, open_blank_tab, open_tab }
+import ../steps {
+  click_fitting, enter, name_section, open_blank_review, open_section, toggle_boundaries,
+}
 
 with test_tabs
 
@@ -42,7 +44,7 @@ test "a section that operates above its lowest rating is flagged" {
 test "a figure that can't be a rating leaves the recorded one alone" {
   tab = inlet()
   enter(tab, "Rating of IJ-101", "100")
-  for typed in ["0", "-5", "7000", "high"] {
+  for typed in ["0", "-5", "7000", "high", "19.615"] {
     enter(tab, "Rating of IJ-101", typed)
     expect tab.texts(css(".rating")) == ["100"]
   }
@@ -80,4 +82,20 @@ test "a changed figure doesn't keep the old one's source" {
   expect tab.value("Taken from") == "nameplate"
   enter(tab, "Rating (barg)", "90")
   expect tab.value("Taken from") == "unconfirmed"
+}
+
+test "fields show a pressure without the zeros that the rest of the page leaves out" {
+  tab = open_tab("/")
+  open_section(tab, "Low-pressure outlet")
+  fields = ["Operates at (barg)", "Rating of ESD-601", "Rating of PCV-501", "Rating of FL-601"]
+  expect fields.map(field => tab.value(field)) == ["16", "19.6", "100", ""]
+}
+
+test "a pressure can be entered with the decimal mark of the person's language" {
+  tab = open_blank_tab()
+  tab.set_language("de")
+  tab.visit("/")
+  click_fitting(tab, "FT-801")
+  enter(tab, "Rating (barg)", "2,5")
+  expect tab.texts(css("[aria-label='FT-801'] .rating")) == ["2.5"]
 }
