@@ -53,6 +53,7 @@ fn build() -> Review {
   rate(edit made, ["F-202"], 79.5, :certificate)
   rate(edit made, ["HV-308"], 51, :nameplate)
   rate(edit made, ["ESD-601"], 19.6, :nameplate)
+  made.set_at("SSV-501", 18)
   for concern in concerns { made.pin(concern) }
   for position in 0..2 {
     section = copy made.sections[position]

@@ -46,7 +46,7 @@ fn open_odorant_tank() -> BrowserTab {
 fn show(tab: BrowserTab, card: Card) {
   match card {
     :section => tab.press("j")
-    :fitting => click_fitting(tab, "HV-601")
+    :fitting => click_fitting(tab, "PSV-601")
   }
 }
 
@@ -56,7 +56,7 @@ fn text_fields(tab: BrowserTab, card: Card) -> List<Text> {
     :section => [
       "Section name", "Operates at (barg)", "Design intent", "Rating of TK-601", "Rating of HV-601",
     ]
-    :fitting => ["Rating (barg)", "New concern", "Action by"]
+    :fitting => ["Rating (barg)", "Set at (barg)", "New concern", "Action by"]
   }
 
   expect tab.count(css(".panel :is(textarea, input:not([type=checkbox]))")) == labels.size

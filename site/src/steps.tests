@@ -52,6 +52,13 @@ pub fn rate(tab: BrowserTab, tag: Str, figure: Str) {
   tab.click("Back")
 }
 
+pub fn set_at(tab: BrowserTab, tag: Str, figure: Str) {
+  tab.click("Inspect and pin")
+  click_fitting(tab, tag)
+  enter(tab, "Set at (barg)", figure)
+  tab.click("Back")
+}
+
 pub fn pin_concern(tab: BrowserTab, tag: Str, severity: Str, text: Str) {
   tab.click("Inspect and pin")
   click_fitting(tab, tag)

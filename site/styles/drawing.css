@@ -32,6 +32,7 @@
 .rating rect { fill: var(--paper); stroke: var(--faint-ink); stroke-width: 0.8 }
 .rating.weakest rect { fill: var(--ink); stroke: var(--ink) }
 .rating.weakest text { fill: var(--paper); font-weight: 700 }
+.drawing .set-point { fill: var(--blue-pen); font-size: 12px; font-weight: 700 }
 
 .pin path { fill: var(--severity); stroke: var(--paper); stroke-width: 1.5 }
 .drawing .pin text { fill: white; font-weight: 700 }

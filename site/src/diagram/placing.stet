@@ -2,7 +2,7 @@
 import ../rules/drawing { Fitting }
 import ../rules/geometry { Area, Point, legs }
 import ../rules/station { sheet }
-import ./shapes { shape, tag_offset }
+import ./shapes { set_point_area, shape, tag_offset }
 
 const longest_text = 26
 const label_height = 24
@@ -89,6 +89,7 @@ const inked: List<Area> = sheet.pipes
     .flat_map(pipe => legs(pipe.points))
     .map(leg => leg.area().grown(12))
   + sheet.fittings.flat_map(areas_of)
+  + sheet.fittings.filter(it => it.kind.has_set_point()).map(it => set_point_area(it).moved(it.at))
   + station.captions.map(((text, at)) => Area.around(at, 12 * text.size, 22))
   + [station.legend, station.title_block]
 

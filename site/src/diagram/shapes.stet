@@ -1,6 +1,6 @@
 // The symbol for each kind of fitting, and where its tag goes.
 import ../rules/drawing { Fitting, Kind }
-import ../rules/geometry { Point }
+import ../rules/geometry { Area, Point }
 
 // A shape is drawn round the origin, for a pipe that flows to the right. `reach` is how far it
 // extends toward its tag, and one that doesn't turn is drawn the same whichever way its pipe runs.
@@ -61,4 +61,11 @@ pub fn tag_offset(fitting: Fitting) -> Point {
   } else {
     Point { x: 0, y: reach + 16 }
   }
+}
+
+// The room for a valve's set point, measured from the valve. It's over the actuator of one on a
+// level pipe, and over the spring of one on an upright pipe.
+pub fn set_point_area(fitting: Fitting) -> Area {
+  middle = if fitting.heading.is_upright { Point { x: -44, y: -20 } } else { Point { x: 0, y: -40 } }
+  Area.around(middle, 64, 14)
 }

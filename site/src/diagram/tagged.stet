@@ -2,7 +2,7 @@
 import ../meeting
 import ../rules/drawing { Fitting }
 import ../rules/pins { figure }
-import ./shapes { tag_offset }
+import ./shapes { set_point_area, tag_offset }
 import ./symbol { Symbol }
 
 pub view Tagged(fitting: Fitting, is_lowest: Bool) {
@@ -16,6 +16,7 @@ pub view Tagged(fitting: Fitting, is_lowest: Bool) {
     <Symbol kind={fitting.kind} heading={fitting.heading}/>
     <text class="tag" x={offset.x} y={offset.y}>{fitting.tag}</text>
     <RatingPin fitting={fitting} is_lowest={is_lowest}/>
+    <SetPoint fitting={fitting}/>
     <ConcernPin tag={fitting.tag}/>
   </g>
 }
@@ -32,6 +33,15 @@ view RatingPin(fitting: Fitting, is_lowest: Bool) {
     <rect x={-width / 2} width={width} height="16" rx="4"/>
     <text y="12.5" text-anchor="middle">{text}</text>
   </g>
+}
+
+view SetPoint(fitting: Fitting) {
+  pressure = meeting.current.set_points.get(fitting.tag) else return
+  area = set_point_area(fitting)
+
+  <text class="set-point" x={area.left + area.width() / 2} y={area.bottom - 2} text-anchor="middle">
+    "Set {figure(pressure)}"
+  </text>
 }
 
 // The pin counts a fitting's open concerns, and has the color of the gravest.

@@ -6,6 +6,7 @@ import ../meeting
 import ../rules/drawing { Fitting }
 import ./badges { SectionChip }
 import ./concerns { ConcernList, NewConcern }
+import ./pressure_field { PressureField }
 import ./ratings { RatingForm }
 
 pub view FittingCard(fitting: Fitting) {
@@ -42,8 +43,22 @@ pub view FittingCard(fitting: Fitting) {
       </label>
     }
     <RatingForm tag={fitting.tag}/>
+    if fitting.kind.has_set_point() { <SetPointForm tag={fitting.tag}/> }
     <h3>"Concerns"</h3>
     <ConcernList concerns={meeting.current.concerns.filter(it => it.tag == fitting.tag)}/>
     <NewConcern tag={fitting.tag}/>
+  </div>
+}
+
+view SetPointForm(tag: Str) {
+  <div class="pair">
+    <label>
+      "Set at (barg)"
+      <PressureField
+        pressure={meeting.current.set_points.get(tag)}
+        placeholder="Not recorded"
+        on.enter={meeting.change(it => it.set_at(tag, value))}
+      />
+    </label>
   </div>
 }

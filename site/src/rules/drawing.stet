@@ -24,6 +24,8 @@ pub table Kind     | label: Str               | can_be_boundary: Bool {
   tie_in           | "Tie-in"                 | false
 }
 
+pub fn Kind.has_set_point(self) -> Bool { self is :relief_valve | :shutdown_valve }
+
 pub data Fitting { key tag: Text, kind: Kind, name: Text, at: Point, heading: Heading = :east }
 
 // Lines meet only where each has a tee at the same point.

@@ -33,6 +33,15 @@ pub fn Area.grown(self, margin: Int) -> Area {
   }
 }
 
+pub fn Area.moved(self, offset: Point) -> Area {
+  Area {
+    left: @left + offset.x,
+    top: @top + offset.y,
+    right: @right + offset.x,
+    bottom: @bottom + offset.y,
+  }
+}
+
 pub fn Area.include(edit self, point: Point) {
   (@left, @right) = (min(@left, point.x), max(@right, point.x))
   (@top, @bottom) = (min(@top, point.y), max(@bottom, point.y))

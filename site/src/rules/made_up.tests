@@ -20,6 +20,9 @@ pub fn written(pressure: Pressure) -> Text {
 
 const remarks: List<Text> = ["Leaks", `A 6" bore, or 8"?`, "Two\nlines", "Über 50 °C"]
 
+// The station's relief and shutdown valves, which were read off the drawing by hand.
+pub const settable: List<Text> = ["ESD-101", "SSV-501", "SSV-502", "ESD-601", "PSV-601"]
+
 // A careful chair names each piece of pipe once and reviews it, and a hasty one names pipe at
 // random. Either may move a boundary or change a rating afterward.
 pub fn review(seed: u32) -> Review {
@@ -80,6 +83,10 @@ pub fn review(seed: u32) -> Review {
   if rng.below(2) == 0 {
     tag = sheet.fittings[rng.below(sheet.fittings.size)].tag
     made.rate(tag, Rating { pressure: any_pressure(edit rng), source: :unconfirmed })
+  }
+
+  for tag in settable {
+    if rng.below(2) == 0 { made.set_at(tag, any_pressure(edit rng)) }
   }
 
   made

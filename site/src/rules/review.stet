@@ -33,12 +33,14 @@ pub data Section {
 // The station's fingerprint at the time when reviews were saved without one.
 const first_fingerprint = "a09a3800c9e19541"
 
-// The other fields have no defaults, or any JSON object at all would read as an empty review.
+// Only the fields that older reviews lack have defaults, or any JSON object at all would read as an
+// empty review.
 pub type Review {
   pub readonly made_on: Text = first_fingerprint,  // The fingerprint of its drawing.
   pub readonly boundaries: List<Text>,
   pub readonly sections: List<Section>,
   pub readonly ratings: Map<Text, Rating>,
+  pub readonly set_points: Map<Text, Pressure> = Map(),
   pub readonly concerns: List<Concern>,
 }
   // No two sections start from the same segment, so each has some pipe of its own.
@@ -245,6 +247,26 @@ pub fn Review.rate(edit self, tag: Str, rating: Rating?) {
   if rating is some(recorded) { @ratings[tag] = recorded } else { _ = @ratings.swap_remove(tag) }
 }
 
+pub fn Review.set_at(edit self, tag: Str, set_point: Pressure?) {
+  claim every drawing: Drawing {
+    if drawing.fitting(tag)?.kind.has_set_point() == true { still_fits(old self, self, drawing) }
+  }
+
+  claim @set_points.get(tag) == set_point
+  claim every other: Text {
+    other == tag or @set_points.get(other) == (old @set_points).get(other)
+  }
+
+  // It leaves alone the ratings, and the boundaries and sections that the colors follow from.
+  claim identical(self, Review { ..old self, set_points: @set_points })
+
+  if set_point is some(pressure) {
+    @set_points[tag] = pressure
+  } else {
+    _ = @set_points.swap_remove(tag)
+  }
+}
+
 // Adds a concern, or replaces the one that has its id.
 pub fn Review.pin(edit self, concern: Concern) {
   claim every drawing: Drawing {
@@ -298,6 +320,7 @@ pub fn Review.fits(self, drawing: Drawing) -> Bool {
       section => drawing.find_segment(section.seed) is not none and not section.name.is_empty()
     )
     and @ratings.all((tag, _) => drawing.fitting(tag) is not none)
+    and @set_points.all((tag, _) => drawing.fitting(tag)?.kind.has_set_point() == true)
     and @concerns.all(concern => drawing.fitting(concern.tag) is not none)
     and Set.of(@concerns.map(concern => concern.id)).size == @concerns.size
 }

@@ -58,6 +58,8 @@ test "a review that names anything off the drawing doesn't fit it" {
       ..Review(sheet),
       ratings: Map.of(["HV-999"], tag => (tag, Rating { pressure: 5, source: :nameplate })),
     },
+    Review { ..Review(sheet), set_points: Map.of(["PSV-999"], tag => (tag, Pressure(5))) },
+    Review { ..Review(sheet), set_points: Map.of(["HV-506"], tag => (tag, Pressure(5))) },
     Review { ..Review(sheet), concerns: [Concern { id: "a", tag: "HV-999" }] },
     Review {
       ..Review(sheet),

@@ -2,6 +2,7 @@
 // same.
 import ./coloring { spread }
 import ./geometry { Leg, legs }
+import ./made_up
 
 fn colored_from(seed: Str, boundaries: [Text]) -> List<Text> {
   spread(sheet.piping(boundaries), [seed]).members(0).map(index => sheet.pipes[index].segment.id)
@@ -82,6 +83,10 @@ test "a boundary can go at every valve, flange and insulating joint, and nowhere
     expect it.kind.can_be_boundary
       == ["HV", "ESD", "SSV", "PCV", "TCV", "NRV", "PSV", "FL", "IJ"].has(letters)
   }
+}
+
+test "just the relief and shutdown valves have a set point" {
+  expect sheet.fittings.filter(it => it.kind.has_set_point()).map(it => it.tag) == made_up.settable
 }
 
 test "the segments cover the whole length of every line" {

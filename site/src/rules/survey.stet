@@ -21,7 +21,7 @@ pub table Status | label: Str {
 }
 
 // A fitting, as one section lists it.
-pub data Item { fitting: Fitting, rating: Rating?, is_boundary: Bool, is_lowest: Bool }
+pub data Item { fitting: Fitting, rating: Rating?, set_point: Pressure?, is_boundary: Bool, is_lowest: Bool }
 
 pub data Summary {
   number: Int,
@@ -82,7 +82,9 @@ pub fn Survey.new(drawing: Drawing, review: Review) -> Survey {
 
   claim every fitting in drawing.fittings {
     is_unassigned(result.coloring, fitting.tag) == (any it in result.unassigned_items {
-      it.fitting == fitting and it.rating == review.ratings.get(fitting.tag)
+      it.fitting == fitting
+        and it.rating == review.ratings.get(fitting.tag)
+        and it.set_point == review.set_points.get(fitting.tag)
     })
   }
 
@@ -161,7 +163,7 @@ pub spec fn is_faithful(
     and ratings.is_lowest(coloring, position, review.ratings, summary.lowest)
 }
 
-// A summary lists just the fittings on its pipe, with their ratings, and just their concerns.
+// A summary lists just the fittings on its pipe, with their figures, and just their concerns.
 pub spec fn has_own_pins(
   drawing: Drawing,
   coloring: Coloring,
@@ -176,6 +178,7 @@ pub spec fn has_own_pins(
     and (every i, item in summary.items {
       item.fitting == fittings[i]
         and item.rating == review.ratings.get(item.fitting.tag)
+        and item.set_point == review.set_points.get(item.fitting.tag)
         and item.is_boundary == review.boundaries.has(item.fitting.tag)
         and item.is_lowest == (item.rating is some(rating) and rating.pressure == summary.lowest)
     })
@@ -386,6 +389,7 @@ fn item(review: Review, fitting: Fitting, lowest: Pressure?) -> Item {
   Item {
     fitting,
     rating,
+    set_point: review.set_points.get(fitting.tag),
     is_boundary: review.boundaries.has(fitting.tag),
     is_lowest: rating is some(it) and it.pressure == lowest,
   }

@@ -28,6 +28,8 @@ pub fn Worksheet.new(survey: Survey, summary: Summary) -> Worksheet {
     concern_listing("Concerns", summary.concerns),
     item_listing("Fittings", summary.items),
   ]
+  set_points = set_point_listing("Set points", summary.items)
+  if not set_points.rows.is_empty() { listings.push(set_points) }
   listings.append(unassigned_listings(survey))
   Worksheet {
     title: summary.title(),
@@ -104,6 +106,7 @@ fn unassigned_listings(survey: Survey) -> List<Listing> {
   listings = [
     concern_listing("Concerns on unassigned pipe", survey.unassigned_concerns),
     item_listing("Ratings on unassigned pipe", rated),
+    set_point_listing("Set points on unassigned pipe", survey.unassigned_items),
   ]
   listings.filter(it => not it.rows.is_empty())
 }
@@ -122,6 +125,19 @@ fn item_listing(title: Str, items: [Item]) -> Listing {
     headings: ["Tag", "Service", "Rating (barg)", "Taken from", "Notes"],
     rows: items.map(item_row),
   }
+}
+
+fn set_point_listing(title: Str, items: [Item]) -> Listing {
+  Listing {
+    title,
+    headings: ["Tag", "Service", "Set at (barg)"],
+    rows: items.filter_map(set_point_row),
+  }
+}
+
+fn set_point_row(item: Item) -> List<Text>? {
+  set_point = try item.set_point
+  [item.fitting.tag, item.fitting.name, figure(set_point)]
 }
 
 fn link_row(survey: Survey, link: Link) -> List<Text> {

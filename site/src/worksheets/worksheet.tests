@@ -53,7 +53,11 @@ test "a full set has every concern and rating that was pinned" (seed: u32) {
   }
 
   for tag, it in review.ratings {
-    expect rows.any(row => row[0] == tag and row[2..4] == [written(it.pressure), it.source.label])
+    expect rows.any(
+      row => row[0] == tag
+        and row.size == 5
+        and row[2..4] == [written(it.pressure), it.source.label]
+    )
   }
 }
 
@@ -64,6 +68,7 @@ test "each worksheet lists as unassigned just the pins that no section has" (see
   pinned = [
     ("Concerns on unassigned pipe", review.concerns.map(it => it.tag)),
     ("Ratings on unassigned pipe", review.ratings.keys()),
+    ("Set points on unassigned pipe", review.set_points.keys()),
   ]
   for paper in papers {
     for (title, tags) in pinned {
@@ -116,6 +121,18 @@ test "a worksheet has its section's fittings, lowest rating and warnings" (seed:
 
     caution = paper.all("Caution").first_where(it => it.contains("no rating yet")) else "0 "
     expect caution.starts_with("{tags.size - recorded.size} ")
+  }
+}
+
+test "a worksheet has the set point of each valve on its pipe" (seed: u32) {
+  review = made_up.review(seed)
+  for paper in full_set(review) {
+    var rows = List<List<Text>>()
+    for it in fittings_on(paper.segments()) {
+      if review.set_points.get(it.tag) is some(set) { rows.push([it.tag, it.name, written(set)]) }
+    }
+
+    expect (paper.tables.get("Set points") else []) == rows
   }
 }
 
