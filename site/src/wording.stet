@@ -1,4 +1,5 @@
 // Sentences that the panel, the printed worksheet and the downloaded one all share.
+import ./rules/borders { Border }
 import ./rules/figures { Revision }
 import ./rules/links { Link }
 import ./rules/pins { Pressure, barg, figure }
@@ -66,6 +67,18 @@ fn revision_sentence(revision: Revision) -> Text {
 fn from_and_to(from: Pressure?, to: Pressure?) -> Text {
   before = from.map(it => if to is none { barg(it) } else { figure(it) })
   "from {before else "not recorded"} to {to.map(barg) else "not recorded"}"
+}
+
+pub fn beyond(survey: Survey, border: Border) -> Text {
+  match border.beyond {
+    :section(position) => {
+      other = survey.summaries[position]
+      pressure = other.section.operating_pressure.map(it => "at {barg(it)}")
+      "{other.title()}, {pressure else "with no operating pressure recorded"}"
+    }
+    :unassigned => "Unassigned pipe"
+    :itself => "This section itself"
+  }
 }
 
 pub fn link_title(link: Link) -> Text {

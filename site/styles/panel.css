@@ -73,6 +73,9 @@
 .lowest input { width: 100% }
 .lowest p { grid-column: 1 / -1; margin: 0; font-size: 13px }
 
+.borders { display: grid; grid-template-columns: auto minmax(0, 1fr); gap: 3px 14px; font-size: 13px }
+.borders > * { margin: 0; font-size: inherit; overflow-wrap: anywhere }
+
 .fittings small { display: block; white-space: normal }
 .fittings td { padding-block: 4px }
 .fittings input { width: 88px; text-align: end }

@@ -51,6 +51,7 @@ pub view SectionCard(summary: Summary) {
         on.change={change(section, :intent(value))}
       ></textarea>
     </label>
+    <Boundaries summary={summary}/>
     <Links heading="Bypasses" links={summary.links}/>
     <h3>"Concerns"</h3>
     if summary.concerns.is_empty() { <p class="muted">"None yet. Open a fitting to pin one."</p> }
@@ -112,6 +113,17 @@ view Colors(section: Section) {
       ></button>
     }
   </div>
+}
+
+view Boundaries(summary: Summary) {
+  if summary.borders.is_empty() { return }
+  <h3>"Beyond its boundaries"</h3>
+  <dl class="borders">
+    for border in summary.borders {
+      <dt>{border.tag}</dt>
+      <dd>{wording.beyond(meeting.findings, border)}</dd>
+    }
+  </dl>
 }
 
 view SignOff(summary: Summary) {

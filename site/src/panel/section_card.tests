@@ -102,3 +102,23 @@ test "a section keeps its own design intent, and can be reopened" {
   tab.press_in("Reopen section", "enter")
   expect tab.texts(css(".pager .badge")) == ["Not reviewed"]
 }
+
+test "a section's card says what's beyond each of its boundaries" {
+  tab = inlet_and_filters()
+  tab.type("Operates at (barg)", "70")
+  toggle_boundaries(tab, ["HV-201"])
+  expect tab.texts(css(".borders > *")) == [
+    "FL-101",
+    "1. Inlet, with no operating pressure recorded",
+    "HV-201",
+    "This section itself",
+    "HV-205",
+    "Unassigned pipe",
+    "HV-206",
+    "Unassigned pipe",
+    "FL-301",
+    "Unassigned pipe",
+  ]
+  tab.click("Previous section")
+  expect tab.texts(css(".borders > *")) == ["FL-101", "2. Filters, at 70 barg"]
+}

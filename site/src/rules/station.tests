@@ -23,6 +23,14 @@ test "three pipes meet at every junction" {
   }
 }
 
+// The rules take a boundary to have two sides, and a valve's inlet to be the pipe that runs to it.
+test "one pipe runs to each fitting that can be a boundary, and one runs from it" {
+  for it in sheet.fittings.filter(it => it.kind.can_be_boundary) {
+    expect sheet.pipes.count(pipe => pipe.segment.to == :fitting(it.tag)) == 1
+    expect sheet.pipes.count(pipe => pipe.segment.from == :fitting(it.tag)) == 1
+  }
+}
+
 test "every leg runs across or down the sheet" {
   for leg in sheet.pipes.flat_map(pipe => legs(pipe.points)) {
     expect (leg.from.x == leg.to.x) != (leg.from.y == leg.to.y)

@@ -1,5 +1,6 @@
 // All that follows from a review: what each section holds, what joins it to others, and what's
 // left.
+import ./borders { Border }
 import ./branches
 import ./bypasses
 import ./coloring { Coloring }
@@ -31,6 +32,7 @@ pub data Summary {
   unreviewed: List<Int>,
   revisions: List<Revision>,
   items: List<Item>,
+  borders: List<Border>,
   lowest: Pressure?,
   exposure: Exposure?,
   concerns: List<Concern>,
@@ -339,6 +341,9 @@ fn summarize(
     exposure: exposure.weakest(
       coloring, position, section.operating_pressure, drawing.fittings, review.ratings,
     ),
+    borders: items
+      .filter(it => it.is_boundary)
+      .map(it => borders.border(coloring, position, it.fitting.tag)),
     links: own_links,
     section,
     segments,

@@ -27,7 +27,6 @@ test "a section's file has its extent, its lowest rating, its concerns and its f
     `Design intent,"Take gas from the pipeline, and shut it off in an emergency."`,
     "Operates at,70 barg",
     "Lowest rating,94 barg at IJ-101",
-    "Boundaries,FL-101",
     `Pipe segments,"G-100.1–5, G-101.1–2"`,
     `"Unassigned in station","Filter A drain and 2 more lines (D-203.2, D-204.2, D-205.1); Vent header and 3 more lines (G-601.2, V-701.2, V-702.2, V-700.1–3); Odorant injection (O-602.1–2); Boiler fuel gas (F-800.2–4)"`,
     ",",
@@ -44,6 +43,10 @@ test "a section's file has its extent, its lowest rating, its concerns and its f
     "ESD-101,Inlet shutdown,102,Nameplate,",
     "FL-101,Filter skid inlet,100,Datasheet,Boundary",
     "HV-101,Pressurizing valve,102,Nameplate,",
+    ",",
+    "Boundaries,",
+    "Tag,Beyond it",
+    `FL-101,"2. Filters, at 70 barg"`,
   ]
 }
 
@@ -67,7 +70,7 @@ test "a printed worksheet traces an open bypass, and warns of the weaker section
   tab = open_tab("/")
   tab.click("Worksheets")
   tab.type("Sections to export", "5. Regulator inlet")
-  expect tab.texts(css(".worksheet dd"))[..9] == [
+  expect tab.texts(css(".worksheet dd"))[..8] == [
     "Open bypass",
     "Feed the duty and standby regulators.",
     "70 barg",
@@ -75,11 +78,15 @@ test "a printed worksheet traces an open bypass, and warns of the weaker section
     "Operates at 70 barg, and is open to pipe rated 19.6 barg at ESD-601.",
     "8 fittings have no rating yet, and may be weaker.",
     "It's open to 6. Low-pressure outlet, whose lowest rating is 19.6 barg.",
-    "FL-501, PCV-501 and PCV-502",
     "G-500.2, G-501.1–3, G-502.1–4, G-503.1–2",
   ]
   expect tab.texts(css(".worksheet td"))[..2]
     == ["Regulator bypass", "5. Regulator inlet and 6. Low-pressure outlet"]
+  expect tab.texts(css(".worksheet tr", showing: ", at ")) == [
+    "FL-501 4. Preheater, at 70 barg",
+    "PCV-501 6. Low-pressure outlet, at 16 barg",
+    "PCV-502 6. Low-pressure outlet, at 16 barg",
+  ]
   expect tab.count(css(".worksheet .wash")) == 10 and tab.count(css(".worksheet .open-route")) == 1
   tab.type("Sections to export", "3. Meter runs")
   expect tab.texts(css(".worksheet .danger dd"))

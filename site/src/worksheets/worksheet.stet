@@ -27,6 +27,11 @@ pub fn Worksheet.new(survey: Survey, summary: Summary) -> Worksheet {
     },
     concern_listing("Concerns", summary.concerns),
     item_listing("Fittings", summary.items),
+    Listing {
+      title: "Boundaries",
+      headings: ["Tag", "Beyond it"],
+      rows: summary.borders.map(it => [it.tag, wording.beyond(survey, it)]),
+    },
   ]
   set_points = set_point_listing("Set points", summary.items)
   if not set_points.rows.is_empty() { listings.push(set_points) }
@@ -75,10 +80,6 @@ fn rating_facts(survey: Survey, summary: Summary) -> List<Fact> {
 // Every worksheet lists the unassigned pipe, so that no segment is missing from a full set.
 fn extent_facts(survey: Survey, summary: Summary) -> List<Fact> {
   var facts: List<Fact> = [
-    Fact {
-      label: "Boundaries",
-      text: wording.listed(summary.tags_where(item => item.is_boundary)),
-    },
     Fact { label: "Pipe segments", text: wording.segment_ids(summary.segments) },
   ]
   if summary.status == :grown {

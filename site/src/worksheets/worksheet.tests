@@ -88,7 +88,8 @@ test "a worksheet has its section's fittings, lowest rating and warnings" (seed:
       tag => review.ratings.get(tag) is some(own) and recorded.all(it => own.pressure <= it)
     )
 
-    expect names_in(paper.one("Boundaries")) == tags.filter(tag => review.boundaries.has(tag))
+    expect paper.tables["Boundaries"].map(row => row[0])
+      == tags.filter(tag => review.boundaries.has(tag))
     expect paper.tables["Fittings"].map(row => (row[0], row[1]))
       == fittings.map(it => (it.tag, it.name))
     for row in paper.tables["Fittings"] {
@@ -133,6 +134,29 @@ test "a worksheet has the set point of each valve on its pipe" (seed: u32) {
     }
 
     expect (paper.tables.get("Set points") else []) == rows
+  }
+}
+
+test "a worksheet says what's beyond each boundary, as the sheet of that pipe does" (seed: u32) {
+  papers = full_set(made_up.review(seed))
+  for paper in papers {
+    for row in paper.tables["Boundaries"] {
+      sides = all_segments.filter(it => made_up.ends(it).has(:fitting(row[0])))
+      far = sides.first_where(it => not paper.segments().has(it)) else {
+        expect row[1] == "This section itself"
+        continue
+      }
+
+      other = papers.first_where(it => it.segments().has(far)) else {
+        expect row[1] == "Unassigned pipe"
+        continue
+      }
+
+      expect row[1] == match other.one("Operates at") {
+        "Not recorded" => "{other.one("Section")}, with no operating pressure recorded"
+        pressure => "{other.one("Section")}, at {pressure}"
+      }
+    }
   }
 }
 
