@@ -66,6 +66,11 @@ pub fn tag_offset(fitting: Fitting) -> Point {
 // The room for a valve's set point, measured from the valve. It's over the actuator of one on a
 // level pipe, and over the spring of one on an upright pipe.
 pub fn set_point_area(fitting: Fitting) -> Area {
-  middle = if fitting.heading.is_upright { Point { x: -44, y: -20 } } else { Point { x: 0, y: -40 } }
+  middle = if fitting.heading.is_upright {
+    Point { x: -44, y: -20 }
+  } else {
+    Point { x: 0, y: -40 }
+  }
+
   Area.around(middle, 64, 14)
 }

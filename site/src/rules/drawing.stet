@@ -24,6 +24,7 @@ pub table Kind     | label: Str               | can_be_boundary: Bool {
   tie_in           | "Tie-in"                 | false
 }
 
+pub fn Kind.is_valve(self) -> Bool { @can_be_boundary and self is not :flange | :insulating_joint }
 pub fn Kind.has_set_point(self) -> Bool { self is :relief_valve | :shutdown_valve }
 
 pub data Fitting { key tag: Text, kind: Kind, name: Text, at: Point, heading: Heading = :east }

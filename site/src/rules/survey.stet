@@ -22,7 +22,13 @@ pub table Status | label: Str {
 }
 
 // A fitting, as one section lists it.
-pub data Item { fitting: Fitting, rating: Rating?, set_point: Pressure?, is_boundary: Bool, is_lowest: Bool }
+pub data Item {
+  fitting: Fitting,
+  rating: Rating?,
+  set_point: Pressure?,
+  is_boundary: Bool,
+  is_lowest: Bool,
+}
 
 pub data Summary {
   number: Int,
