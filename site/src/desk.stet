@@ -30,15 +30,19 @@ pub live open_summary: Summary? =
 // A fitting's card covers whatever else the panel was showing.
 pub var open_tag: Text? = none
 
-// A finding is traced only for as long as it stands.
-var asked_to_trace: List<Int>? = none
+// Several breaks may put the same pipe at risk, so a break is known by its tag.
+pub type Trace = pipe(List<Int>) | pressure_break(Text)
 
-pub live traced: List<Int>? = if @asked_to_trace is some(segments)
-    and meeting.findings.has_finding(segments) {
-  segments
-} else {
-  none
+// A finding is traced only for as long as it stands.
+var asked_to_trace: Trace? = none
+
+pub live traced: List<Int>? = match @asked_to_trace {
+  some(:pipe(segments)) if meeting.findings.has_finding(segments) => segments
+  some(:pressure_break(tag)) => meeting.findings.breaks.first_where(it => it.tag == tag)?.risk.pipe
+  else => none
 }
+
+pub live shown_trace: Trace? = if @traced is none { none } else { @asked_to_trace }
 
 // The segments that stand out, while the color on the rest fades.
 pub live spotlight: List<Int>? = if @traced is not none {
@@ -63,17 +67,13 @@ pub fn show(chosen: Tab) {
   @asked_to_trace = none
 }
 
-pub fn toggle_trace(segments: [Int]) {
-  @asked_to_trace = if @traced is some(traced) and traced == segments {
-    none
-  } else {
-    copy segments
-  }
+pub fn toggle_trace(trace: Trace) {
+  @asked_to_trace = if @shown_trace == trace { none } else { trace }
 }
 
 pub fn show_finding(segments: [Int]) {
   show(:findings)
-  toggle_trace(segments)
+  toggle_trace(:pipe(segments))
   Window.scroll_into_view("traced-finding")
 }
 

@@ -25,6 +25,8 @@ test "a first visit shows the example, with its bypass, its weak valve and its f
   show_list(tab, "Findings")
   expect tab.texts(css(".finding .words")) == [
     "Regulator bypass",
+    "PCV-501",
+    "PCV-502",
     "Filter A drain and 2 more lines",
     "Vent header and 3 more lines",
     "Odorant injection",

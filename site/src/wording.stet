@@ -1,5 +1,6 @@
 // Sentences that the panel, the printed worksheet and the downloaded one all share.
 import ./rules/borders { Border }
+import ./rules/breaks { Break, Device }
 import ./rules/figures { Revision }
 import ./rules/links { Link }
 import ./rules/pins { Pressure, barg, figure }
@@ -94,6 +95,16 @@ pub fn link_detail(link: Link) -> Text {
   } else {
     "Joined through {tags}, with no boundary on the way."
   }
+}
+
+pub fn devices(at: Break) -> Text { listed(at.devices.map(device)) }
+
+fn device(it: Device) -> Text {
+  if it.set_point is some(pressure) { "{it.tag} (set at {barg(pressure)})" } else { it.tag }
+}
+
+pub fn limit(at: Break) -> Text? {
+  at.risk.limit.map(pressure => "{barg(pressure)} at {listed(at.risk.weakest)}")
 }
 
 // Calls some pipe after the line of its longest segment.

@@ -95,7 +95,7 @@
 
 .finding { display: grid; gap: 7px; padding: 10px 12px; border: 1px solid var(--border); border-radius: 8px }
 .finding .title-row { margin: -4px -6px -2px 0 }
-.finding p { margin: 0; font-size: 13px }
+.finding :is(p, .verdict) { margin: 0; font-size: 13px }
 .finding.urgent { border-color: var(--red-pen) }
 #traced-finding { box-shadow: 0 0 0 3px color-mix(in srgb, var(--red-pen) 25%, transparent) }
 

@@ -1,5 +1,6 @@
-// Small marks that stand for a section, wherever one is mentioned.
+// Small marks that stand for a section or a break, wherever one is mentioned.
 import ../desk
+import ../rules/breaks { Verdict }
 import ../rules/survey { Status, Summary }
 
 pub view Swatch(summary: Summary) {
@@ -23,4 +24,14 @@ table tone(status: Status) -> Literal {
 
 pub view StatusBadge(status: Status) {
   <span class="badge {tone(status)}">{status.label}</span>
+}
+
+table verdict_tone(verdict: Verdict) -> Literal {
+  :unprotected or :open_bypass => "danger"
+  :ratings_missing             => "warning"
+  :protected or :fully_rated   => "success"
+}
+
+pub view VerdictBadge(verdict: Verdict) {
+  <span class="badge {verdict_tone(verdict)}">{verdict.label}</span>
 }

@@ -1,11 +1,14 @@
-// What the page has found: bypasses, ratings that are too low, and pipe that nobody has reviewed.
+// What the page has found: bypasses, pressure breaks, ratings that are too low, and pipe that
+// nobody has reviewed.
 import icons { Icon }
-import ../desk
+import ../desk { Trace }
 import ../meeting
+import ../rules/breaks { Break }
 import ../rules/links { Link }
+import ../rules/pins { barg }
 import ../rules/station { sheet }
 import ../wording
-import ./badges { SectionChip }
+import ./badges { SectionChip, VerdictBadge }
 
 pub view Findings() {
   survey = meeting.findings
@@ -13,6 +16,7 @@ pub view Findings() {
 
   <div class="page">
     <Links heading="Open bypasses" links={survey.open_links()}/>
+    <Breaks breaks={survey.breaks}/>
     if not warned.is_empty() { <h3>"Rated below operating pressure"</h3> }
     for summary in warned key summary.section.seed {
       for warning in wording.warnings(summary) {
@@ -24,7 +28,7 @@ pub view Findings() {
     }
     if not survey.idle_boundaries.is_empty() { <h3>"Boundaries that divide nothing"</h3> }
     for boundary in survey.idle_boundaries {
-      <Finding title={boundary.tag} segments={boundary.sides}>
+      <Finding title={boundary.tag} trace={:pipe(boundary.sides)}>
         <p>"Color has found a way round, so the same section is on both sides."</p>
       </Finding>
     }
@@ -42,7 +46,7 @@ view Unreviewed() {
     <p class="alert success">"None. Every pipe is in a section that has been reviewed."</p>
   }
   for branch in survey.unassigned key branch {
-    <Finding title={wording.services(branch)} segments={branch}>
+    <Finding title={wording.services(branch)} trace={:pipe(branch)}>
       <p>"Unassigned: {wording.segment_ids(branch)}"</p>
       <div class="chips">
         <button class="small" on.click={desk.name_section(sheet.longest(branch))}>
@@ -52,7 +56,7 @@ view Unreviewed() {
     </Finding>
   }
   for summary in survey.summaries.filter(it => it.status == :grown) key summary.section.seed {
-    <Finding title={wording.services(summary.unreviewed)} segments={summary.unreviewed}>
+    <Finding title={wording.services(summary.unreviewed)} trace={:pipe(summary.unreviewed)}>
       <p>"Gained since its section was reviewed: {wording.segment_ids(summary.unreviewed)}"</p>
       <div class="chips"><SectionChip summary={summary}/></div>
     </Finding>
@@ -78,7 +82,7 @@ view Unreviewed() {
 pub view Links(heading: Str, links: [Link]) {
   if not links.is_empty() { <h3>{heading}</h3> }
   for link in links {
-    <Finding title={wording.link_title(link)} segments={link.route} is_urgent={link.is_open}>
+    <Finding title={wording.link_title(link)} trace={:pipe(link.route)} is_urgent={link.is_open}>
       <div class="chips">
         for position in link.sections {
           <SectionChip summary={meeting.findings.summaries[position]}/>
@@ -108,8 +112,28 @@ view Remedies(link: Link) {
   </div>
 }
 
-view Finding(title: Str, segments: [Int], is_urgent: Bool = false, children: view()) {
-  is_traced = desk.traced is some(traced) and traced == segments
+pub view Breaks(breaks: [Break]) {
+  if not breaks.is_empty() { <h3>"Pressure breaks"</h3> }
+  for it in breaks {
+    <Finding title={it.tag} trace={:pressure_break(it.tag)} is_urgent={it.verdict == :unprotected}>
+      <div class="verdict">
+        <VerdictBadge verdict={it.verdict}/>
+        if not it.devices.is_empty() { " by {wording.devices(it)}" }
+      </div>
+      <div class="chips">
+        <SectionChip summary={meeting.findings.summaries[it.high.section]}/>
+        "to"
+        <SectionChip summary={meeting.findings.summaries[it.low.section]}/>
+      </div>
+      <p>
+        "High pressure {barg(it.high.pressure)}. Limit {wording.limit(it) else "not recorded"}. {it.risk.unrated} unrated."
+      </p>
+    </Finding>
+  }
+}
+
+view Finding(title: Str, trace: Trace, is_urgent: Bool = false, children: view()) {
+  is_traced = desk.shown_trace == trace
 
   <div
     class="finding"
@@ -122,7 +146,7 @@ view Finding(title: Str, segments: [Int], is_urgent: Bool = false, children: vie
         class="ghost small"
         aria-label="Show {title}"
         aria-pressed={is_traced}
-        on.click={desk.toggle_trace(segments)}
+        on.click={desk.toggle_trace(trace)}
       >
         <Icon name={icons.eye}/>"Show"
       </button>

@@ -1,4 +1,5 @@
 import test_tabs { BrowserTab, css, open_tab }
+import ../rules/by_hand
 import ../rules/made_up
 import ../steps {
   click_pipe, colored, enter, name_section, open_blank_review, open_review, open_section, rate,
@@ -164,9 +165,11 @@ test "a boundary that color has gone round is pointed out" {
   expect not tab.is_visible("Show ESD-101") and tab.is_visible("Findings 2")
 }
 
-test "the tab counts every finding that's listed, apart from a bypass that has a boundary" {
-  tab = open_review(made_up.varied())
+test "the tab counts every finding that's listed, apart from bypasses and breaks that need nothing" {
+  tab = open_review(each(made_up.varied(), by_hand.every_verdict()))
   show_list(tab, "Findings")
-  listed = tab.texts(css(".finding:not(.waiting) p"))
-  expect tab.is_visible("Findings {listed.count(it => not it.starts_with("It has a boundary"))}")
+  listed = tab.texts(css(".finding:not(.waiting, :has(.verdict)) p"))
+  others = listed.count(it => not it.starts_with("It has a boundary"))
+  breaks = tab.texts(css(".verdict")).count(it => it is "Unprotected" | "Ratings missing")
+  expect tab.is_visible("Findings {others + breaks}")
 }

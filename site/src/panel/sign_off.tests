@@ -45,11 +45,13 @@ test "the card, the worksheet and Findings say what changed, which counts as one
   said = "Operating pressure went from 70 to 10 barg. IJ-101 went from 94 to 20 barg."
   tab = open_tab("/")
   toggle_boundaries(tab, ["HV-506"])
-  expect tab.is_visible("Findings 5")
+  expect tab.is_visible("Findings 7")
   open_section(tab, "Station inlet")
   enter(tab, "Rating of IJ-101", "20")
   enter(tab, "Operates at (barg)", "10")
-  expect tab.texts(css(".page .alert")) == [said] and tab.is_visible("Findings 6")
+
+  // The other new finding is FL-101, which is now an unprotected break.
+  expect tab.texts(css(".page .alert")) == [said] and tab.is_visible("Findings 9")
   tab.click("Worksheet")
   expect tab.texts(css(".worksheet .danger > *")) == [changed, said]
   tab.click("Close")

@@ -153,3 +153,5 @@ fn devices(
 
   found
 }
+
+pub fn Break.reaches(self, segments: [Int]) -> Bool { @risk.pipe.any(it => segments.has(it)) }

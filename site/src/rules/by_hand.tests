@@ -145,3 +145,8 @@ pub fn with_many_breaks(seed: u32) -> Review {
 
   made
 }
+
+// One review for the page tests, whose breaks have every verdict.
+pub fn every_verdict() -> Review { with_many_breaks(2800) }
+
+expect Set.of(breaks(every_verdict()).map(it => it.verdict)).size == 5

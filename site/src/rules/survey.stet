@@ -2,6 +2,7 @@
 // left.
 import ./borders { Border }
 import ./branches
+import ./breaks { Break }
 import ./bypasses
 import ./coloring { Coloring }
 import ./drawing { Drawing, Fitting }
@@ -43,6 +44,7 @@ pub data Summary {
   exposure: Exposure?,
   concerns: List<Concern>,
   links: List<Link>,
+  breaks: List<Break>,
 }
 
 // A boundary that has the same section on both sides, because its color found a way round.
@@ -52,6 +54,7 @@ pub data Survey {
   coloring: Coloring,
   summaries: List<Summary>,
   links: List<Link>,
+  breaks: List<Break>,
   unassigned: List<List<Int>>,
   unassigned_items: List<Item>,
   unassigned_concerns: List<Concern>,
@@ -137,14 +140,16 @@ pub fn Survey.new(drawing: Drawing, review: Review) -> Survey {
     a_way_out_is_linked(coloring, all_links, position)
   }
 
+  all_breaks = breaks.find(drawing, review, coloring)
   var summaries = List<Summary>()
   for position in 0..review.sections.size {
-    summaries.push(summarize(drawing, review, coloring, all_links, position))
+    summaries.push(summarize(drawing, review, coloring, all_links, all_breaks, position))
   }
 
   Survey {
     summaries,
     links: all_links,
+    breaks: all_breaks,
     unassigned: branches.unassigned(coloring),
     unassigned_items: drawing.fittings
       .filter(it => is_unassigned(coloring, it.tag))
@@ -316,6 +321,7 @@ fn summarize(
   review: Review,
   coloring: Coloring,
   all_links: [Link],
+  all_breaks: [Break],
   position: Int,
 ) -> Summary {
   proved require exposure.has_own_seed(coloring, position)
@@ -351,6 +357,7 @@ fn summarize(
       .filter(it => it.is_boundary)
       .map(it => borders.border(coloring, position, it.fitting.tag)),
     links: own_links,
+    breaks: all_breaks.filter(it => it.high.section == position or it.reaches(segments)),
     section,
     segments,
     unreviewed,
@@ -508,6 +515,7 @@ pub fn Survey.is_complete(self) -> Bool {
 // How many things need attention, beyond the sections that are waiting their turn.
 pub fn Survey.problem_count(self) -> Int {
   @open_links().size
+    + @breaks.count(it => it.verdict.is_finding)
     + @unassigned.size
     + @idle_boundaries.size
     + @summaries.count(it => it.is_underrated())
