@@ -4,7 +4,7 @@ import ../diagram/paths
 import ../steps {
   enter, name_section, open_file, open_section, rate, set_at, show_list, toggle_boundaries,
 }
-import ../worksheets/reading { segments_in }
+import ../worksheets/reading { Paper, segments_in }
 
 with test_tabs
 
@@ -126,6 +126,14 @@ test "a break is shown for its high section, and for each that has pipe at risk"
     open_section(tab, name)
     expect shown(tab) == if name == "Preheater" { [] } else { as_marked }
   }
+
+  tab.click("Worksheets")
+  tab.click("Download 7 CSV files")
+  sheets = tab.downloads().map(file => Paper(file.text()))
+  expect sheets
+      .filter(it => it.tables["Pressure breaks"].any(row => row[0] == "HV-506"))
+      .map(it => it.one("Section"))
+    == ["5. Regulator inlet", "6. Low-pressure outlet", "7. Town feed"]
 }
 
 test "a drain is a break once it has an operating pressure, and its ratings decide the verdict" {

@@ -29,8 +29,11 @@ test "a section's file has its extent, its lowest rating, its concerns and its f
     "Lowest rating,94 barg at IJ-101",
     `Pipe segments,"G-100.1–5, G-101.1–2"`,
     `"Unassigned in station","Filter A drain and 2 more lines (D-203.2, D-204.2, D-205.1); Vent header and 3 more lines (G-601.2, V-701.2, V-702.2, V-700.1–3); Odorant injection (O-602.1–2); Boiler fuel gas (F-800.2–4)"`,
+    "Relief capacity,Not checked. A relief valve or vent that protects a break may be too small for the flow.",
     ",",
     "Bypasses,None",
+    ",",
+    "Pressure breaks,None",
     ",",
     "Concerns,",
     "Tag,Severity,Concern,Action by,State",
@@ -147,6 +150,24 @@ test "in a finished review, a bypass is still on both its sections' cards and wo
     expect tab.texts(css(".worksheet td"))[..3]
       == ["Inlet pressurizing bypass", "1. Pipeline and 2. Station", detail]
   }
+}
+
+test "the outlet's worksheet has each break, and what's beyond each boundary" {
+  tab = open_tab("/")
+  toggle_boundaries(tab, ["HV-506"])
+  tab.click("Worksheets")
+  tab.type("Sections to export", "6. Low-pressure outlet")
+  (sides, limit) = ("5. Regulator inlet 6. Low-pressure outlet 70 barg", "19.6 barg at ESD-601 13")
+  expect tab.texts(css(".worksheet tr", showing: "70 barg")) == [
+    "PCV-502 {sides} Unprotected {limit}",
+    "HV-506 {sides} Unprotected {limit}",
+    "PCV-501 {sides} Protected SSV-501 (set at 18 barg) {limit}",
+    "PCV-501 5. Regulator inlet, at 70 barg",
+    "PCV-502 5. Regulator inlet, at 70 barg",
+    "HV-506 5. Regulator inlet, at 70 barg",
+  ]
+  expect tab.texts(css(".worksheet tr", showing: "Unassigned pipe"))
+    == ["PSV-601", "NRV-601", "HV-801"].map(tag => "{tag} Unassigned pipe")
 }
 
 // worksheet.tests checks what a Worksheet says, and this checks that the page passes all of it on.

@@ -1,5 +1,6 @@
 // What a section's worksheet says. The printed sheet and the CSV file are both made from this.
 import csv
+import ../rules/breaks { Break }
 import ../rules/links { Link }
 import ../rules/pins { Concern, barg, figure }
 import ../rules/station
@@ -10,20 +11,34 @@ pub data Fact { label: Text, text: Text, is_warning: Bool = false }
 pub data Listing { key title: Text, headings: List<Text>, rows: List<List<Text>> }
 pub data Worksheet { title: Text, facts: List<Fact>, listings: List<Listing> }
 
+const capacity = Fact {
+  label: "Relief capacity",
+  text: "Not checked. A relief valve or vent that protects a break may be too small for the flow.",
+}
+
 pub fn Worksheet.new(survey: Survey, summary: Summary) -> Worksheet {
-  // No bypass, concern or fitting of the section is left off its sheet.
-  claim result.listings.size >= 3
+  // No bypass, pressure break, concern or fitting of the section is left off its sheet.
+  claim result.listings.size >= 4
   claim result.listings[0].title == "Bypasses"
     and result.listings[0].rows.size == summary.links.size
-  claim result.listings[1].title == "Concerns"
-    and lists_concerns(result.listings[1], summary.concerns)
-  claim result.listings[2].title == "Fittings" and lists_items(result.listings[2], summary.items)
+  claim result.listings[1].title == "Pressure breaks"
+    and lists_breaks(result.listings[1], summary.breaks)
+  claim result.listings[2].title == "Concerns"
+    and lists_concerns(result.listings[2], summary.concerns)
+  claim result.listings[3].title == "Fittings" and lists_items(result.listings[3], summary.items)
 
   var listings: List<Listing> = [
     Listing {
       title: "Bypasses",
       headings: ["Route", "Joins", "Detail"],
       rows: summary.links.map(link => link_row(survey, link)),
+    },
+    Listing {
+      title: "Pressure breaks",
+      headings: [
+        "Tag", "From", "To", "High pressure", "Verdict", "Protected by", "Limit", "Unrated",
+      ],
+      rows: summary.breaks.map(it => break_row(survey, it)),
     },
     concern_listing("Concerns", summary.concerns),
     item_listing("Fittings", summary.items),
@@ -38,9 +53,16 @@ pub fn Worksheet.new(survey: Survey, summary: Summary) -> Worksheet {
   listings.append(unassigned_listings(survey))
   Worksheet {
     title: summary.title(),
-    facts: rating_facts(survey, summary) + extent_facts(survey, summary),
+    facts: rating_facts(survey, summary) + extent_facts(survey, summary) + [capacity],
     listings,
   }
+}
+
+pub spec fn lists_breaks(listing: Listing, breaks: [Break]) -> Bool {
+  listing.rows.size == breaks.size
+    and (every i, row in listing.rows {
+      row.has(breaks[i].tag) and row.has(breaks[i].verdict.label)
+    })
 }
 
 pub spec fn lists_concerns(listing: Listing, concerns: [Concern]) -> Bool {
@@ -144,6 +166,19 @@ fn set_point_row(item: Item) -> List<Text>? {
 fn link_row(survey: Survey, link: Link) -> List<Text> {
   joined = link.sections.map(position => survey.summaries[position].title())
   [wording.link_title(link), wording.listed(joined), wording.link_detail(link)]
+}
+
+fn break_row(survey: Survey, at: Break) -> List<Text> {
+  [
+    at.tag,
+    survey.summaries[at.high.section].title(),
+    survey.summaries[at.low.section].title(),
+    barg(at.high.pressure),
+    at.verdict.label,
+    if at.devices.is_empty() { "" } else { wording.devices(at) },
+    wording.limit(at) else "Not recorded",
+    "{at.risk.unrated}",
+  ]
 }
 
 fn concern_row(concern: Concern) -> List<Text> {

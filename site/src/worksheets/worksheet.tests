@@ -1,5 +1,6 @@
 // These export a full set of worksheets for a made-up review, and check the files against the
 // review itself. What's expected is worked out without the survey or the page's wording.
+import ../rules/by_hand
 import ../rules/made_up { all_segments, fittings_on, neighbors, reach, written }
 import ../rules/review { Review }
 import ../rules/station { sheet }
@@ -157,6 +158,37 @@ test "a worksheet says what's beyond each boundary, as the sheet of that pipe do
         pressure => "{other.one("Section")}, at {pressure}"
       }
     }
+  }
+}
+
+fn in_words(names: [Text]) -> Text {
+  (rest, last) = names.join(", ").cut_last(',')
+  if last is some(name) { "{rest} and{name}" } else { rest }
+}
+
+fn row_of(at: by_hand.Worked, papers: [Paper]) -> List<Text> {
+  devices =
+    at.devices.map(((tag, set)) => set.map(it => "{tag} (set at {written(it)} barg)") else tag)
+  [
+    at.tag,
+    papers[at.high_section].one("Section"),
+    papers[at.low_section].one("Section"),
+    "{written(at.high)} barg",
+    at.verdict,
+    in_words(devices),
+    at.limit.map(it => "{written(it)} barg at {in_words(at.weakest)}") else "Not recorded",
+    "{at.unrated}",
+  ]
+}
+
+test "a break is on the worksheet of its high section, and of each with pipe at risk" (seed: u32) {
+  review = by_hand.with_many_breaks(seed)
+  papers = full_set(review)
+  all_breaks = by_hand.breaks(review)
+  for position, paper in papers {
+    own = paper.segments()
+    here = all_breaks.filter(it => it.high_section == position or it.pipe.any(i => own.has(i)))
+    expect paper.tables["Pressure breaks"].sorted() == here.map(it => row_of(it, papers))
   }
 }
 
