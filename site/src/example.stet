@@ -58,7 +58,8 @@ fn build() -> Review {
   for position in 0..2 {
     section = copy made.sections[position]
     segments = made.coloring(sheet).members(position).map(index => sheet.pipes[index].segment.id)
-    made.change_section(section.seed, :reviewed(segments, made.figures(sheet, section, segments)))
+    figures = made.figures(sheet, section, segments, made.pressure_breaks(sheet))
+    made.change_section(section.seed, :reviewed(segments, figures))
   }
 
   made

@@ -62,7 +62,12 @@ fn revision_sentence(revision: Revision) -> Text {
   match revision {
     :operating_pressure(from, to) => "Operating pressure went {from_and_to(from, to)}."
     :rating(tag, from, to) => "{tag} went {from_and_to(from, to)}."
+    :threats(tags) => "Its pipe is now at risk from {unprotected_breaks(tags)}."
   }
+}
+
+pub fn unprotected_breaks(tags: [Text]) -> Text {
+  "the unprotected {if tags.size == 1 { "break" } else { "breaks" }} at {listed(tags)}"
 }
 
 fn from_and_to(from: Pressure?, to: Pressure?) -> Text {

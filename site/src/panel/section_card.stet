@@ -159,6 +159,6 @@ view SignOff(summary: Summary) {
 // recorded.
 fn mark_as_reviewed(summary: Summary) {
   segments = summary.segments.map(index => sheet.pipes[index].segment.id)
-  figures = meeting.current.figures(sheet, summary.section, segments)
+  figures = meeting.current.figures(sheet, summary.section, segments, meeting.findings.breaks)
   change(summary.section, :reviewed(segments, figures))
 }

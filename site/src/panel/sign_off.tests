@@ -5,8 +5,9 @@ import ../example
 import ../rules/pins { Rating }
 import ../steps {
   click_fitting, enter, name_section, open_blank_review, open_file, open_section, pin_concern, rate,
-  show_list, toggle_boundaries,
+  set_at, show_list, toggle_boundaries,
 }
+import ./before_breaks
 
 with test_tabs
 
@@ -43,6 +44,7 @@ test "a section isn't reviewed once a fitting is derated, until it's marked agai
 
 test "the card, the worksheet and Findings say what changed, which counts as one finding" {
   said = "Operating pressure went from 70 to 10 barg. IJ-101 went from 94 to 20 barg."
+    + " Its pipe is now at risk from the unprotected break at FL-101."
   tab = open_tab("/")
   toggle_boundaries(tab, ["HV-506"])
   expect tab.is_visible("Findings 7")
@@ -155,4 +157,61 @@ test "the bar counts no pipe of a section that has an open bypass" {
   expect statuses(tab)[..2] == ["Open bypass", "Open bypass"] and bar_has(tab, 0)
   toggle_boundaries(tab, ["FL-101"])
   expect bar_has(tab, 21)
+}
+
+test "a section isn't reviewed while a break that it wasn't marked with puts it at risk" {
+  set_time_limit(120s)
+  tab = open_tab("/")
+  toggle_boundaries(tab, ["HV-506"])
+  set_at(tab, "PSV-601", "19")
+  open_section(tab, "Low-pressure outlet")
+  tab.click("Mark as reviewed")
+  expect bar_has(tab, 37)
+  set_at(tab, "PSV-601", "18")
+  expect tab.texts(css(".pager .badge")) == [reviewed]
+  set_at(tab, "PSV-601", "25")
+  expect tab.texts(css(".pager .badge")) == [changed] and bar_has(tab, 21)
+  expect tab.texts(css(".page .alert"))
+    == ["Its pipe is now at risk from the unprotected breaks at PCV-502 and HV-506."]
+  tab.click("Undo")
+  expect tab.texts(css(".pager .badge")) == [reviewed]
+  tab.click("Redo")
+  tab.click("Mark as reviewed")
+  expect tab.texts(css(".pager .badge")) == [reviewed]
+  expect tab.texts(css(".verdict"))[..2] == ["Unprotected", "Unprotected"]
+
+  // Accepting two breaks doesn't accept a third.
+  set_at(tab, "SSV-501", "")
+  expect tab.texts(css(".page .alert"))
+    == ["Its pipe is now at risk from the unprotected break at PCV-501."]
+}
+
+test "a sign-off that was saved without breaks counts as marked with those that it had" {
+  set_time_limit(120s)
+  tab = open_tab("/")
+  match each("file", "browser") {
+    "file" => open_file(tab, before_breaks.file)
+    else => tab.store(:unsent, "review", before_breaks.file)
+  }
+
+  expect statuses(tab)[5] == reviewed and tab.count(css(".fitting-target .set-point")) == 0
+  show_list(tab, "Findings")
+  expect tab.texts(css(".verdict")) == ["Unprotected", "Unprotected", "Unprotected"]
+  set_at(tab, "PSV-601", "19")
+  expect statuses(tab)[5] == reviewed
+  tab.reload()
+  expect statuses(tab)[5] == reviewed
+  set_at(tab, "PSV-601", "")
+  expect statuses(tab)[5] == reviewed
+}
+
+test "a sign-off doesn't cover a break that another tab has just left unprotected" {
+  tab = open_tab("/")
+  toggle_boundaries(tab, ["HV-506"])
+  open_section(tab, "Low-pressure outlet")
+  theirs = tab.stored(:unsent, "review")?.replace(`"SSV-501":18.00`, "")
+  tab.store(:unsent, "review", theirs, is_heard: false)
+  tab.click("Mark as reviewed")
+  expect tab.texts(css(".page .alert"))
+    == ["Its pipe is now at risk from the unprotected break at PCV-501."]
 }

@@ -155,3 +155,8 @@ fn devices(
 }
 
 pub fn Break.reaches(self, segments: [Int]) -> Bool { @risk.pipe.any(it => segments.has(it)) }
+
+// The tags of the unprotected breaks that put any of these segments at risk.
+pub fn threats(all: [Break], segments: [Int]) -> List<Text> {
+  all.filter(it => it.verdict == :unprotected and it.reaches(segments)).map(it => it.tag)
+}

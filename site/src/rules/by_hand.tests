@@ -124,6 +124,13 @@ pub fn breaks(review: Review) -> List<Worked> {
   review.boundaries.sorted().filter_map(tag => work_out(review, owners, tag))
 }
 
+// The unprotected breaks that put any of these segments at risk, in the drawing's order.
+pub fn threats(review: Review, segments: [Int]) -> List<Text> {
+  found =
+    breaks(review).filter(it => it.verdict == "Unprotected" and it.pipe.any(i => segments.has(i)))
+  sheet.fittings.map(it => it.tag).filter(tag => found.any(it => it.tag == tag))
+}
+
 // A made-up review with more breaks, and fewer weak fittings to hide what protects them.
 pub fn with_many_breaks(seed: u32) -> Review {
   var rng = random.new(seed), made = made_up.review(seed)

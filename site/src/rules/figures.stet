@@ -2,13 +2,22 @@
 import json { Json }
 import ./pins { Pressure }
 
-// The ratings are those of the fittings on the section's pipe, by tag.
-pub data Figures { operating_pressure: Pressure? = none, ratings: Map<Text, Pressure> = Map() }
+// The ratings are those of the fittings on the section's pipe, by tag. The threats are the tags of
+// the unprotected breaks that put that pipe at risk, and are none only in an older sign-off.
+pub data Figures {
+  operating_pressure: Pressure? = none,
+  ratings: Map<Text, Pressure> = Map(),
+  threats: List<Text>? = none,
+}
+
 pub Figures is Json
 
 pub type Revision =
   | operating_pressure(from: Pressure?, to: Pressure?)
   | rating(tag: Text, from: Pressure?, to: Pressure)
+  | threats(tags: List<Text>)
+
+pub fn Figures.has_threat(self, tag: Str) -> Bool { @threats is some(tags) and tags.has(tag) }
 
 // Whether a fitting's rating is new since these figures, and too low to pass without another look.
 pub fn Figures.is_undercut(self, operating: Pressure?, tag: Str, rating: Pressure) -> Bool {

@@ -94,7 +94,7 @@ pub fn review(seed: u32) -> Review {
 
 pub fn mark(edit made: Review, seed: Str, segments: [Int]) {
   section = made.sections.first_where(it => it.seed == seed) else panic("it has that section")
-  figures = made.figures(sheet, section, segments.map(id))
+  figures = made.figures(sheet, section, segments.map(id), made.pressure_breaks(sheet))
   made.change_section(seed, :reviewed(segments.map(id), figures))
 }
 

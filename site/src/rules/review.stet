@@ -2,6 +2,7 @@
 // section is never stored, so it can't fall out of step with the boundaries.
 import json { Json }
 import unicode
+import ./breaks { Break }
 import ./coloring { Coloring, spread }
 import ./drawing { Drawing, Fitting }
 import ./figures { Figures }
@@ -65,6 +66,10 @@ pub fn Review.new(drawing: Drawing) -> Review {
 
 pub fn Review.coloring(self, drawing: Drawing) -> Coloring {
   spread(drawing.piping(@boundaries), @sections.map(section => section.seed))
+}
+
+pub fn Review.pressure_breaks(self, drawing: Drawing) -> List<Break> {
+  breaks.find(drawing, self, @coloring(drawing))
 }
 
 // Each change claims this, since a review that stopped fitting would be refused at the next reload.
@@ -202,8 +207,14 @@ pub fn Review.change_section(edit self, seed: Str, change: SectionChange) {
   }
 }
 
-// A section's figures as they stand, if these segments are its pipe.
-pub fn Review.figures(self, drawing: Drawing, section: Section, segments: [Text]) -> Figures {
+// A section's figures as they stand, if these segments are its pipe and these are the breaks.
+pub fn Review.figures(
+  self,
+  drawing: Drawing,
+  section: Section,
+  segments: [Text],
+  all_breaks: [Break],
+) -> Figures {
   claim result.operating_pressure == section.operating_pressure
   claim every tag: Text {
     result.ratings.get(tag)
@@ -215,21 +226,35 @@ pub fn Review.figures(self, drawing: Drawing, section: Section, segments: [Text]
     if drawing.is_on(segments, tag) { ratings[tag] = rating.pressure }
   }
 
-  Figures { operating_pressure: section.operating_pressure, ratings }
+  threats = breaks.threats(all_breaks, segments.filter_map(id => drawing.find_segment(id)))
+  Figures { operating_pressure: section.operating_pressure, ratings, threats }
 }
 
-// Sign-offs were once saved without figures. Those count as marked with the ones that they hold.
+// Sign-offs were once saved without figures, and then without breaks. Those count as marked with
+// the ones that their review has.
 pub fn Review.complete_sign_offs(edit self, drawing: Drawing) {
   claim still_fits(old self, self, drawing)
   claim identical(self, Review { ..old self, sections: @sections })
-  claim @sections == (old @sections).map(section => (old self).completed(drawing, section))
+  claim if (old self).pressure_breaks(drawing) returns found {
+    @sections == (old @sections).map(section => (old self).completed(drawing, section, found))
+  }
 
-  @sections = @sections.map(section => @completed(drawing, section))
+  if not @sections.any(has_older_sign_off) { return }
+  all_breaks = @pressure_breaks(drawing)
+  @sections = @sections.map(section => @completed(drawing, section, all_breaks))
 }
 
-fn Review.completed(self, drawing: Drawing, section: Section) -> Section {
-  if section.reviewed.is_empty() or section.marked_with is not none { return section }
-  Section { ..section, marked_with: @figures(drawing, section, section.reviewed) }
+fn has_older_sign_off(section: Section) -> Bool {
+  not section.reviewed.is_empty() and section.marked_with?.threats is none
+}
+
+fn Review.completed(self, drawing: Drawing, section: Section, all_breaks: [Break]) -> Section {
+  if not has_older_sign_off(section) { return section }
+  now = @figures(drawing, section, section.reviewed, all_breaks)
+  Section {
+    ..section,
+    marked_with: Figures { ..(section.marked_with else now), threats: now.threats },
+  }
 }
 
 pub fn Review.rate(edit self, tag: Str, rating: Rating?) {

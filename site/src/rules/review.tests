@@ -1,3 +1,4 @@
+import ./by_hand
 import ./drawing { Line }
 import ./geometry { Point }
 import ./made_up
@@ -91,6 +92,26 @@ test "sign-offs that were saved without figures are as if they'd just been given
   }
 
   expect completed == marked_now
+}
+
+test "sign-offs that were saved without breaks keep their figures, and take the review's breaks" (
+  seed: u32,
+) {
+  saved = by_hand.with_many_breaks(seed)
+  var opened = copy saved
+  for edit section in opened.sections {
+    if edit section.marked_with is some(marked) { marked.threats = none }
+  }
+
+  opened.complete_sign_offs(sheet)
+  unprotected = by_hand.breaks(saved).filter(it => it.verdict == "Unprotected")
+  for position, section in saved.sections {
+    marked = section.marked_with else continue
+    completed = opened.sections[position].marked_with else panic("it's still marked")
+    threats = unprotected.filter(it => it.pipe.any(i => section.reviewed.has(made_up.id(i))))
+    expect completed.threats?.sorted() == threats.map(it => it.tag)
+    expect Figures { ..completed, threats: marked.threats } == marked
+  }
 }
 
 const first_file = `{"boundaries":["FL-101"],"sections":[{"seed":"G-100.2","name":"Inlet",`

@@ -45,6 +45,7 @@ pub data Summary {
   concerns: List<Concern>,
   links: List<Link>,
   breaks: List<Break>,
+  threats: List<Text>,  // The unprotected breaks that put its pipe at risk.
 }
 
 // A boundary that has the same section on both sides, because its color found a way round.
@@ -109,7 +110,9 @@ pub fn Survey.new(drawing: Drawing, review: Review) -> Survey {
   }
 
   claim every position, summary in result.summaries {
-    has_true_status(drawing, result.coloring, review, result.links, position, summary)
+    has_true_status(
+      drawing, result.coloring, review, result.links, result.breaks, position, summary,
+    )
   }
 
   // However the boundaries have moved, pipe that the meeting never saw can't pass as reviewed.
@@ -130,7 +133,7 @@ pub fn Survey.new(drawing: Drawing, review: Review) -> Survey {
   }
 
   // The page says "Every pipe reviewed" when that's true, and only then.
-  claim result.is_complete() == is_all_reviewed(drawing, result.coloring, review)
+  claim result.is_complete() == is_all_reviewed(drawing, result.coloring, review, result.breaks)
 
   coloring = review.coloring(drawing)
   all_links = links.find(drawing, coloring)
@@ -216,11 +219,13 @@ pub spec fn was_all_seen(coloring: Coloring, review: Review, position: Int) -> B
   }
 }
 
-// The section has the operating pressure that it was marked with, and no rating that undercuts it.
+// The section has the operating pressure that it was marked with, no rating that undercuts it, and
+// no pipe at risk from an unprotected break that it wasn't marked with.
 pub spec fn figures_stand(
   drawing: Drawing,
   coloring: Coloring,
   review: Review,
+  all_breaks: [Break],
   position: Int,
 ) -> Bool {
   section = review.sections[position]
@@ -232,6 +237,17 @@ pub spec fn figures_stand(
         not marked.is_undercut(section.operating_pressure, fitting.tag, rating.pressure)
       }
     })
+    and (every it in all_breaks {
+      if threatens(coloring, it, position) { marked.has_threat(it.tag) }
+    })
+}
+
+pub spec fn has_pipe_at_risk(coloring: Coloring, at: Break, position: Int) -> Bool {
+  any i in at.risk.pipe { coloring.owner(i) == position }
+}
+
+pub spec fn threatens(coloring: Coloring, at: Break, position: Int) -> Bool {
+  at.verdict == :unprotected and has_pipe_at_risk(coloring, at, position)
 }
 
 pub spec fn accepted_each_shortfall(summary: Summary) -> Bool {
@@ -277,12 +293,17 @@ proof fn a_way_out_is_linked(coloring: Coloring, all_links: [Link], position: In
   }
 }
 
-pub spec fn is_all_reviewed(drawing: Drawing, coloring: Coloring, review: Review) -> Bool {
+pub spec fn is_all_reviewed(
+  drawing: Drawing,
+  coloring: Coloring,
+  review: Review,
+  all_breaks: [Break],
+) -> Bool {
   (every i in 0..coloring.piping.segments.size { coloring.owner(i) is not none })
     and (every position in 0..review.sections.size {
       was_all_seen(coloring, review, position)
         and not has_way_out(coloring, position)
-        and figures_stand(drawing, coloring, review, position)
+        and figures_stand(drawing, coloring, review, all_breaks, position)
     })
 }
 
@@ -300,13 +321,14 @@ pub spec fn has_true_status(
   coloring: Coloring,
   review: Review,
   all_links: [Link],
+  all_breaks: [Break],
   position: Int,
   summary: Summary,
 ) -> Bool {
   seen = review.sections[position].reviewed
   is_open = has_open_link(all_links, position)
   is_all_seen = was_all_seen(coloring, review, position)
-  is_unchanged = figures_stand(drawing, coloring, review, position)
+  is_unchanged = figures_stand(drawing, coloring, review, all_breaks, position)
   (summary.status == :open) == is_open
     and (summary.status == :reviewed) == (not is_open and is_all_seen and is_unchanged)
     and (summary.status == :changed) == (not is_open and is_all_seen and not is_unchanged)
@@ -329,7 +351,7 @@ fn summarize(
   claim has_true_exposure(drawing, coloring, review, position, result)
   claim has_own_pins(drawing, coloring, review, position, result)
   claim has_own_links(all_links, position, result)
-  claim has_true_status(drawing, coloring, review, all_links, position, result)
+  claim has_true_status(drawing, coloring, review, all_links, all_breaks, position, result)
   claim if result.status == :reviewed { accepted_each_shortfall(result) }
 
   section = review.sections[position]
@@ -339,8 +361,9 @@ fn summarize(
   lowest = ratings.lowest(coloring, position, review.ratings)
   fittings = drawing.fittings.filter(it => ratings.touches(coloring, position, it.tag))
   items = fittings.map(fitting => item(review, fitting, lowest))
-  revisions = revisions_since_review(section, items)
-  prove revisions.is_empty() == figures_stand(drawing, coloring, review, position)
+  threats = breaks.threats(all_breaks, segments)
+  revisions = revisions_since_review(section, items, threats)
+  prove revisions.is_empty() == figures_stand(drawing, coloring, review, all_breaks, position)
   Summary {
     number: position + 1,
     status: status(
@@ -362,6 +385,7 @@ fn summarize(
     segments,
     unreviewed,
     revisions,
+    threats,
     items,
     lowest,
   }
@@ -375,7 +399,7 @@ table status(is_open: Bool, is_all_seen: Bool, was_never_seen: Bool, is_unchange
   false | true  | _     | true  => :reviewed
 }
 
-fn revisions_since_review(section: Section, items: [Item]) -> List<Revision> {
+fn revisions_since_review(section: Section, items: [Item], threats: [Text]) -> List<Revision> {
   spec accepted = section.marked_with else Figures {}
   claim result.is_empty()
     == (accepted.operating_pressure == section.operating_pressure
@@ -383,7 +407,8 @@ fn revisions_since_review(section: Section, items: [Item]) -> List<Revision> {
         if it.rating is some(rating) {
           not accepted.is_undercut(section.operating_pressure, it.fitting.tag, rating.pressure)
         }
-      }))
+      })
+      and (every tag in threats { accepted.has_threat(tag) }))
 
   marked = section.marked_with else Figures {}
   operating = section.operating_pressure
@@ -399,6 +424,8 @@ fn revisions_since_review(section: Section, items: [Item]) -> List<Revision> {
     }
   }
 
+  new_threats = threats.filter(tag => not marked.has_threat(tag))
+  if not new_threats.is_empty() { found.push(:threats(tags: new_threats)) }
   found
 }
 

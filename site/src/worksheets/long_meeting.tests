@@ -3,6 +3,7 @@
 import json
 import random
 import ../meeting
+import ../rules/by_hand
 import ../rules/made_up { any_pressure, fittings_on, neighbors, written }
 import ../rules/pins { Concern, Pressure, Rating, Source }
 import ../rules/review { Review }
@@ -14,7 +15,8 @@ import ./worksheet { Worksheet }
 data Marking { review: Review, segments: List<Int> }
 data Table { review: Review, markings: List<Marking?> }
 
-// There are two short sections, which share ESD-601. Either can gain pipe or lose it.
+// There are two short sections, which share ESD-601. Either can gain pipe or lose it, and that
+// valve is a break whenever their pressures differ.
 const seeds: List<Text> = ["G-600.6", "G-600.5"]
 const first_boundaries: List<Text> = ["FL-601", "HV-801", "PSV-601", "NRV-601", "ESD-601"]
 const movable: List<Text> = ["IJ-601", "IJ-601", "NRV-601", "NRV-601", "ESD-601"]
@@ -36,7 +38,7 @@ fn Table.take_step(edit self, edit rng: random.Rng) {
   tag = rated[rng.below(rated.size)]
   pressure: Pressure? = if rng.below(5) == 0 { none } else { any_pressure(edit rng) }
   source = Source.all[rng.below(Source.all.size)]
-  match rng.below(16) {
+  match rng.below(18) {
     0..=2 => {
       segments = @review.coloring(sheet).members(position)
       @markings[position] = Marking { review: @review, segments }
@@ -55,6 +57,7 @@ fn Table.take_step(edit self, edit rng: random.Rng) {
       was = marking.review.sections[position].operating_pressure
       @review.change_section(seeds[position], :operating_pressure(was))
     }
+    9 | 10 => @review.set_at(["ESD-601", "PSV-601"][rng.below(2)], pressure)
     else => @review.rate(tag, pressure.map(it => Rating { pressure: it, source }))
   }
 }
@@ -80,6 +83,11 @@ fn changes(marking: Marking, review: Review, position: Int, segments: [Int]) -> 
     if now != then and [operating, lowest].any(it => it is some(limit) and now < limit) {
       found.push(went(fitting.tag, then, now))
     }
+  }
+
+  accepted = by_hand.threats(marking.review, marking.segments)
+  if by_hand.threats(review, segments).any(tag => not accepted.has(tag)) {
+    found.push("Its pipe is now at risk from the unprotected break at ESD-601.")
   }
 
   found

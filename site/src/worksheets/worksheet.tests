@@ -301,6 +301,8 @@ fn figures_stand(review: Review, position: Int, paper: Paper) -> Bool {
   operating = review.sections[position].operating_pressure
   marked = review.sections[position].marked_with else panic("it was marked")
   limits = [operating, marked.ratings.values().min()].filter_map(it => it)
+  threats = by_hand.threats(review, paper.segments())
+  if threats.any(tag => not (marked.threats else []).has(tag)) { return false }
   marked.operating_pressure == operating and fittings_on(paper.segments()).all(fitting => {
     now = review.ratings.get(fitting.tag)?.pressure else return true
     marked.ratings.get(fitting.tag) == now or limits.all(limit => now >= limit)
