@@ -27,6 +27,8 @@
 .wash.faded { --strength: 25% }
 .gap { fill: none; stroke: var(--paper); stroke-width: 23 }
 .boundary { fill: var(--paper); stroke: var(--blue-pen); stroke-width: 3 }
+.unprotected { fill: var(--red-pen) }
+.unprotected + .boundary { stroke: var(--red-pen) }
 
 .rating { font-size: 12px }
 .rating rect { fill: var(--paper); stroke: var(--faint-ink); stroke-width: 0.8 }

@@ -27,7 +27,9 @@
 .entry { display: grid; flex: 1; grid-template-columns: auto 1fr auto; align-items: center; gap: 0 10px; width: 100%; padding-block: 4px; text-align: start }
 .entry .swatch { grid-row: 1 / 3 }
 .entry strong { overflow-wrap: anywhere }
-.entry small { grid-column: 2 / 4 }
+.entry :is(small, .flag) { grid-column: 2 / 4 }
+.flag { display: flex; gap: 5px; margin-top: 2px; font-size: 12.5px; white-space: normal }
+.flag svg { flex: none; margin-top: 2px }
 
 .pager, .title-row, .sign-off { display: flex; align-items: center; gap: 8px }
 .pager { flex-wrap: wrap; gap: 2px; margin: -4px -8px }

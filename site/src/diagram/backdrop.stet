@@ -1,6 +1,7 @@
 // The parts of the sheet that never change.
 import ../rules/station { sheet }
 import ./paths
+import ./shapes { hazard }
 import ./symbol { Symbol }
 
 pub view Paper() {
@@ -40,6 +41,13 @@ view Legend() {
     <text x="206" y="50">"Lowest rating (barg)"</text>
     <g class="pin" data-severity="high"><path d="M175 82V73A9 9 0 1 1 184 82Z"/></g>
     <text x="206" y="78">"Open concerns"</text>
+    <g transform="translate(30 96) scale(0.5)">
+      <path class="unprotected" d={hazard}/>
+      <circle class="boundary" r="17"/>
+    </g>
+    <text x="54" y="101">"Unprotected break"</text>
+    <text class="set-point" x="184" y="101" text-anchor="middle">"Set"</text>
+    <text x="206" y="101">"Set point (barg)"</text>
   </g>
 }
 

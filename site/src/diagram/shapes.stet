@@ -15,6 +15,9 @@ pub data Shape {
 const bow_tie = "M-12-8L12 8V-8L-12 8Z"
 const circle = "M-16 0A16 16 0 0 1 16 0A16 16 0 0 1-16 0Z"
 
+// It goes behind the ring of an unprotected break, which then stands out even without color.
+pub const hazard = "M-20-20H20V20H-20Z"
+
 pub fn shape(kind: Kind) -> Shape {
   match kind {
     :valve | :closed_valve => Shape { outline: bow_tie }
@@ -67,7 +70,7 @@ pub fn tag_offset(fitting: Fitting) -> Point {
 // level pipe, and over the spring of one on an upright pipe.
 pub fn set_point_area(fitting: Fitting) -> Area {
   middle = if fitting.heading.is_upright {
-    Point { x: -44, y: -20 }
+    Point { x: -48, y: -25 }
   } else {
     Point { x: 0, y: -40 }
   }

@@ -2,16 +2,19 @@
 import ../meeting
 import ../rules/drawing { Fitting }
 import ../rules/pins { figure }
-import ./shapes { set_point_area, tag_offset }
+import ./shapes { hazard, set_point_area, tag_offset }
 import ./symbol { Symbol }
 
 pub view Tagged(fitting: Fitting, is_lowest: Bool) {
   offset = tag_offset(fitting)
+  is_unprotected =
+    meeting.findings.breaks.any(it => it.tag == fitting.tag and it.verdict == :unprotected)
 
   <g
     transform="translate({fitting.at.x} {fitting.at.y})"
     text-anchor={if fitting.heading.is_upright { "start" } else { "middle" }}
   >
+    if is_unprotected { <path class="unprotected" d={hazard}/> }
     if meeting.current.boundaries.has(fitting.tag) { <circle class="boundary" r="17"/> }
     <Symbol kind={fitting.kind} heading={fitting.heading}/>
     <text class="tag" x={offset.x} y={offset.y}>{fitting.tag}</text>

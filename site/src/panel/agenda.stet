@@ -1,4 +1,5 @@
 // The sections, in the order that the meeting takes them.
+import icons { Icon }
 import extra/sortable { Sortable }
 import ../desk
 import ../meeting
@@ -7,6 +8,7 @@ import ../rules/pins { barg }
 import ../rules/review { Review }
 import ../rules/station { sheet }
 import ../rules/survey { Summary }
+import ../wording
 import ./badges { StatusBadge, Swatch }
 
 pub view Agenda() {
@@ -44,7 +46,15 @@ view Entry(summary: Summary) {
     <strong>{summary.section.name}</strong>
     <StatusBadge status={summary.status}/>
     <small>{rating_line(summary)}</small>
+    if not wording.warnings(summary).is_empty() { <Flag text="Operates above a rating"/> }
+    if not summary.threats.is_empty() {
+      <Flag text="At risk from {wording.unprotected_breaks(summary.threats)}"/>
+    }
   </button>
+}
+
+view Flag(text: Str) {
+  <span class="flag danger"><Icon name={icons.triangle_alert}/>{text}</span>
 }
 
 fn rating_line(summary: Summary) -> Text {

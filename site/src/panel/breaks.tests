@@ -170,3 +170,29 @@ test "the vent stack protects its header, and a relief valve doesn't protect its
   expect figures(tab)
     == [16, 70, 70].map(high => "High pressure {high} barg. Limit 10 barg at FL-701. 4 unrated.")
 }
+
+fn flagged(tab: BrowserTab) -> List<Text> { tab.texts(css(".entry:has(.flag) :is(strong, .flag)")) }
+
+test "the list flags each section that has a warning, or pipe at risk from an unprotected break" {
+  set_time_limit(120s)
+  warned = "Operates above a rating"
+  tab = open_tab("/")
+  expect flagged(tab) == ["Meter runs", warned, "Regulator inlet", warned]
+  toggle_boundaries(tab, ["HV-506"])
+  expect flagged(tab) == [
+    "Meter runs",
+    warned,
+    "Low-pressure outlet",
+    "At risk from the unprotected breaks at PCV-502 and HV-506",
+  ]
+  set_at(tab, "PSV-601", "19")
+  expect flagged(tab) == ["Meter runs", warned]
+}
+
+test "just the unprotected breaks stand out on the drawing, and the legend says why" {
+  tab = open_tab("/")
+  expect tab.count(css(".fitting-target .unprotected")) == 0
+  toggle_boundaries(tab, ["HV-506"])
+  expect tab.texts(css(".fitting-target:has(.unprotected) .tag")) == ["PCV-502", "HV-506"]
+  expect tab.texts(css(".legend g:has(.unprotected) + text")) == ["Unprotected break"]
+}

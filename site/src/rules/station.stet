@@ -12,7 +12,7 @@ pub const drawing_number = "AF-PID-001"
 pub const width = 1240
 pub const height = 850
 
-pub const legend = Area { left: 10, top: 750, right: 370, bottom: 840 }
+pub const legend = Area { left: 10, top: 736, right: 370, bottom: 846 }
 pub const title_block = Area { left: 900, top: 760, right: 1230, bottom: 840 }
 
 pub const captions: List<(Text, Point)> = [
