@@ -21,7 +21,7 @@
 .worksheet :is(dt, dd) { margin: 0; font-size: inherit; white-space: pre-line }
 .worksheet .danger > * { color: var(--red-pen); font-weight: 700 }
 .worksheet .drawing { width: 100%; border: 1px solid var(--border) }
-.worksheet .elsewhere :is(.rating, .set-point, .pin, .boundary, .unprotected) { display: none }
+.worksheet .elsewhere :is(.rating, .pin, .boundary, .unprotected) { display: none }
 .worksheet table { width: 100%; margin: 0; font-size: inherit }
 .worksheet :is(th, td) { height: auto; padding: 3px 10px 3px 0; font-size: inherit; white-space: pre-line }
 .worksheet td:first-child { width: 6em }

@@ -2,7 +2,7 @@
 import ../rules/drawing { Fitting }
 import ../rules/geometry { Area, Point, legs }
 import ../rules/station { sheet }
-import ./shapes { set_point_area, shape, tag_offset }
+import ./shapes { set_point_area, shape, tag_area }
 
 const longest_text = 26
 const label_height = 24
@@ -95,12 +95,9 @@ const inked: List<Area> = sheet.pipes
 
 // The room that a fitting needs for its symbol and its pin, and for its tag and its rating.
 fn areas_of(fitting: Fitting) -> List<Area> {
-  offset = tag_offset(fitting)
-  shift = if fitting.heading.is_upright { 26 } else { 0 }
-  words = Point { x: fitting.at.x + offset.x + shift, y: fitting.at.y + offset.y + 5 }
   [
     Area.around(fitting.at, if shape(fitting.kind).turns { 66 } else { 88 }, 66),
-    Area.around(words, 58, 38),
+    tag_area(fitting).moved(fitting.at),
   ]
 }
 

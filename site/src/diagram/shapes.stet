@@ -66,6 +66,13 @@ pub fn tag_offset(fitting: Fitting) -> Point {
   }
 }
 
+// The room for a fitting's tag and the rating under it, measured from the fitting.
+pub fn tag_area(fitting: Fitting) -> Area {
+  offset = tag_offset(fitting)
+  shift = if fitting.heading.is_upright { 26 } else { 0 }
+  Area.around(Point { x: offset.x + shift, y: offset.y + 5 }, 58, 38)
+}
+
 // The room for a valve's set point, measured from the valve. It's over the actuator of one on a
 // level pipe, and over the spring of one on an upright pipe.
 pub fn set_point_area(fitting: Fitting) -> Area {

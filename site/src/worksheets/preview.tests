@@ -1,4 +1,5 @@
 import test_tabs { BrowserTab, css, open_tab }
+import ../example
 import ../rules/made_up
 import ../rules/station { sheet }
 import ../rules/survey { Survey }
@@ -128,7 +129,7 @@ test "a worksheet's drawing frames its section, and picks out only its own lowes
   tab.click("Worksheets")
   tab.type("Sections to export", "6. Low-pressure outlet")
   expect tab.texts(css(".worksheet .rating.weakest")) == ["19.6"]
-  expect tab.attribute(css(".worksheet .drawing"), "viewBox") == "0 435 860 325"
+  expect tab.attribute(css(".worksheet .drawing"), "viewBox") == "0 427 860 421"
 }
 
 test "in a finished review, a bypass is still on both its sections' cards and worksheets" {
@@ -193,4 +194,24 @@ test "the files and the printed sheets have all that each worksheet says" {
 
   expect tab.texts(css(".worksheet :is(h2, dt, dd, h3, td)"))
     == printed.map(it => it.replace("\n", " "))
+}
+
+// plate.stet tests its own idea of where the writing is, and this measures it.
+test "no worksheet's picture cuts through a tag, a set point or the legend" {
+  set_time_limit(120s)
+  tab = open_review(each(example.half_done, made_up.varied()))
+  tab.click("Worksheets")
+  for position, frame in tab.bounding_boxes(css(".worksheet .drawing")) {
+    (right, bottom) = (frame.x + frame.width, frame.y + frame.height)
+    writing = tab.bounding_boxes(
+      css(".worksheet:nth-of-type({position + 1}) :is(.tag, .set-point, .legend)")
+    )
+    expect writing.size > sheet.fittings.size
+    for it in writing {
+      (it_right, it_bottom) = (it.x + it.width, it.y + it.height)
+      is_inside = frame.x <= it.x and it_right <= right and frame.y <= it.y and it_bottom <= bottom
+      is_outside = it_right <= frame.x or right <= it.x or it_bottom <= frame.y or bottom <= it.y
+      expect is_inside or is_outside
+    }
+  }
 }
