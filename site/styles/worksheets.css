@@ -32,6 +32,7 @@
 @media screen {
   dialog.worksheets { width: min(880px, 96vw); max-width: none; padding: 0; background: var(--desk) }
   .worksheet { margin: min(24px, 2vw); padding: min(36px, 3vw); background: var(--background); box-shadow: 0 1px 4px #0002 }
+  .worksheet .listing { overflow-x: auto }
 }
 
 @media print {

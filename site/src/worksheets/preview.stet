@@ -73,18 +73,20 @@ view PrintedTable(listing: Listing) {
     {listing.title} if listing.rows.is_empty() { ": none" }
   </h3>
   if listing.rows.is_empty() { return }
-  <table>
-    <thead>
-      <tr>
-        for heading in listing.headings { <th>{heading}</th> }
-      </tr>
-    </thead>
-    <tbody>
-      for i, row in listing.rows key i {
+  <div class="listing">
+    <table>
+      <thead>
         <tr>
-          for column, cell in row key column { <td>{cell}</td> }
+          for heading in listing.headings { <th>{heading}</th> }
         </tr>
-      }
-    </tbody>
-  </table>
+      </thead>
+      <tbody>
+        for i, row in listing.rows key i {
+          <tr>
+            for column, cell in row key column { <td>{cell}</td> }
+          </tr>
+        }
+      </tbody>
+    </table>
+  </div>
 }

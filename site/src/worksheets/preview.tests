@@ -215,3 +215,11 @@ test "no worksheet's picture cuts through a tag, a set point or the legend" {
     }
   }
 }
+
+test "on a phone, the table of breaks scrolls inside its sheet" {
+  tab = open_tab("/")
+  tab.click("Worksheets")
+  tab.type("Sections to export", "6. Low-pressure outlet")
+  tab.resize(390, 844)
+  expect not tab.overflows_horizontally(css(".worksheet"))
+}
