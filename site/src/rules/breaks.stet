@@ -1,7 +1,8 @@
 // Finds each boundary between two operating pressures, and what protects the pipe on its low side.
 // Relief capacity isn't checked.
+import ./bypasses { has_way_out }
 import ./coloring { Coloring }
-import ./drawing { Drawing }
+import ./drawing { Drawing, Fitting }
 import ./floods { Flood, pressure_in }
 import ./pins { Pressure }
 import ./piping { Joint }
@@ -34,7 +35,185 @@ pub data Break {
   devices: List<Device>,
 }
 
+// The segment ends at the fitting, and is in a section that operates at this pressure.
+pub spec fn is_side(review: Review, coloring: Coloring, tag: Str, it: Side) -> Bool {
+  coloring.piping.has(it.segment)
+    and coloring.piping.segments[it.segment].ends_at(:fitting(tag))
+    and coloring.owner(it.segment) == it.section
+    and review.sections.get(it.section)?.operating_pressure == it.pressure
+}
+
+pub spec fn are_sides(review: Review, coloring: Coloring, tag: Str, high: Side, low: Side) -> Bool {
+  review.boundaries.has(tag)
+    and is_side(review, coloring, tag, high)
+    and is_side(review, coloring, tag, low)
+    and low.pressure < high.pressure
+}
+
+pub spec fn drops_between(review: Review, coloring: Coloring, tag: Str, a: Int, b: Int) -> Bool {
+  coloring.piping.segments[a].ends_at(:fitting(tag))
+    and coloring.piping.segments[b].ends_at(:fitting(tag))
+    and coloring.owner(a) is some(first)
+    and coloring.owner(b) is some(second)
+    and review.sections.get(first)?.operating_pressure is some(high)
+    and review.sections.get(second)?.operating_pressure is some(low)
+    and low < high
+}
+
+// The fitting is a boundary between two sections whose operating pressures are recorded and differ.
+pub spec fn is_break(review: Review, coloring: Coloring, tag: Str) -> Bool {
+  review.boundaries.has(tag)
+    and (any a in 0..coloring.piping.segments.size {
+      any b in 0..coloring.piping.segments.size { drops_between(review, coloring, tag, a, b) }
+    })
+}
+
+// The fitting is at an end of some segment that the flood reaches.
+pub spec fn is_reached(
+  drawing: Drawing,
+  review: Review,
+  coloring: Coloring,
+  flood: Flood,
+  start: Side,
+  tag: Str,
+) -> Bool {
+  any i, segment in coloring.piping.segments {
+    segment.ends_at(:fitting(tag)) and flood.reaches(drawing, review, coloring, start.segment, i)
+  }
+}
+
+pub spec fn is_at_risk(coloring: Coloring, pipe: [Int], tag: Str) -> Bool {
+  any i in pipe {
+    coloring.piping.has(i) and coloring.piping.segments[i].ends_at(:fitting(tag))
+  }
+}
+
+// The pipe at risk is just what gas at the high pressure reaches from the low side.
+pub spec fn has_true_pipe(drawing: Drawing, review: Review, coloring: Coloring, at: Break) -> Bool {
+  at.risk.pipe.has(at.low.segment)
+    and (every i in at.risk.pipe { coloring.piping.has(i) })
+    and (every i in 0..coloring.piping.segments.size {
+      at.risk.pipe.has(i)
+        == Flood.gas(at.high.pressure).reaches(drawing, review, coloring, at.low.segment, i)
+    })
+}
+
+// The limit is the lowest rating of the fittings at risk, and just those that have it are named.
+pub spec fn is_assessed(
+  fittings: [Fitting],
+  review: Review,
+  coloring: Coloring,
+  risk: Risk,
+) -> Bool {
+  (every fitting in fittings {
+    if is_at_risk(coloring, risk.pipe, fitting.tag)
+        and review.ratings.get(fitting.tag) is some(rating) {
+      risk.limit is some(limit)
+        and limit <= rating.pressure
+        and (limit < rating.pressure or risk.weakest.has(fitting.tag))
+    }
+  })
+    and (risk.limit is none) == risk.weakest.is_empty()
+    and (every tag in risk.weakest {
+      is_at_risk(coloring, risk.pipe, tag) and review.ratings.get(tag)?.pressure == risk.limit
+    })
+    and risk.unrated == fittings.count(
+      it => is_at_risk(coloring, risk.pipe, it.tag) and not review.ratings.has(it.tag)
+    )
+}
+
+pub spec fn protects(
+  drawing: Drawing,
+  review: Review,
+  coloring: Coloring,
+  at: Break,
+  fitting: Fitting,
+) -> Bool {
+  tag = fitting.tag
+  is_set = review.set_points.get(tag) is some(set) and at.risk.limit is some(limit) and set <= limit
+  (fitting.kind == :shutdown_valve
+      and is_set
+      and is_reached(drawing, review, coloring, :run_beside(at.tag), at.high, tag))
+    or (fitting.kind == :relief_valve
+      and is_set
+      and (any i in at.risk.pipe {
+        coloring.piping.has(i) and coloring.piping.segments[i].to == :fitting(tag)
+      }))
+    or (fitting.kind == :vent
+      and is_reached(drawing, review, coloring, :gas_up_to_valves(at.high.pressure), at.low, tag))
+}
+
+// The devices are just the fittings that protect the break, with their set points.
+pub spec fn are_devices(
+  drawing: Drawing,
+  review: Review,
+  coloring: Coloring,
+  at: Break,
+  named: [Device],
+) -> Bool {
+  (every fitting in drawing.fittings {
+    if protects(drawing, review, coloring, at, fitting) {
+      any it in named { it.tag == fitting.tag }
+    }
+  })
+    and (every it in named {
+      it.set_point == review.set_points.get(it.tag)
+        and (any fitting in drawing.fittings {
+          fitting.tag == it.tag and protects(drawing, review, coloring, at, fitting)
+        })
+    })
+}
+
+// The verdict is the first that fits.
+pub spec fn has_true_verdict(
+  drawing: Drawing,
+  review: Review,
+  coloring: Coloring,
+  at: Break,
+) -> Bool {
+  is_weak = at.risk.limit is some(limit) and limit < at.high.pressure
+  if has_way_out(coloring, at.low.section) {
+    at.verdict == :open_bypass and at.devices.is_empty()
+  } else if not is_weak {
+    at.devices.is_empty()
+      and if at.risk.unrated == 0 {
+        at.verdict == :fully_rated
+      } else {
+        at.verdict == :ratings_missing
+      }
+  } else {
+    are_devices(drawing, review, coloring, at, at.devices)
+      and if at.devices.is_empty() { at.verdict == :unprotected } else { at.verdict == :protected }
+  }
+}
+
+pub spec fn is_true(drawing: Drawing, review: Review, coloring: Coloring, at: Break) -> Bool {
+  are_sides(review, coloring, at.tag, at.high, at.low)
+    and has_true_pipe(drawing, review, coloring, at)
+    and is_assessed(drawing.fittings, review, coloring, at.risk)
+    and has_true_verdict(drawing, review, coloring, at)
+}
+
+// Each break is reported as often as its fitting is drawn, which is once.
+pub spec fn reports_each(
+  fittings: [Fitting],
+  review: Review,
+  coloring: Coloring,
+  found: [Break],
+) -> Bool {
+  every tag: Text {
+    found.count(it => it.tag == tag)
+      == if is_break(review, coloring, tag) { fittings.count(it => it.tag == tag) } else { 0 }
+  }
+}
+
 pub fn find(drawing: Drawing, review: Review, coloring: Coloring) -> List<Break> {
+  claim reports_each(drawing.fittings, review, coloring, result)
+  claim every it in result { is_true(drawing, review, coloring, it) }
+  claim every i in 1..result.size {
+    if result[i].verdict == :unprotected { result[i - 1].verdict == :unprotected }
+  }
+
   var found = List<Break>()
   for fitting in drawing.fittings {
     (high, low) = sides(review, coloring, fitting.tag) else continue
@@ -46,6 +225,12 @@ pub fn find(drawing: Drawing, review: Review, coloring: Coloring) -> List<Break>
 
 // The high side and the low side, if there's a break at this fitting.
 fn sides(review: Review, coloring: Coloring, tag: Str) -> (Side, Side)? {
+  claim if result is some((high, low)) {
+    are_sides(review, coloring, tag, high, low)
+  } else {
+    not is_break(review, coloring, tag)
+  }
+
   if not review.boundaries.has(tag) { return none }
   for a in 0..coloring.piping.segments.size {
     high = side(review, coloring, tag, a) else continue
@@ -76,6 +261,9 @@ fn judge(
   high: Side,
   low: Side,
 ) -> Break {
+  proved require are_sides(review, coloring, tag, high, low)
+  claim result.tag == tag and is_true(drawing, review, coloring, result)
+
   pipe = Flood.gas(high.pressure).reach(drawing, review, coloring, low.segment)
   risk = assess(drawing, review, coloring, pipe)
   var judged = Break { tag, high, low, risk, verdict: :unprotected, devices: [] }
@@ -92,6 +280,9 @@ fn judge(
 }
 
 fn assess(drawing: Drawing, review: Review, coloring: Coloring, take pipe: List<Int>) -> Risk {
+  proved require every i in pipe { coloring.piping.has(i) }
+  claim result.pipe == pipe and is_assessed(drawing.fittings, review, coloring, result)
+
   var risk = Risk { pipe, limit: none, weakest: [], unrated: 0 }
   for fitting in drawing.fittings {
     if not is_on(coloring, risk.pipe, fitting.tag) { continue }
@@ -117,7 +308,10 @@ fn is_on(coloring: Coloring, pipe: [Int], tag: Str) -> Bool {
 
 // Whether the section has an open bypass.
 fn is_open(coloring: Coloring, section: Int) -> Bool {
-  for inside in coloring.members(section) {
+  claim result == has_way_out(coloring, section)
+
+  for inside in 0..coloring.piping.segments.size {
+    if coloring.owner(inside) != section { continue }
     for other in 0..coloring.piping.segments.size {
       if coloring.owner(other) != section and coloring.piping.joins(inside, other) { return true }
     }
@@ -133,14 +327,23 @@ fn devices(
   at: Break,
   limit: Pressure,
 ) -> List<Device> {
+  proved require are_sides(review, coloring, at.tag, at.high, at.low) and at.risk.limit == limit
+  claim are_devices(drawing, review, coloring, at, result)
+
   high_run = Flood.run_beside(at.tag).reach(drawing, review, coloring, at.high.segment)
   vented = Flood.gas_up_to_valves(at.high.pressure).reach(drawing, review, coloring, at.low.segment)
   var found = List<Device>()
-  for fitting in drawing.fittings {
+  for index, fitting in drawing.fittings {
+    invariant every it in found {
+      any earlier in drawing.fittings[..index] {
+        earlier.tag == it.tag and protects(drawing, review, coloring, at, earlier)
+      }
+    }
+
     tag = fitting.tag
     set_point = review.set_points.get(tag)
     is_set = set_point is some(pressure) and pressure <= limit
-    protects = match fitting.kind {
+    is_named = match fitting.kind {
       :shutdown_valve => is_set and is_on(coloring, high_run, tag)
       :relief_valve =>
         is_set and at.risk.pipe.any(i => coloring.piping.segments[i].to == :fitting(tag))
@@ -148,7 +351,8 @@ fn devices(
       else => false
     }
 
-    if protects { found.push(Device { tag, set_point }) }
+    prove is_named == protects(drawing, review, coloring, at, fitting)
+    if is_named { found.push(Device { tag, set_point }) }
   }
 
   found

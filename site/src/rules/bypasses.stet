@@ -16,6 +16,17 @@ pub spec fn colors_meet(coloring: Coloring, from: Int, to: Int) -> Bool {
   }
 }
 
+// Some pipe of the section is joined to pipe that isn't, with no boundary between them.
+pub spec fn has_way_out(coloring: Coloring, position: Int) -> Bool {
+  any a in 0..coloring.piping.segments.size {
+    any b in 0..coloring.piping.segments.size {
+      coloring.piping.joins(a, b)
+        and coloring.owner(a) == position
+        and coloring.owner(b) != position
+    }
+  }
+}
+
 pub spec fn is_real(coloring: Coloring, bypass: Bypass) -> Bool {
   bypass.from < bypass.to
     and colors_meet(coloring, bypass.from, bypass.to)

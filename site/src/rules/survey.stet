@@ -3,7 +3,7 @@
 import ./borders { Border }
 import ./branches
 import ./breaks { Break }
-import ./bypasses
+import ./bypasses { has_way_out }
 import ./coloring { Coloring }
 import ./drawing { Drawing, Fitting }
 import ./exposure { Exposure }
@@ -257,17 +257,6 @@ pub spec fn accepted_each_shortfall(summary: Summary) -> Bool {
       summary.section.marked_with is some(marked)
         and marked.operating_pressure == operating
         and marked.ratings.get(item.fitting.tag) == rating.pressure
-    }
-  }
-}
-
-// Some pipe of the section is joined to pipe that isn't, with no boundary between them.
-pub spec fn has_way_out(coloring: Coloring, position: Int) -> Bool {
-  any a in 0..coloring.piping.segments.size {
-    any b in 0..coloring.piping.segments.size {
-      coloring.piping.joins(a, b)
-        and coloring.owner(a) == position
-        and coloring.owner(b) != position
     }
   }
 }
