@@ -358,6 +358,32 @@ fn devices(
   found
 }
 
+// The harm to rule out is gas that can reach a fitting too weak for it, with the break made to look
+// safe. It makes no difference whose fitting that is, or how far away.
+pub proof fn no_weak_fitting_is_at_risk_unsaid(
+  drawing: Drawing,
+  review: Review,
+  coloring: Coloring,
+  at: Break,
+  fitting: Fitting,
+  rating: Pressure,
+  route: [Int],
+) {
+  require is_true(drawing, review, coloring, at) and drawing.fittings.has(fitting)
+  require review.ratings.get(fitting.tag)?.pressure == rating and rating < at.high.pressure
+  require Flood.gas(at.high.pressure).runs_along(drawing, review, coloring, route)
+  require route[0] == at.low.segment and coloring.piping.has(route[route.size - 1])
+  require coloring.piping.segments[route[route.size - 1]].ends_at(:fitting(fitting.tag))
+  claim at.verdict is :unprotected | :open_bypass
+    or (at.verdict == :protected
+      and (any device in at.devices {
+        (device.set_point is some(set) and set <= rating)
+          or (any it in drawing.fittings { it.tag == device.tag and it.kind == :vent })
+      }))
+
+  floods.reaches_the_end(:gas(at.high.pressure), drawing, review, coloring, route)
+}
+
 pub fn Break.reaches(self, segments: [Int]) -> Bool { @risk.pipe.any(it => segments.has(it)) }
 
 // The tags of the unprotected breaks that put any of these segments at risk.

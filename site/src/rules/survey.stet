@@ -67,6 +67,7 @@ pub fn Survey.new(drawing: Drawing, review: Review) -> Survey {
   claim result.coloring.piping.segments == drawing.pipes.map(pipe => pipe.segment)
   claim result.coloring.piping.boundaries == review.boundaries
   claim result.coloring.seeds == review.sections.map(section => section.seed)
+  claim identical(result.coloring, review.coloring(drawing))
   claim result.summaries.size == review.sections.size
   claim every position in 0..result.summaries.size {
     is_faithful(result.coloring, review, position, result.summaries[position])
@@ -109,6 +110,16 @@ pub fn Survey.new(drawing: Drawing, review: Review) -> Survey {
     has_own_links(result.links, position, summary)
   }
 
+  claim breaks.reports_each(drawing.fittings, review, result.coloring, result.breaks)
+  claim every it in result.breaks { breaks.is_true(drawing, review, result.coloring, it) }
+  claim every position, summary in result.summaries {
+    has_own_breaks(result.coloring, result.breaks, position, summary)
+  }
+
+  claim every position, summary in result.summaries {
+    has_own_borders(result.coloring, position, summary)
+  }
+
   claim every position, summary in result.summaries {
     has_true_status(
       drawing, result.coloring, review, result.links, result.breaks, position, summary,
@@ -125,6 +136,15 @@ pub fn Survey.new(drawing: Drawing, review: Review) -> Survey {
   // Nor can a fitting that's too weak for its section, unless the meeting saw both those figures.
   claim every summary in result.summaries {
     if summary.status == :reviewed { accepted_each_shortfall(summary) }
+  }
+
+  // Nor can pipe that's at risk from an unprotected break, unless the meeting saw that too.
+  claim every position, summary in result.summaries {
+    every it in result.breaks {
+      if summary.status == :reviewed and threatens(result.coloring, it, position) {
+        summary.section.marked_with?.threats is some(accepted) and accepted.has(it.tag)
+      }
+    }
   }
 
   // Nor can a section look closed while gas can leave it, or be held open when none can.
@@ -303,6 +323,32 @@ pub spec fn has_own_links(all_links: [Link], position: Int, summary: Summary) ->
   }) and (every link in summary.links { link.sections.has(position) and all_links.has(link) })
 }
 
+// A summary has the breaks that it's the high side of or has pipe at risk from, and no others.
+pub spec fn has_own_breaks(
+  coloring: Coloring,
+  all_breaks: [Break],
+  position: Int,
+  summary: Summary,
+) -> Bool {
+  (every it in all_breaks {
+    summary.breaks.has(it)
+      == (it.high.section == position or has_pipe_at_risk(coloring, it, position))
+  })
+    and (every it in summary.breaks { all_breaks.has(it) })
+    and (every tag: Text {
+      summary.threats.has(tag)
+        == (any it in all_breaks { it.tag == tag and threatens(coloring, it, position) })
+    })
+}
+
+pub spec fn has_own_borders(coloring: Coloring, position: Int, summary: Summary) -> Bool {
+  boundaries = summary.items.filter(it => it.is_boundary)
+  summary.borders.size == boundaries.size
+    and (every i, it in summary.borders {
+      it.tag == boundaries[i].fitting.tag and borders.is_true(coloring, position, it)
+    })
+}
+
 // An open bypass outweighs a review, and a review covers only the pipe and the figures that were
 // seen in it.
 pub spec fn has_true_status(
@@ -340,6 +386,8 @@ fn summarize(
   claim has_true_exposure(drawing, coloring, review, position, result)
   claim has_own_pins(drawing, coloring, review, position, result)
   claim has_own_links(all_links, position, result)
+  claim has_own_breaks(coloring, all_breaks, position, result)
+  claim has_own_borders(coloring, position, result)
   claim has_true_status(drawing, coloring, review, all_links, all_breaks, position, result)
   claim if result.status == :reviewed { accepted_each_shortfall(result) }
 
@@ -514,6 +562,22 @@ pub proof fn no_weak_fitting_is_reached_unsaid(
 
   if Survey(drawing, review) returns survey and survey.coloring.owner(route[0]) == position {
     exposure.open_along(survey.coloring, position, route)
+  }
+}
+
+// Whatever their set points, two reviews that are otherwise alike have the same colors and the same
+// lowest ratings.
+pub proof fn set_points_are_not_ratings(
+  drawing: Drawing,
+  first: Review,
+  second: Review,
+  position: Int,
+) {
+  require identical(first.boundaries, second.boundaries)
+    and identical(first.sections, second.sections)
+  require identical(first.ratings, second.ratings) and 0 <= position < first.sections.size
+  claim if Survey(drawing, first) returns a and Survey(drawing, second) returns b {
+    a.coloring == b.coloring and a.summaries[position].lowest == b.summaries[position].lowest
   }
 }
 

@@ -1,8 +1,10 @@
 // What a section's worksheet says. The printed sheet and the CSV file are both made from this.
 import csv
 import ../rules/breaks { Break }
+import ../rules/drawing { Drawing }
 import ../rules/links { Link }
 import ../rules/pins { Concern, barg, figure }
+import ../rules/review { Review }
 import ../rules/station
 import ../rules/survey { Item, Summary, Survey }
 import ../wording
@@ -55,6 +57,16 @@ pub fn Worksheet.new(survey: Survey, summary: Summary) -> Worksheet {
     title: summary.title(),
     facts: rating_facts(survey, summary) + extent_facts(survey, summary) + [capacity],
     listings,
+  }
+}
+
+// No boundary between two operating pressures is missing from the sheet of either section.
+pub proof fn a_break_is_on_both_sheets(drawing: Drawing, review: Review, at: Break, position: Int) {
+  require position == at.high.section or position == at.low.section
+  claim if Survey(drawing, review) returns survey
+      and survey.breaks.has(at)
+      and Worksheet(survey, survey.summaries[position]) returns sheet {
+    any row in sheet.listings[1].rows { row.has(at.tag) and row.has(at.verdict.label) }
   }
 }
 
