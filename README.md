@@ -63,16 +63,21 @@ rule out a panic.
 | Every segment is in exactly one section, or else in exactly one unassigned branch. | survey, branches | How unassigned pipe is grouped into branches. |
 | A section has an open bypass, and the status "Open bypass", just when pipe leads out of it without passing a boundary. Every open bypass is an unbroken route between the pipes where two sections were named, whose colors meet. Wherever two pipes each bring a color up to a joint and the colors meet, a route runs along both. | bypasses, links, survey | That no route is repeated or has a detour, its name, and the valves that it offers for a boundary. |
 | A bypass line is reported as having a boundary just when it runs into one and has pipe in two or more sections. The report has that line's pipe and those sections. | links, survey | That the station's four bypass lines are marked as such, and the valves that the report names. |
-| A section lists every reported bypass that joins it, open or not, and no other. It lists just the fittings on its pipe, with their ratings and concerns. | survey | That its concerns are in order of urgency. |
-| A concern, or a fitting with its rating, is listed as unassigned just when no section has that fitting. | survey | That the worksheets print that list. |
+| A section lists every reported bypass that joins it, open or not, and no other. It lists just the fittings on its pipe, with their ratings, set points and concerns. | survey | That its concerns are in order of urgency. |
+| A section lists each of its boundaries, and what it gives as beyond one has pipe there. It gives itself only if nothing else has. | borders, survey | The words for this, and the pressure in them. |
+| Every boundary between two different operating pressures is reported as a break, once for each time that its tag is drawn, and nothing else is. A section lists just those that it's the high side of or has pipe at risk from, so each is on both its sections' worksheets. | breaks, survey, worksheet | That each tag is drawn once, and that a boundary has just two sides. |
+| A break's pipe at risk, its limit, the fittings that have that, the number unrated, its verdict and its devices follow the rules above. The unprotected breaks come first. | floods, breaks, survey | How the pipe is followed to a shutdown valve and to the vent stack, which fittings count as valves, and that the station's lines are drawn with the flow. |
+| Whenever gas from a break can reach a fitting that's rated below its high pressure, the break is "Unprotected" or "Open bypass", or names the vent stack or a device that's set no higher than that rating. | breaks | What the cards and Findings show of it. |
+| Reviews that differ only in their set points have the same colors and lowest ratings. A break's limit is always a rating. | survey, breaks | |
+| A concern, or a fitting with its rating and set point, is listed as unassigned just when no section has that fitting. | survey | That the worksheets print that list. |
 | A section's lowest rating is one that's recorded for a fitting on its pipe, and no such fitting has a lower one recorded. It counts as underrated just when one of them is below its operating pressure. | ratings, survey | The warnings and cautions that are written from this. |
 | Of the other fittings that a section's gas can reach without passing a boundary, the lowest rated are all named, just when they're below its operating pressure. So whenever it can reach a fitting that's too weak, it has this finding or counts as underrated. | exposure, survey | The warning that's written from this, and the order of its tags. |
-| A section is "Reviewed" just when it has no open bypass, all its pipe is in the list that's stored with it, and its figures stand, as set out below. If only the last fails, it's "Changed since review". The review is complete just when every pipe is in a reviewed section. | figures, survey | That the page stores the section's pipe and figures when the chair marks it, what it says has changed, the bar's count, and that it shows "Every pipe reviewed" only of a complete review. |
-| No section is "Reviewed" with a fitting below its operating pressure, unless both those figures are stored with its sign-off. | survey | The same. |
-| Each change to a boundary, a section, a rating or a concern does what was asked, and leaves the rest of the review alone. | review | That each control asks for the right change, which parts of a concern an edit sets, which fittings can take a boundary, and a new section's color. |
-| A review that fits its drawing still fits after any change, so long as the change names that drawing's pipe and fittings, and a new section has a name. | review | That the controls name only those, and that a review reads back from JSON as it was. |
+| A section is "Reviewed" just when it has no open bypass, all its pipe is in the list that's stored with it, and its figures and breaks stand, as set out below. If only the last fails, it's "Changed since review". The review is complete just when every pipe is in a reviewed section. | figures, survey | That the page stores the section's pipe, figures and breaks when the chair marks it, what it says has changed, the bar's count, and that it shows "Every pipe reviewed" only of a complete review. |
+| No section is "Reviewed" with a fitting below its operating pressure, unless both those figures are stored with its sign-off. Nor is it with pipe at risk from an unprotected break, unless that break's tag is. | survey | The same. |
+| Each change to a boundary, a section, a rating, a set point or a concern does what was asked, and leaves the rest of the review alone. | review | That each control asks for the right change, which parts of a concern an edit sets, which fittings can take a boundary, and a new section's color. |
+| A review that fits its drawing still fits after any change, so long as the change names that drawing's pipe and fittings, a set point is for a valve that takes one, and a new section has a name. | review | That the controls name only those, and that a review reads back from JSON as it was. |
 | A review fits a drawing only if it has that drawing's fingerprint. | review | That the fingerprint changes with the piping, and that the page opens just the reviews that fit. |
-| A worksheet has a row for each of its section's concerns and fittings, and as many rows of bypasses as the section has. | worksheet | Everything on it but the fittings' tags and the concerns' tags and words. |
+| A worksheet has a row for each of its section's breaks, concerns and fittings, and as many rows of bypasses as the section has. | worksheet | Everything on it but the breaks' tags and verdicts, the fittings' tags, and the concerns' tags and words. |
 | The page's own code changes the browser's storage only to save the review, or to discard a refused one. The compiler checks this. | app | That a save sets a refused review aside, that each one is found and offered, and that just the chosen one is discarded, after asking. |
 | Working out the colors and the findings can't loop forever. | survey | |
 
@@ -80,10 +85,12 @@ These are **only tested,** along with the last column above:
 
 - What the worksheets say. A full set is exported for each of many generated reviews, read back from
   CSV, and compared with a slow model. It must have each segment in one section or as unassigned,
-  every pin, and each section's status, fittings, lowest rating, warnings, concerns and bypasses. The
-  printed sheets are compared with the files for one review that has every kind of finding.
+  every pin, and each section's status, fittings, lowest rating, warnings, concerns, bypasses,
+  boundaries, set points and breaks. The printed sheets are compared with the files for one review
+  that has every status.
+- That a worksheet's picture cuts through no tag, set point or legend.
 - Finding the boundaries that divide nothing, and counting the findings.
-- Which figures a sign-off holds, and what's said to have changed. Made-up meetings are played a step
+- Which figures and breaks a sign-off holds, and what's said to have changed. Made-up meetings are played a step
   at a time, against a model that remembers the review at each sign-off.
 - All that the page draws, following the focus, saving, files and Undo.
 
@@ -100,6 +107,9 @@ was only tried by hand.
 
 - A boundary goes at a valve, a flange or an insulating joint. Nothing else stops color, not even a
   valve that's normally closed.
+- Two pressures that have unassigned pipe between them, or a section with no operating pressure, make
+  no break. So with boundaries at both HV-505 and HV-506, the spool between them has to be named and
+  given a pressure before the bypass is checked.
 - A fitting at a boundary counts in both sections, since it holds back the gas on both sides.
 - If two sections have no boundary between them, each segment goes to the one that was named the
   fewest segments away, and neither can be marked as reviewed. The routes that are traced are those
@@ -146,6 +156,7 @@ was only tried by hand.
 
 site/src/rules has no vars or views. meeting.stet holds the review, and desk.stet what the chair is
 looking at. leaving.stet looks after what isn't stored yet, and refused.stet what can't be read.
+rules/breaks.stet judges the pressure breaks, and rules/floods.stet follows the pipe from them.
 The views are mostly in diagram/, panel/ and worksheets/.
 
 The page uses Stet's look, icons, zoomable, panes, sortable, data_table, undo and uploads, and its
