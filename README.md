@@ -9,7 +9,8 @@ colored sections. It opens on an example that's half done, with a bypass that th
    a concern. Go through the sections, check each one's lowest rating and what's beyond its
    boundaries, and mark it as reviewed.
 4. **Findings** lists bypasses, pressure breaks, unreviewed branches, sections that have changed since
-   their review, and ratings that are below operating pressure.
+   their review, and ratings that are below operating pressure. A branch that another review covers
+   can be set aside there.
 5. **Worksheets** gives a sheet for each section, to print, save as a PDF or download as CSV.
 
 The review is kept in the browser, and can be saved to a file. Press `?` for the shortcuts.
@@ -49,6 +50,24 @@ Each that's "Unprotected" or "Ratings missing" counts as one finding. The list o
 that has a warning, or pipe at risk from an unprotected break.
 
 Only a relief or shutdown valve has a set point. It never counts as a rating, or moves a color.
+
+A bypass that's reported with a boundary, joins different operating pressures and has no break on it
+says **"Not checked as a pressure break"** wherever it's listed, and counts as one finding.
+
+## Out of scope
+
+Once a section is named, an unassigned branch can be **set aside,** with a reason of up to 200
+characters that isn't blank. It's then no finding, is grayed out on the drawing, and is counted apart
+in the bar. Once all other pipe is reviewed, the page says "Every pipe in scope reviewed".
+
+- Pipe that's out of scope always has its reason, in Findings and on every worksheet.
+- Setting a branch aside and bringing it straight back leaves the review as it was.
+- A reason covers just the segments that the branch had when it was given. Pipe that joins them later
+  is unassigned.
+- Color runs into pipe that was set aside, as into any other. That pipe is in scope for as long as a
+  section has it, and is out of scope again, with its reason, once none does.
+- Gas knows nothing of scope. The pipe can still be at risk from a break, and its ratings still set the
+  limit. Its pins stay on every worksheet, with those on unassigned pipe.
 
 ## The rules
 
@@ -108,8 +127,8 @@ was only tried by hand.
 - A boundary goes at a valve, a flange or an insulating joint. Nothing else stops color, not even a
   valve that's normally closed.
 - Two pressures that have unassigned pipe between them, or a section with no operating pressure, make
-  no break. So with boundaries at both HV-505 and HV-506, the spool between them has to be named and
-  given a pressure before the bypass is checked.
+  no break. So with boundaries at both HV-505 and HV-506, the bypass is "Not checked as a pressure
+  break" until the spool between them is named and given a pressure. Setting it aside doesn't do that.
 - A fitting at a boundary counts in both sections, since it holds back the gas on both sides.
 - If two sections have no boundary between them, each segment goes to the one that was named the
   fewest segments away, and neither can be marked as reviewed. The routes that are traced are those
