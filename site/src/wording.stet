@@ -102,6 +102,8 @@ pub fn link_detail(link: Link) -> Text {
   }
 }
 
+pub const unchecked = "Not checked as a pressure break"
+
 pub fn devices(at: Break) -> Text { listed(at.devices.map(device)) }
 
 fn device(it: Device) -> Text {

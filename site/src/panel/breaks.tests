@@ -196,3 +196,45 @@ test "just the unprotected breaks stand out on the drawing, and the legend says 
   expect tab.texts(css(".fitting-target:has(.unprotected) .tag")) == ["PCV-502", "HV-506"]
   expect tab.texts(css(".legend g:has(.unprotected) + text")) == ["Unprotected break"]
 }
+
+const unchecked = "Not checked as a pressure break"
+
+// The titles of the findings on show that say so.
+fn said_unchecked(tab: BrowserTab) -> List<Text> {
+  expect tab.count(css(".badge", text: unchecked)) <= 1
+  if not tab.is_visible(unchecked) { return [] }
+  tab.texts(css(".finding:has(.badge.warning):not(:has(.verdict)) strong"))
+}
+
+test "a bypass that has no break on it says so on the cards and worksheets of both its sections" {
+  set_time_limit(120s)
+  tab = closed_example()
+  toggle_boundaries(tab, ["HV-505"])
+  for name in ["Regulator inlet", "Low-pressure outlet", "Preheater"] {
+    open_section(tab, name)
+    expect said_unchecked(tab) == if name == "Preheater" { [] } else { ["Regulator bypass"] }
+  }
+
+  tab.click("Worksheets")
+  tab.click("Download 6 CSV files")
+  expect tab.downloads().filter(it => it.text().contains(unchecked)).map(it => it.name)
+    == ["Worksheet 5. Regulator inlet.csv", "Worksheet 6. Low-pressure outlet.csv"]
+  expect tab.count(css(".worksheet td", showing: unchecked)) == 2
+}
+
+test "such a bypass is one finding, until the spool between its valves has a pressure" {
+  set_time_limit(120s)
+  tab = closed_example()
+  expect verdicts(tab) == as_marked and said_unchecked(tab).is_empty()
+  toggle_boundaries(tab, ["HV-505"])
+  expect said_unchecked(tab) == ["Regulator bypass"] and tab.is_visible("Findings 8")
+
+  name_section(tab, "G-503.2", "Spool")
+  show_list(tab, "Findings")
+  expect said_unchecked(tab) == ["Regulator bypass"] and tab.is_visible("Findings 7")
+
+  open_section(tab, "Spool")
+  enter(tab, "Operates at (barg)", "70")
+  expect verdicts(tab) == as_marked and said_unchecked(tab).is_empty()
+  expect tab.is_visible("Findings 7")
+}

@@ -83,6 +83,9 @@ pub view Links(heading: Str, links: [Link]) {
   if not links.is_empty() { <h3>{heading}</h3> }
   for link in links {
     <Finding title={wording.link_title(link)} trace={:pipe(link.route)} is_urgent={link.is_open}>
+      if meeting.findings.is_unchecked(link) {
+        <div><span class="badge warning">{wording.unchecked}</span></div>
+      }
       <div class="chips">
         for position in link.sections {
           <SectionChip summary={meeting.findings.summaries[position]}/>

@@ -171,5 +171,6 @@ test "the tab counts every finding that's listed, apart from bypasses and breaks
   listed = tab.texts(css(".finding:not(.waiting, :has(.verdict)) p"))
   others = listed.count(it => not it.starts_with("It has a boundary"))
   breaks = tab.texts(css(".verdict")).count(it => it is "Unprotected" | "Ratings missing")
-  expect tab.is_visible("Findings {others + breaks}")
+  unchecked = tab.count(css(".finding .badge", text: "Not checked as a pressure break"))
+  expect tab.is_visible("Findings {others + breaks + unchecked}")
 }

@@ -588,6 +588,14 @@ pub fn Survey.owner(self, segment: Int) -> read Summary? {
 
 pub fn Survey.open_links(self) -> List<Link> { @links.filter(link => link.is_open) }
 
+// Whether a bypass has a boundary and joins different operating pressures, with no break on it.
+pub fn Survey.is_unchecked(self, link: Link) -> Bool {
+  pressures = link.sections.filter_map(position => @summaries[position].section.operating_pressure)
+  not link.is_open
+    and pressures.any(pressure => pressure != pressures[0])
+    and not @breaks.any(it => link.route.has(it.high.segment))
+}
+
 pub fn Survey.is_complete(self) -> Bool {
   @unassigned.is_empty() and @summaries.all(it => it.status == :reviewed)
 }
@@ -595,6 +603,7 @@ pub fn Survey.is_complete(self) -> Bool {
 // How many things need attention, beyond the sections that are waiting their turn.
 pub fn Survey.problem_count(self) -> Int {
   @open_links().size
+    + @links.count(link => @is_unchecked(link))
     + @breaks.count(it => it.verdict.is_finding)
     + @unassigned.size
     + @idle_boundaries.size

@@ -216,3 +216,22 @@ test "a boundary divides nothing just if one section is on both its sides" (seed
 
   expect survey.idle_boundaries.sorted_by(it => it.tag[..]) == idle
 }
+
+test "a bypass with no break on it is unchecked just if it joins two pressures that differ" {
+  (inlet, spool, outlet, is_unchecked): (Pressure?, Pressure?, Pressure?, Bool) = each(
+    (70, none, 16, true),
+    (16, none, 70, true),
+    (70, none, 70, false),
+    (70, none, none, false),
+    (none, none, none, false),
+    (70, 16, 16, false),
+    (none, 70, 16, false),
+  )
+  boundaries = ["PCV-501", "PCV-502", "HV-505", "HV-506", "PSV-601"]
+  var review = marked(boundaries, ["G-500.1", "G-503.2", "G-600.1"])
+  review.change_section("G-500.1", :operating_pressure(inlet))
+  review.change_section("G-503.2", :operating_pressure(spool))
+  review.change_section("G-600.1", :operating_pressure(outlet))
+  survey = Survey(sheet, review)
+  expect survey.links.map(link => survey.is_unchecked(link)) == [is_unchecked]
+}

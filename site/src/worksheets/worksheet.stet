@@ -177,7 +177,9 @@ fn set_point_row(item: Item) -> List<Text>? {
 
 fn link_row(survey: Survey, link: Link) -> List<Text> {
   joined = link.sections.map(position => survey.summaries[position].title())
-  [wording.link_title(link), wording.listed(joined), wording.link_detail(link)]
+  var detail = wording.link_detail(link)
+  if survey.is_unchecked(link) { detail += " {wording.unchecked}." }
+  [wording.link_title(link), wording.listed(joined), detail]
 }
 
 fn break_row(survey: Survey, at: Break) -> List<Text> {

@@ -241,20 +241,22 @@ test "a worksheet has its design intent, and each concern on its pipe by urgency
 }
 
 test "a worksheet has each bypass line that joins it to another across a boundary" (seed: u32) {
-  review = made_up.review(seed)
+  review = each(made_up.review(seed), by_hand.with_many_breaks(seed))
   papers = full_set(review)
+  all_breaks = by_hand.breaks(review)
   var wanted = List<(Text, List<Text>, Text)>()
   for (name, ids, valves) in bypass_lines {
     joined = papers.filter(paper => paper.segments().any(it => segments_in(ids).has(it)))
     shut = valves.filter(tag => review.boundaries.has(tag))
     if joined.size < 2 or shut.is_empty() { continue }
-    wanted.push(
-      (
-        name,
-        joined.map(it => it.one("Section")).sorted(),
-        "It has a boundary at {shut.join(" and ")}, and joins these sections whenever it's in use.",
-      )
-    )
+    var detail =
+      "It has a boundary at {shut.join(" and ")}, and joins these sections whenever it's in use."
+    pressures = Set.of(joined.map(it => it.one("Operates at")).filter(it => it != "Not recorded"))
+    if pressures.size > 1 and not all_breaks.any(it => valves.has(it.tag)) {
+      detail += " Not checked as a pressure break."
+    }
+
+    wanted.push((name, joined.map(it => it.one("Section")).sorted(), detail))
   }
 
   for paper in papers {
