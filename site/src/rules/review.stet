@@ -7,6 +7,7 @@ import ./coloring { Coloring, spread }
 import ./drawing { Drawing, Fitting }
 import ./figures { Figures }
 import ./pins { Amendment, Concern, Pressure, Rating }
+import ./scope { Exclusion, Reason }
 
 pub table Color | label: Str | ink: Literal {
   yellow        | "Yellow"   | "#ffd21f"
@@ -43,6 +44,7 @@ pub type Review {
   pub readonly ratings: Map<Text, Rating>,
   pub readonly set_points: Map<Text, Pressure> = Map(),
   pub readonly concerns: List<Concern>,
+  pub readonly exclusions: List<Exclusion> = [],
 }
   // No two sections start from the same segment, so each has some pipe of its own.
   // allow(slow-guard): A review has at most one section for each of about a hundred segments.
@@ -331,6 +333,21 @@ pub fn Review.unpin(edit self, id: Str) {
   @concerns.retain(concern => concern.id != id)
 }
 
+// Does nothing if some of the pipe is in a section or has a reason, as it may after a change in
+// another tab.
+pub fn Review.set_aside(edit self, drawing: Drawing, branch: [Int], reason: Reason) -> Bool {
+  coloring = @coloring(drawing)
+  segments = branch.map(i => drawing.pipes[i].segment.id)
+  if branch.any(i => coloring.owner(i) is not none) { return false }
+  if segments.any(id => scope.covers(@exclusions, id)) { return false }
+  @exclusions.push(Exclusion { segments, reason })
+  true
+}
+
+pub fn Review.bring_back(edit self, exclusion: Exclusion) {
+  @exclusions.retain(it => it != exclusion)
+}
+
 // Whether a review that came from a file or from storage was made on this drawing, and is sound.
 // A name that only looks empty is no reason to turn away a meeting's work.
 pub fn Review.fits(self, drawing: Drawing) -> Bool {
@@ -348,4 +365,6 @@ pub fn Review.fits(self, drawing: Drawing) -> Bool {
     and @set_points.all((tag, _) => drawing.fitting(tag)?.kind.has_set_point() == true)
     and @concerns.all(concern => drawing.fitting(concern.tag) is not none)
     and Set.of(@concerns.map(concern => concern.id)).size == @concerns.size
+    and @exclusions.all(it => it.segments.all(id => drawing.find_segment(id) is not none))
+    and scope.are_apart(@exclusions)
 }

@@ -66,8 +66,49 @@ test "a review that names anything off the drawing doesn't fit it" {
       ..Review(sheet),
       concerns: [Concern { id: "a", tag: "HV-201" }, Concern { id: "a", tag: "HV-202" }],
     },
+    Review { ..Review(sheet), exclusions: [Exclusion { segments: ["O-602.9"], reason: "Lost" }] },
   )
   expect not stray.fits(sheet)
+}
+
+// The odorant skid has no section, and is cut in two at HV-601.
+fn with_bare_skid() -> Review {
+  var review = three_sections()
+  for tag in ["NRV-601", "HV-601"] { review.toggle_boundary(fitting(tag)) }
+  review
+}
+
+fn pipe(ids: [Str]) -> List<Int> { ids.filter_map(id => sheet.find_segment(id)) }
+
+test "pipe can't be set aside if some of it is in a section, or has a reason already" {
+  var review = with_bare_skid()
+  expect review.set_aside(sheet, pipe(["O-602.1"]), "Tank")
+  before = copy review
+  expect not review.set_aside(sheet, pipe(["O-602.2", each("O-602.1", "O-602.3")]), "Skid")
+  expect review == before
+}
+
+test "bringing one branch back leaves another that has the same reason" {
+  var review = with_bare_skid()
+  for id in ["O-602.1", "O-602.2"] { expect review.set_aside(sheet, pipe([id]), "Vendor") }
+  review.bring_back(Exclusion { segments: ["O-602.1"], reason: "Vendor" })
+  expect review.exclusions == [Exclusion { segments: ["O-602.2"], reason: "Vendor" }]
+}
+
+test "a saved review opens just if each segment that's set aside has one proper reason" {
+  var review = with_bare_skid()
+  expect review.set_aside(sheet, pipe(["O-602.1"]), "Tank")
+  expect review.set_aside(sheet, pipe(["O-602.2"]), "Skid")
+  (from, to, opens): (Text, Text, Bool) = each(
+    ("Skid", "é😀".repeat(100), true),
+    ("Skid", "x".repeat(201), false),
+    ("Skid", "", false),
+    ("Skid", " \u{a0}\u{200b}", false),
+    (`,"reason":"Skid"`, "", false),
+    ("O-602.2", "O-602.1", false),
+  )
+  opened = json.try_decode<Review>(json.encode(review).replace(from, to))
+  expect (opened?.fits(sheet) else false) == opens
 }
 
 test "a saved review reads back as it was, and fits its drawing" (seed: u32) {
