@@ -12,6 +12,7 @@
   --paper: light-dark(#fffefa, #131b26);
   --ink: light-dark(#1d2733, #e4ebf3);
   --faint-ink: light-dark(#687382, #93a1b3);
+  --grayed-ink: light-dark(#b4b7bb, #505a67);
   --desk: light-dark(#e9e7e1, #090d12);
   --red-pen: light-dark(#cf1f2e, #ff7079);
   --blue-pen: light-dark(#1a56c4, #8dbbff);

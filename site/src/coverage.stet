@@ -3,10 +3,12 @@ import icons { Icon }
 import ./desk
 import ./meeting
 import ./rules/station { sheet }
+import ./wording
 
 pub view Coverage() {
   survey = meeting.findings
   unassigned = survey.unassigned.sum(branch => branch.size)
+  out_of_scope = survey.pipe_out_of_scope().size
   reviewed = survey.summaries.sum(it => it.reviewed_count())
   open_links = survey.open_links()
 
@@ -14,13 +16,17 @@ pub view Coverage() {
     <div class="shares" aria-hidden="true">
       for summary in survey.summaries key summary.section.seed {
         <span
-          style.width="{100.0 * F64(summary.segments.size) / F64(sheet.pipes.size)}%"
+          style.width="{percent(summary.segments.size)}%"
           style.background-color={summary.section.color.ink}
         ></span>
+      }
+      if out_of_scope > 0 {
+        <span class="out-of-scope" style.width="{percent(out_of_scope)}%"></span>
       }
     </div>
     <p role="status">
       "{sheet.pipes.size} segments · {reviewed} reviewed · {unassigned} unassigned"
+      if out_of_scope > 0 { " · {out_of_scope} out of scope" }
     </p>
     if open_links.first() is some(link) {
       <button class="danger small" on.click={desk.show_finding(link.route)}>
@@ -28,7 +34,11 @@ pub view Coverage() {
         {open_links.size.with_noun("open bypass", "open bypasses")}
       </button>
     } else if survey.is_complete() {
-      <span class="badge success"><Icon name={icons.check}/>"Every pipe reviewed"</span>
+      <span class="badge success">
+        <Icon name={icons.check}/>"{wording.every_pipe(survey)} reviewed"
+      </span>
     }
   </div>
 }
+
+fn percent(segments: Int) -> F64 { 100.0 * F64(segments) / F64(sheet.pipes.size) }

@@ -1,4 +1,5 @@
 import test_tabs { css, open_tab }
+import ./example
 import ./rules/made_up
 import ./rules/survey { Survey }
 import ./steps { open_review }
@@ -24,4 +25,13 @@ test "a reviewed section's pipe counts, and what a grown one had, and no more" (
 test "the bar shows that count for a review that has every status" with test_tabs {
   counted = reviewed_segments(Survey(sheet, made_up.varied()))
   expect open_review(made_up.varied()).has_text(css(".coverage p"), "· {counted} reviewed")
+}
+
+test "pipe that's out of scope has a count and a share of its own" with test_tabs {
+  var review = example.half_done
+  expect review.set_aside(sheet, Survey(sheet, review).unassigned[2], "Vendor")
+  tab = open_review(review)
+  expect tab.is_visible("90 segments · 21 reviewed · 12 unassigned · 2 out of scope")
+  whole = tab.bounding_box(css(".shares")).width
+  expect (90.0 * tab.bounding_box(css(".shares .out-of-scope")).width / whole).round() == 2.0
 }

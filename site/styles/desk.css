@@ -58,6 +58,7 @@
   background: repeating-linear-gradient(135deg, var(--paper) 0 4px, var(--faint-ink) 4px 5px);
 }
 .shares span { transition: width 0.6s }
+.shares .out-of-scope { background: var(--grayed-ink) }
 
 @media (prefers-reduced-motion: reduce) {
   .drawing * { animation: none !important }

@@ -1,5 +1,6 @@
-// Lists the pipe that no color has reached.
+// Lists the pipe that no color has reached, and that nobody has set aside.
 import ./coloring { Coloring, spread }
+import ./scope { Exclusion }
 
 // The branch has some pipe, and none of it is in a section.
 pub spec fn is_bare(coloring: Coloring, branch: [Int]) -> Bool {
@@ -9,28 +10,33 @@ pub spec fn is_bare(coloring: Coloring, branch: [Int]) -> Bool {
     })
 }
 
-// Each branch is a connected piece of unassigned pipe, which could be named as one section.
-pub fn unassigned(coloring: Coloring) -> List<List<Int>> {
-  // A segment that's in a section is in no branch, and any other is in exactly one.
+pub spec fn is_left(coloring: Coloring, exclusions: [Exclusion], segment: Int) -> Bool {
+  coloring.owner(segment) is none
+    and not (any it in exclusions { it.segments.has(coloring.piping.segments[segment].id) })
+}
+
+// Each branch is the unassigned pipe that one new section would get.
+pub fn unassigned(coloring: Coloring, exclusions: [Exclusion]) -> List<List<Int>> {
+  // A segment that's in a section or set aside is in no branch, and any other is in exactly one.
   claim every segment in 0..coloring.piping.segments.size {
     result.count(branch => branch.has(segment))
-      == if coloring.owner(segment) is none { 1 } else { 0 }
+      == if is_left(coloring, exclusions, segment) { 1 } else { 0 }
   }
 
   claim every branch in result { is_bare(coloring, branch) }
 
   count = coloring.piping.segments.size
-  var is_waiting = List.filled_by(count, segment => coloring.owner(segment) is none)
+  var is_waiting = List.filled_by(count, segment => coloring.owner(segment) is none and not scope.covers(exclusions, coloring.piping.segments[segment].id))
   var branches = List<List<Int>>()
   for start in 0..count {
     invariant every i in 0..start { not is_waiting[i] }
     invariant every i in 0..count {
-      if is_waiting[i] { coloring.owner(i) is none }
+      if is_waiting[i] { is_left(coloring, exclusions, i) }
     }
 
     invariant every i in 0..count {
       branches.count(branch => branch.has(i))
-        == if coloring.owner(i) is none and not is_waiting[i] { 1 } else { 0 }
+        == if is_left(coloring, exclusions, i) and not is_waiting[i] { 1 } else { 0 }
     }
 
     if is_waiting[start] { branches.push(take_branch(coloring, start, edit is_waiting)) }

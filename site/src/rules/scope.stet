@@ -1,5 +1,6 @@
 // Pipe that the meeting has set aside, because another review covers it.
 import json { Json }
+import ./coloring { Coloring }
 
 pub const longest_reason = 200
 
@@ -15,4 +16,26 @@ pub fn covers(exclusions: [Exclusion], id: Str) -> Bool { exclusions.any(it => i
 // Whether no segment has two reasons.
 pub fn are_apart(exclusions: [Exclusion]) -> Bool {
   exclusions.all(it => it.segments.all(id => exclusions.count(other => other.segments.has(id)) == 1))
+}
+
+// The pipe that's out of scope for one reason, which is as much of it as no section has.
+pub data Aside { key segments: List<Int>, exclusion: Exclusion }
+
+pub fn out_of_scope(coloring: Coloring, exclusions: [Exclusion]) -> List<Aside> {
+  var found = List<Aside>()
+  for exclusion in exclusions {
+    segments = bare_pipe(coloring, exclusion)
+    if not segments.is_empty() { found.push(Aside { segments, exclusion }) }
+  }
+
+  found
+}
+
+fn bare_pipe(coloring: Coloring, exclusion: Exclusion) -> List<Int> {
+  var found = List<Int>()
+  for index, segment in coloring.piping.segments {
+    if coloring.owner(index) is none and exclusion.segments.has(segment.id) { found.push(index) }
+  }
+
+  found
 }

@@ -13,6 +13,7 @@ import ./pins { Concern, Pressure, Rating, by_urgency }
 import ./piping { Joint, is_open_route }
 import ./ratings
 import ./review { Review, Section }
+import ./scope { Aside }
 
 pub table Status | label: Str {
   open           | "Open bypass"
@@ -57,6 +58,7 @@ pub data Survey {
   links: List<Link>,
   breaks: List<Break>,
   unassigned: List<List<Int>>,
+  out_of_scope: List<Aside>,
   unassigned_items: List<Item>,
   unassigned_concerns: List<Concern>,
   idle_boundaries: List<IdleBoundary>,
@@ -83,7 +85,7 @@ pub fn Survey.new(drawing: Drawing, review: Review) -> Survey {
 
   claim every segment in 0..drawing.pipes.size {
     result.unassigned.count(branch => branch.has(segment))
-      == if result.coloring.owner(segment) is none { 1 } else { 0 }
+      == if branches.is_left(result.coloring, review.exclusions, segment) { 1 } else { 0 }
   }
 
   claim every branch in result.unassigned { branches.is_bare(result.coloring, branch) }
@@ -152,7 +154,7 @@ pub fn Survey.new(drawing: Drawing, review: Review) -> Survey {
     (summary.status == :open) == has_way_out(result.coloring, position)
   }
 
-  // The page says "Every pipe reviewed" when that's true, and only then.
+  // The page says that every pipe in scope is reviewed when that's true, and only then.
   claim result.is_complete() == is_all_reviewed(drawing, result.coloring, review, result.breaks)
 
   coloring = review.coloring(drawing)
@@ -173,7 +175,8 @@ pub fn Survey.new(drawing: Drawing, review: Review) -> Survey {
     summaries,
     links: all_links,
     breaks: all_breaks,
-    unassigned: branches.unassigned(coloring),
+    unassigned: branches.unassigned(coloring, review.exclusions),
+    out_of_scope: scope.out_of_scope(coloring, review.exclusions),
     unassigned_items: drawing.fittings
       .filter(it => is_unassigned(coloring, it.tag))
       .map(it => item(review, it, none)),
@@ -308,7 +311,9 @@ pub spec fn is_all_reviewed(
   review: Review,
   all_breaks: [Break],
 ) -> Bool {
-  (every i in 0..coloring.piping.segments.size { coloring.owner(i) is not none })
+  (every i in 0..coloring.piping.segments.size {
+    not branches.is_left(coloring, review.exclusions, i)
+  })
     and (every position in 0..review.sections.size {
       was_all_seen(coloring, review, position)
         and not has_way_out(coloring, position)
@@ -585,6 +590,8 @@ pub proof fn set_points_are_not_ratings(
 pub fn Survey.owner(self, segment: Int) -> read Summary? {
   @summaries[try @coloring.owner(segment)]
 }
+
+pub fn Survey.pipe_out_of_scope(self) -> List<Int> { @out_of_scope.flat_map(it => it.segments) }
 
 pub fn Survey.open_links(self) -> List<Link> { @links.filter(link => link.is_open) }
 

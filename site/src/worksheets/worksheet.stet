@@ -5,6 +5,7 @@ import ../rules/drawing { Drawing }
 import ../rules/links { Link }
 import ../rules/pins { Concern, barg, figure }
 import ../rules/review { Review }
+import ../rules/scope { Aside }
 import ../rules/station
 import ../rules/survey { Item, Summary, Survey }
 import ../wording
@@ -53,6 +54,14 @@ pub fn Worksheet.new(survey: Survey, summary: Summary) -> Worksheet {
   set_points = set_point_listing("Set points", summary.items)
   if not set_points.rows.is_empty() { listings.push(set_points) }
   listings.append(unassigned_listings(survey))
+  if not survey.out_of_scope.is_empty() {
+    listings.push(Listing {
+      title: "Out of scope",
+      headings: ["Branch", "Pipe segments", "Reason"],
+      rows: survey.out_of_scope.map(aside_row),
+    })
+  }
+
   Worksheet {
     title: summary.title(),
     facts: rating_facts(survey, summary) + extent_facts(survey, summary) + [capacity],
@@ -193,6 +202,10 @@ fn break_row(survey: Survey, at: Break) -> List<Text> {
     wording.limit(at) else "Not recorded",
     "{at.risk.unrated}",
   ]
+}
+
+fn aside_row(aside: Aside) -> List<Text> {
+  [wording.services(aside.segments), wording.segment_ids(aside.segments), aside.exclusion.reason]
 }
 
 fn concern_row(concern: Concern) -> List<Text> {
