@@ -9,6 +9,7 @@ import ./header { Header }
 import ./leaving
 import ./meeting
 import ./panel/panel { Panel }
+import ./panel/set_aside
 import ./refused
 import ./toolbar { Toolbar }
 import ./worksheets/preview
@@ -53,6 +54,7 @@ view Page() {
       }
     </main>
     if preview.is_open { <preview.Preview/> }
+    <set_aside.ReasonDialog/>
     <commands.Help/>
     <dialog.ConfirmDialog/>
     <toasts.ToastList/>

@@ -3,6 +3,7 @@ import browser
 import router
 import ./meeting
 import ./panel/concerns
+import ./panel/set_aside
 
 // A field is recorded when it loses the focus, but not if it's taken away while it still has it.
 pub fn record_typing() {
@@ -17,7 +18,7 @@ task record_before_leaving {
 }
 
 task ask_before_leaving {
-  run while concerns.has_drafts or meeting.is_unsaved
+  run while concerns.has_drafts or set_aside.has_draft or meeting.is_unsaved
 
   await router.ask_before_leaving("Some of your work hasn't been saved. Leave anyway?")
 }

@@ -69,6 +69,13 @@ pub fn pin_concern(tab: BrowserTab, tag: Str, severity: Str, text: Str) {
 
 pub fn show_list(tab: BrowserTab, name: Str) { tab.click(css("[role=tab]", showing: name)) }
 
+pub fn set_aside(tab: BrowserTab, branch: Str, reason: Str) {
+  show_list(tab, "Findings")
+  tab.click("Set aside {branch}")
+  tab.type("Reason", reason)
+  tab.click(css("dialog button", text: "Set aside"))
+}
+
 pub fn open_section(tab: BrowserTab, name: Str) {
   show_list(tab, "Sections")
   tab.press("escape")

@@ -1,5 +1,5 @@
 // What the page has found: bypasses, pressure breaks, ratings that are too low, and pipe that
-// nobody has reviewed.
+// nobody has reviewed or that's out of scope.
 import icons { Icon }
 import ../desk { Trace }
 import ../meeting
@@ -9,6 +9,7 @@ import ../rules/pins { barg }
 import ../rules/station { sheet }
 import ../wording
 import ./badges { SectionChip, VerdictBadge }
+import ./set_aside
 
 pub view Findings() {
   survey = meeting.findings
@@ -34,6 +35,7 @@ pub view Findings() {
     }
     <Unreviewed/>
     <Links heading="Bypasses across a boundary" links={survey.links.filter(it => not it.is_open)}/>
+    <OutOfScope/>
   </div>
 }
 
@@ -46,12 +48,18 @@ view Unreviewed() {
     <p class="alert success">"None. {wording.every_pipe(survey)} is in a section that has been reviewed."</p>
   }
   for branch in survey.unassigned key branch {
-    <Finding title={wording.services(branch)} trace={:pipe(branch)}>
+    title = wording.services(branch)
+    <Finding title={title} trace={:pipe(branch)}>
       <p>"Unassigned: {wording.segment_ids(branch)}"</p>
       <div class="chips">
         <button class="small" on.click={desk.name_section(sheet.longest(branch))}>
           "Name as a section"
         </button>
+        if not survey.summaries.is_empty() {
+          <button class="small" aria-label="Set aside {title}" on.click={set_aside.ask(branch)}>
+            "Set aside"
+          </button>
+        }
       </div>
     </Finding>
   }
@@ -76,6 +84,26 @@ view Unreviewed() {
         for summary in waiting key summary.section.seed { <SectionChip summary={summary}/> }
       </div>
     </div>
+  }
+}
+
+view OutOfScope() {
+  if not meeting.findings.out_of_scope.is_empty() { <h3>"Out of scope"</h3> }
+  for aside in meeting.findings.out_of_scope {
+    title = wording.services(aside.segments)
+    <Finding title={title} trace={:pipe(aside.segments)}>
+      <p class="muted">{wording.segment_ids(aside.segments)}</p>
+      <p class="reason">{aside.exclusion.reason}</p>
+      <div class="chips">
+        <button
+          class="small"
+          aria-label="Bring back {title}"
+          on.click={meeting.change(it => it.bring_back(aside.exclusion))}
+        >
+          "Bring back"
+        </button>
+      </div>
+    </Finding>
   }
 }
 

@@ -333,12 +333,12 @@ pub fn Review.unpin(edit self, id: Str) {
   @concerns.retain(concern => concern.id != id)
 }
 
-// Does nothing if some of the pipe is in a section or has a reason, as it may after a change in
-// another tab.
+// Does nothing if there are no sections, or if some of the pipe is in one or has a reason. A change
+// in another tab can bring any of those about.
 pub fn Review.set_aside(edit self, drawing: Drawing, branch: [Int], reason: Reason) -> Bool {
   coloring = @coloring(drawing)
   segments = branch.map(i => drawing.pipes[i].segment.id)
-  if branch.any(i => coloring.owner(i) is not none) { return false }
+  if @sections.is_empty() or branch.any(i => coloring.owner(i) is not none) { return false }
   if segments.any(id => scope.covers(@exclusions, id)) { return false }
   @exclusions.push(Exclusion { segments, reason })
   true

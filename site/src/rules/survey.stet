@@ -623,5 +623,6 @@ pub fn Survey.has_finding(self, segments: [Int]) -> Bool {
   @links.any(link => link.route == segments)
     or @idle_boundaries.any(it => it.sides == segments)
     or @unassigned.any(branch => branch == segments)
+    or @out_of_scope.any(it => it.segments == segments)
     or @summaries.any(it => it.status == :grown and it.unreviewed == segments)
 }

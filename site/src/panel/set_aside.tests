@@ -1,0 +1,229 @@
+// Setting the example's branches aside, as the page shows it.
+import json
+import test_tabs { BrowserTab, css, open_tab, wait }
+import ../diagram/paths
+import ../example
+import ../rules/survey { Survey }
+import ../steps {
+  click_pipe, enter, name_section, open_blank_review, open_file, open_section, set_aside, show_list,
+  toggle_boundaries,
+}
+import ../worksheets/reading { Paper, segments_in }
+import ./before_breaks
+
+with test_tabs
+
+const vendor = "Vendor package, see OD-114"
+const as_it_opens = "90 segments · 21 reviewed · 14 unassigned"
+const without_skid = "90 segments · 21 reviewed · 12 unassigned · 2 out of scope"
+
+fn skid_set_aside() -> BrowserTab {
+  tab = open_tab("/")
+  set_aside(tab, "Odorant injection", vendor)
+  tab
+}
+
+fn unassigned(tab: BrowserTab) -> List<Text> {
+  tab.texts(css(".finding p", showing: "Unassigned: "))
+}
+
+// Each branch's name, pipe and reason.
+fn listed(tab: BrowserTab) -> List<Text> {
+  show_list(tab, "Findings")
+  tab.texts(css(".finding:has(.reason) :is(strong, p)"))
+}
+
+fn csv_files(tab: BrowserTab) -> List<Text> {
+  earlier = tab.downloads().size
+  tab.click("Download 6 CSV files")
+
+  // Only ten downloads can begin at once, and the rest wait their turn.
+  wait(2s)
+  tab.downloads()[earlier..].map(it => it.text())
+}
+
+test "a branch that's set aside is no finding, and is listed last with its reason" {
+  set_time_limit(120s)
+  tab = skid_set_aside()
+  expect tab.is_visible("Findings 6") and tab.is_visible(without_skid)
+  expect unassigned(tab) == [
+    "Unassigned: D-203.2, D-204.2, D-205.1",
+    "Unassigned: G-601.2, V-701.2, V-702.2, V-700.1–3",
+    "Unassigned: F-800.2–4",
+  ]
+  expect listed(tab) == ["Odorant injection", "O-602.1–2", vendor]
+  tab.click("Show Odorant injection")
+  expect tab.attribute(css(".traced"), "d") == paths.of_segments(segments_in("O-602.1–2"))
+
+  toggle_boundaries(tab, ["HV-506"])
+  expect tab.texts(css(".page h3")).reversed()[..2]
+    == ["Out of scope", "Bypasses across a boundary"]
+}
+
+test "a blank reason is refused, and cancelling changes nothing" {
+  set_time_limit(120s)
+  tab = open_tab("/")
+  set_aside(tab, "Odorant injection", "   ")
+  expect tab.is_visible("Give a reason, of up to 200 characters.")
+  tab.type("Reason", "Vendor")
+  if each(true, false) { tab.click("Cancel") } else { tab.press("escape") }
+  expect tab.is_visible("Findings 7") and tab.is_visible(as_it_opens) and tab.is_disabled("Undo")
+  tab.click("Set aside Boiler fuel gas")
+  expect tab.value("Reason") == "" and tab.attribute("Reason", "maxlength") == "200"
+}
+
+const boiler_study = `Boiler study, "rev B"`
+
+fn expect_both_on_every_sheet(tab: BrowserTab) {
+  rows: List<List<Text>> = [
+    ["Odorant injection", "O-602.1–2", vendor],
+    ["Boiler fuel gas", "F-800.2–4", boiler_study],
+  ]
+  expect listed(tab) == rows[0] + rows[1] and tab.is_visible("Findings 5")
+  expect tab.is_visible("90 segments · 21 reviewed · 9 unassigned · 5 out of scope")
+  tab.click("Worksheets")
+  expect csv_files(tab).map(it => Paper(it).tables["Out of scope"]) == List.filled(6, rows)
+  expect tab.texts(css(".worksheet h3:last-of-type")) == List.filled(6, Text("Out of scope"))
+  expect tab.texts(css(".worksheet h3:last-of-type + .listing td"))
+    == List.filled(6, rows[0] + rows[1]).flat_map(it => it)
+  tab.click("Close")
+}
+
+test "every worksheet has each branch's reason, after a reload and in a saved file too" {
+  set_time_limit(120s)
+  tab = skid_set_aside()
+  set_aside(tab, "Boiler fuel gas", boiler_study)
+  tab.click("Save")
+  expect_both_on_every_sheet(tab)
+  tab.reload()
+  expect_both_on_every_sheet(tab)
+  other = open_tab("/", browser: "laptop")
+  open_file(other, tab.downloads()[0].body)
+  expect_both_on_every_sheet(other)
+}
+
+test "bringing a branch back leaves the example as it was, and both changes can be undone" {
+  set_time_limit(120s)
+  tab = open_tab("/")
+  tab.click("Worksheets")
+  examples_own = csv_files(tab)
+  expect not examples_own.any(it => it.contains("scope"))
+  expect tab.count(css(".worksheet", showing: "scope")) == 0
+  tab.click("Close")
+
+  set_aside(tab, "Odorant injection", vendor)
+  tab.click("Bring back Odorant injection")
+  expect tab.is_visible("Findings 7") and tab.is_visible(as_it_opens)
+  expect tab.stored(:unsent, "review") == json.encode(example.half_done)
+  tab.click("Worksheets")
+  expect csv_files(tab) == examples_own
+  tab.click("Close")
+
+  tab.click("Undo")
+  expect listed(tab) == ["Odorant injection", "O-602.1–2", vendor]
+  tab.click("Undo")
+  expect listed(tab).is_empty() and unassigned(tab).has("Unassigned: O-602.1–2")
+}
+
+test "once all other pipe is reviewed, the page says so of the pipe in scope" {
+  set_time_limit(120s)
+  all_clear = [
+    "Every pipe in scope reviewed",
+    "None. Every pipe in scope is in a section that has been reviewed.",
+  ]
+  tab = open_tab("/")
+  toggle_boundaries(tab, ["HV-506"])
+  for name in ["Meter runs", "Preheater", "Regulator inlet", "Low-pressure outlet"] {
+    open_section(tab, name)
+    tab.click("Mark as reviewed")
+  }
+
+  for name in [
+    "Filter A drain and 2 more lines",
+    "Vent header and 3 more lines",
+    "Odorant injection",
+    "Boiler fuel gas",
+  ] {
+    expect not tab.is_visible(all_clear[0])
+    set_aside(tab, name, "Another review")
+  }
+
+  expect tab.is_visible("90 segments · 76 reviewed · 0 unassigned · 14 out of scope")
+  expect all_clear.all(words => tab.is_visible(words)) and not tab.is_visible("Every pipe reviewed")
+  expect tab.is_visible("Findings 3")
+
+  open_section(tab, "Preheater")
+  tab.click("Reopen section")
+  show_list(tab, "Findings")
+  expect tab.is_visible("90 segments · 68 reviewed · 0 unassigned · 14 out of scope")
+  expect not all_clear.any(words => tab.is_visible(words))
+}
+
+test "nothing can be set aside until a section is named" {
+  tab = open_blank_review()
+  toggle_boundaries(tab, ["NRV-601"])
+  show_list(tab, "Findings")
+  expect unassigned(tab).size == 2 and tab.count(css("button", text: "Set aside")) == 0
+  name_section(tab, "G-100.1", "Station")
+  show_list(tab, "Findings")
+  expect tab.count(css("button", text: "Set aside")) == 1
+}
+
+test "a file from before there was a scope has nothing set aside, and keeps its statuses" {
+  var saved = json.encode(example.half_done)
+  expect saved.contains(`,"exclusions":[]`)
+  (file, last): (Text, Text) =
+    each((saved.replace(`,"exclusions":[]`, ""), "Open bypass"), (before_breaks.file, "Reviewed"))
+  tab = open_blank_review()
+  open_file(tab, file.bytes)
+  statuses = tab.texts(css(".entry .badge"))
+  expect statuses[..4] == ["Reviewed", "Reviewed", "Not reviewed", "Not reviewed"]
+  expect statuses[5] == last
+  expect listed(tab).is_empty() and not tab.has_text(css(".coverage"), "scope")
+}
+
+test "color that runs into a branch brings it into scope, for as long as it's there" {
+  set_time_limit(120s)
+  tab = skid_set_aside()
+  toggle_boundaries(tab, ["HV-601", "NRV-601"])
+  expect listed(tab) == ["Odorant injection", "O-602.1", vendor]
+  toggle_boundaries(tab, ["HV-601"])
+  expect listed(tab).is_empty() and tab.is_visible("90 segments · 21 reviewed · 12 unassigned")
+  toggle_boundaries(tab, ["NRV-601"])
+  expect listed(tab) == ["Odorant injection", "O-602.1–2", vendor]
+}
+
+test "a click on pipe that's out of scope shows its reason" {
+  tab = skid_set_aside()
+  show_list(tab, "Sections")
+  click_pipe(tab, "O-602.1")
+  expect tab.texts(css("#traced-finding .reason")) == [vendor]
+}
+
+test "a branch isn't set aside if another tab has just named it, or given it a reason" {
+  var theirs = example.half_done
+  if each(true, false) {
+    theirs.add_section("O-602.1", "Odorant")
+  } else {
+    expect theirs.set_aside(sheet, Survey(sheet, theirs).unassigned[2], "Theirs")
+  }
+
+  tab = open_tab("/")
+  show_list(tab, "Findings")
+  tab.click("Set aside Odorant injection")
+  tab.store(:unsent, "review", json.encode(theirs), is_heard: false)
+  enter(tab, "Reason", "Ours")
+  expect tab.is_visible("That branch has changed in another tab, so it wasn't set aside.")
+  expect tab.stored(:unsent, "review") == json.encode(theirs)
+}
+
+test "a half-written reason outlasts a change of layout, and the browser asks before a reload" {
+  tab = open_tab("/")
+  show_list(tab, "Findings")
+  tab.click("Set aside Odorant injection")
+  tab.type("Reason", "Vend")
+  tab.resize(800, 1280)
+  expect tab.value("Reason") == "Vend"
+  tab.reload()
+  expect tab.browser_messages() == ["Leave site?"]
+}
