@@ -14,6 +14,11 @@
 .symbol .outline { fill: var(--paper) }
 .symbol.shut .outline { fill: var(--ink) }
 
+/* Pipe that's out of scope is dashed too, for a printer that has no gray. */
+.grayed { --ink: var(--grayed-ink) }
+.grayed .tag { --ink: var(--faint-ink) }
+.pipe.grayed { stroke-dasharray: 9 3 }
+
 /* Color is thinned with the paper's, since see-through strokes would darken where they meet. */
 .wash {
   --strength: 100%;

@@ -1,4 +1,6 @@
-// The parts of the sheet that never change.
+// The parts of the sheet that change only as pipe goes out of scope.
+import ../meeting
+import ../rules/piping { Joint }
 import ../rules/station { sheet }
 import ./paths
 import ./shapes { hazard }
@@ -19,35 +21,62 @@ pub view Paper() {
 
 pub view Pipework() {
   <g aria-hidden="true">
-    for segment in 0..sheet.pipes.size { <path class="pipe" d={paths.of_segment(segment)}/> }
-    for at in sheet.junctions key at { <circle class="junction" cx={at.x} cy={at.y} r="4"/> }
+    for segment in 0..sheet.pipes.size {
+      <path class="pipe" class.grayed={meeting.out_of_scope.has(segment)} d={paths.of_segment(segment)}/>
+    }
+    for at in sheet.junctions key at {
+      <circle class="junction" class.grayed={is_grayed(meeting.out_of_scope, :junction(at))} cx={at.x} cy={at.y} r="4"/>
+    }
   </g>
+}
+
+// A fitting or a junction is grayed out along with the last of its pipes.
+pub fn is_grayed(out_of_scope: [Int], joint: Joint) -> Bool {
+  gray = out_of_scope.count(index => sheet.pipes[index].segment.ends_at(joint))
+  gray > 0 and gray == sheet.pipes.count(pipe => pipe.segment.ends_at(joint))
 }
 
 view Legend() {
   area = station.legend
+  has_gray = not meeting.out_of_scope.is_empty()
+
+  // The rows close up to make room for a fifth.
+  rows = if has_gray { [13, 35, 56, 77] } else { [17, 45, 73, 96] }
 
   <g class="legend" transform="translate({area.left} {area.top})">
     <rect class="rule" width={area.width()} height={area.height()}/>
-    <path class="pipe" d="M16 15H44M30 15V26M16 45H44M28 34V39A6 6 0 0 1 28 51V56"/>
-    <circle class="junction" cx="30" cy="15" r="4"/>
-    <text x="54" y="22">"Junction"</text>
-    <text x="54" y="50">"Crossing only"</text>
-    <g transform="translate(30 73)"><Symbol kind={:closed_valve}/></g>
-    <text x="54" y="78">"Normally closed"</text>
-    <circle class="boundary" cx="184" cy="18" r="10"/>
-    <text x="206" y="22">"Section boundary"</text>
-    <rect class="junction" x="172" y="38" width="24" height="15" rx="4"/>
-    <text x="206" y="50">"Lowest rating (barg)"</text>
-    <g class="pin" data-severity="high"><path d="M175 82V73A9 9 0 1 1 184 82Z"/></g>
-    <text x="206" y="78">"Open concerns"</text>
-    <g transform="translate(30 96) scale(0.5)">
-      <path class="unprotected" d={hazard}/>
-      <circle class="boundary" r="17"/>
+    <g transform="translate(0 {rows[0]})">
+      <path class="pipe" d="M16-2H44M30-2V9"/>
+      <circle class="junction" cx="30" cy="-2" r="4"/>
+      <text x="54" y="5">"Junction"</text>
+      <circle class="boundary" cx="184" cy="1" r="10"/>
+      <text x="206" y="5">"Section boundary"</text>
     </g>
-    <text x="54" y="101">"Unprotected break"</text>
-    <text class="set-point" x="184" y="101" text-anchor="middle">"Set"</text>
-    <text x="206" y="101">"Set point (barg)"</text>
+    <g transform="translate(0 {rows[1]})">
+      <path class="pipe" d="M16 0H44M28-11V-6A6 6 0 0 1 28 6V11"/>
+      <text x="54" y="5">"Crossing only"</text>
+      <rect class="junction" x="172" y="-7" width="24" height="15" rx="4"/>
+      <text x="206" y="5">"Lowest rating (barg)"</text>
+    </g>
+    <g transform="translate(0 {rows[2]})">
+      <g transform="translate(30 0)"><Symbol kind={:closed_valve}/></g>
+      <text x="54" y="5">"Normally closed"</text>
+      <g class="pin" data-severity="high"><path d="M175 9V0A9 9 0 1 1 184 9Z"/></g>
+      <text x="206" y="5">"Open concerns"</text>
+    </g>
+    <g transform="translate(0 {rows[3]})">
+      <g transform="translate(30 0) scale(0.5)">
+        <path class="unprotected" d={hazard}/>
+        <circle class="boundary" r="17"/>
+      </g>
+      <text x="54" y="5">"Unprotected break"</text>
+      <text class="set-point" x="184" y="5" text-anchor="middle">"Set"</text>
+      <text x="206" y="5">"Set point (barg)"</text>
+    </g>
+    if has_gray {
+      <path class="pipe grayed" d="M16 98H44"/>
+      <text x="54" y="103">"Out of scope"</text>
+    }
   </g>
 }
 

@@ -2,6 +2,7 @@
 import ../meeting
 import ../rules/drawing { Fitting }
 import ../rules/pins { figure }
+import ./backdrop { is_grayed }
 import ./shapes { hazard, set_point_area, tag_offset }
 import ./symbol { Symbol }
 
@@ -16,8 +17,10 @@ pub view Tagged(fitting: Fitting, is_lowest: Bool) {
   >
     if is_unprotected { <path class="unprotected" d={hazard}/> }
     if meeting.current.boundaries.has(fitting.tag) { <circle class="boundary" r="17"/> }
-    <Symbol kind={fitting.kind} heading={fitting.heading}/>
-    <text class="tag" x={offset.x} y={offset.y}>{fitting.tag}</text>
+    <g class.grayed={is_grayed(meeting.out_of_scope, :fitting(fitting.tag))}>
+      <Symbol kind={fitting.kind} heading={fitting.heading}/>
+      <text class="tag" x={offset.x} y={offset.y}>{fitting.tag}</text>
+    </g>
     <RatingPin fitting={fitting} is_lowest={is_lowest}/>
     <SetPoint fitting={fitting}/>
     <ConcernPin tag={fitting.tag}/>

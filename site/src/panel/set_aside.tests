@@ -60,6 +60,24 @@ test "a branch that's set aside is no finding, and is listed last with its reaso
     == ["Out of scope", "Bypasses across a boundary"]
 }
 
+test "just the pipe that's out of scope is grayed out, and the legend says why" {
+  set_time_limit(120s)
+  tab = skid_set_aside()
+  expect tab.count(css(".pipe.grayed:not(.legend *)")) == 2
+  for segment in segments_in("O-602.1–2") {
+    expect tab.count(css(".pipe.grayed[d='{paths.of_segment(segment)}']")) == 1
+  }
+
+  expect tab.texts(css(".grayed .tag")) == ["TK-601", "HV-601"]
+  expect tab.texts(css(".legend .grayed + text")) == ["Out of scope"]
+  expect tab.attribute("Pipe O-602.1", "aria-description")
+    == "Odorant injection, O-602.1 (out of scope)"
+  set_aside(tab, "Filter A drain and 2 more lines", "Drains study")
+  expect tab.count(css(".junction.grayed")) == 1
+  for _ in 0..2 { tab.click("Undo") }
+  expect tab.count(css(".grayed")) == 0 and not tab.has_text(css(".diagram"), "scope")
+}
+
 test "a blank reason is refused, and cancelling changes nothing" {
   set_time_limit(120s)
   tab = open_tab("/")
