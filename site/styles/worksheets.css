@@ -26,6 +26,11 @@
 .worksheet :is(th, td) { height: auto; padding: 3px 10px 3px 0; font-size: inherit; white-space: pre-line }
 .worksheet td:first-child { width: 6em }
 
+/* A reason may be one long word, such as a link, and paper can't scroll. */
+.worksheet [data-title="Out of scope"] table { table-layout: fixed }
+.worksheet [data-title="Out of scope"] th:not(:last-child) { width: 24% }
+.worksheet [data-title="Out of scope"] td { white-space: pre-wrap }
+
 .signatures { display: flex; gap: 24px; margin-top: 40px; break-inside: avoid; break-before: avoid }
 .signatures span { flex: 1; border-top: 1px solid var(--faint-ink); color: var(--faint-ink) }
 

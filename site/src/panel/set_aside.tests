@@ -120,6 +120,16 @@ test "every worksheet has each branch's reason, after a reload and in a saved fi
   expect_both_on_every_sheet(other)
 }
 
+test "the longest reason fits in Findings and on a worksheet, even as one word" {
+  set_time_limit(120s)
+  tab = open_tab("/")
+  set_aside(tab, "Odorant injection", "W".repeat(200))
+  expect listed(tab)[2] == "W".repeat(200) and not tab.overflows_horizontally(css(".page"))
+  tab.click("Worksheets")
+  tab.type("Sections to export", "2. Filters")
+  expect not tab.overflows_horizontally(css(".listing", showing: "O-602.1–2"))
+}
+
 test "bringing a branch back leaves the example as it was, and both changes can be undone" {
   set_time_limit(120s)
   tab = open_tab("/")

@@ -73,7 +73,7 @@ view PrintedTable(listing: Listing) {
     {listing.title} if listing.rows.is_empty() { ": none" }
   </h3>
   if listing.rows.is_empty() { return }
-  <div class="listing">
+  <div class="listing" data-title={listing.title}>
     <table>
       <thead>
         <tr>
