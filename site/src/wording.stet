@@ -84,7 +84,11 @@ pub fn beyond(survey: Survey, border: Border) -> Text {
     }
     :unassigned => {
       aside = survey.pipe_out_of_scope().map(index => sheet.pipes[index].segment)
-      if aside.any(it => it.ends_at(:fitting(border.tag))) { "Pipe that's out of scope" } else { "Unassigned pipe" }
+      if aside.any(it => it.ends_at(:fitting(border.tag))) {
+        "Pipe that's out of scope"
+      } else {
+        "Unassigned pipe"
+      }
     }
     :itself => "This section itself"
   }

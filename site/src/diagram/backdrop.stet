@@ -22,10 +22,20 @@ pub view Paper() {
 pub view Pipework() {
   <g aria-hidden="true">
     for segment in 0..sheet.pipes.size {
-      <path class="pipe" class.grayed={meeting.out_of_scope.has(segment)} d={paths.of_segment(segment)}/>
+      <path
+        class="pipe"
+        class.grayed={meeting.out_of_scope.has(segment)}
+        d={paths.of_segment(segment)}
+      />
     }
     for at in sheet.junctions key at {
-      <circle class="junction" class.grayed={is_grayed(meeting.out_of_scope, :junction(at))} cx={at.x} cy={at.y} r="4"/>
+      <circle
+        class="junction"
+        class.grayed={is_grayed(meeting.out_of_scope, :junction(at))}
+        cx={at.x}
+        cy={at.y}
+        r="4"
+      />
     }
   </g>
 }

@@ -45,7 +45,9 @@ view Unreviewed() {
 
   <h3>"Unreviewed branches"</h3>
   if survey.is_complete() {
-    <p class="alert success">"None. {wording.every_pipe(survey)} is in a section that has been reviewed."</p>
+    <p class="alert success">
+      "None. {wording.every_pipe(survey)} is in a section that has been reviewed."
+    </p>
   }
   for branch in survey.unassigned key branch {
     title = wording.services(branch)

@@ -26,7 +26,11 @@ pub fn unassigned(coloring: Coloring, exclusions: [Exclusion]) -> List<List<Int>
   claim every branch in result { is_bare(coloring, branch) }
 
   count = coloring.piping.segments.size
-  var is_waiting = List.filled_by(count, segment => coloring.owner(segment) is none and not scope.covers(exclusions, coloring.piping.segments[segment].id))
+  var is_waiting = List.filled_by(
+    count,
+    segment => coloring.owner(segment) is none
+      and not scope.covers(exclusions, coloring.piping.segments[segment].id),
+  )
   var branches = List<List<Int>>()
   for start in 0..count {
     invariant every i in 0..start { not is_waiting[i] }

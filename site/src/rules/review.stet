@@ -2,6 +2,7 @@
 // section is never stored, so it can't fall out of step with the boundaries.
 import json { Json }
 import unicode
+import ./branches
 import ./breaks { Break }
 import ./coloring { Coloring, spread }
 import ./drawing { Drawing, Fitting }
@@ -336,6 +337,23 @@ pub fn Review.unpin(edit self, id: Str) {
 // Does nothing if there are no sections, or if some of the pipe is in one or has a reason. A change
 // in another tab can bring any of those about.
 pub fn Review.set_aside(edit self, drawing: Drawing, branch: [Int], reason: Reason) -> Bool {
+  claim still_fits(old self, self, drawing)
+  claim identical(self, Review { ..old self, exclusions: @exclusions })
+  claim if (old self).coloring(drawing) returns before {
+    result
+      == (@sections.size > 0
+        and (every i in branch { branches.is_left(before, old @exclusions, i) }))
+  }
+
+  claim if result {
+    @exclusions.last() is some(added)
+      and @exclusions == old @exclusions + [added]
+      and added.reason == reason
+      and added.segments == branch.map(i => drawing.pipes[i].segment.id)
+  } else {
+    identical(self, old self)
+  }
+
   coloring = @coloring(drawing)
   segments = branch.map(i => drawing.pipes[i].segment.id)
   if @sections.is_empty() or branch.any(i => coloring.owner(i) is not none) { return false }
@@ -345,6 +363,10 @@ pub fn Review.set_aside(edit self, drawing: Drawing, branch: [Int], reason: Reas
 }
 
 pub fn Review.bring_back(edit self, exclusion: Exclusion) {
+  claim every drawing: Drawing { still_fits(old self, self, drawing) }
+  claim identical(self, Review { ..old self, exclusions: @exclusions })
+  claim @exclusions == (old @exclusions).filter(it => it != exclusion)
+
   @exclusions.retain(it => it != exclusion)
 }
 

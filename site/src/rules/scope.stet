@@ -11,17 +11,49 @@ pub data Exclusion { segments: List<Text>, reason: Reason }
 
 pub Exclusion is Json
 
-pub fn covers(exclusions: [Exclusion], id: Str) -> Bool { exclusions.any(it => it.segments.has(id)) }
+pub fn covers(exclusions: [Exclusion], id: Str) -> Bool {
+  exclusions.any(it => it.segments.has(id))
+}
 
 // Whether no segment has two reasons.
 pub fn are_apart(exclusions: [Exclusion]) -> Bool {
-  exclusions.all(it => it.segments.all(id => exclusions.count(other => other.segments.has(id)) == 1))
+  exclusions.all(
+    it => it.segments.all(id => exclusions.count(other => other.segments.has(id)) == 1)
+  )
 }
 
 // The pipe that's out of scope for one reason, which is as much of it as no section has.
 pub data Aside { key segments: List<Int>, exclusion: Exclusion }
 
+pub spec fn excludes(coloring: Coloring, exclusion: Exclusion, segment: Int) -> Bool {
+  coloring.piping.has(segment)
+    and coloring.owner(segment) is none
+    and exclusion.segments.has(coloring.piping.segments[segment].id)
+}
+
+// Each segment that was set aside and has no section is listed with the reason that it was given,
+// and no other is listed.
+pub spec fn reports_all(coloring: Coloring, exclusions: [Exclusion], found: [Aside]) -> Bool {
+  (every exclusion in exclusions {
+    every i in 0..coloring.piping.segments.size {
+      if excludes(coloring, exclusion, i) {
+        any it in found { it.exclusion == exclusion and it.segments.has(i) }
+      }
+    }
+  })
+    and (every it in found {
+      exclusions.has(it.exclusion)
+        and it.segments.size > 0
+        and (every i in it.segments { excludes(coloring, it.exclusion, i) })
+    })
+}
+
 pub fn out_of_scope(coloring: Coloring, exclusions: [Exclusion]) -> List<Aside> {
+  claim reports_all(coloring, exclusions, result)
+  claim every i in 0..coloring.piping.segments.size {
+    result.count(it => it.segments.has(i)) == exclusions.count(it => excludes(coloring, it, i))
+  }
+
   var found = List<Aside>()
   for exclusion in exclusions {
     segments = bare_pipe(coloring, exclusion)
@@ -32,6 +64,8 @@ pub fn out_of_scope(coloring: Coloring, exclusions: [Exclusion]) -> List<Aside> 
 }
 
 fn bare_pipe(coloring: Coloring, exclusion: Exclusion) -> List<Int> {
+  claim every i: Int { result.has(i) == excludes(coloring, exclusion, i) }
+
   var found = List<Int>()
   for index, segment in coloring.piping.segments {
     if coloring.owner(index) is none and exclusion.segments.has(segment.id) { found.push(index) }

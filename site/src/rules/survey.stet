@@ -13,7 +13,7 @@ import ./pins { Concern, Pressure, Rating, by_urgency }
 import ./piping { Joint, is_open_route }
 import ./ratings
 import ./review { Review, Section }
-import ./scope { Aside }
+import ./scope { Aside, Reason }
 
 pub table Status | label: Str {
   open           | "Open bypass"
@@ -90,6 +90,12 @@ pub fn Survey.new(drawing: Drawing, review: Review) -> Survey {
 
   claim every branch in result.unassigned { branches.is_bare(result.coloring, branch) }
 
+  claim scope.reports_all(result.coloring, review.exclusions, result.out_of_scope)
+  claim every segment in 0..drawing.pipes.size {
+    result.out_of_scope.count(it => it.segments.has(segment))
+      == review.exclusions.count(it => scope.excludes(result.coloring, it, segment))
+  }
+
   // A pin that no section lists is listed as unassigned, so none is left out.
   claim every concern in review.concerns {
     result.unassigned_concerns.has(concern) == is_unassigned(result.coloring, concern.tag)
@@ -157,6 +163,11 @@ pub fn Survey.new(drawing: Drawing, review: Review) -> Survey {
   // The page says that every pipe in scope is reviewed when that's true, and only then.
   claim result.is_complete() == is_all_reviewed(drawing, result.coloring, review, result.breaks)
 
+  // It leaves out "in scope" only when every pipe is in a section.
+  claim if result.is_complete() and result.out_of_scope.is_empty() {
+    every segment in 0..drawing.pipes.size { result.coloring.owner(segment) is not none }
+  }
+
   coloring = review.coloring(drawing)
   all_links = links.find(drawing, coloring)
   prove every position in 0..review.sections.size {
@@ -171,11 +182,13 @@ pub fn Survey.new(drawing: Drawing, review: Review) -> Survey {
     summaries.push(summarize(drawing, review, coloring, all_links, all_breaks, position))
   }
 
+  unassigned = branches.unassigned(coloring, review.exclusions)
+  prove unassigned.is_empty() or branches.is_left(coloring, review.exclusions, unassigned[0][0])
   Survey {
     summaries,
     links: all_links,
     breaks: all_breaks,
-    unassigned: branches.unassigned(coloring, review.exclusions),
+    unassigned,
     out_of_scope: scope.out_of_scope(coloring, review.exclusions),
     unassigned_items: drawing.fittings
       .filter(it => is_unassigned(coloring, it.tag))
@@ -586,6 +599,74 @@ pub proof fn set_points_are_not_ratings(
   }
 }
 
+// The harm to rule out is pipe that drops out of the meeting's sight with no reason given, or is
+// counted twice.
+pub proof fn each_segment_is_listed_once(drawing: Drawing, review: Review, segment: Int) {
+  require review.fits(drawing) and 0 <= segment < drawing.pipes.size
+  claim if Survey(drawing, review) returns survey {
+    (if survey.coloring.owner(segment) is none { 0 } else { 1 })
+          + survey.unassigned.count(branch => branch.has(segment))
+          + survey.out_of_scope.count(it => it.segments.has(segment))
+        == 1
+      and (every it in survey.out_of_scope { not it.exclusion.reason.is_blank() })
+  }
+}
+
+// Once a section is named, any unassigned branch can be set aside, and is then listed with its
+// reason. Bringing that straight back leaves the review as it was.
+pub proof fn a_branch_comes_back(
+  drawing: Drawing,
+  review: Review,
+  branch: List<Int>,
+  reason: Reason,
+) {
+  require review.sections.size > 0
+  claim if Survey(drawing, review) returns before
+      and before.unassigned.has(branch)
+      and with_set_aside(drawing, review, branch, reason) returns changed
+      and Survey(drawing, changed) returns after {
+    every segment in branch {
+      any it in after.out_of_scope {
+        it.segments.has(segment)
+          and it.exclusion.reason == reason
+          and identical(with_brought_back(changed, it), review)
+      }
+    }
+  }
+
+  if Survey(drawing, review) returns before
+      and before.unassigned.has(branch)
+      and with_set_aside(drawing, review, branch, reason) returns changed
+      and Survey(drawing, changed) returns after {
+    prove identical(after.coloring, before.coloring)
+    prove every i in branch { before.unassigned.count(it => it.has(i)) > 0 }
+    prove every i in branch { branches.is_left(before.coloring, review.exclusions, i) }
+    prove changed.exclusions.size == review.exclusions.size + 1
+    added = changed.exclusions[review.exclusions.size]
+    prove added.reason == reason
+    prove every i in branch { scope.excludes(after.coloring, added, i) }
+    prove added.segments.has(drawing.pipes[branch[0]].segment.id)
+    prove not review.exclusions.has(added)
+    prove identical(changed.exclusions.filter(it => it != added), review.exclusions)
+    prove every it in after.out_of_scope {
+      if it.exclusion == added { identical(with_brought_back(changed, it), review) }
+    }
+  }
+}
+
+// These two are for that claim, which can't call a change itself.
+fn with_set_aside(drawing: Drawing, review: Review, branch: [Int], reason: Reason) -> Review {
+  var changed = review
+  _ = changed.set_aside(drawing, branch, reason)
+  changed
+}
+
+fn with_brought_back(review: Review, aside: Aside) -> Review {
+  var changed = review
+  changed.bring_back(aside.exclusion)
+  changed
+}
+
 // The section that a segment belongs to.
 pub fn Survey.owner(self, segment: Int) -> read Summary? {
   @summaries[try @coloring.owner(segment)]
@@ -595,12 +676,66 @@ pub fn Survey.pipe_out_of_scope(self) -> List<Int> { @out_of_scope.flat_map(it =
 
 pub fn Survey.open_links(self) -> List<Link> { @links.filter(link => link.is_open) }
 
-// Whether a bypass has a boundary and joins different operating pressures, with no break on it.
+// The bypass has a boundary and joins different operating pressures, and no break is on its pipe.
+pub spec fn escapes_check(survey: Survey, link: Link) -> Bool {
+  not link.is_open
+    and (any a in link.sections {
+      any b in link.sections {
+        survey.summaries.get(a)?.section.operating_pressure is some(high)
+          and survey.summaries.get(b)?.section.operating_pressure is some(low)
+          and low < high
+      }
+    })
+    and (every it in survey.breaks { not link.route.has(it.high.segment) })
+}
+
 pub fn Survey.is_unchecked(self, link: Link) -> Bool {
+  claim result == escapes_check(self, link)
+
   pressures = link.sections.filter_map(position => @summaries[position].section.operating_pressure)
   not link.is_open
     and pressures.any(pressure => pressure != pressures[0])
     and not @breaks.any(it => link.route.has(it.high.segment))
+}
+
+// The harm to rule out is a bypass that holds back a higher pressure at a boundary, with nothing
+// said. It makes no difference what lies between the two pressures, or whether that's in scope.
+pub proof fn no_bypass_holds_pressure_unsaid(
+  drawing: Drawing,
+  review: Review,
+  line: Int,
+  a: Int,
+  b: Int,
+) {
+  require 0 <= line < drawing.lines.size and drawing.lines[line].is_bypass
+  require drawing.pipes.get(a)?.line == line and drawing.pipes.get(b)?.line == line
+  claim if Survey(drawing, review) returns survey
+      and (any pipe in drawing.pipes { links.runs_into_boundary(survey.coloring, pipe, line) })
+      and survey.coloring.owner(a) is some(first)
+      and survey.coloring.owner(b) is some(second)
+      and review.sections[first].operating_pressure is some(high)
+      and review.sections[second].operating_pressure is some(low)
+      and low < high {
+    (any it in survey.breaks { drawing.pipes[it.high.segment].line == line })
+      or (any link in survey.links { link.route.has(a) and escapes_check(survey, link) })
+  }
+
+  if Survey(drawing, review) returns survey
+      and (any pipe in drawing.pipes { links.runs_into_boundary(survey.coloring, pipe, line) })
+      and survey.coloring.owner(a) is some(first)
+      and survey.coloring.owner(b) is some(second)
+      and first != second {
+    prove links.is_bounded_bypass(drawing, survey.coloring, line)
+    prove any link in survey.links {
+      links.describes_line(drawing, survey.coloring, line, link)
+        and link.route.has(a)
+        and link.sections.has(first)
+        and link.sections.has(second)
+    }
+
+    prove survey.summaries[first].section == review.sections[first]
+    prove survey.summaries[second].section == review.sections[second]
+  }
 }
 
 pub fn Survey.is_complete(self) -> Bool {

@@ -30,6 +30,15 @@ pub fn Worksheet.new(survey: Survey, summary: Summary) -> Worksheet {
     and lists_concerns(result.listings[2], summary.concerns)
   claim result.listings[3].title == "Fittings" and lists_items(result.listings[3], summary.items)
 
+  // Pipe that's out of scope has its reason on every sheet. With none, there's no such table.
+  claim if survey.out_of_scope.is_empty() {
+    every listing in result.listings { listing.title != "Out of scope" }
+  } else {
+    result.listings.last() is some(last)
+      and last.title == "Out of scope"
+      and lists_reasons(last, survey.out_of_scope)
+  }
+
   var listings: List<Listing> = [
     Listing {
       title: "Bypasses",
@@ -89,6 +98,11 @@ pub spec fn lists_breaks(listing: Listing, breaks: [Break]) -> Bool {
 pub spec fn lists_concerns(listing: Listing, concerns: [Concern]) -> Bool {
   listing.rows.size == concerns.size
     and (every i, row in listing.rows { row.has(concerns[i].tag) and row.has(concerns[i].text) })
+}
+
+pub spec fn lists_reasons(listing: Listing, asides: [Aside]) -> Bool {
+  listing.rows.size == asides.size
+    and (every i, row in listing.rows { row.has(asides[i].exclusion.reason) })
 }
 
 pub spec fn lists_items(listing: Listing, items: [Item]) -> Bool {
