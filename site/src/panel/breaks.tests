@@ -2,7 +2,8 @@
 import test_tabs { BrowserTab, css, open_tab }
 import ../diagram/paths
 import ../steps {
-  enter, name_section, open_file, open_section, rate, set_at, show_list, toggle_boundaries,
+  enter, name_section, open_file, open_section, rate, set_aside, set_at, show_list,
+  toggle_boundaries,
 }
 import ../worksheets/reading { Paper, segments_in }
 
@@ -228,6 +229,10 @@ test "such a bypass is one finding, until the spool between its valves has a pre
   expect verdicts(tab) == as_marked and said_unchecked(tab).is_empty()
   toggle_boundaries(tab, ["HV-505"])
   expect said_unchecked(tab) == ["Regulator bypass"] and tab.is_visible("Findings 8")
+
+  set_aside(tab, "Regulator bypass", "Vendor")
+  expect said_unchecked(tab) == ["Regulator bypass"] and tab.is_visible("Findings 7")
+  tab.click("Undo")
 
   name_section(tab, "G-503.2", "Spool")
   show_list(tab, "Findings")
