@@ -68,6 +68,9 @@ in the bar. Once all other pipe is reviewed, the page says "Every pipe in scope 
   section has it, and is out of scope again, with its reason, once none does.
 - Gas knows nothing of scope. The pipe can still be at risk from a break, and its ratings still set the
   limit. Its pins stay on every worksheet, with those on unassigned pipe.
+- Beyond a boundary, it's called "Pipe that's out of scope", and not "Unassigned pipe".
+- A reason loses the spaces at its ends. In a CSV file, one that a spreadsheet would run as a formula
+  gets an apostrophe, as a concern does.
 
 ## The rules
 
@@ -79,9 +82,12 @@ rule out a panic.
 |-|-|-|
 | Color passes through every junction. It never passes a boundary, or between pipes that share no joint. | piping, coloring | That the station's segments cover its lines, and share a joint just where the drawing shows one, and not at its two crossings. |
 | A section has the pipe where it was named, and only pipe that's connected to that. Color never stops short of a boundary, unless it meets another color. | coloring | Which section gets a pipe that two can reach. |
-| Every segment is in exactly one section, or else in exactly one unassigned branch. | survey, branches | How unassigned pipe is grouped into branches. |
+| Every segment is in exactly one section, or else in exactly one unassigned branch, or else out of scope. In a review that fits its drawing, it's listed as out of scope only once. | survey, branches | How unassigned pipe is grouped into branches. |
+| Pipe is out of scope just when it has been set aside and no section has it. It's listed with the reason that it was given, which isn't blank, and every worksheet has each of those reasons. With no such pipe, a worksheet has no "Out of scope" table. | scope, survey, worksheet | That Findings shows that list, the segments beside each reason on a worksheet, the bar, and what's grayed out. |
+| Once a section is named, any unassigned branch can be set aside, and pipe that's in a section or has a reason can't. Bringing a branch straight back leaves the review as it was. | review, survey | That the buttons ask for those changes, and Undo. |
 | A section has an open bypass, and the status "Open bypass", just when pipe leads out of it without passing a boundary. Every open bypass is an unbroken route between the pipes where two sections were named, whose colors meet. Wherever two pipes each bring a color up to a joint and the colors meet, a route runs along both. | bypasses, links, survey | That no route is repeated or has a detour, its name, and the valves that it offers for a boundary. |
 | A bypass line is reported as having a boundary just when it runs into one and has pipe in two or more sections. The report has that line's pipe and those sections. | links, survey | That the station's four bypass lines are marked as such, and the valves that the report names. |
+| A reported bypass counts as not checked just when it has a boundary, joins different operating pressures and has no break on its pipe. So every bypass line with a boundary and pipe at two pressures has a break on it, or counts as not checked. | survey | That Findings, the cards and the worksheets say so, and that it's one finding. |
 | A section lists every reported bypass that joins it, open or not, and no other. It lists just the fittings on its pipe, with their ratings, set points and concerns. | survey | That its concerns are in order of urgency. |
 | A section lists each of its boundaries, and what it gives as beyond one has pipe there. It gives itself only if nothing else has. | borders, survey | The words for this, and the pressure in them. |
 | Every boundary between two different operating pressures is reported as a break, once for each time that its tag is drawn, and nothing else is. A section lists just those that it's the high side of or has pipe at risk from, so each is on both its sections' worksheets. | breaks, survey, worksheet | That each tag is drawn once, and that a boundary has just two sides. |
@@ -91,12 +97,12 @@ rule out a panic.
 | A concern, or a fitting with its rating and set point, is listed as unassigned just when no section has that fitting. | survey | That the worksheets print that list. |
 | A section's lowest rating is one that's recorded for a fitting on its pipe, and no such fitting has a lower one recorded. It counts as underrated just when one of them is below its operating pressure. | ratings, survey | The warnings and cautions that are written from this. |
 | Of the other fittings that a section's gas can reach without passing a boundary, the lowest rated are all named, just when they're below its operating pressure. So whenever it can reach a fitting that's too weak, it has this finding or counts as underrated. | exposure, survey | The warning that's written from this, and the order of its tags. |
-| A section is "Reviewed" just when it has no open bypass, all its pipe is in the list that's stored with it, and its figures and breaks stand, as set out below. If only the last fails, it's "Changed since review". The review is complete just when every pipe is in a reviewed section. | figures, survey | That the page stores the section's pipe, figures and breaks when the chair marks it, what it says has changed, the bar's count, and that it shows "Every pipe reviewed" only of a complete review. |
+| A section is "Reviewed" just when it has no open bypass, all its pipe is in the list that's stored with it, and its figures and breaks stand, as set out below. If only the last fails, it's "Changed since review". The review is complete just when every section is reviewed, and all other pipe is out of scope. | figures, survey | That the page stores the section's pipe, figures and breaks when the chair marks it, what it says has changed, the bar's count, and that it shows "Every pipe reviewed" only of a complete review, with "in scope" if any pipe isn't. |
 | No section is "Reviewed" with a fitting below its operating pressure, unless both those figures are stored with its sign-off. Nor is it with pipe at risk from an unprotected break, unless that break's tag is. | survey | The same. |
-| Each change to a boundary, a section, a rating, a set point or a concern does what was asked, and leaves the rest of the review alone. | review | That each control asks for the right change, which parts of a concern an edit sets, which fittings can take a boundary, and a new section's color. |
+| Each change to a boundary, a section, a rating, a set point, a concern or the scope does what was asked, and leaves the rest of the review alone. | review | That each control asks for the right change, which parts of a concern an edit sets, which fittings can take a boundary, and a new section's color. |
 | A review that fits its drawing still fits after any change, so long as the change names that drawing's pipe and fittings, a set point is for a valve that takes one, and a new section has a name. | review | That the controls name only those, and that a review reads back from JSON as it was. |
 | A review fits a drawing only if it has that drawing's fingerprint. | review | That the fingerprint changes with the piping, and that the page opens just the reviews that fit. |
-| A worksheet has a row for each of its section's breaks, concerns and fittings, and as many rows of bypasses as the section has. | worksheet | Everything on it but the breaks' tags and verdicts, the fittings' tags, and the concerns' tags and words. |
+| A worksheet has a row for each of its section's breaks, concerns and fittings, and as many rows of bypasses as the section has. | worksheet | Everything on it but the breaks' tags and verdicts, the fittings' tags, the concerns' tags and words, and the reasons for what's out of scope. |
 | The page's own code changes the browser's storage only to save the review, or to discard a refused one. The compiler checks this. | app | That a save sets a refused review aside, that each one is found and offered, and that just the chosen one is discarded, after asking. |
 | Working out the colors and the findings can't loop forever. | survey | |
 
@@ -107,6 +113,9 @@ These are **only tested,** along with the last column above:
   every pin, and each section's status, fittings, lowest rating, warnings, concerns, bypasses,
   boundaries, set points and breaks. The printed sheets are compared with the files for one review
   that has every status.
+- That the worksheets still have each segment once, and lose no warning, break or pin, as branches are
+  set aside, cut, joined, colored and brought back. Made-up meetings are played against a model that
+  remembers each segment's reason.
 - That a worksheet's picture cuts through no tag, set point or legend.
 - Finding the boundaries that divide nothing, and counting the findings.
 - Which figures and breaks a sign-off holds, and what's said to have changed. Made-up meetings are played a step
@@ -118,6 +127,8 @@ These are **checked at run time,** whenever a review is read from a file or from
 - It was made on this piping, and its boundaries, sections and pins are at places that can have them.
 - No two sections were named on one segment, no name is empty, and no two concerns have one id.
 - Each pressure is in range. That's also checked as one is typed.
+- Each segment that's set aside is on the drawing, and has just one reason, which isn't blank or too
+  long. That's also checked of a reason as it's given.
 
 The layout of the printed pages was only checked by eye, and that a review outlasts a killed browser
 was only tried by hand.
@@ -136,7 +147,7 @@ was only tried by hand.
   that has one color all round it stays untraced until the main line beside it has a boundary.
 - A line that's drawn as a bypass is still reported once it has a boundary, since opening it would
   still join the two sections.
-- Pipe is unreviewed if it has no section, if its section hasn't been marked as reviewed, or if it
+- Pipe is unreviewed if it's unassigned, if its section hasn't been marked as reviewed, or if it
   joined the section after that.
 - A reviewed section is "Changed since review" while its operating pressure isn't the one that it was
   marked with, or a fitting on its pipe has a new figure that's below the operating pressure or the
@@ -160,7 +171,7 @@ was only tried by hand.
   its own, and doesn't change the section's lowest rating.
 - A field that's being typed in is recorded when the page closes or its layout changes, as it is at a
   click elsewhere. A concern isn't stored until it's pinned, so the browser asks before leaving one
-  half written, or after a save has failed. A phone may not ask.
+  half written, or a reason, or after a save has failed. A phone may not ask.
 - A fitting or a pipe that gets the keyboard's focus is brought into view, at the same zoom. If a pipe
   is too long for the frame, its first straight part is. A click doesn't move the drawing.
 - Unassigned pipe is listed on every worksheet, and so are the ratings, set points and concerns on it.
@@ -176,7 +187,7 @@ was only tried by hand.
 site/src/rules has no vars or views. meeting.stet holds the review, and desk.stet what the chair is
 looking at. leaving.stet looks after what isn't stored yet, and refused.stet what can't be read.
 rules/breaks.stet judges the pressure breaks, and rules/floods.stet follows the pipe from them.
-The views are mostly in diagram/, panel/ and worksheets/.
+rules/scope.stet finds what's out of scope. The views are mostly in diagram/, panel/ and worksheets/.
 
 The page uses Stet's look, icons, zoomable, panes, sortable, data_table, undo and uploads, and its
 dialog, toasts, tabs, menus, tooltips, shortcuts and combobox. The worksheets' tables don't use
