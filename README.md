@@ -74,39 +74,63 @@ in the bar. Once all other pipe is reviewed, the page says "Every pipe in scope 
 
 ## The rules
 
-These are **proved** for any network of pipes and any review. The claims are in site/src/rules, apart
-from those on the worksheet and on storage. They're about the answers that the code gives, and don't
-rule out a panic.
+The rules in the tables below are **proved** for any network of pipes and any review. The claims are in
+site/src/rules, apart from those on the worksheet and on storage. Three limits hold for all of them:
 
-| What's proved | Where | Where the proof stops, and tests take over |
+- **They're about what the code works out, and not what you see.** That the drawing, the cards,
+  Findings, the bar, the printed sheets and the CSV files show it is only tested. So is that each
+  control asks for the right change. A printed sheet can cut off text: see [REVIEWS.md](REVIEWS.md).
+- **They take the station's drawing on trust.** It's only tested that its segments cover its lines and
+  join just where the picture shows a joint, that each tag is drawn once, that a boundary has two
+  sides, that lines are drawn with the flow, and that its four bypass lines are marked as such.
+- **They don't rule out a panic,** though working out the colors and the findings can't loop forever.
+
+| Color and scope | Where | Only tested |
 |-|-|-|
-| Color passes through every junction. It never passes a boundary, or between pipes that share no joint. | piping, coloring | That the station's segments cover its lines, and share a joint just where the drawing shows one, and not at its two crossings. |
-| A section has the pipe where it was named, and only pipe that's connected to that. Color never stops short of a boundary, unless it meets another color. | coloring | Which section gets a pipe that two can reach. |
-| Every segment is in exactly one section, or else in exactly one unassigned branch, or else out of scope. In a review that fits its drawing, it's listed as out of scope only once. | survey, branches | How unassigned pipe is grouped into branches. |
-| Pipe is out of scope just when it has been set aside and no section has it. It's listed with the reason that it was given, which isn't blank, and every worksheet has each of those reasons. With no such pipe, a worksheet has no "Out of scope" table. | scope, survey, worksheet | That Findings shows that list, the segments beside each reason on a worksheet, the bar, and what's grayed out. |
-| Once a section is named, any unassigned branch can be set aside, and pipe that's in a section or has a reason can't. Bringing a branch straight back leaves the review as it was. | review, survey | That the buttons ask for those changes, and Undo. |
-| A section has an open bypass, and the status "Open bypass", just when pipe leads out of it without passing a boundary. Every open bypass is an unbroken route between the pipes where two sections were named, whose colors meet. Wherever two pipes each bring a color up to a joint and the colors meet, a route runs along both. | bypasses, links, survey | That no route is repeated or has a detour, its name, and the valves that it offers for a boundary. |
-| A bypass line is reported as having a boundary just when it runs into one and has pipe in two or more sections. The report has that line's pipe and those sections. | links, survey | That the station's four bypass lines are marked as such, and the valves that the report names. |
-| A reported bypass counts as not checked just when it has a boundary, joins different operating pressures and has no break on its pipe. So every bypass line with a boundary and pipe at two pressures has a break on it, or counts as not checked. | survey | That Findings, the cards and the worksheets say so, and that it's one finding. |
-| A section lists every reported bypass that joins it, open or not, and no other. It lists just the fittings on its pipe, with their ratings, set points and concerns. | survey | That its concerns are in order of urgency. |
-| A section lists each of its boundaries, and what it gives as beyond one has pipe there. It gives itself only if nothing else has. | borders, survey | The words for this, and the pressure in them. |
-| Every boundary between two different operating pressures is reported as a break, once for each time that its tag is drawn, and nothing else is. A section lists just those that it's the high side of or has pipe at risk from, so each is on both its sections' worksheets. | breaks, survey, worksheet | That each tag is drawn once, and that a boundary has just two sides. |
-| A break's pipe at risk, its limit, the fittings that have that, the number unrated, its verdict and its devices follow the rules above. The unprotected breaks come first. | floods, breaks, survey | How the pipe is followed to a shutdown valve and to the vent stack, which fittings count as valves, and that the station's lines are drawn with the flow. |
-| Whenever gas from a break can reach a fitting that's rated below its high pressure, the break is "Unprotected" or "Open bypass", or names the vent stack or a device that's set no higher than that rating. | breaks | What the cards and Findings show of it. |
-| Reviews that differ only in their set points have the same colors and lowest ratings. A break's limit is always a rating. | survey, breaks | |
-| A concern, or a fitting with its rating and set point, is listed as unassigned just when no section has that fitting. | survey | That the worksheets print that list. |
-| A section's lowest rating is one that's recorded for a fitting on its pipe, and no such fitting has a lower one recorded. It counts as underrated just when one of them is below its operating pressure. | ratings, survey | The warnings and cautions that are written from this. |
-| Of the other fittings that a section's gas can reach without passing a boundary, the lowest rated are all named, just when they're below its operating pressure. So whenever it can reach a fitting that's too weak, it has this finding or counts as underrated. | exposure, survey | The warning that's written from this, and the order of its tags. |
-| A section is "Reviewed" just when it has no open bypass, all its pipe is in the list that's stored with it, and its figures and breaks stand, as set out below. If only the last fails, it's "Changed since review". The review is complete just when every section is reviewed, and all other pipe is out of scope. | figures, survey | That the page stores the section's pipe, figures and breaks when the chair marks it, what it says has changed, the bar's count, and that it shows "Every pipe reviewed" only of a complete review, with "in scope" if any pipe isn't. |
-| No section is "Reviewed" with a fitting below its operating pressure, unless both those figures are stored with its sign-off. Nor is it with pipe at risk from an unprotected break, unless that break's tag is. | survey | The same. |
-| Each change to a boundary, a section, a rating, a set point, a concern or the scope does what was asked, and leaves the rest of the review alone. | review | That each control asks for the right change, which parts of a concern an edit sets, which fittings can take a boundary, and a new section's color. |
-| A review that fits its drawing still fits after any change, so long as the change names that drawing's pipe and fittings, a set point is for a valve that takes one, and a new section has a name. | review | That the controls name only those, and that a review reads back from JSON as it was. |
-| A review fits a drawing only if it has that drawing's fingerprint. | review | That the fingerprint changes with the piping, and that the page opens just the reviews that fit. |
-| A worksheet has a row for each of its section's breaks, concerns and fittings, and as many rows of bypasses as the section has. | worksheet | Everything on it but the breaks' tags and verdicts, the fittings' tags, the concerns' tags and words, and the reasons for what's out of scope. |
-| The page's own code changes the browser's storage only to save the review, or to discard a refused one. The compiler checks this. | app | That a save sets a refused review aside, that each one is found and offered, and that just the chosen one is discarded, after asking. |
-| Working out the colors and the findings can't loop forever. | survey | |
+| Color passes through every junction. It never passes a boundary, or between pipes that only cross. | piping, coloring | |
+| A section has the pipe where it was named, and only pipe that's connected to that. Its color runs until it meets a boundary or another color. | coloring | Which section gets a pipe that two can reach. |
+| In a review that the page accepts, every segment is listed just once: in a section, in an unassigned branch, or as out of scope. | survey, branches | How unassigned pipe is grouped into branches. |
+| Pipe is out of scope just when it has been set aside and no section has it. It keeps the reason that it was given, which isn't empty or all spaces, but could be an invisible character. | scope, survey | |
+| Once a section is named, any unassigned branch can be set aside, and no other pipe can. Bringing a branch straight back leaves the review as it was. | review, survey | |
 
-These are **only tested,** along with the last column above:
+| Bypasses | Where | Only tested |
+|-|-|-|
+| A section has an open bypass, and that status, just when pipe leads out of it without passing a boundary. | bypasses, links, survey | |
+| Wherever two colors run into each other, an unbroken route is traced between the pipes where their sections were named. There may be other ways between them, which aren't traced yet. | bypasses, links | That no route is repeated or has a detour, its name, and the valves that it offers for a boundary. |
+| A line that's drawn as a bypass is also reported, with its pipe and sections, just when it has a boundary and has pipe in two or more sections. | links, survey | The valves that the report names. |
+| Such a line is "Not checked as a pressure break" just when its sections have different recorded pressures and no break is on it. | survey | |
+
+| Sections and ratings | Where | Only tested |
+|-|-|-|
+| A section lists just its own bypasses, and just the fittings on its pipe, with their ratings, set points and concerns. | survey | That its concerns are in order of urgency. |
+| A section lists each of its boundaries, with the section that's beyond it, if there is one. | borders, survey | The pressure that's given for that section, and telling unassigned pipe from pipe that's out of scope. |
+| A fitting and its pins are listed as unassigned just when no section has it, even if it's out of scope. | survey | |
+| A section's lowest rating is the lowest that's recorded for a fitting on its pipe. The section is underrated just when that's below its recorded operating pressure. | ratings, survey | The words of its warnings and cautions. |
+| A section is warned of the weakest fittings in other sections that its gas can reach without passing a boundary, just when they're rated below its recorded operating pressure. This check stops at every boundary, even an open valve. | exposure, survey | The order of their tags. |
+| A set point never changes a color or a lowest rating, and is never taken as a break's limit. | survey, breaks | |
+
+| Pressure breaks | Where | Only tested |
+|-|-|-|
+| A boundary is reported as a break just when it has a section on each side, and their operating pressures are recorded and differ. **If a pressure is missing, or the pipe on one side is unassigned or out of scope, there's no break.** | breaks, survey | |
+| A break's pipe at risk, limit, weakest fittings, number unrated, verdict and devices follow the rules above. The unprotected breaks come first. | floods, breaks, survey | How the pipe is followed to a shutdown valve and to the vent stack, and which fittings count as valves. |
+| If a fitting at risk is rated below the high pressure, the break is "Unprotected" or "Open bypass", or else names the vent stack or a device that's set no higher than that rating. **A normally closed valve may still lie between that fitting and the relief valve.** | breaks | |
+| A section lists just the breaks that it's the high side of, or has pipe at risk from. So each break is on the worksheets of both its sections. | survey, worksheet | |
+
+| Sign-offs | Where | Only tested |
+|-|-|-|
+| A section is "Reviewed" just when it has no open bypass, its sign-off covers all its pipe, and no figure or break has undone that sign-off, as set out under "Where the brief was silent". If only the last fails, it's "Changed since review". | figures, survey | That marking a section stores its pipe, figures and breaks in the sign-off. |
+| No section is "Reviewed" with a fitting rated below its operating pressure, unless its sign-off has both those figures. Nor is it with pipe at risk from an unprotected break, unless its sign-off has that break's tag. | survey | The same. |
+| The review is complete just when every section is reviewed, and all other pipe is out of scope. It can still have findings. | survey | |
+
+| Worksheets and saving | Where | Only tested |
+|-|-|-|
+| A worksheet has each of its section's breaks with its verdict, each concern with its tag and words, each fitting's tag, and as many rows of bypasses as the section has. It has the reason for all pipe that's out of scope, and no such table if there's none. | worksheet | All else on it, including the ratings, the segments and the pins on unassigned pipe. |
+| Each change to a boundary, a section, a rating, a set point, a concern or the scope does what was asked, and leaves the rest of the review alone. | review | Which parts of a concern an edit sets, which fittings can take a boundary, and a new section's color. |
+| No change leaves a review that the page would refuse to open. That's so long as it names the drawing's own pipe and fittings, a set point is for a valve that takes one, and a new section has a name. | review | That a review reads back from JSON as it was. |
+| A review is valid only for a drawing that has the fingerprint it was saved with. | review | That the fingerprint changes with the piping, and that the page opens just the valid reviews. |
+| The page's own code changes the browser's storage only to save the review, or to discard one that it couldn't read. | app | That an unreadable review outlasts a save and is offered as a file, and that just the chosen one is discarded, after asking. |
+
+These are **only tested,** along with the last column of each table:
 
 - What the worksheets say. A full set is exported for each of many generated reviews, read back from
   CSV, and compared with a slow model. It must have each segment in one section or as unassigned,
@@ -127,8 +151,8 @@ These are **checked at run time,** whenever a review is read from a file or from
 - It was made on this piping, and its boundaries, sections and pins are at places that can have them.
 - No two sections were named on one segment, no name is empty, and no two concerns have one id.
 - Each pressure is in range. That's also checked as one is typed.
-- Each segment that's set aside is on the drawing, and has just one reason, which isn't blank or too
-  long. That's also checked of a reason as it's given.
+- Each segment that's set aside is on the drawing, and has just one reason, which isn't empty, all
+  spaces or too long. That's also checked of a reason as it's given.
 
 The layout of the printed pages was only checked by eye, and that a review outlasts a killed browser
 was only tried by hand.
