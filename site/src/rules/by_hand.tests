@@ -131,6 +131,47 @@ pub fn threats(review: Review, segments: [Int]) -> List<Text> {
   sheet.fittings.map(it => it.tag).filter(tag => found.any(it => it.tag == tag))
 }
 
+// A connected stretch of pipe with no operating pressure, and the sections that it meets or includes.
+pub data Stretch { pipe: List<Int>, meets: List<Int>, includes: List<Int>, pressures: Int }
+
+pub fn stretches(review: Review) -> List<Stretch> {
+  coloring = review.coloring(sheet)
+  owners = all_segments.map(it => coloring.owner(it))
+  shut = review.boundaries.filter(it => is_any_of(it, ["PSV"]))
+  blank = all_segments.filter(it => operating(review, owners[it]) is none)
+  var found = List<Stretch>()
+  for start in blank {
+    if found.any(it => it.pipe.has(start)) { continue }
+    var pipe: List<Int> = [start], met = Set<Int>(), done = 0
+    while done < pipe.size {
+      for next in neighbors(shut, pipe[done]) {
+        if not blank.has(next) {
+          met.add(owners[next] else panic("only a section has a pressure"))
+        } else if not pipe.has(next) {
+          pipe.push(next)
+        }
+      }
+
+      done += 1
+    }
+
+    positions = List.filled_by(review.sections.size, it => it)
+    meets = positions.filter(it => met.has(it))
+    found.push(Stretch {
+      pipe: pipe.sorted(),
+      meets,
+      includes: positions.filter(position => pipe.any(it => owners[it] == position)),
+      pressures: Set.of(meets.map(it => operating(review, it))).size,
+    })
+  }
+
+  found
+}
+
+pub fn Stretch.is_unchecked(self) -> Bool {
+  @pressures >= 2 or (@pressures == 1 and @includes.size > 0)
+}
+
 // A made-up review with more breaks, and fewer weak fittings to hide what protects them.
 pub fn with_many_breaks(seed: u32) -> Review {
   var rng = random.new(seed), made = made_up.review(seed)

@@ -266,6 +266,54 @@ test "a worksheet has each bypass line that joins it to another across a boundar
   }
 }
 
+const unchecked = "Not checked as a pressure break"
+
+// Whether a bypass that has all of this pipe says that it isn't checked.
+fn is_said_by_bypass(papers: [Paper], pipe: [Int]) -> Bool {
+  rows = papers.flat_map(it => it.tables["Bypasses"]).filter(row => row[2].contains(unchecked))
+  bypass_lines.any(
+    ((name, ids, _)) => rows.any(row => row[0] == name) and pipe.all(it => segments_in(ids).has(it))
+  )
+}
+
+test "a gap that isn't checked is on the worksheet of each section that it meets or includes" (
+  seed: u32,
+) {
+  set_time_limit(120s)
+  review = each(made_up.review(seed), by_hand.with_many_breaks(seed))
+  papers = full_set(review)
+  gaps = by_hand.stretches(review)
+    .filter(it => it.is_unchecked() and not is_said_by_bypass(papers, it.pipe))
+  for position, paper in papers {
+    here = gaps.filter(it => it.meets.has(position) or it.includes.has(position))
+    rows = paper.tables.get(unchecked) else []
+    expect rows.map(row => segments_in(row[1])) == here.map(it => it.pipe)
+    expect paper.tables.has(unchecked) == (here.size > 0)
+    for i, gap in here {
+      expect rows[i][2] == in_words(
+        gap.meets.map(it => "{papers[it].one("Section")} at {papers[it].one("Operates at")}")
+      )
+    }
+  }
+}
+
+test "the made-up reviews include each kind of gap" {
+  set_time_limit(120s)
+  var seen = Set<Text>()
+  for seed in 0..100 {
+    review = by_hand.with_many_breaks(u32(seed))
+    papers = full_set(review)
+    for it in by_hand.stretches(review) {
+      seen.add("{min(it.pressures, 2)} {if it.includes.is_empty() { "bare" } else { "named" }}")
+      if it.is_unchecked() and is_said_by_bypass(papers, it.pipe) { seen.add("on a bypass") }
+    }
+  }
+
+  // Pipe that meets no pressure at all is the whole station, which has a section.
+  wanted: List<Text> = ["0 named", "1 bare", "1 named", "2 bare", "2 named", "on a bypass"]
+  expect seen == Set.of(wanted)
+}
+
 // These were read off the drawing by hand.
 const bypass_lines: List<(Text, Text, List<Text>)> = [
   ("Inlet pressurizing bypass", "G-101.1–2", ["HV-101"]),
