@@ -8,9 +8,9 @@ colored sections. It opens on an example that's half done, with a bypass that th
 3. **Inspect and pin:** click a valve or a meter to record its pressure rating or set point, or to pin
    a concern. Go through the sections, check each one's lowest rating and what's beyond its
    boundaries, and mark it as reviewed.
-4. **Findings** lists bypasses, pressure breaks, unreviewed branches, sections that have changed since
-   their review, and ratings that are below operating pressure. A branch that another review covers
-   can be set aside there.
+4. **Findings** lists bypasses, pressure breaks, missing pressures, unreviewed branches, sections that
+   have changed since their review, and ratings that are below operating pressure. A branch that
+   another review covers can be set aside there.
 5. **Worksheets** gives a sheet for each section, to print, save as a PDF or download as CSV.
 
 The review is kept in the browser, and can be saved to a file. Press `?` for the shortcuts.
@@ -53,6 +53,13 @@ Only a relief or shutdown valve has a set point. It never counts as a rating, or
 
 A bypass that's reported with a boundary, joins different operating pressures and has no break on it
 says **"Not checked as a pressure break"** wherever it's listed, and counts as one finding.
+
+A **gap** is a connected stretch of pipe with no operating pressure, whether it's unassigned, out of
+scope or named. It crosses any boundary but one at a relief valve, where it meets nothing. It's "Not
+checked as a pressure break" if it meets two different operating pressures, or meets any and includes
+named pipe. That's one finding, which is also on the card and the worksheets of each section that the
+gap meets or includes. A gap that's wholly on a bypass that already says so isn't listed again. A gap
+changes no status.
 
 ## Out of scope
 

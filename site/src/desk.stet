@@ -30,8 +30,9 @@ pub live open_summary: Summary? =
 // A fitting's card covers whatever else the panel was showing.
 pub var open_tag: Text? = none
 
-// Several breaks may put the same pipe at risk, so a break is known by its tag.
-pub type Trace = pipe(List<Int>) | pressure_break(Text)
+// Several breaks may put the same pipe at risk, so a break is known by its tag. A gap may have
+// just the pipe of another finding.
+pub type Trace = pipe(List<Int>) | pressure_break(Text) | gap(List<Int>)
 
 // A finding is traced only for as long as it stands.
 var asked_to_trace: Trace? = none
@@ -39,6 +40,8 @@ var asked_to_trace: Trace? = none
 pub live traced: List<Int>? = match @asked_to_trace {
   some(:pipe(segments)) if meeting.findings.has_finding(segments) => segments
   some(:pressure_break(tag)) => meeting.findings.breaks.first_where(it => it.tag == tag)?.risk.pipe
+  some(:gap(segments)) if meeting.findings.listed_gaps().any(it => it.segments == segments) =>
+    segments
   else => none
 }
 

@@ -2,6 +2,7 @@
 import ./rules/borders { Border }
 import ./rules/breaks { Break, Device }
 import ./rules/figures { Revision }
+import ./rules/gaps { Gap }
 import ./rules/links { Link }
 import ./rules/pins { Pressure, barg, figure }
 import ./rules/station { sheet }
@@ -115,6 +116,20 @@ pub fn link_detail(link: Link) -> Text {
 }
 
 pub const unchecked = "Not checked as a pressure break"
+
+// Calls a gap after the sections that it includes, if it has any.
+pub fn gap_name(survey: Survey, gap: Gap) -> Text {
+  if gap.includes.is_empty() { return services(gap.segments) }
+  listed(gap.includes.map(position => survey.summaries[position].section.name))
+}
+
+pub fn pressures_met(survey: Survey, gap: Gap) -> Text {
+  listed(gap.meets.map(position => {
+    met = survey.summaries[position]
+    pressure = met.section.operating_pressure else panic("a gap meets only pipe with a pressure")
+    "{met.title()} at {barg(pressure)}"
+  }))
+}
 
 pub fn devices(at: Break) -> Text { listed(at.devices.map(device)) }
 

@@ -98,6 +98,7 @@
 .finding { display: grid; gap: 7px; padding: 10px 12px; border: 1px solid var(--border); border-radius: 8px }
 .finding .title-row { margin: -4px -6px -2px 0 }
 .finding :is(p, .verdict) { margin: 0; font-size: 13px }
+.finding .meets { overflow-wrap: anywhere }
 .finding .reason { white-space: pre-wrap; overflow-wrap: anywhere }
 .finding.urgent { border-color: var(--red-pen) }
 #traced-finding { box-shadow: 0 0 0 3px color-mix(in srgb, var(--red-pen) 25%, transparent) }

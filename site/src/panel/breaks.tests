@@ -141,7 +141,8 @@ test "a drain is a break once it has an operating pressure, and its ratings deci
   set_time_limit(120s)
   tab = closed_example()
   name_section(tab, "D-205.1", "Drains")
-  expect verdicts(tab) == as_marked and tab.is_visible("Findings 6")
+  expect verdicts(tab) == as_marked and tab.is_visible("Findings 7")
+  expect said_unchecked(tab) == ["No operating pressure in Drains"]
   open_section(tab, "Drains")
   enter(tab, "Operates at (barg)", "1")
   expect figures(tab) == List.filled(

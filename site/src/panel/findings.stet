@@ -1,9 +1,10 @@
-// What the page has found: bypasses, pressure breaks, ratings that are too low, and pipe that
-// nobody has reviewed or that's out of scope.
+// What the page has found: bypasses, pressure breaks, gaps, ratings that are too low, and pipe
+// that nobody has reviewed or that's out of scope.
 import icons { Icon }
 import ../desk { Trace }
 import ../meeting
 import ../rules/breaks { Break }
+import ../rules/gaps { Gap }
 import ../rules/links { Link }
 import ../rules/pins { barg }
 import ../rules/station { sheet }
@@ -18,6 +19,7 @@ pub view Findings() {
   <div class="page">
     <Links heading="Open bypasses" links={survey.open_links()}/>
     <Breaks breaks={survey.breaks}/>
+    <Gaps gaps={survey.listed_gaps()}/>
     if not warned.is_empty() { <h3>"Rated below operating pressure"</h3> }
     for summary in warned key summary.section.seed {
       for warning in wording.warnings(summary) {
@@ -113,9 +115,7 @@ pub view Links(heading: Str, links: [Link]) {
   if not links.is_empty() { <h3>{heading}</h3> }
   for link in links {
     <Finding title={wording.link_title(link)} trace={:pipe(link.route)} is_urgent={link.is_open}>
-      if meeting.findings.is_unchecked(link) {
-        <div><span class="badge warning">{wording.unchecked}</span></div>
-      }
+      if meeting.findings.is_unchecked(link) { <Unchecked/> }
       <div class="chips">
         for position in link.sections {
           <SectionChip summary={meeting.findings.summaries[position]}/>
@@ -163,6 +163,29 @@ pub view Breaks(breaks: [Break]) {
       </p>
     </Finding>
   }
+}
+
+pub view Gaps(gaps: [Gap]) {
+  survey = meeting.findings
+
+  if not gaps.is_empty() { <h3>"Missing pressures"</h3> }
+  for gap in gaps {
+    <Finding
+      title="No operating pressure in {wording.gap_name(survey, gap)}"
+      trace={:gap(gap.segments)}
+    >
+      <Unchecked/>
+      <div class="chips">
+        for position in gap.sections() { <SectionChip summary={survey.summaries[position]}/> }
+      </div>
+      <p class="muted">{wording.segment_ids(gap.segments)}</p>
+      <p class="meets">"It meets {wording.pressures_met(survey, gap)}."</p>
+    </Finding>
+  }
+}
+
+view Unchecked() {
+  <div><span class="badge warning">{wording.unchecked}</span></div>
 }
 
 view Finding(title: Str, trace: Trace, is_urgent: Bool = false, children: view()) {

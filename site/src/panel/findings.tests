@@ -168,7 +168,7 @@ test "a boundary that color has gone round is pointed out" {
 test "the tab counts every finding that's listed, apart from bypasses and breaks that need nothing" {
   tab = open_review(each(made_up.varied(), by_hand.every_verdict()))
   show_list(tab, "Findings")
-  listed = tab.texts(css(".finding:not(.waiting, :has(.verdict)) p"))
+  listed = tab.texts(css(".finding:not(.waiting, :has(.verdict, .meets)) p"))
   others = listed.count(it => not it.starts_with("It has a boundary"))
   breaks = tab.texts(css(".verdict")).count(it => it is "Unprotected" | "Ratings missing")
   unchecked = tab.count(css(".finding .badge", text: "Not checked as a pressure break"))

@@ -10,7 +10,7 @@ import ../wording
 import ../worksheets/preview
 import ./badges { StatusBadge, Swatch }
 import ./concerns { ConcernList }
-import ./findings { Breaks, Links }
+import ./findings { Breaks, Gaps, Links }
 import ./ratings { LowestRating, RatingTable }
 
 pub view SectionCard(summary: Summary) {
@@ -53,6 +53,7 @@ pub view SectionCard(summary: Summary) {
     </label>
     <Boundaries summary={summary}/>
     <Breaks breaks={summary.breaks}/>
+    <Gaps gaps={meeting.findings.gaps_of(summary)}/>
     <Links heading="Bypasses" links={summary.links}/>
     <h3>"Concerns"</h3>
     if summary.concerns.is_empty() { <p class="muted">"None yet. Open a fitting to pin one."</p> }

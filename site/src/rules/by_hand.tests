@@ -131,7 +131,7 @@ pub fn threats(review: Review, segments: [Int]) -> List<Text> {
   sheet.fittings.map(it => it.tag).filter(tag => found.any(it => it.tag == tag))
 }
 
-// A connected stretch of pipe with no operating pressure, and the sections that it meets or includes.
+// Connected pipe with no operating pressure, and how many different pressures it meets.
 pub data Stretch { pipe: List<Int>, meets: List<Int>, includes: List<Int>, pressures: Int }
 
 pub fn stretches(review: Review) -> List<Stretch> {

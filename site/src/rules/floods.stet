@@ -1,4 +1,5 @@
-// Follows the pipe outward from a pressure break. Unlike color, gas passes most boundaries.
+// Follows the pipe outward from a pressure break, or through a gap. Unlike color, gas passes most
+// boundaries.
 import ./coloring { Coloring }
 import ./drawing { Drawing, Kind }
 import ./pins { Pressure }
@@ -6,8 +7,9 @@ import ./piping { Joint }
 import ./review { Review }
 
 // Gas at a pressure goes wherever it can, or only as far as the first valve. The run of pipe on one
-// side of a fitting goes as far as the first tee.
-pub type Flood = gas(Pressure) | gas_up_to_valves(Pressure) | run_beside(tag: Text)
+// side of a fitting goes as far as the first tee. A gap goes as far as an operating pressure, or a
+// boundary at a relief valve.
+pub type Flood = gas(Pressure) | gas_up_to_valves(Pressure) | run_beside(tag: Text) | gap
 
 // The operating pressure of the section that a segment is in.
 pub fn pressure_in(review: Review, coloring: Coloring, segment: Int) -> Pressure? {
@@ -27,6 +29,7 @@ fn Flood.passes(self, drawing: Drawing, review: Review, joint: Joint, is_with_fl
     :gas(_) => not (review.boundaries.has(tag) and holds_back(kind, is_with_flow))
     :gas_up_to_valves(_) => not kind.is_valve()
     :run_beside(start) => tag != start
+    :gap => not (review.boundaries.has(tag) and kind == :relief_valve)
   }
 }
 
@@ -34,7 +37,24 @@ fn Flood.enters(self, operating: Pressure?) -> Bool {
   match self {
     :gas(high) | :gas_up_to_valves(high) => not (operating is some(it) and it >= high)
     :run_beside(_) => true
+    :gap => operating is none
   }
+}
+
+// Whether it gets past a joint between two segments, even if it can't enter the second.
+pub fn Flood.crosses(
+  self,
+  drawing: Drawing,
+  review: Review,
+  coloring: Coloring,
+  a: Int,
+  b: Int,
+) -> Bool {
+  if not (coloring.piping.has(a) and coloring.piping.has(b)) { return false }
+  first = coloring.piping.segments[a]
+  second = coloring.piping.segments[b]
+  (second.ends_at(first.to) and @passes(drawing, review, first.to, true))
+    or (second.ends_at(first.from) and @passes(drawing, review, first.from, false))
 }
 
 // Whether it goes straight from one segment into another.
@@ -46,12 +66,7 @@ pub fn Flood.leads(
   a: Int,
   b: Int,
 ) -> Bool {
-  if not (coloring.piping.has(a) and coloring.piping.has(b)) { return false }
-  first = coloring.piping.segments[a]
-  second = coloring.piping.segments[b]
-  ((second.ends_at(first.to) and @passes(drawing, review, first.to, true))
-      or (second.ends_at(first.from) and @passes(drawing, review, first.from, false)))
-    and @enters(pressure_in(review, coloring, b))
+  @crosses(drawing, review, coloring, a, b) and @enters(pressure_in(review, coloring, b))
 }
 
 // The claims on breaks rest on `leads`, so this holds it to the words of the rule.

@@ -8,6 +8,7 @@ import ./coloring { Coloring }
 import ./drawing { Drawing, Fitting }
 import ./exposure { Exposure }
 import ./figures { Figures, Revision }
+import ./gaps { Gap }
 import ./links { Link }
 import ./pins { Concern, Pressure, Rating, by_urgency }
 import ./piping { Joint, is_open_route }
@@ -57,6 +58,7 @@ pub data Survey {
   summaries: List<Summary>,
   links: List<Link>,
   breaks: List<Break>,
+  gaps: List<Gap>,
   unassigned: List<List<Int>>,
   out_of_scope: List<Aside>,
   unassigned_items: List<Item>,
@@ -188,6 +190,7 @@ pub fn Survey.new(drawing: Drawing, review: Review) -> Survey {
     summaries,
     links: all_links,
     breaks: all_breaks,
+    gaps: gaps.find(drawing, review, coloring),
     unassigned,
     out_of_scope: scope.out_of_scope(coloring, review.exclusions),
     unassigned_items: drawing.fittings
@@ -698,6 +701,16 @@ pub fn Survey.is_unchecked(self, link: Link) -> Bool {
     and not @breaks.any(it => link.route.has(it.high.segment))
 }
 
+// A gap that's wholly on a bypass that says it isn't checked isn't listed again.
+pub fn Survey.listed_gaps(self) -> List<Gap> {
+  unchecked = @links.filter(link => @is_unchecked(link))
+  @gaps.filter(gap => not unchecked.any(link => gap.segments.all(i => link.route.has(i))))
+}
+
+pub fn Survey.gaps_of(self, summary: Summary) -> List<Gap> {
+  @listed_gaps().filter(gap => gap.sections().has(summary.number - 1))
+}
+
 // The harm to rule out is a bypass that holds back a higher pressure at a boundary, with nothing
 // said. It makes no difference what lies between the two pressures, or whether that's in scope.
 pub proof fn no_bypass_holds_pressure_unsaid(
@@ -747,6 +760,7 @@ pub fn Survey.problem_count(self) -> Int {
   @open_links().size
     + @links.count(link => @is_unchecked(link))
     + @breaks.count(it => it.verdict.is_finding)
+    + @listed_gaps().size
     + @unassigned.size
     + @idle_boundaries.size
     + @summaries.count(it => it.is_underrated())

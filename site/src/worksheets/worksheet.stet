@@ -2,6 +2,7 @@
 import csv
 import ../rules/breaks { Break }
 import ../rules/drawing { Drawing }
+import ../rules/gaps { Gap }
 import ../rules/links { Link }
 import ../rules/pins { Concern, barg, figure }
 import ../rules/review { Review }
@@ -21,14 +22,16 @@ const capacity = Fact {
 
 pub fn Worksheet.new(survey: Survey, summary: Summary) -> Worksheet {
   // No bypass, pressure break, concern or fitting of the section is left off its sheet.
-  claim result.listings.size >= 4
+  spec next = if survey.gaps_of(summary).is_empty() { 2 } else { 3 }
+  claim result.listings.size >= next + 2
   claim result.listings[0].title == "Bypasses"
     and result.listings[0].rows.size == summary.links.size
   claim result.listings[1].title == "Pressure breaks"
     and lists_breaks(result.listings[1], summary.breaks)
-  claim result.listings[2].title == "Concerns"
-    and lists_concerns(result.listings[2], summary.concerns)
-  claim result.listings[3].title == "Fittings" and lists_items(result.listings[3], summary.items)
+  claim result.listings[next].title == "Concerns"
+    and lists_concerns(result.listings[next], summary.concerns)
+  claim result.listings[next + 1].title == "Fittings"
+    and lists_items(result.listings[next + 1], summary.items)
 
   // Pipe that's out of scope has its reason on every sheet. With none, there's no such table.
   claim if survey.out_of_scope.is_empty() {
@@ -60,6 +63,15 @@ pub fn Worksheet.new(survey: Survey, summary: Summary) -> Worksheet {
       rows: summary.borders.map(it => [it.tag, wording.beyond(survey, it)]),
     },
   ]
+  gaps = survey.gaps_of(summary)
+  if not gaps.is_empty() {
+    listings.insert(2, Listing {
+      title: wording.unchecked,
+      headings: ["No operating pressure in", "Pipe segments", "Meets"],
+      rows: gaps.map(it => gap_row(survey, it)),
+    })
+  }
+
   set_points = set_point_listing("Set points", summary.items)
   if not set_points.rows.is_empty() { listings.push(set_points) }
   listings.append(unassigned_listings(survey))
@@ -215,6 +227,14 @@ fn break_row(survey: Survey, at: Break) -> List<Text> {
     if at.devices.is_empty() { "" } else { wording.devices(at) },
     wording.limit(at) else "Not recorded",
     "{at.risk.unrated}",
+  ]
+}
+
+fn gap_row(survey: Survey, gap: Gap) -> List<Text> {
+  [
+    wording.gap_name(survey, gap),
+    wording.segment_ids(gap.segments),
+    wording.pressures_met(survey, gap),
   ]
 }
 
