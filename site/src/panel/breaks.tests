@@ -99,6 +99,24 @@ fn expect_all_protected(tab: BrowserTab) {
   expect tab.texts(css(".entry small"))[5] == "Lowest 19.6 barg · 10 unrated"
 }
 
+test "a relief valve doesn't protect a break from behind a closed valve that's too weak" {
+  set_time_limit(120s)
+  relief = "PSV-601 (set at 19 barg)"
+  regulators: List<Text> = ["{by_slam_shut} and {relief}", "PCV-502 Protected by {relief}"]
+  all_protected = regulators + ["HV-505 Protected by {relief}"]
+  tab = open_tab("/")
+  toggle_boundaries(tab, ["HV-505"])
+  set_at(tab, "PSV-601", "19")
+  expect verdicts(tab) == all_protected and tab.is_visible("Findings 5")
+  rate(tab, "HV-506", "19.6")
+  expect verdicts(tab)[0] == "HV-505 Unprotected"
+  expect verdicts(tab)[1..] == regulators and tab.is_visible("Findings 6")
+  expect figures(tab)
+    == thrice("High pressure 70 barg. Limit 19.6 barg at HV-506 and ESD-601. 13 unrated.")
+  rate(tab, "HV-506", "70")
+  expect verdicts(tab) == all_protected and tab.is_visible("Findings 5")
+}
+
 test "unassigned pipe is at risk too, as far as a boundary that holds the gas back" {
   set_time_limit(120s)
   tab = closed_example()
