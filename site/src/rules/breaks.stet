@@ -384,6 +384,68 @@ pub proof fn no_weak_fitting_is_at_risk_unsaid(
   floods.reaches_the_end(:gas(at.high.pressure), drawing, review, coloring, route)
 }
 
+// A leak goes where gas does, but never through a normally closed valve.
+pub spec fn leaks_into(
+  drawing: Drawing,
+  review: Review,
+  coloring: Coloring,
+  high: Pressure,
+  a: Int,
+  b: Int,
+) -> Bool {
+  coloring.piping.has(a)
+    and coloring.piping.has(b)
+    and not (pressure_in(review, coloring, b) is some(operating) and operating >= high)
+    and (any is_with_flow: Bool {
+      end = if is_with_flow {
+        coloring.piping.segments[a].to
+      } else {
+        coloring.piping.segments[a].from
+      }
+
+      coloring.piping.segments[b].ends_at(end)
+        and not (end is :fitting(tag)
+          and drawing.fitting(tag)?.kind is some(kind)
+          and (kind == :closed_valve
+            or (review.boundaries.has(tag)
+              and (kind is :control_valve | :relief_valve
+                or (kind == :check_valve and not is_with_flow)))))
+    })
+}
+
+// The harm to rule out is a relief valve that's named, though the break's leak would reach a weak
+// fitting along `route`, and be shut in by some pipe that doesn't include that valve's inlet.
+pub proof fn no_relief_valve_is_named_while_shut_off(
+  drawing: Drawing,
+  review: Review,
+  coloring: Coloring,
+  at: Break,
+  weak: Fitting,
+  route: [Int],
+  shut_in: List<Int>,
+) {
+  require is_true(drawing, review, coloring, at) and drawing.fittings.has(weak)
+  require review.ratings.get(weak.tag) is some(rating) and rating.pressure < at.high.pressure
+  require route.first() == at.low.segment and is_at_risk(coloring, route, weak.tag)
+  require every i in 1..route.size {
+    leaks_into(drawing, review, coloring, at.high.pressure, route[i - 1], route[i])
+  }
+
+  require shut_in.has(at.low.segment)
+  require every a in shut_in {
+    every b in 0..coloring.piping.segments.size {
+      if leaks_into(drawing, review, coloring, at.high.pressure, a, b) { shut_in.has(b) }
+    }
+  }
+
+  claim every device in at.devices {
+    (any it in drawing.fittings { it.tag == device.tag and it.kind != :relief_valve })
+      or (any i in shut_in {
+        coloring.piping.has(i) and coloring.piping.segments[i].to == :fitting(device.tag)
+      })
+  }
+}
+
 pub fn Break.reaches(self, segments: [Int]) -> Bool { @risk.pipe.any(it => segments.has(it)) }
 
 // The tags of the unprotected breaks that put any of these segments at risk.

@@ -86,7 +86,15 @@ fn work_out(review: Review, owners: [Int?], tag: Str) -> Worked? {
     it => review.set_points.get(it) is some(set) and limit is some(lowest) and set <= lowest
   )
   var devices = is_set.filter(it => it != "PSV-601" and up_to_tee(tag, before < after).has(it))
-  if is_set.has("PSV-601") and pipe.map(made_up.id).has("G-601.1") { devices.push("PSV-601") }
+  leak = gas_from(review, owners, low_side, high, shut + normally_closed)
+  is_leak_harmful =
+    fittings_on(leak).any(it => review.ratings.get(it.tag) is some(own) and own.pressure < high)
+  if is_set.has("PSV-601")
+      and pipe.map(made_up.id).has("G-601.1")
+      and (not is_leak_harmful or leak.map(made_up.id).has("G-601.1")) {
+    devices.push("PSV-601")
+  }
+
   if gas_from(review, owners, low_side, high, valves).map(made_up.id).has("V-700.3") {
     devices.push("VS-701")
   }
