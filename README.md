@@ -38,9 +38,18 @@ A break gets the first verdict that fits:
 3. **Ratings missing:** none is rated below it, but some are unrated.
 4. **Protected,** naming all of these that it has:
    - A shutdown valve set at or below the limit, at the break, or on its high side with no tee between.
-   - A relief valve set at or below the limit, whose inlet pipe is at risk.
+   - A relief valve set at or below the limit, whose inlet pipe is at risk, and that isn't shut off.
    - The vent stack, if it's at risk with no valve between it and the break.
 5. **Unprotected.**
+
+A break's **leak** follows the pipe at risk from the low side, and stops at every normally closed
+valve. If it reaches a fitting that's rated below the high pressure, the ends included, a relief valve
+is **shut off** unless the leak reaches its inlet too. That still misses these:
+
+- A weak fitting beyond the first closed valve. If the leak itself reaches none, any relief valve on
+  the pipe at risk counts, even with a second closed valve between it and that fitting.
+- An unrated fitting. It isn't taken as weak, so rate the closed valves beside a break.
+- Any other valve that someone shuts, or that trips, between the weak fitting and the relief valve.
 
 **Relief capacity isn't checked.** "Protected" doesn't say that a relief valve or the vent is large
 enough for the flow.
@@ -195,8 +204,8 @@ was only tried by hand.
   fittings are counted beside the lowest rating, since one of them may be weaker.
 - Only a "Protected" break names devices. The vent stack counts only if the way to it that has no valve
   is itself at risk. Flanges and insulating joints aren't valves.
-- A valve that isn't a boundary holds back no gas from a break, even if it's normally closed or a check
-  valve.
+- A valve that isn't a boundary doesn't end the pipe at risk, even if it's normally closed or a check
+  valve. A leak stops at the first kind, and passes the second.
 - A section is also warned of the weakest fittings that it's open to, through any number of sections,
   if they're below its operating pressure. The boundaries at the far ends count. That's a finding of
   its own, and doesn't change the section's lowest rating.

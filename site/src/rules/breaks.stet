@@ -122,6 +122,25 @@ pub spec fn is_assessed(
     )
 }
 
+// The break's leak reaches a fitting that's too weak for it, and not this relief valve's inlet.
+pub spec fn is_shut_off(
+  drawing: Drawing,
+  review: Review,
+  coloring: Coloring,
+  at: Break,
+  tag: Str,
+) -> Bool {
+  leak = Flood.leak(at.high.pressure)
+  (any it in drawing.fittings {
+    review.ratings.get(it.tag) is some(rating)
+      and rating.pressure < at.high.pressure
+      and is_reached(drawing, review, coloring, leak, at.low, it.tag)
+  })
+    and not (any i, segment in coloring.piping.segments {
+      segment.to == :fitting(tag) and leak.reaches(drawing, review, coloring, at.low.segment, i)
+    })
+}
+
 pub spec fn protects(
   drawing: Drawing,
   review: Review,
@@ -138,7 +157,8 @@ pub spec fn protects(
       and is_set
       and (any i in at.risk.pipe {
         coloring.piping.has(i) and coloring.piping.segments[i].to == :fitting(tag)
-      }))
+      })
+      and not is_shut_off(drawing, review, coloring, at, tag))
     or (fitting.kind == :vent
       and is_reached(drawing, review, coloring, :gas_up_to_valves(at.high.pressure), at.low, tag))
 }
@@ -306,6 +326,10 @@ fn is_on(coloring: Coloring, pipe: [Int], tag: Str) -> Bool {
   pipe.any(i => coloring.piping.segments[i].ends_at(joint))
 }
 
+fn leads_into(coloring: Coloring, pipe: [Int], tag: Str) -> Bool {
+  pipe.any(i => coloring.piping.segments[i].to == :fitting(tag))
+}
+
 // Whether the section has an open bypass.
 fn is_open(coloring: Coloring, section: Int) -> Bool {
   claim result == has_way_out(coloring, section)
@@ -332,6 +356,12 @@ fn devices(
 
   high_run = Flood.run_beside(at.tag).reach(drawing, review, coloring, at.high.segment)
   vented = Flood.gas_up_to_valves(at.high.pressure).reach(drawing, review, coloring, at.low.segment)
+  leak = Flood.leak(at.high.pressure).reach(drawing, review, coloring, at.low.segment)
+  is_leak_harmful = drawing.fittings.any(
+    it => review.ratings.get(it.tag) is some(rating)
+      and rating.pressure < at.high.pressure
+      and is_on(coloring, leak, it.tag)
+  )
   var found = List<Device>()
   for index, fitting in drawing.fittings {
     invariant every it in found {
@@ -345,8 +375,9 @@ fn devices(
     is_set = set_point is some(pressure) and pressure <= limit
     is_named = match fitting.kind {
       :shutdown_valve => is_set and is_on(coloring, high_run, tag)
-      :relief_valve =>
-        is_set and at.risk.pipe.any(i => coloring.piping.segments[i].to == :fitting(tag))
+      :relief_valve => is_set
+        and leads_into(coloring, at.risk.pipe, tag)
+        and (not is_leak_harmful or leads_into(coloring, leak, tag))
       :vent => is_on(coloring, vented, tag)
       else => false
     }
@@ -426,7 +457,9 @@ pub proof fn no_relief_valve_is_named_while_shut_off(
 ) {
   require is_true(drawing, review, coloring, at) and drawing.fittings.has(weak)
   require review.ratings.get(weak.tag) is some(rating) and rating.pressure < at.high.pressure
-  require route.first() == at.low.segment and is_at_risk(coloring, route, weak.tag)
+  require route.first() == at.low.segment
+    and route.last() is some(last)
+    and is_at_risk(coloring, [last], weak.tag)
   require every i in 1..route.size {
     leaks_into(drawing, review, coloring, at.high.pressure, route[i - 1], route[i])
   }
@@ -444,6 +477,18 @@ pub proof fn no_relief_valve_is_named_while_shut_off(
         coloring.piping.has(i) and coloring.piping.segments[i].to == :fitting(device.tag)
       })
   }
+
+  leak = Flood.leak(at.high.pressure)
+  prove every a in 0..coloring.piping.segments.size {
+    every b in 0..coloring.piping.segments.size {
+      leak.leads(drawing, review, coloring, a, b)
+        == leaks_into(drawing, review, coloring, at.high.pressure, a, b)
+    }
+  }
+
+  floods.reaches_the_end(leak, drawing, review, coloring, route)
+  prove is_reached(drawing, review, coloring, leak, at.low, weak.tag)
+  prove leak.is_held_in(drawing, review, coloring, shut_in)
 }
 
 pub fn Break.reaches(self, segments: [Int]) -> Bool { @risk.pipe.any(it => segments.has(it)) }

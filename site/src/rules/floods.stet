@@ -6,10 +6,15 @@ import ./pins { Pressure }
 import ./piping { Joint }
 import ./review { Review }
 
-// Gas at a pressure goes wherever it can, or only as far as the first valve. The run of pipe on one
-// side of a fitting goes as far as the first tee. A gap goes as far as an operating pressure, or a
-// boundary at a relief valve.
-pub type Flood = gas(Pressure) | gas_up_to_valves(Pressure) | run_beside(tag: Text) | gap
+// Gas at a pressure goes wherever it can, or only as far as the first valve. A leak is gas that
+// stops at every normally closed valve. The run of pipe on one side of a fitting goes as far as the
+// first tee. A gap goes as far as an operating pressure, or a boundary at a relief valve.
+pub type Flood =
+  | gas(Pressure)
+  | gas_up_to_valves(Pressure)
+  | leak(Pressure)
+  | run_beside(tag: Text)
+  | gap
 
 // The operating pressure of the section that a segment is in.
 pub fn pressure_in(review: Review, coloring: Coloring, segment: Int) -> Pressure? {
@@ -25,9 +30,11 @@ table holds_back(kind: Kind, is_with_flow: Bool) -> Bool {
 fn Flood.passes(self, drawing: Drawing, review: Review, joint: Joint, is_with_flow: Bool) -> Bool {
   :fitting(tag) = joint else return self is not :run_beside(_)
   kind = drawing.fitting(tag)?.kind else return true
+  is_held = review.boundaries.has(tag) and holds_back(kind, is_with_flow)
   match self {
-    :gas(_) => not (review.boundaries.has(tag) and holds_back(kind, is_with_flow))
+    :gas(_) => not is_held
     :gas_up_to_valves(_) => not kind.is_valve()
+    :leak(_) => not is_held and kind != :closed_valve
     :run_beside(start) => tag != start
     :gap => not (review.boundaries.has(tag) and kind == :relief_valve)
   }
@@ -35,7 +42,7 @@ fn Flood.passes(self, drawing: Drawing, review: Review, joint: Joint, is_with_fl
 
 fn Flood.enters(self, operating: Pressure?) -> Bool {
   match self {
-    :gas(high) | :gas_up_to_valves(high) => not (operating is some(it) and it >= high)
+    :gas(high) | :gas_up_to_valves(high) | :leak(high) => not (operating is some(it) and it >= high)
     :run_beside(_) => true
     :gap => operating is none
   }
