@@ -126,6 +126,8 @@ pub fn Survey.new(drawing: Drawing, review: Review) -> Survey {
     has_own_breaks(result.coloring, result.breaks, position, summary)
   }
 
+  claim gaps.reports_all(drawing, review, result.coloring, result.gaps)
+
   claim every position, summary in result.summaries {
     has_own_borders(result.coloring, position, summary)
   }
@@ -701,14 +703,52 @@ pub fn Survey.is_unchecked(self, link: Link) -> Bool {
     and not @breaks.any(it => link.route.has(it.high.segment))
 }
 
-// A gap that's wholly on a bypass that says it isn't checked isn't listed again.
+// The gap is wholly on a bypass that already says that it isn't checked.
+pub spec fn is_said_by_bypass(survey: Survey, gap: Gap) -> Bool {
+  any link in survey.links {
+    escapes_check(survey, link) and (every i in gap.segments { link.route.has(i) })
+  }
+}
+
+// The gaps that are findings.
 pub fn Survey.listed_gaps(self) -> List<Gap> {
-  unchecked = @links.filter(link => @is_unchecked(link))
-  @gaps.filter(gap => not unchecked.any(link => gap.segments.all(i => link.route.has(i))))
+  claim every gap: Gap {
+    result.has(gap) == (@gaps.has(gap) and gap.is_unchecked and not is_said_by_bypass(self, gap))
+  }
+
+  bypassing = @links.filter(link => @is_unchecked(link))
+  @gaps.filter(
+    gap => gap.is_unchecked and not bypassing.any(link => gap.segments.all(i => link.route.has(i)))
+  )
 }
 
 pub fn Survey.gaps_of(self, summary: Summary) -> List<Gap> {
+  claim if @listed_gaps() returns listed {
+    every gap: Gap {
+      result.has(gap)
+        == (listed.has(gap)
+          and (gap.meets.has(summary.number - 1) or gap.includes.has(summary.number - 1)))
+    }
+  }
+
   @listed_gaps().filter(gap => gap.sections().has(summary.number - 1))
+}
+
+// The harm to rule out is two operating pressures with only a gap between them, and nothing said.
+// It makes no difference how many boundaries the route passes, or whose pipe it is.
+pub proof fn no_gap_is_left_unsaid(drawing: Drawing, review: Review, a: Int, route: [Int], b: Int) {
+  require route.size > 0
+  claim if Survey(drawing, review) returns survey
+      and gaps.is_between_pressures(drawing, review, survey.coloring, a, route, b)
+      and survey.listed_gaps() returns listed {
+    (any gap in listed { gap.segments.has(route[0]) })
+      or (any link in survey.links { link.route.has(route[0]) and escapes_check(survey, link) })
+  }
+
+  if Survey(drawing, review) returns survey
+      and gaps.is_between_pressures(drawing, review, survey.coloring, a, route, b) {
+    gaps.is_found_unchecked(drawing, review, survey.coloring, survey.gaps, a, route, b)
+  }
 }
 
 // The harm to rule out is a bypass that holds back a higher pressure at a boundary, with nothing

@@ -21,13 +21,17 @@ const capacity = Fact {
 }
 
 pub fn Worksheet.new(survey: Survey, summary: Summary) -> Worksheet {
-  // No bypass, pressure break, concern or fitting of the section is left off its sheet.
+  // No bypass, pressure break, gap, concern or fitting of the section is left off its sheet.
   spec next = if survey.gaps_of(summary).is_empty() { 2 } else { 3 }
   claim result.listings.size >= next + 2
   claim result.listings[0].title == "Bypasses"
     and result.listings[0].rows.size == summary.links.size
   claim result.listings[1].title == "Pressure breaks"
     and lists_breaks(result.listings[1], summary.breaks)
+  claim if survey.gaps_of(summary) returns gaps and gaps.size > 0 {
+    result.listings[2].title == wording.unchecked and result.listings[2].rows.size == gaps.size
+  }
+
   claim result.listings[next].title == "Concerns"
     and lists_concerns(result.listings[next], summary.concerns)
   claim result.listings[next + 1].title == "Fittings"
