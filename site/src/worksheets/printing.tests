@@ -1,6 +1,12 @@
 // The worksheets on paper.
 import test_tabs { BrowserTab, css, open_tab }
-import ../steps { click_fitting }
+import ../example
+import ../rules/pins { Concern, Rating }
+import ../rules/review { Review }
+import ../rules/scope { Reason }
+import ../rules/station { sheet }
+import ../steps { click_fitting, open_review }
+import ./reading
 
 with test_tabs
 
@@ -31,4 +37,40 @@ test "a long link doesn't push a concern's other columns off the paper" {
     == ["Priya", "Open", "Ines", "Open", "Priya", "Open"]
   expect tab.bounding_boxes(css(cells)).all(it => it.x + it.width <= F64(paper_width))
   expect not tab.overflows_horizontally(css("html"))
+}
+
+fn filled(pattern: Str, size: Int) -> Text { pattern.repeat(size / pattern.char_count()) }
+
+// The example, with every kind of table, and every field that takes text as full as it can be.
+fn filled_with(pattern: Str) -> Review {
+  var review = copy example.half_done
+  for tag in ["FL-101", "HV-504", "HV-506"] {
+    review.toggle_boundary(sheet.fitting(tag) else panic("the station has that tag"))
+  }
+
+  review.change_section("G-302.4", :operating_pressure(none))
+  review.set_at("PSV-601", 19)
+  for section in example.half_done.sections {
+    review.change_section(section.seed, :name(filled(pattern, 60)))
+    review.change_section(section.seed, :intent(filled(pattern, 1000)))
+  }
+
+  for tag in ["HV-308", "HV-601", "TK-201", "PCV-501"] {
+    review.pin(Concern { id: tag, tag, text: filled(pattern, 1000), owner: filled(pattern, 60) })
+    review.rate(tag, Rating { pressure: 999.99, source: :certificate })
+  }
+
+  reason = Reason.of(filled(pattern, 200)) else panic("it isn't too long")
+  expect review.set_aside(sheet, reading.segments_in("O-602.1–2"), reason)
+  review
+}
+
+test "whatever is typed in any field, no text is wider than its place on the paper" {
+  set_time_limit(120s)
+  tab = open_review(filled_with(each("W", "HV-308/", "Ask about PSV-601. ", "圧力", "🔥")))
+  print(tab)
+  writing = css(".worksheet :is(h2, h3, dt, dd, th, td)")
+  expect tab.bounding_boxes(writing).all(it => it.x >= 0.0 and it.x + it.width <= F64(paper_width))
+  expect not tab.overflows_horizontally(writing)
+  expect not tab.overflows_horizontally(css("html, .worksheets, .worksheet, .listing"))
 }
