@@ -95,7 +95,7 @@ site/src/rules, apart from those on the worksheet and on storage. Three limits h
 
 - **They're about what the code works out, and not what you see.** That the drawing, the cards,
   Findings, the bar, the printed sheets and the CSV files show it is only tested. So is that each
-  control asks for the right change. A printed sheet can cut off text: see [REVIEWS.md](REVIEWS.md).
+  control asks for the right change.
 - **They take the station's drawing on trust.** It's only tested that its segments cover its lines and
   join just where the picture shows a joint, that each tag is drawn once, that a boundary has two
   sides, that lines are drawn with the flow, and that its four bypass lines are marked as such.
@@ -156,6 +156,8 @@ These are **only tested,** along with the last column of each table:
 - That the worksheets still have each segment once, and lose no warning, break or pin, as branches are
   set aside, cut, joined, colored and brought back. Made-up meetings are played against a model that
   remembers each segment's reason.
+- That all the text on a printed worksheet wraps within the width of A4, at its usual size, with each
+  tag on one line. That's measured with every field full of one long word, and of other kinds of text.
 - That a worksheet's picture cuts through no tag, set point or legend.
 - Finding the boundaries that divide nothing, and counting the findings.
 - Which figures and breaks a sign-off holds, and what's said to have changed. Made-up meetings are played a step
@@ -170,8 +172,8 @@ These are **checked at run time,** whenever a review is read from a file or from
 - Each segment that's set aside is on the drawing, and has just one reason, which isn't empty, all
   spaces or too long. That's also checked of a reason as it's given.
 
-The layout of the printed pages was only checked by eye, and that a review outlasts a killed browser
-was only tried by hand.
+How the printed sheets fall onto pages was only checked by eye, and that a review outlasts a killed
+browser was only tried by hand.
 
 ## Where the brief was silent
 

@@ -26,7 +26,11 @@
 .worksheet :is(th, td) { height: auto; padding: 3px 10px 3px 0; font-size: inherit; white-space: pre-line }
 .worksheet td:first-child { width: 6em }
 
-/* A reason may be one long word, such as a link, and paper can't scroll. */
+/* What's typed may be one long word, such as a link, and paper can't scroll. The least width keeps
+   such a column from being squeezed until ordinary words are split. */
+.worksheet .typed { min-width: 9em; overflow-wrap: anywhere }
+.worksheet .whole { white-space: nowrap }
+
 .worksheet [data-title="Out of scope"] table { table-layout: fixed }
 .worksheet [data-title="Out of scope"] th:not(:last-child) { width: 24% }
 .worksheet [data-title="Out of scope"] td { white-space: pre-wrap }

@@ -6,7 +6,8 @@ import ../diagram/plate { Plate }
 import ../meeting
 import ../rules/station
 import ../rules/survey { Summary }
-import ./worksheet { Listing, Worksheet }
+import ./tags { WithWholeTags }
+import ./worksheet { Listing, Worksheet, typed_columns }
 
 pub var is_open = false
 
@@ -54,12 +55,15 @@ view Sheet(summary: Summary) {
 
   <article class="worksheet">
     <hgroup style.border-color={summary.section.color.ink}>
-      <h2>{@sheet.title}</h2>
+      <h2><WithWholeTags text={@sheet.title}/></h2>
       <p>"Section review worksheet · {station.title}"</p>
     </hgroup>
     <dl>
       for i, fact in @sheet.facts key i {
-        <div class.danger={fact.is_warning}><dt>{fact.label}</dt><dd>{fact.text}</dd></div>
+        <div class.danger={fact.is_warning}>
+          <dt>{fact.label}</dt>
+          <dd><WithWholeTags text={fact.text}/></dd>
+        </div>
       }
     </dl>
     <Plate summary={summary}/>
@@ -83,7 +87,11 @@ view PrintedTable(listing: Listing) {
       <tbody>
         for i, row in listing.rows key i {
           <tr>
-            for column, cell in row key column { <td>{cell}</td> }
+            for column, cell in row key column {
+              <td class.typed={typed_columns.has(listing.headings[column])}>
+                <WithWholeTags text={cell}/>
+              </td>
+            }
           </tr>
         }
       </tbody>

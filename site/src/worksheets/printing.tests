@@ -37,6 +37,7 @@ test "a long link doesn't push a concern's other columns off the paper" {
     == ["Priya", "Open", "Ines", "Open", "Priya", "Open"]
   expect tab.bounding_boxes(css(cells)).all(it => it.x + it.width <= F64(paper_width))
   expect not tab.overflows_horizontally(css("html"))
+  expect tab.texts(css("{cells}:first-child .whole")) == ["HV-308", "HV-308", "HV-305"]
 }
 
 fn filled(pattern: Str, size: Int) -> Text { pattern.repeat(size / pattern.char_count()) }
@@ -73,4 +74,8 @@ test "whatever is typed in any field, no text is wider than its place on the pap
   expect tab.bounding_boxes(writing).all(it => it.x >= 0.0 and it.x + it.width <= F64(paper_width))
   expect not tab.overflows_horizontally(writing)
   expect not tab.overflows_horizontally(css("html, .worksheets, .worksheet, .listing"))
+
+  // A line is 14.3 pixels high, so each tag is on one line, at the usual size.
+  tags = tab.bounding_boxes(css(".worksheet :is(dd, td) .whole"))
+  expect tags.all(it => 11.0 <= it.height <= 16.0)
 }

@@ -15,6 +15,11 @@ pub data Fact { label: Text, text: Text, is_warning: Bool = false }
 pub data Listing { key title: Text, headings: List<Text>, rows: List<List<Text>> }
 pub data Worksheet { title: Text, facts: List<Fact>, listings: List<Listing> }
 
+// The headings of the columns that can have text that someone typed, such as a section's name.
+pub const typed_columns: List<Text> = [
+  "Joins", "From", "To", "No operating pressure in", "Meets", "Concern", "Action by", "Beyond it", "Reason",
+]
+
 const capacity = Fact {
   label: "Relief capacity",
   text: "Not checked. A relief valve or vent that protects a break may be too small for the flow.",
