@@ -1,13 +1,18 @@
 // A click or a tap acts on what was pressed, though it also records a field and so moves the card.
 import test_tabs { BrowserTab, css, open_blank_tab }
-import ./steps { open_section }
+import ./steps { enter, open_section }
 
 with test_tabs
 
 type Pointer = mouse | finger
 
-fn open_card(section: Str, pointer: Pointer, height: Int = 900) -> BrowserTab {
-  tab = open_blank_tab()
+fn open_card(
+  section: Str,
+  pointer: Pointer,
+  height: Int = 900,
+  browser: Str = "tab",
+) -> BrowserTab {
+  tab = open_blank_tab(browser: browser)
   if pointer == :finger { tab.add_touch_screen() }
   tab.resize(1440, height)
   tab.visit("/")
@@ -43,4 +48,42 @@ test "following a link records a half-typed rating, and opens that fitting's car
   press(tab, pointer, "Open E-401")
   expect tab.texts(css("[aria-label='HV-401'] .rating")) == ["50"]
   expect tab.is_visible("E-401 · Gas preheater")
+}
+
+// Each of these makes the card of Meter runs longer or shorter, once it's recorded.
+const entries: List<(Text, Text)> = [
+  ("Operates at (barg)", "50"),
+  ("Rating of HV-308", "100"),
+  ("Section name", "Meter runs A and B, with their crossover and sample line"),
+]
+
+// There's one of each kind of control that's below them.
+const controls: List<Text> = [
+  "Design intent",
+  "Show FL-301",
+  css(".finding:has([aria-label='Show FL-301']) .section-chip", showing: "Filters"),
+  css(".concerns li:first-child label"),
+  css(".concerns li:first-child [aria-label='Edit concern']"),
+  css(".fittings th button", showing: "Rating"),
+  "Rating of FT-301",
+  "Mark as reviewed",
+]
+
+test "a press with a field half typed does just what it does after Enter" {
+  set_time_limit(120s)
+  (pointer, turn) = (each(Pointer.all), each(0..controls.size))
+  (field, text) = entries[(turn + Int(pointer)) % entries.size]
+  var outcomes = List<(Text, Text?, Bool)>()
+  for browser in ["after Enter", "half typed"] {
+    tab = open_card("Meter runs", pointer, height: tall, browser: browser)
+    enter(tab, "Operates at (barg)", "80")
+    tab.type(field, text)
+    if browser == "after Enter" { tab.press("enter") }
+    press(tab, pointer, controls[turn])
+    has_focus = tab.is_visible(controls[turn]) and tab.is_focused(controls[turn])
+    outcomes.push((tab.screen(), tab.stored(:unsent, "review"), has_focus))
+    tab.close()
+  }
+
+  expect outcomes[1] == outcomes[0]
 }
