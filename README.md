@@ -211,6 +211,8 @@ browser was only tried by hand.
 - A section is also warned of the weakest fittings that it's open to, through any number of sections,
   if they're below its operating pressure. The boundaries at the far ends count. That's a finding of
   its own, and doesn't change the section's lowest rating.
+- A click or a tap on a control records the field that's being typed in, and then acts on what was
+  pressed. The card doesn't move until the press has ended.
 - A field that's being typed in is recorded when the page closes or its layout changes, as it is at a
   click elsewhere. A concern isn't stored until it's pinned, so the browser asks before leaving one
   half written, or a reason, or after a save has failed. A phone may not ask.
@@ -228,6 +230,7 @@ browser was only tried by hand.
 
 site/src/rules has no vars or views. meeting.stet holds the review, and desk.stet what the chair is
 looking at. leaving.stet looks after what isn't stored yet, and refused.stet what can't be read.
+A field that can move a card waits in pressing.stet before it's recorded.
 rules/breaks.stet judges the pressure breaks, and rules/floods.stet follows the pipe from them.
 rules/scope.stet finds what's out of scope. The views are mostly in diagram/, panel/ and worksheets/.
 

@@ -1,3 +1,4 @@
+import browser
 import extra/panes { Pane, Panes }
 import widgets/dialog
 import widgets/toasts
@@ -10,6 +11,7 @@ import ./leaving
 import ./meeting
 import ./panel/panel { Panel }
 import ./panel/set_aside
+import ./pressing
 import ./refused
 import ./toolbar { Toolbar }
 import ./worksheets/preview
@@ -39,7 +41,7 @@ task follow_window {
 }
 
 view Page() {
-  <div class="app" on.keydown={commands.press(event)}>
+  <div class="app" on.mount={pressing.watch(element)} on.keydown={commands.press(event)}>
     <Header/>
     <main>
       if @is_narrow {

@@ -1,5 +1,5 @@
 // A click or a tap acts on what was pressed, though it also records a field and so moves the card.
-import test_tabs { BrowserTab, css, open_blank_tab }
+import test_tabs { BrowserTab, becomes_true, css, open_blank_tab, wait }
 import ./steps { enter, open_section }
 
 with test_tabs
@@ -50,11 +50,12 @@ test "following a link records a half-typed rating, and opens that fitting's car
   expect tab.is_visible("E-401 · Gas preheater")
 }
 
-// Each of these makes the card of Meter runs longer or shorter, once it's recorded.
+// There's one of each kind of field. All but the last change the length of Meter runs' card.
 const entries: List<(Text, Text)> = [
   ("Operates at (barg)", "50"),
   ("Rating of HV-308", "100"),
   ("Section name", "Meter runs A and B, with their crossover and sample line"),
+  ("Design intent", "Measure the gas."),
 ]
 
 // There's one of each kind of control that's below them.
@@ -86,4 +87,25 @@ test "a press with a field half typed does just what it does after Enter" {
   }
 
   expect outcomes[1] == outcomes[0]
+}
+
+test "a figure stays on show during a press, and is recorded even if that's dragged away" {
+  tab = open_card("Meter runs", :mouse)
+  tab.type("Operates at (barg)", "50")
+  tab.hover("Teal")
+  tab.pointer_down()
+  wait(1s)
+  expect tab.value("Operates at (barg)") == "50"
+  tab.point_at(css(".top"), 5.0, 5.0)
+  tab.pointer_up()
+  expect becomes_true(1s, () => tab.count(css(".verdict")) == 2)
+  expect tab.attribute("Teal", "aria-pressed") == "false"
+}
+
+test "on a phone, a tap on the foot of the card signs off the figure that was being typed" {
+  tab = open_card("Preheater", :finger)
+  tab.resize(390, 844)
+  tab.type("Operates at (barg)", "90")
+  tab.tap("Mark as reviewed")
+  expect tab.value("Operates at (barg)") == "90" and tab.texts(css(".pager .badge")) == ["Reviewed"]
 }

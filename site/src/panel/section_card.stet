@@ -3,6 +3,7 @@ import browser
 import icons { Icon }
 import ../desk
 import ../meeting
+import ../pressing
 import ../rules/review { Color, Section, SectionChange }
 import ../rules/station { sheet }
 import ../rules/survey { Summary }
@@ -20,15 +21,7 @@ pub view SectionCard(summary: Summary) {
     <Pager summary={summary}/>
     <div class="title-row">
       <Swatch summary={summary}/>
-      <input
-        id="section-name"
-        aria-label="Section name"
-        maxlength="60"
-        autocomplete="off"
-        value={section.name}
-        on.focus={select_text(event.handle)}
-        on.change={change(section, :name(value))}
-      />
+      <NameField section={section}/>
       <button
         class="ghost icon"
         aria-label="Remove section"
@@ -66,6 +59,26 @@ pub view SectionCard(summary: Summary) {
 
 fn change(section: Section, what: SectionChange) {
   meeting.change(it => it.change_section(section.seed, what))
+}
+
+view NameField(section: Section) {
+  // What was typed stays on show while it waits to be recorded.
+  var typed: Text? = none
+
+  <input
+    id="section-name"
+    aria-label="Section name"
+    maxlength="60"
+    autocomplete="off"
+    value={@typed else section.name}
+    on.focus={select_text(event.handle)}
+    on.change={
+      @typed = value
+      await pressing.wait_for_click()
+      @typed = none
+      change(section, :name(value))
+    }
+  />
 }
 
 // A new section's name is only a suggestion, so typing replaces it.
@@ -130,6 +143,7 @@ view Boundaries(summary: Summary) {
 
 view SignOff(summary: Summary) {
   // A press takes the focus from a field, whose new figure may turn the button into its opposite.
+  // With an `on.pointerdown` here, that field wouldn't wait for the click.
   var was_reviewed_at_press = false
 
   is_reviewed = summary.status == :reviewed
@@ -141,7 +155,7 @@ view SignOff(summary: Summary) {
     <button
       class.primary={not is_reviewed}
       disabled={summary.status == :open}
-      on.pointerdown={@was_reviewed_at_press = is_reviewed}
+      on.mousedown={@was_reviewed_at_press = is_reviewed}
       on.click={
         reopens = if event.click_count == 0 { is_reviewed } else { @was_reviewed_at_press }
 

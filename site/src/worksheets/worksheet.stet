@@ -17,7 +17,15 @@ pub data Worksheet { title: Text, facts: List<Fact>, listings: List<Listing> }
 
 // The headings of the columns that can have text that someone typed, such as a section's name.
 pub const typed_columns: List<Text> = [
-  "Joins", "From", "To", "No operating pressure in", "Meets", "Concern", "Action by", "Beyond it", "Reason",
+  "Joins",
+  "From",
+  "To",
+  "No operating pressure in",
+  "Meets",
+  "Concern",
+  "Action by",
+  "Beyond it",
+  "Reason",
 ]
 
 const capacity = Fact {
