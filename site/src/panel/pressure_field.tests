@@ -1,5 +1,5 @@
-import test_tabs { BrowserTab, css, open_tab }
-import ../steps { click_fitting, enter }
+import test_tabs { BrowserTab, css, open_tab, wait }
+import ../steps { click_fitting, enter, open_section }
 
 const why = "Enter a pressure from 0.01 to 1000 barg, with at most two decimals."
 
@@ -16,5 +16,27 @@ test "a set point that's refused says what's allowed" with test_tabs {
   for typed in ["0.01", "1000"] {
     enter(tab, "Set at (barg)", typed)
     expect not tab.screen().contains(why) and set_points(tab) == ["Set {typed}"]
+  }
+}
+
+test "every field for a pressure says why it refuses an entry, however that's ended"
+    with test_tabs {
+  set_time_limit(120s)
+  tab = open_tab("/")
+  open_section(tab, "Station inlet")
+  field = each("Operates at (barg)", "Rating of IJ-101", "Rating (barg)", "Set at (barg)")
+  if not tab.is_visible(field) { tab.click("Open ESD-101") }
+  for turn, typed in ["7000", "0", "0.075", "70 barg", "-1", "high", "1e30"] {
+    expect not tab.screen().contains(why)
+    tab.type(field, typed)
+    match turn % 3 {
+      0 => tab.press("enter")
+      1 => tab.press("tab")
+      else => tab.click("Inspect and pin")
+    }
+
+    expect tab.screen().contains("{field}: {why}") and tab.is_disabled("Undo")
+    tab.click("Dismiss")
+    wait(1s)
   }
 }
