@@ -202,8 +202,10 @@ browser was only tried by hand.
 - A sign-off covers the figures that were on show, and not any that another tab has just recorded. One
   that was saved without figures or breaks counts as marked with those that its review has, on the
   pipe that was signed off.
-- A fitting has one rating, above 0 and up to 1000 barg, and a set point has the same range. Unrated
-  fittings are counted beside the lowest rating, since one of them may be weaker.
+- A rating, a set point or an operating pressure is from 0.01 to 1000 barg, with at most two decimals.
+  A field that refuses an entry says so, in words that are in site/catalogs/en.json.
+- A fitting has one rating. Unrated fittings are counted beside the lowest rating, since one of them
+  may be weaker.
 - Only a "Protected" break names devices. The vent stack counts only if the way to it that has no valve
   is itself at risk. Flanges and insulating joints aren't valves.
 - A valve that isn't a boundary doesn't end the pipe at risk, even if it's normally closed or a check

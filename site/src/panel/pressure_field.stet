@@ -5,7 +5,10 @@ import ../rules/pins { Pressure }
 
 // A field would show a Pressure as "70.00". It shows a float as "70", and unlike text, still reads
 // one in the person's own digits and decimal mark.
-type Entry = F64 where as_pressure(it) is not none, "Enter a pressure above 0 and up to 1000 barg."
+//
+// Outside a form, a field never shows the message of a `where`. So site/catalogs/en.json rewords
+// Stet's own refusal, which no other field on the page can give.
+type Entry = F64 where as_pressure(it) is not none
 
 // An entry is held to the same rules as a figure in a saved review.
 fn as_pressure(entry: F64) -> Pressure? { json.try_decode<Pressure>("{entry}") }

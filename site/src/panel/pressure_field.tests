@@ -25,7 +25,7 @@ test "every field for a pressure says why it refuses an entry, however that's en
   tab = open_tab("/")
   open_section(tab, "Station inlet")
   field = each("Operates at (barg)", "Rating of IJ-101", "Rating (barg)", "Set at (barg)")
-  if not tab.is_visible(field) { tab.click("Open ESD-101") }
+  if field is "Rating (barg)" | "Set at (barg)" { tab.click("Open ESD-101") }
   for turn, typed in ["7000", "0", "0.075", "70 barg", "-1", "high", "1e30"] {
     expect not tab.screen().contains(why)
     tab.type(field, typed)
