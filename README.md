@@ -83,7 +83,10 @@ in the bar. Once all other pipe is reviewed, the page says "Every pipe in scope 
 - Color runs into pipe that was set aside, as into any other. That pipe is in scope for as long as a
   section has it, and is out of scope again, with its reason, once none does.
 - Gas knows nothing of scope. The pipe can still be at risk from a break, and its ratings still set the
-  limit. Its pins stay on every worksheet, with those on unassigned pipe.
+  limit.
+- Its pins stay on every worksheet, under "Concerns on pipe that's out of scope", and likewise for
+  ratings and set points. Such a fitting's card says "It's out of scope." A fitting that also touches
+  unassigned pipe stays with that.
 - Beyond a boundary, it's called "Pipe that's out of scope", and not "Unassigned pipe".
 - A reason loses the spaces at its ends. In a CSV file, one that a spreadsheet would run as a formula
   gets an apostrophe, as a concern does.

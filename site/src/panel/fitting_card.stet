@@ -29,7 +29,11 @@ pub view FittingCard(fitting: Fitting) {
     </div>
     <div class="chips">
       for owner in owners key owner.section.seed { <SectionChip summary={owner}/> }
-      if owners.is_empty() { <span class="muted">"It isn't in any section yet."</span> }
+      if meeting.findings.is_out_of_scope(fitting.tag) {
+        <span class="muted">"It's out of scope."</span>
+      } else if owners.is_empty() {
+        <span class="muted">"It isn't in any section yet."</span>
+      }
     </div>
     if fitting.kind.can_be_boundary {
       <label>

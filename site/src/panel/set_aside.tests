@@ -3,10 +3,11 @@ import json
 import test_tabs { BrowserTab, css, open_tab, wait }
 import ../diagram/paths
 import ../example
+import ../meeting
 import ../rules/survey { Survey }
 import ../steps {
-  click_pipe, enter, name_section, open_blank_review, open_file, open_section, set_aside, show_list,
-  toggle_boundaries,
+  click_fitting, click_pipe, enter, name_section, open_blank_review, open_file, open_section,
+  pin_concern, rate, set_aside, show_list, toggle_boundaries,
 }
 import ../worksheets/reading { Paper, segments_in }
 import ./before_breaks
@@ -151,6 +152,61 @@ test "bringing a branch back leaves the example as it was, and both changes can 
   expect listed(tab) == ["Odorant injection", "O-602.1–2", vendor]
   tab.click("Undo")
   expect listed(tab).is_empty() and unassigned(tab).has("Unassigned: O-602.1–2")
+}
+
+// The title of each table of pins that have no section, and then its tags.
+fn loose_pins(paper: Paper) -> List<Text> {
+  titles = paper.tables.keys().filter(it => it.contains(" on "))
+  titles.flat_map(title => [title] + paper.tables[title].map(row => row[0]))
+}
+
+fn expect_on_every_sheet(tab: BrowserTab, pins: List<Text>) {
+  tab.click("Worksheets")
+  expect csv_files(tab).map(it => loose_pins(Paper(it))) == List.filled(6, pins)
+  expect tab.texts(css("h3:has(+ [data-title*=' on ']), [data-title*=' on '] td:first-child"))
+    == List.filled(6, pins).flat_map(it => it)
+}
+
+test "pins that are out of scope have headings of their own, until their branch is brought back" {
+  set_time_limit(120s)
+  tab = skid_set_aside()
+  rate(tab, "TK-601", "20")
+  pin_concern(tab, "HV-601", "High", "Stiff")
+  expect tab.texts(css(".chips")) == ["It's out of scope."]
+  pin_concern(tab, "TK-201", "Low", "Rusty")
+  expect tab.texts(css(".chips")) == ["It isn't in any section yet."]
+  click_fitting(tab, "NRV-601")
+  expect tab.texts(css(".chips")) == ["6 Low-pressure outlet"]
+  expect_on_every_sheet(tab, [
+    "Concerns on unassigned pipe", "TK-201", "Concerns on pipe that's out of scope", "HV-601",
+    "Ratings on pipe that's out of scope", "TK-601",
+  ])
+  tab.click("Close")
+
+  tab.click("Back")
+  tab.click("Bring back Odorant injection")
+  expect_on_every_sheet(tab, [
+    "Concerns on unassigned pipe",
+    "HV-601",
+    "TK-201",
+    "Ratings on unassigned pipe",
+    "TK-601",
+  ])
+  expect tab.count(css(".worksheet", showing: "scope")) == 0
+  expect not csv_files(tab).any(it => it.contains("scope"))
+}
+
+test "a fitting that also touches unassigned pipe isn't out of scope" {
+  set_time_limit(120s)
+  tab = open_tab("/")
+  toggle_boundaries(tab, ["PCV-801"])
+  pin_concern(tab, "PCV-801", "Low", "Hunts")
+  var review = meeting.read(tab.stored(:unsent, "review") else "") else panic("it was saved")
+  expect review.set_aside(sheet, segments_in("F-800.3–4"), "Boiler study")
+  tab.store(:unsent, "review", json.encode(review))
+  expect tab.is_visible("90 segments · 21 reviewed · 12 unassigned · 2 out of scope")
+  expect tab.texts(css(".chips")) == ["It isn't in any section yet."]
+  expect_on_every_sheet(tab, ["Concerns on unassigned pipe", "PCV-801"])
 }
 
 test "once all other pipe is reviewed, the page says so of the pipe in scope" {

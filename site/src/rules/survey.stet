@@ -679,6 +679,16 @@ pub fn Survey.owner(self, segment: Int) -> read Summary? {
 
 pub fn Survey.pipe_out_of_scope(self) -> List<Int> { @out_of_scope.flat_map(it => it.segments) }
 
+// Whether all the pipe at a fitting is out of scope.
+pub fn Survey.is_out_of_scope(self, tag: Str) -> Bool {
+  aside = @pipe_out_of_scope()
+  for index, segment in @coloring.piping.segments {
+    if segment.ends_at(:fitting(tag)) and not aside.has(index) { return false }
+  }
+
+  true
+}
+
 pub fn Survey.open_links(self) -> List<Link> { @links.filter(link => link.is_open) }
 
 // The bypass has a boundary and joins different operating pressures, and no break is on its pipe.

@@ -44,6 +44,10 @@ fn Table.take_step(edit self, edit rng: random.Rng, turn: Int) {
   }
 }
 
+fn Table.is_all_aside(self, tag: Str) -> Bool {
+  all_segments.all(it => @given.has(it) or not made_up.ends(it).has(:fitting(tag)))
+}
+
 fn played(seed: u32) -> Table {
   var rng = random.new(seed), table = Table { review: by_hand.with_many_breaks(seed) }
   for turn in 0..8 { table.take_step(edit rng, turn) }
@@ -83,7 +87,8 @@ test "each segment is in a section, unassigned, or on every worksheet with its r
 
 test "setting pipe aside takes no warning, break or pin off a worksheet" (seed: u32) {
   set_time_limit(120s)
-  review = played(seed).review
+  table = played(seed)
+  review = table.review
   var all_back = copy review
   for exclusion in review.exclusions { all_back.bring_back(exclusion) }
   papers = full_set(review)
@@ -93,7 +98,18 @@ test "setting pipe aside takes no warning, break or pin off a worksheet" (seed: 
     }
 
     for title, rows in plain.tables {
+      if title.ends_with(" on unassigned pipe") { continue }
       expect title == "Boundaries" or papers[position].tables[title] == rows
+    }
+
+    // A pin changes its heading just if all the pipe at its fitting was set aside.
+    for kind in ["Concerns", "Ratings", "Set points"] {
+      rows = plain.tables.get("{kind} on unassigned pipe") else []
+      for (pipe, is_aside) in [("unassigned pipe", false), ("pipe that's out of scope", true)] {
+        wanted = rows.filter(row => table.is_all_aside(row[0]) == is_aside)
+        expect papers[position].tables.get("{kind} on {pipe}")
+          == if wanted.is_empty() { none } else { some(wanted) }
+      }
     }
   }
 }
@@ -110,8 +126,13 @@ test "the made-up meetings color some pipe that's set aside, join some to more, 
       if survey.unassigned.any(branch => joined.has(branch[0])) { seen.add("joined") }
       if survey.breaks.any(it => it.reaches(aside.segments)) { seen.add("at risk") }
       if survey.unassigned.is_empty() { seen.add("none left") }
+      beside = made_up.fittings_on(survey.unassigned.flat_map(it => it))
+      if made_up.fittings_on(aside.segments)
+          .any(it => beside.has(it) and review.ratings.has(it.tag)) {
+        seen.add("pinned between")
+      }
     }
   }
 
-  expect seen.size == 4
+  expect seen.size == 5
 }

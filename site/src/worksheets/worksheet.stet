@@ -91,7 +91,8 @@ pub fn Worksheet.new(survey: Survey, summary: Summary) -> Worksheet {
 
   set_points = set_point_listing("Set points", summary.items)
   if not set_points.rows.is_empty() { listings.push(set_points) }
-  listings.append(unassigned_listings(survey))
+  listings.append(sectionless_listings(survey, is_out_of_scope: false))
+  listings.append(sectionless_listings(survey, is_out_of_scope: true))
   if not survey.out_of_scope.is_empty() {
     listings.push(Listing {
       title: "Out of scope",
@@ -188,12 +189,15 @@ fn extent_facts(survey: Survey, summary: Summary) -> List<Fact> {
 }
 
 // These pins have no sheet of their own, so they go on every one, as their pipe does.
-fn unassigned_listings(survey: Survey) -> List<Listing> {
-  rated = survey.unassigned_items.filter(it => it.rating is not none)
+fn sectionless_listings(survey: Survey, is_out_of_scope: Bool) -> List<Listing> {
+  pipe = if is_out_of_scope { "pipe that's out of scope" } else { "unassigned pipe" }
+  items =
+    survey.unassigned_items.filter(it => survey.is_out_of_scope(it.fitting.tag) == is_out_of_scope)
+  concerns = survey.unassigned_concerns.filter(it => items.any(item => item.fitting.tag == it.tag))
   listings = [
-    concern_listing("Concerns on unassigned pipe", survey.unassigned_concerns),
-    item_listing("Ratings on unassigned pipe", rated),
-    set_point_listing("Set points on unassigned pipe", survey.unassigned_items),
+    concern_listing("Concerns on {pipe}", concerns),
+    item_listing("Ratings on {pipe}", items.filter(it => it.rating is not none)),
+    set_point_listing("Set points on {pipe}", items),
   ]
   listings.filter(it => not it.rows.is_empty())
 }
