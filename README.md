@@ -123,17 +123,24 @@ site/src/rules, apart from those on the worksheet and on storage. Three limits h
 |-|-|-|
 | A section lists just its own bypasses, and just the fittings on its pipe, with their ratings, set points and concerns. | survey | That its concerns are in order of urgency. |
 | A section lists each of its boundaries, with the section that's beyond it, if there is one. | borders, survey | The pressure that's given for that section, and telling unassigned pipe from pipe that's out of scope. |
-| A fitting and its pins are listed as unassigned just when no section has it, even if it's out of scope. | survey | |
+| A fitting and its pins are listed apart from the sections just when no section has it. | survey | Whether that's as unassigned or as out of scope. |
 | A section's lowest rating is the lowest that's recorded for a fitting on its pipe. The section is underrated just when that's below its recorded operating pressure. | ratings, survey | The words of its warnings and cautions. |
 | A section is warned of the weakest fittings in other sections that its gas can reach without passing a boundary, just when they're rated below its recorded operating pressure. This check stops at every boundary, even an open valve. | exposure, survey | The order of their tags. |
 | A set point never changes a color or a lowest rating, and is never taken as a break's limit. | survey, breaks | |
 
 | Pressure breaks | Where | Only tested |
 |-|-|-|
-| A boundary is reported as a break just when it has a section on each side, and their operating pressures are recorded and differ. **If a pressure is missing, or the pipe on one side is unassigned or out of scope, there's no break.** | breaks, survey | |
+| A boundary is reported as a break just when it has a section on each side, and their operating pressures are recorded and differ. If a pressure is missing, or the pipe on one side is unassigned or out of scope, there's a gap and no break. | breaks, survey | |
 | A break's pipe at risk, limit, weakest fittings, number unrated, verdict and devices follow the rules above. The unprotected breaks come first. | floods, breaks, survey | How the pipe is followed to a shutdown valve and to the vent stack, and which fittings count as valves. |
-| If a fitting at risk is rated below the high pressure, the break is "Unprotected" or "Open bypass", or else names the vent stack or a device that's set no higher than that rating. **A normally closed valve may still lie between that fitting and the relief valve.** | breaks | |
+| If a fitting at risk is rated below the high pressure, the break is "Unprotected" or "Open bypass", or else names the vent stack or a device that's set no higher than that rating. | breaks | |
+| No relief valve is named if the break's leak reaches a fitting that's rated below the high pressure, and doesn't reach that valve's inlet. **See above for what this misses.** | breaks | |
 | A section lists just the breaks that it's the high side of, or has pipe at risk from. So each break is on the worksheets of both its sections. | survey, worksheet | |
+
+| Gaps | Where | Only tested |
+|-|-|-|
+| Wherever two different operating pressures have only a gap between them, other than through a boundary at a relief valve, that gap or its bypass is "Not checked as a pressure break". | gaps, survey | |
+| All pipe with no operating pressure is in a gap, which takes in all such pipe that adjoins it. A gap has just the sections that it meets and includes, and is a finding just as the rule above says. | gaps, survey | That a gap is one connected stretch, and is listed just once. |
+| A section lists just the gaps that are findings, and that meet or include it. | survey | |
 
 | Sign-offs | Where | Only tested |
 |-|-|-|
@@ -143,7 +150,7 @@ site/src/rules, apart from those on the worksheet and on storage. Three limits h
 
 | Worksheets and saving | Where | Only tested |
 |-|-|-|
-| A worksheet has each of its section's breaks with its verdict, each concern with its tag and words, each fitting's tag, and as many rows of bypasses as the section has. It has the reason for all pipe that's out of scope, and no such table if there's none. | worksheet | All else on it, including the ratings, the segments and the pins on unassigned pipe. |
+| A worksheet has each of its section's breaks with its verdict, each concern with its tag and words, each fitting's tag, and as many rows of bypasses and of gaps as the section has. It has the reason for all pipe that's out of scope, and no such table if there's none. | worksheet | All else on it, including the ratings, the segments and the pins that no section has. |
 | Each change to a boundary, a section, a rating, a set point, a concern or the scope does what was asked, and leaves the rest of the review alone. | review | Which parts of a concern an edit sets, which fittings can take a boundary, and a new section's color. |
 | No change leaves a review that the page would refuse to open. That's so long as it names the drawing's own pipe and fittings, a set point is for a valve that takes one, and a new section has a name. | review | That a review reads back from JSON as it was. |
 | A review is valid only for a drawing that has the fingerprint it was saved with. | review | That the fingerprint changes with the piping, and that the page opens just the valid reviews. |
@@ -154,8 +161,8 @@ These are **only tested,** along with the last column of each table:
 - What the worksheets say. A full set is exported for each of many generated reviews, read back from
   CSV, and compared with a slow model. It must have each segment in one section or as unassigned,
   every pin, and each section's status, fittings, lowest rating, warnings, concerns, bypasses,
-  boundaries, set points and breaks. The printed sheets are compared with the files for one review
-  that has every status.
+  boundaries, set points, breaks and gaps. The printed sheets are compared with the files for one
+  review that has every status.
 - That the worksheets still have each segment once, and lose no warning, break or pin, as branches are
   set aside, cut, joined, colored and brought back. Made-up meetings are played against a model that
   remembers each segment's reason.
@@ -165,6 +172,8 @@ These are **only tested,** along with the last column of each table:
 - Finding the boundaries that divide nothing, and counting the findings.
 - Which figures and breaks a sign-off holds, and what's said to have changed. Made-up meetings are played a step
   at a time, against a model that remembers the review at each sign-off.
+- That a click or a tap does the same with a field half typed as it does after Enter, and that each
+  field for a pressure says why it refuses an entry.
 - All that the page draws, following the focus, saving, files and Undo.
 
 These are **checked at run time,** whenever a review is read from a file or from the browser:
@@ -183,8 +192,12 @@ browser was only tried by hand.
 - A boundary goes at a valve, a flange or an insulating joint. Nothing else stops color, not even a
   valve that's normally closed.
 - Two pressures that have unassigned pipe between them, or a section with no operating pressure, make
-  no break. So with boundaries at both HV-505 and HV-506, the bypass is "Not checked as a pressure
-  break" until the spool between them is named and given a pressure. Setting it aside doesn't do that.
+  a gap and no break. So with boundaries at both HV-505 and HV-506, the bypass is "Not checked as a
+  pressure break" until the spool between them is named and given a pressure. Setting it aside doesn't
+  do that.
+- A relief valve that isn't a boundary doesn't end a gap, as it doesn't end a color.
+- A gap is called after the sections that it includes, or else after its line. It's listed under
+  "Missing pressures", and on a worksheet just after the breaks. The list of sections doesn't flag it.
 - A fitting at a boundary counts in both sections, since it holds back the gas on both sides.
 - If two sections have no boundary between them, each segment goes to the one that was named the
   fewest segments away, and neither can be marked as reviewed. The routes that are traced are those
@@ -236,8 +249,9 @@ browser was only tried by hand.
 site/src/rules has no vars or views. meeting.stet holds the review, and desk.stet what the chair is
 looking at. leaving.stet looks after what isn't stored yet, and refused.stet what can't be read.
 A field that can move a card waits in pressing.stet before it's recorded.
-rules/breaks.stet judges the pressure breaks, and rules/floods.stet follows the pipe from them.
-rules/scope.stet finds what's out of scope. The views are mostly in diagram/, panel/ and worksheets/.
+rules/breaks.stet judges the pressure breaks, rules/gaps.stet finds the gaps, and rules/floods.stet
+follows the pipe for both. rules/scope.stet finds what's out of scope. The views are mostly in
+diagram/, panel/ and worksheets/.
 
 The page uses Stet's look, icons, zoomable, panes, sortable, data_table, undo and uploads, and its
 dialog, toasts, tabs, menus, tooltips, shortcuts and combobox. The worksheets' tables don't use
