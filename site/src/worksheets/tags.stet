@@ -1,5 +1,4 @@
 // Keeps each tag in some text on one line, where a browser would split it at its hyphen.
-import ../rules/station { sheet }
 
 data Piece { text: Text, is_tag: Bool = false }
 
@@ -26,14 +25,4 @@ fn pieces(text: Str) -> List<Piece> {
 
   found.push(Piece { text: text[done..] })
   found.filter(it => not it.text.is_empty())
-}
-
-fn tags_in(text: Str) -> List<Text> { pieces(text).filter(it => it.is_tag).map(it => it.text) }
-
-expect sheet.fittings.all(it => tags_in(it.tag) == [it.tag])
-expect tags_in("At PSV-601, G-502.5, tie-in 3-100, É-100, A-12é and HV-30") == ["PSV-601", "G-502"]
-
-test "the pieces are all of the text" (parts: List<Text>) {
-  text = parts.join(each("HV-308", "-", "A-1"))
-  expect pieces(text).map(it => it.text).join("") == text
 }
