@@ -1,5 +1,6 @@
 // What someone has made outlasts an interruption, or else they're asked first.
 import test_tabs { BrowserTab, css, open_tab }
+import ./rules/made_up { toggle }
 import ./rules/review { Review }
 import ./rules/station { sheet }
 import ./steps { click_fitting, open_review, toggle_boundaries }
@@ -38,7 +39,7 @@ type Card = section | fitting
 // The review has one short section, which runs from TK-601 to HV-601.
 fn open_odorant_tank() -> BrowserTab {
   var review = Review(sheet)
-  review.toggle_boundary(sheet.fitting("HV-601") else panic("the station has that tag"))
+  toggle(edit review, "HV-601")
   review.add_section("O-602.1", "Odorant")
   open_review(review)
 }

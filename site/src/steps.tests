@@ -1,8 +1,12 @@
 // What the page tests do over and over.
 import json
-import test_tabs { BrowserTab, css, open_tab }
+import test_tabs { BrowserTab, TestFile, css, open_tab, wait }
 import ./rules/review { Color, Review }
 import ./rules/station { sheet }
+
+// A file that the page saved before it knew of set points or breaks. It's that page's example, with
+// a boundary at HV-506 and Low-pressure outlet reviewed.
+pub const saved_before_breaks: Str = embed "fixtures/before_breaks.json"
 
 pub fn open_blank_review() -> BrowserTab {
   tab = open_tab("/")
@@ -86,6 +90,19 @@ pub fn open_file(tab: BrowserTab, contents: [u8]) {
   tab.add_file("review.json", "application/json", contents)
   tab.type(css("input[type=file]"), "review.json")
 }
+
+// Downloads the worksheets that are on show, and returns just those files.
+pub fn download_worksheets(tab: BrowserTab, count: Int) -> List<TestFile> {
+  earlier = tab.downloads().size
+  tab.click("Download {count} {if count == 1 { "CSV file" } else { "CSV files" }}")
+
+  // Only ten downloads can begin at once, and the rest wait their turn.
+  wait(2s)
+  tab.downloads()[earlier..]
+}
+
+// The set points that the drawing shows.
+pub fn set_points(tab: BrowserTab) -> List<Text> { tab.texts(css(".fitting-target .set-point")) }
 
 // The segments that the drawing shows in a color.
 pub fn colored(tab: BrowserTab, color: Color) -> List<Text> {

@@ -2,8 +2,8 @@
 import test_tabs { BrowserTab, css, open_tab }
 import ../diagram/paths
 import ../steps {
-  enter, name_section, open_file, open_section, rate, set_aside, set_at, show_list,
-  toggle_boundaries,
+  download_worksheets, enter, name_section, open_file, open_section, rate, set_aside, set_at,
+  show_list, toggle_boundaries,
 }
 import ../worksheets/reading { Paper, segments_in }
 
@@ -21,13 +21,13 @@ fn name_at(tab: BrowserTab, seed: Str, name: Str, operating: Str) {
 }
 
 // Each is a break's tag and its verdict.
-fn shown(tab: BrowserTab) -> List<Text> {
+fn verdicts_on_show(tab: BrowserTab) -> List<Text> {
   tab.texts(css(".finding:has(.verdict) :is(strong, .verdict)")).chunks(2).map(it => it.join(" "))
 }
 
-fn verdicts(tab: BrowserTab) -> List<Text> {
+fn verdicts_in_findings(tab: BrowserTab) -> List<Text> {
   show_list(tab, "Findings")
-  shown(tab)
+  verdicts_on_show(tab)
 }
 
 fn figures(tab: BrowserTab) -> List<Text> { tab.texts(css(".finding:has(.verdict) p")) }
@@ -39,10 +39,10 @@ const outlet_figures = "High pressure 70 barg. Limit 19.6 barg at ESD-601. 13 un
 
 test "the regulators are breaks with an open bypass, and closing that makes a third" {
   tab = open_tab("/")
-  expect verdicts(tab) == ["PCV-501 Open bypass", "PCV-502 Open bypass"]
+  expect verdicts_in_findings(tab) == ["PCV-501 Open bypass", "PCV-502 Open bypass"]
   expect tab.is_visible("Pressure breaks") and tab.is_visible("Findings 7")
   toggle_boundaries(tab, ["HV-506"])
-  expect verdicts(tab) == as_marked and tab.is_visible("Findings 7")
+  expect verdicts_in_findings(tab) == as_marked and tab.is_visible("Findings 7")
   expect figures(tab) == thrice(outlet_figures)
   expect tab.texts(css(".verdict + .chips")) == thrice("5 Regulator inlet to 6 Low-pressure outlet")
 }
@@ -73,9 +73,9 @@ test "a valve protects a break if it's set at or below the limit" {
     by_slam_shut,
     "PCV-502 Protected by SSV-502 (set at 19.6 barg)",
   ]
-  expect verdicts(tab) == with_two
+  expect verdicts_in_findings(tab) == with_two
   set_at(tab, "PSV-601", "19.61")
-  expect verdicts(tab) == with_two
+  expect verdicts_in_findings(tab) == with_two
 
   set_at(tab, "PSV-601", "19")
   expect_all_protected(tab)
@@ -89,7 +89,7 @@ test "a valve protects a break if it's set at or below the limit" {
 
 fn expect_all_protected(tab: BrowserTab) {
   relief = "PSV-601 (set at 19 barg)"
-  expect verdicts(tab) == [
+  expect verdicts_in_findings(tab) == [
     "{by_slam_shut} and {relief}",
     "PCV-502 Protected by SSV-502 (set at 19.6 barg) and {relief}",
     "HV-506 Protected by {relief}",
@@ -107,26 +107,28 @@ test "a relief valve doesn't protect a break from behind a closed valve that's t
   tab = open_tab("/")
   toggle_boundaries(tab, ["HV-505"])
   set_at(tab, "PSV-601", "19")
-  expect verdicts(tab) == all_protected and tab.is_visible("Findings 5")
+  expect verdicts_in_findings(tab) == all_protected and tab.is_visible("Findings 5")
   rate(tab, "HV-506", "19.6")
-  expect verdicts(tab)[0] == "HV-505 Unprotected"
-  expect verdicts(tab)[1..] == regulators and tab.is_visible("Findings 6")
+  expect verdicts_in_findings(tab)[0] == "HV-505 Unprotected"
+  expect verdicts_in_findings(tab)[1..] == regulators and tab.is_visible("Findings 6")
   expect figures(tab)
     == thrice("High pressure 70 barg. Limit 19.6 barg at HV-506 and ESD-601. 13 unrated.")
   rate(tab, "HV-506", "70")
-  expect verdicts(tab) == all_protected and tab.is_visible("Findings 5")
+  expect verdicts_in_findings(tab) == all_protected and tab.is_visible("Findings 5")
 }
 
 test "unassigned pipe is at risk too, as far as a boundary that holds the gas back" {
   set_time_limit(120s)
   tab = closed_example()
   rate(tab, "TK-601", "2")
-  expect verdicts(tab) == as_marked and figures(tab) == thrice(outlet_figures)
+  expect verdicts_in_findings(tab) == as_marked and figures(tab) == thrice(outlet_figures)
   rate(tab, "FT-801", "10")
-  expect verdicts(tab) == ["PCV-501 Unprotected", "PCV-502 Unprotected", "HV-506 Unprotected"]
+  expect verdicts_in_findings(tab)
+    == ["PCV-501 Unprotected", "PCV-502 Unprotected", "HV-506 Unprotected"]
   expect figures(tab) == thrice("High pressure 70 barg. Limit 10 barg at FT-801. 12 unrated.")
   toggle_boundaries(tab, ["PCV-801"])
-  expect verdicts(tab) == as_marked and figures(tab) == thrice(outlet_figures.replace("13", "11"))
+  expect verdicts_in_findings(tab) == as_marked
+    and figures(tab) == thrice(outlet_figures.replace("13", "11"))
 }
 
 test "a break is shown for its high section, and for each that has pipe at risk" {
@@ -140,15 +142,15 @@ test "a break is shown for its high section, and for each that has pipe at risk"
   }
 
   expect tab.texts(css(".lowest strong")) == ["100 barg"]
-  expect verdicts(tab) == as_marked and figures(tab) == thrice(outlet_figures.replace("13", "8"))
+  expect verdicts_in_findings(tab) == as_marked
+    and figures(tab) == thrice(outlet_figures.replace("13", "8"))
   for name in ["Regulator inlet", "Low-pressure outlet", "Town feed", "Preheater"] {
     open_section(tab, name)
-    expect shown(tab) == if name == "Preheater" { [] } else { as_marked }
+    expect verdicts_on_show(tab) == if name == "Preheater" { [] } else { as_marked }
   }
 
   tab.click("Worksheets")
-  tab.click("Download 7 CSV files")
-  sheets = tab.downloads().map(file => Paper(file.text()))
+  sheets = download_worksheets(tab, 7).map(file => Paper(file.text()))
   expect sheets
       .filter(it => it.tables["Pressure breaks"].any(row => row[0] == "HV-506"))
       .map(it => it.one("Section"))
@@ -159,7 +161,7 @@ test "a drain is a break once it has an operating pressure, and its ratings deci
   set_time_limit(120s)
   tab = closed_example()
   name_section(tab, "D-205.1", "Drains")
-  expect verdicts(tab) == as_marked and tab.is_visible("Findings 7")
+  expect verdicts_in_findings(tab) == as_marked and tab.is_visible("Findings 7")
   expect said_unchecked(tab) == ["No operating pressure in Drains"]
   open_section(tab, "Drains")
   enter(tab, "Operates at (barg)", "1")
@@ -171,7 +173,7 @@ test "a drain is a break once it has an operating pressure, and its ratings deci
     ("", "Ratings missing", 8), ("70", "Fully rated", 6), ("10", "Unprotected", 8),
   ] {
     enter(tab, "Rating of TK-201", rating)
-    expect shown(tab) == ["HV-205 {verdict}", "HV-206 {verdict}"]
+    expect verdicts_on_show(tab) == ["HV-205 {verdict}", "HV-206 {verdict}"]
     expect tab.is_visible("Findings {count}")
     open_section(tab, "Filters")
     expect tab.texts(css(".pager .badge")) == ["Reviewed"]
@@ -186,7 +188,8 @@ test "the vent stack protects its header, and a relief valve doesn't protect its
   rate(tab, "FL-701", "10")
   set_at(tab, "PSV-601", "5")
   open_section(tab, "Vent")
-  expect shown(tab) == ["PSV-601", "HV-306", "HV-307"].map(tag => "{tag} Protected by VS-701")
+  expect verdicts_on_show(tab)
+    == ["PSV-601", "HV-306", "HV-307"].map(tag => "{tag} Protected by VS-701")
   expect figures(tab)
     == [16, 70, 70].map(high => "High pressure {high} barg. Limit 10 barg at FL-701. 4 unrated.")
 }
@@ -236,8 +239,7 @@ test "a bypass that has no break on it says so on the cards and worksheets of bo
   }
 
   tab.click("Worksheets")
-  tab.click("Download 6 CSV files")
-  expect tab.downloads().filter(it => it.text().contains(unchecked)).map(it => it.name)
+  expect download_worksheets(tab, 6).filter(it => it.text().contains(unchecked)).map(it => it.name)
     == ["Worksheet 5. Regulator inlet.csv", "Worksheet 6. Low-pressure outlet.csv"]
   expect tab.count(css(".worksheet td", showing: unchecked)) == 2
 }
@@ -245,7 +247,7 @@ test "a bypass that has no break on it says so on the cards and worksheets of bo
 test "such a bypass is one finding, until the spool between its valves has a pressure" {
   set_time_limit(120s)
   tab = closed_example()
-  expect verdicts(tab) == as_marked and said_unchecked(tab).is_empty()
+  expect verdicts_in_findings(tab) == as_marked and said_unchecked(tab).is_empty()
   toggle_boundaries(tab, ["HV-505"])
   expect said_unchecked(tab) == ["Regulator bypass"] and tab.is_visible("Findings 8")
 
@@ -259,6 +261,6 @@ test "such a bypass is one finding, until the spool between its valves has a pre
 
   open_section(tab, "Spool")
   enter(tab, "Operates at (barg)", "70")
-  expect verdicts(tab) == as_marked and said_unchecked(tab).is_empty()
+  expect verdicts_in_findings(tab) == as_marked and said_unchecked(tab).is_empty()
   expect tab.is_visible("Findings 7")
 }

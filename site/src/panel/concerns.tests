@@ -8,7 +8,7 @@ import ../steps {
 
 with test_tabs
 
-fn listed(tab: BrowserTab) -> List<Text> { tab.texts(css(".concerns p")) }
+fn concerns_on_show(tab: BrowserTab) -> List<Text> { tab.texts(css(".concerns p")) }
 
 test "concerns are listed gravest first, and the drawing counts those still open" {
   tab = open_blank_review()
@@ -16,11 +16,11 @@ test "concerns are listed gravest first, and the drawing counts those still open
   pin_concern(tab, "FT-301", "High", "Flange weeps")
   pin_concern(tab, "HV-201", "Medium", "Stiff to turn")
   show_list(tab, "Concerns")
-  expect listed(tab) == ["Flange weeps", "Stiff to turn", "Tag is faded"]
+  expect concerns_on_show(tab) == ["Flange weeps", "Stiff to turn", "Tag is faded"]
   expect tab.texts(css("[aria-label='FT-301'] .pin[data-severity='high']")) == ["2"]
 
   tab.click(in_row("Flange weeps", "Closed"))
-  expect listed(tab) == ["Stiff to turn", "Tag is faded", "Flange weeps"]
+  expect concerns_on_show(tab) == ["Stiff to turn", "Tag is faded", "Flange weeps"]
   expect tab.texts(css("[aria-label='FT-301'] .pin[data-severity='low']")) == ["1"]
   expect tab.is_visible("Concerns 2")
 }
@@ -30,7 +30,7 @@ test "a section lists the concerns on its own fittings and its boundaries" {
   toggle_boundaries(tab, ["FL-101"])
   for tag in ["ESD-101", "FL-101", "HV-201"] { pin_concern(tab, tag, "Low", "Check {tag}") }
   name_section(tab, "G-100.1", "Inlet")
-  expect listed(tab) == ["Check ESD-101", "Check FL-101"]
+  expect concerns_on_show(tab) == ["Check ESD-101", "Check FL-101"]
 }
 
 test "a half-written concern waits at its own fitting, and is pinned once" {
@@ -47,7 +47,7 @@ test "a half-written concern waits at its own fitting, and is pinned once" {
   expect tab.value("New concern") == ""
   click_fitting(tab, "FT-301")
   tab.double_click("Pin concern")
-  expect listed(tab) == ["Reads high"] and tab.value("New concern") == ""
+  expect concerns_on_show(tab) == ["Reads high"] and tab.value("New concern") == ""
 }
 
 test "a concern can be reworded, left as it was, or removed" {
@@ -60,9 +60,9 @@ test "a concern can be reworded, left as it was, or removed" {
   tab.type("Concern", "Never mind")
   tab.click("Cancel")
   pin_concern(tab, "FT-301", "Low", "Reads low")
-  expect listed(tab) == ["Reads high", "Reads low"]
+  expect concerns_on_show(tab) == ["Reads high", "Reads low"]
   tab.double_click(in_row("Reads high", "Remove concern"))
-  expect listed(tab) == ["Reads low"]
+  expect concerns_on_show(tab) == ["Reads low"]
 }
 
 test "rewording a concern doesn't close it again after it has been reopened" {
@@ -73,7 +73,7 @@ test "rewording a concern doesn't close it again after it has been reopened" {
   tab.click("Undo")
   tab.type("Concern", "Replace it now")
   tab.click("Save concern")
-  expect listed(tab) == ["Replace it now"] and not tab.is_checked("Closed")
+  expect concerns_on_show(tab) == ["Replace it now"] and not tab.is_checked("Closed")
 }
 
 test "a concern from a file can be reworded even if its id is a tag" {
@@ -84,7 +84,7 @@ test "a concern from a file can be reworded even if its id is a tag" {
   tab.click("Edit concern")
   tab.type(css(".concerns textarea"), "Reads high")
   tab.click(css(".concerns .primary"))
-  expect listed(tab) == ["Reads high"]
+  expect concerns_on_show(tab) == ["Reads high"]
 }
 
 test "people who already have an action are offered for the next" {

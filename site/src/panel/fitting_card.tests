@@ -1,5 +1,5 @@
-import test_tabs { BrowserTab, css, open_tab }
-import ../steps { click_fitting, enter, open_file, set_at }
+import test_tabs { css, open_tab }
+import ../steps { click_fitting, enter, open_file, set_at, set_points }
 
 with test_tabs
 
@@ -15,8 +15,6 @@ test "a fitting's card shows its own sections, rating and concerns" {
   expect tab.texts(css(".concerns p"))
     == ["A Class 300 valve has been fitted in a Class 600 line. Replace it."]
 }
-
-fn set_points(tab: BrowserTab) -> List<Text> { tab.texts(css(".fitting-target .set-point")) }
 
 test "a set point is checked, undone and cleared as a rating is" {
   tab = open_tab("/")

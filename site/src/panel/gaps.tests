@@ -2,7 +2,9 @@
 import test_tabs { BrowserTab, css, open_tab }
 import ../diagram/paths
 import ../example
-import ../steps { enter, name_section, open_section, set_aside, show_list, toggle_boundaries }
+import ../steps {
+  download_worksheets, enter, name_section, open_section, set_aside, show_list, toggle_boundaries,
+}
 import ../worksheets/reading { Paper, segments_in }
 
 with test_tabs
@@ -24,25 +26,27 @@ test "clearing a pressure doesn't take its breaks out of Findings with nothing s
 }
 
 // Each gap's title, verdict, segments and what it meets.
-fn shown(tab: BrowserTab) -> List<Text> {
+fn gaps_on_show(tab: BrowserTab) -> List<Text> {
   tab.texts(css(".finding:has(.meets) :is(strong, .badge, p)"))
 }
 
-fn listed(tab: BrowserTab) -> List<Text> {
+fn gaps_in_findings(tab: BrowserTab) -> List<Text> {
   show_list(tab, "Findings")
-  shown(tab)
+  gaps_on_show(tab)
 }
 
 test "the vent header is no finding, and a spool on a bypass that says so isn't listed again" {
   set_time_limit(120s)
   tab = open_tab("/")
-  expect listed(tab).is_empty() and not tab.is_visible(unchecked) and tab.is_visible("Findings 7")
+  expect gaps_in_findings(tab).is_empty()
+    and not tab.is_visible(unchecked)
+    and tab.is_visible("Findings 7")
   toggle_boundaries(tab, ["HV-505", "HV-506"])
-  expect listed(tab).is_empty() and tab.is_visible("Findings 8")
+  expect gaps_in_findings(tab).is_empty() and tab.is_visible("Findings 8")
   expect tab.count(css(".badge", text: unchecked)) == 1
   name_section(tab, "G-503.2", "Spool")
-  expect shown(tab).is_empty()
-  expect listed(tab).is_empty() and tab.is_visible("Findings 7")
+  expect gaps_on_show(tab).is_empty()
+  expect gaps_in_findings(tab).is_empty() and tab.is_visible("Findings 7")
 }
 
 test "a gap is on the cards and worksheets of just the sections that it meets or includes" {
@@ -53,17 +57,16 @@ test "a gap is on the cards and worksheets of just the sections that it meets or
   tab = open_tab("/")
   toggle_boundaries(tab, ["HV-506"])
   operate_at(tab, "Regulator inlet", "")
-  expect listed(tab) == gap and segments_in(pipe).size == 10
+  expect gaps_in_findings(tab) == gap and segments_in(pipe).size == 10
   expect tab.texts(css(".finding:has(.meets) .swatch")) == ["4", "5", "6"]
   for position, section in example.half_done.sections {
     open_section(tab, section.name)
-    expect shown(tab) == if position < 3 { [] } else { gap }
+    expect gaps_on_show(tab) == if position < 3 { [] } else { gap }
   }
 
   row: List<Text> = ["Regulator inlet", pipe, met]
   tab.click("Worksheets")
-  tab.click("Download 6 CSV files")
-  expect tab.downloads().map(it => Paper(it.text()).tables.get(unchecked) else [])
+  expect download_worksheets(tab, 6).map(it => Paper(it.text()).tables.get(unchecked) else [])
     == [[], [], [], [row], [row], [row]]
   table = "[data-title='{unchecked}']"
   expect tab.texts(css(".worksheet:has({table}) h2"))
@@ -76,7 +79,7 @@ test "a gap that includes named pipe needs only one pressure, and stops at the r
   tab = open_tab("/")
   toggle_boundaries(tab, ["HV-506"])
   operate_at(tab, "Low-pressure outlet", "")
-  expect listed(tab)[2..] == [pipe, "It meets 5. Regulator inlet at 70 barg."]
+  expect gaps_in_findings(tab)[2..] == [pipe, "It meets 5. Regulator inlet at 70 barg."]
   expect segments_in(pipe).size == 21 and tab.is_visible("Findings 6")
 }
 
@@ -86,12 +89,12 @@ test "a spool between two pressures is a gap until it has one, even if it's set 
   gap: List<Text> = ["No operating pressure in Regulator stream B", unchecked, "G-502.5", met]
   tab = open_tab("/")
   toggle_boundaries(tab, ["HV-506", "HV-504"])
-  expect listed(tab) == gap and tab.is_visible("Findings 8")
+  expect gaps_in_findings(tab) == gap and tab.is_visible("Findings 8")
   set_aside(tab, "Regulator stream B", "Vendor")
-  expect listed(tab) == gap and tab.is_visible("Findings 7")
+  expect gaps_in_findings(tab) == gap and tab.is_visible("Findings 7")
   name_section(tab, "G-502.5", "Spool")
   enter(tab, "Operates at (barg)", "70")
-  expect listed(tab).is_empty() and tab.is_visible("Findings 7")
+  expect gaps_in_findings(tab).is_empty() and tab.is_visible("Findings 7")
   expect tab.texts(css(".finding:has([aria-label='Show HV-504']) .verdict")) == ["Unprotected"]
 }
 
@@ -112,6 +115,6 @@ test "a gap changes no status" {
   tab = open_tab("/")
   operate_at(tab, "Meter runs", "")
   open_section(tab, "Filters")
-  expect shown(tab)[0] == "No operating pressure in Meter runs"
+  expect gaps_on_show(tab)[0] == "No operating pressure in Meter runs"
   expect tab.texts(css(".pager .badge")) == ["Reviewed"]
 }

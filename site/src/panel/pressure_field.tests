@@ -1,9 +1,7 @@
-import test_tabs { BrowserTab, css, open_tab, wait }
-import ../steps { click_fitting, enter, open_section }
+import test_tabs { open_tab, wait }
+import ../steps { click_fitting, enter, open_section, set_points }
 
 const why = "Enter a pressure from 0.01 to 1000 barg, with at most two decimals."
-
-fn set_points(tab: BrowserTab) -> List<Text> { tab.texts(css(".fitting-target .set-point")) }
 
 test "a set point that's refused says what's allowed" with test_tabs {
   tab = open_tab("/")

@@ -1,16 +1,15 @@
 // Setting the example's branches aside, as the page shows it.
 import json
-import test_tabs { BrowserTab, css, open_tab, wait }
+import test_tabs { BrowserTab, css, open_tab }
 import ../diagram/paths
 import ../example
 import ../meeting
 import ../rules/survey { Survey }
 import ../steps {
-  click_fitting, click_pipe, enter, name_section, open_blank_review, open_file, open_section,
-  pin_concern, rate, set_aside, show_list, toggle_boundaries,
+  click_fitting, click_pipe, download_worksheets, enter, name_section, open_blank_review, open_file,
+  open_section, pin_concern, rate, saved_before_breaks, set_aside, show_list, toggle_boundaries,
 }
 import ../worksheets/reading { Paper, segments_in }
-import ./before_breaks
 
 with test_tabs
 
@@ -29,18 +28,9 @@ fn unassigned(tab: BrowserTab) -> List<Text> {
 }
 
 // Each branch's name, pipe and reason.
-fn listed(tab: BrowserTab) -> List<Text> {
+fn asides_in_findings(tab: BrowserTab) -> List<Text> {
   show_list(tab, "Findings")
   tab.texts(css(".finding:has(.reason) :is(strong, p)"))
-}
-
-fn csv_files(tab: BrowserTab) -> List<Text> {
-  earlier = tab.downloads().size
-  tab.click("Download 6 CSV files")
-
-  // Only ten downloads can begin at once, and the rest wait their turn.
-  wait(2s)
-  tab.downloads()[earlier..].map(it => it.text())
 }
 
 test "a branch that's set aside is no finding, and is listed last with its reason" {
@@ -52,7 +42,7 @@ test "a branch that's set aside is no finding, and is listed last with its reaso
     "Unassigned: G-601.2, V-701.2, V-702.2, V-700.1–3",
     "Unassigned: F-800.2–4",
   ]
-  expect listed(tab) == ["Odorant injection", "O-602.1–2", vendor]
+  expect asides_in_findings(tab) == ["Odorant injection", "O-602.1–2", vendor]
   tab.click("Show Odorant injection")
   expect tab.attribute(css(".traced"), "d") == paths.of_segments(segments_in("O-602.1–2"))
 
@@ -98,10 +88,11 @@ fn expect_both_on_every_sheet(tab: BrowserTab) {
     ["Odorant injection", "O-602.1–2", vendor],
     ["Boiler fuel gas", "F-800.2–4", boiler_study],
   ]
-  expect listed(tab) == rows[0] + rows[1] and tab.is_visible("Findings 5")
+  expect asides_in_findings(tab) == rows[0] + rows[1] and tab.is_visible("Findings 5")
   expect tab.is_visible("90 segments · 21 reviewed · 9 unassigned · 5 out of scope")
   tab.click("Worksheets")
-  expect csv_files(tab).map(it => Paper(it).tables["Out of scope"]) == List.filled(6, rows)
+  expect download_worksheets(tab, 6).map(it => Paper(it.text()).tables["Out of scope"])
+    == List.filled(6, rows)
   expect tab.texts(css(".worksheet h3:last-of-type")) == List.filled(6, Text("Out of scope"))
   expect tab.texts(css(".worksheet h3:last-of-type + .listing td"))
     == List.filled(6, rows[0] + rows[1]).flat_map(it => it)
@@ -125,7 +116,8 @@ test "the longest reason fits in Findings and on a worksheet, even as one word" 
   set_time_limit(120s)
   tab = open_tab("/")
   set_aside(tab, "Odorant injection", "W".repeat(200))
-  expect listed(tab)[2] == "W".repeat(200) and not tab.overflows_horizontally(css(".page"))
+  expect asides_in_findings(tab)[2] == "W".repeat(200)
+    and not tab.overflows_horizontally(css(".page"))
   tab.click("Worksheets")
   tab.type("Sections to export", "2. Filters")
   expect not tab.overflows_horizontally(css(".listing", showing: "O-602.1–2"))
@@ -135,7 +127,7 @@ test "bringing a branch back leaves the example as it was, and both changes can 
   set_time_limit(120s)
   tab = open_tab("/")
   tab.click("Worksheets")
-  examples_own = csv_files(tab)
+  examples_own = download_worksheets(tab, 6).map(it => it.text())
   expect not examples_own.any(it => it.contains("scope"))
   expect tab.count(css(".worksheet", showing: "scope")) == 0
   tab.click("Close")
@@ -145,13 +137,13 @@ test "bringing a branch back leaves the example as it was, and both changes can 
   expect tab.is_visible("Findings 7") and tab.is_visible(as_it_opens)
   expect tab.stored(:unsent, "review") == json.encode(example.half_done)
   tab.click("Worksheets")
-  expect csv_files(tab) == examples_own
+  expect download_worksheets(tab, 6).map(it => it.text()) == examples_own
   tab.click("Close")
 
   tab.click("Undo")
-  expect listed(tab) == ["Odorant injection", "O-602.1–2", vendor]
+  expect asides_in_findings(tab) == ["Odorant injection", "O-602.1–2", vendor]
   tab.click("Undo")
-  expect listed(tab).is_empty() and unassigned(tab).has("Unassigned: O-602.1–2")
+  expect asides_in_findings(tab).is_empty() and unassigned(tab).has("Unassigned: O-602.1–2")
 }
 
 // The title of each table of pins that have no section, and then its tags.
@@ -162,7 +154,7 @@ fn loose_pins(paper: Paper) -> List<Text> {
 
 fn expect_on_every_sheet(tab: BrowserTab, pins: List<Text>) {
   tab.click("Worksheets")
-  expect csv_files(tab).map(it => loose_pins(Paper(it))) == List.filled(6, pins)
+  expect download_worksheets(tab, 6).map(it => loose_pins(Paper(it.text()))) == List.filled(6, pins)
   expect tab.texts(css("h3:has(+ [data-title*=' on ']), [data-title*=' on '] td:first-child"))
     == List.filled(6, pins).flat_map(it => it)
 }
@@ -193,7 +185,7 @@ test "pins that are out of scope have headings of their own, until their branch 
     "TK-601",
   ])
   expect tab.count(css(".worksheet", showing: "scope")) == 0
-  expect not csv_files(tab).any(it => it.contains("scope"))
+  expect not download_worksheets(tab, 6).any(it => it.text().contains("scope"))
 }
 
 test "a fitting that also touches unassigned pipe isn't out of scope" {
@@ -257,24 +249,25 @@ test "a file from before there was a scope has nothing set aside, and keeps its 
   var saved = json.encode(example.half_done)
   expect saved.contains(`,"exclusions":[]`)
   (file, last): (Text, Text) =
-    each((saved.replace(`,"exclusions":[]`, ""), "Open bypass"), (before_breaks.file, "Reviewed"))
+    each((saved.replace(`,"exclusions":[]`, ""), "Open bypass"), (saved_before_breaks, "Reviewed"))
   tab = open_blank_review()
   open_file(tab, file.bytes)
   statuses = tab.texts(css(".entry .badge"))
   expect statuses[..4] == ["Reviewed", "Reviewed", "Not reviewed", "Not reviewed"]
   expect statuses[5] == last
-  expect listed(tab).is_empty() and not tab.has_text(css(".coverage"), "scope")
+  expect asides_in_findings(tab).is_empty() and not tab.has_text(css(".coverage"), "scope")
 }
 
 test "color that runs into a branch brings it into scope, for as long as it's there" {
   set_time_limit(120s)
   tab = skid_set_aside()
   toggle_boundaries(tab, ["HV-601", "NRV-601"])
-  expect listed(tab) == ["Odorant injection", "O-602.1", vendor]
+  expect asides_in_findings(tab) == ["Odorant injection", "O-602.1", vendor]
   toggle_boundaries(tab, ["HV-601"])
-  expect listed(tab).is_empty() and tab.is_visible("90 segments · 21 reviewed · 12 unassigned")
+  expect asides_in_findings(tab).is_empty()
+    and tab.is_visible("90 segments · 21 reviewed · 12 unassigned")
   toggle_boundaries(tab, ["NRV-601"])
-  expect listed(tab) == ["Odorant injection", "O-602.1–2", vendor]
+  expect asides_in_findings(tab) == ["Odorant injection", "O-602.1–2", vendor]
 }
 
 test "a click on pipe that's out of scope shows its reason" {

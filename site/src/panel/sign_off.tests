@@ -5,9 +5,8 @@ import ../example
 import ../rules/pins { Rating }
 import ../steps {
   click_fitting, enter, name_section, open_blank_review, open_file, open_section, pin_concern, rate,
-  set_at, show_list, toggle_boundaries,
+  saved_before_breaks, set_at, show_list, toggle_boundaries,
 }
-import ./before_breaks
 
 with test_tabs
 
@@ -190,8 +189,8 @@ test "a sign-off that was saved without breaks counts as marked with those that 
   set_time_limit(120s)
   tab = open_tab("/")
   match each("file", "browser") {
-    "file" => open_file(tab, before_breaks.file)
-    else => tab.store(:unsent, "review", before_breaks.file)
+    "file" => open_file(tab, saved_before_breaks)
+    else => tab.store(:unsent, "review", saved_before_breaks)
   }
 
   expect statuses(tab)[5] == reviewed and tab.count(css(".fitting-target .set-point")) == 0

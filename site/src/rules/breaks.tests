@@ -1,6 +1,6 @@
 import ../example
 import ./by_hand { Worked }
-import ./made_up
+import ./made_up { toggle }
 import ./pins { Rating }
 import ./station { sheet }
 
@@ -35,10 +35,6 @@ test "the made-up breaks include each verdict, and each valve and the vent as a 
   expect Set.of(found.map(it => it.verdict)) == Set.of(Verdict.all)
   expect Set.of(found.flat_map(it => it.devices).map(it => it.tag))
     == Set.of(made_up.settable + ["VS-701"])
-}
-
-fn toggle(edit review: Review, tag: Str) {
-  review.toggle_boundary(sheet.fitting(tag) else panic("the station has that tag"))
 }
 
 fn name(edit review: Review, seed: Str, operating: Pressure) {

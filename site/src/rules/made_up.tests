@@ -92,6 +92,10 @@ pub fn review(seed: u32) -> Review {
   made
 }
 
+pub fn toggle(edit review: Review, tag: Str) {
+  review.toggle_boundary(sheet.fitting(tag) else panic("the station has that tag"))
+}
+
 pub fn mark(edit made: Review, seed: Str, segments: [Int]) {
   section = made.sections.first_where(it => it.seed == seed) else panic("it has that section")
   figures = made.figures(sheet, section, segments.map(id), made.pressure_breaks(sheet))

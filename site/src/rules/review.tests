@@ -1,10 +1,8 @@
 import ./by_hand
 import ./drawing { Line }
 import ./geometry { Point }
-import ./made_up
+import ./made_up { toggle }
 import ./station { sheet }
-
-fn fitting(tag: Str) -> Fitting { sheet.fitting(tag) else panic("the station has that tag") }
 
 fn three_sections() -> Review {
   var review = Review(sheet)
@@ -16,7 +14,7 @@ fn three_sections() -> Review {
 
 test "a boundary can be marked and removed at a valve, but not at a meter" {
   var review = Review(sheet)
-  for tag in ["HV-201", "FT-301", "FL-101", "HV-201"] { review.toggle_boundary(fitting(tag)) }
+  for tag in ["HV-201", "FT-301", "FL-101", "HV-201"] { toggle(edit review, tag) }
   expect review.boundaries == ["FL-101"]
 }
 
@@ -74,7 +72,7 @@ test "a review that names anything off the drawing doesn't fit it" {
 // The odorant skid has no section, and is cut in two at HV-601.
 fn with_bare_skid() -> Review {
   var review = three_sections()
-  for tag in ["NRV-601", "HV-601"] { review.toggle_boundary(fitting(tag)) }
+  for tag in ["NRV-601", "HV-601"] { toggle(edit review, tag) }
   review
 }
 

@@ -1,4 +1,4 @@
-import ./made_up
+import ./made_up { toggle }
 import ./station { sheet }
 
 fn marked(boundaries: [Str], seeds: [Str]) -> Review {
@@ -6,10 +6,6 @@ fn marked(boundaries: [Str], seeds: [Str]) -> Review {
   for tag in boundaries { toggle(edit review, tag) }
   for seed in seeds { review.add_section(seed, seed) }
   review
-}
-
-fn toggle(edit review: Review, tag: Str) {
-  review.toggle_boundary(sheet.fitting(tag) else panic("the station has that tag"))
 }
 
 fn rate(edit review: Review, tag: Str, pressure: Pressure) {

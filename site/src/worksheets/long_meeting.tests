@@ -4,7 +4,7 @@ import json
 import random
 import ../meeting
 import ../rules/by_hand
-import ../rules/made_up { any_pressure, fittings_on, neighbors, written }
+import ../rules/made_up { any_pressure, fittings_on, neighbors, toggle, written }
 import ../rules/pins { Concern, Pressure, Rating, Source }
 import ../rules/review { Review }
 import ../rules/station { sheet }
@@ -21,10 +21,6 @@ const seeds: List<Text> = ["G-600.6", "G-600.5"]
 const first_boundaries: List<Text> = ["FL-601", "HV-801", "PSV-601", "NRV-601", "ESD-601"]
 const movable: List<Text> = ["IJ-601", "IJ-601", "NRV-601", "NRV-601", "ESD-601"]
 const rated: List<Text> = ["TP-600", "IJ-601", "ESD-601", "NRV-601", "HV-601"]
-
-fn toggle(edit review: Review, tag: Str) {
-  review.toggle_boundary(sheet.fitting(tag) else panic("the station has that tag"))
-}
 
 fn Table.new() -> Table {
   var review = Review(sheet)

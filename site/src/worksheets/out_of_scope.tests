@@ -9,8 +9,7 @@ import ../rules/review { Review }
 import ../rules/scope { Reason }
 import ../rules/station { sheet }
 import ../rules/survey { Survey }
-import ./reading { Paper, segments_in }
-import ./worksheet { Worksheet }
+import ./reading { full_set, segments_in }
 
 // Segments that were set aside together have the same turn.
 data Given { turn: Int, reason: Text }
@@ -52,11 +51,6 @@ fn played(seed: u32) -> Table {
   var rng = random.new(seed), table = Table { review: by_hand.with_many_breaks(seed) }
   for turn in 0..8 { table.take_step(edit rng, turn) }
   table
-}
-
-fn full_set(review: Review) -> List<Paper> {
-  survey = Survey(sheet, review)
-  survey.summaries.map(summary => Paper(Worksheet(survey, summary).to_csv()))
 }
 
 test "each segment is in a section, unassigned, or on every worksheet with its reason" (seed: u32) {

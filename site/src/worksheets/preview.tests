@@ -4,14 +4,16 @@ import ../rules/made_up
 import ../rules/station { sheet }
 import ../rules/survey { Survey }
 import ../steps {
-  click_pipe, name_section, open_blank_review, open_review, pin_concern, toggle_boundaries,
+  click_pipe, download_worksheets, name_section, open_blank_review, open_review, pin_concern,
+  toggle_boundaries,
 }
 import ./reading { Paper }
 
 with test_tabs
 
-fn downloaded_lines(tab: BrowserTab) -> List<Text> {
-  file = tab.downloads()[0].text()
+// The lines of the first of the files.
+fn download_lines(tab: BrowserTab, count: Int) -> List<Text> {
+  file = download_worksheets(tab, count)[0].text()
   text = file.strip_prefix("\u{feff}") else panic("the file begins with a byte-order mark")
   text.lines().map(line => Text(line))
 }
@@ -20,8 +22,7 @@ test "a section's file has its extent, its lowest rating, its concerns and its f
   tab = open_tab("/")
   click_pipe(tab, "G-101.1")
   tab.click("Worksheet")
-  tab.click("Download 1 CSV file")
-  expect downloaded_lines(tab) == [
+  expect download_lines(tab, 1) == [
     "Section,1. Station inlet",
     "Drawing,AF-PID-001 Alder Fen metering station",
     "Status,Reviewed",
@@ -66,8 +67,8 @@ test "there's a worksheet and a file for each section" {
     "6. Low-pressure outlet",
   ]
   expect tab.texts(css(".worksheet h2")) == titles
-  tab.click("Download 6 CSV files")
-  expect tab.downloads().map(it => it.name) == titles.map(title => "Worksheet {title}.csv")
+  expect download_worksheets(tab, 6).map(it => it.name)
+    == titles.map(title => "Worksheet {title}.csv")
 }
 
 test "a printed worksheet traces an open bypass, and warns of the weaker section beyond it" {
@@ -109,8 +110,7 @@ test "a concern on pipe that has no section is still exported" {
   tab = open_tab("/")
   pin_concern(tab, "FT-801", "High", "Smell of gas")
   tab.click("Worksheets")
-  tab.click("Download 6 CSV files")
-  expect downloaded_lines(tab).has("FT-801,High,Smell of gas,,Open")
+  expect download_lines(tab, 6).has("FT-801,High,Smell of gas,,Open")
 }
 
 test "a spreadsheet won't run a concern as a formula" {
@@ -119,8 +119,7 @@ test "a spreadsheet won't run a concern as a formula" {
   name_section(tab, "G-100.1", "Station")
   pin_concern(tab, "FT-301", "Low", "=1+1")
   tab.click("Worksheets")
-  tab.click("Download 1 CSV file")
-  expect downloaded_lines(tab).has(`"FT-301","Low","'=1+1","","Open"`)
+  expect download_lines(tab, 1).has(`"FT-301","Low","'=1+1","","Open"`)
 }
 
 // PCV-501 is on the boundary, and is the lowest only of the section on its other side.
@@ -179,8 +178,7 @@ test "the files and the printed sheets have all that each worksheet says" {
   files = survey.summaries.map(summary => Worksheet(survey, summary).to_csv())
   tab = open_review(review)
   tab.click("Worksheets")
-  tab.click("Download {files.size} CSV files")
-  expect tab.downloads().map(it => it.text()) == files
+  expect download_worksheets(tab, files.size).map(it => it.text()) == files
 
   var printed = List<Text>()
   for paper in files.map(file => Paper(file)) {

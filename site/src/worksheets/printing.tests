@@ -1,6 +1,7 @@
 // The worksheets on paper.
 import test_tabs { BrowserTab, css, open_tab }
 import ../example
+import ../rules/made_up { toggle }
 import ../rules/pins { Concern, Rating }
 import ../rules/review { Review }
 import ../rules/scope { Reason }
@@ -45,10 +46,7 @@ fn filled(pattern: Str, size: Int) -> Text { pattern.repeat(size / pattern.char_
 // The example, with every kind of table, and every field that takes text as full as it can be.
 fn filled_with(pattern: Str) -> Review {
   var review = copy example.half_done
-  for tag in ["FL-101", "HV-504", "HV-506"] {
-    review.toggle_boundary(sheet.fitting(tag) else panic("the station has that tag"))
-  }
-
+  for tag in ["FL-101", "HV-504", "HV-506"] { toggle(edit review, tag) }
   review.change_section("G-302.4", :operating_pressure(none))
   review.set_at("PSV-601", 19)
   for section in example.half_done.sections {

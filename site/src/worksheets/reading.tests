@@ -1,6 +1,9 @@
 // Reads a worksheet back from its CSV file, as someone who wasn't at the meeting would.
 import csv
+import ../rules/review { Review }
 import ../rules/station { sheet }
+import ../rules/survey { Survey }
+import ./worksheet { Worksheet }
 
 // The tables are keyed by their titles, and their headings are left out.
 pub data Paper { facts: List<(Text, Text)>, tables: Map<Text, List<List<Text>>> }
@@ -18,6 +21,14 @@ pub fn Paper.new(file: Str) -> Paper {
   }
 
   paper
+}
+
+// Exports every worksheet of a review, and reads each one back.
+pub fn full_set(review: Review) -> List<Paper> {
+  survey = Survey(sheet, review)
+  papers = survey.summaries.map(summary => Paper(Worksheet(survey, summary).to_csv()))
+  expect papers.size == review.sections.size
+  papers
 }
 
 pub fn Paper.all(self, label: Str) -> List<Text> {

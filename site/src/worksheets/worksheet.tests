@@ -4,14 +4,7 @@ import ../rules/by_hand
 import ../rules/made_up { all_segments, fittings_on, neighbors, reach, written }
 import ../rules/review { Review }
 import ../rules/station { sheet }
-import ./reading { Paper, segments_in }
-
-fn full_set(review: Review) -> List<Paper> {
-  survey = Survey(sheet, review)
-  papers = survey.summaries.map(summary => Paper(Worksheet(survey, summary).to_csv()))
-  expect papers.size == review.sections.size
-  papers
-}
+import ./reading { Paper, full_set, segments_in }
 
 // The names in text such as "A, B and C".
 fn names_in(text: Str) -> List<Text> {
