@@ -1,6 +1,6 @@
 // A click or a tap acts on what was pressed, though it also records a field and so moves the card.
-import test_tabs { BrowserTab, becomes_true, css, open_blank_tab, wait }
-import ./steps { enter, open_section }
+import test_tabs { BrowserTab, becomes_true, css, open_blank_tab, open_tab, wait }
+import ./steps { enter, open_file, open_section }
 
 with test_tabs
 
@@ -108,4 +108,35 @@ test "on a phone, a tap on the foot of the card signs off the figure that was be
   tab.type("Operates at (barg)", "90")
   tab.tap("Mark as reviewed")
   expect tab.value("Operates at (barg)") == "90" and tab.texts(css(".pager .badge")) == ["Reviewed"]
+}
+
+test "a saved file has the figure that was being typed" {
+  set_time_limit(120s)
+  tab = open_card("Meter runs", :mouse)
+  tab.type("Operates at (barg)", "50")
+  tab.click("Save")
+  other = open_tab("/", browser: "laptop")
+  open_file(other, tab.downloads()[0].body)
+  open_section(other, "Meter runs")
+  expect other.value("Operates at (barg)") == "50" and other.is_visible("Findings 8")
+}
+
+test "a worksheet has the figure that was being typed, and the breaks that follow from it" {
+  set_time_limit(120s)
+  tab = open_card("Meter runs", :mouse)
+  tab.type("Operates at (barg)", "50")
+  tab.click("Worksheet")
+  expect tab.texts(css(".worksheet dl > div", showing: "Operates at")) == ["Operates at 50 barg"]
+  expect tab.texts(css("[data-title='Pressure breaks'] td:is(:first-child, :nth-child(5))"))
+    == ["FL-301", "Unprotected", "NRV-301", "Unprotected"]
+}
+
+test "a name that was being typed stays with its own section when the next one opens" {
+  set_time_limit(120s)
+  tab = open_card("Meter runs", :mouse)
+  tab.type("Section name", "Meters")
+  tab.click("Next section")
+  expect tab.value("Section name") == "Preheater"
+  tab.click("All sections")
+  expect tab.texts(css(".entry strong"))[2..4] == ["Meters", "Preheater"]
 }

@@ -86,6 +86,11 @@ pub fn open_section(tab: BrowserTab, name: Str) {
   tab.click(css(".entry", showing: name))
 }
 
+pub fn operate_at(tab: BrowserTab, section: Str, figure: Str) {
+  open_section(tab, section)
+  enter(tab, "Operates at (barg)", figure)
+}
+
 pub fn open_file(tab: BrowserTab, contents: [u8]) {
   tab.add_file("review.json", "application/json", contents)
   tab.type(css("input[type=file]"), "review.json")

@@ -3,18 +3,14 @@ import test_tabs { BrowserTab, css, open_tab }
 import ../diagram/paths
 import ../example
 import ../steps {
-  download_worksheets, enter, name_section, open_section, set_aside, show_list, toggle_boundaries,
+  download_worksheets, enter, name_section, open_section, operate_at, set_aside, show_list,
+  toggle_boundaries,
 }
 import ../worksheets/reading { Paper, segments_in }
 
 with test_tabs
 
 const unchecked = "Not checked as a pressure break"
-
-fn operate_at(tab: BrowserTab, section: Str, figure: Str) {
-  open_section(tab, section)
-  enter(tab, "Operates at (barg)", figure)
-}
 
 test "clearing a pressure doesn't take its breaks out of Findings with nothing said" {
   tab = open_tab("/")
@@ -117,4 +113,26 @@ test "a gap changes no status" {
   open_section(tab, "Filters")
   expect gaps_on_show(tab)[0] == "No operating pressure in Meter runs"
   expect tab.texts(css(".pager .badge")) == ["Reviewed"]
+}
+
+test "two sections side by side that have no pressure are one gap" {
+  set_time_limit(120s)
+  tab = open_tab("/")
+  toggle_boundaries(tab, ["HV-506"])
+  for name in ["Preheater", "Regulator inlet"] { operate_at(tab, name, "") }
+  [title, _, pipe, meets] = gaps_in_findings(tab) else panic("there's one gap")
+  expect title == "No operating pressure in Preheater and Regulator inlet"
+  expect meets == "It meets 3. Meter runs at 70 barg and 6. Low-pressure outlet at 16 barg."
+  expect segments_in(pipe).size == 18 and tab.is_visible("Findings 6")
+}
+
+test "a gap runs on through a relief valve that isn't a boundary" {
+  set_time_limit(120s)
+  tab = open_tab("/")
+  toggle_boundaries(tab, ["HV-506", "PSV-601"])
+  operate_at(tab, "Low-pressure outlet", "")
+  [_, _, pipe, meets] = gaps_in_findings(tab) else panic("there's one gap")
+  expect meets == "It meets 3. Meter runs at 70 barg and 5. Regulator inlet at 70 barg."
+  expect segments_in("V-700.1–3").all(it => segments_in(pipe).has(it))
+  expect segments_in(pipe).size == 27 and tab.is_visible("Findings 5")
 }

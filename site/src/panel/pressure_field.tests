@@ -1,4 +1,4 @@
-import test_tabs { open_tab, wait }
+import test_tabs { open_blank_tab, open_tab, wait }
 import ../steps { click_fitting, enter, open_section, set_points }
 
 const why = "Enter a pressure from 0.01 to 1000 barg, with at most two decimals."
@@ -37,4 +37,13 @@ test "every field for a pressure says why it refuses an entry, however that's en
     tab.click("Dismiss")
     wait(1s)
   }
+}
+
+test "a refusal has the same words in a browser that's set to another language" with test_tabs {
+  tab = open_blank_tab()
+  tab.set_language("de")
+  tab.visit("/")
+  click_fitting(tab, "FT-801")
+  enter(tab, "Rating (barg)", "7000")
+  expect tab.screen().contains(why)
 }

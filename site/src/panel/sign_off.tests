@@ -4,8 +4,8 @@ import test_tabs { BrowserTab, css, open_tab, wait }
 import ../example
 import ../rules/pins { Rating }
 import ../steps {
-  click_fitting, enter, name_section, open_blank_review, open_file, open_section, pin_concern, rate,
-  saved_before_breaks, set_at, show_list, toggle_boundaries,
+  click_fitting, enter, name_section, open_blank_review, open_file, open_section, operate_at,
+  pin_concern, rate, saved_before_breaks, set_at, show_list, toggle_boundaries,
 }
 
 with test_tabs
@@ -213,4 +213,31 @@ test "a sign-off doesn't cover a break that another tab has just left unprotecte
   tab.click("Mark as reviewed")
   expect tab.texts(css(".page .alert"))
     == ["Its pipe is now at risk from the unprotected break at PCV-501."]
+}
+
+test "a rating that shuts off the relief valve undoes the sign-off beyond it, until that's undone" {
+  set_time_limit(120s)
+  tab = open_tab("/")
+  toggle_boundaries(tab, ["HV-505"])
+  set_at(tab, "PSV-601", "19")
+  open_section(tab, "Low-pressure outlet")
+  tab.click("Mark as reviewed")
+  rate(tab, "HV-506", "19.6")
+  expect tab.texts(css(".pager .badge")) == [changed] and tab.is_visible("Findings 7")
+  expect tab.texts(css(".page .alert"))
+    == ["Its pipe is now at risk from the unprotected break at HV-505."]
+  tab.click("Undo")
+  expect tab.texts(css(".pager .badge")) == [reviewed]
+}
+
+test "a section that has both grown and changed says only that it has grown" {
+  set_time_limit(120s)
+  tab = open_tab("/")
+  operate_at(tab, "Filters", "75")
+  toggle_boundaries(tab, ["HV-205"])
+  expect tab.texts(css(".pager .badge")) == ["Grown since review"]
+  expect tab.count(css(".page .alert")) == 0 and tab.has_text(css(".coverage p"), "· 21 reviewed")
+  toggle_boundaries(tab, ["HV-205"])
+  expect tab.texts(css(".pager .badge")) == [changed] and bar_has(tab, 7)
+  expect tab.texts(css(".page .alert")) == ["Operating pressure went from 70 to 75 barg."]
 }

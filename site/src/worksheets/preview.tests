@@ -4,8 +4,8 @@ import ../rules/made_up
 import ../rules/station { sheet }
 import ../rules/survey { Survey }
 import ../steps {
-  click_pipe, download_worksheets, name_section, open_blank_review, open_review, pin_concern,
-  toggle_boundaries,
+  click_pipe, download_worksheets, name_section, open_blank_review, open_review, open_section,
+  pin_concern, rate, set_aside, set_at, toggle_boundaries,
 }
 import ./reading { Paper }
 
@@ -220,4 +220,39 @@ test "on a phone, the table of breaks scrolls inside its sheet" {
   tab.type("Sections to export", "6. Low-pressure outlet")
   tab.resize(390, 844)
   expect not tab.overflows_horizontally(css(".worksheet"))
+}
+
+test "a worksheet's tables are in the same order on paper and in its file" {
+  set_time_limit(120s)
+  tab = open_tab("/")
+  toggle_boundaries(tab, ["HV-506", "HV-503"])
+  for tag in ["SSV-502", "PSV-601"] { set_at(tab, tag, "19") }
+  rate(tab, "SSV-502", "100")
+  set_aside(tab, "Regulator stream B", "Vendor")
+  open_section(tab, "Low-pressure outlet")
+  tab.click("Worksheet")
+  titles: List<Text> = [
+    "Bypasses",
+    "Pressure breaks",
+    "Not checked as a pressure break",
+    "Concerns",
+    "Fittings",
+    "Boundaries",
+    "Set points",
+    "Ratings on pipe that's out of scope",
+    "Set points on pipe that's out of scope",
+    "Out of scope",
+  ]
+  tables = Paper(download_worksheets(tab, 1)[0].text()).tables
+  expect tables.keys() == titles and tables["Concerns"].is_empty()
+  expect tab.texts(css(".worksheet h3"))
+    == titles.map(it => it.replace("Concerns", "Concerns: none"))
+  expect tab.texts(css(".worksheet td"))
+    == tables.values().flat_map(rows => rows.flat_map(it => it))
+
+  expect tables[titles[2]].map(row => row[1]) == ["G-502.3–4"]
+  expect titles[6..9].map(title => tables[title].map(row => row[0]))
+    == [["PSV-601"], ["SSV-502"], ["SSV-502"]]
+  expect tables["Boundaries"].has(["PCV-502", "Pipe that's out of scope"])
+  expect tables["Boundaries"].has(["PSV-601", "Unassigned pipe"])
 }
