@@ -2,6 +2,7 @@
 // four branches have no section, and the sample valve is rated too low for its line.
 import ./rules/pins { Concern, Pressure, Rating, Source }
 import ./rules/review { Review }
+import ./rules/sign_offs
 import ./rules/station { sheet }
 
 pub const half_done = build()
@@ -58,7 +59,7 @@ fn build() -> Review {
   for position in 0..2 {
     section = copy made.sections[position]
     segments = made.coloring(sheet).members(position).map(index => sheet.pipes[index].segment.id)
-    figures = made.figures(sheet, section, segments, made.pressure_breaks(sheet))
+    figures = sign_offs.figures(sheet, made, section, segments, made.pressure_breaks(sheet))
     made.change_section(section.seed, :reviewed(segments, figures))
   }
 

@@ -1,10 +1,10 @@
 // Sentences that the panel, the printed worksheet and the downloaded one all share.
 import ./rules/borders { Border }
 import ./rules/breaks { Break, Device }
-import ./rules/figures { Revision }
 import ./rules/gaps { Gap }
 import ./rules/links { Link }
 import ./rules/pins { Pressure, barg, figure }
+import ./rules/sign_offs { Revision }
 import ./rules/station { sheet }
 import ./rules/survey { Summary, Survey }
 

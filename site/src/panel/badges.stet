@@ -1,7 +1,8 @@
 // Small marks that stand for a section or a break, wherever one is mentioned.
 import ../desk
 import ../rules/breaks { Verdict }
-import ../rules/survey { Status, Summary }
+import ../rules/sign_offs { Status }
+import ../rules/survey { Summary }
 
 pub view Swatch(summary: Summary) {
   <span class="swatch" style.background-color={summary.section.color.ink}>{summary.number}</span>

@@ -5,6 +5,7 @@ import ../desk
 import ../meeting
 import ../pressing
 import ../rules/review { Color, Section, SectionChange }
+import ../rules/sign_offs
 import ../rules/station { sheet }
 import ../rules/survey { Summary }
 import ../wording
@@ -174,6 +175,7 @@ view SignOff(summary: Summary) {
 // recorded.
 fn mark_as_reviewed(summary: Summary) {
   segments = summary.segments.map(index => sheet.pipes[index].segment.id)
-  figures = meeting.current.figures(sheet, summary.section, segments, meeting.findings.breaks)
+  figures =
+    sign_offs.figures(sheet, meeting.current, summary.section, segments, meeting.findings.breaks)
   change(summary.section, :reviewed(segments, figures))
 }

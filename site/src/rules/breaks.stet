@@ -497,3 +497,11 @@ pub fn Break.reaches(self, segments: [Int]) -> Bool { @risk.pipe.any(it => segme
 pub fn threats(all: [Break], segments: [Int]) -> List<Text> {
   all.filter(it => it.verdict == :unprotected and it.reaches(segments)).map(it => it.tag)
 }
+
+pub spec fn has_pipe_at_risk(coloring: Coloring, at: Break, position: Int) -> Bool {
+  any i in at.risk.pipe { coloring.owner(i) == position }
+}
+
+pub spec fn threatens(coloring: Coloring, at: Break, position: Int) -> Bool {
+  at.verdict == :unprotected and has_pipe_at_risk(coloring, at, position)
+}

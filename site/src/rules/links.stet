@@ -163,3 +163,24 @@ fn bounded_link(drawing: Drawing, coloring: Coloring, line: Int) -> Link? {
   if sections.size < 2 or gates.is_empty() { return none }
   Link { route, sections, is_open: false, bypass_lines: [drawing.lines[line].service], gates }
 }
+
+pub spec fn has_open_link(all_links: [Link], position: Int) -> Bool {
+  any link in all_links { link.is_open and link.sections.has(position) }
+}
+
+pub proof fn a_way_out_is_linked(coloring: Coloring, all_links: [Link], position: Int) {
+  require reports_open(coloring, all_links) and bypasses.has_way_out(coloring, position)
+  claim has_open_link(all_links, position)
+
+  // Color never stops short of a boundary, so a way out leads into another color.
+  prove every a in 0..coloring.piping.segments.size {
+    every b in 0..coloring.piping.segments.size {
+      if coloring.piping.joins(a, b) and coloring.owner(a) == position {
+        coloring.piping.joins(b, a)
+          and coloring.owner(b) is some(other)
+          and bypasses.colors_meet(coloring, position, other)
+          and bypasses.colors_meet(coloring, other, position)
+      }
+    }
+  }
+}

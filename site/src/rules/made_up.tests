@@ -4,8 +4,9 @@ import ./drawing { Fitting }
 import ./pins { Concern, Pressure, Rating, Severity, Source }
 import ./piping { Joint }
 import ./review { Review }
+import ./sign_offs { Status }
 import ./station { sheet }
-import ./survey { Status, Survey }
+import ./survey { Survey }
 
 // There are few pressures, so that ties are common. Each is paired with how it should be written.
 const pressures: List<(Pressure, Text)> = [
@@ -98,7 +99,7 @@ pub fn toggle(edit review: Review, tag: Str) {
 
 pub fn mark(edit made: Review, seed: Str, segments: [Int]) {
   section = made.sections.first_where(it => it.seed == seed) else panic("it has that section")
-  figures = made.figures(sheet, section, segments.map(id), made.pressure_breaks(sheet))
+  figures = sign_offs.figures(sheet, made, section, segments.map(id), made.pressure_breaks(sheet))
   made.change_section(seed, :reviewed(segments.map(id), figures))
 }
 

@@ -6,9 +6,9 @@ import ./branches
 import ./breaks { Break }
 import ./coloring { Coloring, spread }
 import ./drawing { Drawing, Fitting }
-import ./figures { Figures }
 import ./pins { Amendment, Concern, Pressure, Rating }
 import ./scope { Exclusion, Reason }
+import ./sign_offs { Figures }
 
 pub table Color | label: Str | ink: Literal {
   yellow        | "Yellow"   | "#ffd21f"
@@ -210,54 +210,18 @@ pub fn Review.change_section(edit self, seed: Str, change: SectionChange) {
   }
 }
 
-// A section's figures as they stand, if these segments are its pipe and these are the breaks.
-pub fn Review.figures(
-  self,
-  drawing: Drawing,
-  section: Section,
-  segments: [Text],
-  all_breaks: [Break],
-) -> Figures {
-  claim result.operating_pressure == section.operating_pressure
-  claim every tag: Text {
-    result.ratings.get(tag)
-      == if drawing.is_on(segments, tag) { @ratings.get(tag)?.pressure } else { none }
-  }
-
-  var ratings = Map<Text, Pressure>()
-  for tag, rating in @ratings {
-    if drawing.is_on(segments, tag) { ratings[tag] = rating.pressure }
-  }
-
-  threats = breaks.threats(all_breaks, segments.filter_map(id => drawing.find_segment(id)))
-  Figures { operating_pressure: section.operating_pressure, ratings, threats }
-}
-
-// Sign-offs were once saved without figures, and then without breaks. Those count as marked with
-// the ones that their review has.
+// Brings the sign-offs in an older review up to date.
 pub fn Review.complete_sign_offs(edit self, drawing: Drawing) {
   claim still_fits(old self, self, drawing)
   claim identical(self, Review { ..old self, sections: @sections })
   claim if (old self).pressure_breaks(drawing) returns found {
-    @sections == (old @sections).map(section => (old self).completed(drawing, section, found))
+    @sections
+      == (old @sections).map(section => sign_offs.completed(drawing, old self, section, found))
   }
 
-  if not @sections.any(has_older_sign_off) { return }
+  if not @sections.any(sign_offs.is_incomplete) { return }
   all_breaks = @pressure_breaks(drawing)
-  @sections = @sections.map(section => @completed(drawing, section, all_breaks))
-}
-
-fn has_older_sign_off(section: Section) -> Bool {
-  not section.reviewed.is_empty() and section.marked_with?.threats is none
-}
-
-fn Review.completed(self, drawing: Drawing, section: Section, all_breaks: [Break]) -> Section {
-  if not has_older_sign_off(section) { return section }
-  now = @figures(drawing, section, section.reviewed, all_breaks)
-  Section {
-    ..section,
-    marked_with: Figures { ..(section.marked_with else now), threats: now.threats },
-  }
+  @sections = @sections.map(section => sign_offs.completed(drawing, self, section, all_breaks))
 }
 
 pub fn Review.rate(edit self, tag: Str, rating: Rating?) {

@@ -7,7 +7,6 @@ import ./bypasses { has_way_out }
 import ./coloring { Coloring }
 import ./drawing { Drawing, Fitting }
 import ./exposure { Exposure }
-import ./figures { Figures, Revision }
 import ./gaps { Gap }
 import ./links { Link }
 import ./pins { Concern, Pressure, Rating, by_urgency }
@@ -15,14 +14,7 @@ import ./piping { Joint, is_open_route }
 import ./ratings
 import ./review { Review, Section }
 import ./scope { Aside, Reason }
-
-pub table Status | label: Str {
-  open           | "Open bypass"
-  waiting        | "Not reviewed"
-  grown          | "Grown since review"
-  changed        | "Changed since review"
-  reviewed       | "Reviewed"
-}
+import ./sign_offs { Revision, Status, figures_stand, has_true_status, was_all_seen }
 
 // A fitting, as one section lists it.
 pub data Item {
@@ -134,7 +126,8 @@ pub fn Survey.new(drawing: Drawing, review: Review) -> Survey {
 
   claim every position, summary in result.summaries {
     has_true_status(
-      drawing, result.coloring, review, result.links, result.breaks, position, summary,
+      drawing, result.coloring, review, result.links, result.breaks, position, summary.status,
+      summary.unreviewed,
     )
   }
 
@@ -153,7 +146,7 @@ pub fn Survey.new(drawing: Drawing, review: Review) -> Survey {
   // Nor can pipe that's at risk from an unprotected break, unless the meeting saw that too.
   claim every position, summary in result.summaries {
     every it in result.breaks {
-      if summary.status == :reviewed and threatens(result.coloring, it, position) {
+      if summary.status == :reviewed and breaks.threatens(result.coloring, it, position) {
         summary.section.marked_with?.threats is some(accepted) and accepted.has(it.tag)
       }
     }
@@ -175,9 +168,9 @@ pub fn Survey.new(drawing: Drawing, review: Review) -> Survey {
   coloring = review.coloring(drawing)
   all_links = links.find(drawing, coloring)
   prove every position in 0..review.sections.size {
-    if has_way_out(coloring, position) { has_open_link(all_links, position) }
+    if has_way_out(coloring, position) { links.has_open_link(all_links, position) }
   } by {
-    a_way_out_is_linked(coloring, all_links, position)
+    links.a_way_out_is_linked(coloring, all_links, position)
   }
 
   all_breaks = breaks.find(drawing, review, coloring)
@@ -254,43 +247,6 @@ pub spec fn has_true_exposure(
   )
 }
 
-pub spec fn was_all_seen(coloring: Coloring, review: Review, position: Int) -> Bool {
-  every i, segment in coloring.piping.segments {
-    if coloring.owner(i) == position { review.sections[position].reviewed.has(segment.id) }
-  }
-}
-
-// The section has the operating pressure that it was marked with, no rating that undercuts it, and
-// no pipe at risk from an unprotected break that it wasn't marked with.
-pub spec fn figures_stand(
-  drawing: Drawing,
-  coloring: Coloring,
-  review: Review,
-  all_breaks: [Break],
-  position: Int,
-) -> Bool {
-  section = review.sections[position]
-  marked = section.marked_with else Figures {}
-  marked.operating_pressure == section.operating_pressure
-    and (every fitting in drawing.fittings {
-      if ratings.touches(coloring, position, fitting.tag)
-          and review.ratings.get(fitting.tag) is some(rating) {
-        not marked.is_undercut(section.operating_pressure, fitting.tag, rating.pressure)
-      }
-    })
-    and (every it in all_breaks {
-      if threatens(coloring, it, position) { marked.has_threat(it.tag) }
-    })
-}
-
-pub spec fn has_pipe_at_risk(coloring: Coloring, at: Break, position: Int) -> Bool {
-  any i in at.risk.pipe { coloring.owner(i) == position }
-}
-
-pub spec fn threatens(coloring: Coloring, at: Break, position: Int) -> Bool {
-  at.verdict == :unprotected and has_pipe_at_risk(coloring, at, position)
-}
-
 pub spec fn accepted_each_shortfall(summary: Summary) -> Bool {
   operating = summary.section.operating_pressure else return true
   every item in summary.items {
@@ -298,27 +254,6 @@ pub spec fn accepted_each_shortfall(summary: Summary) -> Bool {
       summary.section.marked_with is some(marked)
         and marked.operating_pressure == operating
         and marked.ratings.get(item.fitting.tag) == rating.pressure
-    }
-  }
-}
-
-pub spec fn has_open_link(all_links: [Link], position: Int) -> Bool {
-  any link in all_links { link.is_open and link.sections.has(position) }
-}
-
-proof fn a_way_out_is_linked(coloring: Coloring, all_links: [Link], position: Int) {
-  require links.reports_open(coloring, all_links) and has_way_out(coloring, position)
-  claim has_open_link(all_links, position)
-
-  // Color never stops short of a boundary, so a way out leads into another color.
-  prove every a in 0..coloring.piping.segments.size {
-    every b in 0..coloring.piping.segments.size {
-      if coloring.piping.joins(a, b) and coloring.owner(a) == position {
-        coloring.piping.joins(b, a)
-          and coloring.owner(b) is some(other)
-          and bypasses.colors_meet(coloring, position, other)
-          and bypasses.colors_meet(coloring, other, position)
-      }
     }
   }
 }
@@ -355,12 +290,12 @@ pub spec fn has_own_breaks(
 ) -> Bool {
   (every it in all_breaks {
     summary.breaks.has(it)
-      == (it.high.section == position or has_pipe_at_risk(coloring, it, position))
+      == (it.high.section == position or breaks.has_pipe_at_risk(coloring, it, position))
   })
     and (every it in summary.breaks { all_breaks.has(it) })
     and (every tag: Text {
       summary.threats.has(tag)
-        == (any it in all_breaks { it.tag == tag and threatens(coloring, it, position) })
+        == (any it in all_breaks { it.tag == tag and breaks.threatens(coloring, it, position) })
     })
 }
 
@@ -369,30 +304,6 @@ pub spec fn has_own_borders(coloring: Coloring, position: Int, summary: Summary)
   summary.borders.size == boundaries.size
     and (every i, it in summary.borders {
       it.tag == boundaries[i].fitting.tag and borders.is_true(coloring, position, it)
-    })
-}
-
-// An open bypass outweighs a review, and a review covers only the pipe and the figures that were
-// seen in it.
-pub spec fn has_true_status(
-  drawing: Drawing,
-  coloring: Coloring,
-  review: Review,
-  all_links: [Link],
-  all_breaks: [Break],
-  position: Int,
-  summary: Summary,
-) -> Bool {
-  seen = review.sections[position].reviewed
-  is_open = has_open_link(all_links, position)
-  is_all_seen = was_all_seen(coloring, review, position)
-  is_unchanged = figures_stand(drawing, coloring, review, all_breaks, position)
-  (summary.status == :open) == is_open
-    and (summary.status == :reviewed) == (not is_open and is_all_seen and is_unchanged)
-    and (summary.status == :changed) == (not is_open and is_all_seen and not is_unchanged)
-    and (summary.status == :grown) == (not is_open and not is_all_seen and seen.size > 0)
-    and (every i, segment in coloring.piping.segments {
-      summary.unreviewed.has(i) == (coloring.owner(i) == position and not seen.has(segment.id))
     })
 }
 
@@ -411,27 +322,22 @@ fn summarize(
   claim has_own_links(all_links, position, result)
   claim has_own_breaks(coloring, all_breaks, position, result)
   claim has_own_borders(coloring, position, result)
-  claim has_true_status(drawing, coloring, review, all_links, all_breaks, position, result)
+  claim has_true_status(
+    drawing, coloring, review, all_links, all_breaks, position, result.status, result.unreviewed,
+  )
   claim if result.status == :reviewed { accepted_each_shortfall(result) }
 
   section = review.sections[position]
   segments = coloring.members(position)
-  unreviewed = segments.filter(i => not section.reviewed.has(coloring.piping.segments[i].id))
-  own_links = all_links.filter(link => link.sections.has(position))
   lowest = ratings.lowest(coloring, position, review.ratings)
   fittings = drawing.fittings.filter(it => ratings.touches(coloring, position, it.tag))
   items = fittings.map(fitting => item(review, fitting, lowest))
-  threats = breaks.threats(all_breaks, segments)
-  revisions = revisions_since_review(section, items, threats)
-  prove revisions.is_empty() == figures_stand(drawing, coloring, review, all_breaks, position)
+  standing = sign_offs.judge(drawing, review, coloring, all_links, all_breaks, position, fittings)
   Summary {
     number: position + 1,
-    status: status(
-      own_links.any(link => link.is_open),
-      unreviewed.is_empty(),
-      section.reviewed.is_empty(),
-      revisions.is_empty(),
-    ),
+    status: standing.status,
+    unreviewed: standing.unreviewed,
+    revisions: standing.revisions,
     concerns: by_urgency(review.concerns.filter(it => ratings.touches(coloring, position, it.tag))),
     exposure: exposure.weakest(
       coloring, position, section.operating_pressure, drawing.fittings, review.ratings,
@@ -439,54 +345,14 @@ fn summarize(
     borders: items
       .filter(it => it.is_boundary)
       .map(it => borders.border(coloring, position, it.fitting.tag)),
-    links: own_links,
+    links: all_links.filter(link => link.sections.has(position)),
     breaks: all_breaks.filter(it => it.high.section == position or it.reaches(segments)),
+    threats: breaks.threats(all_breaks, segments),
     section,
     segments,
-    unreviewed,
-    revisions,
-    threats,
     items,
     lowest,
   }
-}
-
-table status(is_open: Bool, is_all_seen: Bool, was_never_seen: Bool, is_unchanged: Bool) -> Status {
-  true  | _     | _     | _     => :open
-  false | false | true  | _     => :waiting
-  false | false | false | _     => :grown
-  false | true  | _     | false => :changed
-  false | true  | _     | true  => :reviewed
-}
-
-fn revisions_since_review(section: Section, items: [Item], threats: [Text]) -> List<Revision> {
-  spec accepted = section.marked_with else Figures {}
-  claim result.is_empty()
-    == (accepted.operating_pressure == section.operating_pressure
-      and (every it in items {
-        if it.rating is some(rating) {
-          not accepted.is_undercut(section.operating_pressure, it.fitting.tag, rating.pressure)
-        }
-      })
-      and (every tag in threats { accepted.has_threat(tag) }))
-
-  marked = section.marked_with else Figures {}
-  operating = section.operating_pressure
-  var found = List<Revision>()
-  if operating != marked.operating_pressure {
-    found.push(:operating_pressure(from: marked.operating_pressure, to: operating))
-  }
-
-  for it in items {
-    tag = it.fitting.tag
-    if it.rating is some(rating) and marked.is_undercut(operating, tag, rating.pressure) {
-      found.push(:rating(tag: tag, from: marked.ratings.get(tag), to: rating.pressure))
-    }
-  }
-
-  new_threats = threats.filter(tag => not marked.has_threat(tag))
-  if not new_threats.is_empty() { found.push(:threats(tags: new_threats)) }
-  found
 }
 
 fn item(review: Review, fitting: Fitting, lowest: Pressure?) -> Item {

@@ -1,4 +1,5 @@
 import ./made_up { toggle }
+import ./sign_offs { Figures }
 import ./station { sheet }
 
 fn marked(boundaries: [Str], seeds: [Str]) -> Review {
