@@ -4,7 +4,7 @@ import ./meeting
 import ./rules/drawing { Fitting }
 import ./rules/review { Section }
 import ./rules/station { sheet }
-import ./rules/survey { Summary }
+import ./rules/summary { Summary }
 
 pub table Tool | label: Str        | hint: Str {
   inspect      | "Inspect and pin" | "Click a valve or a meter to pin a rating or a concern, or a pipe to open its section."

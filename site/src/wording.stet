@@ -6,7 +6,8 @@ import ./rules/links { Link }
 import ./rules/pins { Pressure, barg, figure }
 import ./rules/sign_offs { Revision }
 import ./rules/station { sheet }
-import ./rules/survey { Summary, Survey }
+import ./rules/summary { Summary }
+import ./rules/survey { Survey }
 
 // As in "A, B and C".
 pub fn listed(words: [Text]) -> Text {

@@ -2,7 +2,7 @@
 import ../meeting
 import ../rules/review { Section }
 import ../rules/station { sheet }
-import ../rules/survey { Summary }
+import ../rules/summary { Summary }
 import ./placing { Label, Wanted }
 
 // This is a value of its own so that the labels aren't placed again at every other change.

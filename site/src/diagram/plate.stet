@@ -1,7 +1,7 @@
 // The part of the drawing round one highlighted section, for that section's worksheet.
 import ../rules/geometry { Area, Point }
 import ../rules/station { sheet }
-import ../rules/survey { Summary }
+import ../rules/summary { Summary }
 import ./backdrop { Paper, Pipework }
 import ./paths
 import ./shapes { set_point_area, tag_area }

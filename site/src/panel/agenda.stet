@@ -7,7 +7,7 @@ import ../review_files
 import ../rules/pins { barg }
 import ../rules/review { Review }
 import ../rules/station { sheet }
-import ../rules/survey { Summary }
+import ../rules/summary { Summary }
 import ../wording
 import ./badges { StatusBadge, Swatch }
 

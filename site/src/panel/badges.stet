@@ -2,7 +2,7 @@
 import ../desk
 import ../rules/breaks { Verdict }
 import ../rules/sign_offs { Status }
-import ../rules/survey { Summary }
+import ../rules/summary { Summary }
 
 pub view Swatch(summary: Summary) {
   <span class="swatch" style.background-color={summary.section.color.ink}>{summary.number}</span>

@@ -4,7 +4,7 @@ import extra/data_table
 import ../desk
 import ../meeting
 import ../rules/pins { Pressure, Rating, Source, barg }
-import ../rules/survey { Summary }
+import ../rules/summary { Summary }
 import ../wording
 import ./pressure_field { PressureField }
 

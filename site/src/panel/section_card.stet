@@ -7,7 +7,7 @@ import ../pressing
 import ../rules/review { Color, Section, SectionChange }
 import ../rules/sign_offs
 import ../rules/station { sheet }
-import ../rules/survey { Summary }
+import ../rules/summary { Summary }
 import ../wording
 import ../worksheets/preview
 import ./badges { StatusBadge, Swatch }

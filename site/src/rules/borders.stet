@@ -1,5 +1,7 @@
-// Finds what lies beyond each of a section's boundaries.
+// Finds what lies beyond each of a section's boundaries, and the boundaries that divide nothing.
 import ./coloring { Coloring }
+import ./drawing { Drawing }
+import ./piping { Joint }
 
 pub type Beyond = section(Int) | unassigned | itself
 
@@ -33,4 +35,21 @@ pub fn border(coloring: Coloring, section: Int, tag: Str) -> Border {
   }
 
   Border { tag, beyond: :itself }
+}
+
+// A boundary that has the same section on both sides, because its color found a way round.
+pub data IdleBoundary { key tag: Text, sides: List<Int> }
+
+pub fn idle_boundaries(drawing: Drawing, coloring: Coloring) -> List<IdleBoundary> {
+  var found = List<IdleBoundary>()
+  for fitting in drawing.fittings.filter(it => coloring.piping.boundaries.has(it.tag)) {
+    joint = Joint.fitting(fitting.tag)
+    before = coloring.piping.segments.find_where(it => it.to == joint) else continue
+    after = coloring.piping.segments.find_where(it => it.from == joint) else continue
+    if coloring.owner(before) is some(section) and coloring.owner(after) == section {
+      found.push(IdleBoundary { tag: fitting.tag, sides: [before, after] })
+    }
+  }
+
+  found
 }

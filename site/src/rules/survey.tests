@@ -1,4 +1,6 @@
 import ./made_up { toggle }
+import ./pins { Pressure, Rating }
+import ./piping { Joint }
 import ./sign_offs { Figures }
 import ./station { sheet }
 

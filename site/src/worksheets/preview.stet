@@ -5,7 +5,7 @@ import widgets/dialog
 import ../diagram/plate { Plate }
 import ../meeting
 import ../rules/station
-import ../rules/survey { Summary }
+import ../rules/summary { Summary }
 import ./tags { WithWholeTags }
 import ./worksheet { Listing, Worksheet, typed_columns }
 

@@ -8,7 +8,8 @@ import ../rules/pins { Concern, barg, figure }
 import ../rules/review { Review }
 import ../rules/scope { Aside }
 import ../rules/station
-import ../rules/survey { Item, Summary, Survey }
+import ../rules/summary { Item, Summary }
+import ../rules/survey { Survey }
 import ../wording
 
 pub data Fact { label: Text, text: Text, is_warning: Bool = false }
