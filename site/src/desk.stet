@@ -40,7 +40,7 @@ var asked_to_trace: Trace? = none
 pub live traced: List<Int>? = match @asked_to_trace {
   some(:pipe(segments)) if meeting.findings.has_finding(segments) => segments
   some(:pressure_break(tag)) => meeting.findings.breaks.first_where(it => it.tag == tag)?.risk.pipe
-  some(:gap(segments)) if meeting.findings.listed_gaps().any(it => it.segments == segments) =>
+  some(:gap(segments)) if meeting.findings.unchecked_gaps.any(it => it.segments == segments) =>
     segments
   else => none
 }

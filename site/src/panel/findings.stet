@@ -19,7 +19,7 @@ pub view Findings() {
   <div class="page">
     <Links heading="Open bypasses" links={survey.open_links()}/>
     <Breaks breaks={survey.breaks}/>
-    <Gaps gaps={survey.listed_gaps()}/>
+    <Gaps gaps={survey.unchecked_gaps}/>
     if not warned.is_empty() { <h3>"Rated below operating pressure"</h3> }
     for summary in warned key summary.section.seed {
       for warning in wording.warnings(summary) {
@@ -115,7 +115,7 @@ pub view Links(heading: Str, links: [Link]) {
   if not links.is_empty() { <h3>{heading}</h3> }
   for link in links {
     <Finding title={wording.link_title(link)} trace={:pipe(link.route)} is_urgent={link.is_open}>
-      if meeting.findings.is_unchecked(link) { <Unchecked/> }
+      if meeting.findings.unchecked_links.has(link) { <Unchecked/> }
       <div class="chips">
         for position in link.sections {
           <SectionChip summary={meeting.findings.summaries[position]}/>

@@ -47,7 +47,7 @@ pub view SectionCard(summary: Summary) {
     </label>
     <Boundaries summary={summary}/>
     <Breaks breaks={summary.breaks}/>
-    <Gaps gaps={meeting.findings.gaps_of(summary)}/>
+    <Gaps gaps={summary.unchecked_gaps}/>
     <Links heading="Bypasses" links={summary.links}/>
     <h3>"Concerns"</h3>
     if summary.concerns.is_empty() { <p class="muted">"None yet. Open a fitting to pin one."</p> }

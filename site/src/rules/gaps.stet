@@ -1,12 +1,13 @@
 // Finds where a missing operating pressure could hide a pressure break. A gap is a connected
 // stretch of pipe that has none, whether it's unassigned, out of scope or in a section.
+// unchecked.stet decides which of them are listed.
 import ./coloring { Coloring }
 import ./drawing { Drawing }
 import ./floods { Flood, pressure_in }
 import ./review { Review }
 
 // The sections that it meets have an operating pressure, and those that it includes have none.
-pub data Gap { key segments: List<Int>, meets: List<Int>, includes: List<Int>, is_unchecked: Bool }
+pub data Gap { key segments: List<Int>, meets: List<Int>, includes: List<Int>, could_hide_break: Bool }
 
 // The two segments share an end that isn't a boundary at a relief valve.
 pub spec fn adjoin(drawing: Drawing, review: Review, coloring: Coloring, a: Int, b: Int) -> Bool {
@@ -52,14 +53,14 @@ pub spec fn is_included(review: Review, coloring: Coloring, pipe: [Int], positio
   0 <= position < review.sections.size and (any i in pipe { coloring.owner(i) == position })
 }
 
-// It isn't checked if it meets two different pressures, or meets any and includes named pipe.
+// It could hide a break if it meets two different pressures, or meets any and includes named pipe.
 pub spec fn is_true(drawing: Drawing, review: Review, coloring: Coloring, gap: Gap) -> Bool {
   is_whole(drawing, review, coloring, gap.segments)
     and (every position: Int {
       gap.meets.has(position) == is_met(drawing, review, coloring, gap.segments, position)
         and gap.includes.has(position) == is_included(review, coloring, gap.segments, position)
     })
-    and gap.is_unchecked == (any a in gap.meets {
+    and gap.could_hide_break == (any a in gap.meets {
       gap.includes.size > 0
         or (any b in gap.meets {
           review.sections.get(a)?.operating_pressure != review.sections.get(b)?.operating_pressure
@@ -130,8 +131,8 @@ fn gap_at(drawing: Drawing, review: Review, coloring: Coloring, start: Int) -> G
   }
 
   pressures = meets.map(position => review.sections[position].operating_pressure)
-  is_unchecked = pressures.any(it => it != pressures[0] or not includes.is_empty())
-  Gap { segments, meets, includes, is_unchecked }
+  could_hide_break = pressures.any(it => it != pressures[0] or not includes.is_empty())
+  Gap { segments, meets, includes, could_hide_break }
 }
 
 pub fn Gap.sections(self) -> List<Int> { (@meets + @includes).sorted() }
@@ -174,7 +175,7 @@ pub spec fn is_between_pressures(
     and first != second
 }
 
-pub proof fn is_found_unchecked(
+pub proof fn is_found_between_pressures(
   drawing: Drawing,
   review: Review,
   coloring: Coloring,
@@ -185,7 +186,7 @@ pub proof fn is_found_unchecked(
 ) {
   require reports_all(drawing, review, coloring, found)
   require is_between_pressures(drawing, review, coloring, a, route, b)
-  claim any gap in found { gap.segments.has(route[0]) and gap.is_unchecked }
+  claim any gap in found { gap.segments.has(route[0]) and gap.could_hide_break }
 
   prove every gap in found {
     if gap.segments.has(route[0]) { gap.segments.has(route[route.size - 1]) }

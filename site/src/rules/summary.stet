@@ -4,6 +4,7 @@ import ./breaks { Break }
 import ./coloring { Coloring }
 import ./drawing { Drawing, Fitting }
 import ./exposure { Exposure }
+import ./gaps { Gap }
 import ./links { Link }
 import ./pins { Concern, Pressure, Rating, by_urgency }
 import ./ratings
@@ -33,6 +34,7 @@ pub data Summary {
   concerns: List<Concern>,
   links: List<Link>,
   breaks: List<Break>,
+  unchecked_gaps: List<Gap>,
   threats: List<Text>,  // The unprotected breaks that put its pipe at risk.
 }
 
@@ -122,6 +124,14 @@ pub spec fn has_own_breaks(
     })
 }
 
+// Of the gaps that aren't checked, a summary has just those that meet or include its section.
+pub spec fn has_own_gaps(unchecked_gaps: [Gap], position: Int, summary: Summary) -> Bool {
+  every gap: Gap {
+    summary.unchecked_gaps.has(gap)
+      == (unchecked_gaps.has(gap) and (gap.meets.has(position) or gap.includes.has(position)))
+  }
+}
+
 pub spec fn has_own_borders(coloring: Coloring, position: Int, summary: Summary) -> Bool {
   boundaries = summary.items.filter(it => it.is_boundary)
   summary.borders.size == boundaries.size
@@ -136,6 +146,7 @@ pub fn summarize(
   coloring: Coloring,
   all_links: [Link],
   all_breaks: [Break],
+  unchecked_gaps: [Gap],
   position: Int,
 ) -> Summary {
   proved require exposure.has_own_seed(coloring, position)
@@ -144,6 +155,7 @@ pub fn summarize(
   claim has_own_pins(drawing, coloring, review, position, result)
   claim has_own_links(all_links, position, result)
   claim has_own_breaks(coloring, all_breaks, position, result)
+  claim has_own_gaps(unchecked_gaps, position, result)
   claim has_own_borders(coloring, position, result)
   claim has_true_status(
     drawing, coloring, review, all_links, all_breaks, position, result.status, result.unreviewed,
@@ -170,6 +182,7 @@ pub fn summarize(
       .map(it => borders.border(coloring, position, it.fitting.tag)),
     links: all_links.filter(link => link.sections.has(position)),
     breaks: all_breaks.filter(it => it.high.section == position or it.reaches(segments)),
+    unchecked_gaps: unchecked_gaps.filter(gap => gap.sections().has(position)),
     threats: breaks.threats(all_breaks, segments),
     section,
     segments,

@@ -16,16 +16,18 @@ import ./review { Review }
 import ./scope { Aside, Reason }
 import ./sign_offs { figures_stand, has_true_status, was_all_seen }
 import ./summary {
-  Item, Summary, accepted_each_shortfall, has_own_borders, has_own_breaks, has_own_links,
-  has_own_pins, has_true_exposure, is_faithful, item, summarize,
+  Item, Summary, accepted_each_shortfall, has_own_borders, has_own_breaks, has_own_gaps,
+  has_own_links, has_own_pins, has_true_exposure, is_faithful, item, summarize,
 }
+import ./unchecked
 
 pub data Survey {
   coloring: Coloring,
   summaries: List<Summary>,
   links: List<Link>,
   breaks: List<Break>,
-  gaps: List<Gap>,
+  unchecked_links: List<Link>,
+  unchecked_gaps: List<Gap>,
   unassigned: List<List<Int>>,
   out_of_scope: List<Aside>,
   unassigned_items: List<Item>,
@@ -93,7 +95,15 @@ pub fn Survey.new(drawing: Drawing, review: Review) -> Survey {
     has_own_breaks(result.coloring, result.breaks, position, summary)
   }
 
-  claim gaps.reports_all(drawing, review, result.coloring, result.gaps)
+  claim unchecked.lists_links(review, result.links, result.breaks, result.unchecked_links)
+  claim if gaps.find(drawing, review, result.coloring) returns found {
+    gaps.reports_all(drawing, review, result.coloring, found)
+      and unchecked.lists_gaps(found, result.unchecked_links, result.unchecked_gaps)
+  }
+
+  claim every position, summary in result.summaries {
+    has_own_gaps(result.unchecked_gaps, position, summary)
+  }
 
   claim every position, summary in result.summaries {
     has_own_borders(result.coloring, position, summary)
@@ -149,9 +159,13 @@ pub fn Survey.new(drawing: Drawing, review: Review) -> Survey {
   }
 
   all_breaks = breaks.find(drawing, review, coloring)
+  unchecked_links = unchecked.among_links(review, all_links, all_breaks)
+  unchecked_gaps = unchecked.among_gaps(gaps.find(drawing, review, coloring), unchecked_links)
   var summaries = List<Summary>()
   for position in 0..review.sections.size {
-    summaries.push(summarize(drawing, review, coloring, all_links, all_breaks, position))
+    summaries.push(
+      summarize(drawing, review, coloring, all_links, all_breaks, unchecked_gaps, position)
+    )
   }
 
   unassigned = branches.unassigned(coloring, review.exclusions)
@@ -160,7 +174,8 @@ pub fn Survey.new(drawing: Drawing, review: Review) -> Survey {
     summaries,
     links: all_links,
     breaks: all_breaks,
-    gaps: gaps.find(drawing, review, coloring),
+    unchecked_links,
+    unchecked_gaps,
     unassigned,
     out_of_scope: scope.out_of_scope(coloring, review.exclusions),
     unassigned_items: drawing.fittings
@@ -326,73 +341,20 @@ pub fn Survey.is_out_of_scope(self, tag: Str) -> Bool {
 
 pub fn Survey.open_links(self) -> List<Link> { @links.filter(link => link.is_open) }
 
-// The bypass has a boundary and joins different operating pressures, and no break is on its pipe.
-pub spec fn escapes_check(survey: Survey, link: Link) -> Bool {
-  not link.is_open
-    and (any a in link.sections {
-      any b in link.sections {
-        survey.summaries.get(a)?.section.operating_pressure is some(high)
-          and survey.summaries.get(b)?.section.operating_pressure is some(low)
-          and low < high
-      }
-    })
-    and (every it in survey.breaks { not link.route.has(it.high.segment) })
-}
-
-pub fn Survey.is_unchecked(self, link: Link) -> Bool {
-  claim result == escapes_check(self, link)
-
-  pressures = link.sections.filter_map(position => @summaries[position].section.operating_pressure)
-  not link.is_open
-    and pressures.any(pressure => pressure != pressures[0])
-    and not @breaks.any(it => link.route.has(it.high.segment))
-}
-
-// The gap is wholly on a bypass that already says that it isn't checked.
-pub spec fn is_said_by_bypass(survey: Survey, gap: Gap) -> Bool {
-  any link in survey.links {
-    escapes_check(survey, link) and (every i in gap.segments { link.route.has(i) })
-  }
-}
-
-// The gaps that are findings.
-pub fn Survey.listed_gaps(self) -> List<Gap> {
-  claim every gap: Gap {
-    result.has(gap) == (@gaps.has(gap) and gap.is_unchecked and not is_said_by_bypass(self, gap))
-  }
-
-  bypassing = @links.filter(link => @is_unchecked(link))
-  @gaps.filter(
-    gap => gap.is_unchecked and not bypassing.any(link => gap.segments.all(i => link.route.has(i)))
-  )
-}
-
-pub fn Survey.gaps_of(self, summary: Summary) -> List<Gap> {
-  claim if @listed_gaps() returns listed {
-    every gap: Gap {
-      result.has(gap)
-        == (listed.has(gap)
-          and (gap.meets.has(summary.number - 1) or gap.includes.has(summary.number - 1)))
-    }
-  }
-
-  @listed_gaps().filter(gap => gap.sections().has(summary.number - 1))
-}
-
 // The harm to rule out is two operating pressures with only a gap between them, and nothing said.
 // It makes no difference how many boundaries the route passes, or whose pipe it is.
 pub proof fn no_gap_is_left_unsaid(drawing: Drawing, review: Review, a: Int, route: [Int], b: Int) {
   require route.size > 0
   claim if Survey(drawing, review) returns survey
-      and gaps.is_between_pressures(drawing, review, survey.coloring, a, route, b)
-      and survey.listed_gaps() returns listed {
-    (any gap in listed { gap.segments.has(route[0]) })
-      or (any link in survey.links { link.route.has(route[0]) and escapes_check(survey, link) })
+      and gaps.is_between_pressures(drawing, review, survey.coloring, a, route, b) {
+    (any gap in survey.unchecked_gaps { gap.segments.has(route[0]) })
+      or (any link in survey.unchecked_links { link.route.has(route[0]) })
   }
 
   if Survey(drawing, review) returns survey
-      and gaps.is_between_pressures(drawing, review, survey.coloring, a, route, b) {
-    gaps.is_found_unchecked(drawing, review, survey.coloring, survey.gaps, a, route, b)
+      and gaps.is_between_pressures(drawing, review, survey.coloring, a, route, b)
+      and gaps.find(drawing, review, survey.coloring) returns found {
+    gaps.is_found_between_pressures(drawing, review, survey.coloring, found, a, route, b)
   }
 }
 
@@ -415,7 +377,7 @@ pub proof fn no_bypass_holds_pressure_unsaid(
       and review.sections[second].operating_pressure is some(low)
       and low < high {
     (any it in survey.breaks { drawing.pipes[it.high.segment].line == line })
-      or (any link in survey.links { link.route.has(a) and escapes_check(survey, link) })
+      or (any link in survey.unchecked_links { link.route.has(a) })
   }
 
   if Survey(drawing, review) returns survey
@@ -430,9 +392,6 @@ pub proof fn no_bypass_holds_pressure_unsaid(
         and link.sections.has(first)
         and link.sections.has(second)
     }
-
-    prove survey.summaries[first].section == review.sections[first]
-    prove survey.summaries[second].section == review.sections[second]
   }
 }
 
@@ -443,9 +402,9 @@ pub fn Survey.is_complete(self) -> Bool {
 // How many things need attention, beyond the sections that are waiting their turn.
 pub fn Survey.problem_count(self) -> Int {
   @open_links().size
-    + @links.count(link => @is_unchecked(link))
+    + @unchecked_links.size
     + @breaks.count(it => it.verdict.is_finding)
-    + @listed_gaps().size
+    + @unchecked_gaps.size
     + @unassigned.size
     + @idle_boundaries.size
     + @summaries.count(it => it.is_underrated())

@@ -232,5 +232,5 @@ test "a bypass with no break on it is unchecked just if it joins two pressures t
   review.change_section("G-503.2", :operating_pressure(spool))
   review.change_section("G-600.1", :operating_pressure(outlet))
   survey = Survey(sheet, review)
-  expect survey.links.map(link => survey.is_unchecked(link)) == [is_unchecked]
+  expect survey.links.map(link => survey.unchecked_links.has(link)) == [is_unchecked]
 }

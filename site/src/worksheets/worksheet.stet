@@ -36,14 +36,15 @@ const capacity = Fact {
 
 pub fn Worksheet.new(survey: Survey, summary: Summary) -> Worksheet {
   // No bypass, pressure break, gap, concern or fitting of the section is left off its sheet.
-  spec next = if survey.gaps_of(summary).is_empty() { 2 } else { 3 }
+  spec next = if summary.unchecked_gaps.is_empty() { 2 } else { 3 }
   claim result.listings.size >= next + 2
   claim result.listings[0].title == "Bypasses"
     and result.listings[0].rows.size == summary.links.size
   claim result.listings[1].title == "Pressure breaks"
     and lists_breaks(result.listings[1], summary.breaks)
-  claim if survey.gaps_of(summary) returns gaps and gaps.size > 0 {
-    result.listings[2].title == wording.unchecked and result.listings[2].rows.size == gaps.size
+  claim if summary.unchecked_gaps.size > 0 {
+    result.listings[2].title == wording.unchecked
+      and result.listings[2].rows.size == summary.unchecked_gaps.size
   }
 
   claim result.listings[next].title == "Concerns"
@@ -81,7 +82,7 @@ pub fn Worksheet.new(survey: Survey, summary: Summary) -> Worksheet {
       rows: summary.borders.map(it => [it.tag, wording.beyond(survey, it)]),
     },
   ]
-  gaps = survey.gaps_of(summary)
+  gaps = summary.unchecked_gaps
   if not gaps.is_empty() {
     listings.insert(2, Listing {
       title: wording.unchecked,
@@ -235,7 +236,7 @@ fn set_point_row(item: Item) -> List<Text>? {
 fn link_row(survey: Survey, link: Link) -> List<Text> {
   joined = link.sections.map(position => survey.summaries[position].title())
   var detail = wording.link_detail(link)
-  if survey.is_unchecked(link) { detail += " {wording.unchecked}." }
+  if survey.unchecked_links.has(link) { detail += " {wording.unchecked}." }
   [wording.link_title(link), wording.listed(joined), detail]
 }
 
