@@ -5,6 +5,7 @@ import ./rules/drawing { Fitting }
 import ./rules/review { Section }
 import ./rules/station { sheet }
 import ./rules/summary { Summary }
+import ./rules/tally
 
 pub table Tool | label: Str        | hint: Str {
   inspect      | "Inspect and pin" | "Click a valve or a meter to pin a rating or a concern, or a pipe to open its section."
@@ -38,7 +39,7 @@ pub type Trace = pipe(List<Int>) | pressure_break(Text) | gap(List<Int>)
 var asked_to_trace: Trace? = none
 
 pub live traced: List<Int>? = match @asked_to_trace {
-  some(:pipe(segments)) if meeting.findings.has_finding(segments) => segments
+  some(:pipe(segments)) if tally.has_finding(meeting.findings, segments) => segments
   some(:pressure_break(tag)) => meeting.findings.breaks.first_where(it => it.tag == tag)?.risk.pipe
   some(:gap(segments)) if meeting.findings.unchecked_gaps.any(it => it.segments == segments) =>
     segments

@@ -4,6 +4,7 @@ import ../desk { Tab }
 import ../meeting
 import ../rules/pins { by_urgency }
 import ../rules/station { sheet }
+import ../rules/tally
 import ./agenda { Agenda }
 import ./concerns { ConcernList }
 import ./findings { Findings }
@@ -38,7 +39,7 @@ pub view Panel() {
 fn count(tab: Tab) -> Int {
   match tab {
     :sections => meeting.current.sections.size
-    :findings => meeting.findings.problem_count()
+    :findings => tally.count_findings(meeting.findings)
     :concerns => meeting.current.concerns.count(concern => not concern.is_closed)
   }
 }
