@@ -8,7 +8,7 @@ import ./wording
 pub view Coverage() {
   survey = meeting.findings
   unassigned = survey.unassigned.sum(branch => branch.size)
-  out_of_scope = meeting.out_of_scope.size
+  out_of_scope = meeting.pipe_out_of_scope.size
   reviewed = survey.summaries.sum(it => it.reviewed_count())
   open_links = survey.open_links()
 

@@ -102,8 +102,7 @@ fn inspect_pipe(segment: Int) {
     open_section(owner.section.seed)
   } else if meeting.findings.unassigned.first_where(it => it.has(segment)) is some(branch) {
     show_finding(branch)
-  } else if meeting.findings.out_of_scope.first_where(it => it.segments.has(segment))
-      is some(aside) {
+  } else if meeting.findings.asides.first_where(it => it.segments.has(segment)) is some(aside) {
     show_finding(aside.segments)
   }
 }

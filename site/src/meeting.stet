@@ -27,7 +27,7 @@ var history = undo.History<Review>.new()
 
 pub live current = if @is_inherited { @inherited.value } else { @saved.value }
 pub live findings = Survey(sheet, @current)
-pub live out_of_scope = @findings.pipe_out_of_scope()
+pub live pipe_out_of_scope = @findings.pipe_out_of_scope()
 pub live is_unsaved = @saved.has_failed
 pub live is_example = @current == example.half_done
 pub live can_undo = @history.can_undo()

@@ -84,21 +84,15 @@ pub fn beyond(survey: Survey, border: Border) -> Text {
       pressure = other.section.operating_pressure.map(it => "at {barg(it)}")
       "{other.title()}, {pressure else "with no operating pressure recorded"}"
     }
-    :unassigned => {
-      aside = survey.pipe_out_of_scope().map(index => sheet.pipes[index].segment)
-      if aside.any(it => it.ends_at(:fitting(border.tag))) {
-        "Pipe that's out of scope"
-      } else {
-        "Unassigned pipe"
-      }
-    }
+    :unassigned => "Unassigned pipe"
+    :out_of_scope => "Pipe that's out of scope"
     :itself => "This section itself"
   }
 }
 
 // What a complete review has been through.
 pub fn every_pipe(survey: Survey) -> Str {
-  if survey.out_of_scope.is_empty() { "Every pipe" } else { "Every pipe in scope" }
+  if survey.asides.is_empty() { "Every pipe" } else { "Every pipe in scope" }
 }
 
 pub fn link_title(link: Link) -> Text {

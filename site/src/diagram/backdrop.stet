@@ -24,14 +24,14 @@ pub view Pipework() {
     for segment in 0..sheet.pipes.size {
       <path
         class="pipe"
-        class.grayed={meeting.out_of_scope.has(segment)}
+        class.grayed={meeting.pipe_out_of_scope.has(segment)}
         d={paths.of_segment(segment)}
       />
     }
     for at in sheet.junctions key at {
       <circle
         class="junction"
-        class.grayed={is_grayed(meeting.out_of_scope, :junction(at))}
+        class.grayed={is_grayed(meeting.pipe_out_of_scope, :junction(at))}
         cx={at.x}
         cy={at.y}
         r="4"
@@ -41,14 +41,14 @@ pub view Pipework() {
 }
 
 // A fitting or a junction is grayed out along with the last of its pipes.
-pub fn is_grayed(out_of_scope: [Int], joint: Joint) -> Bool {
-  gray = out_of_scope.count(index => sheet.pipes[index].segment.ends_at(joint))
+pub fn is_grayed(pipe_out_of_scope: [Int], joint: Joint) -> Bool {
+  gray = pipe_out_of_scope.count(index => sheet.pipes[index].segment.ends_at(joint))
   gray > 0 and gray == sheet.pipes.count(pipe => pipe.segment.ends_at(joint))
 }
 
 view Legend() {
   area = station.legend
-  has_gray = not meeting.out_of_scope.is_empty()
+  has_gray = not meeting.pipe_out_of_scope.is_empty()
 
   // The rows close up to make room for a fifth.
   rows = if has_gray { [13, 35, 56, 77] } else { [17, 45, 73, 96] }

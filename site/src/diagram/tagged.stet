@@ -17,7 +17,7 @@ pub view Tagged(fitting: Fitting, is_lowest: Bool) {
   >
     if is_unprotected { <path class="unprotected" d={hazard}/> }
     if meeting.current.boundaries.has(fitting.tag) { <circle class="boundary" r="17"/> }
-    <g class.grayed={is_grayed(meeting.out_of_scope, :fitting(fitting.tag))}>
+    <g class.grayed={is_grayed(meeting.pipe_out_of_scope, :fitting(fitting.tag))}>
       <Symbol kind={fitting.kind} heading={fitting.heading}/>
       <text class="tag" x={offset.x} y={offset.y}>{fitting.tag}</text>
     </g>

@@ -19,7 +19,7 @@ fn point_away(segment: Int) {
 }
 
 fn description(segment: Int) -> Text {
-  bare = if meeting.out_of_scope.has(segment) { "out of scope" } else { "unassigned" }
+  bare = if meeting.pipe_out_of_scope.has(segment) { "out of scope" } else { "unassigned" }
   owner = meeting.findings.owner(segment)?.title() else bare
   "{sheet.line_of(segment).service}, {sheet.pipes[segment].segment.id} ({owner})"
 }

@@ -92,8 +92,8 @@ view Unreviewed() {
 }
 
 view OutOfScope() {
-  if not meeting.findings.out_of_scope.is_empty() { <h3>"Out of scope"</h3> }
-  for aside in meeting.findings.out_of_scope {
+  if not meeting.findings.asides.is_empty() { <h3>"Out of scope"</h3> }
+  for aside in meeting.findings.asides {
     title = wording.services(aside.segments)
     <Finding title={title} trace={:pipe(aside.segments)}>
       <p class="muted">{wording.segment_ids(aside.segments)}</p>

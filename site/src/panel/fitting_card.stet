@@ -4,6 +4,7 @@ import ../desk
 import ../diagram/symbol { Symbol }
 import ../meeting
 import ../rules/drawing { Fitting }
+import ../rules/scope
 import ./badges { SectionChip }
 import ./concerns { ConcernList, NewConcern }
 import ./pressure_field { PressureField }
@@ -28,11 +29,10 @@ pub view FittingCard(fitting: Fitting) {
       </div>
     </div>
     <div class="chips">
-      for owner in owners key owner.section.seed { <SectionChip summary={owner}/> }
-      if meeting.findings.is_out_of_scope(fitting.tag) {
-        <span class="muted">"It's out of scope."</span>
-      } else if owners.is_empty() {
-        <span class="muted">"It isn't in any section yet."</span>
+      match scope.placement(meeting.findings.coloring, meeting.current.exclusions, fitting.tag) {
+        :in_section => for owner in owners key owner.section.seed { <SectionChip summary={owner}/> }
+        :unassigned => <span class="muted">"It isn't in any section yet."</span>
+        :out_of_scope => <span class="muted">"It's out of scope."</span>
       }
     </div>
     if fitting.kind.can_be_boundary {

@@ -1,15 +1,17 @@
 // Finds what lies beyond each of a section's boundaries, and the boundaries that divide nothing.
+import ./branches
 import ./coloring { Coloring }
 import ./drawing { Drawing }
 import ./piping { Joint }
+import ./scope { Exclusion }
 
-pub type Beyond = section(Int) | unassigned | itself
+pub type Beyond = section(Int) | unassigned | out_of_scope | itself
 
 pub data Border { key tag: Text, beyond: Beyond }
 
 // What's beyond has pipe that ends at the fitting, and is the section itself only if nothing else
 // has.
-pub spec fn is_true(coloring: Coloring, section: Int, it: Border) -> Bool {
+pub spec fn is_true(coloring: Coloring, exclusions: [Exclusion], section: Int, it: Border) -> Bool {
   segments = coloring.piping.segments
   match it.beyond {
     :section(other) => other != section
@@ -17,7 +19,10 @@ pub spec fn is_true(coloring: Coloring, section: Int, it: Border) -> Bool {
         segment.ends_at(:fitting(it.tag)) and coloring.owner(i) == other
       })
     :unassigned => any i, segment in segments {
-      segment.ends_at(:fitting(it.tag)) and coloring.owner(i) is none
+      segment.ends_at(:fitting(it.tag)) and branches.is_left(coloring, exclusions, i)
+    }
+    :out_of_scope => any i, segment in segments {
+      segment.ends_at(:fitting(it.tag)) and scope.is_out_of_scope(coloring, exclusions, i)
     }
     :itself => every i, segment in segments {
       if segment.ends_at(:fitting(it.tag)) { coloring.owner(i) == section }
@@ -25,12 +30,16 @@ pub spec fn is_true(coloring: Coloring, section: Int, it: Border) -> Bool {
   }
 }
 
-pub fn border(coloring: Coloring, section: Int, tag: Str) -> Border {
-  claim result.tag == tag and is_true(coloring, section, result)
+pub fn border(coloring: Coloring, exclusions: [Exclusion], section: Int, tag: Str) -> Border {
+  claim result.tag == tag and is_true(coloring, exclusions, section, result)
 
   for index, segment in coloring.piping.segments {
     if not segment.ends_at(:fitting(tag)) { continue }
-    other = coloring.owner(index) else return Border { tag, beyond: :unassigned }
+    other = coloring.owner(index) else {
+      is_set_aside = scope.covers(exclusions, segment.id)
+      return Border { tag, beyond: if is_set_aside { :out_of_scope } else { :unassigned } }
+    }
+
     if other != section { return Border { tag, beyond: :section(other) } }
   }
 

@@ -7,7 +7,12 @@ import ./floods { Flood, pressure_in }
 import ./review { Review }
 
 // The sections that it meets have an operating pressure, and those that it includes have none.
-pub data Gap { key segments: List<Int>, meets: List<Int>, includes: List<Int>, could_hide_break: Bool }
+pub data Gap {
+  key segments: List<Int>,
+  meets: List<Int>,
+  includes: List<Int>,
+  could_hide_break: Bool,
+}
 
 // The two segments share an end that isn't a boundary at a relief valve.
 pub spec fn adjoin(drawing: Drawing, review: Review, coloring: Coloring, a: Int, b: Int) -> Bool {

@@ -56,9 +56,9 @@ pub proof fn each_segment_is_listed_once(drawing: Drawing, review: Review, segme
   claim if Survey(drawing, review) returns survey {
     (if survey.coloring.owner(segment) is none { 0 } else { 1 })
           + survey.unassigned.count(branch => branch.has(segment))
-          + survey.out_of_scope.count(it => it.segments.has(segment))
+          + survey.asides.count(it => it.segments.has(segment))
         == 1
-      and (every it in survey.out_of_scope { not it.exclusion.reason.is_blank() })
+      and (every it in survey.asides { not it.exclusion.reason.is_blank() })
   }
 }
 
@@ -76,7 +76,7 @@ pub proof fn a_branch_comes_back(
       and with_set_aside(drawing, review, branch, reason) returns changed
       and Survey(drawing, changed) returns after {
     every segment in branch {
-      any it in after.out_of_scope {
+      any it in after.asides {
         it.segments.has(segment)
           and it.exclusion.reason == reason
           and identical(with_brought_back(changed, it), review)
@@ -98,7 +98,7 @@ pub proof fn a_branch_comes_back(
     prove added.segments.has(drawing.pipes[branch[0]].segment.id)
     prove not review.exclusions.has(added)
     prove identical(changed.exclusions.filter(it => it != added), review.exclusions)
-    prove every it in after.out_of_scope {
+    prove every it in after.asides {
       if it.exclusion == added { identical(with_brought_back(changed, it), review) }
     }
   }

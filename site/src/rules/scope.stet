@@ -1,6 +1,9 @@
-// Pipe that the meeting has set aside, because another review covers it.
+// Pipe that the meeting has set aside, because another review covers it. Pipe that no section has
+// is either out of scope or unassigned, and never both.
 import json { Json }
 import ./coloring { Coloring }
+import ./piping { Joint }
+import ./ratings
 
 pub const longest_reason = 200
 
@@ -31,6 +34,10 @@ pub spec fn excludes(coloring: Coloring, exclusion: Exclusion, segment: Int) -> 
     and exclusion.segments.has(coloring.piping.segments[segment].id)
 }
 
+pub spec fn is_out_of_scope(coloring: Coloring, exclusions: [Exclusion], segment: Int) -> Bool {
+  any it in exclusions { excludes(coloring, it, segment) }
+}
+
 // Each segment that was set aside and has no section is listed with the reason that it was given,
 // and no other is listed.
 pub spec fn reports_all(coloring: Coloring, exclusions: [Exclusion], found: [Aside]) -> Bool {
@@ -48,7 +55,7 @@ pub spec fn reports_all(coloring: Coloring, exclusions: [Exclusion], found: [Asi
     })
 }
 
-pub fn out_of_scope(coloring: Coloring, exclusions: [Exclusion]) -> List<Aside> {
+pub fn asides(coloring: Coloring, exclusions: [Exclusion]) -> List<Aside> {
   claim reports_all(coloring, exclusions, result)
   claim every i in 0..coloring.piping.segments.size {
     result.count(it => it.segments.has(i)) == exclusions.count(it => excludes(coloring, it, i))
@@ -72,4 +79,26 @@ fn bare_pipe(coloring: Coloring, exclusion: Exclusion) -> List<Int> {
   }
 
   found
+}
+
+// Where a fitting and its pins are listed.
+pub type Placement = in_section | unassigned | out_of_scope
+
+// A fitting is in a section if any of its pipe is, and is out of scope only if all of its pipe is.
+pub fn placement(coloring: Coloring, exclusions: [Exclusion], tag: Str) -> Placement {
+  claim (result == :in_section)
+    == (any position in 0..coloring.seeds.size { ratings.touches(coloring, position, tag) })
+  claim (result == :out_of_scope) == (every i, segment in coloring.piping.segments {
+    if segment.ends_at(:fitting(tag)) { is_out_of_scope(coloring, exclusions, i) }
+  })
+
+  joint = Joint.fitting(tag)
+  var has_unassigned_pipe = false
+  for index, segment in coloring.piping.segments {
+    if not segment.ends_at(joint) { continue }
+    if coloring.owner(index) is not none { return :in_section }
+    if not covers(exclusions, segment.id) { has_unassigned_pipe = true }
+  }
+
+  if has_unassigned_pipe { :unassigned } else { :out_of_scope }
 }

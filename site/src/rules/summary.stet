@@ -132,11 +132,17 @@ pub spec fn has_own_gaps(unchecked_gaps: [Gap], position: Int, summary: Summary)
   }
 }
 
-pub spec fn has_own_borders(coloring: Coloring, position: Int, summary: Summary) -> Bool {
+pub spec fn has_own_borders(
+  coloring: Coloring,
+  review: Review,
+  position: Int,
+  summary: Summary,
+) -> Bool {
   boundaries = summary.items.filter(it => it.is_boundary)
   summary.borders.size == boundaries.size
     and (every i, it in summary.borders {
-      it.tag == boundaries[i].fitting.tag and borders.is_true(coloring, position, it)
+      it.tag == boundaries[i].fitting.tag
+        and borders.is_true(coloring, review.exclusions, position, it)
     })
 }
 
@@ -156,7 +162,7 @@ pub fn summarize(
   claim has_own_links(all_links, position, result)
   claim has_own_breaks(coloring, all_breaks, position, result)
   claim has_own_gaps(unchecked_gaps, position, result)
-  claim has_own_borders(coloring, position, result)
+  claim has_own_borders(coloring, review, position, result)
   claim has_true_status(
     drawing, coloring, review, all_links, all_breaks, position, result.status, result.unreviewed,
   )
@@ -179,7 +185,7 @@ pub fn summarize(
     ),
     borders: items
       .filter(it => it.is_boundary)
-      .map(it => borders.border(coloring, position, it.fitting.tag)),
+      .map(it => borders.border(coloring, review.exclusions, position, it.fitting.tag)),
     links: all_links.filter(link => link.sections.has(position)),
     breaks: all_breaks.filter(it => it.high.section == position or it.reaches(segments)),
     unchecked_gaps: unchecked_gaps.filter(gap => gap.sections().has(position)),

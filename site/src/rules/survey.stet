@@ -8,14 +8,13 @@ import ./coloring { Coloring }
 import ./drawing { Drawing }
 import ./gaps { Gap }
 import ./links { Link }
-import ./pins { Concern, by_urgency }
-import ./ratings
 import ./review { Review }
 import ./scope { Aside }
+import ./sectionless { Pins, has_all_placed }
 import ./sign_offs { figures_stand, has_true_status, was_all_seen }
 import ./summary {
-  Item, Summary, accepted_each_shortfall, has_own_borders, has_own_breaks, has_own_gaps,
-  has_own_links, has_own_pins, has_true_exposure, is_faithful, item, summarize,
+  Summary, accepted_each_shortfall, has_own_borders, has_own_breaks, has_own_gaps, has_own_links,
+  has_own_pins, has_true_exposure, is_faithful, summarize,
 }
 import ./unchecked
 
@@ -27,9 +26,9 @@ pub data Survey {
   unchecked_links: List<Link>,
   unchecked_gaps: List<Gap>,
   unassigned: List<List<Int>>,
-  out_of_scope: List<Aside>,
-  unassigned_items: List<Item>,
-  unassigned_concerns: List<Concern>,
+  asides: List<Aside>,
+  unassigned_pins: Pins,
+  out_of_scope_pins: Pins,
   idle_boundaries: List<IdleBoundary>,
 }
 
@@ -59,24 +58,15 @@ pub fn Survey.new(drawing: Drawing, review: Review) -> Survey {
 
   claim every branch in result.unassigned { branches.is_bare(result.coloring, branch) }
 
-  claim scope.reports_all(result.coloring, review.exclusions, result.out_of_scope)
+  claim scope.reports_all(result.coloring, review.exclusions, result.asides)
   claim every segment in 0..drawing.pipes.size {
-    result.out_of_scope.count(it => it.segments.has(segment))
+    result.asides.count(it => it.segments.has(segment))
       == review.exclusions.count(it => scope.excludes(result.coloring, it, segment))
   }
 
-  // A pin that no section lists is listed as unassigned, so none is left out.
-  claim every concern in review.concerns {
-    result.unassigned_concerns.has(concern) == is_unassigned(result.coloring, concern.tag)
-  }
-
-  claim every fitting in drawing.fittings {
-    is_unassigned(result.coloring, fitting.tag) == (any it in result.unassigned_items {
-      it.fitting == fitting
-        and it.rating == review.ratings.get(fitting.tag)
-        and it.set_point == review.set_points.get(fitting.tag)
-    })
-  }
+  // A pin that no section lists is listed as unassigned or as out of scope, so none is left out.
+  claim has_all_placed(drawing, review, result.coloring, :unassigned, result.unassigned_pins)
+  claim has_all_placed(drawing, review, result.coloring, :out_of_scope, result.out_of_scope_pins)
 
   claim if bypasses.find(result.coloring) returns found { links.reports_all(found, result.links) }
   claim links.reports_open(result.coloring, result.links)
@@ -104,7 +94,7 @@ pub fn Survey.new(drawing: Drawing, review: Review) -> Survey {
   }
 
   claim every position, summary in result.summaries {
-    has_own_borders(result.coloring, position, summary)
+    has_own_borders(result.coloring, review, position, summary)
   }
 
   claim every position, summary in result.summaries {
@@ -144,7 +134,7 @@ pub fn Survey.new(drawing: Drawing, review: Review) -> Survey {
   claim result.is_complete() == is_all_reviewed(drawing, result.coloring, review, result.breaks)
 
   // It leaves out "in scope" only when every pipe is in a section.
-  claim if result.is_complete() and result.out_of_scope.is_empty() {
+  claim if result.is_complete() and result.asides.is_empty() {
     every segment in 0..drawing.pipes.size { result.coloring.owner(segment) is not none }
   }
 
@@ -175,11 +165,9 @@ pub fn Survey.new(drawing: Drawing, review: Review) -> Survey {
     unchecked_links,
     unchecked_gaps,
     unassigned,
-    out_of_scope: scope.out_of_scope(coloring, review.exclusions),
-    unassigned_items: drawing.fittings
-      .filter(it => is_unassigned(coloring, it.tag))
-      .map(it => item(review, it, none)),
-    unassigned_concerns: by_urgency(review.concerns.filter(it => is_unassigned(coloring, it.tag))),
+    asides: scope.asides(coloring, review.exclusions),
+    unassigned_pins: sectionless.gather(drawing, review, coloring, :unassigned),
+    out_of_scope_pins: sectionless.gather(drawing, review, coloring, :out_of_scope),
     idle_boundaries: borders.idle_boundaries(drawing, coloring),
     coloring,
   }
@@ -201,33 +189,12 @@ pub spec fn is_all_reviewed(
     })
 }
 
-pub fn is_unassigned(coloring: Coloring, tag: Str) -> Bool {
-  claim result
-    == (every position in 0..coloring.seeds.size { not ratings.touches(coloring, position, tag) })
-
-  for position in 0..coloring.seeds.size {
-    if ratings.touches(coloring, position, tag) { return false }
-  }
-
-  true
-}
-
 // The section that a segment belongs to.
 pub fn Survey.owner(self, segment: Int) -> read Summary? {
   @summaries[try @coloring.owner(segment)]
 }
 
-pub fn Survey.pipe_out_of_scope(self) -> List<Int> { @out_of_scope.flat_map(it => it.segments) }
-
-// Whether all the pipe at a fitting is out of scope.
-pub fn Survey.is_out_of_scope(self, tag: Str) -> Bool {
-  aside = @pipe_out_of_scope()
-  for index, segment in @coloring.piping.segments {
-    if segment.ends_at(:fitting(tag)) and not aside.has(index) { return false }
-  }
-
-  true
-}
+pub fn Survey.pipe_out_of_scope(self) -> List<Int> { @asides.flat_map(it => it.segments) }
 
 pub fn Survey.open_links(self) -> List<Link> { @links.filter(link => link.is_open) }
 

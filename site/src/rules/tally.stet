@@ -19,6 +19,6 @@ pub fn has_finding(survey: Survey, segments: [Int]) -> Bool {
   survey.links.any(link => link.route == segments)
     or survey.idle_boundaries.any(it => it.sides == segments)
     or survey.unassigned.any(branch => branch == segments)
-    or survey.out_of_scope.any(it => it.segments == segments)
+    or survey.asides.any(it => it.segments == segments)
     or survey.summaries.any(it => it.status == :grown and it.unreviewed == segments)
 }

@@ -17,7 +17,12 @@ pub spec fn escapes_check(review: Review, all_breaks: [Break], link: Link) -> Bo
     and (every it in all_breaks { not link.route.has(it.high.segment) })
 }
 
-pub spec fn lists_links(review: Review, all_links: [Link], all_breaks: [Break], listed: [Link]) -> Bool {
+pub spec fn lists_links(
+  review: Review,
+  all_links: [Link],
+  all_breaks: [Break],
+  listed: [Link],
+) -> Bool {
   every link: Link {
     listed.has(link) == (all_links.has(link) and escapes_check(review, all_breaks, link))
   }
@@ -48,7 +53,9 @@ pub spec fn is_said_by_bypass(unchecked_links: [Link], gap: Gap) -> Bool {
 pub spec fn lists_gaps(all_gaps: [Gap], unchecked_links: [Link], listed: [Gap]) -> Bool {
   every gap: Gap {
     listed.has(gap)
-      == (all_gaps.has(gap) and gap.could_hide_break and not is_said_by_bypass(unchecked_links, gap))
+      == (all_gaps.has(gap)
+        and gap.could_hide_break
+        and not is_said_by_bypass(unchecked_links, gap))
   }
 }
 

@@ -26,8 +26,8 @@ fn Table.take_step(edit self, edit rng: random.Rng, turn: Int) {
       expect @review.set_aside(sheet, branch, reason)
       for segment in branch { @given[segment] = Given { turn, reason } }
     }
-    4 => if not survey.out_of_scope.is_empty() {
-      aside = survey.out_of_scope[rng.below(survey.out_of_scope.size)]
+    4 => if not survey.asides.is_empty() {
+      aside = survey.asides[rng.below(survey.asides.size)]
       @review.bring_back(aside.exclusion)
       given = copy @given[aside.segments[0]]
       @given.retain((_, it) => it != given)
@@ -114,7 +114,7 @@ test "the made-up meetings color some pipe that's set aside, join some to more, 
   for seed in 0..60 {
     review = played(u32(seed)).review
     survey = Survey(sheet, review)
-    for aside in survey.out_of_scope {
+    for aside in survey.asides {
       joined = reach(review.boundaries, aside.segments[0])
       if aside.segments.size < aside.exclusion.segments.size { seen.add("colored") }
       if survey.unassigned.any(branch => joined.has(branch[0])) { seen.add("joined") }

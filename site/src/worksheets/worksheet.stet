@@ -7,6 +7,7 @@ import ../rules/links { Link }
 import ../rules/pins { Concern, barg, figure }
 import ../rules/review { Review }
 import ../rules/scope { Aside }
+import ../rules/sectionless { Pins }
 import ../rules/station
 import ../rules/summary { Item, Summary }
 import ../rules/survey { Survey }
@@ -53,12 +54,12 @@ pub fn Worksheet.new(survey: Survey, summary: Summary) -> Worksheet {
     and lists_items(result.listings[next + 1], summary.items)
 
   // Pipe that's out of scope has its reason on every sheet. With none, there's no such table.
-  claim if survey.out_of_scope.is_empty() {
+  claim if survey.asides.is_empty() {
     every listing in result.listings { listing.title != "Out of scope" }
   } else {
     result.listings.last() is some(last)
       and last.title == "Out of scope"
-      and lists_reasons(last, survey.out_of_scope)
+      and lists_reasons(last, survey.asides)
   }
 
   var listings: List<Listing> = [
@@ -93,13 +94,13 @@ pub fn Worksheet.new(survey: Survey, summary: Summary) -> Worksheet {
 
   set_points = set_point_listing("Set points", summary.items)
   if not set_points.rows.is_empty() { listings.push(set_points) }
-  listings.append(sectionless_listings(survey, is_out_of_scope: false))
-  listings.append(sectionless_listings(survey, is_out_of_scope: true))
-  if not survey.out_of_scope.is_empty() {
+  listings.append(sectionless_listings(survey.unassigned_pins, "unassigned pipe"))
+  listings.append(sectionless_listings(survey.out_of_scope_pins, "pipe that's out of scope"))
+  if not survey.asides.is_empty() {
     listings.push(Listing {
       title: "Out of scope",
       headings: ["Branch", "Pipe segments", "Reason"],
-      rows: survey.out_of_scope.map(aside_row),
+      rows: survey.asides.map(aside_row),
     })
   }
 
@@ -191,15 +192,11 @@ fn extent_facts(survey: Survey, summary: Summary) -> List<Fact> {
 }
 
 // These pins have no sheet of their own, so they go on every one, as their pipe does.
-fn sectionless_listings(survey: Survey, is_out_of_scope: Bool) -> List<Listing> {
-  pipe = if is_out_of_scope { "pipe that's out of scope" } else { "unassigned pipe" }
-  items =
-    survey.unassigned_items.filter(it => survey.is_out_of_scope(it.fitting.tag) == is_out_of_scope)
-  concerns = survey.unassigned_concerns.filter(it => items.any(item => item.fitting.tag == it.tag))
+fn sectionless_listings(pins: Pins, pipe: Str) -> List<Listing> {
   listings = [
-    concern_listing("Concerns on {pipe}", concerns),
-    item_listing("Ratings on {pipe}", items.filter(it => it.rating is not none)),
-    set_point_listing("Set points on {pipe}", items),
+    concern_listing("Concerns on {pipe}", pins.concerns),
+    item_listing("Ratings on {pipe}", pins.items.filter(it => it.rating is not none)),
+    set_point_listing("Set points on {pipe}", pins.items),
   ]
   listings.filter(it => not it.rows.is_empty())
 }
