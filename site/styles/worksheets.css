@@ -25,15 +25,13 @@
 .worksheet table { width: 100%; margin: 0; font-size: inherit }
 .worksheet :is(th, td) { height: auto; padding: 3px 10px 3px 0; font-size: inherit; white-space: pre-line }
 .worksheet td:first-child { width: 6em }
+.worksheet td.wide { width: 24% }
 
 /* What's typed may be one long word, such as a link, and paper can't scroll. The least width keeps
    such a column from being squeezed until ordinary words are split. */
 .worksheet .typed { min-width: 9em; overflow-wrap: anywhere }
+.worksheet .verbatim { white-space: pre-wrap }
 .worksheet .whole { white-space: nowrap }
-
-.worksheet [data-title="Out of scope"] table { table-layout: fixed }
-.worksheet [data-title="Out of scope"] th:not(:last-child) { width: 24% }
-.worksheet [data-title="Out of scope"] td { white-space: pre-wrap }
 
 .signatures { display: flex; gap: 24px; margin-top: 40px; break-inside: avoid; break-before: avoid }
 .signatures span { flex: 1; border-top: 1px solid var(--faint-ink); color: var(--faint-ink) }

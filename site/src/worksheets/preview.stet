@@ -6,8 +6,9 @@ import ../diagram/plate { Plate }
 import ../meeting
 import ../rules/station
 import ../rules/summary { Summary }
+import ./listings { Listing }
 import ./tags { WithWholeTags }
-import ./worksheet { Listing, Worksheet, typed_columns }
+import ./worksheet { Worksheet }
 
 pub var is_open = false
 
@@ -74,23 +75,21 @@ view Sheet(summary: Summary) {
 
 view PrintedTable(listing: Listing) {
   <h3>
-    {listing.title} if listing.rows.is_empty() { ": none" }
+    {listing.topic.title} if listing.rows.is_empty() { ": none" }
   </h3>
   if listing.rows.is_empty() { return }
-  <div class="listing" data-title={listing.title}>
+  <div class="listing" data-title={listing.topic.title}>
     <table>
       <thead>
         <tr>
-          for heading in listing.headings { <th>{heading}</th> }
+          for column in listing.columns key column.heading { <th>{column.heading}</th> }
         </tr>
       </thead>
       <tbody>
         for i, row in listing.rows key i {
           <tr>
             for column, cell in row key column {
-              <td class.typed={typed_columns.has(listing.headings[column])}>
-                <WithWholeTags text={cell}/>
-              </td>
+              <td class={listing.columns[column].style.classes}><WithWholeTags text={cell}/></td>
             }
           </tr>
         }
