@@ -102,6 +102,18 @@ test "a figure stays on show during a press, and is recorded even if that's drag
   expect tab.attribute("Teal", "aria-pressed") == "false"
 }
 
+test "a field that's cleared or renamed stays so during a press" {
+  (field, typed) = each(("Operates at (barg)", ""), ("Section name", "Meters"))
+  tab = open_card("Meter runs", :mouse)
+  tab.type(field, typed)
+  tab.hover("Teal")
+  tab.pointer_down()
+  wait(1s)
+  expect tab.value(field) == typed and tab.is_disabled("Undo")
+  tab.pointer_up()
+  expect tab.value(field) == typed and tab.attribute("Teal", "aria-pressed") == "true"
+}
+
 test "on a phone, a tap on the foot of the card signs off the figure that was being typed" {
   tab = open_card("Preheater", :finger)
   tab.resize(390, 844)

@@ -16,18 +16,14 @@ fn as_pressure(entry: F64) -> Pressure? { json.try_decode<Pressure>("{entry}") }
 fn as_entry(pressure: Pressure) -> Entry { F64(pressure.units) / 100.0 }
 
 pub view PressureField(pressure: Pressure?, on.enter: Pressure?, ...input) {
-  // What was typed stays on show while it waits to be recorded.
-  var typed: Entry? = none, is_waiting = false
-  live shown = if @is_waiting { @typed } else { pressure.map(as_entry) }
+  live field = pressing.field(pressure.map(as_entry))
 
   fn record(entry: Entry?) {
-    (@typed, @is_waiting) = (entry, true)
-    await pressing.wait_for_click()
-    @is_waiting = false
+    await @field.hold(entry)
     await on.enter(if entry is some(it) { as_pressure(it) } else { none })
   }
 
-  <input inputmode="decimal" value={@shown} on.change={await record(value)} .../>
+  <input inputmode="decimal" value={@field.shown} on.change={await record(value)} .../>
 }
 
 test "every pressure is shown as the rest of the page writes it, and reads back as it was" {

@@ -35,6 +35,7 @@ pub view SectionCard(summary: Summary) {
     <Colors section={section}/>
     <LowestRating summary={summary}/>
     if wording.revisions(summary) is some(revisions) { <p class="alert warning">{revisions}</p> }
+    // Nothing else on the card follows from this, so recording it moves nothing and needn't wait.
     <label>
       "Design intent"
       <textarea
@@ -63,20 +64,18 @@ fn change(section: Section, what: SectionChange) {
 }
 
 view NameField(section: Section) {
-  // What was typed stays on show while it waits to be recorded.
-  var typed: Text? = none
+  // The card's breaks and bypasses have the name too, so a new one can change its length.
+  live field = pressing.field(section.name)
 
   <input
     id="section-name"
     aria-label="Section name"
     maxlength="60"
     autocomplete="off"
-    value={@typed else section.name}
+    value={@field.shown}
     on.focus={select_text(event.handle)}
     on.change={
-      @typed = value
-      await pressing.wait_for_click()
-      @typed = none
+      await @field.hold(value)
       change(section, :name(value))
     }
   />
@@ -143,31 +142,20 @@ view Boundaries(summary: Summary) {
 }
 
 view SignOff(summary: Summary) {
-  // A press takes the focus from a field, whose new figure may turn the button into its opposite.
-  // With an `on.pointerdown` here, that field wouldn't wait for the click.
-  var was_reviewed_at_press = false
-
   is_reviewed = summary.status == :reviewed
 
   <footer class="sign-off">
     <button on.click={preview.open(summary.section.seed)}>
       <Icon name={icons.file_text}/>"Worksheet"
     </button>
-    <button
+    <pressing.Toggle
+      is_on={is_reviewed}
       class.primary={not is_reviewed}
       disabled={summary.status == :open}
-      on.mousedown={@was_reviewed_at_press = is_reviewed}
-      on.click={
-        reopens = if event.click_count == 0 { is_reviewed } else { @was_reviewed_at_press }
-
-        // The second click of a double click would take back the first.
-        if event.click_count < 2 {
-          if reopens { change(summary.section, :reopened) } else { mark_as_reviewed(summary) }
-        }
-      }
+      on.press={if value { change(summary.section, :reopened) } else { mark_as_reviewed(summary) }}
     >
       if is_reviewed { "Reopen section" } else { <Icon name={icons.check}/>"Mark as reviewed" }
-    </button>
+    </pressing.Toggle>
   </footer>
 }
 
