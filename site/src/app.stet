@@ -16,7 +16,7 @@ import ./refused
 import ./toolbar { Toolbar }
 import ./worksheets/preview
 
-// No other code can take a refused review from the browser. A save only sets one aside.
+// No other code can take a refused review from the browser. A save only moves it to another key.
 claim never uses Storage.set except [refused.discard, meeting.save]
 
 const layout = [

@@ -6,7 +6,7 @@ import ./rules/station { sheet }
 import ./wording
 
 pub view Coverage() {
-  survey = meeting.findings
+  survey = meeting.survey
   unassigned = survey.unassigned.sum(branch => branch.size)
   out_of_scope = meeting.pipe_out_of_scope.size
   reviewed = survey.summaries.sum(it => it.reviewed_count())

@@ -26,7 +26,7 @@ pub var tab = Tab.sections
 var open_seed: Text? = none
 
 pub live open_summary: Summary? =
-  meeting.findings.summaries.first_where(it => it.section.seed == @open_seed)
+  meeting.survey.summaries.first_where(it => it.section.seed == @open_seed)
 
 // A fitting's card covers whatever else the panel was showing.
 pub var open_tag: Text? = none
@@ -39,9 +39,9 @@ pub type Trace = pipe(List<Int>) | pressure_break(Text) | gap(List<Int>)
 var asked_to_trace: Trace? = none
 
 pub live traced: List<Int>? = match @asked_to_trace {
-  some(:pipe(segments)) if tally.has_finding(meeting.findings, segments) => segments
-  some(:pressure_break(tag)) => meeting.findings.breaks.first_where(it => it.tag == tag)?.risk.pipe
-  some(:gap(segments)) if meeting.findings.unchecked_gaps.any(it => it.segments == segments) =>
+  some(:pipe(segments)) if tally.has_finding(meeting.survey, segments) => segments
+  some(:pressure_break(tag)) => meeting.survey.breaks.first_where(it => it.tag == tag)?.risk.pipe
+  some(:gap(segments)) if meeting.survey.unchecked_gaps.any(it => it.segments == segments) =>
     segments
   else => none
 }
@@ -98,11 +98,11 @@ pub fn press_pipe(segment: Int) {
 }
 
 fn inspect_pipe(segment: Int) {
-  if meeting.findings.owner(segment) is some(owner) {
+  if meeting.survey.owner(segment) is some(owner) {
     open_section(owner.section.seed)
-  } else if meeting.findings.unassigned.first_where(it => it.has(segment)) is some(branch) {
+  } else if meeting.survey.unassigned.first_where(it => it.has(segment)) is some(branch) {
     show_finding(branch)
-  } else if meeting.findings.asides.first_where(it => it.segments.has(segment)) is some(aside) {
+  } else if meeting.survey.asides.first_where(it => it.segments.has(segment)) is some(aside) {
     show_finding(aside.segments)
   }
 }

@@ -26,8 +26,8 @@ live is_inherited = @saved.found is none and not @saved.is_unreadable
 var history = undo.History<Review>.new()
 
 pub live current = if @is_inherited { @inherited.value } else { @saved.value }
-pub live findings = Survey(sheet, @current)
-pub live pipe_out_of_scope = @findings.pipe_out_of_scope()
+pub live survey = Survey(sheet, @current)
+pub live pipe_out_of_scope = @survey.pipe_out_of_scope()
 pub live is_unsaved = @saved.has_failed
 pub live is_example = @current == example.half_done
 pub live can_undo = @history.can_undo()

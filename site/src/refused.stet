@@ -19,7 +19,7 @@ task follow_changes {
   @texts = find()
 }
 
-// A refused review stays where it was until the next save, and the slot then sets it aside as
+// A refused review stays where it was until the next save, and the slot then moves it to
 // "review.unread", "review.unread.2" and so on. Earlier versions of the page used the area :local.
 fn held() -> List<(Place, Text)> {
   var found = List<(Place, Text)>()

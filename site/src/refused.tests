@@ -36,7 +36,7 @@ test "a refused review can be downloaded after a change and a reload, until it's
   expect notices(tab) == 0 and has_boundary(tab, "HV-506")
 }
 
-// This page and earlier ones have kept a review in these, or set one aside.
+// This page and earlier ones have kept a review in these, or moved an unreadable one there.
 const places: List<(TabStorageArea, Text)> = [
   (:unsent, "review"),
   (:unsent, "review.unread"),

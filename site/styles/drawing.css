@@ -30,7 +30,7 @@
   stroke-linejoin: round;
 }
 .wash.faded { --strength: 25% }
-.gap { fill: none; stroke: var(--paper); stroke-width: 23 }
+.clearing { fill: none; stroke: var(--paper); stroke-width: 23 }
 .boundary { fill: var(--paper); stroke: var(--blue-pen); stroke-width: 3 }
 .unprotected { fill: var(--red-pen) }
 .unprotected + .boundary { stroke: var(--red-pen) }

@@ -36,7 +36,7 @@ pub view Diagram() {
         <Wash/>
         <Preview/>
         <Pipework/>
-        <OpenRoutes links={meeting.findings.links}/>
+        <OpenRoutes links={meeting.survey.links}/>
         for segment in 0..sheet.pipes.size { <PipeTarget segment={segment}/> }
         <Names on.pick={desk.open_section(value)}/>
         for fitting in sheet.fittings { <FittingTarget fitting={fitting}/> }

@@ -6,7 +6,7 @@ import ../rules/summary { Summary }
 import ./placing { Label, Wanted }
 
 // This is a value of its own so that the labels aren't placed again at every other change.
-live names = meeting.findings.summaries.map(wanted)
+live names = meeting.survey.summaries.map(wanted)
 live labels = placing.place(@names)
 
 // A name points to its seed if there's room, and so stays put as the boundaries move.

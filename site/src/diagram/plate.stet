@@ -7,7 +7,7 @@ import ./paths
 import ./shapes { set_point_area, tag_area }
 import ./tagged { Tagged }
 import ./traces { OpenRoutes }
-import ./wash { Gap }
+import ./wash { Clearing }
 
 pub view Plate(summary: Summary) {
   area = surroundings(summary.segments)
@@ -23,7 +23,7 @@ pub view Plate(summary: Summary) {
     <svg x={area.left} y={area.top} width={area.width()} height={area.height()} viewBox={view_box}>
       <Paper/>
       for segment in 0..sheet.pipes.size {
-        <Gap segment={segment}/>
+        <Clearing segment={segment}/>
         if summary.segments.has(segment) {
           <path class="wash" d={paths.of_segment(segment)} color={summary.section.color.ink}/>
         }

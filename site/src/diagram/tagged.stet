@@ -9,7 +9,7 @@ import ./symbol { Symbol }
 pub view Tagged(fitting: Fitting, is_lowest: Bool) {
   offset = tag_offset(fitting)
   is_unprotected =
-    meeting.findings.breaks.any(it => it.tag == fitting.tag and it.verdict == :unprotected)
+    meeting.survey.breaks.any(it => it.tag == fitting.tag and it.verdict == :unprotected)
 
   <g
     transform="translate({fitting.at.x} {fitting.at.y})"

@@ -20,7 +20,7 @@ fn point_away(segment: Int) {
 
 fn description(segment: Int) -> Text {
   bare = if meeting.pipe_out_of_scope.has(segment) { "out of scope" } else { "unassigned" }
-  owner = meeting.findings.owner(segment)?.title() else bare
+  owner = meeting.survey.owner(segment)?.title() else bare
   "{sheet.line_of(segment).service}, {sheet.pipes[segment].segment.id} ({owner})"
 }
 
@@ -34,7 +34,7 @@ pub view Preview() {
 
   if desk.tool != :section { return }
 
-  now = meeting.findings.coloring
+  now = meeting.survey.coloring
   trial = spread(now.piping, now.seeds + [sheet.pipes[segment].segment.id])
 
   <path class="wash preview" d={paths.of_segments(trial.members(now.seeds.size))}/>
@@ -91,7 +91,7 @@ pub view FittingTarget(fitting: Fitting) {
     />
     <Tagged
       fitting={fitting}
-      is_lowest={meeting.findings.summaries.any(it => it.is_lowest(fitting.tag))}
+      is_lowest={meeting.survey.summaries.any(it => it.is_lowest(fitting.tag))}
     />
   </g>
 }

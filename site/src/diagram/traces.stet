@@ -14,7 +14,7 @@ pub view Outline() {
 
 pub view OpenRoutes(links: [Link]) {
   for link in links.filter(it => it.is_open) {
-    path = paths.of_route(meeting.findings.coloring.piping, link.route)
+    path = paths.of_route(meeting.survey.coloring.piping, link.route)
     <g class="open-route"><path d={path}/><path class="dashes" d={path}/></g>
   }
 }

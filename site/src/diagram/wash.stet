@@ -13,9 +13,9 @@ pub view Wash() {
 
   <g aria-hidden="true">
     for segment, pipe in sheet.pipes key segment {
-      <Gap segment={segment}/>
-      section = meeting.findings.owner(segment)?.section else continue
-      stroke = flow.stroke(@before, meeting.findings.coloring, segment) else continue
+      <Clearing segment={segment}/>
+      section = meeting.survey.owner(segment)?.section else continue
+      stroke = flow.stroke(@before, meeting.survey.coloring, segment) else continue
       <RunningStroke
         key={section.seed}
         stroke={stroke}
@@ -44,8 +44,8 @@ view RunningStroke(stroke: Stroke, ink: Literal, is_faded: Bool, ...path) {
 }
 
 // Clears the paper round a segment's hops, so that two colors never touch at a crossing.
-pub view Gap(segment: Int) {
+pub view Clearing(segment: Int) {
   hops = paths.hops_of(segment)
 
-  if not hops.is_empty() { <path class="gap" d={hops}/> }
+  if not hops.is_empty() { <path class="clearing" d={hops}/> }
 }

@@ -13,13 +13,13 @@ import ./badges { StatusBadge, Swatch }
 
 pub view Agenda() {
   <div class="page">
-    if meeting.findings.summaries.is_empty() {
+    if meeting.survey.summaries.is_empty() {
       <FirstSteps/>
     } else {
       <Sortable
         class="agenda"
         label="Sections"
-        items={meeting.findings.summaries}
+        items={meeting.survey.summaries}
         id={summary => summary.section.seed}
         name={summary => summary.section.name}
         by_handle_only={true}

@@ -13,7 +13,7 @@ import ./badges { SectionChip, VerdictBadge }
 import ./set_aside
 
 pub view Findings() {
-  survey = meeting.findings
+  survey = meeting.survey
   warned = survey.summaries.filter(it => not wording.warnings(it).is_empty())
 
   <div class="page">
@@ -42,7 +42,7 @@ pub view Findings() {
 }
 
 view Unreviewed() {
-  survey = meeting.findings
+  survey = meeting.survey
   waiting = survey.summaries.filter(it => it.status is :waiting | :open)
 
   <h3>"Unreviewed branches"</h3>
@@ -92,8 +92,8 @@ view Unreviewed() {
 }
 
 view OutOfScope() {
-  if not meeting.findings.asides.is_empty() { <h3>"Out of scope"</h3> }
-  for aside in meeting.findings.asides {
+  if not meeting.survey.asides.is_empty() { <h3>"Out of scope"</h3> }
+  for aside in meeting.survey.asides {
     title = wording.services(aside.segments)
     <Finding title={title} trace={:pipe(aside.segments)}>
       <p class="muted">{wording.segment_ids(aside.segments)}</p>
@@ -115,10 +115,10 @@ pub view Links(heading: Str, links: [Link]) {
   if not links.is_empty() { <h3>{heading}</h3> }
   for link in links {
     <Finding title={wording.link_title(link)} trace={:pipe(link.route)} is_urgent={link.is_open}>
-      if meeting.findings.unchecked_links.has(link) { <Unchecked/> }
+      if meeting.survey.unchecked_links.has(link) { <Unchecked/> }
       <div class="chips">
         for position in link.sections {
-          <SectionChip summary={meeting.findings.summaries[position]}/>
+          <SectionChip summary={meeting.survey.summaries[position]}/>
         }
       </div>
       <p>{wording.link_detail(link)}</p>
@@ -154,9 +154,9 @@ pub view Breaks(breaks: [Break]) {
         if not it.devices.is_empty() { " by {wording.devices(it)}" }
       </div>
       <div class="chips">
-        <SectionChip summary={meeting.findings.summaries[it.high.section]}/>
+        <SectionChip summary={meeting.survey.summaries[it.high.section]}/>
         "to"
-        <SectionChip summary={meeting.findings.summaries[it.low.section]}/>
+        <SectionChip summary={meeting.survey.summaries[it.low.section]}/>
       </div>
       <p>
         "High pressure {barg(it.high.pressure)}. Limit {wording.limit(it) else "not recorded"}. {it.risk.unrated} unrated."
@@ -166,7 +166,7 @@ pub view Breaks(breaks: [Break]) {
 }
 
 pub view Gaps(gaps: [Gap]) {
-  survey = meeting.findings
+  survey = meeting.survey
 
   if not gaps.is_empty() { <h3>"Missing pressures"</h3> }
   for gap in gaps {

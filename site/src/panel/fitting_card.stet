@@ -11,7 +11,7 @@ import ./pressure_field { PressureField }
 import ./ratings { RatingForm }
 
 pub view FittingCard(fitting: Fitting) {
-  owners = meeting.findings.summaries.filter(it => it.has_fitting(fitting.tag))
+  owners = meeting.survey.summaries.filter(it => it.has_fitting(fitting.tag))
 
   <div class="page">
     <div class="pager">
@@ -29,7 +29,7 @@ pub view FittingCard(fitting: Fitting) {
       </div>
     </div>
     <div class="chips">
-      match scope.placement(meeting.findings.coloring, meeting.current.exclusions, fitting.tag) {
+      match scope.placement(meeting.survey.coloring, meeting.current.exclusions, fitting.tag) {
         :in_section => for owner in owners key owner.section.seed { <SectionChip summary={owner}/> }
         :unassigned => <span class="muted">"It isn't in any section yet."</span>
         :out_of_scope => <span class="muted">"It's out of scope."</span>

@@ -39,7 +39,7 @@ pub view Panel() {
 fn count(tab: Tab) -> Int {
   match tab {
     :sections => meeting.current.sections.size
-    :findings => tally.count_findings(meeting.findings)
+    :findings => tally.count_findings(meeting.survey)
     :concerns => meeting.current.concerns.count(concern => not concern.is_closed)
   }
 }

@@ -31,7 +31,7 @@ pub view LowestRating(summary: Summary) {
       />
     </label>
     for warning in warnings { <p class="danger">{warning}</p> }
-    for caution in wording.cautions(meeting.findings, summary) { <p class="muted">{caution}</p> }
+    for caution in wording.cautions(meeting.survey, summary) { <p class="muted">{caution}</p> }
   </div>
 }
 

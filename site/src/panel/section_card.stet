@@ -136,7 +136,7 @@ view Boundaries(summary: Summary) {
   <dl class="borders">
     for border in summary.borders {
       <dt>{border.tag}</dt>
-      <dd>{wording.beyond(meeting.findings, border)}</dd>
+      <dd>{wording.beyond(meeting.survey, border)}</dd>
     }
   </dl>
 }
@@ -164,6 +164,6 @@ view SignOff(summary: Summary) {
 fn mark_as_reviewed(summary: Summary) {
   segments = summary.segments.map(index => sheet.pipes[index].segment.id)
   figures =
-    sign_offs.figures(sheet, meeting.current, summary.section, segments, meeting.findings.breaks)
+    sign_offs.figures(sheet, meeting.current, summary.section, segments, meeting.survey.breaks)
   change(summary.section, :reviewed(segments, figures))
 }

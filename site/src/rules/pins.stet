@@ -2,8 +2,8 @@
 import json { Json }
 
 // In bar above the atmosphere. No gas station comes near the upper limit, so it catches a figure
-// that was typed in kPa.
-pub type Pressure = Decimal(2) where 0 < it <= 1000, "Enter a pressure above 0 and up to 1000 barg."
+// that was typed in kPa. The words that refuse an entry are in site/catalogs/en.json.
+pub type Pressure = Decimal(2) where 0 < it <= 1000
 
 // Drops the zeros that a nameplate wouldn't have, as in "19.6" and "100".
 pub fn figure(pressure: Pressure) -> Text {

@@ -14,7 +14,7 @@ pub var is_open = false
 
 // The seed of the one section to export, or none for all of them.
 var only: Text? = none
-live chosen = meeting.findings.summaries.filter(it => @only is none or it.section.seed == @only)
+live chosen = meeting.survey.summaries.filter(it => @only is none or it.section.seed == @only)
 
 pub fn open(seed: Text?) {
   @only = seed
@@ -23,7 +23,7 @@ pub fn open(seed: Text?) {
 
 fn download() {
   for summary in @chosen {
-    sheet = Worksheet(meeting.findings, summary)
+    sheet = Worksheet(meeting.survey, summary)
     Files.download(File([sheet.to_csv()], "Worksheet {sheet.title}.csv"))
   }
 }
@@ -33,7 +33,7 @@ pub view Preview() {
     <div class="export-bar">
       <select aria-label="Sections to export" value={edit @only}>
         <option value="">"All sections"</option>
-        for summary in meeting.findings.summaries key summary.section.seed {
+        for summary in meeting.survey.summaries key summary.section.seed {
           <option value={summary.section.seed}>{summary.title()}</option>
         }
       </select>
@@ -52,7 +52,7 @@ pub view Preview() {
 }
 
 view Sheet(summary: Summary) {
-  live sheet = Worksheet(meeting.findings, summary)
+  live sheet = Worksheet(meeting.survey, summary)
 
   <article class="worksheet">
     <hgroup style.border-color={summary.section.color.ink}>
