@@ -1,19 +1,19 @@
 import test_tabs { css, open_blank_tab, open_tab, wait }
-import ./rules/station { sheet }
+import ./rules/station { alder_fen }
 import ./steps { click_fitting, colored, open_blank_review, start_section, toggle_boundaries }
 
 with test_tabs
 
 test "every pipe and fitting is drawn" {
   tab = open_blank_review()
-  expect tab.texts(css(".tag")) == sheet.fittings.map(it => it.tag)
-  expect tab.count(css(".pipe:not(.legend *)")) == sheet.pipes.size
+  expect tab.texts(css(".tag")) == alder_fen.fittings.map(it => it.tag)
+  expect tab.count(css(".pipe:not(.legend *)")) == alder_fen.pipes.size
 }
 
 test "color runs through junctions to the boundaries, and follows them as they move" {
   tab = open_blank_review()
   start_section(tab, "G-100.1")
-  expect colored(tab, :yellow).size == sheet.pipes.size
+  expect colored(tab, :yellow).size == alder_fen.pipes.size
   toggle_boundaries(tab, ["ESD-101", "HV-101", "IJ-101"])
   expect colored(tab, :yellow) == ["G-100.1"]
   click_fitting(tab, "IJ-101")

@@ -2,7 +2,7 @@
 import icons { Icon }
 import ./desk
 import ./meeting
-import ./rules/station { sheet }
+import ./rules/station { alder_fen }
 import ./wording
 
 pub view Coverage() {
@@ -25,7 +25,7 @@ pub view Coverage() {
       }
     </div>
     <p role="status">
-      "{sheet.pipes.size} segments · {reviewed} reviewed · {unassigned} unassigned"
+      "{alder_fen.pipes.size} segments · {reviewed} reviewed · {unassigned} unassigned"
       if out_of_scope > 0 { " · {out_of_scope} out of scope" }
     </p>
     if open_links.first() is some(link) {
@@ -41,4 +41,4 @@ pub view Coverage() {
   </div>
 }
 
-fn percent(segments: Int) -> F64 { 100.0 * F64(segments) / F64(sheet.pipes.size) }
+fn percent(segments: Int) -> F64 { 100.0 * F64(segments) / F64(alder_fen.pipes.size) }

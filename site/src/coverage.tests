@@ -18,18 +18,18 @@ fn reviewed_segments(survey: Survey) -> Int {
 }
 
 test "a reviewed section's pipe counts, and what a grown one had, and no more" (seed: u32) {
-  survey = Survey(sheet, made_up.review(seed))
+  survey = Survey(alder_fen, made_up.review(seed))
   expect survey.summaries.sum(it => it.reviewed_count()) == reviewed_segments(survey)
 }
 
 test "the bar shows that count for a review that has every status" with test_tabs {
-  counted = reviewed_segments(Survey(sheet, made_up.varied()))
+  counted = reviewed_segments(Survey(alder_fen, made_up.varied()))
   expect open_review(made_up.varied()).has_text(css(".coverage p"), "· {counted} reviewed")
 }
 
 test "pipe that's out of scope has a count and a share of its own" with test_tabs {
   var review = example.half_done
-  expect review.set_aside(sheet, Survey(sheet, review).unassigned[2], "Vendor")
+  expect review.set_aside(alder_fen, Survey(alder_fen, review).unassigned[2], "Vendor")
   tab = open_review(review)
   expect tab.is_visible("90 segments · 21 reviewed · 12 unassigned · 2 out of scope")
   whole = tab.bounding_box(css(".shares")).width

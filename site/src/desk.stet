@@ -3,7 +3,7 @@ import widgets/toasts
 import ./meeting
 import ./rules/drawing { Fitting }
 import ./rules/review { Section }
-import ./rules/station { sheet }
+import ./rules/station { alder_fen }
 import ./rules/summary { Summary }
 import ./rules/tally
 
@@ -117,8 +117,8 @@ pub fn toggle_boundary(fitting: Fitting) {
 
 // A new section is called after its line, until the chair thinks of something better.
 pub fn name_section(segment: Int) {
-  seed = sheet.pipes[segment].segment.id
-  meeting.change(it => it.add_section(seed, sheet.line_of(segment).service))
+  seed = alder_fen.pipes[segment].segment.id
+  meeting.change(it => it.add_section(seed, alder_fen.line_of(segment).service))
   open_section(seed)
   Window.focus("section-name")
 }

@@ -3,7 +3,7 @@
 import ./rules/pins { Concern, Pressure, Rating, Source }
 import ./rules/review { Review }
 import ./rules/sign_offs
-import ./rules/station { sheet }
+import ./rules/station { alder_fen }
 
 pub const half_done = build()
 
@@ -13,9 +13,9 @@ const boundaries = [
 ]
 
 fn build() -> Review {
-  var made = Review(sheet)
+  var made = Review(alder_fen)
   for tag in boundaries {
-    made.toggle_boundary(sheet.fitting(tag) else panic("the station has that tag"))
+    made.toggle_boundary(alder_fen.fitting(tag) else panic("the station has that tag"))
   }
 
   name(
@@ -58,8 +58,9 @@ fn build() -> Review {
   for concern in concerns { made.pin(concern) }
   for position in 0..2 {
     section = copy made.sections[position]
-    segments = made.coloring(sheet).members(position).map(index => sheet.pipes[index].segment.id)
-    figures = sign_offs.figures(sheet, made, section, segments, made.pressure_breaks(sheet))
+    segments =
+      made.coloring(alder_fen).members(position).map(index => alder_fen.pipes[index].segment.id)
+    figures = sign_offs.figures(alder_fen, made, section, segments, made.pressure_breaks(alder_fen))
     made.change_section(section.seed, :reviewed(segments, figures))
   }
 

@@ -7,7 +7,7 @@ import ./meeting
 import ./refused
 import ./review_files
 import ./rules/review { Review }
-import ./rules/station { sheet }
+import ./rules/station { alder_fen }
 import ./worksheets/preview
 
 pub view Header() {
@@ -33,7 +33,9 @@ pub view Header() {
     </button>
     <menus.Menu class="ghost">
       view label() { "New" }
-      <menus.MenuItem on.click={review_files.start(Review(sheet))}>"Blank review"</menus.MenuItem>
+      <menus.MenuItem on.click={review_files.start(Review(alder_fen))}>
+        "Blank review"
+      </menus.MenuItem>
       <menus.MenuItem on.click={review_files.start(example.half_done)}>
         "Example review"
       </menus.MenuItem>

@@ -2,7 +2,7 @@
 import test_tabs { BrowserTab, css, open_tab }
 import ./rules/made_up { toggle }
 import ./rules/review { Review }
-import ./rules/station { sheet }
+import ./rules/station { alder_fen }
 import ./steps { click_fitting, open_review, toggle_boundaries }
 
 with test_tabs
@@ -38,7 +38,7 @@ type Card = section | fitting
 
 // The review has one short section, which runs from TK-601 to HV-601.
 fn open_odorant_tank() -> BrowserTab {
-  var review = Review(sheet)
+  var review = Review(alder_fen)
   toggle(edit review, "HV-601")
   review.add_section("O-602.1", "Odorant")
   open_review(review)

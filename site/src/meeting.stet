@@ -5,7 +5,7 @@ import storage
 import extra/undo
 import ./example
 import ./rules/review { Review }
-import ./rules/station { sheet }
+import ./rules/station { alder_fen }
 import ./rules/survey { Survey }
 
 pub const storage_key = "review"
@@ -26,7 +26,7 @@ live is_inherited = @saved.found is none and not @saved.is_unreadable
 var history = undo.History<Review>.new()
 
 pub live current = if @is_inherited { @inherited.value } else { @saved.value }
-pub live survey = Survey(sheet, @current)
+pub live survey = Survey(alder_fen, @current)
 pub live pipe_out_of_scope = @survey.pipe_out_of_scope()
 pub live is_unsaved = @saved.has_failed
 pub live is_example = @current == example.half_done
@@ -34,12 +34,12 @@ pub live can_undo = @history.can_undo()
 pub live can_redo = @history.can_redo()
 
 // The review as it was before the latest change, which tells the drawing which color is new.
-pub var previous = Review(sheet)
+pub var previous = Review(alder_fen)
 
 pub fn read(text: Str) -> Review? {
   var found = try json.try_decode<Review>(text)
-  if not found.fits(sheet) { return none }
-  found.complete_sign_offs(sheet)
+  if not found.fits(alder_fen) { return none }
+  found.complete_sign_offs(alder_fen)
   found
 }
 

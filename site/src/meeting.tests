@@ -1,5 +1,5 @@
 import test_tabs { BrowserTab, TabStorageArea, css, open_blank_tab, open_tab }
-import ./rules/station { sheet }
+import ./rules/station { alder_fen }
 import ./steps {
   enter, name_section, open_blank_review, open_file, pin_concern, show_list, toggle_boundaries,
 }
@@ -135,7 +135,7 @@ test "a file that isn't a review of this drawing changes nothing" {
       "not JSON",
       `{"name":"some other file"}`,
       own.replace("FL-101", "FL-999"),
-      own.replace(sheet.fingerprint, "another drawing"),
+      own.replace(alder_fen.fingerprint, "another drawing"),
     ).bytes,
   )
   expect tab.is_visible("That file isn't a review of this drawing, so nothing has changed.")
@@ -154,7 +154,7 @@ test "damaged storage is reported" {
 test "a stored review of other piping isn't shown, and isn't lost at the next change" {
   tab = open_blank_review()
   name_section(tab, "G-100.1", "Inlet")
-  other = (tab.stored(:unsent, "review") else "").replace(sheet.fingerprint, "another drawing")
+  other = (tab.stored(:unsent, "review") else "").replace(alder_fen.fingerprint, "another drawing")
   tab.store(:unsent, "review", other)
   tab.reload()
   expect tab.is_visible(

@@ -7,7 +7,7 @@ import ./desk
 import ./meeting
 import ./panel/concerns
 import ./rules/review { Review }
-import ./rules/station { sheet }
+import ./rules/station { alder_fen }
 
 pub fn save() {
   Files.download(File([json.encode(meeting.current)], "alder-fen-review.json"))
@@ -26,7 +26,7 @@ pub action open(file: File) {
 pub action start(next: Review) {
   skip if running
 
-  is_untouched = meeting.is_example or meeting.current == Review(sheet)
+  is_untouched = meeting.is_example or meeting.current == Review(alder_fen)
   if not is_untouched or concerns.has_drafts {
     detail = "Its sections and pins will go. To keep them, save it to a file first."
     if not await dialog.confirm(

@@ -2,7 +2,7 @@
 import json
 import test_tabs { BrowserTab, TestFile, css, open_tab, wait }
 import ./rules/review { Color, Review }
-import ./rules/station { sheet }
+import ./rules/station { alder_fen }
 
 // A file that the page saved before it knew of set points or breaks. It's that page's example, with
 // a boundary at HV-506 and Low-pressure outlet reviewed.
@@ -111,7 +111,7 @@ pub fn set_points(tab: BrowserTab) -> List<Text> { tab.texts(css(".fitting-targe
 
 // The segments that the drawing shows in a color.
 pub fn colored(tab: BrowserTab, color: Color) -> List<Text> {
-  sheet.pipes
+  alder_fen.pipes
     .map(pipe => pipe.segment.id)
     .filter(id => tab.count(css(".wash[data-segment='{id}'][color='{color.ink}']")) == 1)
 }

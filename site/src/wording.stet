@@ -5,7 +5,7 @@ import ./rules/gaps { Gap }
 import ./rules/links { Link }
 import ./rules/pins { Pressure, barg, figure }
 import ./rules/sign_offs { Revision }
-import ./rules/station { sheet }
+import ./rules/station { alder_fen }
 import ./rules/summary { Summary }
 import ./rules/survey { Survey }
 
@@ -138,9 +138,9 @@ pub fn limit(at: Break) -> Text? {
 
 // Calls some pipe after the line of its longest segment.
 pub fn services(segments: [Int]) -> Text {
-  main = sheet.line_of(sheet.longest(segments)).service
-  others = Set.of(segments.map(segment => sheet.pipes[segment].line)).size - 1
-  if segments.size == sheet.pipes.size { return "The whole station" }
+  main = alder_fen.line_of(alder_fen.longest(segments)).service
+  others = Set.of(segments.map(segment => alder_fen.pipes[segment].line)).size - 1
+  if segments.size == alder_fen.pipes.size { return "The whole station" }
   if others == 0 { main } else { "{main} and {others.with_noun("more line", "more lines")}" }
 }
 
@@ -148,12 +148,12 @@ pub fn services(segments: [Int]) -> Text {
 pub fn segment_ids(segments: [Int]) -> Text {
   var runs = List<Text>(), start = 0
   for at, segment in segments {
-    pipe = sheet.pipes[segment]
-    if segments.get(at + 1) == segment + 1 and sheet.pipes[segment + 1].line == pipe.line {
+    pipe = alder_fen.pipes[segment]
+    if segments.get(at + 1) == segment + 1 and alder_fen.pipes[segment + 1].line == pipe.line {
       continue
     }
 
-    first = sheet.pipes[segments[start]].segment.id
+    first = alder_fen.pipes[segments[start]].segment.id
     (_, place) = pipe.segment.id.cut('.')
     runs.push(if at > start and place is some(last) { "{first}–{last}" } else { first })
     start = at + 1

@@ -6,7 +6,7 @@
 
 .diagram { position: relative; flex: 1; min-height: 0; margin: 0 14px; border-radius: 6px; background: var(--paper); box-shadow: 0 1px 4px #0002; container-type: size }
 
-/* The zoom buttons go in the one corner of the sheet that's bare. */
+/* The zoom buttons go in the one corner of the drawing that's bare. */
 .diagram :has(> [aria-label="Zoom in"]) { inset: 14px auto auto 14px }
 .diagram .drawing { width: 100cqw; height: 100cqh }
 

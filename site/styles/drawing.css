@@ -1,11 +1,11 @@
-/* The sheet, as it's drawn both on the desk and on a worksheet. */
+/* The drawing, as it's shown both on the desk and on a worksheet. */
 .drawing { display: block; font-size: 13px; user-select: none }
 .drawing text { fill: var(--ink); stroke: none }
 
 .paper { fill: var(--paper) }
 .rule { fill: none; stroke: var(--faint-ink) }
 .caption text { fill: var(--faint-ink); font-size: 12px; letter-spacing: 3px }
-.sheet-title { font-size: 18px; font-weight: 700 }
+.drawing-title { font-size: 18px; font-weight: 700 }
 .water { fill: none; stroke: var(--faint-ink); stroke-dasharray: 4 4 }
 
 .pipe { fill: none; stroke: var(--ink); stroke-width: 2 }

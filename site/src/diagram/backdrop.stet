@@ -1,7 +1,7 @@
-// The parts of the sheet that change only as pipe goes out of scope.
+// The parts of the drawing that change only as pipe goes out of scope.
 import ../meeting
 import ../rules/piping { Joint }
-import ../rules/station { sheet }
+import ../rules/station { alder_fen }
 import ./paths
 import ./shapes { hazard }
 import ./symbol { Symbol }
@@ -21,14 +21,14 @@ pub view Paper() {
 
 pub view Pipework() {
   <g aria-hidden="true">
-    for segment in 0..sheet.pipes.size {
+    for segment in 0..alder_fen.pipes.size {
       <path
         class="pipe"
         class.grayed={meeting.pipe_out_of_scope.has(segment)}
         d={paths.of_segment(segment)}
       />
     }
-    for at in sheet.junctions key at {
+    for at in alder_fen.junctions key at {
       <circle
         class="junction"
         class.grayed={is_grayed(meeting.pipe_out_of_scope, :junction(at))}
@@ -42,8 +42,8 @@ pub view Pipework() {
 
 // A fitting or a junction is grayed out along with the last of its pipes.
 pub fn is_grayed(pipe_out_of_scope: [Int], joint: Joint) -> Bool {
-  gray = pipe_out_of_scope.count(index => sheet.pipes[index].segment.ends_at(joint))
-  gray > 0 and gray == sheet.pipes.count(pipe => pipe.segment.ends_at(joint))
+  gray = pipe_out_of_scope.count(index => alder_fen.pipes[index].segment.ends_at(joint))
+  gray > 0 and gray == alder_fen.pipes.count(pipe => pipe.segment.ends_at(joint))
 }
 
 view Legend() {
@@ -93,7 +93,7 @@ view Legend() {
 view TitleBlock() {
   <g class="legend" transform="translate({station.title_block.left} {station.title_block.top})">
     <path class="rule" d="M0 80V0H330V80ZM0 46H330M110 46V80"/>
-    <text class="sheet-title" x="14" y="30">{station.title}</text>
+    <text class="drawing-title" x="14" y="30">{station.title}</text>
     <text x="14" y="68">{station.drawing_number}</text>
     <text x="124" y="68">"Fictional. Not for construction."</text>
   </g>

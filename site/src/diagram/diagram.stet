@@ -3,7 +3,7 @@ import browser
 import extra/zoomable { Zoom, Zoomable }
 import ../desk
 import ../meeting
-import ../rules/station { sheet }
+import ../rules/station { alder_fen }
 import ./backdrop { Paper, Pipework }
 import ./framing
 import ./names { Names }
@@ -37,9 +37,9 @@ pub view Diagram() {
         <Preview/>
         <Pipework/>
         <OpenRoutes links={meeting.survey.links}/>
-        for segment in 0..sheet.pipes.size { <PipeTarget segment={segment}/> }
+        for segment in 0..alder_fen.pipes.size { <PipeTarget segment={segment}/> }
         <Names on.pick={desk.open_section(value)}/>
-        for fitting in sheet.fittings { <FittingTarget fitting={fitting}/> }
+        for fitting in alder_fen.fittings { <FittingTarget fitting={fitting}/> }
       </svg>
     </Zoomable>
     <PipeCaption/>

@@ -1,6 +1,6 @@
 // Works out the strokes of the highlighter, so that color is seen to run outward from each seed.
 import ../rules/coloring { Coloring }
-import ../rules/station { sheet }
+import ../rules/station { alder_fen }
 import ./paths
 
 // `lead` is how much newly colored pipe the color has to run along before it gets here.
@@ -9,7 +9,7 @@ pub data Stroke { path: Text, length: Int, lead: Int }
 pub fn stroke(before: Coloring, after: Coloring, segment: Int) -> Stroke? {
   if after.owner(segment) is none { return none }
   route = after.route_to_seed(segment)
-  pipe = sheet.pipes[segment]
+  pipe = alder_fen.pipes[segment]
   entrance = if route.size > 1 {
     after.piping.joint_between(segment, route[1])
   } else {
@@ -19,7 +19,7 @@ pub fn stroke(before: Coloring, after: Coloring, segment: Int) -> Stroke? {
   var lead = 0
   for earlier in route[1..] {
     if seed_of(before, earlier) == seed_of(after, earlier) { break }
-    lead += sheet.pipes[earlier].length()
+    lead += alder_fen.pipes[earlier].length()
   }
 
   Stroke { path: paths.through(paths.points_from(segment, entrance)), length: pipe.length(), lead }

@@ -1,7 +1,7 @@
 // The sections' names, written on the drawing.
 import ../meeting
 import ../rules/review { Section }
-import ../rules/station { sheet }
+import ../rules/station { alder_fen }
 import ../rules/summary { Summary }
 import ./placing { Label, Wanted }
 
@@ -12,7 +12,7 @@ live labels = placing.place(@names)
 // A name points to its seed if there's room, and so stays put as the boundaries move.
 fn wanted(summary: Summary) -> Wanted {
   var segments = summary.segments.sorted_by(
-    i => (sheet.pipes[i].segment.id != summary.section.seed, -sheet.pipes[i].length())
+    i => (alder_fen.pipes[i].segment.id != summary.section.seed, -alder_fen.pipes[i].length())
   )
   segments.truncate(8)
   Wanted { name: summary.section.name, segments }

@@ -1,9 +1,9 @@
 // SVG paths for pipes.
 import ../rules/geometry { Leg, Point, legs }
 import ../rules/piping { Joint, Piping }
-import ../rules/station { sheet }
+import ../rules/station { alder_fen }
 
-const crossings = sheet.crossings()
+const crossings = alder_fen.crossings()
 const hop_radius = 10
 
 // An upright pipe hops over each one that it crosses, so that nobody takes the two for joined.
@@ -18,7 +18,7 @@ pub fn through(points: [Point]) -> Text {
   path
 }
 
-pub fn of_segment(segment: Int) -> Text { through(sheet.pipes[segment].points) }
+pub fn of_segment(segment: Int) -> Text { through(alder_fen.pipes[segment].points) }
 
 pub fn of_segments(segments: [Int]) -> Text { segments.map(of_segment).join("") }
 
@@ -35,14 +35,14 @@ pub fn of_route(piping: Piping, route: [Int]) -> Text {
 
 // A segment's points, starting from one of its ends.
 pub fn points_from(segment: Int, end: Joint) -> List<Point> {
-  pipe = sheet.pipes[segment]
+  pipe = alder_fen.pipes[segment]
   if end == pipe.segment.from { pipe.points } else { pipe.points.reversed() }
 }
 
 // Just the hops along a segment.
 pub fn hops_of(segment: Int) -> Text {
   var path = ""
-  for leg in legs(sheet.pipes[segment].points) {
+  for leg in legs(alder_fen.pipes[segment].points) {
     for at in crossings_along(leg) {
       path += "M{at.x} {at.toward(leg.from, hop_radius).y}{hop(leg, at)}"
     }

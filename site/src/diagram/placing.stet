@@ -1,7 +1,7 @@
 // Finds bare paper for each section's name, as near as it can to the pipe where it was named.
 import ../rules/drawing { Fitting }
 import ../rules/geometry { Area, Point, legs }
-import ../rules/station { sheet }
+import ../rules/station { alder_fen }
 import ./shapes { set_point_area, shape, tag_area }
 
 const longest_text = 26
@@ -32,7 +32,7 @@ fn next_label(wanted: Wanted, taken: [Label]) -> Label {
     }
   }
 
-  // On a crowded sheet, the section's number goes on the pipe itself.
+  // On a crowded drawing, the section's number goes on the pipe itself.
   Label {
     text: "{number}",
     anchor: anchors[0],
@@ -42,7 +42,7 @@ fn next_label(wanted: Wanted, taken: [Label]) -> Label {
 
 fn middle_of(segment: Int) -> Point {
   longest =
-    legs(sheet.pipes[segment].points).max_by(leg => leg.length()) else panic("a pipe has a leg")
+    legs(alder_fen.pipes[segment].points).max_by(leg => leg.length()) else panic("a pipe has a leg")
   longest.middle()
 }
 
@@ -69,11 +69,11 @@ fn free_area(anchor: Point, offsets: [Point], width: Int, taken: [Label]) -> Are
   for offset in offsets {
     area =
       Area.around(Point { x: anchor.x + offset.x, y: anchor.y + offset.y }, width, label_height)
-    is_on_sheet = area.left > 14
+    is_on_drawing = area.left > 14
       and area.top > 14
       and area.right < station.width - 14
       and area.bottom < station.height - 14
-    if not is_on_sheet or taken.any(label => label.area.grown(4).overlaps(area)) { continue }
+    if not is_on_drawing or taken.any(label => label.area.grown(4).overlaps(area)) { continue }
     if not inked.any(other => other.overlaps(area)) { return area }
   }
 
@@ -85,11 +85,13 @@ const nearest_first = List
   .filled_by(41 * 41, i => Point { x: (i % 41 - 20) * 8, y: (i / 41 - 20) * 8 })
   .sorted_by(it => it.x * it.x + it.y * it.y)
 
-const inked: List<Area> = sheet.pipes
+const inked: List<Area> = alder_fen.pipes
     .flat_map(pipe => legs(pipe.points))
     .map(leg => leg.area().grown(12))
-  + sheet.fittings.flat_map(areas_of)
-  + sheet.fittings.filter(it => it.kind.has_set_point()).map(it => set_point_area(it).moved(it.at))
+  + alder_fen.fittings.flat_map(areas_of)
+  + alder_fen.fittings
+    .filter(it => it.kind.has_set_point())
+    .map(it => set_point_area(it).moved(it.at))
   + station.captions.map(((text, at)) => Area.around(at, 12 * text.size, 22))
   + [station.legend, station.title_block]
 
@@ -102,9 +104,10 @@ fn areas_of(fitting: Fitting) -> List<Area> {
 }
 
 test "even with a section on every pipe, no name covers another or any part of the drawing" {
-  labels = place(List.filled_by(sheet.pipes.size, i => Wanted { name: "Meter run", segments: [i] }))
+  labels =
+    place(List.filled_by(alder_fen.pipes.size, i => Wanted { name: "Meter run", segments: [i] }))
   names = labels.filter(label => label.text.ends_with("Meter run"))
-  expect labels.size == sheet.pipes.size and 20 < names.size < labels.size
+  expect labels.size == alder_fen.pipes.size and 20 < names.size < labels.size
   for position, label in names {
     expect not inked.any(area => area.overlaps(label.area))
     expect not names[..position].any(other => other.area.overlaps(label.area))

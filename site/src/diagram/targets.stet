@@ -4,7 +4,7 @@ import ../meeting
 import ../rules/coloring { spread }
 import ../rules/drawing { Fitting }
 import ../rules/geometry { legs }
-import ../rules/station { sheet }
+import ../rules/station { alder_fen }
 import ./paths
 import ./tagged { Tagged }
 
@@ -21,7 +21,7 @@ fn point_away(segment: Int) {
 fn description(segment: Int) -> Text {
   bare = if meeting.pipe_out_of_scope.has(segment) { "out of scope" } else { "unassigned" }
   owner = meeting.survey.owner(segment)?.title() else bare
-  "{sheet.line_of(segment).service}, {sheet.pipes[segment].segment.id} ({owner})"
+  "{alder_fen.line_of(segment).service}, {alder_fen.pipes[segment].segment.id} ({owner})"
 }
 
 pub view PipeCaption() {
@@ -35,13 +35,13 @@ pub view Preview() {
   if desk.tool != :section { return }
 
   now = meeting.survey.coloring
-  trial = spread(now.piping, now.seeds + [sheet.pipes[segment].segment.id])
+  trial = spread(now.piping, now.seeds + [alder_fen.pipes[segment].segment.id])
 
   <path class="wash preview" d={paths.of_segments(trial.members(now.seeds.size))}/>
 }
 
 pub view PipeTarget(segment: Int) {
-  id = sheet.pipes[segment].segment.id
+  id = alder_fen.pipes[segment].segment.id
 
   <g
     class="pipe-target"
@@ -58,7 +58,7 @@ pub view PipeTarget(segment: Int) {
     on.keydown.enter.prevent={desk.press_pipe(segment)}
     on.keydown.space.prevent={desk.press_pipe(segment)}
   >
-    for i, leg in legs(sheet.pipes[segment].points) key i {
+    for i, leg in legs(alder_fen.pipes[segment].points) key i {
       area = leg.area().grown(11)
       <rect x={area.left} y={area.top} width={area.width()} height={area.height()} rx="11"/>
     }

@@ -1,6 +1,6 @@
 import test_tabs { BoundingBox, BrowserTab, css, open_tab, role, wait }
 import ../desk { Tool }
-import ../rules/station { sheet }
+import ../rules/station { alder_fen }
 
 with test_tabs
 
@@ -93,7 +93,8 @@ fn expect_focus_in_sight(tab: BrowserTab, window: BoundingBox) {
 
 test "all that Tab comes to on the drawing is in sight, in a wide window or a low one" {
   set_time_limit(240s)
-  (tool, count) = each((Tool.inspect, sheet.fittings.size), (Tool.section, sheet.pipes.size))
+  (tool, count) =
+    each((Tool.inspect, alder_fen.fittings.size), (Tool.section, alder_fen.pipes.size))
   (width, height, times) = each((1440, 860, 1), (800, 400, 3))
   window = BoundingBox { x: 0.0, y: 0.0, width: F64(width), height: F64(height) }
   tab = zoomed_in(width, height, times)
@@ -132,7 +133,7 @@ test "the caption stays with the focus while the drawing moves under a resting p
   tab.click("Name section")
   tab.point_at(css(".diagram"), 60.0, 300.0)
   tab_to(tab, "Pipe G-100.1")
-  for pipe in sheet.pipes[1..40] {
+  for pipe in alder_fen.pipes[1..40] {
     tab.press("tab")
     wait(500ms)
     expect tab.texts(css(".pipe-caption")).any(it => it.contains(pipe.segment.id))

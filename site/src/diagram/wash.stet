@@ -1,18 +1,18 @@
 // The highlighter's color, which lies under the pipes.
 import ../desk
 import ../meeting
-import ../rules/station { sheet }
+import ../rules/station { alder_fen }
 import ./flow { Stroke }
 import ./paths
 
-// In milliseconds for each unit of the sheet.
+// In milliseconds for each unit of the drawing.
 const pace = 1.3
 
 pub view Wash() {
-  live before = meeting.previous.coloring(sheet)
+  live before = meeting.previous.coloring(alder_fen)
 
   <g aria-hidden="true">
-    for segment, pipe in sheet.pipes key segment {
+    for segment, pipe in alder_fen.pipes key segment {
       <Clearing segment={segment}/>
       section = meeting.survey.owner(segment)?.section else continue
       stroke = flow.stroke(@before, meeting.survey.coloring, segment) else continue

@@ -6,7 +6,7 @@ import ../meeting
 import ../review_files
 import ../rules/pins { barg }
 import ../rules/review { Review }
-import ../rules/station { sheet }
+import ../rules/station { alder_fen }
 import ../rules/summary { Summary }
 import ../wording
 import ./badges { StatusBadge, Swatch }
@@ -34,7 +34,7 @@ pub view Agenda() {
         <p>
           "In this example, color has slipped past the regulators along the route in red. Find the valve that needs a boundary, and then name the pipe that's still bare."
         </p>
-        <button on.click={review_files.start(Review(sheet))}>"Start a blank review"</button>
+        <button on.click={review_files.start(Review(alder_fen))}>"Start a blank review"</button>
       </div>
     }
   </div>

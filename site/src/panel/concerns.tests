@@ -1,6 +1,6 @@
 import test_tabs { BrowserTab, css, in_row, open_tab, role }
 import ../rules/review { Review }
-import ../rules/station { sheet }
+import ../rules/station { alder_fen }
 import ../steps {
   click_fitting, name_section, open_blank_review, open_review, pin_concern, show_list,
   toggle_boundaries,
@@ -77,7 +77,7 @@ test "rewording a concern doesn't close it again after it has been reopened" {
 }
 
 test "a concern from a file can be reworded even if its id is a tag" {
-  var review = Review(sheet)
+  var review = Review(alder_fen)
   review.pin(Concern { id: "FT-301", tag: "FT-301", text: "Reads hihg" })
   tab = open_review(review)
   show_list(tab, "Concerns")

@@ -7,7 +7,7 @@ import ../rules/breaks { Break }
 import ../rules/gaps { Gap }
 import ../rules/links { Link }
 import ../rules/pins { barg }
-import ../rules/station { sheet }
+import ../rules/station { alder_fen }
 import ../wording
 import ./badges { SectionChip, VerdictBadge }
 import ./set_aside
@@ -56,7 +56,7 @@ view Unreviewed() {
     <Finding title={title} trace={:pipe(branch)}>
       <p>"Unassigned: {wording.segment_ids(branch)}"</p>
       <div class="chips">
-        <button class="small" on.click={desk.name_section(sheet.longest(branch))}>
+        <button class="small" on.click={desk.name_section(alder_fen.longest(branch))}>
           "Name as a section"
         </button>
         if not survey.summaries.is_empty() {
@@ -132,7 +132,7 @@ view Remedies(link: Link) {
   <small>"Mark a boundary at"</small>
   <div class="chips">
     for gate in link.gates {
-      fitting = sheet.fitting(gate.tag) else continue
+      fitting = alder_fen.fitting(gate.tag) else continue
       <button
         class="small"
         class.primary={gate.is_on_bypass}

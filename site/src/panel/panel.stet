@@ -3,7 +3,7 @@ import widgets/tabs
 import ../desk { Tab }
 import ../meeting
 import ../rules/pins { by_urgency }
-import ../rules/station { sheet }
+import ../rules/station { alder_fen }
 import ../rules/tally
 import ./agenda { Agenda }
 import ./concerns { ConcernList }
@@ -23,7 +23,7 @@ pub view Panel() {
       view label(tab) { "{tab.label} " <span class="badge">{count(tab)}</span> }
     </tabs.Tabs>
     <tabs.Panel id="lists">
-      if desk.open_tag is some(tag) and sheet.fitting(tag) is some(fitting) {
+      if desk.open_tag is some(tag) and alder_fen.fitting(tag) is some(fitting) {
         <FittingCard key={tag} fitting={fitting}/>
       } else {
         match desk.tab {

@@ -6,7 +6,7 @@ import ../meeting
 import ../pressing
 import ../rules/review { Color, Section, SectionChange }
 import ../rules/sign_offs
-import ../rules/station { sheet }
+import ../rules/station { alder_fen }
 import ../rules/summary { Summary }
 import ../wording
 import ../worksheets/preview
@@ -162,8 +162,8 @@ view SignOff(summary: Summary) {
 // A sign-off vouches for the figures that were shown, and not for any that another tab has
 // recorded.
 fn mark_as_reviewed(summary: Summary) {
-  segments = summary.segments.map(index => sheet.pipes[index].segment.id)
+  segments = summary.segments.map(index => alder_fen.pipes[index].segment.id)
   figures =
-    sign_offs.figures(sheet, meeting.current, summary.section, segments, meeting.survey.breaks)
+    sign_offs.figures(alder_fen, meeting.current, summary.section, segments, meeting.survey.breaks)
   change(summary.section, :reviewed(segments, figures))
 }

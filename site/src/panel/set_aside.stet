@@ -4,7 +4,7 @@ import widgets/dialog
 import widgets/toasts
 import ../meeting
 import ../rules/scope { Reason, longest_reason }
-import ../rules/station { sheet }
+import ../rules/station { alder_fen }
 import ../wording
 
 data Question { branch: List<Int>, typed: Text = "", is_refused: Bool = false }
@@ -23,7 +23,7 @@ fn submit() {
   }
 
   @question = none
-  meeting.change(it => if not it.set_aside(sheet, asked.branch, reason) {
+  meeting.change(it => if not it.set_aside(alder_fen, asked.branch, reason) {
     toasts.show("That branch has changed in another tab, so it wasn't set aside.", kind: :error)
   })
 }

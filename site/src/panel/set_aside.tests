@@ -194,7 +194,7 @@ test "a fitting that also touches unassigned pipe isn't out of scope" {
   toggle_boundaries(tab, ["PCV-801"])
   pin_concern(tab, "PCV-801", "Low", "Hunts")
   var review = meeting.read(tab.stored(:unsent, "review") else "") else panic("it was saved")
-  expect review.set_aside(sheet, segments_in("F-800.3–4"), "Boiler study")
+  expect review.set_aside(alder_fen, segments_in("F-800.3–4"), "Boiler study")
   tab.store(:unsent, "review", json.encode(review))
   expect tab.is_visible("90 segments · 21 reviewed · 12 unassigned · 2 out of scope")
   expect tab.texts(css(".chips")) == ["It isn't in any section yet."]
@@ -282,7 +282,7 @@ test "a branch isn't set aside if another tab has just named it, or given it a r
   if each(true, false) {
     theirs.add_section("O-602.1", "Odorant")
   } else {
-    expect theirs.set_aside(sheet, Survey(sheet, theirs).unassigned[2], "Theirs")
+    expect theirs.set_aside(alder_fen, Survey(alder_fen, theirs).unassigned[2], "Theirs")
   }
 
   tab = open_tab("/")

@@ -4,7 +4,7 @@ import test_tabs { BrowserTab, css }
 import ../meeting
 import ../rules/pins { Concern, Rating }
 import ../rules/review { Review }
-import ../rules/station { sheet }
+import ../rules/station { alder_fen }
 import ../steps { click_fitting, open_review }
 
 with test_tabs
@@ -13,7 +13,7 @@ const ours = Concern { id: "a", tag: "HV-308", text: "Ours", severity: :low, own
 const theirs = Concern { ..ours, text: "Theirs", severity: :high, owner: "Tomas", is_closed: true }
 
 fn pinned(concerns: [Concern], rating: Rating? = none) -> Review {
-  var review = Review(sheet)
+  var review = Review(alder_fen)
   for concern in concerns { review.pin(concern) }
   review.rate("HV-308", rating)
   review

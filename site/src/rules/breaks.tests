@@ -2,9 +2,9 @@ import ../example
 import ./by_hand { Worked }
 import ./made_up { toggle }
 import ./pins { Rating }
-import ./station { sheet }
+import ./station { alder_fen }
 
-fn all_of(review: Review) -> List<Break> { find(sheet, review, review.coloring(sheet)) }
+fn all_of(review: Review) -> List<Break> { find(alder_fen, review, review.coloring(alder_fen)) }
 
 fn as_worked(it: Break) -> Worked {
   Worked {

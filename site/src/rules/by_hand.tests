@@ -4,7 +4,7 @@ import random
 import ./made_up { all_segments, any_pressure, ends, fittings_on, neighbors }
 import ./pins { Pressure, Rating }
 import ./review { Review }
-import ./station { sheet }
+import ./station { alder_fen }
 
 pub data Worked {
   tag: Text,
@@ -52,7 +52,7 @@ fn operating(review: Review, owner: Int?) -> Pressure? {
 // The fittings from a break to the first tee, going with the flow or against it.
 fn up_to_tee(tag: Str, is_with_flow: Bool) -> List<Text> {
   var found = List<Text>()
-  for line in sheet.lines {
+  for line in alder_fen.lines {
     stops = if is_with_flow { copy line.stops } else { line.stops.reversed() }
     start = stops.find_where(stop => stop is :fitting(it) and it.tag == tag) else continue
     for stop in stops[start..] {
@@ -79,7 +79,7 @@ fn work_out(review: Review, owners: [Int?], tag: Str) -> Worked? {
   ratings = tags.filter_map(it => review.ratings.get(it)?.pressure)
   limit = ratings.min()
 
-  valves = sheet.fittings
+  valves = alder_fen.fittings
     .map(it => it.tag)
     .filter(it => is_any_of(it, ["HV", "ESD", "SSV", "PCV", "TCV", "NRV", "PSV"]))
   is_set = made_up.settable.filter(
@@ -127,7 +127,7 @@ fn work_out(review: Review, owners: [Int?], tag: Str) -> Worked? {
 
 // They're in order of their tags.
 pub fn breaks(review: Review) -> List<Worked> {
-  coloring = review.coloring(sheet)
+  coloring = review.coloring(alder_fen)
   owners = all_segments.map(it => coloring.owner(it))
   review.boundaries.sorted().filter_map(tag => work_out(review, owners, tag))
 }
@@ -136,14 +136,14 @@ pub fn breaks(review: Review) -> List<Worked> {
 pub fn threats(review: Review, segments: [Int]) -> List<Text> {
   found =
     breaks(review).filter(it => it.verdict == "Unprotected" and it.pipe.any(i => segments.has(i)))
-  sheet.fittings.map(it => it.tag).filter(tag => found.any(it => it.tag == tag))
+  alder_fen.fittings.map(it => it.tag).filter(tag => found.any(it => it.tag == tag))
 }
 
 // Connected pipe with no operating pressure, and how many different pressures it meets.
 pub data Stretch { pipe: List<Int>, meets: List<Int>, includes: List<Int>, pressures: Int }
 
 pub fn stretches(review: Review) -> List<Stretch> {
-  coloring = review.coloring(sheet)
+  coloring = review.coloring(alder_fen)
   owners = all_segments.map(it => coloring.owner(it))
   shut = review.boundaries.filter(it => is_any_of(it, ["PSV"]))
   blank = all_segments.filter(it => operating(review, owners[it]) is none)
@@ -189,7 +189,7 @@ pub fn with_many_breaks(seed: u32) -> Review {
     }
   }
 
-  for it in sheet.fittings {
+  for it in alder_fen.fittings {
     if rng.below(3) > 0 {
       made.rate(it.tag, Rating { pressure: 70, source: :nameplate })
     }

@@ -1,8 +1,8 @@
-// Places on the sheet, whose origin is its top left corner.
+// Places on the drawing, whose origin is its top left corner.
 
 pub data Point { x: Int, y: Int }
 
-// Pipes run only across or down the sheet, so distances are measured that way too.
+// Pipes run only across or down the drawing, so distances are measured that way too.
 pub fn Point.distance_to(self, other: Point) -> Int { (@x - other.x).abs() + (@y - other.y).abs() }
 
 // The point that's `length` along the way to another in the same row or column.

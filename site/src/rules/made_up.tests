@@ -5,7 +5,7 @@ import ./pins { Concern, Pressure, Rating, Severity, Source }
 import ./piping { Joint }
 import ./review { Review }
 import ./sign_offs { Status }
-import ./station { sheet }
+import ./station { alder_fen }
 import ./survey { Survey }
 
 // There are few pressures, so that ties are common. Each is paired with how it should be written.
@@ -27,14 +27,14 @@ pub const settable: List<Text> = ["ESD-101", "SSV-501", "SSV-502", "ESD-601", "P
 // A careful chair names each piece of pipe once and reviews it, and a hasty one names pipe at
 // random. Either may move a boundary or change a rating afterward.
 pub fn review(seed: u32) -> Review {
-  var rng = random.new(seed), made = Review(sheet)
+  var rng = random.new(seed), made = Review(alder_fen)
   density = rng.below(70)
-  for fitting in sheet.fittings {
+  for fitting in alder_fen.fittings {
     if rng.below(100) < density { made.toggle_boundary(fitting) }
   }
 
   is_careful = rng.below(3) == 0
-  var order = List.filled_by(sheet.pipes.size, index => index), named = List<Int>()
+  var order = List.filled_by(alder_fen.pipes.size, index => index), named = List<Int>()
   rng.shuffle(edit order)
   if not is_careful { order.truncate(1 + rng.below(10)) }
   for segment in order {
@@ -43,7 +43,7 @@ pub fn review(seed: u32) -> Review {
     if is_careful { named.append(reach(made.boundaries, segment)) }
   }
 
-  coloring = made.coloring(sheet)
+  coloring = made.coloring(alder_fen)
   for position, start in coloring.seeds {
     if is_careful or rng.below(2) == 0 { mark(edit made, start, coloring.members(position)) }
 
@@ -54,10 +54,10 @@ pub fn review(seed: u32) -> Review {
   }
 
   for _ in 0..rng.below(3) {
-    made.toggle_boundary(sheet.fittings[rng.below(sheet.fittings.size)])
+    made.toggle_boundary(alder_fen.fittings[rng.below(alder_fen.fittings.size)])
   }
 
-  for fitting in sheet.fittings {
+  for fitting in alder_fen.fittings {
     if rng.below(2) == 0 { continue }
     pressure = any_pressure(edit rng)
     made.rate(fitting.tag, Rating { pressure, source: Source.all[rng.below(Source.all.size)] })
@@ -66,7 +66,7 @@ pub fn review(seed: u32) -> Review {
   for number in 0..rng.below(25) {
     made.pin(Concern {
       id: "{number}",
-      tag: sheet.fittings[rng.below(sheet.fittings.size)].tag,
+      tag: alder_fen.fittings[rng.below(alder_fen.fittings.size)].tag,
       text: remarks[rng.below(remarks.size)],
       severity: Severity.all[rng.below(Severity.all.size)],
       owner: "Engineer {number}",
@@ -82,7 +82,7 @@ pub fn review(seed: u32) -> Review {
   }
 
   if rng.below(2) == 0 {
-    tag = sheet.fittings[rng.below(sheet.fittings.size)].tag
+    tag = alder_fen.fittings[rng.below(alder_fen.fittings.size)].tag
     made.rate(tag, Rating { pressure: any_pressure(edit rng), source: :unconfirmed })
   }
 
@@ -94,12 +94,13 @@ pub fn review(seed: u32) -> Review {
 }
 
 pub fn toggle(edit review: Review, tag: Str) {
-  review.toggle_boundary(sheet.fitting(tag) else panic("the station has that tag"))
+  review.toggle_boundary(alder_fen.fitting(tag) else panic("the station has that tag"))
 }
 
 pub fn mark(edit made: Review, seed: Str, segments: [Int]) {
   section = made.sections.first_where(it => it.seed == seed) else panic("it has that section")
-  figures = sign_offs.figures(sheet, made, section, segments.map(id), made.pressure_breaks(sheet))
+  figures =
+    sign_offs.figures(alder_fen, made, section, segments.map(id), made.pressure_breaks(alder_fen))
   made.change_section(seed, :reviewed(segments.map(id), figures))
 }
 
@@ -107,7 +108,7 @@ pub fn mark(edit made: Review, seed: Str, segments: [Int]) {
 pub fn varied() -> Review { review(21727) }
 
 test "the varied review has every status and every kind of finding" {
-  survey = Survey(sheet, varied())
+  survey = Survey(alder_fen, varied())
   expect Status.all.all(status => survey.summaries.any(it => it.status == status))
   expect survey.links.any(it => it.is_open) and survey.links.any(it => not it.is_open)
   expect not survey.unassigned.is_empty() and not survey.idle_boundaries.is_empty()
@@ -116,18 +117,18 @@ test "the varied review has every status and every kind of finding" {
   expect survey.summaries.any(it => not it.concerns.is_empty())
 }
 
-pub fn id(segment: Int) -> Text { sheet.pipes[segment].segment.id }
+pub fn id(segment: Int) -> Text { alder_fen.pipes[segment].segment.id }
 
 pub fn ends(segment: Int) -> List<Joint> {
-  [sheet.pipes[segment].segment.from, sheet.pipes[segment].segment.to]
+  [alder_fen.pipes[segment].segment.from, alder_fen.pipes[segment].segment.to]
 }
 
 pub fn fittings_on(segments: [Int]) -> List<Fitting> {
   joints = segments.flat_map(ends)
-  sheet.fittings.filter(it => joints.has(:fitting(it.tag)))
+  alder_fen.fittings.filter(it => joints.has(:fitting(it.tag)))
 }
 
-pub const all_segments = List.filled_by(sheet.pipes.size, index => index)
+pub const all_segments = List.filled_by(alder_fen.pipes.size, index => index)
 
 // For each segment, the others that share a joint with it, and that joint.
 const beside = all_segments.map(segments_beside)

@@ -1,5 +1,5 @@
 // Alder Fen, a made-up gas metering station. Gas comes in at the top left, is filtered and metered
-// along the top of the sheet, and is heated and let down in pressure on its way back along the
+// along the top of the drawing, and is heated and let down in pressure on its way back along the
 // bottom.
 //
 // Saved reviews name fittings by tag, and segments by their line and their place in it. So once a
@@ -24,7 +24,7 @@ pub const captions: List<(Text, Point)> = [
   ("OUTLET", Point { x: 70, y: 490 }),
 ]
 
-pub const sheet = Drawing(lines)
+pub const alder_fen = Drawing(lines)
 
 fn fitting(kind: Kind, tag: Str, x: Int, y: Int, name: Str) -> Stop {
   :fitting(Fitting { tag, kind, name, at: Point { x, y } })

@@ -1,47 +1,49 @@
-// The rules know only which segments share a joint. These tests check that the sheet shows the
+// The rules know only which segments share a joint. These tests check that the drawing shows the
 // same.
 import ./coloring { spread }
 import ./geometry { Leg, legs }
 import ./made_up
 
 fn colored_from(seed: Str, boundaries: [Text]) -> List<Text> {
-  spread(sheet.piping(boundaries), [seed]).members(0).map(index => sheet.pipes[index].segment.id)
+  spread(alder_fen.piping(boundaries), [seed])
+    .members(0)
+    .map(index => alder_fen.pipes[index].segment.id)
 }
 
 test "tags and segment ids are unique" {
-  expect Set.of(sheet.fittings.map(it => it.tag)).size == sheet.fittings.size
-  expect Set.of(sheet.pipes.map(it => it.segment.id)).size == sheet.pipes.size
+  expect Set.of(alder_fen.fittings.map(it => it.tag)).size == alder_fen.fittings.size
+  expect Set.of(alder_fen.pipes.map(it => it.segment.id)).size == alder_fen.pipes.size
 }
 
 test "with no boundaries, one color fills the station" {
-  expect colored_from("G-100.1", []).size == sheet.pipes.size
+  expect colored_from("G-100.1", []).size == alder_fen.pipes.size
 }
 
 test "three pipes meet at every junction" {
-  for at in sheet.junctions {
-    expect sheet.pipes.count(pipe => pipe.segment.ends_at(:junction(at))) == 3
+  for at in alder_fen.junctions {
+    expect alder_fen.pipes.count(pipe => pipe.segment.ends_at(:junction(at))) == 3
   }
 }
 
 // The rules take a boundary to have two sides, and a valve's inlet to be the pipe that runs to it.
 test "one pipe runs to each fitting that can be a boundary, and one runs from it" {
-  for it in sheet.fittings.filter(it => it.kind.can_be_boundary) {
-    expect sheet.pipes.count(pipe => pipe.segment.to == :fitting(it.tag)) == 1
-    expect sheet.pipes.count(pipe => pipe.segment.from == :fitting(it.tag)) == 1
+  for it in alder_fen.fittings.filter(it => it.kind.can_be_boundary) {
+    expect alder_fen.pipes.count(pipe => pipe.segment.to == :fitting(it.tag)) == 1
+    expect alder_fen.pipes.count(pipe => pipe.segment.from == :fitting(it.tag)) == 1
   }
 }
 
-test "every leg runs across or down the sheet" {
-  for leg in sheet.pipes.flat_map(pipe => legs(pipe.points)) {
+test "every leg runs across or down the drawing" {
+  for leg in alder_fen.pipes.flat_map(pipe => legs(pipe.points)) {
     expect (leg.from.x == leg.to.x) != (leg.from.y == leg.to.y)
   }
 }
 
 test "pipes touch on paper exactly where they're joined, apart from the two crossings" {
-  piping = sheet.piping([])
+  piping = alder_fen.piping([])
   var exceptions = List<Text>()
-  for b, second in sheet.pipes {
-    for a, first in sheet.pipes[..b] {
+  for b, second in alder_fen.pipes {
+    for a, first in alder_fen.pipes[..b] {
       touches = legs(first.points)
         .any(leg => legs(second.points).any(other => leg.area().overlaps(other.area())))
       if touches != piping.joins(a, b) {
@@ -51,7 +53,7 @@ test "pipes touch on paper exactly where they're joined, apart from the two cros
   }
 
   expect exceptions == ["G-202.3 and D-203.2", "G-302.4 and V-701.2"]
-  expect sheet.crossings() == [Point { x: 480, y: 250 }, Point { x: 945, y: 270 }]
+  expect alder_fen.crossings() == [Point { x: 480, y: 250 }, Point { x: 945, y: 270 }]
 }
 
 test "the drain's color passes over filter B without entering it" {
@@ -65,13 +67,13 @@ test "meter run B's color passes under run A's vent without entering it" {
 
 test "a fitting faces the way that its line flows" {
   headings =
-    ["TP-100", "NRV-301", "PCV-501", "NRV-601"].filter_map(tag => sheet.fitting(tag)?.heading)
+    ["TP-100", "NRV-301", "PCV-501", "NRV-601"].filter_map(tag => alder_fen.fitting(tag)?.heading)
   expect headings == [:east, :south, :west, :north]
 }
 
 // The rules take a line's word for being a bypass, so no proof would miss one that lost its mark.
 test "a line is marked as a bypass just if it's called a bypass or a crossover" {
-  for line in sheet.lines {
+  for line in alder_fen.lines {
     expect line.is_bypass
       == ["bypass", "crossover"].any(word => line.service.lower_ascii().contains(word))
   }
@@ -80,13 +82,13 @@ test "a line is marked as a bypass just if it's called a bypass or a crossover" 
 // The rules look for a boundary at the far end of each segment, and would miss one at a line's
 // start.
 test "every bypass leaves and rejoins the pipe at a junction" {
-  for line in sheet.lines.filter(it => it.is_bypass) {
+  for line in alder_fen.lines.filter(it => it.is_bypass) {
     expect line.stops.first() is some(:tee(_)) and line.stops.last() is some(:tee(_))
   }
 }
 
 test "a boundary can go at every valve, flange and insulating joint, and nowhere else" {
-  for it in sheet.fittings {
+  for it in alder_fen.fittings {
     (letters, _) = it.tag.cut('-')
     expect it.kind.can_be_boundary
       == ["HV", "ESD", "SSV", "PCV", "TCV", "NRV", "PSV", "FL", "IJ"].has(letters)
@@ -94,17 +96,18 @@ test "a boundary can go at every valve, flange and insulating joint, and nowhere
 }
 
 test "just the relief and shutdown valves have a set point" {
-  expect sheet.fittings.filter(it => it.kind.has_set_point()).map(it => it.tag) == made_up.settable
+  expect alder_fen.fittings.filter(it => it.kind.has_set_point()).map(it => it.tag)
+    == made_up.settable
 }
 
 test "the segments cover the whole length of every line" {
-  for index, line in sheet.lines {
+  for index, line in alder_fen.lines {
     points = line.stops.map(stop => match stop {
       :fitting(it) => it.at
       :tee(at) | :bend(at) => at
     })
 
-    expect sheet.pipes.filter(it => it.line == index).flat_map(it => legs(it.points))
+    expect alder_fen.pipes.filter(it => it.line == index).flat_map(it => legs(it.points))
       == legs(points)
   }
 }

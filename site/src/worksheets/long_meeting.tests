@@ -7,7 +7,7 @@ import ../rules/by_hand
 import ../rules/made_up { any_pressure, fittings_on, neighbors, toggle, written }
 import ../rules/pins { Concern, Pressure, Rating, Source }
 import ../rules/review { Review }
-import ../rules/station { sheet }
+import ../rules/station { alder_fen }
 import ../rules/survey { Survey }
 import ./reading { Paper }
 import ./worksheet { Worksheet }
@@ -23,7 +23,7 @@ const movable: List<Text> = ["IJ-601", "IJ-601", "NRV-601", "NRV-601", "ESD-601"
 const rated: List<Text> = ["TP-600", "IJ-601", "ESD-601", "NRV-601", "HV-601"]
 
 fn Table.new() -> Table {
-  var review = Review(sheet)
+  var review = Review(alder_fen)
   for tag in first_boundaries { toggle(edit review, tag) }
   for seed in seeds { review.add_section(seed, seed) }
   Table { review, markings: [none, none] }
@@ -36,7 +36,7 @@ fn Table.take_step(edit self, edit rng: random.Rng) {
   source = Source.all[rng.below(Source.all.size)]
   match rng.below(18) {
     0..=2 => {
-      segments = @review.coloring(sheet).members(position)
+      segments = @review.coloring(alder_fen).members(position)
       @markings[position] = Marking { review: @review, segments }
       made_up.mark(edit @review, seeds[position], segments)
     }
@@ -114,7 +114,7 @@ test "a sign-off stands just while its figures do, and the worksheet says what c
   var rng = random.new(seed), table = Table()
   for _ in 0..40 {
     table.take_step(edit rng)
-    survey = Survey(sheet, table.review)
+    survey = Survey(alder_fen, table.review)
     for position in 0..seeds.size { table.expect_worksheet(survey, position) }
   }
 }

@@ -7,7 +7,7 @@ import ../rules/by_hand
 import ../rules/made_up { all_segments, reach }
 import ../rules/review { Review }
 import ../rules/scope { Reason }
-import ../rules/station { sheet }
+import ../rules/station { alder_fen }
 import ../rules/survey { Survey }
 import ./reading { full_set, segments_in }
 
@@ -18,12 +18,12 @@ data Table { review: Review, given: Map<Int, Given> = Map() }
 const reasons: List<Reason> = ["Vendor", `Boiler study, "rev B"`, "Über 50 °C; see (OD-114)"]
 
 fn Table.take_step(edit self, edit rng: random.Rng, turn: Int) {
-  survey = Survey(sheet, @review)
+  survey = Survey(alder_fen, @review)
   match rng.below(10) {
     0..=3 => if not survey.unassigned.is_empty() {
       branch = survey.unassigned[rng.below(survey.unassigned.size)]
       reason = reasons[rng.below(reasons.size)]
-      expect @review.set_aside(sheet, branch, reason)
+      expect @review.set_aside(alder_fen, branch, reason)
       for segment in branch { @given[segment] = Given { turn, reason } }
     }
     4 => if not survey.asides.is_empty() {
@@ -32,10 +32,10 @@ fn Table.take_step(edit self, edit rng: random.Rng, turn: Int) {
       given = copy @given[aside.segments[0]]
       @given.retain((_, it) => it != given)
     }
-    5 | 6 => for fitting in sheet.fittings {
+    5 | 6 => for fitting in alder_fen.fittings {
       if rng.below(8) == 0 { @review.toggle_boundary(fitting) }
     }
-    7 => @review.add_section(made_up.id(rng.below(sheet.pipes.size)), "Another")
+    7 => @review.add_section(made_up.id(rng.below(alder_fen.pipes.size)), "Another")
     8 => if survey.summaries.size > 1 {
       @review.remove_section(survey.summaries[rng.below(survey.summaries.size)].section.seed)
     }
@@ -58,7 +58,7 @@ test "each segment is in a section, unassigned, or on every worksheet with its r
   table = played(seed)
   review = table.review
   colored = review.sections
-    .filter_map(it => sheet.find_segment(it.seed))
+    .filter_map(it => alder_fen.find_segment(it.seed))
     .flat_map(it => reach(review.boundaries, it))
   bare = all_segments.filter(it => not colored.has(it))
   wanted = bare.filter_map(it => table.given.get(it).map(given => (it, given.reason)))
@@ -75,7 +75,7 @@ test "each segment is in a section, unassigned, or on every worksheet with its r
     }
   }
 
-  expect Survey(sheet, review).is_complete()
+  expect Survey(alder_fen, review).is_complete()
     == (wanted.size == bare.size and papers.all(it => it.one("Status") == "Reviewed"))
 }
 
@@ -113,7 +113,7 @@ test "the made-up meetings color some pipe that's set aside, join some to more, 
   var seen = Set<Text>()
   for seed in 0..60 {
     review = played(u32(seed)).review
-    survey = Survey(sheet, review)
+    survey = Survey(alder_fen, review)
     for aside in survey.asides {
       joined = reach(review.boundaries, aside.segments[0])
       if aside.segments.size < aside.exclusion.segments.size { seen.add("colored") }

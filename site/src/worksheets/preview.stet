@@ -23,8 +23,8 @@ pub fn open(seed: Text?) {
 
 fn download() {
   for summary in @chosen {
-    sheet = Worksheet(meeting.survey, summary)
-    Files.download(File([sheet.to_csv()], "Worksheet {sheet.title}.csv"))
+    worksheet = Worksheet(meeting.survey, summary)
+    Files.download(File([worksheet.to_csv()], "Worksheet {worksheet.title}.csv"))
   }
 }
 
@@ -47,20 +47,20 @@ pub view Preview() {
         <Icon name={icons.x}/>
       </button>
     </div>
-    for summary in @chosen key summary.section.seed { <Sheet summary={summary}/> }
+    for summary in @chosen key summary.section.seed { <PrintedWorksheet summary={summary}/> }
   </dialog.Dialog>
 }
 
-view Sheet(summary: Summary) {
-  live sheet = Worksheet(meeting.survey, summary)
+view PrintedWorksheet(summary: Summary) {
+  live worksheet = Worksheet(meeting.survey, summary)
 
   <article class="worksheet">
     <hgroup style.border-color={summary.section.color.ink}>
-      <h2><WithWholeTags text={@sheet.title}/></h2>
+      <h2><WithWholeTags text={@worksheet.title}/></h2>
       <p>"Section review worksheet · {station.title}"</p>
     </hgroup>
     <dl>
-      for i, fact in @sheet.facts key i {
+      for i, fact in @worksheet.facts key i {
         <div class.danger={fact.is_warning}>
           <dt>{fact.label}</dt>
           <dd><WithWholeTags text={fact.text}/></dd>
@@ -68,7 +68,7 @@ view Sheet(summary: Summary) {
       }
     </dl>
     <Plate summary={summary}/>
-    for listing in @sheet.listings { <PrintedTable listing={listing}/> }
+    for listing in @worksheet.listings { <PrintedTable listing={listing}/> }
     <div class="signatures"><span>"Chair"</span><span>"Scribe"</span><span>"Date"</span></div>
   </article>
 }

@@ -1,7 +1,7 @@
 import test_tabs { BrowserTab, css, open_tab }
 import ../example
 import ../rules/made_up
-import ../rules/station { sheet }
+import ../rules/station { alder_fen }
 import ../rules/survey { Survey }
 import ../steps {
   click_pipe, download_worksheets, name_section, open_blank_review, open_review, open_section,
@@ -174,7 +174,7 @@ test "the outlet's worksheet has each break, and what's beyond each boundary" {
 test "the files and the printed sheets have all that each worksheet says" {
   set_time_limit(120s)
   review = made_up.varied()
-  survey = Survey(sheet, review)
+  survey = Survey(alder_fen, review)
   files = survey.summaries.map(summary => Worksheet(survey, summary).to_csv())
   tab = open_review(review)
   tab.click("Worksheets")
@@ -204,7 +204,7 @@ test "no worksheet's picture cuts through a tag, a set point or the legend" {
     writing = tab.bounding_boxes(
       css(".worksheet:nth-of-type({position + 1}) :is(.tag, .set-point, .legend)")
     )
-    expect writing.size > sheet.fittings.size
+    expect writing.size > alder_fen.fittings.size
     for it in writing {
       (it_right, it_bottom) = (it.x + it.width, it.y + it.height)
       is_inside = frame.x <= it.x and it_right <= right and frame.y <= it.y and it_bottom <= bottom

@@ -5,7 +5,7 @@ import ../rules/made_up { toggle }
 import ../rules/pins { Concern, Rating }
 import ../rules/review { Review }
 import ../rules/scope { Reason }
-import ../rules/station { sheet }
+import ../rules/station { alder_fen }
 import ../steps { click_fitting, open_review }
 import ./reading
 
@@ -60,7 +60,7 @@ fn filled_with(pattern: Str) -> Review {
   }
 
   reason = Reason.of(filled(pattern, 200)) else panic("it isn't too long")
-  expect review.set_aside(sheet, reading.segments_in("O-602.1–2"), reason)
+  expect review.set_aside(alder_fen, reading.segments_in("O-602.1–2"), reason)
   review
 }
 

@@ -1,7 +1,7 @@
 // Reads a worksheet back from its CSV file, as someone who wasn't at the meeting would.
 import csv
 import ../rules/review { Review }
-import ../rules/station { sheet }
+import ../rules/station { alder_fen }
 import ../rules/survey { Survey }
 import ./worksheet { Worksheet }
 
@@ -25,7 +25,7 @@ pub fn Paper.new(file: Str) -> Paper {
 
 // Exports every worksheet of a review, and reads each one back.
 pub fn full_set(review: Review) -> List<Paper> {
-  survey = Survey(sheet, review)
+  survey = Survey(alder_fen, review)
   papers = survey.summaries.map(summary => Paper(Worksheet(survey, summary).to_csv()))
   expect papers.size == review.sections.size
   papers
@@ -49,7 +49,9 @@ pub fn segments_in(text: Str) -> List<Int> {
     (line, some(places)) = run.cut('.') else panic("an id has a line and a place")
     (first, last) = places.cut_text("–")
     for place in number(first)..=number(last else first) {
-      segments.push(sheet.find_segment("{line}.{place}") else panic("the station has that segment"))
+      segments.push(
+        alder_fen.find_segment("{line}.{place}") else panic("the station has that segment")
+      )
     }
   }
 

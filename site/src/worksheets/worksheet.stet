@@ -1,4 +1,4 @@
-// What a section's worksheet says. The printed sheet and the CSV file are both made from this.
+// What a section's worksheet says. The printed one and the CSV file are both made from this.
 import csv
 import ../rules/breaks { Break }
 import ../rules/drawing { Drawing }
@@ -57,7 +57,7 @@ pub fn Worksheet.new(survey: Survey, summary: Summary) -> Worksheet {
   }
 }
 
-// No boundary between two operating pressures is missing from the sheet of either section.
+// No boundary between two operating pressures is missing from the worksheet of either section.
 pub proof fn a_break_is_on_both_sheets(drawing: Drawing, review: Review, at: Break, position: Int) {
   require position == at.high.section or position == at.low.section
   claim if Survey(drawing, review) returns survey

@@ -3,7 +3,7 @@
 import ../rules/by_hand
 import ../rules/made_up { all_segments, fittings_on, neighbors, reach, written }
 import ../rules/review { Review }
-import ../rules/station { sheet }
+import ../rules/station { alder_fen }
 import ./reading { Paper, full_set, segments_in }
 
 // The names in text such as "A, B and C".
@@ -31,7 +31,7 @@ test "a full set lists each segment once, in a section that reaches it or as una
     expect paper.one("Section") == "{position + 1}. {section.name}"
     expect (assigned + paper.unassigned()).sorted() == all_segments
 
-    start = sheet.find_segment(section.seed) else panic("it was named on the station")
+    start = alder_fen.find_segment(section.seed) else panic("it was named on the station")
     reached = reach(review.boundaries, start)
     expect paper.segments().has(start) and paper.segments().all(it => reached.has(it))
     expect reached.all(it => assigned.has(it))
