@@ -8,6 +8,7 @@ import ./piping { is_open_route }
 import ./review { Review }
 import ./scope { Aside, Reason }
 import ./survey { Survey }
+import ./unchecked
 
 // The harm to rule out is gas that can reach a fitting too weak for it, with nothing said. It makes
 // no difference whose fitting that is, or how many sections lie between.
@@ -168,5 +169,12 @@ pub proof fn no_bypass_holds_pressure_unsaid(
         and link.sections.has(first)
         and link.sections.has(second)
     }
+
+    prove every link in survey.links {
+      survey.unchecked_links.has(link) == unchecked.escapes_check(review, survey.breaks, link)
+    }
+
+    prove review.sections.get(first) == review.sections[first]
+    prove review.sections.get(second) == review.sections[second]
   }
 }

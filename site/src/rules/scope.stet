@@ -96,7 +96,11 @@ pub fn placement(coloring: Coloring, exclusions: [Exclusion], tag: Str) -> Place
   var has_unassigned_pipe = false
   for index, segment in coloring.piping.segments {
     if not segment.ends_at(joint) { continue }
-    if coloring.owner(index) is not none { return :in_section }
+    if coloring.owner(index) is some(position) {
+      prove 0 <= position < coloring.seeds.size and ratings.touches(coloring, position, tag)
+      return :in_section
+    }
+
     if not covers(exclusions, segment.id) { has_unassigned_pipe = true }
   }
 

@@ -67,6 +67,10 @@ pub proof fn a_break_is_on_both_sheets(drawing: Drawing, review: Review, at: Bre
       it.topic == :breaks and (any row in it.rows { row.has(at.tag) and row.has(at.verdict.label) })
     }
   }
+
+  if Survey(drawing, review) returns survey and survey.breaks.has(at) {
+    prove survey.summaries[position].breaks.has(at)
+  }
 }
 
 fn rating_facts(survey: Survey, summary: Summary) -> List<Fact> {
